@@ -1,0 +1,40 @@
+// break-desk --listen HOST:PORT [--data DIR]
+//
+// Tracks a contact center's agents, and grants their breaks by the demand in each language. The
+// variable LEADERS has the team leaders' tokens. README.md describes the protocol.
+import cli
+import net
+import system
+import tasks
+import server/config
+import server/listener
+import server/saved_state
+import ./state { database }
+import ./talk
+
+data Options is cli.Cli {
+  listen: net.Address,  // where terminals and leaders connect
+  data: cli.File?,      // the folder that holds the desk's records (data by default)
+}
+
+fn serve(address: net.Address, leaders: config.Tokens) {
+  has_listened = listener.serve(
+    address.host,
+    address.port,
+    talk.options,
+    port => Console.line("listening on {address.line_with_port(port)}"),
+    connection => talk.handle_connection(edit connection, leaders),
+    talk.send_goodbye,
+  )
+  if not has_listened { tasks.quit(1) }
+}
+
+fn main() {
+  system.private_file_modes()  // so that this machine's other users can't read what it saves
+  options = cli.read<Options>("break-desk")
+  leaders = config.tokens_from_env("LEADERS")
+  folder: Path = options.data?.path() else "data"
+  with saved_state.Store = database.open_in(folder) {
+    database.upkeep().run(() => serve(options.listen, leaders))
+  }
+}

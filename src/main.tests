@@ -1,0 +1,67 @@
+// These tests run the real main on a simulated network, disk and clock. It starts on 2027-03-01,
+// just after 11:00 in Cairo.
+import tasks
+import server/scenarios { power_loss, start, write_bytes }
+
+with scenarios
+
+const leader_token: Str = "0123456789abcdef0123456789abcdef"
+
+// Starts the server, with a leader on the connection "leader".
+fn with_server(scenario: fn()) {
+  scenarios.run(
+    main,
+    settings: ["--listen", "127.0.0.1:8090", "LEADERS=mona:{leader_token}"],
+    () => {
+      connect_leader("leader")
+      scenario()
+    },
+  )
+}
+
+// Sends a line on the named connection, which stays open, and returns what comes back.
+fn send(connection: Str, line: Str) -> Text {
+  write_bytes(connection, "{line}\n", 10s).bytes().utf8_lossy().trim_end()
+}
+
+fn connect_leader(connection: Str) {
+  expect send(connection, "LEADER {leader_token}") == "OK mona"
+}
+
+test "an enrolled agent survives a power failure" {
+  with_server(() => {
+    expect send("leader", "ENROLL amr ar,en").starts_with("OK ")
+    power_loss()
+    start([])
+    connect_leader("later")
+    expect send("later", "ENROLL amr ar") == "ERR exists an agent already has that name"
+  })
+}
+
+test "a stranger is disconnected, and their later lines aren't run" {
+  with_server(() => {
+    for (line, error) in [("LEADER guess", "denied"), ("ENROLL amr ar", "unknown")] {
+      reply = write_bytes(error, "{line}\nENROLL amr ar\n", 1s)
+      expect reply.bytes().starts_with("ERR {error} ") and reply.is_closed()
+    }
+
+    expect send("leader", "ENROLL amr ar").starts_with("OK ")
+  })
+}
+
+test "a line that's too long ends the connection" {
+  with_server(() => {
+    reply = write_bytes("leader", "x".repeat(3_000), 1s)
+    expect reply.bytes().starts_with("ERR too_long ") and reply.is_closed()
+  })
+}
+
+test "when two leaders enroll the same name at once, only one gets a token" {
+  with_server(() => {
+    connect_leader("other")
+    replies =
+      simulate(only: [], () => tasks.map(["leader", "other"], who => send(who, "ENROLL amr ar")))
+    expect replies.count(reply => reply.starts_with("OK ")) == 1
+    expect replies.count(reply => reply.starts_with("ERR exists ")) == 1
+  })
+}

@@ -1,0 +1,40 @@
+// Parses a line into a request. README.md lists the commands.
+import ./names { Language, Languages, Name }
+import ./rejection { Rejection }
+
+// A connection's first line.
+pub type Greeting = | leader(token: Text)
+
+pub type LeaderCommand = | enroll(name: Name, languages: Languages)
+
+pub fn parse_greeting(line: [u8]) -> Greeting {
+  match words_of(line)[..] {
+    ["LEADER", token] => :leader(token)
+    else => fail Rejection.unknown
+  }
+}
+
+pub fn parse_leader_request(line: [u8]) -> LeaderCommand {
+  match words_of(line)[..] {
+    ["ENROLL", name, languages] => :enroll(parse_name(name), parse_languages(languages))
+    ["ENROLL", ..] => fail Rejection.args
+    else => fail Rejection.unknown
+  }
+}
+
+fn words_of(line: [u8]) -> List<Str> { (line.utf8() else fail Rejection.unknown).words().list() }
+
+fn parse_name(word: Str) -> Name { Name.of(word) else fail Rejection.bad_name }
+
+fn parse_language(word: Str) -> Language { Language.of(word) else fail Rejection.bad_name }
+
+fn parse_languages(word: Str) -> Languages {
+  var languages = List<Language>()
+  for part in word.split(',') {
+    language = parse_language(part)
+    if languages.has(language) { fail Rejection.bad_languages }
+    languages.push(language)
+  }
+
+  Languages.of(languages) else fail Rejection.bad_languages
+}

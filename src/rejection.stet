@@ -1,0 +1,12 @@
+// Why a request was rejected. The client gets "ERR", the case's name and its message.
+pub table Rejection | ends_connection: Bool | message: Str {
+  unknown           | true                  | "that isn't a command that you can send"
+  denied            | true                  | "that token isn't valid"
+  args              | false                 | "the command has other arguments"
+  bad_name          | false                 | "a name or a language is 1 to 32 of a-z, 0-9, - and ."
+  bad_languages     | false                 | "an agent speaks 1 to 32 different languages"
+  exists            | false                 | "an agent already has that name"
+  roster_full       | false                 | "the roster has no room for another agent"
+}
+
+pub fn Rejection.reply(self) -> Text { "ERR {@name} {@message}" }

@@ -1,0 +1,31 @@
+// The agents who work here, and the tokens that their terminals present.
+import codec
+import sha256
+import server/store
+import ./names { Languages, Name }
+import ./rejection { Rejection }
+
+const max_agents = 2_000
+
+pub type TokenHash = [u8; 32]
+
+data Agent { languages: Languages, token_hash: TokenHash }
+
+pub type Roster { agents: store.Table<Name, Agent> = store.Table(max_rows: max_agents) }
+pub Roster is store.Tables
+
+pub fn Roster.new() -> Roster { Roster {} }
+
+pub fn hash_of(token: Str) -> TokenHash { sha256.sha256(token) }
+
+fn new_token() -> Text { codec.hex(Random.bytes(16)) }
+
+// Returns the token for the agent's terminal. Only its hash is kept.
+pub fn Roster.enroll(edit self, name: Name, languages: Languages) -> Text {
+  if @agents.has(name) { fail Rejection.exists }
+  if @agents.size() >= max_agents { fail Rejection.roster_full }
+
+  token = new_token()
+  @agents.insert(name, Agent { languages, token_hash: hash_of(token) })
+  token
+}

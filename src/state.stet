@@ -1,0 +1,13 @@
+// All that the desk saves.
+import server/saved_state
+import server/store
+import ./roster { Roster }
+
+pub data State { roster: Roster = Roster() }
+pub State is store.Tables
+
+pub const database = saved_state.Database<State>.new()
+
+pub State is saved_state.Stored {
+  fn rules(_before: State, _after: State, edit _tx: saved_state.Tx) {}
+}

@@ -1,0 +1,72 @@
+// Handles one connection. A command gets its reply only once its change is on disk.
+import error
+import net
+import server/auth_throttle
+import server/config
+import server/listener { Connection }
+import server/rules
+import ./leader
+import ./protocol
+import ./rejection { Rejection }
+import ./state { database }
+
+const max_line_size = 2_048
+
+pub const options: listener.Options = listener.Options {
+  request_read_timeout: 30s,
+  shutdown_timeout: 4s,
+  files_per_connection: 0,
+}
+
+pub fn handle_connection(edit connection: Connection, leaders: config.Tokens) {
+  converse(edit connection, leaders) catch e {
+    match e {
+      listener.EndReason(reason) => fail reason
+      Rejection(reason) => connection.send("{reason.reply()}\n")
+      error.Error(failure) => {
+        Log.line("the store failed: {failure}")
+        connection.send("ERR down the last command may or may not have been saved\n")
+      }
+    }
+  }
+}
+
+pub fn send_goodbye(socket: net.Conn, reason: listener.EndReason) {
+  match reason {
+    :full => _ = Net.write(socket, "ERR busy the desk has too many connections\n")
+    :too_long => _ = Net.write(socket, "ERR too_long a line has at most {max_line_size} bytes\n")
+    :draining | :idle | :stopped(_) | :closed | :aborted => {}
+  }
+}
+
+fn converse(edit connection: Connection, leaders: config.Tokens) {
+  connection.mark_idle()
+  match protocol.parse_greeting(connection.read_line(max_line_size)) {
+    :leader(token) => {
+      :valid(name) = auth_throttle.verify_token_text(connection.socket, token, leaders)
+        else fail Rejection.denied
+      serve_leader(edit connection, name)
+    }
+  }
+}
+
+fn serve_leader(edit connection: Connection, name: Str) {
+  connection.idle_timeout = 1h
+  connection.send("OK {name}\n")
+  loop {
+    connection.mark_idle()
+    line = connection.read_line(max_line_size)
+    reply = answer_leader(line) catch Rejection(reason) { reply_or_end(reason) }
+    connection.send("{reply}\n")
+  }
+}
+
+fn answer_leader(line: [u8]) -> Text {
+  command = protocol.parse_leader_request(line)
+  database.change(rules.no_caller(), (state, _) => leader.run(edit state, command))
+}
+
+fn reply_or_end(reason: Rejection) -> Text {
+  if reason.ends_connection { fail reason }
+  reason.reply()
+}
