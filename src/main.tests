@@ -28,6 +28,18 @@ fn connect_leader(connection: Str) {
   expect send(connection, "LEADER {leader_token}") == "OK mona"
 }
 
+// Returns the new agent's token.
+fn enroll(name: Str, languages: Str) -> Text {
+  send("leader", "ENROLL {name} {languages}").strip_prefix("OK ") else panic("not enrolled")
+}
+
+// Enrolls an agent, signs them in on a connection with their name, and returns their token.
+fn sign_in(name: Str, languages: Str) -> Text {
+  token = enroll(name, languages)
+  expect send(name, "AGENT {name} {token}\nSIGNIN") == "OK {name}\nOK ready"
+  token
+}
+
 test "an enrolled agent survives a power failure" {
   with_server(() => {
     expect send("leader", "ENROLL amr ar,en").starts_with("OK ")
@@ -63,5 +75,16 @@ test "when two leaders enroll the same name at once, only one gets a token" {
       simulate(only: [], () => tasks.map(["leader", "other"], who => send(who, "ENROLL amr ar")))
     expect replies.count(reply => reply.starts_with("OK ")) == 1
     expect replies.count(reply => reply.starts_with("ERR exists ")) == 1
+  })
+}
+
+test "a terminal can't speak for another agent, or do a leader's work" {
+  with_server(() => {
+    token = sign_in("amr", "ar")
+    _ = enroll("dina", "ar")
+    expect send("as-dina", "AGENT dina {token}").starts_with("ERR denied ")
+    expect send("as-nobody", "AGENT nobody {token}").starts_with("ERR denied ")
+    expect send("as-leader", "LEADER {token}").starts_with("ERR denied ")
+    expect send("amr", "ENROLL friend ar").starts_with("ERR unknown ")
   })
 }

@@ -1,15 +1,31 @@
 // Parses a line into a request. README.md lists the commands.
 import ./names { Language, Languages, Name }
 import ./rejection { Rejection }
+import ./shift { Work }
 
 // A connection's first line.
-pub type Greeting = | leader(token: Text)
+pub type Greeting = leader(token: Text) | agent(name: Name, token: Text)
+
+pub type TerminalCommand = sign_in | sign_out | report(Work) | status | times
 
 pub type LeaderCommand = | enroll(name: Name, languages: Languages)
 
 pub fn parse_greeting(line: [u8]) -> Greeting {
   match words_of(line)[..] {
     ["LEADER", token] => :leader(token)
+    ["AGENT", name, token] => :agent(parse_name(name), token)
+    else => fail Rejection.unknown
+  }
+}
+
+pub fn parse_terminal_command(line: [u8]) -> TerminalCommand {
+  match words_of(line)[..] {
+    ["SIGNIN"] => :sign_in
+    ["SIGNOUT"] => :sign_out
+    ["STATE", work] => :report(Work.from_name(work) else fail Rejection.args)
+    ["STATUS"] => :status
+    ["TIMES"] => :times
+    ["SIGNIN" | "SIGNOUT" | "STATE" | "STATUS" | "TIMES", ..] => fail Rejection.args
     else => fail Rejection.unknown
   }
 }

@@ -7,6 +7,8 @@ pub table Rejection | ends_connection: Bool | message: Str {
   bad_languages     | false                 | "an agent speaks 1 to 32 different languages"
   exists            | false                 | "an agent already has that name"
   roster_full       | false                 | "the roster has no room for another agent"
+  signed_out        | false                 | "the agent isn't signed in"
+  order             | false                 | "a call follows ready, and wrap-up follows a call"
 }
 
 pub fn Rejection.reply(self) -> Text { "ERR {@name} {@message}" }

@@ -29,3 +29,7 @@ pub fn Roster.enroll(edit self, name: Name, languages: Languages) -> Text {
   @agents.insert(name, Agent { languages, token_hash: hash_of(token) })
   token
 }
+
+pub fn Roster.accepts(self, name: Name, token_hash: TokenHash) -> Bool {
+  @agents.get(name) is some(agent) and agent.token_hash == token_hash
+}

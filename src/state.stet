@@ -1,13 +1,45 @@
 // All that the desk saves.
 import server/saved_state
 import server/store
+import ./names { Name }
+import ./rejection { Rejection }
 import ./roster { Roster }
+import ./shift { Shift }
+import ./timesheet { Timesheet }
 
-pub data State { roster: Roster = Roster() }
+// The oldest is dropped to make room, so that signing out always works.
+const timesheets_per_agent = 200
+
+pub data State {
+  roster: Roster = Roster(),
+  shifts: store.Table<Name, Shift> = store.Table(),                 // the agents who are signed in
+  timesheets: store.Table<(Name, Int), Timesheet> = store.Table(),  // their past shifts, numbered
+}
+
 pub State is store.Tables
 
 pub const database = saved_state.Database<State>.new()
 
 pub State is saved_state.Stored {
   fn rules(_before: State, _after: State, edit _tx: saved_state.Tx) {}
+}
+
+pub fn State.shift_to_edit(edit self, name: Name) -> edit Shift fails Rejection {
+  edit shift = @shifts.get_to_edit(name) else fail Rejection.signed_out
+  shift
+}
+
+// Signs an agent out, if they're signed in.
+pub fn State.end_shift(edit self, name: Name, at: Moment) {
+  shift = @shifts.get(name) else return
+  @shifts.remove(name)
+
+  latest = @timesheets.all().under(name).reversed().limit(1).keys()
+  number = if latest is [(_, last_number)] { last_number + 1 } else { 1 }
+  @timesheets.insert((name, number), shift.timesheet_at(at))
+  @timesheets.remove((name, number - timesheets_per_agent))
+}
+
+pub fn State.past_timesheets(self, name: Name) -> List<Timesheet> {
+  @timesheets.all().under(name).values()
 }

@@ -5,10 +5,14 @@ import server/auth_throttle
 import server/config
 import server/listener { Connection }
 import server/rules
+import ./cairo
 import ./leader
+import ./names { Name }
 import ./protocol
 import ./rejection { Rejection }
+import ./roster { TokenHash }
 import ./state { database }
+import ./terminal
 
 const max_line_size = 2_048
 
@@ -47,6 +51,11 @@ fn converse(edit connection: Connection, leaders: config.Tokens) {
         else fail Rejection.denied
       serve_leader(edit connection, name)
     }
+    :agent(name, token) => {
+      token_hash = roster.hash_of(token)
+      if not database.state().roster.accepts(name, token_hash) { fail Rejection.denied }
+      serve_terminal(edit connection, name, token_hash)
+    }
   }
 }
 
@@ -64,6 +73,25 @@ fn serve_leader(edit connection: Connection, name: Str) {
 fn answer_leader(line: [u8]) -> Text {
   command = protocol.parse_leader_request(line)
   database.change(rules.no_caller(), (state, _) => leader.run(edit state, command))
+}
+
+fn serve_terminal(edit connection: Connection, name: Name, token_hash: TokenHash) {
+  connection.send("OK {name}\n")
+  loop {
+    connection.mark_idle()
+    line = connection.read_line(max_line_size)
+    reply = answer_terminal(name, token_hash, line) catch Rejection(reason) { reply_or_end(reason) }
+    connection.send("{reply}\n")
+  }
+}
+
+fn answer_terminal(name: Name, token_hash: TokenHash, line: [u8]) -> Text {
+  command = protocol.parse_terminal_command(line)
+  database.change(rules.no_caller(), (state, tx) => {
+    // A connection can outlive its token.
+    if not state.roster.accepts(name, token_hash) { fail Rejection.denied }
+    terminal.run(edit state, name, command, cairo.to_second(tx.now))
+  })
 }
 
 fn reply_or_end(reason: Rejection) -> Text {

@@ -1,0 +1,14 @@
+// The desk's time, which is Cairo's, with its daylight saving.
+import tzdata
+import zone
+
+const time_zone: zone.Zone = tzdata.load("Africa/Cairo") else panic("tzdata has Cairo")
+
+// The desk keeps time in whole seconds, so that the seconds that it reports add up exactly.
+pub fn to_second(moment: Moment) -> Moment { moment.round_down(1s) }
+
+// Writes a time as RFC 3339, with Cairo's offset at that time.
+pub fn format(moment: Moment) -> Text { time_zone.format("%Y-%m-%dT%H:%M:%S%:z", moment) }
+
+expect format(Moment.from_seconds(1_799_312_400)) == "2027-01-07T11:00:00+02:00"
+expect format(Moment.from_seconds(1_814_950_800)) == "2027-07-07T12:00:00+03:00"

@@ -1,0 +1,35 @@
+// A desk for tests, which handles lines as talk.stet does, but with no network, disk or clock.
+import ./leader
+import ./names { Name }
+import ./protocol
+import ./rejection { Rejection }
+import ./state { State }
+import ./terminal
+
+// It starts at 09:00 on 2027-01-07 in Cairo.
+pub data Desk { state: State = State {}, now: Moment = Moment.from_seconds(1_799_305_200) }
+
+// Returns the reply without that day's date and offset, and without a rejection's message.
+fn Desk.answer(edit self, run: fn(edit State, Moment) -> Text fails Rejection) -> Text {
+  var draft = copy @state
+  reply = run(edit draft, @now) catch reason { return "ERR {reason.name}" }
+  @state = draft
+  reply.replace("2027-01-07T", "").replace("+02:00", "")
+}
+
+pub fn Desk.leader(edit self, line: Str) -> Text {
+  @answer((state, _) => leader.run(edit state, protocol.parse_leader_request(line)))
+}
+
+pub fn Desk.agent(edit self, name: Name, line: Str) -> Text {
+  @answer(
+    (state, now) => terminal.run(edit state, name, protocol.parse_terminal_command(line), now)
+  )
+}
+
+pub fn Desk.wait(edit self, duration: Duration) { @now += duration }
+
+pub fn Desk.sign_in(edit self, name: Name, languages: Str) {
+  expect @leader("ENROLL {name} {languages}").starts_with("OK ")
+  expect @agent(name, "SIGNIN") == "OK ready"
+}

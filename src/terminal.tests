@@ -1,0 +1,66 @@
+import ./desk { Desk }
+
+test "a timesheet has the time in each state" {
+  var desk = Desk {}
+  desk.sign_in("amr", "ar")
+  for (duration, work) in [(20s, "call"), (3m, "wrap"), (45s, "ready"), (5s, "call")] {
+    desk.wait(duration)
+    expect desk.agent("amr", "STATE {work}") == "OK {work}"
+  }
+
+  desk.wait(10s)
+  expect desk.agent("amr", "TIMES")
+    == "OK 1\n09:00:00 open total=260 ready=25 call=190 wrap=45 meal=0 rest=0 prayer=0"
+  expect desk.agent("amr", "SIGNOUT") == "OK out"
+  desk.wait(1h)
+  expect desk.agent("amr", "TIMES")
+    == "OK 1\n09:00:00 09:04:20 total=260 ready=25 call=190 wrap=45 meal=0 rest=0 prayer=0"
+}
+
+test "states come in order, and a repeated command does no harm" {
+  var desk = Desk {}
+  desk.sign_in("amr", "ar")
+  for (line, reply) in [
+    ("STATE wrap", "ERR order"),
+    ("STATE call", "OK call"),
+    ("STATE call", "OK call"),
+    ("SIGNIN", "OK call"),
+    ("STATE wrap", "OK wrap"),
+    ("STATE call", "ERR order"),
+    ("STATE meal", "ERR args"),
+    ("STATE", "ERR args"),
+    ("SIGNOUT", "OK out"),
+    ("SIGNOUT", "OK out"),
+    ("STATE ready", "ERR signed_out"),
+  ] {
+    expect desk.agent("amr", line) == reply
+  }
+
+  expect desk.agent("amr", "TIMES").starts_with("OK 1\n")
+}
+
+test "no time is counted twice if the clock is set back" {
+  var desk = Desk {}
+  desk.sign_in("amr", "ar")
+  desk.wait(1m)
+  expect desk.agent("amr", "STATE call") == "OK call"
+  desk.now -= 2m
+  expect desk.agent("amr", "STATE wrap") == "OK wrap"
+  desk.wait(3m)
+  expect desk.agent("amr", "TIMES").contains("total=120 ready=60 call=0 wrap=60 ")
+}
+
+test "an agent's latest 200 shifts are kept" {
+  var desk = Desk {}
+  desk.sign_in("amr", "ar")
+  desk.sign_in("amr2", "ar")
+  expect desk.agent("amr2", "SIGNOUT") == "OK out"
+  for _ in 0..201 {
+    expect desk.agent("amr", "SIGNIN") == "OK ready"
+    desk.wait(1s)
+    expect desk.agent("amr", "SIGNOUT") == "OK out"
+  }
+
+  expect desk.agent("amr", "TIMES").starts_with("OK 200\n09:00:01 09:00:02 ")
+  expect desk.agent("amr2", "TIMES").starts_with("OK 1\n")
+}
