@@ -3,6 +3,7 @@ import ./leader
 import ./names { Name }
 import ./protocol
 import ./rejection { Rejection }
+import ./reports
 import ./state { State }
 import ./terminal
 
@@ -18,7 +19,10 @@ fn Desk.answer(edit self, run: fn(edit State, Moment) -> Text fails Rejection) -
 }
 
 pub fn Desk.leader(edit self, line: Str) -> Text {
-  @answer((state, _) => leader.run(edit state, protocol.parse_leader_request(line)))
+  @answer((state, now) => match protocol.parse_leader_request(line) {
+    :query(query) => reports.run(state, query, now)
+    :command(command) => leader.run(edit state, command, now)
+  })
 }
 
 pub fn Desk.agent(edit self, name: Name, line: Str) -> Text {

@@ -3,8 +3,16 @@ import ./protocol { LeaderCommand }
 import ./state { State }
 
 // Returns the reply.
-pub fn run(edit state: State, command: LeaderCommand) -> Text {
+pub fn run(edit state: State, command: LeaderCommand, now: Moment) -> Text {
   match command {
-    :enroll(name, languages) => "OK {state.roster.enroll(name, languages)}"
+    :enroll(name, languages) => return "OK {state.roster.enroll(name, languages)}"
+    :replace_token(name) => return "OK {state.roster.replace_token(name)}"
+    :set_languages(name, languages) => state.roster.set_languages(name, languages)
+    :remove(name) => {
+      state.end_shift(name, now)
+      state.roster.remove(name)
+    }
   }
+
+  "OK"
 }

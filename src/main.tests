@@ -88,3 +88,15 @@ test "a terminal can't speak for another agent, or do a leader's work" {
     expect send("amr", "ENROLL friend ar").starts_with("ERR unknown ")
   })
 }
+
+test "a token that's replaced or removed stops working, even on an open connection" {
+  with_server(() => {
+    token = sign_in("amr", "ar")
+    reply = send("leader", each("TOKEN amr", "REMOVE amr"))
+    expect send("amr", "SIGNIN").starts_with("ERR denied ")
+    expect send("old", "AGENT amr {token}").starts_with("ERR denied ")
+    if reply.strip_prefix("OK ") is some(new_token) {
+      expect send("new", "AGENT amr {new_token}\nSTATUS") == "OK amr\nOK ready"
+    }
+  })
+}

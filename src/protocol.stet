@@ -8,7 +8,15 @@ pub type Greeting = leader(token: Text) | agent(name: Name, token: Text)
 
 pub type TerminalCommand = sign_in | sign_out | report(Work) | status | times
 
-pub type LeaderCommand = | enroll(name: Name, languages: Languages)
+pub type LeaderRequest = query(Query) | command(LeaderCommand)
+
+pub type Query = agents | times(Name)
+
+pub type LeaderCommand =
+  | enroll(name: Name, languages: Languages)
+  | set_languages(name: Name, languages: Languages)
+  | replace_token(name: Name)
+  | remove(name: Name)
 
 pub fn parse_greeting(line: [u8]) -> Greeting {
   match words_of(line)[..] {
@@ -30,12 +38,22 @@ pub fn parse_terminal_command(line: [u8]) -> TerminalCommand {
   }
 }
 
-pub fn parse_leader_request(line: [u8]) -> LeaderCommand {
+pub fn parse_leader_request(line: [u8]) -> LeaderRequest {
   match words_of(line)[..] {
-    ["ENROLL", name, languages] => :enroll(parse_name(name), parse_languages(languages))
-    ["ENROLL", ..] => fail Rejection.args
+    ["ENROLL", name, languages] => :command(:enroll(parse_name(name), parse_languages(languages)))
+    ["SPEAKS", name, languages] =>
+      :command(:set_languages(parse_name(name), parse_languages(languages)))
+    ["TOKEN", name] => :command(:replace_token(parse_name(name)))
+    ["REMOVE", name] => :command(:remove(parse_name(name)))
+    ["AGENTS"] => :query(:agents)
+    ["TIMES", name] => :query(:times(parse_name(name)))
+    [word, ..] if is_leader_word(word) => fail Rejection.args
     else => fail Rejection.unknown
   }
+}
+
+fn is_leader_word(word: Str) -> Bool {
+  word is "ENROLL" | "SPEAKS" | "TOKEN" | "REMOVE" | "AGENTS" | "TIMES"
 }
 
 fn words_of(line: [u8]) -> List<Str> { (line.utf8() else fail Rejection.unknown).words().list() }

@@ -9,6 +9,7 @@ pub table Rejection | ends_connection: Bool | message: Str {
   roster_full       | false                 | "the roster has no room for another agent"
   signed_out        | false                 | "the agent isn't signed in"
   order             | false                 | "a call follows ready, and wrap-up follows a call"
+  missing           | false                 | "there's no such agent"
 }
 
 pub fn Rejection.reply(self) -> Text { "ERR {@name} {@message}" }

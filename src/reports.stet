@@ -1,8 +1,18 @@
 // Puts the State into words. Nothing here changes it.
 import ./cairo
 import ./names { Name }
+import ./protocol { Query }
+import ./rejection { Rejection }
 import ./state { State }
 import ./timesheet { Activity, Timesheet }
+
+// Returns the reply to a leader's query.
+pub fn run(state: State, query: Query, now: Moment) -> Text {
+  match query {
+    :agents => agents(state)
+    :times(name) => times(state, name, now)
+  }
+}
 
 fn listing(rows: [Text]) -> Text {
   var reply = "OK {rows.size}"
@@ -15,7 +25,13 @@ pub fn status(state: State, name: Name) -> Text {
   shift.work.name
 }
 
-// Lists an agent's shifts, oldest first.
+fn agents(state: State) -> Text {
+  listing(state.roster.names().map(name => {
+    "{name} {state.roster.languages_of(name).join(",")} {status(state, name)}"
+  }))
+}
+
+// Lists an agent's shifts, oldest first. They're kept when the agent is removed.
 pub fn times(state: State, name: Name, now: Moment) -> Text {
   var rows =
     state.past_timesheets(name).map(sheet => timesheet_row(sheet, cairo.format(sheet.counted_to)))
@@ -23,6 +39,7 @@ pub fn times(state: State, name: Name, now: Moment) -> Text {
     rows.push(timesheet_row(shift.timesheet_at(now), "open"))
   }
 
+  if rows.is_empty() and not state.roster.has(name) { fail Rejection.missing }
   listing(rows)
 }
 

@@ -33,3 +33,29 @@ pub fn Roster.enroll(edit self, name: Name, languages: Languages) -> Text {
 pub fn Roster.accepts(self, name: Name, token_hash: TokenHash) -> Bool {
   @agents.get(name) is some(agent) and agent.token_hash == token_hash
 }
+
+// Returns a new token, and ends the old one.
+pub fn Roster.replace_token(edit self, name: Name) -> Text {
+  edit agent = @agents.get_to_edit(name) else fail Rejection.missing
+  token = new_token()
+  agent.token_hash = hash_of(token)
+  token
+}
+
+pub fn Roster.set_languages(edit self, name: Name, languages: Languages) {
+  edit agent = @agents.get_to_edit(name) else fail Rejection.missing
+  agent.languages = languages
+}
+
+pub fn Roster.remove(edit self, name: Name) {
+  if not @agents.has(name) { fail Rejection.missing }
+  @agents.remove(name)
+}
+
+pub fn Roster.has(self, name: Name) -> Bool { @agents.has(name) }
+
+pub fn Roster.names(self) -> List<Name> { @agents.all().keys() }
+
+pub fn Roster.languages_of(self, name: Name) -> Languages {
+  (@agents.get(name) else panic("the agent is on the roster")).languages
+}

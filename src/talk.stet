@@ -10,6 +10,7 @@ import ./leader
 import ./names { Name }
 import ./protocol
 import ./rejection { Rejection }
+import ./reports
 import ./roster { TokenHash }
 import ./state { database }
 import ./terminal
@@ -71,8 +72,12 @@ fn serve_leader(edit connection: Connection, name: Str) {
 }
 
 fn answer_leader(line: [u8]) -> Text {
-  command = protocol.parse_leader_request(line)
-  database.change(rules.no_caller(), (state, _) => leader.run(edit state, command))
+  match protocol.parse_leader_request(line) {
+    :query(query) => reports.run(database.state(), query, cairo.to_second(Clock.now()))
+    :command(command) => database.change(rules.no_caller(), (state, tx) => {
+      leader.run(edit state, command, cairo.to_second(tx.now))
+    })
+  }
 }
 
 fn serve_terminal(edit connection: Connection, name: Name, token_hash: TokenHash) {
