@@ -1,4 +1,5 @@
 // The desk's time, which is Cairo's, with its daylight saving.
+import time
 import tzdata
 import zone
 
@@ -12,3 +13,9 @@ pub fn format(moment: Moment) -> Text { time_zone.format("%Y-%m-%dT%H:%M:%S%:z",
 
 expect format(Moment.from_seconds(1_799_312_400)) == "2027-01-07T11:00:00+02:00"
 expect format(Moment.from_seconds(1_814_950_800)) == "2027-07-07T12:00:00+03:00"
+
+// Reads RFC 3339 with any offset. A time is refused if `format` couldn't give it back.
+pub fn parse(text: Str) -> Moment? {
+  moment = try time.parse(text)
+  if time.parse(format(moment)) == moment { moment } else { none }
+}

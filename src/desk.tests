@@ -19,7 +19,7 @@ fn Desk.answer(edit self, run: fn(edit State, Moment) -> Text fails Rejection) -
 }
 
 pub fn Desk.leader(edit self, line: Str) -> Text {
-  @answer((state, now) => match protocol.parse_leader_request(line) {
+  @answer((state, now) => match protocol.parse_leader_request(line, now) {
     :query(query) => reports.run(state, query, now)
     :command(command) => leader.run(edit state, command, now)
   })

@@ -12,6 +12,11 @@ pub fn run(edit state: State, command: LeaderCommand, now: Moment) -> Text {
       state.end_shift(name, now)
       state.roster.remove(name)
     }
+    :set_forecast(language, start, forecast) => {
+      state.demand.set_forecast(language, start, forecast, now)
+      return "OK {forecast.required}"
+    }
+    :remove_forecast(language, start) => state.demand.remove_forecast(language, start)
   }
 
   "OK"

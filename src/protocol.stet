@@ -1,4 +1,7 @@
 // Parses a line into a request. README.md lists the commands.
+import ./cairo
+import ./demand { Forecast }
+import ./erlang { AnswerSeconds, CallsPerHour, HandleSeconds, Percent, Target }
 import ./names { Language, Languages, Name }
 import ./rejection { Rejection }
 import ./shift { Work }
@@ -10,13 +13,15 @@ pub type TerminalCommand = sign_in | sign_out | report(Work) | status | times
 
 pub type LeaderRequest = query(Query) | command(LeaderCommand)
 
-pub type Query = agents | times(Name)
+pub type Query = agents | times(Name) | forecasts(Language)
 
 pub type LeaderCommand =
   | enroll(name: Name, languages: Languages)
   | set_languages(name: Name, languages: Languages)
   | replace_token(name: Name)
   | remove(name: Name)
+  | set_forecast(language: Language, start: Moment, forecast: Forecast)
+  | remove_forecast(language: Language, start: Moment)
 
 pub fn parse_greeting(line: [u8]) -> Greeting {
   match words_of(line)[..] {
@@ -38,8 +43,9 @@ pub fn parse_terminal_command(line: [u8]) -> TerminalCommand {
   }
 }
 
-pub fn parse_leader_request(line: [u8]) -> LeaderRequest {
-  match words_of(line)[..] {
+pub fn parse_leader_request(line: [u8], now: Moment) -> LeaderRequest {
+  words = words_of(line)
+  match words[..] {
     ["ENROLL", name, languages] => :command(:enroll(parse_name(name), parse_languages(languages)))
     ["SPEAKS", name, languages] =>
       :command(:set_languages(parse_name(name), parse_languages(languages)))
@@ -47,13 +53,20 @@ pub fn parse_leader_request(line: [u8]) -> LeaderRequest {
     ["REMOVE", name] => :command(:remove(parse_name(name)))
     ["AGENTS"] => :query(:agents)
     ["TIMES", name] => :query(:times(parse_name(name)))
+    ["FORECAST", language, start, ..] => :command(
+      :set_forecast(parse_language(language), parse_minute(start, now), parse_forecast(words[3..]))
+    )
+    ["UNFORECAST", language, start] =>
+      :command(:remove_forecast(parse_language(language), parse_minute(start, now)))
+    ["FORECASTS", language] => :query(:forecasts(parse_language(language)))
     [word, ..] if is_leader_word(word) => fail Rejection.args
     else => fail Rejection.unknown
   }
 }
 
 fn is_leader_word(word: Str) -> Bool {
-  word is "ENROLL" | "SPEAKS" | "TOKEN" | "REMOVE" | "AGENTS" | "TIMES"
+  word is "ENROLL" | "SPEAKS" | "TOKEN" | "REMOVE" | "AGENTS" | "TIMES" | "FORECAST" | "UNFORECAST"
+    | "FORECASTS"
 }
 
 fn words_of(line: [u8]) -> List<Str> { (line.utf8() else fail Rejection.unknown).words().list() }
@@ -71,4 +84,33 @@ fn parse_languages(word: Str) -> Languages {
   }
 
   Languages.of(languages) else fail Rejection.bad_languages
+}
+
+fn parse_minute(word: Str, now: Moment) -> Moment {
+  if word == "now" { return now.round_down(1m) }
+  moment = cairo.parse(word) else fail Rejection.bad_time
+  if moment != moment.round_down(1m) { fail Rejection.bad_time }
+  moment
+}
+
+fn parse_number(word: Str) -> Int { word.parse_digits(10) else fail Rejection.bad_number }
+
+fn parse_forecast(words: [Str]) -> Forecast {
+  [calls, handle, ..] = words else fail Rejection.args
+  Forecast(
+    CallsPerHour.of(parse_number(calls)) else fail Rejection.bad_number,
+    HandleSeconds.of(parse_number(handle)) else fail Rejection.bad_number,
+    parse_target(words[2..]),
+  )
+}
+
+fn parse_target(words: [Str]) -> Target {
+  match words {
+    [] => Target {}
+    [percent, seconds] => Target {
+      percent: Percent.of(parse_number(percent)) else fail Rejection.bad_number,
+      seconds: AnswerSeconds.of(parse_number(seconds)) else fail Rejection.bad_number,
+    }
+    else => fail Rejection.args
+  }
 }

@@ -10,6 +10,11 @@ pub table Rejection | ends_connection: Bool | message: Str {
   signed_out        | false                 | "the agent isn't signed in"
   order             | false                 | "a call follows ready, and wrap-up follows a call"
   missing           | false                 | "there's no such agent"
+  bad_number        | false                 | "a number is malformed or out of range"
+  bad_time          | false                 | "a time is now, or a whole minute such as 2027-01-07T09:30:00+02:00"
+  no_forecast       | false                 | "no forecast starts at that time"
+  languages_full    | false                 | "there's no room for another language"
+  forecasts_full    | false                 | "the language has no room for another forecast"
 }
 
 pub fn Rejection.reply(self) -> Text { "ERR {@name} {@message}" }

@@ -1,6 +1,6 @@
 // Puts the State into words. Nothing here changes it.
 import ./cairo
-import ./names { Name }
+import ./names { Language, Name }
 import ./protocol { Query }
 import ./rejection { Rejection }
 import ./state { State }
@@ -11,6 +11,7 @@ pub fn run(state: State, query: Query, now: Moment) -> Text {
   match query {
     :agents => agents(state)
     :times(name) => times(state, name, now)
+    :forecasts(language) => forecasts(state, language)
   }
 }
 
@@ -46,4 +47,12 @@ pub fn times(state: State, name: Name, now: Moment) -> Text {
 fn timesheet_row(sheet: Timesheet, end: Str) -> Text {
   parts = Activity.all.map(activity => "{activity.name}={sheet.time_in(activity).seconds()}")
   "{cairo.format(sheet.signed_in_at)} {end} total={sheet.signed_in_time().seconds()} {parts.join(" ")}"
+}
+
+fn forecasts(state: State, language: Language) -> Text {
+  listing(state.demand.forecasts_for(language).map(((start, forecast)) => {
+    load = "calls={forecast.calls} handle={forecast.handle}"
+    target = "target={forecast.target.percent}/{forecast.target.seconds}"
+    "{cairo.format(start)} {load} {target} required={forecast.required}"
+  }))
 }

@@ -1,6 +1,7 @@
 // All that the desk saves.
 import server/saved_state
 import server/store
+import ./demand { Demand }
 import ./names { Name }
 import ./rejection { Rejection }
 import ./roster { Roster }
@@ -12,6 +13,7 @@ const timesheets_per_agent = 200
 
 pub data State {
   roster: Roster = Roster(),
+  demand: Demand = Demand(),
   shifts: store.Table<Name, Shift> = store.Table(),                 // the agents who are signed in
   timesheets: store.Table<(Name, Int), Timesheet> = store.Table(),  // their past shifts, numbered
 }

@@ -72,8 +72,9 @@ fn serve_leader(edit connection: Connection, name: Str) {
 }
 
 fn answer_leader(line: [u8]) -> Text {
-  match protocol.parse_leader_request(line) {
-    :query(query) => reports.run(database.state(), query, cairo.to_second(Clock.now()))
+  now = cairo.to_second(Clock.now())
+  match protocol.parse_leader_request(line, now) {
+    :query(query) => reports.run(database.state(), query, now)
     :command(command) => database.change(rules.no_caller(), (state, tx) => {
       leader.run(edit state, command, cairo.to_second(tx.now))
     })
