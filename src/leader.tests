@@ -5,7 +5,7 @@ test "a leader keeps the roster, and a removed agent's timesheets remain" {
   desk.sign_in("dina", "ar")
   expect desk.leader("ENROLL amr ar").starts_with("OK ")
   expect desk.leader("SPEAKS amr en,ar") == "OK"
-  expect desk.leader("AGENTS") == "OK 2\namr en,ar out\ndina ar ready"
+  expect desk.leader("AGENTS") == "OK 2\namr en,ar counts= out\ndina ar counts=ar ready"
   expect desk.leader("TIMES amr") == "OK 0"
 
   desk.wait(1m)

@@ -13,7 +13,7 @@ pub type TerminalCommand = sign_in | sign_out | report(Work) | status | times
 
 pub type LeaderRequest = query(Query) | command(LeaderCommand)
 
-pub type Query = agents | times(Name) | forecasts(Language)
+pub type Query = agents | floor | times(Name) | forecasts(Language)
 
 pub type LeaderCommand =
   | enroll(name: Name, languages: Languages)
@@ -52,6 +52,7 @@ pub fn parse_leader_request(line: [u8], now: Moment) -> LeaderRequest {
     ["TOKEN", name] => :command(:replace_token(parse_name(name)))
     ["REMOVE", name] => :command(:remove(parse_name(name)))
     ["AGENTS"] => :query(:agents)
+    ["FLOOR"] => :query(:floor)
     ["TIMES", name] => :query(:times(parse_name(name)))
     ["FORECAST", language, start, ..] => :command(
       :set_forecast(parse_language(language), parse_minute(start, now), parse_forecast(words[3..]))
@@ -66,7 +67,7 @@ pub fn parse_leader_request(line: [u8], now: Moment) -> LeaderRequest {
 
 fn is_leader_word(word: Str) -> Bool {
   word is "ENROLL" | "SPEAKS" | "TOKEN" | "REMOVE" | "AGENTS" | "TIMES" | "FORECAST" | "UNFORECAST"
-    | "FORECASTS"
+    | "FORECASTS" | "FLOOR"
 }
 
 fn words_of(line: [u8]) -> List<Str> { (line.utf8() else fail Rejection.unknown).words().list() }

@@ -1,5 +1,6 @@
 // Puts the State into words. Nothing here changes it.
 import ./cairo
+import ./floor { Floor }
 import ./names { Language, Name }
 import ./protocol { Query }
 import ./rejection { Rejection }
@@ -9,7 +10,8 @@ import ./timesheet { Activity, Timesheet }
 // Returns the reply to a leader's query.
 pub fn run(state: State, query: Query, now: Moment) -> Text {
   match query {
-    :agents => agents(state)
+    :agents => agents(state, now)
+    :floor => staffing(state, now)
     :times(name) => times(state, name, now)
     :forecasts(language) => forecasts(state, language)
   }
@@ -26,9 +28,20 @@ pub fn status(state: State, name: Name) -> Text {
   shift.work.name
 }
 
-fn agents(state: State) -> Text {
+fn staffing(state: State, now: Moment) -> Text {
+  rows = Floor(state, now).staffing(state.demand).map((language, level) => {
+    "{language} required={level.required} staffed={level.staffed}"
+  })
+
+  listing(rows.sorted())
+}
+
+fn agents(state: State, now: Moment) -> Text {
+  assignments = Floor(state, now).assignments(state.demand)
   listing(state.roster.names().map(name => {
-    "{name} {state.roster.languages_of(name).join(",")} {status(state, name)}"
+    languages = state.roster.languages_of(name).join(",")
+    counted: Str = if assignments.get(name) is some(language) { language } else { "" }
+    "{name} {languages} counts={counted} {status(state, name)}"
   }))
 }
 

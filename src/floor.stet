@@ -1,0 +1,67 @@
+// The agents who are signed in and the languages in demand, numbered as cover.stet needs them.
+import ./cover { Cover, LanguageSet, Needs }
+import ./demand { Demand }
+import ./names { Language, Languages, Name, max_languages }
+import ./shift { Shift }
+import ./state { State }
+
+pub data Member { name: Name, languages: Languages, shift: Shift }
+
+pub data Floor { now: Moment, languages: List<Language>, members: List<Member> }
+
+pub fn Floor.new(state: State, now: Moment) -> Floor {
+  members = state.shifts.all().map(row => {
+    name = row.key()
+    Member { languages: state.roster.languages_of(name), shift: row.value(), name }
+  })
+
+  Floor { now, languages: state.demand.languages(), members }
+}
+
+fn Floor.skills_of(self, member: Member) -> LanguageSet {
+  var skills = cover.no_languages
+  for language in member.languages {
+    if @languages.find(language) is some(index) { skills[index] = true }
+  }
+
+  skills
+}
+
+fn Floor.needs_at(self, demand: Demand, at: Moment) -> Needs {
+  var needs: Needs = [0; max_languages]
+  for index, language in @languages { needs[index] = demand.required(language, at) }
+  needs
+}
+
+// The language that each agent at work counts toward. For a spare one, that's their main language.
+pub fn Floor.assignments(self, demand: Demand) -> Map<Name, Language> {
+  var present = Cover(@members.map(member => @skills_of(member)))
+  present.assign(@needs_at(demand, @now), @members.map(_ => false))
+
+  var assignments = Map<Name, Language>()
+  for agent, member in @members {
+    match present.posts[agent] {
+      :on(language) => assignments[member.name] = @languages[language]
+      :spare => assignments[member.name] = member.languages[0]
+      :away => {}
+    }
+  }
+
+  assignments
+}
+
+pub data Staffing { required: Size = 0, staffed: Size = 0 }
+
+// Has every language that's in demand, or that an agent counts toward.
+pub fn Floor.staffing(self, demand: Demand) -> Map<Language, Staffing> {
+  var staffing = Map<Language, Staffing>()
+  for language in @languages {
+    staffing[language] = Staffing { required: demand.required(language, @now) }
+  }
+
+  for _, language in @assignments(demand) {
+    staffing.get_or_insert(language, Staffing {}).staffed += 1
+  }
+
+  staffing
+}

@@ -1,0 +1,22 @@
+import ./desk { Desk }
+
+test "a bilingual agent counts toward one language, and moves to where they're needed" {
+  var desk = Desk {}
+  for language in ["ar", "en"] {
+    expect desk.leader("FORECAST {language} now 1 180") == "OK 1"
+  }
+
+  desk.sign_in("amr", "en,ar")
+  expect desk.leader("FLOOR") == "OK 2\nar required=1 staffed=1\nen required=1 staffed=0"
+
+  desk.sign_in("dina", "ar")
+  expect desk.leader("FLOOR") == "OK 2\nar required=1 staffed=1\nen required=1 staffed=1"
+  expect desk.leader("AGENTS") == "OK 2\namr en,ar counts=en ready\ndina ar counts=ar ready"
+}
+
+test "a spare agent counts toward their main language, even if it has no forecast" {
+  var desk = Desk {}
+  expect desk.leader("FORECAST en now 0 180") == "OK 0"
+  desk.sign_in("amr", "de,en")
+  expect desk.leader("FLOOR") == "OK 2\nde required=0 staffed=1\nen required=0 staffed=0"
+}
