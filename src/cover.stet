@@ -86,6 +86,12 @@ pub fn Cover.relieve(edit self, agent: Size) -> Bool {
   true
 }
 
+pub fn Cover.dismiss(edit self, agent: Size) {
+  require agent < @posts.size and @posts[agent] is not :on(_)
+
+  @posts[agent] = :away
+}
+
 // Gives a language one more agent, if that can be done at no cost to the others.
 fn Cover.recruit(edit self, language: LanguageIndex) -> Bool {
   var visited = @exhausted

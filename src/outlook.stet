@@ -1,0 +1,62 @@
+// The staffing that's expected in the minutes ahead, and where a break fits into it. Minute 0 is
+// the one that's under way. Forecasts start and breaks end on whole minutes, so nothing is expected
+// to change within one.
+import ./cover { Cover, LanguageSet, Needs }
+
+// The minutes from `from` up to `to`, not including `to`.
+pub data Span { from: Int, to: Int }
+
+pub data Outlook {
+  skills: List<LanguageSet>,  // for each agent
+  absences: List<Span?>,      // for each agent
+  needs: List<Needs>,         // for each minute
+}
+
+fn Outlook.away_in(self, minute: Int) -> List<Bool> {
+  @absences.map(absence => absence is some(span) and span.from <= minute < span.to)
+}
+
+// Returns a Cover for each minute.
+pub fn Outlook.covers(self) -> List<Cover> {
+  var covers = List<Cover>(), latest = Cover(@skills)
+  for minute, needs in @needs {
+    latest.assign(needs, @away_in(minute))
+    covers.push(latest)
+  }
+
+  covers
+}
+
+// A break does no harm if the agent can be spared for all of it. Each minute in which they can't
+// adds the number of places that would be empty, so breaks that have to be taken are spread out.
+pub data Slot { start: Int, harm: Int }
+
+// Returns the earliest of the spans that do the least harm. They have to be in order, and the
+// agent can't have an absence already.
+pub fn Outlook.best_slot(self, agent: Size, spans: [Span]) -> Slot {
+  require not spans.is_empty()
+
+  var slots = List<Slot>(), harms = List<Int>(), latest = Cover(@skills)
+  for span in spans {
+    for minute in harms.size..span.to {
+      latest.assign(@needs[minute], @away_in(minute))
+      harms.push(if latest.relieve(agent) { 0 } else { latest.missing(@needs[minute]) + 1 })
+    }
+
+    slot = Slot { start: span.from, harm: harms[span.from..span.to].sum() }
+    if slot.harm == 0 { return slot }
+    slots.push(slot)
+  }
+
+  slots.min_by(slot => slot.harm) else panic("there's a slot for each span")
+}
+
+// Marks an agent as away in all of these minutes, if they can be spared in all of them.
+pub fn send_away(edit covers: [Cover], agent: Size) -> Bool {
+  for edit minute in covers {
+    if not minute.relieve(agent) { return false }
+  }
+
+  for edit minute in covers { minute.dismiss(agent) }
+  true
+}
