@@ -15,6 +15,9 @@ pub table Rejection | ends_connection: Bool | message: Str {
   no_forecast       | false                 | "no forecast starts at that time"
   languages_full    | false                 | "there's no room for another language"
   forecasts_full    | false                 | "the language has no room for another forecast"
+  on_break          | false                 | "the agent is on a break"
+  has_booking       | false                 | "a meal or a prayer is already booked"
+  no_offer          | false                 | "there's no offer to accept, or it has lapsed"
 }
 
 pub fn Rejection.reply(self) -> Text { "ERR {@name} {@message}" }

@@ -1,7 +1,10 @@
 // One agent's state, from when they sign in until they sign out.
 import server/store
+import ./breaks { Break, Kind }
 import ./rejection { Rejection }
 import ./timesheet { Activity, Timesheet }
+
+const time_to_accept = 2m
 
 // The states that a terminal reports.
 pub table Work | activity: Activity {
@@ -18,20 +21,86 @@ table can_follow(from: Work, to: Work) -> Bool {
   _               | _      => false
 }
 
-pub type Shift { pub readonly work: Work, sheet: Timesheet }
+pub type Shift {
+  pub readonly work: Work,  // It stays ready during a break.
+  pub readonly time_off: Break? = none,
+  sheet: Timesheet,
+}
 
 pub Shift is store.Row
 
 pub fn Shift.new(now: Moment) -> Shift { Shift { work: :ready, sheet: Timesheet(now) } }
 
+pub fn Shift.is_on_break(self) -> Bool { @time_off?.stage is some(:running(_)) }
+
+fn Shift.activity(self) -> Activity {
+  if @time_off is some(Break { kind, stage: :running(_) }) { kind.activity } else { @work.activity }
+}
+
 pub fn Shift.timesheet_at(self, now: Moment) -> Timesheet {
   var sheet = @sheet
-  sheet.count(@work.activity, now)
+  sheet.count(@activity(), now)
   sheet
 }
 
+// The kind of break whose time has come, if the agent is free to take it.
+pub fn Shift.due_break(self, now: Moment) -> Kind? {
+  some(Break { kind, stage: :booked(start) }) = @time_off else return none
+  if start <= now and @work is :ready { kind } else { none }
+}
+
+// ## What the agent does
+
 pub fn Shift.report(edit self, work: Work, now: Moment) {
+  if @is_on_break() { fail Rejection.on_break }
   if not can_follow(@work, work) { fail Rejection.order }
   @sheet = @timesheet_at(now)
   @work = work
+}
+
+pub fn Shift.accept_offer(edit self, now: Moment) {
+  Break { kind, stage } = @time_off else fail Rejection.no_offer
+  :offered(start, accept_by) = stage else return  // It has been accepted already.
+  if now >= accept_by { fail Rejection.no_offer }
+  @time_off = Break { kind, stage: :booked(start) }
+}
+
+pub fn Shift.give_up_break(edit self) {
+  if @is_on_break() { fail Rejection.on_break }
+  @time_off = none
+}
+
+pub fn Shift.come_back(edit self, now: Moment) {
+  if not @is_on_break() { return }
+  @sheet = @timesheet_at(now)
+  @time_off = none
+}
+
+// ## What the desk does
+
+// Makes way for a new request, by dropping an offer or a rest that hasn't begun.
+pub fn Shift.make_way(edit self) {
+  match @time_off {
+    some(Break { stage: :running(_), .. }) => fail Rejection.on_break
+    some(Break { kind, stage: :booked(_) }) if kind.is_protected => fail Rejection.has_booking
+    else => @time_off = none
+  }
+}
+
+pub fn Shift.offer(edit self, kind: Kind, start: Moment, now: Moment) {
+  require @time_off is none
+
+  @time_off = Break { kind, stage: :offered(start, breaks.nearest_minute(now + time_to_accept)) }
+}
+
+pub fn Shift.book(edit self, kind: Kind, start: Moment) {
+  require @time_off is none
+
+  @time_off = Break { kind, stage: :booked(start) }
+}
+
+pub fn Shift.start_break(edit self, now: Moment) {
+  kind = @due_break(now) else panic("only a break that's due is started")
+  @sheet = @timesheet_at(now)
+  @time_off = Break { kind, stage: :running(kind.end_from(now)) }
 }
