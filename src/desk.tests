@@ -37,3 +37,17 @@ pub fn Desk.sign_in(edit self, name: Name, languages: Str) {
   expect @leader("ENROLL {name} {languages}").starts_with("OK ")
   expect @agent(name, "SIGNIN") == "OK ready"
 }
+
+// Sets a forecast that needs from 0 to 3 agents. `start` is "now", or a time such as "09:30".
+pub fn Desk.forecast(edit self, language: Str, start: Str, required: Size) {
+  time = if start == "now" { "now" } else { "2027-01-07T{start}:00+02:00" }
+  expect @leader("FORECAST {language} {time} {[0, 1, 10, 20][required]} 180") == "OK {required}"
+}
+
+// Returns a desk where these agents speak Arabic, which needs that many of them.
+pub fn arabic_desk(agents: [Name], required: Size) -> Desk {
+  var desk = Desk {}
+  for name in agents { desk.sign_in(name, "ar") }
+  desk.forecast("ar", "now", required)
+  desk
+}

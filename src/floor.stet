@@ -2,6 +2,7 @@
 import ./cover { Cover, LanguageSet, Needs }
 import ./demand { Demand }
 import ./names { Language, Languages, Name, max_languages }
+import ./outlook { Outlook, Span }
 import ./shift { Shift }
 import ./state { State }
 
@@ -33,10 +34,12 @@ fn Floor.needs_at(self, demand: Demand, at: Moment) -> Needs {
   needs
 }
 
+// ## The present
+
 // The language that each agent at work counts toward. For a spare one, that's their main language.
 pub fn Floor.assignments(self, demand: Demand) -> Map<Name, Language> {
   var present = Cover(@members.map(member => @skills_of(member)))
-  present.assign(@needs_at(demand, @now), @members.map(_ => false))
+  present.assign(@needs_at(demand, @now), @members.map(member => member.shift.is_on_break()))
 
   var assignments = Map<Name, Language>()
   for agent, member in @members {
@@ -64,4 +67,30 @@ pub fn Floor.staffing(self, demand: Demand) -> Map<Language, Staffing> {
   }
 
   staffing
+}
+
+// ## The minutes ahead, counted from the one that's under way
+
+pub fn minute_of(moment: Moment, now: Moment) -> Int { (moment - now.round_down(1m)) / 1m }
+
+pub fn start_of(minute: Int, now: Moment) -> Moment { max(now, now.round_down(1m) + 1m * minute) }
+
+pub fn span_of(from: Moment, to: Moment, now: Moment) -> Span {
+  Span { from: minute_of(from, now), to: minute_of(to, now) }
+}
+
+pub fn Floor.outlook(self, demand: Demand, until: Moment) -> Outlook {
+  Outlook {
+    skills: @members.map(member => @skills_of(member)),
+    absences: @members.map(member => @absence_of(member)),
+    needs: List.filled_by(
+      minute_of(until, @now),
+      minute => @needs_at(demand, start_of(minute, @now)),
+    ),
+  }
+}
+
+fn Floor.absence_of(self, member: Member) -> Span? {
+  (from, to) = (try member.shift.time_off).time_away(@now)
+  span_of(from, to, @now)
 }

@@ -1,9 +1,16 @@
 // A leader's commands. Each edits a draft of the State, which is discarded if it's rejected.
 import ./protocol { LeaderCommand }
+import ./schedule
 import ./state { State }
 
 // Returns the reply.
 pub fn run(edit state: State, command: LeaderCommand, now: Moment) -> Text {
+  reply = apply(edit state, command, now)
+  schedule.settle(edit state, now)
+  reply
+}
+
+fn apply(edit state: State, command: LeaderCommand, now: Moment) -> Text {
   match command {
     :enroll(name, languages) => return "OK {state.roster.enroll(name, languages)}"
     :replace_token(name) => return "OK {state.roster.replace_token(name)}"

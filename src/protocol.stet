@@ -1,4 +1,5 @@
 // Parses a line into a request. README.md lists the commands.
+import ./breaks { Kind }
 import ./cairo
 import ./demand { Forecast }
 import ./erlang { AnswerSeconds, CallsPerHour, HandleSeconds, Percent, Target }
@@ -9,7 +10,16 @@ import ./shift { Work }
 // A connection's first line.
 pub type Greeting = leader(token: Text) | agent(name: Name, token: Text)
 
-pub type TerminalCommand = sign_in | sign_out | report(Work) | status | times
+pub type TerminalCommand =
+  | sign_in
+  | sign_out
+  | report(Work)
+  | request(Kind)
+  | accept
+  | cancel
+  | back
+  | status
+  | times
 
 pub type LeaderRequest = query(Query) | command(LeaderCommand)
 
@@ -36,11 +46,20 @@ pub fn parse_terminal_command(line: [u8]) -> TerminalCommand {
     ["SIGNIN"] => :sign_in
     ["SIGNOUT"] => :sign_out
     ["STATE", work] => :report(Work.from_name(work) else fail Rejection.args)
+    ["REQUEST", kind] => :request(parse_kind(kind))
+    ["ACCEPT"] => :accept
+    ["CANCEL"] => :cancel
+    ["BACK"] => :back
     ["STATUS"] => :status
     ["TIMES"] => :times
-    ["SIGNIN" | "SIGNOUT" | "STATE" | "STATUS" | "TIMES", ..] => fail Rejection.args
+    [word, ..] if is_terminal_word(word) => fail Rejection.args
     else => fail Rejection.unknown
   }
+}
+
+fn is_terminal_word(word: Str) -> Bool {
+  word is "SIGNIN" | "SIGNOUT" | "STATE" | "REQUEST" | "ACCEPT" | "CANCEL" | "BACK" | "STATUS"
+    | "TIMES"
 }
 
 pub fn parse_leader_request(line: [u8], now: Moment) -> LeaderRequest {
@@ -71,6 +90,8 @@ fn is_leader_word(word: Str) -> Bool {
 }
 
 fn words_of(line: [u8]) -> List<Str> { (line.utf8() else fail Rejection.unknown).words().list() }
+
+fn parse_kind(word: Str) -> Kind { Kind.from_name(word) else fail Rejection.args }
 
 fn parse_name(word: Str) -> Name { Name.of(word) else fail Rejection.bad_name }
 

@@ -18,6 +18,7 @@ pub table Rejection | ends_connection: Bool | message: Str {
   on_break          | false                 | "the agent is on a break"
   has_booking       | false                 | "a meal or a prayer is already booked"
   no_offer          | false                 | "there's no offer to accept, or it has lapsed"
+  no_room           | false                 | "the agent can't be spared for a rest"
 }
 
 pub fn Rejection.reply(self) -> Text { "ERR {@name} {@message}" }

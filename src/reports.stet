@@ -1,4 +1,5 @@
 // Puts the State into words. Nothing here changes it.
+import ./breaks { Break }
 import ./cairo
 import ./floor { Floor }
 import ./names { Language, Name }
@@ -25,7 +26,15 @@ fn listing(rows: [Text]) -> Text {
 
 pub fn status(state: State, name: Name) -> Text {
   shift = state.shifts.get(name) else return "out"
-  shift.work.name
+  Break { kind, stage } = shift.time_off else return shift.work.name
+  match stage {
+    :offered(start, accept_by) => {
+      terms = "at={cairo.format(start)} accept_by={cairo.format(accept_by)}"
+      "{shift.work.name} offered {kind.name} {terms}"
+    }
+    :booked(start) => "{shift.work.name} booked {kind.name} at={cairo.format(start)}"
+    :running(ends) => "break {kind.name} until={cairo.format(ends)}"
+  }
 }
 
 fn staffing(state: State, now: Moment) -> Text {

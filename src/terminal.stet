@@ -2,6 +2,7 @@
 import ./names { Name }
 import ./protocol { TerminalCommand }
 import ./reports
+import ./schedule
 import ./shift { Shift }
 import ./state { State }
 
@@ -11,9 +12,21 @@ pub fn run(edit state: State, name: Name, command: TerminalCommand, now: Moment)
     :sign_in => if not state.shifts.has(name) { state.shifts.insert(name, Shift(now)) }
     :sign_out => state.end_shift(name, now)
     :report(work) => state.shift_to_edit(name).report(work, now)
+    :request(kind) => schedule.request(edit state, name, kind, now)
+    :accept => state.shift_to_edit(name).accept_offer(now)
+    :cancel => state.shift_to_edit(name).give_up_break()
+    :back => state.shift_to_edit(name).come_back(now)
     :status => {}
     :times => return reports.times(state, name, now)
   }
 
+  is_break_due = state.shifts.get(name)?.due_break(now) is not none
+  if is_break_due or changes_staffing(command) { schedule.settle(edit state, now) }
   "OK {reports.status(state, name)}"
+}
+
+// Settling looks at the whole floor, so the commonest commands skip it.
+table changes_staffing(command: TerminalCommand) -> Bool {
+  :report(_) or :status or :times => false
+  _                               => true
 }

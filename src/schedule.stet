@@ -1,0 +1,74 @@
+// Decides when breaks are taken.
+import ./breaks { Kind }
+import ./floor { Floor }
+import ./names { Name }
+import ./outlook { Slot }
+import ./rejection { Rejection }
+import ./state { State }
+
+// Books a break for now, or offers a later time. Breaks that others have been offered or have
+// booked count as absences, so that nobody's slot is given away.
+pub fn request(edit state: State, name: Name, kind: Kind, now: Moment) {
+  // Asking again for the same kind of break keeps the agent's place.
+  if state.shifts.get(name)?.time_off?.kind == kind { return }
+
+  state.shift_to_edit(name).make_way()
+  slot = best_slot(state, name, kind, kind.max_wait, now)
+  if slot.harm > 0 and not kind.is_protected { fail Rejection.no_room }
+
+  if slot.start == 0 {
+    state.shift_to_edit(name).book(kind, now)
+  } else {
+    state.shift_to_edit(name).offer(kind, floor.start_of(slot.start, now), now)
+  }
+}
+
+fn best_slot(state: State, name: Name, kind: Kind, max_wait: Duration, now: Moment) -> Slot {
+  spans = List.filled_by(max_wait / 1m + 1, minute => {
+    start = floor.start_of(minute, now)
+    floor.span_of(start, kind.end_from(start), now)
+  })
+
+  present = Floor(state, now)
+  agent =
+    present.members.find_where(member => member.name == name) else panic("the agent is signed in")
+  present.outlook(state.demand, kind.end_from(now + max_wait)).best_slot(agent, spans)
+}
+
+// Does all that's due. Call it after any change that may affect staffing.
+pub fn settle(edit state: State, now: Moment) {
+  for (name, shift) in state.shifts.all().to_list() {
+    if shift.due_break(now) is some(kind) and kind.is_protected {
+      state.shift_to_edit(name).start_break(now)
+    }
+  }
+
+  settle_rests(edit state, now)
+}
+
+// This is the only place where a rest starts. Its booking may be hours old, so staffing is checked
+// again, and the rest stays booked until the agent can be spared.
+fn settle_rests(edit state: State, now: Moment) {
+  present = Floor(state, now)
+  var expected = present.outlook(state.demand, Kind.rest.end_from(now))
+  var due = List<(Moment, Size)>()
+  for agent, member in present.members {
+    time_off = member.shift.time_off else continue
+    if time_off.kind.is_protected { continue }
+    match time_off.stage {
+      :offered(start, _) | :booked(start) => {
+        expected.absences[agent] = none
+        if member.shift.due_break(now) is not none { due.push((start, agent)) }
+      }
+      :running(_) => {}
+    }
+  }
+
+  if due.is_empty() { return }
+  var covers = expected.covers()
+  for (_, agent) in due.sorted() {
+    if outlook.send_away(edit covers, agent) {
+      state.shift_to_edit(present.members[agent].name).start_break(now)
+    }
+  }
+}

@@ -1,0 +1,99 @@
+import ./desk { Desk, arabic_desk }
+
+test "a rest is granted if the agent can be spared, and otherwise a later time is offered" {
+  var desk = arabic_desk(["amr", "dina", "omar"], 2)
+  expect desk.agent("amr", "REQUEST rest") == "OK break rest until=09:15:00"
+  expect desk.agent("dina", "REQUEST rest")
+    == "OK ready offered rest at=09:15:00 accept_by=09:02:00"
+  expect desk.agent("omar", "REQUEST rest")
+    == "OK ready offered rest at=09:30:00 accept_by=09:02:00"
+  for line in ["ACCEPT", "ACCEPT", "REQUEST rest", "BACK"] {
+    expect desk.agent("dina", line) == "OK ready booked rest at=09:15:00"
+  }
+
+  expect desk.leader("FLOOR") == "OK 1\nar required=2 staffed=2"
+  for name in ["dina", "omar"] { expect desk.agent(name, "CANCEL") == "OK ready" }
+  expect desk.agent("omar", "REQUEST rest").starts_with("OK ready offered rest at=09:15:00 ")
+}
+
+test "a rest doesn't run into a peak" {
+  var desk = arabic_desk(["amr", "dina"], 1)
+  desk.forecast("ar", "09:14", 2)
+  expect desk.agent("amr", "REQUEST rest") == "ERR no_room"
+  desk.forecast("ar", "13:00", 1)
+  expect desk.agent("amr", "REQUEST rest").starts_with("OK ready offered rest at=13:00:00 ")
+}
+
+test "a break that's granted during a call holds its slot, and starts after wrap-up" {
+  var desk = arabic_desk(["amr", "dina"], 1)
+  expect desk.agent("amr", "STATE call") == "OK call"
+  expect desk.agent("amr", "REQUEST rest") == "OK call booked rest at=09:00:00"
+  desk.wait(3m)
+  expect desk.agent("dina", "REQUEST rest").starts_with("OK ready offered rest at=09:18:00 ")
+  expect desk.agent("amr", "STATE wrap") == "OK wrap booked rest at=09:00:00"
+  expect desk.agent("amr", "STATE ready") == "OK break rest until=09:18:00"
+}
+
+test "booked rests wait for a colleague who's late, and then go in their order" {
+  var desk = arabic_desk(["amr", "dina", "omar"], 2)
+  expect desk.agent("amr", "REQUEST rest") == "OK break rest until=09:15:00"
+  for name in ["omar", "dina"] {
+    _ = desk.agent(name, "REQUEST rest")
+    _ = desk.agent(name, "ACCEPT")
+  }
+
+  desk.wait(40m)
+  expect desk.agent("omar", "STATUS") == "OK ready booked rest at=09:15:00"
+  expect desk.agent("amr", "BACK") == "OK ready"
+  expect desk.agent("dina", "STATUS") == "OK ready booked rest at=09:30:00"
+  expect desk.agent("omar", "STATUS") == "OK break rest until=09:55:00"
+}
+
+test "one bilingual agent can't cover a rest in each language" {
+  var desk = arabic_desk(["amr"], 1)
+  desk.sign_in("dina", "ar,en")
+  desk.sign_in("omar", "en")
+  desk.forecast("en", "now", 1)
+  expect desk.agent("amr", "REQUEST rest") == "OK break rest until=09:15:00"
+  expect desk.agent("omar", "REQUEST rest").starts_with("OK ready offered rest at=09:15:00 ")
+}
+
+test "a short language only keeps in the agents who help it, directly or by freeing another" {
+  var desk = arabic_desk(["amr"], 1)
+  desk.sign_in("dina", "ar,fr")
+  desk.forecast("fr", "now", 3)
+  expect desk.agent("amr", "REQUEST rest") == "ERR no_room"
+
+  desk.sign_in("omar", "ar")
+  expect desk.agent("dina", "REQUEST rest") == "ERR no_room"
+  expect desk.agent("amr", "REQUEST rest") == "OK break rest until=09:15:00"
+}
+
+test "a protected break is granted at once if waiting wouldn't help" {
+  var desk = arabic_desk(["amr"], 3)
+  expect desk.agent("amr", "REQUEST prayer") == "OK break prayer until=09:10:00"
+  expect desk.agent("amr", "REQUEST meal") == "ERR on_break"
+  expect desk.agent("amr", "BACK") == "OK ready"
+  expect desk.agent("amr", "REQUEST meal") == "OK break meal until=09:30:00"
+}
+
+test "protected breaks are spread out on a short floor, but only within their longest wait" {
+  var desk = arabic_desk(["amr", "dina", "omar"], 3)
+  expect desk.agent("amr", "REQUEST meal") == "OK break meal until=09:30:00"
+  expect desk.agent("dina", "REQUEST meal").starts_with("OK ready offered meal at=09:30:00 ")
+  expect desk.agent("omar", "REQUEST meal").starts_with("OK ready offered meal at=10:00:00 ")
+  expect desk.agent("omar", "REQUEST prayer") == "OK break prayer until=09:10:00"
+}
+
+test "a booked prayer starts on time, however demand has grown" {
+  var desk = arabic_desk(["amr", "dina"], 1)
+  expect desk.agent("amr", "REQUEST prayer") == "OK break prayer until=09:10:00"
+  _ = desk.agent("dina", "REQUEST prayer")
+  expect desk.agent("dina", "ACCEPT") == "OK ready booked prayer at=09:10:00"
+  expect desk.agent("dina", "REQUEST rest") == "ERR has_booking"
+
+  desk.forecast("ar", "now", 3)
+  expect desk.agent("amr", "STATUS") == "OK break prayer until=09:10:00"
+  desk.wait(10m)
+  expect desk.agent("dina", "STATUS") == "OK break prayer until=09:20:00"
+}
