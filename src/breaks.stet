@@ -11,7 +11,7 @@ pub table Kind | length: Duration | max_wait: Duration | is_protected: Bool | ac
 pub type Stage =
   | offered(start: Moment, accept_by: Moment)  // Its slot is held meanwhile.
   | booked(start: Moment)
-  | running(ends: Moment)
+  | running(ends: Moment, is_recalled: Bool)
 
 pub data Break { kind: Kind, stage: Stage }
 
@@ -20,11 +20,14 @@ pub fn nearest_minute(moment: Moment) -> Moment { (moment + 30s).round_down(1m) 
 // A break that starts a few seconds late still ends in time for the one that's booked after it.
 pub fn Kind.end_from(self, start: Moment) -> Moment { nearest_minute(start + @length) }
 
+// An agent who's recalled needs two minutes to get back to their seat.
+pub fn earliest_return(now: Moment) -> Moment { nearest_minute(now + 2m) }
+
 // When the agent is expected to leave and to be back. One who's late is expected to stay away for
 // the length of a rest, so that no rest starts in the hope of their return.
 pub fn Break.time_away(self, now: Moment) -> (Moment, Moment) {
   match @stage {
     :offered(start, _) | :booked(start) => (max(start, now), @kind.end_from(max(start, now)))
-    :running(ends) => (now, if now < ends { ends } else { Kind.rest.end_from(now) })
+    :running(ends, _) => (now, if now < ends { ends } else { Kind.rest.end_from(now) })
   }
 }

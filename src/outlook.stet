@@ -60,3 +60,13 @@ pub fn send_away(edit covers: [Cover], agent: Size) -> Bool {
   for edit minute in covers { minute.dismiss(agent) }
   true
 }
+
+// Marks an agent as away until the first minute of the span in which they're needed, and returns
+// that minute if there is one.
+pub fn keep_away(edit covers: [Cover], agent: Size, span: Span) -> Int? {
+  for minute in span.from..span.to {
+    if not send_away(edit covers[minute..minute + 1], agent) { return minute }
+  }
+
+  none
+}

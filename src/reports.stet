@@ -33,7 +33,8 @@ pub fn status(state: State, name: Name) -> Text {
       "{shift.work.name} offered {kind.name} {terms}"
     }
     :booked(start) => "{shift.work.name} booked {kind.name} at={cairo.format(start)}"
-    :running(ends) => "break {kind.name} until={cairo.format(ends)}"
+    :running(ends, false) => "break {kind.name} until={cairo.format(ends)}"
+    :running(ends, true) => "break {kind.name} until={cairo.format(ends)} recalled"
   }
 }
 

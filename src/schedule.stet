@@ -1,5 +1,5 @@
 // Decides when breaks are taken.
-import ./breaks { Kind }
+import ./breaks { Break, Kind }
 import ./floor { Floor }
 import ./names { Name }
 import ./outlook { Slot }
@@ -46,26 +46,40 @@ pub fn settle(edit state: State, now: Moment) {
   settle_rests(edit state, now)
 }
 
-// This is the only place where a rest starts. Its booking may be hours old, so staffing is checked
-// again, and the rest stays booked until the agent can be spared.
+// Gives out the room that protected breaks leave: first to the rests that are running, and then to
+// those that are due. It starts from an outlook that has as little rest in it as possible.
 fn settle_rests(edit state: State, now: Moment) {
   present = Floor(state, now)
+  earliest_return = breaks.earliest_return(now)
   var expected = present.outlook(state.demand, Kind.rest.end_from(now))
-  var due = List<(Moment, Size)>()
+  var running = List<(Moment, Size)>(), due = List<(Moment, Size)>()
   for agent, member in present.members {
-    time_off = member.shift.time_off else continue
-    if time_off.kind.is_protected { continue }
-    match time_off.stage {
+    some(Break { kind: :rest, stage }) = member.shift.time_off else continue
+    match stage {
       :offered(start, _) | :booked(start) => {
         expected.absences[agent] = none
         if member.shift.due_break(now) is not none { due.push((start, agent)) }
       }
-      :running(_) => {}
+      :running(ends, _) => if ends > earliest_return {
+        expected.absences[agent] = floor.span_of(now, earliest_return, now)
+        running.push((ends, agent))
+      }
     }
   }
 
-  if due.is_empty() { return }
+  if running.is_empty() and due.is_empty() { return }
   var covers = expected.covers()
+
+  // If someone has to be recalled, it's whoever has the least of their rest left.
+  for (ends, agent) in reverse running.sorted() {
+    if outlook.keep_away(edit covers, agent, floor.span_of(earliest_return, ends, now))
+        is some(needed) {
+      state.shift_to_edit(present.members[agent].name).recall(floor.start_of(needed, now))
+    }
+  }
+
+  // This is the only place where a rest starts. Its booking may be hours old, so staffing is
+  // checked again, and the rest stays booked until the agent can be spared.
   for (_, agent) in due.sorted() {
     if outlook.send_away(edit covers, agent) {
       state.shift_to_edit(present.members[agent].name).start_break(now)

@@ -97,3 +97,27 @@ test "a booked prayer starts on time, however demand has grown" {
   desk.wait(10m)
   expect desk.agent("dina", "STATUS") == "OK break prayer until=09:20:00"
 }
+
+test "when demand grows, only as many rests are recalled as it takes, the oldest first" {
+  var desk = arabic_desk(["amr", "dina", "omar", "sara"], 1)
+  expect desk.agent("sara", "REQUEST meal") == "OK break meal until=09:30:00"
+  expect desk.agent("dina", "REQUEST rest") == "OK break rest until=09:15:00"
+  desk.wait(1m)
+  expect desk.agent("amr", "REQUEST rest") == "OK break rest until=09:16:00"
+
+  for _ in 0..2 { desk.forecast("ar", "now", 2) }
+  expect desk.agent("dina", "STATUS") == "OK break rest until=09:03:00 recalled"
+  expect desk.agent("amr", "STATUS") == "OK break rest until=09:16:00"
+
+  desk.forecast("ar", "09:10", 3)
+  expect desk.agent("amr", "STATUS") == "OK break rest until=09:10:00 recalled"
+  expect desk.agent("sara", "STATUS") == "OK break meal until=09:30:00"
+}
+
+test "a rest is recalled if the colleague who covers it leaves" {
+  var desk = arabic_desk(["amr", "dina"], 1)
+  expect desk.agent("amr", "REQUEST rest") == "OK break rest until=09:15:00"
+  line = each("SIGNOUT", "REMOVE dina", "SPEAKS dina en")
+  _ = if line == "SIGNOUT" { desk.agent("dina", line) } else { desk.leader(line) }
+  expect desk.agent("amr", "STATUS") == "OK break rest until=09:02:00 recalled"
+}

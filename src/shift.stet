@@ -31,10 +31,14 @@ pub Shift is store.Row
 
 pub fn Shift.new(now: Moment) -> Shift { Shift { work: :ready, sheet: Timesheet(now) } }
 
-pub fn Shift.is_on_break(self) -> Bool { @time_off?.stage is some(:running(_)) }
+pub fn Shift.is_on_break(self) -> Bool { @time_off?.stage is some(:running(_, _)) }
 
 fn Shift.activity(self) -> Activity {
-  if @time_off is some(Break { kind, stage: :running(_) }) { kind.activity } else { @work.activity }
+  if @time_off is some(Break { kind, stage: :running(_, _) }) {
+    kind.activity
+  } else {
+    @work.activity
+  }
 }
 
 pub fn Shift.timesheet_at(self, now: Moment) -> Timesheet {
@@ -81,7 +85,7 @@ pub fn Shift.come_back(edit self, now: Moment) {
 // Makes way for a new request, by dropping an offer or a rest that hasn't begun.
 pub fn Shift.make_way(edit self) {
   match @time_off {
-    some(Break { stage: :running(_), .. }) => fail Rejection.on_break
+    some(Break { stage: :running(_, _), .. }) => fail Rejection.on_break
     some(Break { kind, stage: :booked(_) }) if kind.is_protected => fail Rejection.has_booking
     else => @time_off = none
   }
@@ -102,5 +106,12 @@ pub fn Shift.book(edit self, kind: Kind, start: Moment) {
 pub fn Shift.start_break(edit self, now: Moment) {
   kind = @due_break(now) else panic("only a break that's due is started")
   @sheet = @timesheet_at(now)
-  @time_off = Break { kind, stage: :running(kind.end_from(now)) }
+  @time_off = Break { kind, stage: :running(kind.end_from(now), false) }
+}
+
+// Cuts a rest short, unless it would be over by then anyway.
+pub fn Shift.recall(edit self, back_by: Moment) {
+  if @time_off is some(Break { kind: :rest, stage: :running(ends, _) }) and back_by < ends {
+    @time_off = Break { kind: :rest, stage: :running(back_by, true) }
+  }
 }
