@@ -4,6 +4,7 @@ import ./names { Name }
 import ./protocol
 import ./rejection { Rejection }
 import ./reports
+import ./schedule
 import ./state { State }
 import ./terminal
 
@@ -31,7 +32,20 @@ pub fn Desk.agent(edit self, name: Name, line: Str) -> Text {
   )
 }
 
-pub fn Desk.wait(edit self, duration: Duration) { @now += duration }
+// Lets time pass, and does the timer's work. Terminals keep in touch, apart from the silent ones.
+pub fn Desk.wait(edit self, duration: Duration, silent: [Name] = []) {
+  end = @now + duration
+  while @now.round_down(1m) + 1m <= end {
+    @now = @now.round_down(1m) + 1m
+    for name in @state.shifts.all().keys() {
+      if not silent.has(name) { _ = @state.shifts.update(name, shift => shift.hear(@now)) }
+    }
+
+    schedule.settle(edit @state, @now)
+  }
+
+  @now = end
+}
 
 pub fn Desk.sign_in(edit self, name: Name, languages: Str) {
   expect @leader("ENROLL {name} {languages}").starts_with("OK ")

@@ -11,6 +11,7 @@ import server/listener
 import server/saved_state
 import ./state { database }
 import ./talk
+import ./timer
 
 data Options is cli.Cli {
   listen: net.Address,  // where terminals and leaders connect
@@ -25,6 +26,7 @@ fn serve(address: net.Address, leaders: config.Tokens) {
     port => Console.line("listening on {address.line_with_port(port)}"),
     connection => talk.handle_connection(edit connection, leaders),
     talk.send_goodbye,
+    background: timer.run,
   )
   if not has_listened { tasks.quit(1) }
 }

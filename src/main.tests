@@ -1,7 +1,7 @@
 // These tests run the real main on a simulated network, disk and clock. It starts on 2027-03-01,
 // just after 11:00 in Cairo.
 import tasks
-import server/scenarios { power_loss, start, write_bytes }
+import server/scenarios { power_loss, start, wait, write_bytes }
 
 with scenarios
 
@@ -98,5 +98,15 @@ test "a token that's replaced or removed stops working, even on an open connecti
     if reply.strip_prefix("OK ") is some(new_token) {
       expect send("new", "AGENT amr {new_token}\nSTATUS") == "OK amr\nOK ready"
     }
+  })
+}
+
+test "the timer signs out a terminal that has gone silent" {
+  with_server(() => {
+    _ = sign_in("amr", "ar")
+    wait(4m)
+    expect send("leader", "AGENTS") == "OK 1\namr ar counts=ar ready"
+    wait(2m)
+    expect send("leader", "AGENTS") == "OK 1\namr ar counts= out"
   })
 }

@@ -38,7 +38,11 @@ fn best_slot(state: State, name: Name, kind: Kind, max_wait: Duration, now: Mome
 // Does all that's due. Call it after any change that may affect staffing.
 pub fn settle(edit state: State, now: Moment) {
   for (name, shift) in state.shifts.all().to_list() {
-    if shift.due_break(now) is some(kind) and kind.is_protected {
+    if shift.is_abandoned(now) {
+      state.end_shift(name, shift.present_until())
+    } else if shift.has_lapsed_offer(now) {
+      state.shift_to_edit(name).withdraw_offer()
+    } else if shift.due_break(now) is some(kind) and kind.is_protected {
       state.shift_to_edit(name).start_break(now)
     }
   }

@@ -121,3 +121,41 @@ test "a rest is recalled if the colleague who covers it leaves" {
   _ = if line == "SIGNOUT" { desk.agent("dina", line) } else { desk.leader(line) }
   expect desk.agent("amr", "STATUS") == "OK break rest until=09:02:00 recalled"
 }
+
+test "an offer that isn't accepted lapses, and frees its slot" {
+  var desk = arabic_desk(["amr", "dina", "omar"], 2)
+  for name in ["amr", "dina"] { _ = desk.agent(name, "REQUEST rest") }
+  desk.wait(2m)
+  expect desk.agent("omar", "REQUEST rest").starts_with("OK ready offered rest at=09:15:00 ")
+  expect desk.agent("dina", "ACCEPT") == "ERR no_offer"
+}
+
+test "if a recalled agent doesn't come back, the next is recalled" {
+  var desk = arabic_desk(["amr", "dina"], 0)
+  for name in ["amr", "dina"] { _ = desk.agent(name, "REQUEST rest") }
+  desk.forecast("ar", "now", 1)
+  desk.wait(2m)
+  expect desk.agent("amr", "STATUS") == "OK break rest until=09:02:00 recalled"
+  expect desk.agent("dina", "STATUS") == "OK break rest until=09:04:00 recalled"
+}
+
+test "a silent terminal is signed out as of when it was last heard, but not during a break" {
+  var desk = arabic_desk(["amr", "dina", "omar"], 1)
+  _ = desk.agent("dina", "REQUEST meal")
+  _ = desk.agent("omar", "REQUEST rest")
+  desk.wait(1m)
+  desk.wait(33m, silent: ["amr", "dina"])
+  expect desk.leader("TIMES amr").starts_with("OK 1\n09:00:00 09:01:00 total=60 ready=60 ")
+  expect desk.agent("omar", "STATUS") == "OK break rest until=09:08:00 recalled"
+  expect desk.leader("TIMES dina").starts_with("OK 1\n09:00:00 open ")
+
+  desk.wait(1m, silent: ["dina"])
+  expect desk.leader("TIMES dina").starts_with("OK 1\n09:00:00 09:30:00 total=1800 ")
+}
+
+test "a night when the desk was off isn't counted, even if the terminal is heard before the timer" {
+  var desk = arabic_desk(["amr"], 1)
+  desk.now += 12h
+  expect desk.agent("amr", "SIGNIN") == "OK ready"
+  expect desk.leader("TIMES amr").starts_with("OK 2\n09:00:00 09:00:00 total=0 ")
+}

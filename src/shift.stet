@@ -6,6 +6,9 @@ import ./timesheet { Activity, Timesheet }
 
 const time_to_accept = 2m
 
+// A terminal that's silent for this long is taken for dead, so that it isn't counted as staff.
+pub const max_silence = 5m
+
 // The states that a terminal reports.
 pub table Work | activity: Activity {
   ready        | :ready
@@ -25,11 +28,14 @@ pub type Shift {
   pub readonly work: Work,  // It stays ready during a break.
   pub readonly time_off: Break? = none,
   sheet: Timesheet,
+  heard_at: Moment,
 }
 
 pub Shift is store.Row
 
-pub fn Shift.new(now: Moment) -> Shift { Shift { work: :ready, sheet: Timesheet(now) } }
+pub fn Shift.new(now: Moment) -> Shift {
+  Shift { work: :ready, sheet: Timesheet(now), heard_at: now }
+}
 
 pub fn Shift.is_on_break(self) -> Bool { @time_off?.stage is some(:running(_, _)) }
 
@@ -53,7 +59,20 @@ pub fn Shift.due_break(self, now: Moment) -> Kind? {
   if start <= now and @work is :ready { kind } else { none }
 }
 
+// The last time at which the agent is known to be present. A terminal may sleep through a break.
+pub fn Shift.present_until(self) -> Moment {
+  if @time_off?.stage is some(:running(ends, _)) { max(ends, @heard_at) } else { @heard_at }
+}
+
+pub fn Shift.is_abandoned(self, now: Moment) -> Bool { now >= @present_until() + max_silence }
+
+pub fn Shift.has_lapsed_offer(self, now: Moment) -> Bool {
+  @time_off?.stage is some(:offered(_, accept_by)) and now >= accept_by
+}
+
 // ## What the agent does
+
+pub fn Shift.hear(edit self, now: Moment) { @heard_at = now }
 
 pub fn Shift.report(edit self, work: Work, now: Moment) {
   if @is_on_break() { fail Rejection.on_break }
@@ -64,8 +83,8 @@ pub fn Shift.report(edit self, work: Work, now: Moment) {
 
 pub fn Shift.accept_offer(edit self, now: Moment) {
   Break { kind, stage } = @time_off else fail Rejection.no_offer
-  :offered(start, accept_by) = stage else return  // It has been accepted already.
-  if now >= accept_by { fail Rejection.no_offer }
+  :offered(start, _) = stage else return  // It has been accepted already.
+  if @has_lapsed_offer(now) { fail Rejection.no_offer }
   @time_off = Break { kind, stage: :booked(start) }
 }
 
@@ -95,6 +114,12 @@ pub fn Shift.offer(edit self, kind: Kind, start: Moment, now: Moment) {
   require @time_off is none
 
   @time_off = Break { kind, stage: :offered(start, breaks.nearest_minute(now + time_to_accept)) }
+}
+
+pub fn Shift.withdraw_offer(edit self) {
+  require @time_off?.stage is some(:offered(_, _))
+
+  @time_off = none
 }
 
 pub fn Shift.book(edit self, kind: Kind, start: Moment) {

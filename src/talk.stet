@@ -12,6 +12,7 @@ import ./protocol
 import ./rejection { Rejection }
 import ./reports
 import ./roster { TokenHash }
+import ./shift
 import ./state { database }
 import ./terminal
 
@@ -82,6 +83,7 @@ fn answer_leader(line: [u8]) -> Text {
 }
 
 fn serve_terminal(edit connection: Connection, name: Name, token_hash: TokenHash) {
+  connection.idle_timeout = shift.max_silence
   connection.send("OK {name}\n")
   loop {
     connection.mark_idle()

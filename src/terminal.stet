@@ -8,6 +8,7 @@ import ./state { State }
 
 // Returns the reply.
 pub fn run(edit state: State, name: Name, command: TerminalCommand, now: Moment) -> Text {
+  hear(edit state, name, now)
   match command {
     :sign_in => if not state.shifts.has(name) { state.shifts.insert(name, Shift(now)) }
     :sign_out => state.end_shift(name, now)
@@ -23,6 +24,14 @@ pub fn run(edit state: State, name: Name, command: TerminalCommand, now: Moment)
   is_break_due = state.shifts.get(name)?.due_break(now) is not none
   if is_break_due or changes_staffing(command) { schedule.settle(edit state, now) }
   "OK {reports.status(state, name)}"
+}
+
+fn hear(edit state: State, name: Name, now: Moment) {
+  shift = state.shifts.get(name) else return
+
+  // The timer may not have got to these yet, as after a restart.
+  if shift.is_abandoned(now) or shift.has_lapsed_offer(now) { schedule.settle(edit state, now) }
+  if edit state.shifts.get_to_edit(name) is some(current) { current.hear(now) }
 }
 
 // Settling looks at the whole floor, so the commonest commands skip it.
