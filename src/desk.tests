@@ -29,6 +29,7 @@ pub fn Desk.leader(edit self, line: Str) -> Text {
 pub fn Desk.agent(edit self, name: Name, line: Str) -> Text {
   @answer(
     (state, now) => terminal.run(edit state, name, protocol.parse_terminal_command(line), now)
+      .text()
   )
 }
 

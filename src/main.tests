@@ -1,7 +1,9 @@
 // These tests run the real main on a simulated network, disk and clock. It starts on 2027-03-01,
 // just after 11:00 in Cairo.
 import tasks
-import server/scenarios { power_loss, start, wait, write_bytes }
+import server/scenarios {
+  checkpoint, power_loss, send_sigterm, set_disk_fault, start, wait, write_bytes,
+}
 
 with scenarios
 
@@ -24,6 +26,10 @@ fn send(connection: Str, line: Str) -> Text {
   write_bytes(connection, "{line}\n", 10s).bytes().utf8_lossy().trim_end()
 }
 
+fn receive(connection: Str) -> Text {
+  write_bytes(connection, "", 1s).bytes().utf8_lossy().trim_end()
+}
+
 fn connect_leader(connection: Str) {
   expect send(connection, "LEADER {leader_token}") == "OK mona"
 }
@@ -36,7 +42,7 @@ fn enroll(name: Str, languages: Str) -> Text {
 // Enrolls an agent, signs them in on a connection with their name, and returns their token.
 fn sign_in(name: Str, languages: Str) -> Text {
   token = enroll(name, languages)
-  expect send(name, "AGENT {name} {token}\nSIGNIN") == "OK {name}\nOK ready"
+  expect send(name, "AGENT {name} {token}\nSIGNIN") == "OK out\nOK ready"
   token
 }
 
@@ -96,7 +102,7 @@ test "a token that's replaced or removed stops working, even on an open connecti
     expect send("amr", "SIGNIN").starts_with("ERR denied ")
     expect send("old", "AGENT amr {token}").starts_with("ERR denied ")
     if reply.strip_prefix("OK ") is some(new_token) {
-      expect send("new", "AGENT amr {new_token}\nSTATUS") == "OK amr\nOK ready"
+      expect send("new", "AGENT amr {new_token}") == "OK ready"
     }
   })
 }
@@ -108,5 +114,86 @@ test "the timer signs out a terminal that has gone silent" {
     expect send("leader", "AGENTS") == "OK 1\namr ar counts=ar ready"
     wait(2m)
     expect send("leader", "AGENTS") == "OK 1\namr ar counts= out"
+  })
+}
+
+test "a terminal is told when its rest is recalled, and only then" {
+  with_server(() => {
+    for name in ["amr", "dina"] { _ = sign_in(name, "ar") }
+    expect send("leader", "FORECAST ar now 1 180") == "OK 1"
+    expect send("amr", "REQUEST rest") == "OK break rest until=2027-03-01T11:15:00+02:00"
+    expect send("dina", "STATE call") == "OK call"
+    expect receive("amr") == ""
+
+    expect send("dina", "SIGNOUT") == "OK out"
+    expect receive("amr") == "NOW break rest until=2027-03-01T11:02:00+02:00 recalled"
+  })
+}
+
+// Books Amr a prayer for 11:01, and returns his token.
+fn book_prayer() -> Text {
+  token = sign_in("amr", "ar")
+  expect send("leader", "FORECAST ar now 1 180") == "OK 1"
+  expect send("leader", "FORECAST ar 2027-03-01T11:01:00+02:00 0 180") == "OK 0"
+  expect send("amr", "REQUEST prayer").starts_with("OK ready offered prayer ")
+  expect send("amr", "ACCEPT") == "OK ready booked prayer at=2027-03-01T11:01:00+02:00"
+  token
+}
+
+test "a booked break survives a power failure, and the timer starts it" {
+  with_server(() => {
+    token = book_prayer()
+    power_loss()
+    start([])
+    expect send("again", "AGENT amr {token}").starts_with("OK ready booked prayer ")
+    wait(1m)
+    expect receive("again") == "NOW break prayer until=2027-03-01T11:11:00+02:00"
+  })
+}
+
+test "a break that falls due while the disk is full starts once there's room" {
+  with_server(() => {
+    _ = book_prayer()
+    set_disk_fault(:full)
+    wait(65s)
+    expect receive("amr") == ""
+    set_disk_fault(:ok)
+    wait(6s)
+    expect receive("amr") == "NOW break prayer until=2027-03-01T11:11:00+02:00"
+  })
+}
+
+test "when three agents ask for the one spare place at once, each gets a different time" {
+  with_server(() => {
+    agents = ["amr", "dina", "omar"]
+    for name in agents { _ = sign_in(name, "ar") }
+    expect send("leader", "FORECAST ar now 10 180") == "OK 2"
+
+    replies =
+      simulate(only: [], () => tasks.map(agents, name => send(name, "REQUEST rest"))).sorted()
+    expect replies[0] == "OK break rest until=2027-03-01T11:15:00+02:00"
+    expect replies[1].starts_with("OK ready offered rest at=2027-03-01T11:15:00+02:00 ")
+    expect replies[2].starts_with("OK ready offered rest at=2027-03-01T11:30:00+02:00 ")
+  })
+}
+
+test "whatever fails, a meal that was granted is still running" {
+  with_server(() => {
+    token = sign_in("amr", "ar")
+    reply = simulate(() => send("amr", "REQUEST meal"))
+
+    status = send("again", "AGENT amr {token}")
+    if reply.starts_with("OK ") { expect status == reply }
+    expect status == "OK ready" or status.starts_with("OK break meal ")
+  })
+}
+
+test "a shutdown doesn't wait for idle clients" {
+  with_server(() => {
+    _ = sign_in("amr", "ar")
+    since = checkpoint()
+    send_sigterm()
+    expect since.exit_codes() == [0]
+    expect checkpoint().at - since.at < 1_000
   })
 }

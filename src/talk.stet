@@ -13,7 +13,7 @@ import ./rejection { Rejection }
 import ./reports
 import ./roster { TokenHash }
 import ./shift
-import ./state { database }
+import ./state { State, database }
 import ./terminal
 
 const max_line_size = 2_048
@@ -53,11 +53,7 @@ fn converse(edit connection: Connection, leaders: config.Tokens) {
         else fail Rejection.denied
       serve_leader(edit connection, name)
     }
-    :agent(name, token) => {
-      token_hash = roster.hash_of(token)
-      if not database.state().roster.accepts(name, token_hash) { fail Rejection.denied }
-      serve_terminal(edit connection, name, token_hash)
-    }
+    :agent(name, token) => serve_terminal(edit connection, name, roster.hash_of(token))
   }
 }
 
@@ -82,18 +78,37 @@ fn answer_leader(line: [u8]) -> Text {
   }
 }
 
+// A terminal is told whenever its agent's status changes by itself. If it falls behind, it skips to
+// the latest status, so it needs no queue.
 fn serve_terminal(edit connection: Connection, name: Name, token_hash: TokenHash) {
+  var told = status_for(database.state(), name, token_hash) else fail Rejection.denied
   connection.idle_timeout = shift.max_silence
-  connection.send("OK {name}\n")
+  connection.send("OK {told}\n")
   loop {
+    status = status_for(database.state(), name, token_hash) else fail Rejection.denied
+    if status != told {
+      connection.send("NOW {status}\n")
+      told = status
+    }
+
+    news = database.watch(state => status_for(state, name, token_hash) != told)
     connection.mark_idle()
-    line = connection.read_line(max_line_size)
-    reply = answer_terminal(name, token_hash, line) catch Rejection(reason) { reply_or_end(reason) }
-    connection.send("{reply}\n")
+    line = connection.read_line_or(max_line_size, news.key, () => news.is_due()) else continue
+    reply = answer_terminal(name, token_hash, line) catch Rejection(reason) {
+      connection.send("{reply_or_end(reason)}\n")
+      continue
+    }
+
+    connection.send("{reply.text()}\n")
+    if reply is :status(latest) { told = latest }
   }
 }
 
-fn answer_terminal(name: Name, token_hash: TokenHash, line: [u8]) -> Text {
+fn status_for(state: State, name: Name, token_hash: TokenHash) -> Text? {
+  if state.roster.accepts(name, token_hash) { reports.status(state, name) } else { none }
+}
+
+fn answer_terminal(name: Name, token_hash: TokenHash, line: [u8]) -> terminal.Reply {
   command = protocol.parse_terminal_command(line)
   database.change(rules.no_caller(), (state, tx) => {
     // A connection can outlive its token.

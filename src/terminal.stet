@@ -6,8 +6,16 @@ import ./schedule
 import ./shift { Shift }
 import ./state { State }
 
-// Returns the reply.
-pub fn run(edit state: State, name: Name, command: TerminalCommand, now: Moment) -> Text {
+pub type Reply = status(Text) | listing(Text)
+
+pub fn Reply.text(self) -> Text {
+  match self {
+    :status(status) => "OK {status}"
+    :listing(text) => text
+  }
+}
+
+pub fn run(edit state: State, name: Name, command: TerminalCommand, now: Moment) -> Reply {
   hear(edit state, name, now)
   match command {
     :sign_in => if not state.shifts.has(name) { state.shifts.insert(name, Shift(now)) }
@@ -18,12 +26,12 @@ pub fn run(edit state: State, name: Name, command: TerminalCommand, now: Moment)
     :cancel => state.shift_to_edit(name).give_up_break()
     :back => state.shift_to_edit(name).come_back(now)
     :status => {}
-    :times => return reports.times(state, name, now)
+    :times => return :listing(reports.times(state, name, now))
   }
 
   is_break_due = state.shifts.get(name)?.due_break(now) is not none
   if is_break_due or changes_staffing(command) { schedule.settle(edit state, now) }
-  "OK {reports.status(state, name)}"
+  :status(reports.status(state, name))
 }
 
 fn hear(edit state: State, name: Name, now: Moment) {
