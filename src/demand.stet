@@ -19,8 +19,17 @@ pub fn Forecast.new(calls: CallsPerHour, handle: HandleSeconds, target: Target) 
   Forecast { calls, handle, target, required: erlang.required_agents(calls, handle, target) }
 }
 
-// A forecast holds from its start until the language's next one.
-pub type Demand { forecasts: store.Table<(Language, Moment), Forecast> = store.Table() }
+pub type Headcount = Int where 0 <= it <= 1_000_000
+
+pub type Demand {
+  // A forecast holds from its start until the language's next one.
+  forecasts: store.Table<(Language, Moment), Forecast> = store.Table(),
+
+  // In override mode, a leader's own number for a language replaces all of its forecasts.
+  pub readonly is_overridden: Bool = false,
+  overrides: store.Table<Language, Headcount> = store.Table(),
+}
+
 pub Demand is store.Tables
 
 pub fn Demand.new() -> Demand { Demand {} }
@@ -33,10 +42,13 @@ pub fn Demand.languages(self) -> List<Language> {
     languages.push(language)
   }
 
-  languages
+  for language in @overrides.all().keys() { languages.push_unique(language) }
+  languages.sorted()
 }
 
 pub fn Demand.required(self, language: Language, at: Moment) -> Size {
+  if @overrides.get(language) is some(required) { return required }
+
   var begun = @forecasts.all().under(language).through((language, at)).reversed()
   latest = begun.next() else return 0
   latest.value().required
@@ -74,4 +86,16 @@ pub fn Demand.set_forecast(
 pub fn Demand.remove_forecast(edit self, language: Language, start: Moment) {
   if not @forecasts.has((language, start)) { fail Rejection.no_forecast }
   @forecasts.remove((language, start))
+}
+
+pub fn Demand.set_override_mode(edit self, is_on: Bool) {
+  @is_overridden = is_on
+  if not is_on { @overrides.clear() }
+}
+
+pub fn Demand.override_required(edit self, language: Language, required: Headcount) {
+  require @is_overridden
+
+  @check_room_for(language)
+  @overrides.put(language, required)
 }

@@ -1,5 +1,6 @@
 // A leader's commands. Each edits a draft of the State, which is discarded if it's rejected.
-import ./protocol { LeaderCommand }
+import ./protocol { LeaderCommand, Override }
+import ./rejection { Rejection }
 import ./schedule
 import ./state { State }
 
@@ -24,7 +25,19 @@ fn apply(edit state: State, command: LeaderCommand, now: Moment) -> Text {
       return "OK {forecast.required}"
     }
     :remove_forecast(language, start) => state.demand.remove_forecast(language, start)
+    :set_override_mode(is_on) => state.demand.set_override_mode(is_on)
+    :override(override) => apply_override(edit state, override, now)
   }
 
   "OK"
+}
+
+fn apply_override(edit state: State, override: Override, now: Moment) {
+  if not state.demand.is_overridden { fail Rejection.no_override }
+
+  match override {
+    :set_required(language, required) => state.demand.override_required(language, required)
+    :grant(name, kind) => schedule.grant(edit state, name, kind, now)
+    :recall(name) => state.shift_to_edit(name).cancel_rest(now)
+  }
 }

@@ -1,4 +1,4 @@
-import ./desk { Desk }
+import ./desk { Desk, arabic_desk }
 
 test "a leader keeps the roster, and a removed agent's timesheets remain" {
   var desk = Desk {}
@@ -33,4 +33,62 @@ test "a leader is told why a request is rejected" {
   }
 
   expect desk.leader("ENROLL amr {many_languages}") == "ERR bad_languages"
+}
+
+fn overridden_desk() -> Desk {
+  var desk = arabic_desk(["amr", "dina"], 1)
+  expect desk.leader("OVERRIDE on") == "OK"
+  expect desk.leader("OVERRIDE") == "OK on"
+  desk
+}
+
+test "a leader can't step in outside override mode" {
+  var desk = arabic_desk(["amr"], 0)
+  expect desk.leader("OVERRIDE") == "OK off"
+  expect desk.leader(each("REQUIRE ar 1", "GRANT amr rest", "RECALL amr")) == "ERR no_override"
+}
+
+test "in override mode leaders grant the rests, which still have to fit" {
+  var desk = overridden_desk()
+  expect desk.agent("amr", "REQUEST rest") == "ERR override"
+  expect desk.leader("GRANT amr rest") == "OK"
+  expect desk.agent("amr", "STATUS") == "OK break rest until=09:15:00"
+  expect desk.leader("GRANT dina rest") == "ERR no_room"
+  expect desk.leader("RECALL dina") == "ERR no_rest"
+  expect desk.leader("RECALL amr") == "OK"
+  expect desk.agent("amr", "STATUS") == "OK break rest until=09:02:00 recalled"
+}
+
+test "a leader's own number replaces the forecast until the mode ends" {
+  var desk = overridden_desk()
+  for line in ["REQUIRE ar 0", "REQUIRE aa 2", "GRANT amr rest", "GRANT dina rest", "OVERRIDE on"] {
+    expect desk.leader(line) == "OK"
+  }
+
+  expect desk.leader("FLOOR") == "OK 2\naa required=2 staffed=0\nar required=0 staffed=0"
+  expect desk.leader("OVERRIDE off") == "OK"
+  expect desk.leader("FLOOR") == "OK 1\nar required=1 staffed=0"
+  expect desk.agent("amr", "STATUS") == "OK break rest until=09:02:00 recalled"
+}
+
+test "a leader can bring a protected break forward, but can't take it away" {
+  var desk = overridden_desk()
+  expect desk.agent("amr", "REQUEST prayer") == "OK break prayer until=09:10:00"
+  _ = desk.agent("dina", "REQUEST meal")
+  expect desk.agent("dina", "ACCEPT") == "OK ready booked meal at=09:10:00"
+
+  expect desk.leader("REQUIRE ar 1000000") == "OK"
+  for name in ["amr", "dina"] { expect desk.leader("RECALL {name}") == "ERR protected" }
+  expect desk.leader("GRANT amr meal") == "ERR on_break"
+  expect desk.leader("GRANT dina prayer") == "ERR has_booking"
+  expect desk.leader("GRANT dina meal") == "OK"
+  expect desk.agent("dina", "STATUS") == "OK break meal until=09:30:00"
+}
+
+test "a leader can cancel a rest that's booked" {
+  var desk = arabic_desk(["amr", "dina"], 1)
+  for name in ["amr", "dina"] { _ = desk.agent(name, "REQUEST rest") }
+  _ = desk.agent("dina", "ACCEPT")
+  for line in ["OVERRIDE on", "RECALL dina"] { expect desk.leader(line) == "OK" }
+  expect desk.agent("dina", "STATUS") == "OK ready"
 }

@@ -1,7 +1,7 @@
 // Parses a line into a request. README.md lists the commands.
 import ./breaks { Kind }
 import ./cairo
-import ./demand { Forecast }
+import ./demand { Forecast, Headcount }
 import ./erlang { AnswerSeconds, CallsPerHour, HandleSeconds, Percent, Target }
 import ./names { Language, Languages, Name }
 import ./rejection { Rejection }
@@ -23,7 +23,7 @@ pub type TerminalCommand =
 
 pub type LeaderRequest = query(Query) | command(LeaderCommand)
 
-pub type Query = agents | floor | times(Name) | forecasts(Language)
+pub type Query = agents | mode | floor | times(Name) | forecasts(Language)
 
 pub type LeaderCommand =
   | enroll(name: Name, languages: Languages)
@@ -32,6 +32,14 @@ pub type LeaderCommand =
   | remove(name: Name)
   | set_forecast(language: Language, start: Moment, forecast: Forecast)
   | remove_forecast(language: Language, start: Moment)
+  | set_override_mode(is_on: Bool)
+  | override(Override)
+
+// What a leader can only do in override mode.
+pub type Override =
+  | set_required(language: Language, required: Headcount)
+  | grant(name: Name, kind: Kind)
+  | recall(name: Name)
 
 pub fn parse_greeting(line: [u8]) -> Greeting {
   match words_of(line)[..] {
@@ -79,6 +87,13 @@ pub fn parse_leader_request(line: [u8], now: Moment) -> LeaderRequest {
     ["UNFORECAST", language, start] =>
       :command(:remove_forecast(parse_language(language), parse_minute(start, now)))
     ["FORECASTS", language] => :query(:forecasts(parse_language(language)))
+    ["OVERRIDE"] => :query(:mode)
+    ["OVERRIDE", "on"] => :command(:set_override_mode(true))
+    ["OVERRIDE", "off"] => :command(:set_override_mode(false))
+    ["REQUIRE", language, required] =>
+      :command(:override(:set_required(parse_language(language), parse_headcount(required))))
+    ["GRANT", name, kind] => :command(:override(:grant(parse_name(name), parse_kind(kind))))
+    ["RECALL", name] => :command(:override(:recall(parse_name(name))))
     [word, ..] if is_leader_word(word) => fail Rejection.args
     else => fail Rejection.unknown
   }
@@ -86,7 +101,7 @@ pub fn parse_leader_request(line: [u8], now: Moment) -> LeaderRequest {
 
 fn is_leader_word(word: Str) -> Bool {
   word is "ENROLL" | "SPEAKS" | "TOKEN" | "REMOVE" | "AGENTS" | "TIMES" | "FORECAST" | "UNFORECAST"
-    | "FORECASTS" | "FLOOR"
+    | "FORECASTS" | "FLOOR" | "OVERRIDE" | "REQUIRE" | "GRANT" | "RECALL"
 }
 
 fn words_of(line: [u8]) -> List<Str> { (line.utf8() else fail Rejection.unknown).words().list() }
@@ -116,6 +131,10 @@ fn parse_minute(word: Str, now: Moment) -> Moment {
 }
 
 fn parse_number(word: Str) -> Int { word.parse_digits(10) else fail Rejection.bad_number }
+
+fn parse_headcount(word: Str) -> Headcount {
+  Headcount.of(parse_number(word)) else fail Rejection.bad_number
+}
 
 fn parse_forecast(words: [Str]) -> Forecast {
   [calls, handle, ..] = words else fail Rejection.args

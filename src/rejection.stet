@@ -19,6 +19,10 @@ pub table Rejection | ends_connection: Bool | message: Str {
   has_booking       | false                 | "a meal or a prayer is already booked"
   no_offer          | false                 | "there's no offer to accept, or it has lapsed"
   no_room           | false                 | "the agent can't be spared for a rest"
+  override          | false                 | "leaders are granting rests by hand"
+  no_override       | false                 | "that needs override mode"
+  protected         | false                 | "a meal or a prayer can't be recalled"
+  no_rest           | false                 | "the agent has no rest to recall"
 }
 
 pub fn Rejection.reply(self) -> Text { "ERR {@name} {@message}" }

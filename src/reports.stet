@@ -12,6 +12,7 @@ import ./timesheet { Activity, Timesheet }
 pub fn run(state: State, query: Query, now: Moment) -> Text {
   match query {
     :agents => agents(state, now)
+    :mode => if state.demand.is_overridden { "OK on" } else { "OK off" }
     :floor => staffing(state, now)
     :times(name) => times(state, name, now)
     :forecasts(language) => forecasts(state, language)

@@ -11,6 +11,7 @@ import ./state { State }
 pub fn request(edit state: State, name: Name, kind: Kind, now: Moment) {
   // Asking again for the same kind of break keeps the agent's place.
   if state.shifts.get(name)?.time_off?.kind == kind { return }
+  if state.demand.is_overridden and not kind.is_protected { fail Rejection.override }
 
   state.shift_to_edit(name).make_way()
   slot = best_slot(state, name, kind, kind.max_wait, now)
@@ -21,6 +22,18 @@ pub fn request(edit state: State, name: Name, kind: Kind, now: Moment) {
   } else {
     state.shift_to_edit(name).offer(kind, floor.start_of(slot.start, now), now)
   }
+}
+
+// Books a break for now, on a leader's word. Even then, a rest has to fit.
+pub fn grant(edit state: State, name: Name, kind: Kind, now: Moment) {
+  if kind.is_protected and state.shift_to_edit(name).bring_forward(kind, now) { return }
+
+  state.shift_to_edit(name).make_way()
+  if not kind.is_protected and best_slot(state, name, kind, 0s, now).harm > 0 {
+    fail Rejection.no_room
+  }
+
+  state.shift_to_edit(name).book(kind, now)
 }
 
 fn best_slot(state: State, name: Name, kind: Kind, max_wait: Duration, now: Moment) -> Slot {

@@ -128,6 +128,14 @@ pub fn Shift.book(edit self, kind: Kind, start: Moment) {
   @time_off = Break { kind, stage: :booked(start) }
 }
 
+// Returns false if no break of that kind is booked.
+pub fn Shift.bring_forward(edit self, kind: Kind, now: Moment) -> Bool {
+  some(Break { kind: booked, stage: :booked(start) }) = @time_off else return false
+  if booked != kind { return false }
+  @time_off = Break { kind, stage: :booked(min(start, now)) }
+  true
+}
+
 pub fn Shift.start_break(edit self, now: Moment) {
   kind = @due_break(now) else panic("only a break that's due is started")
   @sheet = @timesheet_at(now)
@@ -139,4 +147,10 @@ pub fn Shift.recall(edit self, back_by: Moment) {
   if @time_off is some(Break { kind: :rest, stage: :running(ends, _) }) and back_by < ends {
     @time_off = Break { kind: :rest, stage: :running(back_by, true) }
   }
+}
+
+pub fn Shift.cancel_rest(edit self, now: Moment) {
+  kind = @time_off?.kind else fail Rejection.no_rest
+  if kind.is_protected { fail Rejection.protected }
+  if @is_on_break() { @recall(breaks.earliest_return(now)) } else { @time_off = none }
 }

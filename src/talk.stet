@@ -63,16 +63,20 @@ fn serve_leader(edit connection: Connection, name: Str) {
   loop {
     connection.mark_idle()
     line = connection.read_line(max_line_size)
-    reply = answer_leader(line) catch Rejection(reason) { reply_or_end(reason) }
+    reply = answer_leader(name, line) catch Rejection(reason) { reply_or_end(reason) }
     connection.send("{reply}\n")
   }
 }
 
-fn answer_leader(line: [u8]) -> Text {
+fn answer_leader(name: Str, line: [u8]) -> Text {
   now = cairo.to_second(Clock.now())
   match protocol.parse_leader_request(line, now) {
     :query(query) => reports.run(database.state(), query, now)
     :command(command) => database.change(rules.no_caller(), (state, tx) => {
+      if command is :set_override_mode(_) | :override(_) {
+        tx.log_after_commit("the leader {name} sent {line.utf8_lossy()}")
+      }
+
       leader.run(edit state, command, cairo.to_second(tx.now))
     })
   }
