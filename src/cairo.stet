@@ -19,3 +19,11 @@ pub fn parse(text: Str) -> Moment? {
   moment = try time.parse(text)
   if time.parse(format(moment)) == moment { moment } else { none }
 }
+
+pub fn date_at(moment: Moment) -> time.Date { time_zone.to_local(moment).date }
+
+pub fn start_of_day(date: time.Date) -> Moment { time_zone.start_of_day(date) }
+
+// Daylight saving begins at midnight, so this day has none.
+expect format(start_of_day(time.Date { year: 2027, month: 4, day: 30 }))
+  == "2027-04-30T01:00:00+03:00"

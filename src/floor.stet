@@ -4,6 +4,7 @@ import ./demand { Demand }
 import ./names { Language, Languages, Name, max_languages }
 import ./outlook { Outlook, Span }
 import ./shift { Shift }
+import ./shortfalls { Gap }
 import ./state { State }
 
 pub data Member { name: Name, languages: Languages, shift: Shift }
@@ -67,6 +68,20 @@ pub fn Floor.staffing(self, demand: Demand) -> Map<Language, Staffing> {
   }
 
   staffing
+}
+
+// Has the languages that are short.
+pub fn Floor.gaps(self, demand: Demand) -> Map<Language, Gap> {
+  var gaps = Map<Language, Gap>()
+  for language, level in @staffing(demand) {
+    Staffing { required, staffed } = level
+    if staffed >= required { continue }
+    on_break =
+      @members.count(member => member.shift.is_on_break() and member.languages.has(language))
+    gaps[language] = Gap { required, staffed, on_break, is_overridden: demand.is_overridden }
+  }
+
+  gaps
 }
 
 // ## The minutes ahead, counted from the one that's under way

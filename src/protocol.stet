@@ -1,4 +1,5 @@
 // Parses a line into a request. README.md lists the commands.
+import time
 import ./breaks { Kind }
 import ./cairo
 import ./demand { Forecast, Headcount }
@@ -23,7 +24,13 @@ pub type TerminalCommand =
 
 pub type LeaderRequest = query(Query) | command(LeaderCommand)
 
-pub type Query = agents | mode | floor | times(Name) | forecasts(Language)
+pub type Query =
+  | agents
+  | mode
+  | floor
+  | times(Name)
+  | forecasts(Language)
+  | shortfalls(from: Moment, to: Moment)
 
 pub type LeaderCommand =
   | enroll(name: Name, languages: Languages)
@@ -87,6 +94,7 @@ pub fn parse_leader_request(line: [u8], now: Moment) -> LeaderRequest {
     ["UNFORECAST", language, start] =>
       :command(:remove_forecast(parse_language(language), parse_minute(start, now)))
     ["FORECASTS", language] => :query(:forecasts(parse_language(language)))
+    ["REPORT", ..] => :query(parse_report(words[1..], now))
     ["OVERRIDE"] => :query(:mode)
     ["OVERRIDE", "on"] => :command(:set_override_mode(true))
     ["OVERRIDE", "off"] => :command(:set_override_mode(false))
@@ -154,4 +162,21 @@ fn parse_target(words: [Str]) -> Target {
     }
     else => fail Rejection.args
   }
+}
+
+fn parse_report(words: [Str], now: Moment) -> Query {
+  (from, to) = match words {
+    [] => whole_day(cairo.date_at(now))
+    [day] => whole_day(time.Date.parse(day) else fail Rejection.bad_period)
+    [start, end] => (parse_minute(start, now), parse_minute(end, now))
+    else => fail Rejection.args
+  }
+
+  if from >= to { fail Rejection.bad_period }
+  :shortfalls(from, to)
+}
+
+fn whole_day(date: time.Date) -> (Moment, Moment) {
+  next = date.plus_days(1) else fail Rejection.bad_period
+  (cairo.start_of_day(date), cairo.start_of_day(next))
 }

@@ -23,6 +23,8 @@ pub table Rejection | ends_connection: Bool | message: Str {
   no_override       | false                 | "that needs override mode"
   protected         | false                 | "a meal or a prayer can't be recalled"
   no_rest           | false                 | "the agent has no rest to recall"
+  bad_period        | false                 | "a period is a day such as 2027-01-07, or a time and a later one"
+  long_report       | false                 | "there are too many shortfalls, so ask for a shorter period"
 }
 
 pub fn Rejection.reply(self) -> Text { "ERR {@name} {@message}" }

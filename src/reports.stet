@@ -5,6 +5,7 @@ import ./floor { Floor }
 import ./names { Language, Name }
 import ./protocol { Query }
 import ./rejection { Rejection }
+import ./shortfalls { Shortfall }
 import ./state { State }
 import ./timesheet { Activity, Timesheet }
 
@@ -12,10 +13,12 @@ import ./timesheet { Activity, Timesheet }
 pub fn run(state: State, query: Query, now: Moment) -> Text {
   match query {
     :agents => agents(state, now)
-    :mode => if state.demand.is_overridden { "OK on" } else { "OK off" }
+    :mode => "OK {on_or_off(state.demand.is_overridden)}"
     :floor => staffing(state, now)
     :times(name) => times(state, name, now)
     :forecasts(language) => forecasts(state, language)
+    :shortfalls(from, to) =>
+      listing(state.shortfalls.during(from, to, now).map(found => shortfall_row(found, now)))
   }
 }
 
@@ -23,6 +26,10 @@ fn listing(rows: [Text]) -> Text {
   var reply = "OK {rows.size}"
   for row in rows { reply.add("\n{row}") }
   reply
+}
+
+fn on_or_off(is_on: Bool) -> Str {
+  if is_on { "on" } else { "off" }
 }
 
 pub fn status(state: State, name: Name) -> Text {
@@ -58,19 +65,18 @@ fn agents(state: State, now: Moment) -> Text {
 
 // Lists an agent's shifts, oldest first. They're kept when the agent is removed.
 pub fn times(state: State, name: Name, now: Moment) -> Text {
-  var rows =
-    state.past_timesheets(name).map(sheet => timesheet_row(sheet, cairo.format(sheet.counted_to)))
+  var rows = state.past_timesheets(name).map(sheet => timesheet_row(sheet, sheet.counted_to))
   if state.shifts.get(name) is some(shift) {
-    rows.push(timesheet_row(shift.timesheet_at(now), "open"))
+    rows.push(timesheet_row(shift.timesheet_at(now), none))
   }
 
   if rows.is_empty() and not state.roster.has(name) { fail Rejection.missing }
   listing(rows)
 }
 
-fn timesheet_row(sheet: Timesheet, end: Str) -> Text {
+fn timesheet_row(sheet: Timesheet, end: Moment?) -> Text {
   parts = Activity.all.map(activity => "{activity.name}={sheet.time_in(activity).seconds()}")
-  "{cairo.format(sheet.signed_in_at)} {end} total={sheet.signed_in_time().seconds()} {parts.join(" ")}"
+  "{period(sheet.signed_in_at, end)} total={sheet.signed_in_time().seconds()} {parts.join(" ")}"
 }
 
 fn forecasts(state: State, language: Language) -> Text {
@@ -79,4 +85,15 @@ fn forecasts(state: State, language: Language) -> Text {
     target = "target={forecast.target.percent}/{forecast.target.seconds}"
     "{cairo.format(start)} {load} {target} required={forecast.required}"
   }))
+}
+
+fn shortfall_row(shortfall: Shortfall, now: Moment) -> Text {
+  Shortfall { language, start, end, gap } = shortfall
+  seconds = ((end else max(start, now)) - start).seconds()
+  counts = "required={gap.required} staffed={gap.staffed} on_break={gap.on_break}"
+  "{period(start, end)} {language} seconds={seconds} {counts} override={on_or_off(gap.is_overridden)}"
+}
+
+fn period(start: Moment, end: Moment?) -> Text {
+  "{cairo.format(start)} {end.map(moment => cairo.format(moment)) else "open"}"
 }

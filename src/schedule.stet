@@ -61,6 +61,7 @@ pub fn settle(edit state: State, now: Moment) {
   }
 
   settle_rests(edit state, now)
+  state.shortfalls.record(Floor(state, now).gaps(state.demand), now)
 }
 
 // Gives out the room that protected breaks leave: first to the rests that are running, and then to

@@ -6,6 +6,7 @@ import ./names { Name }
 import ./rejection { Rejection }
 import ./roster { Roster }
 import ./shift { Shift }
+import ./shortfalls { Shortfalls }
 import ./timesheet { Timesheet }
 
 // The oldest is dropped to make room, so that signing out always works.
@@ -14,6 +15,7 @@ const timesheets_per_agent = 200
 pub data State {
   roster: Roster = Roster(),
   demand: Demand = Demand(),
+  shortfalls: Shortfalls = Shortfalls(),
   shifts: store.Table<Name, Shift> = store.Table(),                 // the agents who are signed in
   timesheets: store.Table<(Name, Int), Timesheet> = store.Table(),  // their past shifts, numbered
 }
