@@ -197,3 +197,14 @@ test "a shutdown doesn't wait for idle clients" {
     expect checkpoint().at - since.at < 1_000
   })
 }
+
+test "a terminal that floods the desk is held off for a while, and others aren't" {
+  with_server(() => {
+    for name in ["amr", "dina"] { _ = sign_in(name, "ar") }
+    replies = send("amr", List.filled(120, "STATUS").join("\n")).lines()
+    expect replies[118] == "OK ready" and replies[119].starts_with("ERR slow_down ")
+    expect send("dina", "STATUS") == "OK ready"
+    wait(2m)
+    expect send("amr", "STATUS") == "OK ready"
+  })
+}

@@ -25,6 +25,7 @@ pub table Rejection | ends_connection: Bool | message: Str {
   no_rest           | false                 | "the agent has no rest to recall"
   bad_period        | false                 | "a period is a day such as 2027-01-07, or a time and a later one"
   long_report       | false                 | "there are too many shortfalls, so ask for a shorter period"
+  slow_down         | false                 | "the agent has sent too many commands in the last minute"
 }
 
 pub fn Rejection.reply(self) -> Text { "ERR {@name} {@message}" }

@@ -4,6 +4,7 @@ import net
 import server/auth_throttle
 import server/config
 import server/listener { Connection }
+import server/rate
 import server/rules
 import ./cairo
 import ./leader
@@ -17,6 +18,10 @@ import ./state { State, database }
 import ./terminal
 
 const max_line_size = 2_048
+
+// A request can search hours of the outlook, so a terminal that's stuck in a loop has to be held
+// off.
+const terminal_pace = rate.Rate { name: "terminal commands", n: 120, per: 1m }
 
 pub const options: listener.Options = listener.Options {
   request_read_timeout: 30s,
@@ -114,6 +119,8 @@ fn status_for(state: State, name: Name, token_hash: TokenHash) -> Text? {
 
 fn answer_terminal(name: Name, token_hash: TokenHash, line: [u8]) -> terminal.Reply {
   command = protocol.parse_terminal_command(line)
+  if not rate.spend(terminal_pace, name, 1) { fail Rejection.slow_down }
+
   database.change(rules.no_caller(), (state, tx) => {
     // A connection can outlive its token.
     if not state.roster.accepts(name, token_hash) { fail Rejection.denied }
