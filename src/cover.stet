@@ -36,6 +36,17 @@ pub fn Cover.staffed(self, language: LanguageIndex) -> Size {
   @posts.count(post => post == :on(language))
 }
 
+// No language has gained or lost an agent.
+pub spec fn Cover.is_staffed_as(self, other: Cover) -> Bool {
+  every language: LanguageIndex { @staffed(language) == other.staffed(language) }
+}
+
+// The same agents are at work, with the same skills.
+pub spec fn Cover.has_agents_of(self, other: Cover) -> Bool {
+  @skills == other.skills
+    and every agent in 0..@posts.size { (@posts[agent] is :away) == (other.posts[agent] is :away) }
+}
+
 // How many required places are empty, in all languages.
 pub fn Cover.missing(self, needs: Needs) -> Int {
   needs.sum() - @posts.count(post => post is :on(_))
@@ -45,6 +56,8 @@ pub fn Cover.missing(self, needs: Needs) -> Int {
 // the next is cheap. In a new Cover, the earlier language gets an agent that two of them need.
 pub fn Cover.assign(edit self, needs: Needs, is_away: [Bool]) {
   require is_away.size == @posts.size
+  claim @skills == old @skills
+  claim every agent in 0..@posts.size { (@posts[agent] is :away) == is_away[agent] }
 
   @exhausted = no_languages
   var vacancies = needs
@@ -62,6 +75,8 @@ pub fn Cover.assign(edit self, needs: Needs, is_away: [Bool]) {
 }
 
 fn Cover.fill(edit self, language: LanguageIndex, vacancies: Size) {
+  claim @has_agents_of(old self)
+
   // `recruit` would find the spare agents too, but with a pass for each.
   var left = vacancies
   for agent in 0..@posts.size {
@@ -79,6 +94,8 @@ fn Cover.fill(edit self, language: LanguageIndex, vacancies: Size) {
 // needs them now.
 pub fn Cover.relieve(edit self, agent: Size) -> Bool {
   require agent < @posts.size
+  claim @is_staffed_as(old self) and @has_agents_of(old self)
+  claim if result { @posts[agent] is not :on(_) }
 
   :on(language) = @posts[agent] else return true
   if not @recruit(language) { return false }
@@ -88,12 +105,22 @@ pub fn Cover.relieve(edit self, agent: Size) -> Bool {
 
 pub fn Cover.dismiss(edit self, agent: Size) {
   require agent < @posts.size and @posts[agent] is not :on(_)
+  claim @is_staffed_as(old self)
 
   @posts[agent] = :away
 }
 
 // Gives a language one more agent, if that can be done at no cost to the others.
 fn Cover.recruit(edit self, language: LanguageIndex) -> Bool {
+  claim @has_agents_of(old self)
+  claim every other: LanguageIndex {
+    @staffed(other) == (old self).staffed(other) + if result and other == language { 1 } else { 0 }
+  }
+
+  claim every agent, post in old @posts {
+    if post == :on(language) { @posts[agent] == post }
+  }
+
   var visited = @exhausted
   if not visited[language] and @search(language, edit visited) { return true }
   @exhausted = visited
@@ -103,6 +130,22 @@ fn Cover.recruit(edit self, language: LanguageIndex) -> Bool {
 // Takes a spare agent, or else one whose own language can find a replacement in the same way. This
 // is the search for an augmenting path in a bipartite matching.
 fn Cover.search(edit self, language: LanguageIndex, edit visited: LanguageSet) -> Bool {
+  require not visited[language]
+  claim @has_agents_of(old self)
+  claim if not result { @posts == old @posts }
+  claim every other: LanguageIndex {
+    @staffed(other) == (old self).staffed(other) + if result and other == language { 1 } else { 0 }
+  }
+
+  claim every other: LanguageIndex {
+    if (old visited)[other] { visited[other] }
+  }
+
+  // The agents of the languages that are being searched for stay where they are.
+  claim every agent, post in old @posts {
+    if post is :on(own) and (own == language or (old visited)[own]) { @posts[agent] == post }
+  }
+
   visited[language] = true
   for agent in 0..@posts.size {
     if @posts[agent] is :spare and @skills[agent][language] {
@@ -112,7 +155,14 @@ fn Cover.search(edit self, language: LanguageIndex, edit visited: LanguageSet) -
   }
 
   for agent in 0..@posts.size {
+    invariant @posts == old @posts and @skills == old @skills and visited[language]
+    invariant every other: LanguageIndex {
+      if (old visited)[other] { visited[other] }
+    }
+
     :on(other) = @posts[agent] else continue
+
+    // allow(may-not-terminate): each level visits a new language, so there are 32 at most.
     if @skills[agent][language] and not visited[other] and @search(other, edit visited) {
       @posts[agent] = :on(language)
       return true

@@ -53,6 +53,16 @@ pub fn Outlook.best_slot(self, agent: Size, spans: [Span]) -> Slot {
 
 // Marks an agent as away in all of these minutes, if they can be spared in all of them.
 pub fn send_away(edit covers: [Cover], agent: Size) -> Bool {
+  // No language loses an agent, in any minute.
+  claim every minute in 0..covers.size { covers[minute].is_staffed_as((old covers)[minute]) }
+
+  // Nobody who was away is used to make up for this one.
+  claim every minute in 0..covers.size {
+    every other, post in (old covers)[minute].posts {
+      (covers[minute].posts.get(other) == :away) == (post is :away or (result and other == agent))
+    }
+  }
+
   for edit minute in covers {
     if not minute.relieve(agent) { return false }
   }

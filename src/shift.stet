@@ -30,6 +30,21 @@ pub type Shift {
   sheet: Timesheet,
   heard_at: Moment,
 }
+  // Only the agent can end or give up a meal or a prayer that has been granted.
+  claim every method except [give_up_break, come_back] { keeps_protected(old @time_off, @time_off) }
+
+// A booked meal or prayer is never put off, and a running one doesn't change at all.
+spec fn keeps_protected(before: Break?, after: Break?) -> Bool {
+  Break { kind, stage } = before else return true
+  if kind is :rest or stage is :offered(_, _) { return true }
+
+  kept = after else return false
+  kept.kind == kind and match (stage, kept.stage) {
+    (:booked(promised), :booked(start)) => start <= promised
+    (:booked(_), :running(_, is_recalled)) => not is_recalled
+    else => kept.stage == stage
+  }
+}
 
 pub Shift is store.Row
 
