@@ -156,9 +156,6 @@ fn Cover.search(edit self, language: LanguageIndex, edit visited: LanguageSet) -
 
   for agent in 0..@posts.size {
     invariant @posts == old @posts and @skills == old @skills and visited[language]
-    invariant every other: LanguageIndex {
-      if (old visited)[other] { visited[other] }
-    }
 
     :on(other) = @posts[agent] else continue
 
