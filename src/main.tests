@@ -208,3 +208,13 @@ test "a terminal that floods the desk is held off for a while, and others aren't
     expect send("amr", "STATUS") == "OK ready"
   })
 }
+
+test "a terminal that's quiet during a rest still hears that it's recalled" {
+  with_server(() => {
+    _ = sign_in("amr", "ar")
+    expect send("amr", "REQUEST rest").starts_with("OK break rest ")
+    wait(7m)
+    expect send("leader", "FORECAST ar now 1 180") == "OK 1"
+    expect receive("amr") == "NOW break rest until=2027-03-01T11:09:00+02:00 recalled"
+  })
+}

@@ -7,7 +7,7 @@ import ./timesheet { Activity, Timesheet }
 const time_to_accept = 2m
 
 // A terminal that's silent for this long is taken for dead, so that it isn't counted as staff.
-pub const max_silence = 5m
+const max_silence = 5m
 
 // The states that a terminal reports.
 pub table Work | activity: Activity {

@@ -13,11 +13,13 @@ import ./protocol
 import ./rejection { Rejection }
 import ./reports
 import ./roster { TokenHash }
-import ./shift
 import ./state { State, database }
 import ./terminal
 
 const max_line_size = 2_048
+
+// This is longer than any break, so that a terminal that's quiet during one still hears a recall.
+const known_client_idle_timeout = 1h
 
 // A request can search hours of the outlook, so a terminal that's stuck in a loop has to be held
 // off.
@@ -63,7 +65,7 @@ fn converse(edit connection: Connection, leaders: config.Tokens) {
 }
 
 fn serve_leader(edit connection: Connection, name: Str) {
-  connection.idle_timeout = 1h
+  connection.idle_timeout = known_client_idle_timeout
   connection.send("OK {name}\n")
   loop {
     connection.mark_idle()
@@ -91,7 +93,7 @@ fn answer_leader(name: Str, line: [u8]) -> Text {
 // the latest status, so it needs no queue.
 fn serve_terminal(edit connection: Connection, name: Name, token_hash: TokenHash) {
   var told = status_for(database.state(), name, token_hash) else fail Rejection.denied
-  connection.idle_timeout = shift.max_silence
+  connection.idle_timeout = known_client_idle_timeout
   connection.send("OK {told}\n")
   loop {
     status = status_for(database.state(), name, token_hash) else fail Rejection.denied
