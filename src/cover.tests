@@ -54,6 +54,21 @@ test "an agent is relieved exactly when no more places would be empty without th
   }
 }
 
+test "a shortfall doesn't move to another language when a relieved agent leaves" (
+  people: List<Person>,
+  needs: [Need; 4],
+) {
+  var before = Cover(people.map(skills_of))
+  before.assign(widened(needs), List.filled(people.size, false))
+
+  for agent in 0..people.size {
+    if not before.relieve(agent) { continue }
+    var after = Cover(people.map(skills_of))
+    after.assign(widened(needs), List.filled_by(people.size, other => other == agent))
+    for language in 0..4 { expect after.staffed(language) == before.staffed(language) }
+  }
+}
+
 test "a place is filled by a chain of moves through every language" {
   // Each agent speaks their own language and the one before it. Only the last agent is spare.
   skills = List.filled_by(max_languages + 1, agent => {

@@ -53,3 +53,16 @@ test "the oldest shortfalls make room, and a report that's too long is refused" 
     == [4, 5, 6]
   expect shortfalls.during(Moment.epoch(), now + 1s, now, limit: 2) fails :long_report
 }
+
+test "a report can have 10,000 rows" {
+  var desk = arabic_desk([], 0)
+  expect desk.leader("OVERRIDE on") == "OK"
+  for required in 1..=10_000 {
+    expect desk.leader("REQUIRE ar {required}") == "OK"
+    desk.wait(1s)
+  }
+
+  expect desk.leader("REPORT").lines().size == 10_001
+  expect desk.leader("REQUIRE ar 1") == "OK"
+  expect desk.leader("REPORT") == "ERR long_report"
+}

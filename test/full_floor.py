@@ -11,7 +11,7 @@ AGENTS = 2_000
 LANGUAGES = [f"l{i:02}" for i in range(32)]
 REQUIRED = 60  # in each language
 SPARE = AGENTS - REQUIRED * len(LANGUAGES)
-REQUESTS = int(os.environ.get("REQUESTS", 300))
+REQUESTS = 300
 LEADER_TOKEN = "0123456789abcdef0123456789abcdef"
 PORT = int(os.environ["PORT"])
 
@@ -50,6 +50,11 @@ def exercise():
     leader = Client(f"LEADER {LEADER_TOKEN}")
     for language in LANGUAGES:
         assert leader.ask(f"FORECAST {language} now 1080 180") == f"OK {REQUIRED}"
+
+    for day in range(1, 3_000):
+        start = time.strftime("%Y-%m-%dT%H:%M:00Z", time.gmtime(time.time() + day * 86_400))
+        assert leader.ask(f"FORECAST l00 {start} 100000 7200 99 0") == "OK 201064"
+    assert len(leader.rows("FORECASTS l00")) == 3_000
 
     rng = random.Random(1)
     terminals = []
