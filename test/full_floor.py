@@ -53,7 +53,8 @@ def exercise():
 
     for day in range(1, 3_000):
         start = time.strftime("%Y-%m-%dT%H:%M:00Z", time.gmtime(time.time() + day * 86_400))
-        assert leader.ask(f"FORECAST l00 {start} 100000 7200 99 0") == "OK 201064"
+        assert leader.ask(f"FORECAST l00 {start} 200 180") == "OK 14"
+    assert leader.ask(f"FORECAST l00 {start} 100000 7200 99 0") == "OK 201064"
     assert len(leader.rows("FORECASTS l00")) == 3_000
 
     rng = random.Random(1)
