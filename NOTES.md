@@ -12,5 +12,32 @@
 2. My meal or prayer break is never refused, canceled or cut short for demand, even by a leader.
 3. A bilingual agent counts toward one language at a time, and only toward one that they speak.
 4. My times in each state add up to the time that I was signed in.
-5. What the desk has confirmed is still so after a crash.
+5. A crash loses nothing that the desk has confirmed.
 6. Only my terminal speaks for me, and only a leader can do a leader's work.
+
+## Other rules
+Staffing
+- An agent counts as staff while ready, in a call or in wrap-up. One who's spare counts toward the first of their languages.
+- An agent can be spared if no more places would be empty without them, once bilingual agents are moved. So a short language only keeps in those who help it.
+- If two languages need the same agent, the first in the alphabet gets them, and the other shows the shortfall.
+- A forecast holds until the language's next one, and is dropped some time after that. A language with no forecast needs nobody.
+
+Breaks
+- A call follows ready, and wrap-up follows a call. So an agent passes through ready between calls, where a break that's due starts.
+- An agent has one break at a time. Asking for the same kind again changes nothing. Asking for another replaces an offer or a booked rest, but a booked meal or prayer has to be canceled first.
+- An offer holds its slot for two minutes. That time, a break's end and a recall are all rounded to the nearest minute.
+- A booked rest that no longer fits stays booked, past its time, until it does. Those booked for earlier go first.
+- A recall gives at least two minutes' notice, in which a language can be short. Whoever has the least rest left is recalled first, and a recall isn't taken back.
+- An agent who's late stays on their break, and is expected to be away for 15 minutes more.
+- Override mode is for the whole desk, and lasts until a leader ends it, even through a restart. Rests that were offered or booked before it still stand. The log says which leader did what in it.
+
+Shifts and records
+- Five minutes with no accepted command signs an agent out, as of their last one. During a break, that's counted from when it should end. It applies even if the desk was down meanwhile, or its clock jumped.
+- Signing out, in any way, ends the agent's break or booking.
+- If the clock is set back, timesheets stand still until it has caught up.
+- A shortfall is measured against the staffing in force, which may be a leader's own number. A new row starts when any of its numbers changes. One that's open when the desk stops lasts until it's running again.
+
+Limits
+- There's room for 2,000 agents, 32 languages in demand, and 3,000 forecasts for each. A forecast has up to 100,000 calls an hour of up to two hours each, and a target of 1% to 99% within up to an hour.
+- The latest 200 shifts are kept for each name, even once its agent is removed, and so are the latest 200,000 shortfalls. A report of over 10,000 rows is refused.
+- An agent may send 120 commands a minute. A connection is closed after an hour of silence.
