@@ -28,8 +28,10 @@ pub fn Outlook.covers(self) -> List<Cover> {
 }
 
 // A break does no harm if the agent can be spared for all of it. Each minute in which they can't
-// adds the number of places that would be empty, so breaks that have to be taken are spread out.
-pub data Slot { start: Int, harm: Int }
+// costs the number of places that would be empty, so breaks that have to be taken are spread out.
+// `harm` is the average for a minute. A break that starts late in a minute spans one more than the
+// others, so by its total it would always lose to the next.
+pub data Slot { start: Int, harm: F64 }
 
 // Returns the earliest of the spans that do the least harm. They have to be in order, and the
 // agent can't have an absence already.
@@ -43,7 +45,8 @@ pub fn Outlook.best_slot(self, agent: Size, spans: [Span]) -> Slot {
       harms.push(if latest.relieve(agent) { 0 } else { latest.missing(@needs[minute]) + 1 })
     }
 
-    slot = Slot { start: span.from, harm: harms[span.from..span.to].sum() }
+    minutes = harms[span.from..span.to]
+    slot = Slot { start: span.from, harm: F64(minutes.sum()) / F64(minutes.size) }
     if slot.harm == 0 { return slot }
     slots.push(slot)
   }

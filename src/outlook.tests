@@ -25,8 +25,14 @@ test "the best slot is the first in which the agent can be spared throughout" {
 }
 
 test "if the agent can never be spared, it's the first in which the floor is least short" {
-  expect two_minute_slot([2, 2, 2, 2], [none]) == Slot { start: 0, harm: 2 }
-  expect two_minute_slot([2, 2, 2, 2, 2], [Span { from: 0, to: 2 }]) == Slot { start: 2, harm: 2 }
+  expect two_minute_slot([2, 2, 2, 2], [none]) == Slot { start: 0, harm: 1 }
+  expect two_minute_slot([2, 2, 2, 2, 2], [Span { from: 0, to: 2 }]) == Slot { start: 2, harm: 1 }
+}
+
+test "a longer span only loses if the floor is shorter in it" {
+  spans = [Span { from: 0, to: 3 }, Span { from: 1, to: 3 }]
+  expect outlook_of([2, 2, 2], [none]).best_slot(0, spans) == Slot { start: 0, harm: 1 }
+  expect outlook_of([3, 2, 2], [none]).best_slot(0, spans) == Slot { start: 1, harm: 1 }
 }
 
 test "an agent is sent away for every minute or for none" {

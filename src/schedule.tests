@@ -77,6 +77,14 @@ test "a protected break is granted at once if waiting wouldn't help" {
   expect desk.agent("amr", "REQUEST meal") == "OK break meal until=09:30:00"
 }
 
+test "a protected break isn't put off just because it's asked for late in a minute" {
+  var desk = arabic_desk(["amr"], 1)
+  (kind, length) = each(("prayer", 10), ("meal", 30))
+  (delay, rounding) = each((29s, 0), (30s, 1), (59s, 1))
+  desk.wait(delay)
+  expect desk.agent("amr", "REQUEST {kind}") == "OK break {kind} until=09:{length + rounding}:00"
+}
+
 test "protected breaks are spread out on a short floor, but only within their longest wait" {
   var desk = arabic_desk(["amr", "dina", "omar"], 3)
   expect desk.agent("amr", "REQUEST meal") == "OK break meal until=09:30:00"
