@@ -16,8 +16,10 @@ fn Desk.answer(edit self, run: fn(edit State, Moment) -> Text fails Rejection) -
   var draft = copy @state
   reply = run(edit draft, @now) catch reason { return "ERR {reason.name}" }
   @state = draft
-  reply.replace("2027-01-07T", "").replace("+02:00", "")
+  shorten_times(reply)
 }
+
+fn shorten_times(reply: Str) -> Text { reply.replace("2027-01-07T", "").replace("+02:00", "") }
 
 pub fn Desk.leader(edit self, line: Str) -> Text {
   @answer((state, now) => match protocol.parse_leader_request(line, now) {
@@ -32,6 +34,9 @@ pub fn Desk.agent(edit self, name: Name, line: Str) -> Text {
       .text()
   )
 }
+
+// Unlike STATUS, this doesn't give the desk a chance to do what it should have done already.
+pub fn Desk.status(self, name: Name) -> Text { shorten_times(reports.status(@state, name)) }
 
 // Lets time pass, and does the timer's work. Terminals keep in touch, apart from the silent ones.
 pub fn Desk.wait(edit self, duration: Duration, silent: [Name] = []) {

@@ -8,12 +8,17 @@ import server/scenarios {
 with scenarios
 
 const leader_token: Str = "0123456789abcdef0123456789abcdef"
+const second_leader_token: Str = "fedcba9876543210fedcba9876543210"
 
 // Starts the server, with a leader on the connection "leader".
 fn with_server(scenario: fn()) {
   scenarios.run(
     main,
-    settings: ["--listen", "127.0.0.1:8090", "LEADERS=mona:{leader_token}"],
+    settings: [
+      "--listen",
+      "127.0.0.1:8090",
+      "LEADERS=mona:{leader_token},hany:{second_leader_token}",
+    ],
     () => {
       connect_leader("leader")
       scenario()
@@ -104,6 +109,43 @@ test "a token that's replaced or removed stops working, even on an open connecti
     if reply.strip_prefix("OK ") is some(new_token) {
       expect send("new", "AGENT amr {new_token}") == "OK ready"
     }
+  })
+}
+
+test "a token is refused even while the change that ends it is still being saved" {
+  with_server(() => {
+    _ = sign_in("amr", "ar")
+    (line, agents) = each(("TOKEN amr", "OK 1\namr ar counts=ar ready"), ("REMOVE amr", "OK 0"))
+    set_disk_fault(:slow(1s))
+    expect write_bytes("leader", "{line}\n", 100ms).bytes().is_empty()
+    expect send("amr", "SIGNOUT").starts_with("ERR denied ")
+
+    expect receive("leader").starts_with("OK")
+    expect send("leader", "AGENTS") == agents
+  })
+}
+
+test "the log says which leader did what in override mode, and leaves out what was rejected" {
+  with_server(() => {
+    _ = sign_in("amr", "ar")
+    connect_leader("mona")
+    expect send("hany", "LEADER {second_leader_token}") == "OK hany"
+
+    for (name, line) in [
+      ("mona", "OVERRIDE on"),
+      ("hany", "REQUIRE ar 0"),
+      ("mona", "GRANT amr rest"),
+      ("hany", "RECALL amr"),
+      ("hany", "OVERRIDE off"),
+    ] {
+      since = checkpoint()
+      expect send(name, line) == "OK"
+      expect since.log_lines() == ["the leader {name} sent \"{line}\""]
+    }
+
+    since = checkpoint()
+    expect send("mona", "RECALL amr").starts_with("ERR no_override ")
+    expect since.log_lines().is_empty()
   })
 }
 

@@ -167,3 +167,51 @@ test "a night when the desk was off isn't counted, even if the terminal is heard
   expect desk.agent("amr", "SIGNIN") == "OK ready"
   expect desk.leader("TIMES amr").starts_with("OK 2\n09:00:00 09:00:00 total=0 ")
 }
+
+test "a booked rest doesn't start if any one of its minutes is short" {
+  // A rest that starts in the second half of a minute reaches into one more.
+  (delay, minutes) = each((0s, 15), (29s, 15), (30s, 16))
+  peak = each(0..=16)
+
+  var desk = arabic_desk(["amr", "dina"], 1)
+  expect desk.agent("amr", "STATE call") == "OK call"
+  expect desk.agent("amr", "REQUEST rest") == "OK call booked rest at=09:00:00"
+  desk.forecast("ar", "09:{peak.zero_pad(2)}", 2)
+  desk.forecast("ar", "09:{(peak + 1).zero_pad(2)}", 1)
+
+  desk.wait(delay)
+  expect desk.agent("amr", "STATE ready")
+    == if peak < minutes {
+      "OK ready booked rest at=09:00:00"
+    } else {
+      "OK break rest until=09:{minutes}:00"
+    }
+}
+
+test "taking a forecast back starts or recalls a rest at once" {
+  var desk = arabic_desk(["amr", "dina"], 1)
+  for line in ["STATE call", "REQUEST rest"] { _ = desk.agent("amr", line) }
+  desk.forecast("ar", "09:05", 2)
+  expect desk.agent("amr", "STATE ready") == "OK ready booked rest at=09:00:00"
+  expect desk.leader("UNFORECAST ar 2027-01-07T09:05:00+02:00") == "OK"
+  expect desk.status("amr") == "break rest until=09:15:00"
+
+  // This peak is over before a recall could help, until its end is taken back.
+  desk.forecast("ar", "09:02", 1)
+  desk.forecast("ar", "09:01", 2)
+  expect desk.status("amr") == "break rest until=09:15:00"
+  expect desk.leader("UNFORECAST ar 2027-01-07T09:02:00+02:00") == "OK"
+  expect desk.status("amr") == "break rest until=09:02:00 recalled"
+}
+
+test "a rest that was waiting starts as soon as a colleague cancels their meal" {
+  var desk = arabic_desk(["amr", "dina"], 0)
+  for name in ["amr", "dina"] { expect desk.agent(name, "STATE call") == "OK call" }
+  expect desk.agent("amr", "REQUEST rest") == "OK call booked rest at=09:00:00"
+  expect desk.agent("dina", "REQUEST meal") == "OK call booked meal at=09:00:00"
+  desk.forecast("ar", "now", 1)
+  expect desk.agent("amr", "STATE ready") == "OK ready booked rest at=09:00:00"
+
+  expect desk.agent("dina", "CANCEL") == "OK call"
+  expect desk.status("amr") == "break rest until=09:15:00"
+}
