@@ -2,7 +2,7 @@
 // just after 11:00 in Cairo.
 import tasks
 import server/scenarios {
-  checkpoint, power_loss, send_sigterm, set_disk_fault, start, wait, write_bytes,
+  checkpoint, move_clock, power_loss, send_sigterm, set_disk_fault, start, wait, write_bytes,
 }
 
 with scenarios
@@ -258,5 +258,15 @@ test "a terminal that's quiet during a rest still hears that it's recalled" {
     wait(7m)
     expect send("leader", "FORECAST ar now 1 180") == "OK 1"
     expect receive("amr") == "NOW break rest until=2027-03-01T11:09:00+02:00 recalled"
+  })
+}
+
+test "a prayer is granted after the clock has been set back during a colleague's rest" {
+  with_server(() => {
+    for name in ["amr", "dina"] { _ = sign_in(name, "ar") }
+    expect send("amr", "REQUEST rest").starts_with("OK break rest ")
+    move_clock(-each(5m, 24h * 365))
+    wait(1m)
+    expect send("dina", "REQUEST prayer").starts_with("OK break prayer ")
   })
 }

@@ -69,7 +69,8 @@ pub fn settle(edit state: State, now: Moment) {
 fn settle_rests(edit state: State, now: Moment) {
   present = Floor(state, now)
   earliest_return = breaks.earliest_return(now)
-  var expected = present.outlook(state.demand, Kind.rest.end_from(now))
+  horizon = Kind.rest.end_from(now)
+  var expected = present.outlook(state.demand, horizon)
   var running = List<(Moment, Size)>(), due = List<(Moment, Size)>()
   for agent, member in present.members {
     some(Break { kind: :rest, stage }) = member.shift.time_off else continue
@@ -90,8 +91,9 @@ fn settle_rests(edit state: State, now: Moment) {
 
   // If someone has to be recalled, it's whoever has the least of their rest left.
   for (ends, agent) in reverse running.sorted() {
-    if outlook.keep_away(edit covers, agent, floor.span_of(earliest_return, ends, now))
-        is some(needed) {
+    // A rest can end after the horizon if the clock has been set back.
+    span = floor.span_of(earliest_return, min(ends, horizon), now)
+    if outlook.keep_away(edit covers, agent, span) is some(needed) {
       state.shift_to_edit(present.members[agent].name).recall(floor.start_of(needed, now))
     }
   }

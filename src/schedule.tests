@@ -215,3 +215,17 @@ test "a rest that was waiting starts as soon as a colleague cancels their meal" 
   expect desk.agent("dina", "CANCEL") == "OK call"
   expect desk.status("amr") == "break rest until=09:15:00"
 }
+
+test "the desk carries on if the clock is set back during a rest" {
+  var desk = arabic_desk(["amr", "dina"], 1)
+  expect desk.agent("amr", "REQUEST rest") == "OK break rest until=09:15:00"
+  desk.now -= 1h
+  expect desk.agent("dina", "REQUEST prayer") == "OK break prayer until=08:10:00"
+
+  // The rest is still recalled in time for a peak.
+  desk.forecast("ar", "08:40", 2)
+  desk.wait(10m)
+  expect desk.agent("dina", "BACK") == "OK ready"
+  desk.wait(20m)
+  expect desk.status("amr") == "break rest until=08:40:00 recalled"
+}
