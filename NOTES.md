@@ -20,7 +20,7 @@ Staffing
 - An agent counts as staff while ready, in a call or in wrap-up. One who's spare counts toward the first of their languages.
 - An agent can be spared if no more places would be empty without them, once bilingual agents are moved. So a short language only keeps in those who help it.
 - If two languages need the same agent, the first in the alphabet gets them, and the other shows the shortfall.
-- A forecast holds until the language's next one, and is dropped some time after that. A language with no forecast needs nobody.
+- A forecast holds until the language's next one. Those that are over are dropped when another is entered for the language, so taking back the current one only brings back an earlier one until then. A language with no forecast needs nobody.
 
 Breaks
 - A call follows ready, and wrap-up follows a call. So an agent passes through ready between calls, where a break that's due starts.

@@ -3,6 +3,7 @@
 import random
 import time
 import ./desk { Desk }
+import ./names { Name }
 
 const languages: [Str; 3] = ["ar", "en", "fr"]
 const team: [Str; 7] = ["ar", "ar", "ar,en", "en", "en,fr", "fr,ar,en", "fr"]
@@ -22,19 +23,25 @@ fn rows(edit desk: Desk, query: Str) -> List<Text> {
   desk.leader(query).lines()[1..].map(row => "{row}")
 }
 
+// An agent who has been removed is out, and speaks nothing.
 fn look(edit desk: Desk) -> List<Seen> {
-  rows(edit desk, "AGENTS").map(row => {
+  var seen = List.filled(team.size, Seen { speaks: "none", counts: "", status: "out", time: none })
+  for row in rows(edit desk, "AGENTS") {
     words = row.words().list()
+    agent = words[0].trim_prefix("a").to_int() else panic("each name has a number")
     clock = field(row, "at") else field(row, "until") else ""
-    Seen {
+    seen[agent] = Seen {
       speaks: words[1],
       counts: words[2].trim_prefix("counts="),
       status: words[3..].join(" "),
       time: time.parse("2027-01-07T{clock}+02:00"),
     }
-  })
+  }
+
+  seen
 }
 
+fn Seen.is_enrolled(self) -> Bool { @speaks != "none" }
 fn Seen.is_on_break(self) -> Bool { @status.starts_with("break") }
 fn Seen.is_resting(self) -> Bool { @status.starts_with("break rest") }
 fn Seen.is_at_work(self) -> Bool { @status != "out" and not @is_on_break() }
@@ -42,6 +49,20 @@ fn Seen.is_after(self, moment: Moment) -> Bool { @time is some(own) and own > mo
 
 fn Seen.activity(self) -> Str {
   @status.words().list()[if @is_on_break() { 1 } else { 0 }]
+}
+
+fn end_of_break(start: Moment, length: Duration) -> Moment { (start + length + 30s).round_down(1m) }
+
+// Whether the agent can be counted on in the minute that begins then. A rest that hasn't begun can
+// wait, but a meal or a prayer can't.
+fn Seen.is_expected(self, minute: Moment, now: Moment) -> Bool {
+  own = @time else return @is_at_work()
+  if @is_on_break() { return now < own <= minute }
+  if @status.contains(" rest ") { return true }
+
+  start = max(own, now)
+  length = if @status.contains(" meal ") { 30m } else { 10m }
+  minute + 1m <= start or end_of_break(start, length) <= minute
 }
 
 // The fewest places that these agents must leave empty, by Hall's theorem.
@@ -57,30 +78,88 @@ fn empty_places(agents: [Seen], needs: [Int]) -> Int {
   most
 }
 
+data Terminal {
+  heard_at: Moment,
+  is_silent: Bool = false,
+  half_minutes: List<(Moment, Text)> = [],  // when each began, and what the agent was doing
+}
+
 data Day {
   desk: Desk,
   seen: List<Seen>,
+  terminals: List<Terminal>,
   forecasts: Map<(Int, Moment), Int> = Map(),
-  seconds: Map<(Int, Text), Int> = Map(),  // by agent and activity
+  overrides: Map<Int, Int>? = none,  // in override mode, the leaders' number for each language
   rests: Int = 0,
+  silent_sign_outs: Int = 0,
+}
+
+fn Day.new() -> Day {
+  var desk = Desk {}
+  for agent, speaks in team { desk.sign_in("a{agent}", speaks) }
+  terminals = List.filled(team.size, Terminal { heard_at: desk.now })
+  Day { seen: look(edit desk), terminals, desk }
 }
 
 fn Day.needs_at(self, moment: Moment) -> List<Int> {
   [0, 1, 2].map(language => {
     begun =
       @forecasts.entry_list().filter(entry => entry.key.0 == language and entry.key.1 <= moment)
-    begun.max_by(entry => entry.key.1)?.value else 0
+    @overrides?.get(language) else begun.max_by(entry => entry.key.1)?.value else 0
   })
 }
 
-// `excused` is an agent who has just given up their own break.
+// `excused` is an agent who has just given up their own break, signed out or been removed.
 fn Day.check(edit self, excused: Int? = none) {
   before = replace(edit @seen, look(edit @desk))
   @check_rests(before)
   @check_counts()
-  for agent, seen in @seen {
-    if excused != agent { check_protected(before[agent], seen, @desk.now) }
+  for agent in 0..team.size {
+    @check_start_of_rest(agent, before[agent])
+    if excused == agent { continue }
+
+    if before[agent].status != "out" and @seen[agent].status == "out" {
+      @check_silent_sign_out(agent, before[agent])
+    } else {
+      check_protected(before[agent], @seen[agent], @desk.now)
+    }
   }
+}
+
+fn Day.does_rest_fit(self, agent: Int) -> Bool {
+  now = @desk.now
+  others = @seen[..agent] + @seen[agent + 1..]
+  var minute = now.round_down(1m)
+  while minute < end_of_break(now, 15m) {
+    staff = others.filter(other => other.is_expected(minute, now))
+    needs = @needs_at(minute)
+    if empty_places(staff, needs) > empty_places(staff + [@seen[agent]], needs) { return false }
+    minute += 1m
+  }
+
+  true
+}
+
+// A rest starts only if it fits, and one that's due waits only if it doesn't.
+fn Day.check_start_of_rest(self, agent: Int, before: Seen) {
+  seen = @seen[agent]
+  if seen.is_resting() and not before.is_resting() { expect @does_rest_fit(agent) }
+  if seen.status.starts_with("ready booked rest") and not seen.is_after(@desk.now) {
+    expect not @does_rest_fit(agent)
+  }
+}
+
+fn Day.present_until(self, agent: Int, seen: Seen) -> Moment {
+  heard_at = @terminals[agent].heard_at
+  if seen.is_on_break() and seen.time is some(ends) { max(heard_at, ends) } else { heard_at }
+}
+
+// The silence isn't counted as signed-in time.
+fn Day.check_silent_sign_out(edit self, agent: Int, before: Seen) {
+  end = @present_until(agent, before)
+  expect @desk.now >= end + 5m
+  @terminals[agent].half_minutes.retain(((start, _)) => start < end)
+  @silent_sign_outs += 1
 }
 
 fn Day.check_rests(edit self, before: [Seen]) {
@@ -105,9 +184,13 @@ fn Day.check_rests(edit self, before: [Seen]) {
 }
 
 fn check_protected(before: Seen, after: Seen, now: Moment) {
-  for kind in ["meal", "prayer"] {
+  for (kind, length) in [("meal", 30m), ("prayer", 10m)] {
     if before.status.starts_with("break {kind}") { expect after.status == before.status }
     if after.status.starts_with("ready booked {kind}") { expect after.is_after(now) }
+    if after.status.starts_with("break {kind}") and not before.is_on_break() {
+      expect after.time == end_of_break(now, length)
+    }
+
     if before.status.contains("booked {kind}") and not after.status.starts_with("break {kind}") {
       expect after.status.contains("booked {kind}")
       expect before.time is some(promised) and not after.is_after(promised)
@@ -129,25 +212,85 @@ fn Day.check_counts(edit self) {
 }
 
 fn Day.wait_half_a_minute(edit self) {
-  for agent, seen in @seen { @seconds.get_or_insert((agent, seen.activity()), 0) += 30 }
-  @desk.wait(30s)
+  var silent = List<Name>()
+  for agent, seen in @seen {
+    @terminals[agent].half_minutes.push((@desk.now, seen.activity()))
+    if @terminals[agent].is_silent { silent.push("a{agent}") }
+  }
+
+  @desk.wait(30s, silent)
+  minute = @desk.now.round_down(1m)
+  for edit terminal in @terminals {
+    if @desk.now == minute and not terminal.is_silent { terminal.heard_at = minute }
+  }
+
   @check()
+  for agent, seen in @seen {
+    if seen.status != "out" { expect minute < @present_until(agent, seen) + 5m }
+  }
 }
 
 fn Day.act_as_agent(edit self, agent: Int, line: Str) {
+  // A removed agent's token no longer works, which main.tests checks.
+  if @terminals[agent].is_silent or not @seen[agent].is_enrolled() { return }
+
   reply = @desk.agent("a{agent}", line)
   if line is "REQUEST meal" | "REQUEST prayer" and not reply.starts_with("OK ") {
     expect reply is "ERR signed_out" | "ERR on_break" | "ERR has_booking"
   }
 
   @check(excused: if line is "SIGNOUT" | "CANCEL" | "BACK" { agent } else { none })
+  if reply.starts_with("OK ") { @terminals[agent].heard_at = @desk.now }
+}
+
+fn Day.set_silent(edit self, agent: Int, is_silent: Bool) {
+  @terminals[agent].is_silent = is_silent
+  @act_as_agent(agent, "STATUS")
 }
 
 fn Day.set_forecast(edit self, language: Int, start: Moment, required: Size) {
   expect @desk.leader("FORECAST {languages[language]} {start} {[0, 1, 10][required]} 180")
     == "OK {required}"
   @forecasts[(language, start)] = required
+
+  var over = @forecasts.keys().filter(key => key.0 == language and key.1 <= @desk.now).sorted()
+  _ = over.pop()
+  @forecasts.retain((key, _) => not over.has(key))
   @check()
+}
+
+fn Day.remove_forecast(edit self, language: Int, start: Moment) {
+  expect @desk.leader("UNFORECAST {languages[language]} {start}") == "OK"
+  @forecasts.swap_remove((language, start))
+  @check()
+}
+
+fn Day.set_override_mode(edit self, is_on: Bool) {
+  expect @desk.leader(if is_on { "OVERRIDE on" } else { "OVERRIDE off" }) == "OK"
+  @overrides = if is_on { @overrides else Map() } else { none }
+  @check()
+}
+
+fn Day.set_required(edit self, language: Int, required: Int) {
+  expect @desk.leader("REQUIRE {languages[language]} {required}")
+    == if @overrides is none { "ERR no_override" } else { "OK" }
+  if edit @overrides is some(numbers) { numbers[language] = required }
+  @check()
+}
+
+// Enrolls the agent again if they've been removed.
+fn Day.set_languages(edit self, agent: Int, speaks: Str) {
+  command = if @seen[agent].is_enrolled() { "SPEAKS" } else { "ENROLL" }
+  expect @desk.leader("{command} a{agent} {speaks}").starts_with("OK")
+  @check()
+  expect @seen[agent].speaks == speaks
+}
+
+fn Day.remove(edit self, agent: Int) {
+  expect @desk.leader("REMOVE a{agent}")
+    == if @seen[agent].is_enrolled() { "OK" } else { "ERR missing" }
+  @check(excused: agent)
+  expect not @seen[agent].is_enrolled()
 }
 
 const agent_lines: [Str; 16] = [
@@ -156,23 +299,39 @@ const agent_lines: [Str; 16] = [
   "BACK", "BACK",
 ]
 
-fn Day.take_random_step(edit self, edit rng: random.Rng) {
+fn Day.take_leaders_step(edit self, edit rng: random.Rng) {
   agent = rng.below(team.size)
-  match rng.below(12) {
-    0 => for _ in 0..=rng.below(8) { @wait_half_a_minute() }
-    1 => @set_forecast(rng.below(3), @desk.now.round_down(1m) + 4m * rng.below(5), rng.below(3))
-    2 => {
-      lines: [Text; 6] = [
-        "OVERRIDE on",
-        "OVERRIDE off",
-        "OVERRIDE off",
+  required = [0, 0, 0, 1, 1, 1, 2][rng.below(7)]  // mostly low, or few rests would fit
+  match rng.below(24) {
+    0..=5 => @set_forecast(rng.below(3), @desk.now.round_down(1m) + 1m * rng.below(17), required)
+    6..=7 => if rng.choice(@forecasts.keys()) is some((language, start)) {
+      @remove_forecast(language, start)
+    }
+    8..=11 => @set_override_mode(rng.below(3) == 0)
+    12..=14 => @set_required(rng.below(3), required)
+    15..=18 => @set_languages(agent, team[rng.below(team.size)])
+    19 => @remove(agent)
+    else => {
+      lines: [Text; 4] = [
         "RECALL a{agent}",
         "GRANT a{agent} rest",
         "GRANT a{agent} meal",
+        "GRANT a{agent} prayer",
       ]
       _ = @desk.leader(lines[rng.below(lines.size)])
       @check()
     }
+  }
+}
+
+fn Day.take_random_step(edit self, edit rng: random.Rng) {
+  agent = rng.below(team.size)
+  match rng.below(13) {
+    0 => {
+      @set_silent(agent, rng.below(4) == 0)
+      for _ in 0..=rng.below(8) { @wait_half_a_minute() }
+    }
+    1..=3 => @take_leaders_step(edit rng)
     else => {
       @act_as_agent(agent, agent_lines[rng.below(agent_lines.size)])
       if @seen[agent].status.contains("offered") and rng.below(4) > 0 {
@@ -183,22 +342,34 @@ fn Day.take_random_step(edit self, edit rng: random.Rng) {
 }
 
 test "the rules hold through a random day" {
-  var rng = random.new(u64(each(0..24))), desk = Desk {}
-  for agent, speaks in team { desk.sign_in("a{agent}", speaks) }
-
-  var day = Day { seen: look(edit desk), desk }
-  for _ in 0..600 { day.take_random_step(edit rng) }
-  expect day.rests > 0
+  set_time_limit(120s)
+  var rng = random.new(u64(each(0..24))), day = Day()
+  for _ in 0..900 { day.take_random_step(edit rng) }
+  expect day.rests > 0 and day.silent_sign_outs > 0
 
   for agent in 0..team.size {
     sheets = rows(edit day.desk, "TIMES a{agent}")
     var total = 0
     for activity in ["ready", "call", "wrap", "meal", "rest", "prayer"] {
-      seconds = day.seconds.get((agent, activity)) else 0
+      seconds = 30 * day.terminals[agent].half_minutes.count(((_, doing)) => doing == activity)
       expect sheets.sum(sheet => number(sheet, activity)) == seconds
       total += seconds
     }
 
     expect sheets.sum(sheet => number(sheet, "total")) == total
   }
+}
+
+test "the rules on breaks hold through a day in which the clock jumps" {
+  set_time_limit(120s)
+  var rng = random.new(u64(each(0..8))), day = Day()
+  for _ in 0..15 {
+    for _ in 0..40 { day.take_random_step(edit rng) }
+
+    // The jump lands just before the timer's next turn.
+    day.desk.now = day.desk.now.round_down(1m) + 1m * (rng.below(41) - 20) - 30s
+    day.wait_half_a_minute()
+  }
+
+  expect day.rests > 0
 }
