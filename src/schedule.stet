@@ -50,6 +50,13 @@ fn best_slot(state: State, name: Name, kind: Kind, max_wait: Duration, now: Mome
 
 // Does all that's due. Call it after any change that may affect staffing.
 pub fn settle(edit state: State, now: Moment) {
+  settle_shifts(edit state, now)
+  settle_rests(edit state, now)
+  state.shortfalls.record(Floor(state, now).gaps(state.demand), now)
+}
+
+// Does the part of `settle` that doesn't depend on staffing.
+pub fn settle_shifts(edit state: State, now: Moment) {
   for (name, shift) in state.shifts.all().to_list() {
     if shift.is_abandoned(now) {
       state.end_shift(name, shift.present_until())
@@ -59,9 +66,6 @@ pub fn settle(edit state: State, now: Moment) {
       state.shift_to_edit(name).start_break(now)
     }
   }
-
-  settle_rests(edit state, now)
-  state.shortfalls.record(Floor(state, now).gaps(state.demand), now)
 }
 
 // Gives out the room that protected breaks leave: first to the rests that are running, and then to

@@ -229,3 +229,20 @@ test "the desk carries on if the clock is set back during a rest" {
   desk.wait(20m)
   expect desk.status("amr") == "break rest until=08:40:00 recalled"
 }
+
+test "a rest doesn't start on the strength of a colleague who's signing out" {
+  var desk = arabic_desk(["amr", "dina"], 2)
+  desk.forecast("ar", "09:02", 1)
+  for name in ["amr", "dina"] { _ = desk.agent(name, "REQUEST rest") }
+  expect desk.agent("amr", "ACCEPT") == "OK ready booked rest at=09:02:00"
+
+  // Dina's offer lapses as Amr's rest falls due, and she's heard before the timer.
+  desk.now += 2m
+  (line, status) = each(
+    ("SIGNOUT", "ready booked rest at=09:02:00"),
+    ("STATUS", "break rest until=09:17:00"),
+    ("TIMES", "break rest until=09:17:00"),
+  )
+  _ = desk.agent("dina", line)
+  expect desk.status("amr") == status
+}

@@ -16,7 +16,7 @@ pub fn Reply.text(self) -> Text {
 }
 
 pub fn run(edit state: State, name: Name, command: TerminalCommand, now: Moment) -> Reply {
-  hear(edit state, name, now)
+  was_behind = hear(edit state, name, now)
   match command {
     :sign_in => if not state.shifts.has(name) { state.shifts.insert(name, Shift(now)) }
     :sign_out => state.end_shift(name, now)
@@ -25,21 +25,24 @@ pub fn run(edit state: State, name: Name, command: TerminalCommand, now: Moment)
     :accept => state.shift_to_edit(name).accept_offer(now)
     :cancel => state.shift_to_edit(name).give_up_break()
     :back => state.shift_to_edit(name).come_back(now)
-    :status => {}
-    :times => return :listing(reports.times(state, name, now))
+    :status | :times => {}
   }
 
   is_break_due = state.shifts.get(name)?.due_break(now) is not none
-  if is_break_due or changes_staffing(command) { schedule.settle(edit state, now) }
+  if was_behind or is_break_due or changes_staffing(command) { schedule.settle(edit state, now) }
+
+  if command is :times { return :listing(reports.times(state, name, now)) }
   :status(reports.status(state, name))
 }
 
-fn hear(edit state: State, name: Name, now: Moment) {
-  shift = state.shifts.get(name) else return
+// Returns whether the timer was behind with this agent's shift, as it is after a restart.
+fn hear(edit state: State, name: Name, now: Moment) -> Bool {
+  shift = state.shifts.get(name) else return false
 
-  // The timer may not have got to these yet, as after a restart.
-  if shift.is_abandoned(now) or shift.has_lapsed_offer(now) { schedule.settle(edit state, now) }
+  is_behind = shift.is_abandoned(now) or shift.has_lapsed_offer(now)
+  if is_behind { schedule.settle_shifts(edit state, now) }
   if edit state.shifts.get_to_edit(name) is some(current) { current.hear(now) }
+  is_behind
 }
 
 // Settling looks at the whole floor, so the commonest commands skip it.
