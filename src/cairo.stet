@@ -5,6 +5,10 @@ import zone
 
 const time_zone: zone.Zone = tzdata.load("Africa/Cairo") else panic("tzdata has Cairo")
 
+// What the clock may say: any time within about 9,000 years of 1970. Arithmetic on a Moment is
+// clamped at twice that, where claims about the length of a break would be false.
+pub type ClockTime = Moment where -(1 << 58) <= it.micros() <= 1 << 58
+
 // The desk keeps time in whole seconds, so that the seconds that it reports add up exactly.
 pub fn to_second(moment: Moment) -> Moment { moment.round_down(1s) }
 

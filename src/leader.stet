@@ -1,17 +1,33 @@
 // A leader's commands. Each edits a draft of the State, which is discarded if it's rejected.
+import ./cairo { ClockTime }
+import ./names { Name }
+import ./protected_rule
 import ./protocol { LeaderCommand, Override }
 import ./rejection { Rejection }
 import ./schedule
 import ./state { State }
 
 // Returns the reply.
-pub fn run(edit state: State, command: LeaderCommand, now: Moment) -> Text {
+pub fn run(edit state: State, command: LeaderCommand, now: ClockTime) -> Text {
+  // A leader can only end a meal or a prayer by removing its agent from the roster.
+  claim every name: Name {
+    if command != :remove(name) {
+      protected_rule.is_kept((old state).shifts.row(name), state.shifts.row(name), now)
+    }
+  }
+
   reply = apply(edit state, command, now)
   schedule.settle(edit state, now)
   reply
 }
 
-fn apply(edit state: State, command: LeaderCommand, now: Moment) -> Text {
+fn apply(edit state: State, command: LeaderCommand, now: ClockTime) -> Text {
+  claim every name: Name {
+    if command != :remove(name) {
+      protected_rule.is_kept((old state).shifts.row(name), state.shifts.row(name), now)
+    }
+  }
+
   match command {
     :enroll(name, languages) => return "OK {state.roster.enroll(name, languages)}"
     :replace_token(name) => return "OK {state.roster.replace_token(name)}"
@@ -32,12 +48,12 @@ fn apply(edit state: State, command: LeaderCommand, now: Moment) -> Text {
   "OK"
 }
 
-fn apply_override(edit state: State, override: Override, now: Moment) {
+fn apply_override(edit state: State, override: Override, now: ClockTime) {
   if not state.demand.is_overridden { fail Rejection.no_override }
 
   match override {
     :set_required(language, required) => state.demand.override_required(language, required)
     :grant(name, kind) => schedule.grant(edit state, name, kind, now)
-    :recall(name) => state.shift_to_edit(name).cancel_rest(now)
+    :recall(name) => state.edit_shift(name, shift => shift.cancel_rest(now))
   }
 }

@@ -37,9 +37,14 @@ pub data Slot { start: Int, harm: F64 }
 // agent can't have an absence already.
 pub fn Outlook.best_slot(self, agent: Size, spans: [Span]) -> Slot {
   require not spans.is_empty()
+  claim any span in spans { span.from == result.start }
 
   var slots = List<Slot>(), harms = List<Int>(), latest = Cover(@skills)
   for span in spans {
+    invariant every slot in slots {
+      any tried in spans { tried.from == slot.start }
+    }
+
     for minute in harms.size..span.to {
       latest.assign(@needs[minute], @away_in(minute))
       harms.push(if latest.relieve(agent) { 0 } else { latest.missing(@needs[minute]) + 1 })

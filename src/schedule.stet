@@ -1,42 +1,59 @@
 // Decides when breaks are taken.
 import ./breaks { Break, Kind }
+import ./cairo { ClockTime }
 import ./floor { Floor }
 import ./names { Name }
 import ./outlook { Slot }
+import ./protected_rule
 import ./rejection { Rejection }
 import ./state { State }
 
 // Books a break for now, or offers a later time. Breaks that others have been offered or have
 // booked count as absences, so that nobody's slot is given away.
-pub fn request(edit state: State, name: Name, kind: Kind, now: Moment) {
+pub fn request(edit state: State, name: Name, kind: Kind, now: ClockTime) {
+  claim protected_rule.all_are_kept(old state, state, now)
+  claim if kind.is_protected
+      and protected_rule.is_free_for((old state).shifts.row(name), kind, now) {
+    succeeds and protected_rule.is_granted(state.shifts.row(name), kind, now)
+  }
+
   // Asking again for the same kind of break keeps the agent's place.
   if state.shifts.get(name)?.time_off?.kind == kind { return }
   if state.demand.is_overridden and not kind.is_protected { fail Rejection.override }
 
-  state.shift_to_edit(name).make_way()
+  state.edit_shift(name, shift => shift.make_way())
   slot = best_slot(state, name, kind, kind.max_wait, now)
   if slot.harm > 0 and not kind.is_protected { fail Rejection.no_room }
 
   if slot.start == 0 {
-    state.shift_to_edit(name).book(kind, now)
+    state.edit_shift(name, shift => shift.book(kind, now))
   } else {
-    state.shift_to_edit(name).offer(kind, floor.start_of(slot.start, now), now)
+    state.edit_shift(name, shift => shift.offer(kind, floor.start_of(slot.start, now), now))
   }
 }
 
 // Books a break for now, on a leader's word. Even then, a rest has to fit.
-pub fn grant(edit state: State, name: Name, kind: Kind, now: Moment) {
-  if kind.is_protected and state.shift_to_edit(name).bring_forward(kind, now) { return }
+pub fn grant(edit state: State, name: Name, kind: Kind, now: ClockTime) {
+  claim protected_rule.all_are_kept(old state, state, now)
 
-  state.shift_to_edit(name).make_way()
+  if kind.is_protected {
+    var was_booked = false
+    state.edit_shift(name, shift => { was_booked = shift.bring_forward(kind, now) })
+    if was_booked { return }
+  }
+
+  state.edit_shift(name, shift => shift.make_way())
   if not kind.is_protected and best_slot(state, name, kind, 0s, now).harm > 0 {
     fail Rejection.no_room
   }
 
-  state.shift_to_edit(name).book(kind, now)
+  state.edit_shift(name, shift => shift.book(kind, now))
 }
 
-fn best_slot(state: State, name: Name, kind: Kind, max_wait: Duration, now: Moment) -> Slot {
+fn best_slot(state: State, name: Name, kind: Kind, max_wait: Duration, now: ClockTime) -> Slot {
+  require 0s <= max_wait <= 24h
+  claim 0 <= result.start <= max_wait / 1m
+
   spans = List.filled_by(max_wait / 1m + 1, minute => {
     start = floor.start_of(minute, now)
     floor.span_of(start, kind.end_from(start), now)
@@ -49,28 +66,65 @@ fn best_slot(state: State, name: Name, kind: Kind, max_wait: Duration, now: Mome
 }
 
 // Does all that's due. Call it after any change that may affect staffing.
-pub fn settle(edit state: State, now: Moment) {
+pub fn settle(edit state: State, now: ClockTime) {
+  claim protected_rule.all_are_settled_fairly(old state, state, now)
+  claim every name: Name { not protected_rule.is_overdue(state.shifts.row(name), now) }
+
   settle_shifts(edit state, now)
   settle_rests(edit state, now)
   state.shortfalls.record(Floor(state, now).gaps(state.demand), now)
 }
 
 // Does the part of `settle` that doesn't depend on staffing.
-pub fn settle_shifts(edit state: State, now: Moment) {
-  for (name, shift) in state.shifts.all().to_list() {
+pub fn settle_shifts(edit state: State, now: ClockTime) {
+  // It starts no rest.
+  claim every agent: Name {
+    if state.shifts.row(agent)?.time_off is some(Break { kind: :rest, .. }) {
+      state.shifts.row(agent)?.time_off == (old state).shifts.row(agent)?.time_off
+    }
+  }
+
+  claim protected_rule.all_are_settled_fairly(old state, state, now)
+  claim every name: Name { not protected_rule.is_overdue(state.shifts.row(name), now) }
+
+  shifts = state.shifts.all().to_list()
+  for done, (name, shift) in shifts {
+    invariant every agent: Name {
+      if state.shifts.row(agent)?.time_off is some(Break { kind: :rest, .. }) {
+        state.shifts.row(agent)?.time_off == (old state).shifts.row(agent)?.time_off
+      }
+    }
+
+    invariant protected_rule.all_are_settled_fairly(old state, state, now)
+    invariant every i in done..shifts.size { state.shifts.row(shifts[i].0) == shifts[i].1 }
+    invariant every i in 0..done {
+      not protected_rule.is_overdue(state.shifts.row(shifts[i].0), now)
+    }
+
+    invariant every other: Name {
+      if (old state).shifts.row(other) is none { state.shifts.row(other) is none }
+    }
+
     if shift.is_abandoned(now) {
       state.end_shift(name, shift.present_until())
     } else if shift.has_lapsed_offer(now) {
-      state.shift_to_edit(name).withdraw_offer()
+      _ = state.shifts.update(name, edited => edited.withdraw_offer())
     } else if shift.due_break(now) is some(kind) and kind.is_protected {
-      state.shift_to_edit(name).start_break(now)
+      _ = state.shifts.update(name, edited => edited.start_break(now))
     }
   }
 }
 
 // Gives out the room that protected breaks leave: first to the rests that are running, and then to
 // those that are due. It starts from an outlook that has as little rest in it as possible.
-fn settle_rests(edit state: State, now: Moment) {
+fn settle_rests(edit state: State, now: ClockTime) {
+  claim protected_rule.all_are_settled_fairly(old state, state, now)
+  claim every name: Name {
+    if protected_rule.is_overdue(state.shifts.row(name), now) {
+      protected_rule.is_overdue((old state).shifts.row(name), now)
+    }
+  }
+
   present = Floor(state, now)
   earliest_return = breaks.earliest_return(now)
   horizon = Kind.rest.end_from(now)
@@ -95,18 +149,35 @@ fn settle_rests(edit state: State, now: Moment) {
 
   // If someone has to be recalled, it's whoever has the least of their rest left.
   for (ends, agent) in reverse running.sorted() {
+    invariant protected_rule.all_are_settled_fairly(old state, state, now)
+    invariant every name: Name {
+      if protected_rule.is_overdue(state.shifts.row(name), now) {
+        protected_rule.is_overdue((old state).shifts.row(name), now)
+      }
+    }
+
     // A rest can end after the horizon if the clock has been set back.
     span = floor.span_of(earliest_return, min(ends, horizon), now)
     if outlook.keep_away(edit covers, agent, span) is some(needed) {
-      state.shift_to_edit(present.members[agent].name).recall(floor.start_of(needed, now))
+      _ = state.shifts.update(
+        present.members[agent].name,
+        shift => shift.recall(floor.start_of(needed, now)),
+      )
     }
   }
 
   // This is the only place where a rest starts. Its booking may be hours old, so staffing is
   // checked again, and the rest stays booked until the agent can be spared.
   for (_, agent) in due.sorted() {
+    invariant protected_rule.all_are_settled_fairly(old state, state, now)
+    invariant every name: Name {
+      if protected_rule.is_overdue(state.shifts.row(name), now) {
+        protected_rule.is_overdue((old state).shifts.row(name), now)
+      }
+    }
+
     if outlook.send_away(edit covers, agent) {
-      state.shift_to_edit(present.members[agent].name).start_break(now)
+      _ = state.shifts.update(present.members[agent].name, shift => shift.start_break(now))
     }
   }
 }

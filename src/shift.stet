@@ -1,6 +1,7 @@
 // One agent's state, from when they sign in until they sign out.
 import server/store
 import ./breaks { Break, Kind }
+import ./cairo { ClockTime }
 import ./rejection { Rejection }
 import ./timesheet { Activity, Timesheet }
 
@@ -34,7 +35,7 @@ pub type Shift {
   claim every method except [give_up_break, come_back] { keeps_protected(old @time_off, @time_off) }
 
 // A booked meal or prayer is never put off, and a running one doesn't change at all.
-spec fn keeps_protected(before: Break?, after: Break?) -> Bool {
+pub spec fn keeps_protected(before: Break?, after: Break?) -> Bool {
   Break { kind, stage } = before else return true
   if kind is :rest or stage is :offered(_, _) { return true }
 
@@ -151,7 +152,12 @@ pub fn Shift.bring_forward(edit self, kind: Kind, now: Moment) -> Bool {
   true
 }
 
-pub fn Shift.start_break(edit self, now: Moment) {
+pub fn Shift.start_break(edit self, now: ClockTime) {
+  claim (old @time_off) is some(Break { kind, stage: :booked(_) })
+    and @time_off == Break { kind, stage: :running(kind.end_from(now), false) }
+    and kind.end_from(now) - now > kind.length - 30s
+  claim not @is_abandoned(now)
+
   kind = @due_break(now) else panic("only a break that's due is started")
   @sheet = @timesheet_at(now)
   @time_off = Break { kind, stage: :running(kind.end_from(now), false) }

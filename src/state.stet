@@ -28,13 +28,17 @@ pub State is saved_state.Stored {
   fn rules(_before: State, _after: State, edit _tx: saved_state.Tx) {}
 }
 
-pub fn State.shift_to_edit(edit self, name: Name) -> edit Shift fails Rejection {
-  edit shift = @shifts.get_to_edit(name) else fail Rejection.signed_out
-  shift
+// This takes a closure since a proof can follow `update`, but not `get_to_edit`.
+pub inline fn State.edit_shift(edit self, name: Name, change: fn(edit Shift) fails Rejection) {
+  if not @shifts.update(name, change) { fail Rejection.signed_out }
 }
 
 // Signs an agent out, if they're signed in.
 pub fn State.end_shift(edit self, name: Name, at: Moment) {
+  claim every other: Name {
+    @shifts.row(other) == if other == name { none } else { (old @shifts).row(other) }
+  }
+
   shift = @shifts.get(name) else return
   @shifts.remove(name)
 

@@ -1,5 +1,8 @@
 // A terminal's commands. Each edits a draft of the State, which is discarded if it's rejected.
+import ./breaks { Kind }
+import ./cairo { ClockTime }
 import ./names { Name }
+import ./protected_rule
 import ./protocol { TerminalCommand }
 import ./reports
 import ./schedule
@@ -15,16 +18,33 @@ pub fn Reply.text(self) -> Text {
   }
 }
 
-pub fn run(edit state: State, name: Name, command: TerminalCommand, now: Moment) -> Reply {
+pub fn run(edit state: State, name: Name, command: TerminalCommand, now: ClockTime) -> Reply {
+  // A meal or a prayer is only ended by its own agent's SIGNOUT, CANCEL or BACK.
+  claim every agent: Name {
+    if not (agent == name and command is :sign_out | :cancel | :back) {
+      protected_rule.is_kept((old state).shifts.row(agent), state.shifts.row(agent), now)
+    }
+  }
+
+  // One that's asked for is granted, whatever the demand and the mode.
+  claim if command is :request(kind)
+      and kind is :meal | :prayer
+      and protected_rule.is_free_for((old state).shifts.row(name), kind, now) {
+    succeeds and protected_rule.is_granted(state.shifts.row(name), kind, now)
+  }
+
+  // One that's due starts as soon as its agent is ready.
+  claim if succeeds { not protected_rule.is_overdue(state.shifts.row(name), now) }
+
   was_behind = hear(edit state, name, now)
   match command {
     :sign_in => if not state.shifts.has(name) { state.shifts.insert(name, Shift(now)) }
     :sign_out => state.end_shift(name, now)
-    :report(work) => state.shift_to_edit(name).report(work, now)
+    :report(work) => state.edit_shift(name, shift => shift.report(work, now))
     :request(kind) => schedule.request(edit state, name, kind, now)
-    :accept => state.shift_to_edit(name).accept_offer(now)
-    :cancel => state.shift_to_edit(name).give_up_break()
-    :back => state.shift_to_edit(name).come_back(now)
+    :accept => state.edit_shift(name, shift => shift.accept_offer(now))
+    :cancel => state.edit_shift(name, shift => shift.give_up_break())
+    :back => state.edit_shift(name, shift => shift.come_back(now))
     :status | :times => {}
   }
 
@@ -36,12 +56,19 @@ pub fn run(edit state: State, name: Name, command: TerminalCommand, now: Moment)
 }
 
 // Returns whether the timer was behind with this agent's shift, as it is after a restart.
-fn hear(edit state: State, name: Name, now: Moment) -> Bool {
+fn hear(edit state: State, name: Name, now: ClockTime) -> Bool {
+  claim protected_rule.all_are_kept(old state, state, now)
+  claim every kind: Kind {
+    if protected_rule.is_free_for((old state).shifts.row(name), kind, now) {
+      protected_rule.is_free_for(state.shifts.row(name), kind, now)
+    }
+  }
+
   shift = state.shifts.get(name) else return false
 
   is_behind = shift.is_abandoned(now) or shift.has_lapsed_offer(now)
   if is_behind { schedule.settle_shifts(edit state, now) }
-  if edit state.shifts.get_to_edit(name) is some(current) { current.hear(now) }
+  _ = state.shifts.update(name, current => current.hear(now))
   is_behind
 }
 

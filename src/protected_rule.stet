@@ -1,0 +1,80 @@
+// The rule that a meal or a prayer is never refused, canceled or cut short, in the terms that
+// claims use.
+import ./breaks { Break, Kind }
+import ./names { Name }
+import ./shift { Shift }
+import ./state { State }
+
+// The agent stays signed in and keeps their meal or prayer, unless their terminal has gone silent.
+pub spec fn is_kept(before: Shift?, after: Shift?, now: Moment) -> Bool {
+  was = before else return true
+  if was.is_abandoned(now) { return true }
+
+  kept = after else return false
+  not kept.is_abandoned(now)
+    and shift.keeps_protected(was.time_off, kept.time_off)
+    and (not is_booked(was.time_off) or has_full_length(kept.time_off, now))
+}
+
+pub spec fn all_are_kept(before: State, after: State, now: Moment) -> Bool {
+  every name: Name {
+    is_kept(before.shifts.row(name), after.shifts.row(name), now)
+  }
+}
+
+spec fn is_booked(time_off: Break?) -> Bool {
+  time_off is some(Break { kind: :meal | :prayer, stage: :booked(_) })
+}
+
+// If it's running, all of it is still to come, apart from rounding to the nearest minute.
+spec fn has_full_length(time_off: Break?, now: Moment) -> Bool {
+  some(Break { kind, stage: :running(ends, _) }) = time_off else return true
+  ends - now > kind.length - 30s
+}
+
+// The agent is ready and the time of their meal or prayer has come, but it hasn't started.
+pub spec fn is_overdue(current: Shift?, now: Moment) -> Bool {
+  waiting = current else return false
+  waiting.work is :ready
+    and waiting.time_off is some(Break { kind: :meal | :prayer, stage: :booked(start) })
+    and start <= now
+}
+
+// The agent is present, and has no break under way, no meal or prayer booked, and no offer of this
+// kind already.
+pub spec fn is_free_for(current: Shift?, kind: Kind, now: Moment) -> Bool {
+  asking = current else return false
+  not asking.is_abandoned(now)
+    and asking.time_off?.stage is not some(:running(_, _))
+    and not is_booked(asking.time_off)
+    and asking.time_off?.kind != kind
+}
+
+// The agent has that kind of break, at its full length and within its longest wait.
+pub spec fn is_granted(current: Shift?, kind: Kind, now: Moment) -> Bool {
+  granted = current?.time_off else return false
+  granted.kind == kind and match granted.stage {
+    :offered(start, accept_by) => start <= now + kind.max_wait and accept_by > now + 90s
+    :booked(start) => start <= now
+    :running(_, is_recalled) => not is_recalled and has_full_length(granted, now)
+  }
+}
+
+// What settling the desk keeps to. Unlike a command, it can't replace an offer either.
+pub spec fn is_settled_fairly(before: Shift?, after: Shift?, now: Moment) -> Bool {
+  was = before else return after is none
+  if was.is_abandoned(now) { return true }
+
+  is_kept(before, after, now) and match was.time_off?.stage {
+    some(:offered(_, accept_by)) =>
+      after?.time_off == was.time_off or (accept_by <= now and after?.time_off is none)
+    some(_) => after?.time_off?.kind == was.time_off?.kind
+    none => after?.time_off is none
+  }
+}
+
+pub spec fn all_are_settled_fairly(before: State, after: State, now: Moment) -> Bool {
+  every name: Name {
+    is_settled_fairly(before.shifts.row(name), after.shifts.row(name), now)
+  }
+}
