@@ -9,9 +9,29 @@ import tasks
 import server/config
 import server/listener
 import server/saved_state
-import ./state { database }
+import ./leader
+import ./reports
+import ./schedule
+import ./shift { Shift }
+import ./state { State, database }
 import ./talk
+import ./terminal
 import ./timer
+
+// The claims on `terminal.run`, `leader.run` and `schedule.settle` only cover what goes through
+// them, so these rule out the other ways in.
+claim never uses saved_state.Database.change except [
+  talk.answer_leader,
+  talk.answer_terminal,
+  timer.try_to_settle,
+]
+
+claim never uses leader.run except [talk.answer_leader]
+claim never uses reports.run except [talk.answer_leader]
+claim never uses terminal.run except [talk.answer_terminal]
+claim never uses Shift.give_up_break except [terminal.run]
+claim never uses Shift.come_back except [terminal.run]
+claim never uses State.end_shift except [terminal.run, leader.run, schedule.settle]
 
 data Options is cli.Cli {
   listen: net.Address,  // where terminals and leaders connect

@@ -2,7 +2,8 @@
 // just after 11:00 in Cairo.
 import tasks
 import server/scenarios {
-  checkpoint, move_clock, power_loss, send_sigterm, set_disk_fault, start, wait, write_bytes,
+  checkpoint, count_files_containing, move_clock, power_loss, send_sigterm, set_disk_fault, start,
+  wait, write_bytes,
 }
 
 with scenarios
@@ -122,6 +123,22 @@ test "a token is refused even while the change that ends it is still being saved
 
     expect receive("leader").starts_with("OK")
     expect send("leader", "AGENTS") == agents
+  })
+}
+
+test "no token reaches the log or the disk, and a refusal doesn't say who's on the roster" {
+  with_server(() => {
+    since = checkpoint()
+    first = sign_in("amr-saleh", "ar")
+    second = send("leader", "TOKEN amr-saleh").strip_prefix("OK ") else panic("not replaced")
+    for i, line in ["AGENT amr-saleh {first}", "AGENT nobody {second}", "LEADER {second}"] {
+      expect send("stranger{i}", line) == "ERR denied that token isn't valid"
+    }
+
+    expect count_files_containing("amr-saleh") > 0
+    for token in [first[..], second, leader_token] {
+      expect count_files_containing(token) == 0 and since.places_reached(token).is_empty()
+    }
   })
 }
 

@@ -53,6 +53,13 @@ pub fn send_goodbye(socket: net.Conn, reason: listener.EndReason) {
 }
 
 fn converse(edit connection: Connection, leaders: config.Tokens) {
+  claim before answer_leader(_, _) { auth_throttle.verify_token_text returned :valid(_) }
+  claim before answer_terminal(name, token_hash, _) {
+    any protocol.parse_greeting(_) returned greeting {
+      greeting is :agent(greeted, token) and greeted == name and roster.hash_of(token) == token_hash
+    }
+  }
+
   connection.mark_idle()
   match protocol.parse_greeting(connection.read_line(max_line_size)) {
     :leader(token) => {
@@ -120,6 +127,11 @@ fn status_for(state: State, name: Name, token_hash: TokenHash) -> Text? {
 }
 
 fn answer_terminal(name: Name, token_hash: TokenHash, line: [u8]) -> terminal.Reply {
+  // The command is run for this connection's agent, on a State in which its token is still theirs.
+  claim before terminal.run(state, agent, _, _) {
+    agent == name and state.roster.accepts(name, token_hash)
+  }
+
   command = protocol.parse_terminal_command(line)
   if not rate.spend(terminal_pace, name, 1) { fail Rejection.slow_down }
 

@@ -1,4 +1,4 @@
-import ./desk { Desk }
+import ./desk { Desk, arabic_desk }
 
 test "a timesheet has the time in each state" {
   var desk = Desk {}
@@ -63,4 +63,29 @@ test "an agent's latest 200 shifts are kept" {
 
   expect desk.agent("amr", "TIMES").starts_with("OK 200\n09:00:01 09:00:02 ")
   expect desk.agent("amr2", "TIMES").starts_with("OK 1\n")
+}
+
+const terminal_lines: [Str; 13] = [
+  "SIGNIN", "SIGNOUT", "STATE ready", "STATE call", "STATE wrap", "REQUEST rest", "REQUEST meal",
+  "REQUEST prayer", "ACCEPT", "CANCEL", "BACK", "STATUS", "TIMES",
+]
+
+test "no reply depends on a token, and a terminal's don't depend on a colleague's timesheets" {
+  // Each desk draws its own tokens, and only in the second has Dina worked before.
+  var first = arabic_desk(["amr", "dina"], 1), second = arabic_desk(["amr", "dina"], 1)
+  for line in ["REQUEST prayer", "SIGNOUT", "SIGNIN", "STATE call", "STATE ready"] {
+    expect second.agent("dina", line).starts_with("OK ")
+    second.wait(1m)
+  }
+
+  first.wait(5m)
+  expect first.agent("dina", "REQUEST rest") == second.agent("dina", "REQUEST rest")
+
+  for line in [each(terminal_lines), each(terminal_lines)] {
+    expect first.agent("amr", line) == second.agent("amr", line)
+  }
+
+  for line in ["AGENTS", "FLOOR", "TIMES amr", "REPORT", "ENROLL amr ar"] {
+    expect first.leader(line) == second.leader(line)
+  }
 }
