@@ -26,6 +26,25 @@ pub type Cover {
     if post is :on(language) { @skills[agent][language] }
   }
 
+  // That's why a search can skip them.
+  claim every language: LanguageIndex {
+    if @exhausted[language] { keeps_speakers(@skills, @posts, language, @exhausted) }
+  }
+
+// Everyone at work who speaks the language fills a place in one of the group's languages.
+spec fn keeps_speakers(
+  skills: [LanguageSet],
+  posts: [Post],
+  language: LanguageIndex,
+  group: LanguageSet,
+) -> Bool {
+  skills.size == posts.size and every agent, post in posts {
+    if skills[agent][language] { post is :away or is_in(post, group) }
+  }
+}
+
+spec fn is_in(post: Post, group: LanguageSet) -> Bool { post is :on(language) and group[language] }
+
 // Everyone is away until `assign` is called.
 pub fn Cover.new(take skills: List<LanguageSet>) -> Cover {
   Cover { posts: List.filled(skills.size, Post.away), skills }
@@ -47,6 +66,14 @@ pub spec fn Cover.has_agents_of(self, other: Cover) -> Bool {
     and every agent in 0..@posts.size { (@posts[agent] is :away) == (other.posts[agent] is :away) }
 }
 
+// No language has more than it needs, and one that has less can't get any more.
+pub spec fn Cover.is_best_for(self, needs: Needs) -> Bool {
+  every language: LanguageIndex {
+    @staffed(language) == needs[language]
+      or (@staffed(language) < needs[language] and @exhausted[language])
+  }
+}
+
 // How many required places are empty, in all languages.
 pub fn Cover.missing(self, needs: Needs) -> Int {
   needs.sum() - @posts.count(post => post is :on(_))
@@ -58,10 +85,15 @@ pub fn Cover.assign(edit self, needs: Needs, is_away: [Bool]) {
   require is_away.size == @posts.size
   claim @skills == old @skills
   claim every agent in 0..@posts.size { (@posts[agent] is :away) == is_away[agent] }
+  claim @is_best_for(needs)
 
   @exhausted = no_languages
   var vacancies = needs
   for agent in 0..@posts.size {
+    invariant every language: LanguageIndex {
+      @posts[..agent].count(post => post == :on(language)) + vacancies[language] == needs[language]
+    }
+
     if is_away[agent] {
       @posts[agent] = :away
     } else if @posts[agent] is :on(language) and vacancies[language] > 0 {
@@ -71,15 +103,39 @@ pub fn Cover.assign(edit self, needs: Needs, is_away: [Bool]) {
     }
   }
 
-  for language in 0..max_languages { @fill(language, vacancies[language]) }
+  for language in 0..max_languages {
+    invariant every done in 0..language {
+      @staffed(done) == needs[done] or (@staffed(done) < needs[done] and @exhausted[done])
+    }
+
+    invariant every later in language..max_languages {
+      @staffed(later) + vacancies[later] == needs[later]
+    }
+
+    @fill(language, vacancies[language])
+  }
 }
 
 fn Cover.fill(edit self, language: LanguageIndex, vacancies: Size) {
   claim @has_agents_of(old self)
+  claim every other: LanguageIndex {
+    if other != language { @staffed(other) == (old self).staffed(other) }
+  }
+
+  claim @staffed(language) <= (old self).staffed(language) + vacancies
+  claim @staffed(language) == (old self).staffed(language) + vacancies or @exhausted[language]
+  claim every other: LanguageIndex {
+    if (old @exhausted)[other] { @exhausted[other] }
+  }
 
   // `recruit` would find the spare agents too, but with a pass for each.
   var left = vacancies
   for agent in 0..@posts.size {
+    invariant every other: LanguageIndex {
+      @staffed(other)
+        == (old self).staffed(other) + if other == language { vacancies - left } else { 0 }
+    }
+
     if left == 0 { return }
     if @posts[agent] is :spare and @skills[agent][language] {
       @posts[agent] = :on(language)
@@ -87,7 +143,14 @@ fn Cover.fill(edit self, language: LanguageIndex, vacancies: Size) {
     }
   }
 
-  while left > 0 and @recruit(language) { left -= 1 }
+  while left > 0 and @recruit(language) {
+    invariant every other: LanguageIndex {
+      @staffed(other)
+        == (old self).staffed(other) + if other == language { vacancies - left } else { 0 }
+    }
+
+    left -= 1
+  }
 }
 
 // Makes an agent spare, if others can be moved to fill their place. Returns whether no language
@@ -113,6 +176,11 @@ pub fn Cover.dismiss(edit self, agent: Size) {
 // Gives a language one more agent, if that can be done at no cost to the others.
 fn Cover.recruit(edit self, language: LanguageIndex) -> Bool {
   claim @has_agents_of(old self)
+  claim result or @exhausted[language]
+  claim every other: LanguageIndex {
+    if (old @exhausted)[other] { @exhausted[other] }
+  }
+
   claim every other: LanguageIndex {
     @staffed(other) == (old self).staffed(other) + if result and other == language { 1 } else { 0 }
   }
@@ -131,6 +199,11 @@ fn Cover.recruit(edit self, language: LanguageIndex) -> Bool {
 // is the search for an augmenting path in a bipartite matching.
 fn Cover.search(edit self, language: LanguageIndex, edit visited: LanguageSet) -> Bool {
   require not visited[language]
+  proved require every other: LanguageIndex {
+    if @exhausted[other] { visited[other] }
+  }
+
+  claim @exhausted == old @exhausted
   claim @has_agents_of(old self)
   claim if not result { @posts == old @posts }
   claim every other: LanguageIndex {
@@ -140,6 +213,15 @@ fn Cover.search(edit self, language: LanguageIndex, edit visited: LanguageSet) -
   claim every other: LanguageIndex {
     if (old visited)[other] { visited[other] }
   }
+
+  // A search that fails has tried everyone who speaks a language that it visited.
+  claim every other: LanguageIndex {
+    if not result and visited[other] and not (old visited)[other] {
+      keeps_speakers(@skills, @posts, other, visited)
+    }
+  }
+
+  claim visited[language]
 
   // The agents of the languages that are being searched for stay where they are.
   claim every agent, post in old @posts {
@@ -156,6 +238,16 @@ fn Cover.search(edit self, language: LanguageIndex, edit visited: LanguageSet) -
 
   for agent in 0..@posts.size {
     invariant @posts == old @posts and @skills == old @skills and visited[language]
+    invariant @exhausted == old @exhausted
+    invariant every tried in 0..agent {
+      if @skills[tried][language] { @posts[tried] is :away or is_in(@posts[tried], visited) }
+    }
+
+    invariant every other: LanguageIndex {
+      if other != language and visited[other] and not (old visited)[other] {
+        keeps_speakers(@skills, @posts, other, visited)
+      }
+    }
 
     :on(other) = @posts[agent] else continue
 
@@ -167,4 +259,88 @@ fn Cover.search(edit self, language: LanguageIndex, edit visited: LanguageSet) -
   }
 
   false
+}
+
+// ## Any assignment, however it was found
+
+// The posts only use agents who aren't away, in languages that they speak, and no language gets
+// more than it needs.
+pub spec fn is_assignment(
+  posts: [Post],
+  skills: [LanguageSet],
+  is_away: [Bool],
+  needs: Needs,
+) -> Bool {
+  posts.size == skills.size
+    and is_away.size == skills.size
+    and every agent, post in posts {
+      if post is :on(language) { skills[agent][language] and not is_away[agent] }
+    }
+    and every language: LanguageIndex {
+      posts.count(post => post == :on(language)) <= needs[language]
+    }
+}
+
+pub spec fn places_filled(posts: [Post]) -> Int { posts.count(post => post is :on(_)) }
+
+// No other assignment of the same agents fills more places than `assign` does.
+pub proof fn no_assignment_is_better(best: Cover, needs: Needs, is_away: [Bool], other: [Post]) {
+  require best.is_best_for(needs) and is_assignment(other, best.skills, is_away, needs)
+  require every agent, post in best.posts {
+    if post is :away { is_away[agent] }
+  }
+
+  claim places_filled(other) <= places_filled(best.posts)
+
+  // The exhausted languages have all who speak them, and each of the others is full.
+  group = best.exhausted
+  prove every agent, post in other {
+    if is_in(post, group) { is_in(best.posts[agent], group) }
+  }
+
+  compare_inside(other, best.posts, group)
+  compare_outside(other, best.posts, group, max_languages)
+  split_places(other, group)
+  split_places(best.posts, group)
+}
+
+// The places that are filled in the languages before `end`, apart from the group's.
+spec fn filled_outside(posts: [Post], group: LanguageSet, end: Int) -> Int {
+  posts.count(post => post is :on(language) and language < end and not group[language])
+}
+
+proof fn split_places(posts: [Post], group: LanguageSet) {
+  claim places_filled(posts)
+    == posts.count(post => is_in(post, group)) + filled_outside(posts, group, max_languages)
+}
+
+proof fn compare_inside(fewer: [Post], more: [Post], group: LanguageSet) {
+  require fewer.size == more.size
+  require every agent, post in fewer {
+    if is_in(post, group) { is_in(more[agent], group) }
+  }
+
+  claim fewer.count(post => is_in(post, group)) <= more.count(post => is_in(post, group))
+}
+
+proof fn add_language(posts: [Post], group: LanguageSet, language: LanguageIndex) {
+  claim filled_outside(posts, group, language + 1)
+    == filled_outside(posts, group, language)
+      + if group[language] { 0 } else { posts.count(post => post == :on(language)) }
+}
+
+proof fn compare_outside(fewer: [Post], more: [Post], group: LanguageSet, end: Int) {
+  require 0 <= end <= max_languages
+  require every language: LanguageIndex {
+    group[language]
+      or fewer.count(post => post == :on(language)) <= more.count(post => post == :on(language))
+  }
+
+  claim filled_outside(fewer, group, end) <= filled_outside(more, group, end)
+
+  if end > 0 {
+    compare_outside(fewer, more, group, end - 1)
+    add_language(fewer, group, end - 1)
+    add_language(more, group, end - 1)
+  }
 }
