@@ -34,23 +34,78 @@ pub Demand is store.Tables
 
 pub fn Demand.new() -> Demand { Demand {} }
 
+// The list has no language twice, and has each one that has a forecast or a leader's number.
+pub spec fn Demand.is_listed_in(self, languages: [Language]) -> Bool {
+  (every i, language in languages {
+    every earlier in 0..i { languages[earlier] != language }
+  })
+    and (every language: Language { @overrides.row(language) is none or languages.has(language) })
+    and every key: (Language, Moment) { @forecasts.row(key) is none or languages.has(key.0) }
+}
+
 // The languages that may need agents, in alphabetical order.
 pub fn Demand.languages(self) -> List<Language> {
+  claim @is_listed_in(result)
+
   var languages = List<Language>(), next = @forecasts.all().limit(1).keys()
   while next.pop() is some((language, _)) {
+    invariant next.size <= 1
+    invariant every i, listed in languages {
+      (every earlier in 0..i { languages[earlier] != listed })
+        and every key in next { listed < key.0 }
+    }
+
+    invariant every key: (Language, Moment) {
+      if @forecasts.row(key) is not none {
+        languages.has(key.0) or (next.size == 1 and next[0].0 <= key.0)
+      }
+    }
+
     next = @forecasts.all().after(language).limit(1).keys()
     languages.push(language)
   }
 
-  for language in @overrides.all().keys() { languages.push_unique(language) }
+  overridden = @overrides.all().keys()
+  spec forecast = languages
+  for done, language in overridden {
+    invariant every earlier in forecast { languages.has(earlier) }
+    invariant every earlier in 0..done { languages.has(overridden[earlier]) }
+    invariant every i, listed in languages {
+      every earlier in 0..i { languages[earlier] != listed }
+    }
+
+    languages.push_unique(language)
+  }
+
+  prove every language: Language { @overrides.row(language) is none or overridden.has(language) }
+  prove @is_listed_in(languages)
   languages.sorted()
 }
 
+// The staffing in force is a leader's own number, or else that of the latest forecast to have
+// begun, or else nobody.
+pub spec fn Demand.is_required(self, language: Language, at: Moment, agents: Int) -> Bool {
+  if @overrides.row(language) is some(required) { return agents == required }
+
+  (agents == 0 or any start: Moment { @is_in_force(language, start, at) }) and every start: Moment {
+    if @is_in_force(language, start, at) { @forecasts.row((language, start))?.required == agents }
+  }
+}
+
+spec fn Demand.is_in_force(self, language: Language, start: Moment, at: Moment) -> Bool {
+  start <= at and @forecasts.row((language, start)) is not none and every later: Moment {
+    if start < later <= at { @forecasts.row((language, later)) is none }
+  }
+}
+
 pub fn Demand.required(self, language: Language, at: Moment) -> Size {
+  claim @is_required(language, at, result)
+
   if @overrides.get(language) is some(required) { return required }
 
   var begun = @forecasts.all().under(language).through((language, at)).reversed()
   latest = begun.next() else return 0
+  prove @is_in_force(language, latest.key().1, at)
   latest.value().required
 }
 

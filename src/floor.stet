@@ -1,5 +1,6 @@
 // The agents who are signed in and the languages in demand, numbered as cover.stet needs them.
-import ./cover { Cover, LanguageSet, Needs }
+import ./cairo { ClockTime }
+import ./cover { Cover, LanguageIndex, LanguageSet, Needs }
 import ./demand { Demand }
 import ./names { Language, Languages, Name, max_languages }
 import ./outlook { Outlook, Span }
@@ -9,27 +10,76 @@ import ./state { State }
 
 pub data Member { name: Name, languages: Languages, shift: Shift }
 
-pub data Floor { now: Moment, languages: List<Language>, members: List<Member> }
+pub type Floor {
+  pub readonly now: ClockTime,
+  pub readonly languages: List<Language>,
+  pub readonly members: List<Member>,
+}
+  claim every i, language in @languages {
+    every earlier in 0..i { @languages[earlier] != language }
+  }
 
-pub fn Floor.new(state: State, now: Moment) -> Floor {
-  members = state.shifts.all().map(row => {
-    name = row.key()
-    Member { languages: state.roster.languages_of(name), shift: row.value(), name }
+// It has each agent who's signed in just once, with their languages, and each language in demand.
+pub spec fn Floor.lists(self, state: State) -> Bool {
+  state.demand.is_listed_in(@languages)
+    and (every name: Name {
+      (state.shifts.row(name) is not none) == any member in @members { member.name == name }
+    })
+    and every agent, member in @members {
+      state.roster.has_languages(member.name, member.languages)
+        and every earlier in 0..agent { @members[earlier].name != member.name }
+    }
+}
+
+pub fn Floor.new(state: State, now: ClockTime) -> Floor {
+  claim result.now == now and result.lists(state)
+  claim every member in result.members { state.shifts.row(member.name) == member.shift }
+
+  shifts = state.shifts.all().to_list()
+  members = shifts.map(((name, shift)) => Member {
+    name,
+    languages: state.roster.languages_of(name),
+    shift,
   })
+
+  prove every i, member in members { member.name == shifts[i].0 and member.shift == shifts[i].1 }
+  prove every i, entry in shifts { members[i].name == entry.0 }
 
   Floor { now, languages: state.demand.languages(), members }
 }
 
+pub spec fn Floor.speaks(self, member: Member, language: Int) -> Bool {
+  0 <= language < @languages.size and member.languages.has(@languages[language])
+}
+
 fn Floor.skills_of(self, member: Member) -> LanguageSet {
+  claim every index: LanguageIndex { result[index] == @speaks(member, index) }
+
   var skills = cover.no_languages
-  for language in member.languages {
+  for done, language in member.languages {
+    invariant every index: LanguageIndex {
+      skills[index] == (index < @languages.size and member.languages[..done].has(@languages[index]))
+    }
+
     if @languages.find(language) is some(index) { skills[index] = true }
   }
 
   skills
 }
 
+pub spec fn Floor.has_needs(self, demand: Demand, at: Moment, needs: Needs) -> Bool {
+  @languages.size <= max_languages and every index: LanguageIndex {
+    if index < @languages.size {
+      demand.is_required(@languages[index], at, needs[index])
+    } else {
+      needs[index] == 0
+    }
+  }
+}
+
 fn Floor.needs_at(self, demand: Demand, at: Moment) -> Needs {
+  claim @has_needs(demand, at, result)
+
   var needs: Needs = [0; max_languages]
   for index, language in @languages { needs[index] = demand.required(language, at) }
   needs
@@ -39,6 +89,13 @@ fn Floor.needs_at(self, demand: Demand, at: Moment) -> Needs {
 
 // The language that each agent at work counts toward. For a spare one, that's their main language.
 pub fn Floor.assignments(self, demand: Demand) -> Map<Name, Language> {
+  // Nobody counts toward a language that they don't speak, or while they're on a break.
+  claim every name, language in result {
+    any member in @members {
+      member.name == name and member.languages.has(language) and not member.shift.is_on_break()
+    }
+  }
+
   var present = Cover(@members.map(member => @skills_of(member)))
   present.assign(@needs_at(demand, @now), @members.map(member => member.shift.is_on_break()))
 
@@ -86,15 +143,26 @@ pub fn Floor.gaps(self, demand: Demand) -> Map<Language, Gap> {
 
 // ## The minutes ahead, counted from the one that's under way
 
-pub fn minute_of(moment: Moment, now: Moment) -> Int { (moment - now.round_down(1m)) / 1m }
+pub fn minute_of(moment: Moment, now: ClockTime) -> Int { (moment - now.round_down(1m)) / 1m }
 
-pub fn start_of(minute: Int, now: Moment) -> Moment { max(now, now.round_down(1m) + 1m * minute) }
+pub fn start_of(minute: Int, now: ClockTime) -> Moment {
+  max(now, now.round_down(1m) + 1m * minute)
+}
 
-pub fn span_of(from: Moment, to: Moment, now: Moment) -> Span {
+pub fn span_of(from: Moment, to: Moment, now: ClockTime) -> Span {
   Span { from: minute_of(from, now), to: minute_of(to, now) }
 }
 
 pub fn Floor.outlook(self, demand: Demand, until: Moment) -> Outlook {
+  claim result.skills.size == @members.size and result.absences.size == @members.size
+  claim every agent, member in @members {
+    result.absences[agent] == @absence_of(member)
+      and every index: LanguageIndex { result.skills[agent][index] == @speaks(member, index) }
+  }
+
+  claim result.needs.size == minute_of(until, @now)
+  claim every minute, needs in result.needs { @has_needs(demand, start_of(minute, @now), needs) }
+
   Outlook {
     skills: @members.map(member => @skills_of(member)),
     absences: @members.map(member => @absence_of(member)),
@@ -105,7 +173,7 @@ pub fn Floor.outlook(self, demand: Demand, until: Moment) -> Outlook {
   }
 }
 
-fn Floor.absence_of(self, member: Member) -> Span? {
+pub fn Floor.absence_of(self, member: Member) -> Span? {
   (from, to) = (try member.shift.time_off).time_away(@now)
   span_of(from, to, @now)
 }

@@ -16,10 +16,27 @@ fn Outlook.away_in(self, minute: Int) -> List<Bool> {
   @absences.map(absence => absence is some(span) and span.from <= minute < span.to)
 }
 
+// The Cover makes the best use of just the agents who are at work in that minute.
+pub spec fn Outlook.is_covered_by(self, cover: Cover, minute: Int) -> Bool {
+  cover.skills == @skills
+    and @absences.size == @skills.size
+    and @needs.get(minute) is some(needs)
+    and cover.is_best_for(needs)
+    and every agent, absence in @absences {
+      (cover.posts[agent] is :away) == (absence is some(span) and span.from <= minute < span.to)
+    }
+}
+
 // Returns a Cover for each minute.
 pub fn Outlook.covers(self) -> List<Cover> {
+  claim result.size == @needs.size
+  claim every minute, cover in result { @is_covered_by(cover, minute) }
+
   var covers = List<Cover>(), latest = Cover(@skills)
   for minute, needs in @needs {
+    invariant covers.size == minute and latest.skills == @skills
+    invariant every earlier, cover in covers { @is_covered_by(cover, earlier) }
+
     latest.assign(needs, @away_in(minute))
     covers.push(latest)
   }
@@ -63,6 +80,7 @@ pub fn Outlook.best_slot(self, agent: Size, spans: [Span]) -> Slot {
 pub fn send_away(edit covers: [Cover], agent: Size) -> Bool {
   // No language loses an agent, in any minute.
   claim every minute in 0..covers.size { covers[minute].is_staffed_as((old covers)[minute]) }
+  claim every minute in 0..covers.size { covers[minute].skills == (old covers)[minute].skills }
 
   // Nobody who was away is used to make up for this one.
   claim every minute in 0..covers.size {
@@ -79,10 +97,27 @@ pub fn send_away(edit covers: [Cover], agent: Size) -> Bool {
   true
 }
 
+// The agent is now away for the span as well, and no language has lost anyone.
+spec fn has_left(before: [Cover], after: [Cover], agent: Int, span: Span) -> Bool {
+  before.size == after.size and every minute, was in before {
+    after[minute].skills == was.skills
+      and after[minute].is_staffed_as(was)
+      and every other, post in was.posts {
+        (after[minute].posts[other] is :away)
+          == (post is :away or (other == agent and span.from <= minute < span.to))
+      }
+  }
+}
+
 // Marks an agent as away until the first minute of the span in which they're needed, and returns
 // that minute if there is one.
 pub fn keep_away(edit covers: [Cover], agent: Size, span: Span) -> Int? {
+  claim if result is some(needed) { span.from <= needed < span.to }
+  claim has_left(old covers, covers, agent, Span { from: span.from, to: result else span.to })
+
   for minute in span.from..span.to {
+    invariant has_left(old covers, covers, agent, Span { from: span.from, to: minute })
+
     if not send_away(edit covers[minute..minute + 1], agent) { return minute }
   }
 

@@ -56,6 +56,12 @@ pub fn Roster.has(self, name: Name) -> Bool { @agents.has(name) }
 
 pub fn Roster.names(self) -> List<Name> { @agents.all().keys() }
 
+pub spec fn Roster.has_languages(self, name: Name, languages: Languages) -> Bool {
+  @agents.row(name) is some(agent) and agent.languages == languages
+}
+
 pub fn Roster.languages_of(self, name: Name) -> Languages {
+  claim @has_languages(name, result)
+
   (@agents.get(name) else panic("the agent is on the roster")).languages
 }
