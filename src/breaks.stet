@@ -1,4 +1,5 @@
 // The kinds of break, and the stages that one goes through.
+import ./cairo { ClockTime }
 import ./timesheet { Activity }
 
 // `max_wait` is how much later than its request a break may be offered.
@@ -18,7 +19,11 @@ pub data Break { kind: Kind, stage: Stage }
 pub fn nearest_minute(moment: Moment) -> Moment { (moment + 30s).round_down(1m) }
 
 // A break that starts a few seconds late still ends in time for the one that's booked after it.
-pub fn Kind.end_from(self, start: Moment) -> Moment { nearest_minute(start + @length) }
+pub fn Kind.end_from(self, start: Moment) -> Moment {
+  claim if ClockTime.of(start) is not none { @length - 30s < result - start <= @length + 30s }
+
+  nearest_minute(start + @length)
+}
 
 // An agent who's recalled needs two minutes to get back to their seat.
 pub fn earliest_return(now: Moment) -> Moment { nearest_minute(now + 2m) }

@@ -304,6 +304,16 @@ pub proof fn no_assignment_is_better(best: Cover, needs: Needs, is_away: [Bool],
   split_places(best.posts, group)
 }
 
+pub proof fn same_staffing_fills_as_many(one: Cover, other: Cover) {
+  require one.skills == other.skills and one.is_staffed_as(other)
+  claim places_filled(other.posts) <= places_filled(one.posts)
+
+  compare_outside(other.posts, one.posts, no_languages, max_languages)
+  compare_inside(other.posts, one.posts, no_languages)
+  split_places(one.posts, no_languages)
+  split_places(other.posts, no_languages)
+}
+
 // The places that are filled in the languages before `end`, apart from the group's.
 spec fn filled_outside(posts: [Post], group: LanguageSet, end: Int) -> Int {
   posts.count(post => post is :on(language) and language < end and not group[language])

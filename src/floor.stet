@@ -146,6 +146,10 @@ pub fn Floor.gaps(self, demand: Demand) -> Map<Language, Gap> {
 pub fn minute_of(moment: Moment, now: ClockTime) -> Int { (moment - now.round_down(1m)) / 1m }
 
 pub fn start_of(minute: Int, now: ClockTime) -> Moment {
+  claim if 0 <= minute <= 24 * 60 {
+    result.seconds().floor_div(60) == now.seconds().floor_div(60) + minute
+  }
+
   max(now, now.round_down(1m) + 1m * minute)
 }
 

@@ -4,11 +4,17 @@ import ./names { Name }
 import ./protected_rule
 import ./protocol { LeaderCommand, Override }
 import ./rejection { Rejection }
+import ./rest_rule
 import ./schedule
 import ./state { State }
 
 // Returns the reply.
 pub fn run(edit state: State, command: LeaderCommand, now: ClockTime) -> Text {
+  // A rest that starts fits, and one that no longer does is recalled.
+  claim if succeeds {
+    rest_rule.new_rests_fit(old state, state, now) and rest_rule.running_rests_fit(state, now)
+  }
+
   // A leader can only end a meal or a prayer by removing its agent from the roster.
   claim every name: Name {
     if command != :remove(name) {
@@ -22,6 +28,7 @@ pub fn run(edit state: State, command: LeaderCommand, now: ClockTime) -> Text {
 }
 
 fn apply(edit state: State, command: LeaderCommand, now: ClockTime) -> Text {
+  claim rest_rule.has_no_new_rest(old state, state)
   claim every name: Name {
     if command != :remove(name) {
       protected_rule.is_kept((old state).shifts.row(name), state.shifts.row(name), now)

@@ -40,6 +40,12 @@ pub spec fn is_overdue(current: Shift?, now: Moment) -> Bool {
     and start <= now
 }
 
+pub spec fn none_became_overdue(before: State, after: State, now: Moment) -> Bool {
+  every name: Name {
+    if is_overdue(after.shifts.row(name), now) { is_overdue(before.shifts.row(name), now) }
+  }
+}
+
 // The agent is present, and has no break under way, no meal or prayer booked, and no offer of this
 // kind already.
 pub spec fn is_free_for(current: Shift?, kind: Kind, now: Moment) -> Bool {
@@ -69,6 +75,7 @@ pub spec fn is_settled_fairly(before: Shift?, after: Shift?, now: Moment) -> Boo
     some(:offered(_, accept_by)) =>
       after?.time_off == was.time_off or (accept_by <= now and after?.time_off is none)
     some(_) => after?.time_off?.kind == was.time_off?.kind
+      and after?.time_off?.stage is not some(:offered(_, _))
     none => after?.time_off is none
   }
 }

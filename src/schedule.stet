@@ -6,11 +6,13 @@ import ./names { Name }
 import ./outlook { Slot }
 import ./protected_rule
 import ./rejection { Rejection }
+import ./rest_rule
 import ./state { State }
 
 // Books a break for now, or offers a later time. Breaks that others have been offered or have
 // booked count as absences, so that nobody's slot is given away.
 pub fn request(edit state: State, name: Name, kind: Kind, now: ClockTime) {
+  claim rest_rule.has_no_new_rest(old state, state)
   claim protected_rule.all_are_kept(old state, state, now)
   claim if kind.is_protected
       and protected_rule.is_free_for((old state).shifts.row(name), kind, now) {
@@ -34,6 +36,7 @@ pub fn request(edit state: State, name: Name, kind: Kind, now: ClockTime) {
 
 // Books a break for now, on a leader's word. Even then, a rest has to fit.
 pub fn grant(edit state: State, name: Name, kind: Kind, now: ClockTime) {
+  claim rest_rule.has_no_new_rest(old state, state)
   claim protected_rule.all_are_kept(old state, state, now)
 
   if kind.is_protected {
@@ -67,6 +70,7 @@ fn best_slot(state: State, name: Name, kind: Kind, max_wait: Duration, now: Cloc
 
 // Does all that's due. Call it after any change that may affect staffing.
 pub fn settle(edit state: State, now: ClockTime) {
+  claim rest_rule.new_rests_fit(old state, state, now) and rest_rule.running_rests_fit(state, now)
   claim protected_rule.all_are_settled_fairly(old state, state, now)
   claim every name: Name { not protected_rule.is_overdue(state.shifts.row(name), now) }
 
@@ -77,24 +81,13 @@ pub fn settle(edit state: State, now: ClockTime) {
 
 // Does the part of `settle` that doesn't depend on staffing.
 pub fn settle_shifts(edit state: State, now: ClockTime) {
-  // It starts no rest.
-  claim every agent: Name {
-    if state.shifts.row(agent)?.time_off is some(Break { kind: :rest, .. }) {
-      state.shifts.row(agent)?.time_off == (old state).shifts.row(agent)?.time_off
-    }
-  }
-
+  claim rest_rule.has_no_new_rest(old state, state)
   claim protected_rule.all_are_settled_fairly(old state, state, now)
   claim every name: Name { not protected_rule.is_overdue(state.shifts.row(name), now) }
 
   shifts = state.shifts.all().to_list()
   for done, (name, shift) in shifts {
-    invariant every agent: Name {
-      if state.shifts.row(agent)?.time_off is some(Break { kind: :rest, .. }) {
-        state.shifts.row(agent)?.time_off == (old state).shifts.row(agent)?.time_off
-      }
-    }
-
+    invariant rest_rule.has_no_new_rest(old state, state)
     invariant protected_rule.all_are_settled_fairly(old state, state, now)
     invariant every i in done..shifts.size { state.shifts.row(shifts[i].0) == shifts[i].1 }
     invariant every i in 0..done {
@@ -118,19 +111,20 @@ pub fn settle_shifts(edit state: State, now: ClockTime) {
 // Gives out the room that protected breaks leave: first to the rests that are running, and then to
 // those that are due. It starts from an outlook that has as little rest in it as possible.
 fn settle_rests(edit state: State, now: ClockTime) {
+  claim rest_rule.new_rests_fit(old state, state, now) and rest_rule.running_rests_fit(state, now)
   claim protected_rule.all_are_settled_fairly(old state, state, now)
-  claim every name: Name {
-    if protected_rule.is_overdue(state.shifts.row(name), now) {
-      protected_rule.is_overdue((old state).shifts.row(name), now)
-    }
-  }
+  claim protected_rule.none_became_overdue(old state, state, now)
 
   present = Floor(state, now)
   earliest_return = breaks.earliest_return(now)
   horizon = Kind.rest.end_from(now)
   var expected = present.outlook(state.demand, horizon)
+  spec planned = expected
   var running = List<(Moment, Size)>(), due = List<(Moment, Size)>()
   for agent, member in present.members {
+    invariant rest_rule.has_least_rest(expected, planned, present, agent)
+    invariant rest_rule.has_found_rests(running, due, present, agent)
+
     some(Break { kind: :rest, stage }) = member.shift.time_off else continue
     match stage {
       :offered(start, _) | :booked(start) => {
@@ -146,14 +140,19 @@ fn settle_rests(edit state: State, now: ClockTime) {
 
   if running.is_empty() and due.is_empty() { return }
   var covers = expected.covers()
+  spec best = covers
+  prove rest_rule.are_best(best, expected, present, state.demand)
 
   // If someone has to be recalled, it's whoever has the least of their rest left.
-  for (ends, agent) in reverse running.sorted() {
+  running.sort()
+  for left, (ends, agent) in reverse running {
     invariant protected_rule.all_are_settled_fairly(old state, state, now)
-    invariant every name: Name {
-      if protected_rule.is_overdue(state.shifts.row(name), now) {
-        protected_rule.is_overdue((old state).shifts.row(name), now)
-      }
+    invariant protected_rule.none_became_overdue(old state, state, now)
+    invariant rest_rule.has_same_agents_and_demand(old state, state)
+    invariant rest_rule.only_rests_changed(present, state) and rest_rule.lose_nothing(covers, best)
+    invariant every other, member in present.members {
+      rest_rule.leave_out(covers, other, member.name, state, now)
+        or any i in 0..left { running[i].1 == other }
     }
 
     // A rest can end after the horizon if the clock has been set back.
@@ -170,14 +169,17 @@ fn settle_rests(edit state: State, now: ClockTime) {
   // checked again, and the rest stays booked until the agent can be spared.
   for (_, agent) in due.sorted() {
     invariant protected_rule.all_are_settled_fairly(old state, state, now)
-    invariant every name: Name {
-      if protected_rule.is_overdue(state.shifts.row(name), now) {
-        protected_rule.is_overdue((old state).shifts.row(name), now)
-      }
+    invariant protected_rule.none_became_overdue(old state, state, now)
+    invariant rest_rule.has_same_agents_and_demand(old state, state)
+    invariant rest_rule.only_rests_changed(present, state) and rest_rule.lose_nothing(covers, best)
+    invariant every other, member in present.members {
+      rest_rule.leave_out(covers, other, member.name, state, now)
     }
 
     if outlook.send_away(edit covers, agent) {
       _ = state.shifts.update(present.members[agent].name, shift => shift.start_break(now))
     }
   }
+
+  proof rest_rule.rests_fit(old state, state, present, expected, best, covers)
 }

@@ -1,9 +1,11 @@
 // All that the desk saves.
 import server/saved_state
 import server/store
+import ./cairo
 import ./demand { Demand }
 import ./names { Name }
 import ./rejection { Rejection }
+import ./rest_rule
 import ./roster { Roster }
 import ./shift { Shift }
 import ./shortfalls { Shortfalls }
@@ -25,7 +27,11 @@ pub State is store.Tables
 pub const database = saved_state.Database<State>.new()
 
 pub State is saved_state.Stored {
-  fn rules(_before: State, _after: State, edit _tx: saved_state.Tx) {}
+  fn rules(before: State, after: State, edit tx: saved_state.Tx) {
+    // No change can start a rest that takes a language below its required staffing. This is proved
+    // of each one, and costs nothing at run time.
+    proved require rest_rule.new_rests_fit(before, after, cairo.to_second(tx.now))
+  }
 }
 
 // This takes a closure since a proof can follow `update`, but not `get_to_edit`.

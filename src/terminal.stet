@@ -5,6 +5,7 @@ import ./names { Name }
 import ./protected_rule
 import ./protocol { TerminalCommand }
 import ./reports
+import ./rest_rule
 import ./schedule
 import ./shift { Shift }
 import ./state { State }
@@ -19,6 +20,14 @@ pub fn Reply.text(self) -> Text {
 }
 
 pub fn run(edit state: State, name: Name, command: TerminalCommand, now: ClockTime) -> Reply {
+  // A rest that starts fits.
+  claim if succeeds { rest_rule.new_rests_fit(old state, state, now) }
+
+  // If the agent is leaving, or has asked to, a rest that relied on them is recalled.
+  claim if succeeds and command is :sign_out | :request(_) {
+    rest_rule.running_rests_fit(state, now)
+  }
+
   // A meal or a prayer is only ended by its own agent's SIGNOUT, CANCEL or BACK.
   claim every agent: Name {
     if not (agent == name and command is :sign_out | :cancel | :back) {
@@ -57,6 +66,7 @@ pub fn run(edit state: State, name: Name, command: TerminalCommand, now: ClockTi
 
 // Returns whether the timer was behind with this agent's shift, as it is after a restart.
 fn hear(edit state: State, name: Name, now: ClockTime) -> Bool {
+  claim rest_rule.has_no_new_rest(old state, state)
   claim protected_rule.all_are_kept(old state, state, now)
   claim every kind: Kind {
     if protected_rule.is_free_for((old state).shifts.row(name), kind, now) {

@@ -1,0 +1,195 @@
+// Why `schedule.settle_rests` keeps the rule. It starts from the `best` Covers, in which every rest
+// is as short as it could be made. It then only lets an agent be away if each language keeps as
+// many places filled as it has in those.
+part of rest_rule
+
+// Whether the agent would be away even if every rest were called off or recalled now.
+spec fn is_away_anyway(time_off: Break?, minute: Int, now: ClockTime) -> Bool {
+  is_away(time_off, minute, now)
+    and not (time_off is some(Break { kind: :rest, stage: :running(ends, _) })
+      and ends > now
+      and minute >= minutes_in(2m, now))
+}
+
+spec fn is_least_absence(absence: outlook.Span?, time_off: Break?, now: ClockTime) -> Bool {
+  every minute in 0..minutes_in(15m, now) {
+    (absence is some(span) and span.from <= minute < span.to)
+      == is_away_anyway(time_off, minute, now)
+  }
+}
+
+// The outlook is the planned one, with the rests of the first `done` agents as short as can be.
+pub spec fn has_least_rest(expected: Outlook, planned: Outlook, present: Floor, done: Int) -> Bool {
+  expected.skills == planned.skills
+    and expected.needs == planned.needs
+    and expected.absences.size == present.members.size
+    and planned.absences.size == present.members.size
+    and every agent, member in present.members {
+      if agent < done {
+        is_least_absence(expected.absences[agent], member.shift.time_off, present.now)
+      } else {
+        expected.absences[agent] == planned.absences[agent]
+      }
+    }
+}
+
+// `running` has just those of the first `done` agents whom a recall would bring back sooner, and
+// `due` has no meal or prayer.
+pub spec fn has_found_rests(
+  running: [(Moment, Size)],
+  due: [(Moment, Size)],
+  present: Floor,
+  done: Int,
+) -> Bool {
+  (every agent in 0..done {
+    if end_if_recallable(present, agent) is not none {
+      any (_, listed) in running { listed == agent }
+    }
+  })
+    and (every (ends, agent) in running { end_if_recallable(present, agent) == ends })
+    and every (_, agent) in due { present.members.get(agent)?.shift.time_off?.kind == :rest }
+}
+
+spec fn end_if_recallable(present: Floor, agent: Int) -> Moment? {
+  member = try present.members.get(agent)
+  some(Break { kind: :rest, stage: :running(ends, _) }) = member.shift.time_off else return none
+  if ends > breaks.earliest_return(present.now) { ends } else { none }
+}
+
+pub spec fn are_best(best: [Cover], expected: Outlook, present: Floor, demand: Demand) -> Bool {
+  best.size == minutes_in(15m, present.now)
+    and expected.needs.size == best.size
+    and every minute, each in best {
+      is_best(each, expected.needs[minute], present, demand, minute)
+    }
+}
+
+spec fn is_best(
+  best: Cover,
+  needs: cover.Needs,
+  present: Floor,
+  demand: Demand,
+  minute: Size,
+) -> Bool {
+  best.is_best_for(needs)
+    and present.has_needs(demand, floor.start_of(minute, present.now), needs)
+    and best.skills.size == present.members.size
+    and every agent, member in present.members {
+      (best.posts[agent] is :away) == is_away_anyway(member.shift.time_off, minute, present.now)
+        and every index: LanguageIndex {
+          best.skills[agent][index] == present.speaks(member, index)
+        }
+    }
+}
+
+// The Covers fill as many places as the best ones, and use nobody who's away in those.
+pub spec fn lose_nothing(covers: [Cover], best: [Cover]) -> Bool {
+  covers.size == best.size and every minute, each in covers {
+    each.skills == best[minute].skills
+      and each.is_staffed_as(best[minute])
+      and every agent, post in best[minute].posts {
+        post is not :away or each.posts[agent] is :away
+      }
+  }
+}
+
+// The Covers don't use the agent while they're away.
+pub spec fn leave_out(
+  covers: [Cover],
+  agent: Int,
+  name: Name,
+  state: State,
+  now: ClockTime,
+) -> Bool {
+  every minute, each in covers {
+    if is_away(break_of(state, name), minute, now) { each.posts.get(agent) == :away }
+  }
+}
+
+pub spec fn has_same_agents_and_demand(before: State, after: State) -> Bool {
+  identical(after.demand, before.demand)
+    and identical(after.roster, before.roster)
+    and every name: Name {
+      (after.shifts.row(name) is none) == (before.shifts.row(name) is none)
+    }
+}
+
+// All that has happened since the Floor was read is that rests have been started or recalled.
+pub spec fn only_rests_changed(present: Floor, state: State) -> Bool {
+  every member in present.members {
+    is_started_or_recalled(member.shift.time_off, break_of(state, member.name), present.now)
+  }
+}
+
+spec fn is_started_or_recalled(before: Break?, after: Break?, now: ClockTime) -> Bool {
+  if after == before { return true }
+
+  some(Break { kind: :rest, stage: :running(ends, _) }) = after else return false
+  match before {
+    some(Break { kind: :rest, stage: :booked(_) }) => ends > now
+      and ends.micros() % 60_000_000 == 0
+      and minute_of(ends, now) == minutes_in(15m, now)
+    some(Break { kind: :rest, stage: :running(earlier, _) }) =>
+      now < ends <= earlier and minute_of(ends, now) >= minutes_in(2m, now)
+    else => false
+  }
+}
+
+pub proof fn rests_fit(
+  before: State,
+  after: State,
+  present: Floor,
+  expected: Outlook,
+  best: [Cover],
+  covers: [Cover],
+) {
+  require present.lists(after) and only_rests_changed(present, after)
+  require every member in present.members { before.shifts.row(member.name) == member.shift }
+  require are_best(best, expected, present, after.demand) and lose_nothing(covers, best)
+  require every agent, member in present.members {
+    leave_out(covers, agent, member.name, after, present.now)
+  }
+
+  claim new_rests_fit(before, after, present.now) and running_rests_fit(after, present.now)
+
+  prove every agent, member in present.members {
+    every minute in 0..best.size {
+      if not is_away_anyway(member.shift.time_off, minute, present.now) {
+        can_spare(after, member.name, minute, present.now)
+      }
+    }
+  } by {
+    is_spared(after, present, best[minute], covers[minute], expected.needs[minute], agent, minute)
+  }
+}
+
+proof fn is_spared(
+  state: State,
+  present: Floor,
+  best: Cover,
+  actual: Cover,
+  needs: cover.Needs,
+  resting: Int,
+  minute: Size,
+) {
+  require present.lists(state) and only_rests_changed(present, state)
+  require is_best(best, needs, present, state.demand, minute)
+  require actual.skills == best.skills and actual.is_staffed_as(best)
+  require every agent, member in present.members {
+    if is_away(break_of(state, member.name), minute, present.now) { actual.posts[agent] is :away }
+  }
+
+  require 0 <= resting < present.members.size and best.posts[resting] is not :away
+  claim can_spare(state, present.members[resting].name, minute, present.now)
+
+  name = present.members[resting].name
+  cover.same_staffing_fills_as_many(actual, best)
+  prove is_possible(actual.posts, present, state, minute, none)
+  prove every other: List<Post> {
+    if is_possible(other, present, state, minute, name) {
+      cover.places_filled(other) <= cover.places_filled(actual.posts)
+    }
+  } by {
+    cover.no_assignment_is_better(best, needs, best.posts.map(post => post is :away), other)
+  }
+}

@@ -1,0 +1,112 @@
+// The rule that a rest never takes a language below its required staffing, in the terms that claims
+// use. It's about the saved State, and not about how the desk works its answers out.
+part rest_proof
+
+import ./breaks { Break }
+import ./cairo { ClockTime }
+import ./cover { Cover, LanguageIndex, Post }
+import ./demand { Demand }
+import ./floor { Floor }
+import ./names { Name }
+import ./outlook { Outlook }
+import ./state { State }
+
+// If a rest has begun or been made longer, its agent can be spared in every minute of it.
+pub spec fn new_rests_fit(before: State, after: State, now: ClockTime) -> Bool {
+  every name: Name {
+    if end_of_rest(after, name) is some(ends) and is_new(before, name, ends) {
+      ends.micros() % 60_000_000 == 0
+        and every minute in 0..minute_of(ends, now) { can_spare(after, name, minute, now) }
+    }
+  }
+}
+
+// Once a recall could take effect, everyone who'll still be on a rest can be spared.
+pub spec fn running_rests_fit(state: State, now: ClockTime) -> Bool {
+  every name: Name {
+    if end_of_rest(state, name) is some(ends) {
+      every minute in minutes_in(2m, now)..min(minute_of(ends, now), minutes_in(15m, now)) {
+        can_spare(state, name, minute, now)
+      }
+    }
+  }
+}
+
+pub spec fn has_no_new_rest(before: State, after: State) -> Bool {
+  every name: Name {
+    if end_of_rest(after, name) is some(ends) { not is_new(before, name, ends) }
+  }
+}
+
+spec fn break_of(state: State, name: Name) -> Break? { state.shifts.row(name)?.time_off }
+
+spec fn end_of_rest(state: State, name: Name) -> Moment? {
+  some(Break { kind: :rest, stage: :running(ends, _) }) = break_of(state, name) else return none
+  ends
+}
+
+spec fn is_new(before: State, name: Name, ends: Moment) -> Bool {
+  earlier = end_of_rest(before, name) else return true
+  ends > earlier
+}
+
+// Without the agent, as many required places can be filled as could be if they stayed. The Floor
+// only gives the agents and the languages their numbers.
+spec fn can_spare(state: State, name: Name, minute: Size, now: ClockTime) -> Bool {
+  opaque
+  any present: Floor {
+    present.now == now and present.lists(state) and any without: List<Post> {
+      is_possible(without, present, state, minute, none) and every other: List<Post> {
+        if is_possible(other, present, state, minute, name) {
+          cover.places_filled(other) <= cover.places_filled(without)
+        }
+      }
+    }
+  }
+}
+
+// Each place is one that's required, and is filled by an agent who speaks its language and is at
+// work in that minute. `staying` is an agent whose break is ignored.
+spec fn is_possible(
+  posts: [Post],
+  present: Floor,
+  state: State,
+  minute: Size,
+  staying: Name?,
+) -> Bool {
+  posts.size == present.members.size
+    and (every agent, member in present.members {
+      if posts[agent] is :on(language) {
+        present.speaks(member, language)
+          and (staying == member.name
+            or not is_away(break_of(state, member.name), minute, present.now))
+      }
+    })
+    and every index: LanguageIndex {
+      every required: Size {
+        if present.languages.get(index) is some(language)
+            and state.demand.is_required(language, floor.start_of(minute, present.now), required) {
+          posts.count(post => post == :on(index)) <= required
+        }
+      }
+    }
+}
+
+// An agent who's late isn't expected back. A rest that hasn't begun can wait, but a meal or a
+// prayer counts from when it's offered.
+spec fn is_away(time_off: Break?, minute: Int, now: ClockTime) -> Bool {
+  Break { kind, stage } = time_off else return false
+  match stage {
+    :running(ends, _) => ends <= now or minute < minute_of(ends, now)
+    :offered(start, _) | :booked(start) => kind is not :rest
+      and minute_of(start, now) <= minute < minute_of(kind.end_from(max(start, now)), now)
+  }
+}
+
+// Minute 0 is the one that's under way.
+spec fn minute_of(moment: Moment, now: ClockTime) -> Int {
+  moment.micros().floor_div(60_000_000) - now.micros().floor_div(60_000_000)
+}
+
+// How many minutes a time that starts now reaches into, if its end is rounded to the nearest.
+spec fn minutes_in(length: Duration, now: ClockTime) -> Int { minute_of(now + length + 30s, now) }
