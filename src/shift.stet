@@ -34,6 +34,15 @@ pub type Shift {
   // Only the agent can end or give up a meal or a prayer that has been granted.
   claim every method except [give_up_break, come_back] { keeps_protected(old @time_off, @time_off) }
 
+  // Only these change what the agent is doing, and each first counts the time up to then.
+  claim every method except [report, come_back, start_break] {
+    @activity() == (old self).activity() and identical(@sheet, old @sheet)
+  }
+
+spec fn Shift.has_counted(self, before: Shift, now: Moment) -> Bool {
+  identical(self, before) or identical(@sheet, before.timesheet_at(now))
+}
+
 // A booked meal or prayer is never put off, and a running one doesn't change at all.
 pub spec fn keeps_protected(before: Break?, after: Break?) -> Bool {
   Break { kind, stage } = before else return true
@@ -64,6 +73,13 @@ fn Shift.activity(self) -> Activity {
 }
 
 pub fn Shift.timesheet_at(self, now: Moment) -> Timesheet {
+  // All the time since the last count goes to what the agent is doing.
+  claim result.signed_in_at == @sheet.signed_in_at
+    and result.counted_to == max(@sheet.counted_to, now)
+  claim every other: Activity {
+    if other != @activity() { result.time_in(other) == @sheet.time_in(other) }
+  }
+
   var sheet = @sheet
   sheet.count(@activity(), now)
   sheet
@@ -91,6 +107,8 @@ pub fn Shift.has_lapsed_offer(self, now: Moment) -> Bool {
 pub fn Shift.hear(edit self, now: Moment) { @heard_at = now }
 
 pub fn Shift.report(edit self, work: Work, now: Moment) {
+  claim @has_counted(old self, now)
+
   if @is_on_break() { fail Rejection.on_break }
   if not can_follow(@work, work) { fail Rejection.order }
   @sheet = @timesheet_at(now)
@@ -110,6 +128,8 @@ pub fn Shift.give_up_break(edit self) {
 }
 
 pub fn Shift.come_back(edit self, now: Moment) {
+  claim @has_counted(old self, now)
+
   if not @is_on_break() { return }
   @sheet = @timesheet_at(now)
   @time_off = none
@@ -157,6 +177,7 @@ pub fn Shift.start_break(edit self, now: ClockTime) {
     and @time_off == Break { kind, stage: :running(kind.end_from(now), false) }
     and kind.end_from(now) - now > kind.length - 30s
   claim not @is_abandoned(now)
+  claim @has_counted(old self, now)
 
   kind = @due_break(now) else panic("only a break that's due is started")
   @sheet = @timesheet_at(now)

@@ -63,3 +63,10 @@ pub fn Timesheet.count(edit self, activity: Activity, now: Moment) {
 
   @counted_to = now
 }
+
+// The times that are reported add up, as the fields do.
+pub proof fn reported_times_add_up(sheet: Timesheet) {
+  claim Activity.all.sum(activity => sheet.time_in(activity).micros())
+    == sheet.signed_in_time().micros()
+  claim every activity: Activity { sheet.time_in(activity) >= 0s }
+}
