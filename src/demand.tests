@@ -60,6 +60,8 @@ test "there's room for 32 languages, with 3,000 forecasts each" {
   var desk = Desk {}
   for i in 0..32 { expect desk.leader("FORECAST l{i} now 1 180") == "OK 1" }
   expect desk.leader("FORECAST l32 now 1 180") == "ERR languages_full"
+  expect desk.leader("OVERRIDE on") == "OK"
+  expect desk.leader("REQUIRE l32 1") == "ERR languages_full"
 
   for i in 1..3_000 {
     desk.state.demand.set_forecast("l0", desk.now + 15m * i, Forecast(1, 1, Target {}), desk.now)

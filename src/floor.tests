@@ -20,3 +20,11 @@ test "a spare agent counts toward their main language, even if it has no forecas
   desk.sign_in("amr", "de,en")
   expect desk.leader("FLOOR") == "OK 2\nde required=0 staffed=1\nen required=0 staffed=0"
 }
+
+test "the first language in the alphabet gets an agent, even if only a leader requires it" {
+  var desk = Desk {}
+  desk.sign_in("amr", "en,de")
+  desk.forecast("en", "now", 1)
+  for line in ["OVERRIDE on", "REQUIRE de 1"] { expect desk.leader(line) == "OK" }
+  expect desk.leader("FLOOR") == "OK 2\nde required=1 staffed=1\nen required=1 staffed=0"
+}

@@ -92,3 +92,29 @@ test "a leader can cancel a rest that's booked" {
   for line in ["OVERRIDE on", "RECALL dina"] { expect desk.leader(line) == "OK" }
   expect desk.agent("dina", "STATUS") == "OK ready"
 }
+
+test "a leader can grant a meal or a prayer on a floor that's short" {
+  var desk = overridden_desk()
+  kind = each("meal", "prayer")
+  for line in ["REQUIRE ar 9", "GRANT amr {kind}"] { expect desk.leader(line) == "OK" }
+  expect desk.status("amr").starts_with("break {kind} ")
+}
+
+test "a recall never makes a rest longer" {
+  var desk = overridden_desk()
+  expect desk.leader("GRANT amr rest") == "OK"
+  desk.wait(14m)
+  expect desk.leader("RECALL amr") == "OK"
+  expect desk.status("amr") == "break rest until=09:15:00"
+}
+
+test "a rest that was waiting starts as soon as a recall makes room for it" {
+  var desk = arabic_desk(["amr", "dina"], 0)
+  expect desk.agent("dina", "STATE call") == "OK call"
+  for name in ["amr", "dina"] { _ = desk.agent(name, "REQUEST rest") }
+  desk.forecast("ar", "09:05", 1)
+  expect desk.agent("dina", "STATE ready") == "OK ready booked rest at=09:00:00"
+
+  for line in ["OVERRIDE on", "RECALL amr"] { expect desk.leader(line) == "OK" }
+  expect desk.status("dina") == "break rest until=09:15:00"
+}

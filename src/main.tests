@@ -97,7 +97,8 @@ test "a terminal can't speak for another agent, or do a leader's work" {
     expect send("as-dina", "AGENT dina {token}").starts_with("ERR denied ")
     expect send("as-nobody", "AGENT nobody {token}").starts_with("ERR denied ")
     expect send("as-leader", "LEADER {token}").starts_with("ERR denied ")
-    expect send("amr", "ENROLL friend ar").starts_with("ERR unknown ")
+    reply = write_bytes("amr", "ENROLL friend ar\n", 1s)
+    expect reply.bytes().starts_with("ERR unknown ") and reply.is_closed()
   })
 }
 
@@ -285,5 +286,48 @@ test "a prayer is granted after the clock has been set back during a colleague's
     move_clock(-each(5m, 24h * 365))
     wait(1m)
     expect send("dina", "REQUEST prayer").starts_with("OK break prayer ")
+  })
+}
+
+test "the seconds that are reported add up, though commands come between whole seconds" {
+  with_server(() => {
+    _ = sign_in("amr", "ar")
+    for line in ["STATE call", "STATE wrap", "STATE ready", "REQUEST prayer", "BACK"] {
+      wait(600ms)
+      expect send("amr", line).starts_with("OK ")
+    }
+
+    for line in ["OVERRIDE on", "GRANT amr meal"] { expect send("leader", line) == "OK" }
+    wait(2s)
+
+    seconds = send("leader", "TIMES amr").words().filter_map(word => word.cut('=').1?.to_int())
+    expect seconds.size == 7 and seconds[0] > 0 and seconds[0] == seconds[1..].sum()
+  })
+}
+
+test "a break starts on the minute, whenever the desk was started" {
+  with_server(() => {
+    token = book_prayer()
+    wait(25s)
+    power_loss()
+    start([])
+    wait(36s)
+    expect send("again", "AGENT amr {token}") == "OK break prayer until=2027-03-01T11:11:00+02:00"
+  })
+}
+
+test "whatever fails, what a leader was told is done stays done" {
+  with_server(() => {
+    _ = sign_in("amr", "ar")
+    expect send("leader", "OVERRIDE on") == "OK"
+    reply = simulate(() => send("leader", "REQUIRE ar 2"))
+    power_loss()
+    start([])
+
+    connect_leader("later")
+    expect send("later", "OVERRIDE") == "OK on"
+    staffing = send("later", "FLOOR")
+    expect staffing == "OK 1\nar required=2 staffed=1"
+      or (reply != "OK" and staffing == "OK 1\nar required=0 staffed=1")
   })
 }

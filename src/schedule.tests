@@ -246,3 +246,38 @@ test "a rest doesn't start on the strength of a colleague who's signing out" {
   _ = desk.agent("dina", line)
   expect desk.status("amr") == status
 }
+
+test "a break is put off by up to its longest wait, and not a minute more" {
+  (kind, lull, reply) = each(
+    ("prayer", "09:16", "OK ready offered prayer at=09:15:00 accept_by=09:02:00"),
+    ("meal", "10:01", "OK ready offered meal at=10:00:00 accept_by=09:02:00"),
+    ("rest", "13:01", "ERR no_room"),
+  )
+  var desk = arabic_desk(["amr"], 1)
+  desk.forecast("ar", lull, 0)
+  expect desk.agent("amr", "REQUEST {kind}") == reply
+}
+
+test "an agent who's late is expected to be away for 15 minutes more" {
+  var desk = arabic_desk(["amr", "dina"], 1)
+  _ = desk.agent("amr", "REQUEST prayer")
+  desk.wait(12m)
+  expect desk.agent("dina", "REQUEST rest").starts_with("OK ready offered rest at=09:27:00 ")
+}
+
+test "a rest is recalled as soon as the colleague who covers it books a prayer" {
+  var desk = arabic_desk(["amr", "dina"], 1)
+  desk.forecast("ar", "09:15", 2)
+  expect desk.agent("amr", "REQUEST rest") == "OK break rest until=09:15:00"
+  expect desk.agent("dina", "STATE call") == "OK call"
+  expect desk.agent("dina", "REQUEST prayer") == "OK call booked prayer at=09:00:00"
+  expect desk.status("amr") == "break rest until=09:02:00 recalled"
+}
+
+test "it takes five whole minutes of silence to lose a booked meal" {
+  var desk = arabic_desk(["amr"], 0)
+  for line in ["STATE call", "REQUEST meal"] { _ = desk.agent("amr", line) }
+  (silence, reply) = each((299s, "OK call booked meal at=09:00:00"), (300s, "OK out"))
+  desk.wait(silence, silent: ["amr"])
+  expect desk.agent("amr", "STATUS") == reply
+}

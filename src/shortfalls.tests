@@ -66,3 +66,14 @@ test "a report can have 10,000 rows" {
   expect desk.leader("REQUIRE ar 1") == "OK"
   expect desk.leader("REPORT") == "ERR long_report"
 }
+
+test "a shortfall counts only its own speakers' breaks, and ends when override mode begins" {
+  var desk = arabic_desk([], 1)
+  desk.sign_in("dina", "en")
+  _ = desk.agent("dina", "REQUEST meal")
+  desk.wait(1m)
+  expect desk.leader("OVERRIDE on") == "OK"
+
+  expect desk.leader("REPORT now 2027-01-08T00:00:00Z")
+    == "OK 1\n09:01:00 open ar seconds=0 required=1 staffed=0 on_break=0 override=on"
+}

@@ -93,6 +93,7 @@ def main():
     try:
         assert server.stdout.readline().startswith(b"listening on ")
         exercise()
+        assert all(entry.stat().st_mode & 0o077 == 0 for entry in os.scandir("data"))
         server.terminate()
         assert server.wait(timeout=30) == 0
     finally:
