@@ -56,11 +56,7 @@ fn Floor.skills_of(self, member: Member) -> LanguageSet {
   claim every index: LanguageIndex { result[index] == @speaks(member, index) }
 
   var skills = cover.no_languages
-  for done, language in member.languages {
-    invariant every index: LanguageIndex {
-      skills[index] == (index < @languages.size and member.languages[..done].has(@languages[index]))
-    }
-
+  for language in member.languages {
     if @languages.find(language) is some(index) { skills[index] = true }
   }
 

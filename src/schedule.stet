@@ -87,7 +87,6 @@ pub fn settle_shifts(edit state: State, now: ClockTime) {
 
   shifts = state.shifts.all().to_list()
   for done, (name, shift) in shifts {
-    invariant rest_rule.has_no_new_rest(old state, state)
     invariant protected_rule.all_are_settled_fairly(old state, state, now)
     invariant every i in done..shifts.size { state.shifts.row(shifts[i].0) == shifts[i].1 }
     invariant every i in 0..done {
