@@ -24,7 +24,7 @@ Staffing
 
 Breaks
 - A call follows ready, and wrap-up follows a call. So an agent passes through ready between calls, where a break that's due starts.
-- An agent has one break at a time. Asking for the same kind again changes nothing. Asking for another replaces an offer or a booked rest, but a booked meal or prayer has to be canceled first.
+- An agent has one break at a time. Asking for the same kind again changes nothing. Asking for another replaces an offer or a booked rest, but a booked meal or prayer has to be canceled first. A leader's `GRANT` replaces the same things, so a meal or a prayer is only protected once it's booked.
 - A meal or a prayer that fits nowhere gets the earliest time at which the fewest places would be empty, on average. So it's granted at once if waiting wouldn't help.
 - An offer holds its slot for two minutes. That time, a break's end and a recall are all rounded to the nearest minute.
 - A booked rest that no longer fits stays booked, past its time, until it does. Those booked for earlier go first.
@@ -34,7 +34,7 @@ Breaks
 
 Shifts and records
 - Five minutes with no accepted command signs an agent out, as of their last one. During a break, that's counted from when it should end. It applies even if the desk was down meanwhile, or its clock jumped.
-- Signing out, in any way, ends the agent's break or booking.
+- Signing out, in any way, ends the agent's break or booking, even a meal or a prayer. A leader's `REMOVE` signs the agent out.
 - If the clock is set back, timesheets stand still until it has caught up. Breaks keep their times by the clock.
 - A shortfall is measured against the staffing in force, which may be a leader's own number. A new row starts when any of its numbers changes. One that's open when the desk stops lasts until it's running again.
 
