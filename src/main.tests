@@ -2,8 +2,8 @@
 // just after 11:00 in Cairo.
 import tasks
 import server/scenarios {
-  checkpoint, count_files_containing, move_clock, power_loss, send_sigterm, set_disk_fault, start,
-  wait, write_bytes,
+  checkpoint, close, count_files_containing, move_clock, power_loss, send_sigterm, set_disk_fault,
+  start, wait, write_bytes,
 }
 
 with scenarios
@@ -244,7 +244,21 @@ test "whatever fails, a meal that was granted is still running" {
 
     status = send("again", "AGENT amr {token}")
     if reply.starts_with("OK ") { expect status == reply }
-    expect status == "OK ready" or status.starts_with("OK break meal ")
+    expect status == "OK ready"
+      or status.starts_with("OK break meal ")
+      or status.starts_with("OK ready\nNOW break meal ")  // It was still being saved.
+  })
+}
+
+test "a terminal that reconnects while its request is being saved is told the outcome" {
+  with_server(() => {
+    token = sign_in("amr", "ar")
+    set_disk_fault(:slow(1s))
+    expect write_bytes("amr", "REQUEST meal\n", 100ms).bytes().is_empty()
+    close("amr")
+
+    expect send("again", "AGENT amr {token}") == "OK ready"
+    expect receive("again") == "NOW break meal until=2027-03-01T11:30:00+02:00"
   })
 }
 
