@@ -118,3 +118,13 @@ test "a rest that was waiting starts as soon as a recall makes room for it" {
   for line in ["OVERRIDE on", "RECALL amr"] { expect desk.leader(line) == "OK" }
   expect desk.status("dina") == "break rest until=09:15:00"
 }
+
+test "a leader can't replace a prayer that's on offer, but can grant it" {
+  var desk = overridden_desk()
+  expect desk.agent("amr", "REQUEST prayer") == "OK break prayer until=09:10:00"
+  expect desk.agent("dina", "REQUEST prayer").starts_with("OK ready offered prayer at=09:10:00 ")
+
+  for kind in ["meal", "rest"] { expect desk.leader("GRANT dina {kind}") == "ERR has_offer" }
+  expect desk.leader("GRANT dina prayer") == "OK"
+  expect desk.status("dina") == "break prayer until=09:10:00"
+}
