@@ -15,10 +15,11 @@ pub fn run(edit state: State, command: LeaderCommand, now: ClockTime) -> Text {
     rest_rule.new_rests_fit(old state, state, now) and rest_rule.running_rests_fit(state, now)
   }
 
-  // A leader can only end a meal or a prayer by removing its agent from the roster.
+  // A leader can only end a meal or a prayer, or an offer of one, by removing its agent.
   claim every name: Name {
     if command != :remove(name) {
       protected_rule.is_kept((old state).shifts.row(name), state.shifts.row(name), now)
+        and protected_rule.offer_stands((old state).shifts.row(name), state.shifts.row(name), now)
     }
   }
 
@@ -32,6 +33,7 @@ fn apply(edit state: State, command: LeaderCommand, now: ClockTime) -> Text {
   claim every name: Name {
     if command != :remove(name) {
       protected_rule.is_kept((old state).shifts.row(name), state.shifts.row(name), now)
+        and protected_rule.offer_stands((old state).shifts.row(name), state.shifts.row(name), now)
     }
   }
 

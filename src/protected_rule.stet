@@ -22,6 +22,27 @@ pub spec fn all_are_kept(before: State, after: State, now: Moment) -> Bool {
   }
 }
 
+// A meal or a prayer that's on offer stays so until the offer lapses, unless it's granted, and for
+// no later.
+pub spec fn offer_stands(before: Shift?, after: Shift?, now: Moment) -> Bool {
+  was = before else return true
+  some(Break { kind, stage: :offered(promised, accept_by) }) = was.time_off else return true
+  if kind is :rest or accept_by <= now or was.is_abandoned(now) { return true }
+
+  kept = after?.time_off else return false
+  kept.kind == kind and match kept.stage {
+    :offered(_, _) => was.time_off == kept
+    :booked(start) => start <= max(promised, now)
+    :running(_, is_recalled) => not is_recalled and has_full_length(kept, now)
+  }
+}
+
+pub spec fn all_offers_stand(before: State, after: State, now: Moment) -> Bool {
+  every name: Name {
+    offer_stands(before.shifts.row(name), after.shifts.row(name), now)
+  }
+}
+
 spec fn is_booked(time_off: Break?) -> Bool {
   time_off is some(Break { kind: :meal | :prayer, stage: :booked(_) })
 }

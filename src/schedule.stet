@@ -14,6 +14,10 @@ import ./state { State }
 pub fn request(edit state: State, name: Name, kind: Kind, now: ClockTime) {
   claim rest_rule.has_no_new_rest(old state, state)
   claim protected_rule.all_are_kept(old state, state, now)
+  claim every other: Name {
+    if other != name { state.shifts.row(other) == (old state).shifts.row(other) }
+  }
+
   claim if kind.is_protected
       and protected_rule.is_free_for((old state).shifts.row(name), kind, now) {
     succeeds and protected_rule.is_granted(state.shifts.row(name), kind, now)
@@ -38,6 +42,7 @@ pub fn request(edit state: State, name: Name, kind: Kind, now: ClockTime) {
 pub fn grant(edit state: State, name: Name, kind: Kind, now: ClockTime) {
   claim rest_rule.has_no_new_rest(old state, state)
   claim protected_rule.all_are_kept(old state, state, now)
+  claim protected_rule.all_offers_stand(old state, state, now)
 
   if kind.is_protected {
     var was_booked = false

@@ -35,6 +35,13 @@ pub fn run(edit state: State, name: Name, command: TerminalCommand, now: ClockTi
     }
   }
 
+  // An offer of one is only ended by its own agent's SIGNOUT, CANCEL or REQUEST.
+  claim every agent: Name {
+    if not (agent == name and command is :sign_out | :cancel | :request(_)) {
+      protected_rule.offer_stands((old state).shifts.row(agent), state.shifts.row(agent), now)
+    }
+  }
+
   // One that's asked for is granted, whatever the demand and the mode.
   claim if command is :request(kind)
       and kind is :meal | :prayer
@@ -68,6 +75,7 @@ pub fn run(edit state: State, name: Name, command: TerminalCommand, now: ClockTi
 fn hear(edit state: State, name: Name, now: ClockTime) -> Bool {
   claim rest_rule.has_no_new_rest(old state, state)
   claim protected_rule.all_are_kept(old state, state, now)
+  claim protected_rule.all_offers_stand(old state, state, now)
   claim every kind: Kind {
     if protected_rule.is_free_for((old state).shifts.row(name), kind, now) {
       protected_rule.is_free_for(state.shifts.row(name), kind, now)
