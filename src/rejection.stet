@@ -17,6 +17,7 @@ pub table Rejection | ends_connection: Bool | message: Str {
   forecasts_full    | false                 | "the language has no room for another forecast"
   on_break          | false                 | "the agent is on a break"
   has_booking       | false                 | "a meal or a prayer is already booked"
+  has_offer         | false                 | "the agent has a meal or a prayer on offer"
   no_offer          | false                 | "there's no offer to accept, or it has lapsed"
   no_room           | false                 | "the agent can't be spared for a rest"
   override          | false                 | "leaders are granting rests by hand"

@@ -44,6 +44,12 @@ pub fn grant(edit state: State, name: Name, kind: Kind, now: ClockTime) {
   claim protected_rule.all_are_kept(old state, state, now)
   claim protected_rule.all_offers_stand(old state, state, now)
 
+  if state.shifts.get(name)?.open_offer(now) is some(offered)
+      and offered.is_protected
+      and offered != kind {
+    fail Rejection.has_offer
+  }
+
   if kind.is_protected {
     var was_booked = false
     state.edit_shift(name, shift => { was_booked = shift.bring_forward(kind, now) })

@@ -102,6 +102,12 @@ pub fn Shift.has_lapsed_offer(self, now: Moment) -> Bool {
   @time_off?.stage is some(:offered(_, accept_by)) and now >= accept_by
 }
 
+// The kind of break that's on offer, if it can still be accepted.
+pub fn Shift.open_offer(self, now: Moment) -> Kind? {
+  some(Break { kind, stage: :offered(_, accept_by) }) = @time_off else return none
+  if now < accept_by { kind } else { none }
+}
+
 // ## What the agent does
 
 pub fn Shift.hear(edit self, now: Moment) { @heard_at = now }
