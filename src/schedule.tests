@@ -281,3 +281,19 @@ test "it takes five whole minutes of silence to lose a booked meal" {
   desk.wait(silence, silent: ["amr"])
   expect desk.agent("amr", "STATUS") == reply
 }
+
+test "a prayer isn't put off for a rest that can't start" {
+  var desk = arabic_desk(["amr", "dina"], 1)
+  for line in ["STATE call", "REQUEST rest"] { _ = desk.agent("amr", line) }
+  desk.forecast("ar", "now", 2)
+  expect desk.agent("amr", "STATE ready") == "OK ready booked rest at=09:00:00"
+  expect desk.agent("dina", "REQUEST prayer") == "OK break prayer until=09:10:00"
+}
+
+test "a prayer takes a booked rest's slot if that's the only way not to leave a place empty" {
+  var desk = arabic_desk(["amr", "dina"], 2)
+  desk.forecast("ar", "09:10", 1)
+  _ = desk.agent("amr", "REQUEST rest")
+  expect desk.agent("amr", "ACCEPT") == "OK ready booked rest at=09:10:00"
+  expect desk.agent("dina", "REQUEST prayer").starts_with("OK ready offered prayer at=09:10:00 ")
+}
