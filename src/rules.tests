@@ -19,6 +19,11 @@ fn number(row: Str, name: Str) -> Int {
   field(row, name)?.to_int() else panic("the row has that number")
 }
 
+fn time_field(row: Str, name: Str) -> Moment? {
+  clock = try field(row, name)
+  time.parse("2027-01-07T{clock}+02:00")
+}
+
 fn rows(edit desk: Desk, query: Str) -> List<Text> {
   desk.leader(query).lines()[1..].map(row => "{row}")
 }
@@ -29,12 +34,11 @@ fn look(edit desk: Desk) -> List<Seen> {
   for row in rows(edit desk, "AGENTS") {
     words = row.words().list()
     agent = words[0].trim_prefix("a").to_int() else panic("each name has a number")
-    clock = field(row, "at") else field(row, "until") else ""
     seen[agent] = Seen {
       speaks: words[1],
       counts: words[2].trim_prefix("counts="),
       status: words[3..].join(" "),
-      time: time.parse("2027-01-07T{clock}+02:00"),
+      time: time_field(row, "at") else time_field(row, "until"),
     }
   }
 
@@ -44,6 +48,7 @@ fn look(edit desk: Desk) -> List<Seen> {
 fn Seen.is_enrolled(self) -> Bool { @speaks != "none" }
 fn Seen.is_on_break(self) -> Bool { @status.starts_with("break") }
 fn Seen.is_resting(self) -> Bool { @status.starts_with("break rest") }
+fn Seen.has_rest_to_come(self) -> Bool { @status.contains(" rest ") and not @is_on_break() }
 fn Seen.is_at_work(self) -> Bool { @status != "out" and not @is_on_break() }
 fn Seen.is_after(self, moment: Moment) -> Bool { @time is some(own) and own > moment }
 
@@ -54,11 +59,14 @@ fn Seen.activity(self) -> Str {
 fn end_of_break(start: Moment, length: Duration) -> Moment { (start + length + 30s).round_down(1m) }
 
 // Whether the agent can be counted on in the minute that begins then. A rest that hasn't begun can
-// wait, but a meal or a prayer can't.
+// wait, but a meal or a prayer can't. One who's late is expected in 15 minutes.
 fn Seen.is_expected(self, minute: Moment, now: Moment) -> Bool {
   own = @time else return @is_at_work()
-  if @is_on_break() { return now < own <= minute }
-  if @status.contains(" rest ") { return true }
+  if @is_on_break() {
+    return minute >= if now < own { own } else { end_of_break(now, 15m) }
+  }
+
+  if @has_rest_to_come() { return true }
 
   start = max(own, now)
   length = if @status.contains(" meal ") { 30m } else { 10m }
@@ -198,6 +206,35 @@ fn check_protected(before: Seen, after: Seen, now: Moment) {
   }
 }
 
+// The places that would be empty in that minute without the agent, or 0 if they can be spared.
+fn Day.harm_in(self, minute: Moment, agent: Int) -> Int {
+  others = @seen[..agent] + @seen[agent + 1..]
+  staff = others.filter(other => other.is_expected(minute, @desk.now))
+  needs = @needs_at(minute)
+  empty = empty_places(staff, needs)
+  if empty == empty_places(staff + [@seen[agent]], needs) { 0 } else { empty }
+}
+
+// A meal or a prayer gets the earliest time that does the least harm. If that's none, it may wait
+// longer, to leave a colleague's rest its slot.
+fn Day.check_time_given(self, agent: Int, kind: Str, reply: Str) {
+  now = @desk.now
+  first = now.round_down(1m)
+  (length, max_wait) = if kind == "meal" { (30, 60) } else { (10, 15) }
+  harms = List.filled_by(max_wait + length, minute => @harm_in(first + 1m * minute, agent))
+  averages = List.filled_by(max_wait + 1, wait => {
+    end = end_of_break(max(now, first + 1m * wait), 1m * length)
+    minutes = harms[wait..(end - first) / 1m]
+    F64(minutes.sum()) / F64(minutes.size)
+  })
+
+  given = ((time_field(reply, "at") else now) - first) / 1m
+  expect averages.all(harm => harm >= averages[given])
+  if averages[given] > 0 or not @seen.any(seen => seen.has_rest_to_come()) {
+    expect averages[..given].all(harm => harm > averages[given])
+  }
+}
+
 fn Day.check_counts(edit self) {
   for seen in @seen {
     expect seen.speaks.split(',').has(seen.counts) == seen.is_at_work()
@@ -235,8 +272,13 @@ fn Day.act_as_agent(edit self, agent: Int, line: Str) {
   if @terminals[agent].is_silent or not @seen[agent].is_enrolled() { return }
 
   reply = @desk.agent("a{agent}", line)
-  if line is "REQUEST meal" | "REQUEST prayer" and not reply.starts_with("OK ") {
-    expect reply is "ERR signed_out" | "ERR on_break" | "ERR has_booking"
+  if line is "REQUEST meal" | "REQUEST prayer" {
+    kind = line.trim_prefix("REQUEST ")
+    if not reply.starts_with("OK ") {
+      expect reply is "ERR signed_out" | "ERR on_break" | "ERR has_booking"
+    } else if not @seen[agent].status.contains(kind) {
+      @check_time_given(agent, kind, reply)
+    }
   }
 
   @check(excused: if line is "SIGNOUT" | "CANCEL" | "BACK" { agent } else { none })
