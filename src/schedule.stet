@@ -10,7 +10,7 @@ import ./rest_rule
 import ./state { State }
 
 // Books a break for now, or offers a later time. Breaks that others have been offered or have
-// booked count as absences, so that nobody's slot is given away.
+// booked count as absences, so a slot is only given away to a meal or a prayer that fits nowhere.
 pub fn request(edit state: State, name: Name, kind: Kind, now: ClockTime) {
   claim rest_rule.has_no_new_rest(old state, state)
   claim protected_rule.all_are_kept(old state, state, now)
@@ -76,7 +76,18 @@ fn best_slot(state: State, name: Name, kind: Kind, max_wait: Duration, now: Cloc
   present = Floor(state, now)
   agent =
     present.members.find_where(member => member.name == name) else panic("the agent is signed in")
-  present.outlook(state.demand, kind.end_from(now + max_wait)).best_slot(agent, spans)
+  var expected = present.outlook(state.demand, kind.end_from(now + max_wait))
+  slot = expected.best_slot(agent, spans)
+  if slot.harm == 0 or not kind.is_protected { return slot }
+
+  // The break goes ahead anyway, and a rest that hasn't begun would wait for it.
+  for other, member in present.members {
+    if member.shift.time_off?.kind == :rest and not member.shift.is_on_break() {
+      expected.absences[other] = none
+    }
+  }
+
+  expected.best_slot(agent, spans)
 }
 
 // Does all that's due. Call it after any change that may affect staffing.
