@@ -297,3 +297,19 @@ test "a prayer takes a booked rest's slot if that's the only way not to leave a 
   expect desk.agent("amr", "ACCEPT") == "OK ready booked rest at=09:10:00"
   expect desk.agent("dina", "REQUEST prayer").starts_with("OK ready offered prayer at=09:10:00 ")
 }
+
+test "a meal isn't put off for a shortfall that its agent has no bearing on" {
+  var desk = arabic_desk(["amr"], 1)
+  desk.forecast("fr", "now", 3)
+  desk.forecast("fr", "10:00", 0)
+  expect desk.agent("amr", "REQUEST meal") == "OK break meal until=09:30:00"
+}
+
+test "meals in two languages don't wait for each other, though both agents speak a third" {
+  var desk = arabic_desk(["amr", "omar"], 1)
+  for (name, language) in [("dina", "en"), ("sara", "fr")] {
+    desk.sign_in(name, "ar,{language}")
+    desk.forecast(language, "now", 1)
+    expect desk.agent(name, "REQUEST meal") == "OK break meal until=09:30:00"
+  }
+}
