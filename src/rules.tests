@@ -206,13 +206,31 @@ fn check_protected(before: Seen, after: Seen, now: Moment) {
   }
 }
 
-// The places that would be empty in that minute without the agent, or 0 if they can be spared.
+// Keeps the needs of the languages that are in the agent's pool. Those are linked to the agent by
+// languages that couldn't fill one more place, and by the staff who speak two of them.
+fn needs_in_pool(agent: Seen, staff: [Seen], needs: [Int]) -> List<Int> {
+  tight = [0, 1, 2].filter(language => {
+    more = [0, 1, 2].map(other => needs[other] + if other == language { 1 } else { 0 })
+    empty_places(staff, more) > empty_places(staff, needs)
+  })
+
+  var pool = tight.filter(language => agent.speaks.contains(languages[language]))
+  for _ in 0..2 {
+    linked = staff.filter(seen => pool.any(language => seen.speaks.contains(languages[language])))
+    pool = tight.filter(language => linked.any(seen => seen.speaks.contains(languages[language])))
+  }
+
+  [0, 1, 2].map(language => if pool.has(language) { needs[language] } else { 0 })
+}
+
+// The places in the agent's pool that would be empty in that minute, or 0 if they can be spared.
 fn Day.harm_in(self, minute: Moment, agent: Int) -> Int {
   others = @seen[..agent] + @seen[agent + 1..]
   staff = others.filter(other => other.is_expected(minute, @desk.now))
+  with_agent = staff + [@seen[agent]]
   needs = @needs_at(minute)
-  empty = empty_places(staff, needs)
-  if empty == empty_places(staff + [@seen[agent]], needs) { 0 } else { empty }
+  if empty_places(staff, needs) == empty_places(with_agent, needs) { return 0 }
+  empty_places(staff, needs_in_pool(@seen[agent], with_agent, needs))
 }
 
 // A meal or a prayer gets the earliest time that does the least harm. If that's none, it may wait
