@@ -25,7 +25,7 @@ Staffing
 Breaks
 - A call follows ready, and wrap-up follows a call. So an agent passes through ready between calls, where a break that's due starts.
 - An agent has one break at a time. Asking for the same kind again changes nothing. Asking for another replaces an offer or a booked rest, but a booked meal or prayer has to be canceled first. A leader's `GRANT` replaces a rest that hasn't begun, and can only bring forward a meal or a prayer that's offered or booked.
-- A meal or a prayer that fits nowhere gets the earliest time at which the fewest places would be empty, on average. Rests that haven't begun don't count in that, since they would wait for it. So it's granted at once if waiting wouldn't help.
+- A meal or a prayer that fits nowhere gets the earliest time at which the fewest places would be empty, on average. That counts the agent's language and those that compete with it for bilingual agents, and leaves out rests that haven't begun, since they would wait. So it's granted at once if waiting wouldn't help.
 - An offer holds its slot for two minutes. That time, a break's end and a recall are all rounded to the nearest minute.
 - A booked rest that no longer fits stays booked, past its time, until it does. Those booked for earlier go first.
 - A recall gives at least two minutes' notice, in which a language can be short. Whoever has the least rest left is recalled first, and a recall isn't taken back.

@@ -76,11 +76,6 @@ pub spec fn Cover.is_best_for(self, needs: Needs) -> Bool {
   }
 }
 
-// How many required places are empty, in all languages.
-pub fn Cover.missing(self, needs: Needs) -> Int {
-  needs.sum() - @posts.count(post => post is :on(_))
-}
-
 // Fills as many places as possible. It starts from the present posts, so going from one minute to
 // the next is cheap. In a new Cover, the earlier language gets an agent that two of them need.
 pub fn Cover.assign(edit self, needs: Needs, is_away: [Bool]) {

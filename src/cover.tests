@@ -13,6 +13,9 @@ fn widened(few: [Need; 4]) -> Needs {
   needs
 }
 
+// How many required places are empty, in all languages.
+fn Cover.missing(self, needs: Needs) -> Int { needs.sum() - @posts.count(post => post is :on(_)) }
+
 // By Hall's theorem, the places that have to stay empty are the most by which any group of
 // languages needs more agents than speak one of them.
 fn least_missing(people: [Person], needs: [Need; 4]) -> Int {

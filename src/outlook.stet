@@ -2,6 +2,7 @@
 // the one that's under way. Forecasts start and breaks end on whole minutes, so nothing is expected
 // to change within one.
 import ./cover { Cover, LanguageSet, Needs }
+import ./pool
 
 // The minutes from `from` up to `to`, not including `to`.
 pub data Span { from: Int, to: Int }
@@ -45,7 +46,7 @@ pub fn Outlook.covers(self) -> List<Cover> {
 }
 
 // A break does no harm if the agent can be spared for all of it. Each minute in which they can't
-// costs the number of places that would be empty, so breaks that have to be taken are spread out.
+// costs the places that would be empty in their pool, which spreads out breaks that must be taken.
 // `harm` is the average for a minute. A break that starts late in a minute spans one more than the
 // others, so by its total it would always lose to the next.
 pub data Slot { start: Int, harm: F64 }
@@ -64,7 +65,9 @@ pub fn Outlook.best_slot(self, agent: Size, spans: [Span]) -> Slot {
 
     for minute in harms.size..span.to {
       latest.assign(@needs[minute], @away_in(minute))
-      harms.push(if latest.relieve(agent) { 0 } else { latest.missing(@needs[minute]) + 1 })
+      harms.push(
+        if latest.relieve(agent) { 0 } else { pool.empty_places(latest, @needs[minute], agent) + 1 }
+      )
     }
 
     minutes = harms[span.from..span.to]

@@ -313,3 +313,12 @@ test "meals in two languages don't wait for each other, though both agents speak
     expect desk.agent(name, "REQUEST meal") == "OK break meal until=09:30:00"
   }
 }
+
+test "meals are spread out if a bilingual agent passes the shortfall on to another language" {
+  var desk = arabic_desk(["amr", "omar"], 2)
+  for name in ["dina", "sara"] { desk.sign_in(name, "ar,fr") }
+  desk.forecast("fr", "now", 2)
+  (first, second) = each(("amr", "omar"), ("amr", "dina"), ("dina", "amr"))
+  expect desk.agent(first, "REQUEST meal") == "OK break meal until=09:30:00"
+  expect desk.agent(second, "REQUEST meal").starts_with("OK ready offered meal at=09:30:00 ")
+}
