@@ -1,4 +1,4 @@
-import ./desk { Desk }
+import ./desk { Desk, arabic_desk }
 
 test "a forecast holds until the next one, whatever order they came in" {
   var desk = Desk {}
@@ -69,4 +69,13 @@ test "there's room for 32 languages, with 3,000 forecasts each" {
 
   expect desk.leader("FORECAST l0 2030-01-01T00:00:00Z 1 180") == "ERR forecasts_full"
   expect desk.leader("FORECAST l0 now 10 180") == "OK 2"
+}
+
+test "taking back a mistaken forecast brings back the one before it" {
+  var desk = arabic_desk(["amr", "dina"], 2)
+  desk.wait(5m)
+  desk.forecast("ar", "now", 3)
+  expect desk.leader("UNFORECAST ar now") == "OK"
+  expect desk.agent("amr", "REQUEST rest") == "ERR no_room"
+  expect desk.leader("FLOOR") == "OK 1\nar required=2 staffed=2"
 }
