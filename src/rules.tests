@@ -312,10 +312,6 @@ fn Day.set_forecast(edit self, language: Int, start: Moment, required: Size) {
   expect @desk.leader("FORECAST {languages[language]} {start} {[0, 1, 10][required]} 180")
     == "OK {required}"
   @forecasts[(language, start)] = required
-
-  var over = @forecasts.keys().filter(key => key.0 == language and key.1 <= @desk.now).sorted()
-  _ = over.pop()
-  @forecasts.retain((key, _) => not over.has(key))
   @check()
 }
 
