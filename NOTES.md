@@ -20,7 +20,7 @@ Staffing
 - An agent counts as staff while ready, in a call or in wrap-up. One who's spare counts toward the first of their languages.
 - An agent can be spared if no more places would be empty without them, once bilingual agents are moved. So a short language only keeps in those who help it.
 - If two languages need the same agent, the first in the alphabet gets them, and the other shows the shortfall.
-- A forecast holds until the language's next one. Those that are over are dropped when another is entered for the language, so taking back the current one only brings back an earlier one until then. A language with no forecast needs nobody.
+- A forecast holds until the language's next one. Taking back the current one brings back the one before it. A language with no forecast needs nobody.
 
 Breaks
 - A call follows ready, and wrap-up follows a call. So an agent passes through ready between calls, where a break that's due starts.
@@ -39,6 +39,6 @@ Shifts and records
 - A shortfall is measured against the staffing in force, which may be a leader's own number. A new row starts when any of its numbers changes. One that's open when the desk stops lasts until it's running again.
 
 Limits
-- There's room for 2,000 agents, 32 languages in demand, and 3,000 forecasts for each. A forecast has up to 100,000 calls an hour of up to two hours each, and a target of 1% to 99% within up to an hour.
+- There's room for 2,000 agents, 32 languages in demand, and 3,000 forecasts for each, besides the latest 100 that are over. A language is in demand until all its forecasts are taken back. A forecast has up to 100,000 calls an hour of up to two hours each, and a target of 1% to 99% within up to an hour.
 - The latest 200 shifts are kept for each name, even once its agent is removed, and so are the latest 200,000 shortfalls. A report of over 10,000 rows is refused.
 - An agent may send 120 commands a minute. A connection is closed after an hour of silence.

@@ -6,6 +6,9 @@ import ./rejection { Rejection }
 
 const max_forecasts_per_language = 3_000  // a month of quarter hours
 
+// A forecast that's over is in force again if those after it are taken back.
+const past_forecasts_kept = 100
+
 pub type Forecast {
   pub readonly calls: CallsPerHour,
   pub readonly handle: HandleSeconds,
@@ -130,12 +133,13 @@ pub fn Demand.set_forecast(
   @check_room_for(language)
   @forecasts.put((language, start), forecast)
 
-  // Of the forecasts that have begun, only the latest still matters.
-  var superseded = @forecasts.all().under(language).through((language, now)).keys()
-  _ = superseded.pop()
-  for key in superseded { @forecasts.remove(key) }
+  var over = @forecasts.all().under(language).through((language, now)).keys()
+  _ = over.pop()  // The latest to have begun is in force.
+  if @forecasts.count_under(language) - over.size > max_forecasts_per_language {
+    fail Rejection.forecasts_full
+  }
 
-  if @forecasts.count_under(language) > max_forecasts_per_language { fail Rejection.forecasts_full }
+  for key in over[..max(over.size - past_forecasts_kept, 0)] { @forecasts.remove(key) }
 }
 
 pub fn Demand.remove_forecast(edit self, language: Language, start: Moment) {

@@ -18,13 +18,18 @@ test "a forecast holds until the next one, whatever order they came in" {
     """
 }
 
-test "a forecast can be replaced or taken back, and those that are over are dropped" {
+test "a forecast can be replaced or taken back" {
   var desk = Desk {}
   expect desk.leader("FORECAST ar now 10 180") == "OK 2"
   desk.wait(90s)
   expect desk.leader("FORECAST ar now 1 180") == "OK 1"
   expect desk.leader("FORECAST ar now 20 180") == "OK 3"
-  expect desk.leader("FORECASTS ar") == "OK 1\n09:01:00 calls=20 handle=180 target=80/20 required=3"
+  expect desk.leader("FORECASTS ar") == """
+    OK 2
+    09:00:00 calls=10 handle=180 target=80/20 required=2
+    09:01:00 calls=20 handle=180 target=80/20 required=3
+    """
+  expect desk.leader("UNFORECAST ar 2027-01-07T09:00:00+02:00") == "OK"
   expect desk.leader("UNFORECAST ar 2027-01-07T09:00:00+02:00") == "ERR no_forecast"
   expect desk.leader("UNFORECAST ar 2027-01-07T09:01:00+02:00") == "OK"
   expect desk.state.demand.languages().is_empty()
@@ -78,4 +83,15 @@ test "taking back a mistaken forecast brings back the one before it" {
   expect desk.leader("UNFORECAST ar now") == "OK"
   expect desk.agent("amr", "REQUEST rest") == "ERR no_room"
   expect desk.leader("FLOOR") == "OK 1\nar required=2 staffed=2"
+}
+
+test "the latest 100 forecasts that are over are kept, and don't count toward the 3,000" {
+  var desk = Desk {}
+  for i in -150..2_999 {
+    desk.state.demand.set_forecast("ar", desk.now + 1m * i, Forecast(1, 1, Target {}), desk.now)
+  }
+
+  expect desk.leader("FORECAST ar 2030-01-01T00:00:00Z 1 180") == "OK 1"
+  expect desk.leader("FORECAST ar 2031-01-01T00:00:00Z 1 180") == "ERR forecasts_full"
+  expect desk.leader("FORECASTS ar").starts_with("OK 3100\n07:20:00 ")
 }
