@@ -322,3 +322,14 @@ test "meals are spread out if a bilingual agent passes the shortfall on to anoth
   expect desk.agent(first, "REQUEST meal") == "OK break meal until=09:30:00"
   expect desk.agent(second, "REQUEST meal").starts_with("OK ready offered meal at=09:30:00 ")
 }
+
+test "a dead terminal stops counting as staff though the clock is set back" {
+  var desk = arabic_desk(["amr", "dina"], 1)
+  desk.forecast("ar", "07:00", 1)
+  desk.now -= 1h
+  desk.wait(5m, silent: ["amr"])
+  expect desk.status("amr") == "ready"
+  desk.wait(1m, silent: ["amr"])
+  expect desk.agent("dina", "REQUEST rest") == "ERR no_room"
+  expect desk.status("amr") == "out"
+}
