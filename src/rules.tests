@@ -276,7 +276,10 @@ fn Day.wait_half_a_minute(edit self) {
   @desk.wait(30s, silent)
   minute = @desk.now.round_down(1m)
   for edit terminal in @terminals {
-    if @desk.now == minute and not terminal.is_silent { terminal.heard_at = minute }
+    // Whatever the clock has done, nobody was last heard in the future.
+    if @desk.now == minute and (not terminal.is_silent or terminal.heard_at > minute) {
+      terminal.heard_at = minute
+    }
   }
 
   @check()
