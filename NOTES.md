@@ -35,7 +35,7 @@ Breaks
 Shifts and records
 - Five minutes with no accepted command signs an agent out, as of their last one. During a break, that's counted from when it should end. It applies even if the desk was down meanwhile, or its clock jumped.
 - Signing out, in any way, ends the agent's break or booking, even a meal or a prayer. A leader's `REMOVE` signs the agent out.
-- If the clock is set back, timesheets stand still until it has caught up. Breaks keep their times by the clock.
+- If the clock is set back, timesheets and open shortfalls stand still until it has caught up. Breaks keep their times by the clock, and silence is counted from the new time.
 - A shortfall is measured against the staffing in force, which may be a leader's own number. A new row starts when any of its numbers changes. One that's open when the desk stops lasts until it's running again.
 
 Limits

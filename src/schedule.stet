@@ -119,6 +119,9 @@ pub fn settle_shifts(edit state: State, now: ClockTime) {
       if (old state).shifts.row(other) is none { state.shifts.row(other) is none }
     }
 
+    // If the clock has been set back, silence is counted from now.
+    if shift.was_heard_after(now) { _ = state.shifts.update(name, edited => edited.hear(now)) }
+
     if shift.is_abandoned(now) {
       state.end_shift(name, shift.present_until())
     } else if shift.has_lapsed_offer(now) {

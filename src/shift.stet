@@ -96,6 +96,8 @@ pub fn Shift.present_until(self) -> Moment {
   if @time_off?.stage is some(:running(ends, _)) { max(ends, @heard_at) } else { @heard_at }
 }
 
+pub fn Shift.was_heard_after(self, moment: Moment) -> Bool { @heard_at > moment }
+
 pub fn Shift.is_abandoned(self, now: Moment) -> Bool { now >= @present_until() + max_silence }
 
 pub fn Shift.has_lapsed_offer(self, now: Moment) -> Bool {
