@@ -65,6 +65,20 @@ test "an agent's latest 200 shifts are kept" {
   expect desk.agent("amr2", "TIMES").starts_with("OK 1\n")
 }
 
+test "a terminal can't erase a long meal by signing in and out" {
+  var desk = arabic_desk(["amr"], 0)
+  _ = desk.agent("amr", "REQUEST meal")
+  desk.wait(3h)
+  for _ in 0..=200 {
+    expect desk.agent("amr", "SIGNOUT") == "OK out"
+    expect desk.agent("amr", "SIGNIN") == "OK ready"
+    desk.wait(1s)
+  }
+
+  expect desk.leader("TIMES amr").lines()[1]
+    == "09:00:00 12:00:00 total=10800 ready=0 call=0 wrap=0 meal=10800 rest=0 prayer=0"
+}
+
 const terminal_lines: [Str; 13] = [
   "SIGNIN", "SIGNOUT", "STATE ready", "STATE call", "STATE wrap", "REQUEST rest", "REQUEST meal",
   "REQUEST prayer", "ACCEPT", "CANCEL", "BACK", "STATUS", "TIMES",
