@@ -11,8 +11,11 @@ import ./shift { Shift }
 import ./shortfalls { Shortfalls }
 import ./timesheet { Timesheet }
 
-// The oldest is dropped to make room, so that signing out always works.
+// One is dropped to make room, so that signing out always works.
 const timesheets_per_agent = 200
+
+// Leaders may still need a shift this recent, for last month's hours.
+const recent = 24h * 60
 
 pub data State {
   roster: Roster = Roster(),
@@ -48,10 +51,21 @@ pub fn State.end_shift(edit self, name: Name, at: Moment) {
   shift = @shifts.get(name) else return
   @shifts.remove(name)
 
-  latest = @timesheets.all().under(name).reversed().limit(1).keys()
-  number = if latest is [(_, last_number)] { last_number + 1 } else { 1 }
+  keys = @timesheets.all().under(name).keys()
+  if keys.size >= timesheets_per_agent {
+    @timesheets.remove(keys[least_needed(@past_timesheets(name), at)])
+  }
+
+  number = if keys.last() is some((_, last_number)) { last_number + 1 } else { 1 }
   @timesheets.insert((name, number), shift.timesheet_at(at))
-  @timesheets.remove((name, number - timesheets_per_agent))
+}
+
+// The position of the timesheet to drop. If that were always the oldest, a terminal could erase its
+// agent's record by signing in and out.
+fn least_needed(sheets: [Timesheet], now: Moment) -> Size {
+  shortest = sheets.find_min_by(sheet => sheet.signed_in_time()) else panic("the record is full")
+  is_oldest_recent = now - sheets[0].counted_to < recent
+  if is_oldest_recent or sheets[shortest].signed_in_time() < 1m { shortest } else { 0 }
 }
 
 pub fn State.past_timesheets(self, name: Name) -> List<Timesheet> {

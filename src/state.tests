@@ -26,3 +26,15 @@ test "no run of short shifts pushes out a recent full one" {
     now += 16h
   }
 }
+
+test "a shift of under a minute makes room first, and then the oldest" {
+  var state = State {}, now = Moment.epoch()
+  for day in 0..210 {
+    now = Moment.epoch() + 24h * day
+    _ = state.work(edit now, 8h - 1m * day)
+  }
+
+  (length, first_day_kept) = each((59s, 11), (1m, 60))
+  for _ in 0..50 { _ = state.work(edit now, length) }
+  expect state.past_timesheets("amr")[0].signed_in_at == Moment.epoch() + 24h * first_day_kept
+}
