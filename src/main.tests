@@ -345,3 +345,13 @@ test "whatever fails, what a leader was told is done stays done" {
       or (reply != "OK" and staffing == "OK 1\nar required=0 staffed=1")
   })
 }
+
+test "one agent's token can't take all of the desk's connections" {
+  with_server(() => {
+    token = enroll("amr", "ar")
+    for i in 0..8 { expect send("amr{i}", "AGENT amr {token}") == "OK out" }
+    reply = write_bytes("ninth", "AGENT amr {token}\n", 1s)
+    expect reply.bytes().starts_with("ERR busy ") and reply.is_closed()
+    expect send("amr0", "SIGNIN") == "OK ready"
+  })
+}
