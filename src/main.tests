@@ -1,5 +1,6 @@
 // These tests run the real main on a simulated network, disk and clock. It starts on 2027-03-01,
 // just after 11:00 in Cairo.
+import random
 import tasks
 import server/scenarios {
   checkpoint, close, count_files_containing, move_clock, power_loss, send_sigterm, set_disk_fault,
@@ -353,5 +354,41 @@ test "one agent's token can't take all of the desk's connections" {
     reply = write_bytes("ninth", "AGENT amr {token}\n", 1s)
     expect reply.bytes().starts_with("ERR busy ") and reply.is_closed()
     expect send("amr0", "SIGNIN") == "OK ready"
+  })
+}
+
+test "a terminal is only refused a connection while its own token has eight" {
+  var rng = random.new(u64(each(0..3)))
+  with_server(() => {
+    names = ["amr", "dina"]
+    var tokens = names.map(name => enroll(name, "ar"))
+    var open = List.filled(2, List<Text>()), refusals = 0
+    for step in 0..120 {
+      agent = rng.below(2)
+      (name, connection) = (names[agent], "terminal{step}")
+      match rng.below(30) {
+        0 => {
+          tokens[agent] = send("leader", "TOKEN {name}").trim_prefix("OK ")
+          open[agent].clear()
+        }
+        1..=7 => if open[agent].pop() is some(latest) {
+          close(latest)
+          wait(100ms)
+        }
+        8..=12 => expect send(connection, "AGENT {name} guess").starts_with("ERR denied ")
+        else => {
+          reply = send(connection, "AGENT {name} {tokens[agent]}")
+          if open[agent].size < 8 {
+            expect reply == "OK out"
+            open[agent].push(connection)
+          } else {
+            expect reply.starts_with("ERR busy ")
+            refusals += 1
+          }
+        }
+      }
+    }
+
+    expect refusals > 0
   })
 }
