@@ -42,4 +42,4 @@ Limits
 - There's room for 2,000 agents, 32 languages in demand, and 3,000 forecasts for each, besides the latest 100 that are over. A language is in demand until all its forecasts are taken back. A forecast has up to 100,000 calls an hour of up to two hours each, and a target of 1% to 99% within up to an hour.
 - 200 shifts are kept for each name, even once its agent is removed. The shortest makes room for a new one if it's under a minute, or if all are from the last 60 days. Otherwise the oldest does.
 - The latest 200,000 shortfalls are kept. A report of over 10,000 rows is refused.
-- An agent may send 120 commands a minute. A connection is closed after an hour of silence.
+- An agent may send 120 commands a minute, and a terminal's token may have eight connections at once. A connection is closed after an hour of silence.

@@ -2,6 +2,7 @@
 pub table Rejection | ends_connection: Bool | message: Str {
   unknown           | true                  | "that isn't a command that you can send"
   denied            | true                  | "that token isn't valid"
+  busy              | true                  | "that token has too many connections"
   args              | false                 | "the command has other arguments"
   bad_name          | false                 | "a name or a language is 1 to 32 of a-z, 0-9, - and ."
   bad_languages     | false                 | "an agent speaks 1 to 32 different languages"

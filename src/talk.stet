@@ -1,4 +1,5 @@
 // Handles one connection. A command gets its reply only once its change is on disk.
+import codec
 import error
 import net
 import server/auth_throttle
@@ -6,6 +7,7 @@ import server/config
 import server/listener { Connection }
 import server/rate
 import server/rules
+import server/slots
 import ./cairo
 import ./leader
 import ./names { Name }
@@ -24,6 +26,10 @@ const known_client_idle_timeout = 1h
 // A request can search hours of the outlook, so a terminal that's stuck in a loop has to be held
 // off.
 const terminal_pace = rate.Rate { name: "terminal commands", n: 120, per: 1m }
+
+// One terminal mustn't fill the listener, but it needs room to reconnect while its dead connections
+// time out. They're counted by token, so that a new token works at once.
+const terminal_connections = slots.Limit { name: "terminal connections", max_per_key: 8 }
 
 pub const options: listener.Options = listener.Options {
   request_read_timeout: 30s,
@@ -67,7 +73,14 @@ fn converse(edit connection: Connection, leaders: config.Tokens) {
         else fail Rejection.denied
       serve_leader(edit connection, name)
     }
-    :agent(name, token) => serve_terminal(edit connection, name, roster.hash_of(token))
+    :agent(name, token) => {
+      token_hash = roster.hash_of(token)
+      slots.try_run(
+        terminal_connections,
+        codec.hex(token_hash),
+        () => serve_terminal(edit connection, name, token_hash),
+      ) else fail Rejection.busy
+    }
   }
 }
 
