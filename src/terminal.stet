@@ -28,9 +28,9 @@ pub fn run(edit state: State, name: Name, command: TerminalCommand, now: ClockTi
     rest_rule.running_rests_fit(state, now)
   }
 
-  // A meal or a prayer is only ended by its own agent's SIGNOUT, CANCEL or BACK.
+  // A meal or a prayer is only ended by its own agent.
   claim every agent: Name {
-    if not (agent == name and command is :sign_out | :cancel | :back) {
+    if not (agent == name and may_end_break(command, (old state).shifts.row(name))) {
       protected_rule.is_kept((old state).shifts.row(agent), state.shifts.row(agent), now)
     }
   }
@@ -69,6 +69,12 @@ pub fn run(edit state: State, name: Name, command: TerminalCommand, now: ClockTi
 
   if command is :times { return :listing(reports.times(state, name, now)) }
   :status(reports.status(state, name))
+}
+
+// CANCEL gives up a break that hasn't begun, and BACK ends one that has.
+spec fn may_end_break(command: TerminalCommand, current: Shift?) -> Bool {
+  has_begun = current?.time_off?.stage is some(:running(_, _))
+  command is :sign_out or if has_begun { command is :back } else { command is :cancel }
 }
 
 // Returns whether the timer was behind with this agent's shift, as it is after a restart.
