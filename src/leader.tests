@@ -128,3 +128,15 @@ test "a leader can't replace a prayer that's on offer, but can grant it" {
   expect desk.leader("GRANT dina prayer") == "OK"
   expect desk.status("dina") == "break prayer until=09:10:00"
 }
+
+test "a leader's grant replaces an offer of a rest, or one that has lapsed" {
+  var desk = arabic_desk(["amr", "dina"], 1)
+  (kind, delay, reply) =
+    each(("rest", 0s, "OK"), ("prayer", 119s, "ERR has_offer"), ("prayer", 2m, "OK"))
+  for name in ["amr", "dina"] { _ = desk.agent(name, "REQUEST {kind}") }
+  expect desk.leader("OVERRIDE on") == "OK"
+
+  desk.now += delay
+  expect desk.status("dina").starts_with("ready offered {kind} ")
+  expect desk.leader("GRANT dina meal") == reply
+}

@@ -333,3 +333,15 @@ test "a dead terminal stops counting as staff though the clock is set back" {
   expect desk.agent("dina", "REQUEST rest") == "ERR no_room"
   expect desk.status("amr") == "out"
 }
+
+test "two languages aren't linked by a third that can get a spare agent by way of a fourth" {
+  var desk = Desk {}
+  for i, speaks in ["ar,de", "ar", "de", "de,en", "de,en", "de,fr"] { desk.sign_in("a{i}", speaks) }
+  for (language, required) in [("ar", 1), ("de", 1), ("en", 2), ("fr", 1)] {
+    desk.forecast(language, "now", required)
+  }
+
+  for name in ["a4", "a5"] {
+    expect desk.agent(name, "REQUEST meal") == "OK break meal until=09:30:00"
+  }
+}
