@@ -6,6 +6,13 @@
 - **What does override mode override?** SPEC.md gives its rules with no exception, so they hold in this mode too. Leaders take over the granting of rests, and may replace the forecast's required staffing with a number of their own.
 - **How many breaks may an agent take?** SPEC.md gives no allowance, so there's none, even for protected breaks. Leaders can see the time that each kind took.
 - **Are the lengths and the service target right?** A meal of 30 minutes, a rest of 15, a prayer of 10, and 80% of calls answered in 20 seconds are our choices.
+- **Should a recall be taken back once it isn't needed?** Here it stands. An agent is late from the very second that their break ends, so if a prayer is booked for that minute, a third agent's rest can be cut short though the first is back at once. The desk could lift such a recall, or allow a minute's grace.
+- **May a leader remove an agent who's on a meal or a prayer?** Here `REMOVE` ends the break and isn't logged, and the name can be enrolled again at once. It could be refused until the break is over, leaving `TOKEN` to cut off a terminal.
+- **May a removed agent's name go to someone else?** Here it may, and their `TIMES` then lists the earlier agent's shifts. Such a name could be refused, or start with no shifts.
+- **Should an outage of five minutes sign agents out?** Here it does, and their booked meals and prayers go too. Silence could be counted from the restart, which would count the outage as work.
+- **Should a shortfall begin when a silent terminal was last heard?** Here it begins five minutes later, though the agent's timesheet ends at the earlier time. It could be dated back.
+- **Should a rest that's waiting hold the next free slot?** Here it only holds the next 15 minutes. So a colleague may be offered the end of a peak, and then have to wait behind it. It could be booked again for a new time.
+- **Should the report merge brief shortfalls?** Here each change has a row. On a short floor, a terminal that signs in or out each second makes the day's report too long in under three hours, and pushes out all older rows in under three days. One row a minute would bound that, with less detail.
 
 ## Rules that must always hold
 1. A rest never takes a language below its required staffing.
