@@ -74,6 +74,26 @@ test "a stranger is disconnected, and their later lines aren't run" {
   })
 }
 
+test "a leader's typo doesn't end the connection, but a terminal's does" {
+  with_server(() => {
+    token = enroll("amr", "ar")
+    lines: [[u8]; 6] = ["FLOR".bytes, "floor".bytes, [], " \r".bytes, "LEADER".bytes, [0xff]]
+    unknown = "ERR unknown that isn't a command that you can send\n"
+    for i, line in lines {
+      reply = write_bytes("leader", concat([line, "\n"]), 1s)
+      expect reply.bytes().utf8_lossy() == unknown and not reply.is_closed()
+
+      expect send("amr{i}", "AGENT amr {token}") == "OK out"
+      for connection in ["amr{i}", "stranger{i}"] {
+        last = write_bytes(connection, concat([line, "\n"]), 1s)
+        expect last.bytes().utf8_lossy() == unknown and last.is_closed()
+      }
+    }
+
+    expect send("leader", "FLOOR") == "OK 0"
+  })
+}
+
 test "a line that's too long ends the connection" {
   with_server(() => {
     reply = write_bytes("leader", "x".repeat(3_000), 1s)

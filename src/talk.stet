@@ -90,7 +90,9 @@ fn serve_leader(edit connection: Connection, name: Str) {
   loop {
     connection.mark_idle()
     line = connection.read_line(max_line_size)
-    reply = answer_leader(name, line) catch Rejection(reason) { reply_or_end(reason) }
+
+    // Leaders type by hand, so no rejection ends their connection.
+    reply = answer_leader(name, line) catch Rejection(reason) { reason.reply() }
     connection.send("{reply}\n")
   }
 }
