@@ -188,6 +188,20 @@ test "the log says which leader did what in override mode, and leaves out what w
   })
 }
 
+test "the log says which leader removed an agent, in either mode" {
+  with_server(() => {
+    _ = sign_in("amr", "ar")
+    expect send("amr", "REQUEST prayer").starts_with("OK break prayer ")
+    expect send("leader", each("OVERRIDE off", "OVERRIDE on")) == "OK"
+
+    since = checkpoint()
+    for line in ["FLOR", "floor", ""] { expect send("leader", line).starts_with("ERR unknown ") }
+    expect send("leader", "REMOVE amr") == "OK"
+    expect send("leader", "REMOVE amr").starts_with("ERR missing ")
+    expect since.log_lines() == ["the leader mona sent \"REMOVE amr\""]
+  })
+}
+
 test "the timer signs out a terminal that has gone silent" {
   with_server(() => {
     _ = sign_in("amr", "ar")

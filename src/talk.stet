@@ -102,7 +102,7 @@ fn answer_leader(name: Str, line: [u8]) -> Text {
   match protocol.parse_leader_request(line, now) {
     :query(query) => reports.run(database.state(), query, now)
     :command(command) => database.change(rules.no_caller(), (state, tx) => {
-      if command is :set_override_mode(_) | :override(_) {
+      if command is :remove(_) | :set_override_mode(_) | :override(_) {
         tx.log_after_commit("the leader {name} sent {line.utf8_lossy()}")
       }
 
