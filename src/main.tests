@@ -225,6 +225,22 @@ test "a terminal is told when its rest is recalled, and only then" {
   })
 }
 
+test "a terminal is told when its rest is given back, even after a restart" {
+  with_server(() => {
+    token = sign_in("amr", "ar")
+    expect send("amr", "REQUEST rest") == "OK break rest until=2027-03-01T11:15:00+02:00"
+    expect send("leader", "FORECAST ar now 1 180") == "OK 1"
+    power_loss()
+    start([])
+
+    expect send("again", "AGENT amr {token}")
+      == "OK break rest until=2027-03-01T11:02:00+02:00 recalled"
+    connect_leader("later")
+    expect send("later", "UNFORECAST ar now") == "OK"
+    expect receive("again") == "NOW break rest until=2027-03-01T11:15:00+02:00"
+  })
+}
+
 // Books Amr a prayer for 11:01, and returns his token.
 fn book_prayer() -> Text {
   token = sign_in("amr", "ar")

@@ -345,3 +345,111 @@ test "two languages aren't linked by a third that can get a spare agent by way o
     expect desk.agent(name, "REQUEST meal") == "OK break meal until=09:30:00"
   }
 }
+
+test "a rest is given back as soon as the colleague who was late is back" {
+  var desk = arabic_desk(["amr", "dina", "omar", "sara"], 2)
+  expect desk.agent("amr", "REQUEST rest") == "OK break rest until=09:15:00"
+  desk.wait(10m)
+  expect desk.agent("dina", "REQUEST rest") == "OK break rest until=09:25:00"
+  _ = desk.agent("omar", "REQUEST prayer")
+  expect desk.agent("omar", "ACCEPT") == "OK ready booked prayer at=09:15:00"
+
+  desk.wait(5m + 5s)
+  expect desk.status("omar") == "break prayer until=09:25:00"
+  expect desk.status("dina") == "break rest until=09:17:00 recalled"
+  expect desk.agent("amr", "BACK") == "OK ready"
+  expect desk.status("dina") == "break rest until=09:25:00"
+}
+
+// Amr's rest began at 09:00, and a forecast has just recalled it, at 09:01.
+fn desk_with_mistyped_forecast() -> Desk {
+  var desk = arabic_desk(["amr", "dina"], 1)
+  expect desk.agent("amr", "REQUEST rest") == "OK break rest until=09:15:00"
+  desk.wait(1m)
+  expect desk.leader("FORECAST ar now 40 180") == "OK 4"
+  expect desk.status("amr") == "break rest until=09:03:00 recalled"
+  desk
+}
+
+test "a rest is given back up to the first minute in which its agent is needed" {
+  var desk = desk_with_mistyped_forecast()
+  desk.forecast("ar", "09:10", 2)
+  expect desk.leader("UNFORECAST ar now") == "OK"
+  expect desk.status("amr") == "break rest until=09:10:00 recalled"
+
+  desk.wait(each(8m, 9m - 1s))
+  expect desk.leader("UNFORECAST ar 2027-01-07T09:10:00+02:00") == "OK"
+  expect desk.status("amr") == "break rest until=09:15:00"
+}
+
+test "a rest isn't given back once its shortened end has come" {
+  var desk = desk_with_mistyped_forecast()
+  desk.wait(2m)
+  expect desk.leader("UNFORECAST ar 2027-01-07T09:01:00+02:00") == "OK"
+  expect desk.status("amr") == "break rest until=09:03:00 recalled"
+}
+
+test "a leader's recall isn't undone, though the desk had recalled the rest already" {
+  var desk = desk_with_mistyped_forecast()
+  desk.wait(each(0m, 1m))
+  for line in ["OVERRIDE on", "RECALL amr", "UNFORECAST ar 2027-01-07T07:01:00Z", "OVERRIDE off"] {
+    expect desk.leader(line) == "OK"
+    expect desk.status("amr") == "break rest until=09:03:00 recalled"
+  }
+}
+
+test "a rest is given back in override mode, and can be recalled again with the usual notice" {
+  var desk = desk_with_mistyped_forecast()
+  for line in ["OVERRIDE on", "REQUIRE ar 1"] { expect desk.leader(line) == "OK" }
+  expect desk.status("amr") == "break rest until=09:15:00"
+
+  desk.wait(1m)
+  expect desk.leader("OVERRIDE off") == "OK"
+  expect desk.status("amr") == "break rest until=09:04:00 recalled"
+}
+
+test "the rest with the latest original end is given back first, and ties go by name" {
+  (delay, amr, dina) =
+    each((2m, "09:07:00 recalled", "09:17:00"), (0m, "09:15:00", "09:07:00 recalled"))
+  var desk = arabic_desk(["amr", "dina", "omar"], 1)
+  _ = desk.agent("amr", "REQUEST rest")
+  desk.wait(delay)
+  _ = desk.agent("dina", "REQUEST rest")
+  desk.wait(5m - delay)
+  expect desk.leader("FORECAST ar now 16 180") == "OK 3"
+  for name in ["amr", "dina"] {
+    expect desk.status(name) == "break rest until=09:07:00 recalled"
+  }
+
+  expect desk.leader("FORECAST ar now 6 180") == "OK 2"
+  expect desk.status("amr") == "break rest until={amr}"
+  expect desk.status("dina") == "break rest until={dina}"
+}
+
+test "a rest is given back before a booked one starts" {
+  var desk = arabic_desk(["amr", "dina"], 0)
+  expect desk.agent("dina", "STATE call") == "OK call"
+  for name in ["amr", "dina"] { _ = desk.agent(name, "REQUEST rest") }
+  desk.forecast("ar", "09:05", 2)
+  expect desk.agent("dina", "STATE ready") == "OK ready booked rest at=09:00:00"
+
+  desk.forecast("ar", "09:05", 1)
+  expect desk.status("amr") == "break rest until=09:15:00"
+  expect desk.status("dina") == "ready booked rest at=09:00:00"
+}
+
+test "giving a rest back doesn't cut short one that ends sooner" {
+  var desk = arabic_desk(["amr", "dina"], 0)
+  _ = desk.agent("amr", "REQUEST rest")
+  desk.wait(2m)
+  _ = desk.agent("dina", "REQUEST rest")
+  desk.sign_in("omar", "ar")
+  expect desk.leader("SPEAKS dina ar,en") == "OK"
+  for language in ["ar", "en"] { desk.forecast(language, "09:05", 1) }
+  expect desk.status("dina") == "break rest until=09:05:00 recalled"
+
+  // Now either of them could be spared, but not both.
+  expect desk.leader("SPEAKS omar en") == "OK"
+  expect desk.status("amr") == "break rest until=09:15:00"
+  expect desk.status("dina") == "break rest until=09:05:00 recalled"
+}
