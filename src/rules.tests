@@ -51,6 +51,7 @@ fn Seen.is_resting(self) -> Bool { @status.starts_with("break rest") }
 fn Seen.has_rest_to_come(self) -> Bool { @status.contains(" rest ") and not @is_on_break() }
 fn Seen.is_at_work(self) -> Bool { @status != "out" and not @is_on_break() }
 fn Seen.is_after(self, moment: Moment) -> Bool { @time is some(own) and own > moment }
+fn Seen.end(self) -> Moment { @time else panic("the agent is on a break") }
 
 fn Seen.activity(self) -> Str {
   @status.words().list()[if @is_on_break() { 1 } else { 0 }]
@@ -86,6 +87,10 @@ fn empty_places(agents: [Seen], needs: [Int]) -> Int {
   most
 }
 
+// The end that a rest began with, and the one that a leader's RECALL left it with, if that's
+// sooner.
+data Rest { original_end: Moment, latest_end: Moment }
+
 data Terminal {
   heard_at: Moment,
   is_silent: Bool = false,
@@ -98,7 +103,9 @@ data Day {
   terminals: List<Terminal>,
   forecasts: Map<(Int, Moment), Int> = Map(),
   overrides: Map<Int, Int>? = none,  // in override mode, the leaders' number for each language
+  running: Map<Int, Rest> = Map(),   // by agent
   rests: Int = 0,
+  minutes_given_back: Int = 0,
   silent_sign_outs: Int = 0,
 }
 
@@ -121,6 +128,7 @@ fn Day.needs_at(self, moment: Moment) -> List<Int> {
 fn Day.check(edit self, excused: Int? = none) {
   before = replace(edit @seen, look(edit @desk))
   @check_rests(before)
+  @check_ends_of_rests(before)
   @check_counts()
   for agent in 0..team.size {
     @check_start_of_rest(agent, before[agent])
@@ -134,14 +142,18 @@ fn Day.check(edit self, excused: Int? = none) {
   }
 }
 
+fn Day.can_spare(self, agents: [Seen], agent: Int, minute: Moment) -> Bool {
+  others = agents[..agent] + agents[agent + 1..]
+  staff = others.filter(other => other.is_expected(minute, @desk.now))
+  needs = @needs_at(minute)
+  empty_places(staff, needs) == empty_places(staff + [agents[agent]], needs)
+}
+
 fn Day.does_rest_fit(self, agent: Int) -> Bool {
   now = @desk.now
-  others = @seen[..agent] + @seen[agent + 1..]
   var minute = now.round_down(1m)
   while minute < end_of_break(now, 15m) {
-    staff = others.filter(other => other.is_expected(minute, now))
-    needs = @needs_at(minute)
-    if empty_places(staff, needs) > empty_places(staff + [@seen[agent]], needs) { return false }
+    if not @can_spare(@seen, agent, minute) { return false }
     minute += 1m
   }
 
@@ -193,6 +205,50 @@ fn Day.check_rests(edit self, before: [Seen]) {
     resting = @seen.filter(seen => seen.is_resting() and seen.is_after(later))
     needs = @needs_at(later)
     expect empty_places(at_work + back, needs) == empty_places(at_work + back + resting, needs)
+  }
+}
+
+// A rest only loses minutes in which its agent is needed, and gets back all that it can.
+fn Day.check_ends_of_rests(edit self, before: [Seen]) {
+  now = @desk.now
+  @running.retain((agent, _) => @seen[agent].is_resting())
+  queue = @running.entry_list().sorted_by(entry => (now - entry.value.original_end, entry.key))
+
+  // Nobody may lose a minute to a rest that has just begun, or been given back.
+  var agents = copy @seen
+  for agent, seen in @seen {
+    if not seen.is_resting() { continue }
+    if before[agent].is_resting() {
+      agents[agent].time = min(seen.end(), before[agent].end())
+    } else {
+      agents[agent] = Seen { ..seen, status: "ready", time: none }
+      @running[agent] = Rest { original_end: seen.end(), latest_end: seen.end() }
+    }
+  }
+
+  for MapEntry { key: agent, value: rest } in queue {
+    end = @seen[agent].end()
+    expect end <= rest.latest_end
+    expect @seen[agent].status.ends_with(" recalled") == (end < rest.original_end)
+    if end < min(before[agent].end(), rest.latest_end) {
+      expect end >= end_of_break(now, 2m) and not @can_spare(agents, agent, end)
+    }
+  }
+
+  for MapEntry { key: agent, value: rest } in queue {
+    var end = agents[agent].end()
+    while end < @seen[agent].end() {
+      expect end > now and @can_spare(agents, agent, end)
+      end += 1m
+      @minutes_given_back += 1
+    }
+
+    // Only a clock that's set back can put an end more than 15 minutes ahead.
+    if now < end < min(rest.latest_end, now.round_down(1m) + 15m) {
+      expect not @can_spare(agents, agent, end)
+    }
+
+    agents[agent] = @seen[agent]
   }
 }
 
@@ -360,6 +416,14 @@ fn Day.remove(edit self, agent: Int) {
   expect not @seen[agent].is_enrolled()
 }
 
+fn Day.recall(edit self, agent: Int) {
+  if @desk.leader("RECALL a{agent}") == "OK" and edit @running.get(agent) is some(rest) {
+    rest.latest_end = min(@seen[agent].end(), end_of_break(@desk.now, 2m))
+  }
+
+  @check()
+}
+
 const agent_lines: [Str; 16] = [
   "SIGNIN", "SIGNIN", "SIGNIN", "SIGNOUT", "STATE ready", "STATE ready", "STATE call", "STATE wrap",
   "REQUEST rest", "REQUEST rest", "REQUEST rest", "REQUEST meal", "REQUEST prayer", "CANCEL",
@@ -378,15 +442,12 @@ fn Day.take_leaders_step(edit self, edit rng: random.Rng) {
     12..=14 => @set_required(rng.below(3), required)
     15..=18 => @set_languages(agent, team[rng.below(team.size)])
     19 => @remove(agent)
-    else => {
-      lines: [Text; 4] = [
-        "RECALL a{agent}",
-        "GRANT a{agent} rest",
-        "GRANT a{agent} meal",
-        "GRANT a{agent} prayer",
-      ]
-      _ = @desk.leader(lines[rng.below(lines.size)])
-      @check()
+    else => match rng.below(4) {
+      0 => @recall(agent)
+      kind => {
+        _ = @desk.leader("GRANT a{agent} {["rest", "meal", "prayer"][kind - 1]}")
+        @check()
+      }
     }
   }
 }
@@ -448,6 +509,36 @@ test "the rules on breaks hold through a day in which the clock jumps" {
   }
 
   expect day.rests > 0
+}
+
+test "the rules hold through a day of rests, in which the forecast keeps changing" {
+  set_time_limit(120s)
+  var rng = random.new(u64(each(0..8))), day = Day()
+  for _ in 0..600 {
+    agent = rng.below(team.size)
+    match rng.below(12) {
+      0..=2 => {
+        if not day.seen[agent].is_after(day.desk.now) { day.act_as_agent(agent, "BACK") }
+        for line in ["SIGNIN", "REQUEST rest", "ACCEPT"] { day.act_as_agent(agent, line) }
+      }
+      3..=5 => {
+        (language, start) = (rng.below(3), day.desk.now.round_down(1m) + 1m * rng.below(8))
+        for required in [2, 1, 0] {
+          day.set_forecast(language, start, required)
+          day.take_random_step(edit rng)
+        }
+      }
+      6 => {
+        day.set_override_mode(true)
+        day.set_required(rng.below(3), 3)
+        day.recall(agent)
+        day.set_override_mode(false)
+      }
+      else => day.wait_half_a_minute()
+    }
+  }
+
+  expect day.minutes_given_back > 0
 }
 
 test "a break that falls due mid-minute after a clock jump may wait for the timer" {
