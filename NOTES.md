@@ -10,6 +10,7 @@ None.
 4. My times in each state add up to the time that I was signed in.
 5. A crash loses nothing that the desk has confirmed.
 6. Only my terminal speaks for me, and only a leader can do a leader's work.
+7. A rest is only lengthened by minutes in which its agent can be spared, and never past its original end or a leader's recall.
 
 ## Other rules
 Staffing
@@ -26,7 +27,10 @@ Breaks
 - A meal or a prayer that fits nowhere gets the earliest time at which the fewest places would be empty, on average. That counts the agent's language and those that compete with it for bilingual agents, and leaves out rests that haven't begun, since they would wait. So it's granted at once if waiting wouldn't help.
 - An offer holds its slot for two minutes. That time, a break's end and a recall are all rounded to the nearest minute.
 - A booked rest that no longer fits stays booked, past its time, until it does. Those booked for earlier go first. While it waits it holds the next 15 minutes, and no later slot.
-- A recall gives at least two minutes' notice, in which a language can be short. Whoever has the least rest left is recalled first, and a recall isn't taken back.
+- A recall gives at least two minutes' notice, in which a language can be short. Whoever has the least rest left is recalled first.
+- Until a recalled rest's shortened end comes, the agent gets back each following minute in which they can be spared, up to the first in which they can't. That happens as soon as there's room, in either mode. `recalled` goes once the rest is whole, and it can be recalled again.
+- The rest with the latest original end is given back first, and of two the first name in the alphabet. That comes before starting a booked rest, and never cuts short a running one.
+- A leader's `RECALL` is never undone, even if the desk had recalled that rest already. Nor is a recall that was saved before rests were given back.
 - An agent who's late stays on their break, and is expected to be away for 15 minutes more.
 - Override mode is for the whole desk, and lasts until a leader ends it, even through a restart. SPEC.md's rules hold in it. Rests that were offered or booked before it still stand. The log says which leader did what in it.
 
@@ -34,7 +38,7 @@ Shifts and records
 - Five minutes with no accepted command signs an agent out, as of their last one. During a break, that's counted from when it should end. It applies even if the desk was down meanwhile, or its clock jumped.
 - Signing out, in any way, ends the agent's break or booking, even a meal or a prayer. A leader's `REMOVE` signs the agent out, and in either mode the log says which leader sent it.
 - A name stands for one person, so enrolling it again brings back its shifts.
-- If the clock is set back, timesheets and open shortfalls stand still until it has caught up. Breaks keep their times by the clock, and silence is counted from the new time.
+- If the clock is set back, timesheets and open shortfalls stand still until it has caught up. Breaks keep their times by the clock, a rest is given back no more than 15 minutes ahead, and silence is counted from the new time.
 - A shortfall is measured against the staffing in force, which may be a leader's own number. A new row starts when any of its numbers changes. One that's open when the desk stops lasts until it's running again.
 - Shortfalls aren't merged, however brief, or dated back to when a silent terminal was last heard.
 

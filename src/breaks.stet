@@ -1,4 +1,5 @@
 // The kinds of break, and the stages that one goes through.
+import server/store
 import ./cairo { ClockTime }
 import ./timesheet { Activity }
 
@@ -12,9 +13,39 @@ pub table Kind | length: Duration | max_wait: Duration | is_protected: Bool | ac
 pub type Stage =
   | offered(start: Moment, accept_by: Moment)  // Its slot is held meanwhile.
   | booked(start: Moment)
-  | running(ends: Moment, is_recalled: Bool)
+  | running(ends: Moment, recall: Recall?)
+
+// A rest has this for as long as it's shorter than it began.
+pub data Recall {
+  original_end: Moment,
+  latest_end: Moment,  // It can be given back up to then, which is sooner if a leader recalled it.
+}
 
 pub data Break { kind: Kind, stage: Stage }
+
+pub Break is store.Row {
+  version = 2
+
+  // The first version didn't keep a recalled rest's original end, so such a rest stays recalled.
+  fn upgrade(take old: BreakV1) -> Break {
+    stage: Stage = match old.stage {
+      :offered(start, accept_by) => :offered(start, accept_by)
+      :booked(start) => :booked(start)
+      :running(ends, false) => :running(ends, none)
+      :running(ends, true) => :running(ends, Recall { original_end: ends, latest_end: ends })
+    }
+
+    Break { kind: old.kind, stage }
+  }
+}
+
+type StageV1 =
+  | offered(start: Moment, accept_by: Moment)
+  | booked(start: Moment)
+  | running(ends: Moment, is_recalled: Bool)
+
+data BreakV1 { kind: Kind, stage: StageV1 }
+pub BreakV1 is store.Row
 
 pub fn nearest_minute(moment: Moment) -> Moment { (moment + 30s).round_down(1m) }
 

@@ -146,6 +146,10 @@ pub fn start_of(minute: Int, now: ClockTime) -> Moment {
     result.seconds().floor_div(60) == now.seconds().floor_div(60) + minute
   }
 
+  claim if 1 <= minute <= 24 * 60 {
+    result.micros() == (now.micros().floor_div(60_000_000) + minute) * 60_000_000
+  }
+
   max(now, now.round_down(1m) + 1m * minute)
 }
 

@@ -33,7 +33,7 @@ pub spec fn offer_stands(before: Shift?, after: Shift?, now: Moment) -> Bool {
   kept.kind == kind and match kept.stage {
     :offered(_, _) => was.time_off == kept
     :booked(start) => start <= max(promised, now)
-    :running(_, is_recalled) => not is_recalled and has_full_length(kept, now)
+    :running(_, recall) => recall is none and has_full_length(kept, now)
   }
 }
 
@@ -83,7 +83,7 @@ pub spec fn is_granted(current: Shift?, kind: Kind, now: Moment) -> Bool {
   granted.kind == kind and match granted.stage {
     :offered(start, accept_by) => start <= now + kind.max_wait and accept_by > now + 90s
     :booked(start) => start <= now
-    :running(_, is_recalled) => not is_recalled and has_full_length(granted, now)
+    :running(_, recall) => recall is none and has_full_length(granted, now)
   }
 }
 

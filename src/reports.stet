@@ -41,8 +41,8 @@ pub fn status(state: State, name: Name) -> Text {
       "{shift.work.name} offered {kind.name} {terms}"
     }
     :booked(start) => "{shift.work.name} booked {kind.name} at={cairo.format(start)}"
-    :running(ends, false) => "break {kind.name} until={cairo.format(ends)}"
-    :running(ends, true) => "break {kind.name} until={cairo.format(ends)} recalled"
+    :running(ends, none) => "break {kind.name} until={cairo.format(ends)}"
+    :running(ends, some(_)) => "break {kind.name} until={cairo.format(ends)} recalled"
   }
 }
 

@@ -82,6 +82,11 @@ spec fn is_best(
     }
 }
 
+// There's a Cover for each minute of a rest that starts now, and the agent is in all of them.
+pub spec fn are_outlook_for(covers: [Cover], agent: Int, now: ClockTime) -> Bool {
+  covers.size == minutes_in(15m, now) and every each in covers { agent < each.posts.size }
+}
+
 // The Covers fill as many places as the best ones, and use nobody who's away in those.
 pub spec fn lose_nothing(covers: [Cover], best: [Cover]) -> Bool {
   covers.size == best.size and every minute, each in covers {
@@ -106,6 +111,20 @@ pub spec fn leave_out(
   }
 }
 
+// The agent's rest isn't over, and the Covers don't use them before a recall could bring them back.
+pub spec fn leave_out_notice(
+  covers: [Cover],
+  agent: Int,
+  name: Name,
+  state: State,
+  now: ClockTime,
+) -> Bool {
+  ends = end_of_rest(state, name) else return false
+  ends > now and every minute, each in covers {
+    minute >= minutes_in(2m, now) or each.posts.get(agent) == :away
+  }
+}
+
 pub spec fn has_same_agents_and_demand(before: State, after: State) -> Bool {
   identical(after.demand, before.demand)
     and identical(after.roster, before.roster)
@@ -114,25 +133,35 @@ pub spec fn has_same_agents_and_demand(before: State, after: State) -> Bool {
     }
 }
 
-// All that has happened since the Floor was read is that rests have been started or recalled.
+// All that has happened since the Floor was read is that rests have been started, recalled or given
+// back.
 pub spec fn only_rests_changed(present: Floor, state: State) -> Bool {
   every member in present.members {
-    is_started_or_recalled(member.shift.time_off, break_of(state, member.name), present.now)
+    is_settled_rest(member.shift.time_off, break_of(state, member.name), present.now)
   }
 }
 
-spec fn is_started_or_recalled(before: Break?, after: Break?, now: ClockTime) -> Bool {
+pub spec fn only_one_rest_changed(before: State, after: State, name: Name, now: ClockTime) -> Bool {
+  has_same_agents_and_demand(before, after)
+    and is_settled_rest(break_of(before, name), break_of(after, name), now)
+    and every other: Name {
+      other == name or after.shifts.row(other) == before.shifts.row(other)
+    }
+}
+
+spec fn is_settled_rest(before: Break?, after: Break?, now: ClockTime) -> Bool {
   if after == before { return true }
 
   some(Break { kind: :rest, stage: :running(ends, _) }) = after else return false
-  match before {
-    some(Break { kind: :rest, stage: :booked(_) }) => ends > now
-      and ends.micros() % 60_000_000 == 0
-      and minute_of(ends, now) == minutes_in(15m, now)
-    some(Break { kind: :rest, stage: :running(earlier, _) }) =>
-      now < ends <= earlier and minute_of(ends, now) >= minutes_in(2m, now)
-    else => false
-  }
+  ends > now
+    and ends.micros() % 60_000_000 == 0
+    and minute_of(ends, now) <= minutes_in(15m, now)
+    and match before {
+      some(Break { kind: :rest, stage: :booked(_) }) => true
+      some(Break { kind: :rest, stage: :running(earlier, _) }) =>
+        earlier > now and minute_of(ends, now) >= min(minutes_in(2m, now), minute_of(earlier, now))
+      else => false
+    }
 }
 
 pub proof fn rests_fit(

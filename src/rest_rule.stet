@@ -11,12 +11,14 @@ import ./names { Name }
 import ./outlook { Outlook }
 import ./state { State }
 
-// If a rest has begun or been made longer, its agent can be spared in every minute of it.
+// If a rest has begun or been made longer, its agent can be spared in every minute that's new.
 pub spec fn new_rests_fit(before: State, after: State, now: ClockTime) -> Bool {
   every name: Name {
     if end_of_rest(after, name) is some(ends) and is_new(before, name, ends) {
-      ends.micros() % 60_000_000 == 0
-        and every minute in 0..minute_of(ends, now) { can_spare(after, name, minute, now) }
+      ends.micros() % 60_000_000 == 0 and every minute in 0..minute_of(ends, now) {
+        minute < minute_of(end_of_rest(before, name) else now, now)
+          or can_spare(after, name, minute, now)
+      }
     }
   }
 }

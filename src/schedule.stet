@@ -1,9 +1,10 @@
 // Decides when breaks are taken.
 import ./breaks { Break, Kind }
 import ./cairo { ClockTime }
+import ./cover { Cover }
 import ./floor { Floor }
 import ./names { Name }
-import ./outlook { Slot }
+import ./outlook { Slot, Span }
 import ./protected_rule
 import ./rejection { Rejection }
 import ./rest_rule
@@ -132,8 +133,9 @@ pub fn settle_shifts(edit state: State, now: ClockTime) {
   }
 }
 
-// Gives out the room that protected breaks leave: first to the rests that are running, and then to
-// those that are due. It starts from an outlook that has as little rest in it as possible.
+// Gives out the room that protected breaks leave: first to the rests that are running, then to
+// those that were cut short, and then to those that are due. It starts from an outlook that has as
+// little rest in it as possible.
 fn settle_rests(edit state: State, now: ClockTime) {
   claim rest_rule.new_rests_fit(old state, state, now) and rest_rule.running_rests_fit(state, now)
   claim protected_rule.all_are_settled_fairly(old state, state, now)
@@ -141,8 +143,7 @@ fn settle_rests(edit state: State, now: ClockTime) {
 
   present = Floor(state, now)
   earliest_return = breaks.earliest_return(now)
-  horizon = Kind.rest.end_from(now)
-  var expected = present.outlook(state.demand, horizon)
+  var expected = present.outlook(state.demand, Kind.rest.end_from(now))
   spec planned = expected
   var running = List<(Moment, Size)>(), due = List<(Moment, Size)>()
   for agent, member in present.members {
@@ -162,14 +163,15 @@ fn settle_rests(edit state: State, now: ClockTime) {
     }
   }
 
-  if running.is_empty() and due.is_empty() { return }
+  owed = owed_in_order(present)
+  if running.is_empty() and owed.is_empty() and due.is_empty() { return }
   var covers = expected.covers()
   spec best = covers
   prove rest_rule.are_best(best, expected, present, state.demand)
 
   // If someone has to be recalled, it's whoever has the least of their rest left.
   running.sort()
-  for left, (ends, agent) in reverse running {
+  for left, (_, agent) in reverse running {
     invariant protected_rule.all_are_settled_fairly(old state, state, now)
     invariant protected_rule.none_became_overdue(old state, state, now)
     invariant rest_rule.has_same_agents_and_demand(old state, state)
@@ -179,14 +181,19 @@ fn settle_rests(edit state: State, now: ClockTime) {
         or any i in 0..left { running[i].1 == other }
     }
 
-    // A rest can end after the horizon if the clock has been set back.
-    span = floor.span_of(earliest_return, min(ends, horizon), now)
-    if outlook.keep_away(edit covers, agent, span) is some(needed) {
-      _ = state.shifts.update(
-        present.members[agent].name,
-        shift => shift.recall(floor.start_of(needed, now)),
-      )
+    keep_or_recall(edit state, edit covers, agent, present.members[agent].name, now)
+  }
+
+  for agent in owed {
+    invariant protected_rule.all_are_settled_fairly(old state, state, now)
+    invariant protected_rule.none_became_overdue(old state, state, now)
+    invariant rest_rule.has_same_agents_and_demand(old state, state)
+    invariant rest_rule.only_rests_changed(present, state) and rest_rule.lose_nothing(covers, best)
+    invariant every other, member in present.members {
+      rest_rule.leave_out(covers, other, member.name, state, now)
     }
+
+    give_back(edit state, edit covers, agent, present.members[agent].name, now)
   }
 
   // This is the only place where a rest starts. Its booking may be hours old, so staffing is
@@ -206,4 +213,60 @@ fn settle_rests(edit state: State, now: ClockTime) {
   }
 
   proof rest_rule.rests_fit(old state, state, present, expected, best, covers)
+}
+
+// Lets a rest run past a recall's notice, up to the first minute in which its agent is needed.
+fn keep_or_recall(
+  edit state: State,
+  edit covers: [Cover],
+  agent: Size,
+  name: Name,
+  now: ClockTime,
+) {
+  proved require rest_rule.are_outlook_for(covers, agent, now)
+  claim protected_rule.all_are_settled_fairly(old state, state, now)
+  claim rest_rule.only_one_rest_changed(old state, state, name, now)
+  claim rest_rule.lose_nothing(covers, old covers)
+  claim if rest_rule.leave_out_notice(old covers, agent, name, old state, now) {
+    rest_rule.leave_out(covers, agent, name, state, now)
+  }
+
+  some(Break { kind: :rest, stage: :running(ends, _) }) =
+    state.shifts.get(name)?.time_off else panic("the agent is on a rest")
+  span = span_in_outlook(breaks.earliest_return(now), ends, now)
+  if outlook.keep_away(edit covers, agent, span) is some(needed) {
+    _ = state.shifts.update(name, shift => shift.recall(floor.start_of(needed, now)))
+  }
+}
+
+// Lengthens a recalled rest, up to the first minute in which its agent is needed.
+fn give_back(edit state: State, edit covers: [Cover], agent: Size, name: Name, now: ClockTime) {
+  proved require rest_rule.are_outlook_for(covers, agent, now)
+  claim protected_rule.all_are_settled_fairly(old state, state, now)
+  claim rest_rule.only_one_rest_changed(old state, state, name, now)
+  claim rest_rule.lose_nothing(covers, old covers)
+  claim if rest_rule.leave_out(old covers, agent, name, old state, now) {
+    rest_rule.leave_out(covers, agent, name, state, now)
+  }
+
+  (ends, recall) = state.shifts.get(name)?.owed_rest(now) else return
+  span = span_in_outlook(ends, recall.latest_end, now)
+  until = outlook.keep_away(edit covers, agent, span) else span.to
+  _ = state.shifts.update(name, shift => shift.give_back(floor.start_of(until, now)))
+}
+
+// A rest can end beyond the outlook if the clock has been set back.
+fn span_in_outlook(from: Moment, to: Moment, now: ClockTime) -> Span {
+  floor.span_of(from, min(to, Kind.rest.end_from(now)), now)
+}
+
+// The agents who could get some of their rest back, by the latest original end and then by name.
+fn owed_in_order(present: Floor) -> List<Size> {
+  var owed = List<(Duration, Name, Size)>()
+  for agent, member in present.members {
+    (_, recall) = member.shift.owed_rest(present.now) else continue
+    owed.push((present.now - recall.original_end, member.name, agent))
+  }
+
+  owed.sorted().map(((_, _, agent)) => agent)
 }

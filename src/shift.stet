@@ -1,6 +1,6 @@
 // One agent's state, from when they sign in until they sign out.
 import server/store
-import ./breaks { Break, Kind }
+import ./breaks { Break, Kind, Recall }
 import ./cairo { ClockTime }
 import ./rejection { Rejection }
 import ./timesheet { Activity, Timesheet }
@@ -51,7 +51,7 @@ pub spec fn keeps_protected(before: Break?, after: Break?) -> Bool {
   kept = after else return false
   kept.kind == kind and match (stage, kept.stage) {
     (:booked(promised), :booked(start)) => start <= promised
-    (:booked(_), :running(_, is_recalled)) => not is_recalled
+    (:booked(_), :running(_, recall)) => recall is none
     else => kept.stage == stage
   }
 }
@@ -108,6 +108,12 @@ pub fn Shift.has_lapsed_offer(self, now: Moment) -> Bool {
 pub fn Shift.open_offer(self, now: Moment) -> Kind? {
   some(Break { kind, stage: :offered(_, accept_by) }) = @time_off else return none
   if now < accept_by { kind } else { none }
+}
+
+// The end of a rest that could still be given back, and its recall.
+pub fn Shift.owed_rest(self, now: Moment) -> (Moment, Recall)? {
+  some(Break { kind: :rest, stage: :running(ends, some(recall)) }) = @time_off else return none
+  if now < ends < recall.latest_end { (ends, recall) } else { none }
 }
 
 // ## What the agent does
@@ -182,25 +188,40 @@ pub fn Shift.bring_forward(edit self, kind: Kind, now: Moment) -> Bool {
 
 pub fn Shift.start_break(edit self, now: ClockTime) {
   claim (old @time_off) is some(Break { kind, stage: :booked(_) })
-    and @time_off == Break { kind, stage: :running(kind.end_from(now), false) }
+    and @time_off == Break { kind, stage: :running(kind.end_from(now), none) }
     and kind.end_from(now) - now > kind.length - 30s
   claim not @is_abandoned(now)
   claim @has_counted(old self, now)
 
   kind = @due_break(now) else panic("only a break that's due is started")
   @sheet = @timesheet_at(now)
-  @time_off = Break { kind, stage: :running(kind.end_from(now), false) }
+  @time_off = Break { kind, stage: :running(kind.end_from(now), none) }
 }
 
 // Cuts a rest short, unless it would be over by then anyway.
 pub fn Shift.recall(edit self, back_by: Moment) {
-  if @time_off is some(Break { kind: :rest, stage: :running(ends, _) }) and back_by < ends {
-    @time_off = Break { kind: :rest, stage: :running(back_by, true) }
+  if @time_off is some(Break { kind: :rest, stage: :running(ends, earlier) }) and back_by < ends {
+    recall = earlier else Recall { original_end: ends, latest_end: ends }
+    @time_off = Break { kind: :rest, stage: :running(back_by, recall) }
   }
 }
 
+// Lets a recalled rest go on until then, unless it would anyway.
+pub fn Shift.give_back(edit self, until: Moment) {
+  some(Break { kind: :rest, stage: :running(ends, some(recall)) }) = @time_off else return
+  if until <= ends { return }
+
+  is_whole = until == recall.original_end
+  @time_off = Break { kind: :rest, stage: :running(until, if is_whole { none } else { recall }) }
+}
+
+// A leader's recall, which is never given back.
 pub fn Shift.cancel_rest(edit self, now: Moment) {
   kind = @time_off?.kind else fail Rejection.no_rest
   if kind.is_protected { fail Rejection.protected }
   if @is_on_break() { @recall(breaks.earliest_return(now)) } else { @time_off = none }
+
+  if @time_off?.stage is some(:running(ends, some(recall))) {
+    @time_off = Break { kind, stage: :running(ends, Recall { ..recall, latest_end: ends }) }
+  }
 }
