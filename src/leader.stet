@@ -10,9 +10,15 @@ import ./state { State }
 
 // Returns the reply.
 pub fn run(edit state: State, command: LeaderCommand, now: ClockTime) -> Text {
-  // A rest that starts fits, and one that no longer does is recalled.
+  // A rest that starts or is given back fits, and one that no longer does is recalled.
   claim if succeeds {
     rest_rule.new_rests_fit(old state, state, now) and rest_rule.running_rests_fit(state, now)
+  }
+
+  // RECALL brings a rest's limit forward to its end or the notice's, and nothing puts a limit back.
+  claim if succeeds { rest_rule.limits_hold(old state, state, now) }
+  claim if succeeds and command is :override(:recall(name)) {
+    rest_rule.is_recalled_for_good(old state, state, name, now)
   }
 
   // A leader can only end a meal or a prayer, or an offer of one, by removing its agent.
@@ -30,6 +36,10 @@ pub fn run(edit state: State, command: LeaderCommand, now: ClockTime) -> Text {
 
 fn apply(edit state: State, command: LeaderCommand, now: ClockTime) -> Text {
   claim rest_rule.has_no_new_rest(old state, state)
+  claim if succeeds and command is :override(:recall(name)) {
+    rest_rule.is_recalled_for_good(old state, state, name, now)
+  }
+
   claim every name: Name {
     if command != :remove(name) {
       protected_rule.is_kept((old state).shifts.row(name), state.shifts.row(name), now)

@@ -156,6 +156,7 @@ spec fn is_settled_rest(before: Break?, after: Break?, now: ClockTime) -> Bool {
   ends > now
     and ends.micros() % 60_000_000 == 0
     and minute_of(ends, now) <= minutes_in(15m, now)
+    and (limit_of(after) else ends) <= (limit_of(before) else Kind.rest.end_from(now))
     and match before {
       some(Break { kind: :rest, stage: :booked(_) }) => true
       some(Break { kind: :rest, stage: :running(earlier, _) }) =>
@@ -180,6 +181,7 @@ pub proof fn rests_fit(
   }
 
   claim new_rests_fit(before, after, present.now) and running_rests_fit(after, present.now)
+  claim limits_hold(before, after, present.now)
 
   prove every agent, member in present.members {
     every minute in 0..best.size {

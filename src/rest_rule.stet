@@ -2,7 +2,7 @@
 // use. It's about the saved State, and not about how the desk works its answers out.
 part rest_proof
 
-import ./breaks { Break }
+import ./breaks { Break, Kind }
 import ./cairo { ClockTime }
 import ./cover { Cover, LanguageIndex, Post }
 import ./demand { Demand }
@@ -34,9 +34,37 @@ pub spec fn running_rests_fit(state: State, now: ClockTime) -> Bool {
   }
 }
 
+// A rest's limit is the end that it begins with, and can only come forward.
+pub spec fn limits_hold(before: State, after: State, now: ClockTime) -> Bool {
+  every name: Name {
+    must_end_by(after, name, limit_of(break_of(before, name)) else Kind.rest.end_from(now))
+  }
+}
+
+pub spec fn is_recalled_for_good(before: State, after: State, name: Name, now: ClockTime) -> Bool {
+  ends = end_of_rest(before, name) else return true
+  must_end_by(after, name, min(ends, breaks.earliest_return(now)))
+}
+
+spec fn must_end_by(state: State, name: Name, moment: Moment) -> Bool {
+  limit = limit_of(break_of(state, name)) else return true
+  limit <= moment
+}
+
+// A running rest never ends after its limit.
+spec fn limit_of(time_off: Break?) -> Moment? {
+  some(Break { kind: :rest, stage: :running(ends, recall) }) = time_off else return none
+  max(ends, recall?.latest_end else ends)
+}
+
+// No rest has begun or been made longer, and none has made way for another.
 pub spec fn has_no_new_rest(before: State, after: State) -> Bool {
   every name: Name {
-    if end_of_rest(after, name) is some(ends) { not is_new(before, name, ends) }
+    (if end_of_rest(after, name) is some(ends) { not is_new(before, name, ends) })
+      and if limit_of(break_of(before, name)) is some(limit)
+          and after.shifts.row(name) is not none {
+            end_of_rest(after, name) is not none and must_end_by(after, name, limit)
+          }
   }
 }
 

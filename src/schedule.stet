@@ -94,6 +94,7 @@ fn best_slot(state: State, name: Name, kind: Kind, max_wait: Duration, now: Cloc
 // Does all that's due. Call it after any change that may affect staffing.
 pub fn settle(edit state: State, now: ClockTime) {
   claim rest_rule.new_rests_fit(old state, state, now) and rest_rule.running_rests_fit(state, now)
+  claim rest_rule.limits_hold(old state, state, now)
   claim protected_rule.all_are_settled_fairly(old state, state, now)
   claim every name: Name { not protected_rule.is_overdue(state.shifts.row(name), now) }
 
@@ -138,6 +139,7 @@ pub fn settle_shifts(edit state: State, now: ClockTime) {
 // little rest in it as possible.
 fn settle_rests(edit state: State, now: ClockTime) {
   claim rest_rule.new_rests_fit(old state, state, now) and rest_rule.running_rests_fit(state, now)
+  claim rest_rule.limits_hold(old state, state, now)
   claim protected_rule.all_are_settled_fairly(old state, state, now)
   claim protected_rule.none_became_overdue(old state, state, now)
 

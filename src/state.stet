@@ -31,9 +31,10 @@ pub const database = saved_state.Database<State>.new()
 
 pub State is saved_state.Stored {
   fn rules(before: State, after: State, edit tx: saved_state.Tx) {
-    // No change can start a rest that takes a language below its required staffing. This is proved
-    // of each one, and costs nothing at run time.
+    // No change can give a rest time that takes a language below its required staffing, or that's
+    // past its limit. This is proved of each one, and costs nothing at run time.
     proved require rest_rule.new_rests_fit(before, after, cairo.to_second(tx.now))
+    proved require rest_rule.limits_hold(before, after, cairo.to_second(tx.now))
   }
 }
 

@@ -20,7 +20,8 @@ pub fn Reply.text(self) -> Text {
 }
 
 pub fn run(edit state: State, name: Name, command: TerminalCommand, now: ClockTime) -> Reply {
-  // A rest that starts fits.
+  // A rest that starts or is given back fits, and keeps to its limit.
+  claim if succeeds { rest_rule.limits_hold(old state, state, now) }
   claim if succeeds { rest_rule.new_rests_fit(old state, state, now) }
 
   // If the agent is leaving, or has asked to, a rest that relied on them is recalled.
