@@ -53,6 +53,12 @@ pub fn Desk.wait(edit self, duration: Duration, silent: [Name] = []) {
   @now = end
 }
 
+// The desk is down for that long, and then starts.
+pub fn Desk.restart_after(edit self, outage: Duration) {
+  @now += outage
+  schedule.settle(edit @state, @now)
+}
+
 pub fn Desk.sign_in(edit self, name: Name, languages: Str) {
   expect @leader("ENROLL {name} {languages}").starts_with("OK ")
   expect @agent(name, "SIGNIN") == "OK ready"

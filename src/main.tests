@@ -262,6 +262,26 @@ test "a booked break survives a power failure, and the timer starts it" {
   })
 }
 
+test "terminals that come back together after a short outage keep their shifts and bookings" {
+  with_server(() => {
+    terminals = [("amr", book_prayer()), ("dina", sign_in("dina", "ar"))]
+    expect send("dina", "STATE call") == "OK call"
+    power_loss()
+    wait(6m)
+    start([])
+
+    replies = simulate(only: [], () => tasks.map(terminals, ((name, token)) => {
+      send("{name}-again", "AGENT {name} {token}\nSTATUS")
+    }))
+
+    expect replies[0].lines() == [
+      "OK ready booked prayer at=2027-03-01T11:01:00+02:00",
+      "OK break prayer until=2027-03-01T11:16:00+02:00",
+    ]
+    expect replies[1] == "OK call\nOK call"
+  })
+}
+
 test "a break that falls due while the disk is full starts once there's room" {
   with_server(() => {
     _ = book_prayer()
