@@ -9,7 +9,8 @@ const languages: [Str; 3] = ["ar", "en", "fr"]
 const team: [Str; 7] = ["ar", "ar", "ar,en", "en", "en,fr", "fr,ar,en", "fr"]
 
 // One row of AGENTS. `time` is when the break is booked for, or when it ends.
-data Seen { speaks: Text, counts: Text, status: Text, time: Moment? }
+// An agent is missing if they've been silent for five minutes, and not heard since a restart.
+data Seen { speaks: Text, counts: Text, status: Text, time: Moment?, is_missing: Bool = false }
 
 fn field(row: Str, name: Str) -> Str? {
   row.words().filter_map(word => word.strip_prefix("{name}=")).first()
@@ -49,7 +50,7 @@ fn Seen.is_enrolled(self) -> Bool { @speaks != "none" }
 fn Seen.is_on_break(self) -> Bool { @status.starts_with("break") }
 fn Seen.is_resting(self) -> Bool { @status.starts_with("break rest") }
 fn Seen.has_rest_to_come(self) -> Bool { @status.contains(" rest ") and not @is_on_break() }
-fn Seen.is_at_work(self) -> Bool { @status != "out" and not @is_on_break() }
+fn Seen.is_at_work(self) -> Bool { @status != "out" and not @is_on_break() and not @is_missing }
 fn Seen.is_after(self, moment: Moment) -> Bool { @time is some(own) and own > moment }
 fn Seen.end(self) -> Moment { @time else panic("the agent is on a break") }
 
@@ -62,6 +63,8 @@ fn end_of_break(start: Moment, length: Duration) -> Moment { (start + length + 3
 // Whether the agent can be counted on in the minute that begins then. A rest that hasn't begun can
 // wait, but a meal or a prayer can't. One who's late is expected in 15 minutes.
 fn Seen.is_expected(self, minute: Moment, now: Moment) -> Bool {
+  if @is_missing { return false }
+
   own = @time else return @is_at_work()
   if @is_on_break() {
     return minute >= if now < own { own } else { end_of_break(now, 15m) }
@@ -93,6 +96,7 @@ data Rest { original_end: Moment, latest_end: Moment }
 
 data Terminal {
   heard_at: Moment,
+  restarted_at: Moment? = none,  // if it was given five minutes then, and hasn't been heard
   is_silent: Bool = false,
   half_minutes: List<(Moment, Text)> = [],  // when each began, and what the agent was doing
 }
@@ -107,6 +111,7 @@ data Day {
   rests: Int = 0,
   minutes_given_back: Int = 0,
   silent_sign_outs: Int = 0,
+  shifts_resumed: Int = 0,
 }
 
 fn Day.new() -> Day {
@@ -127,6 +132,16 @@ fn Day.needs_at(self, moment: Moment) -> List<Int> {
 // `excused` is an agent who has just given up their own break, signed out or been removed.
 fn Day.check(edit self, excused: Int? = none) {
   before = replace(edit @seen, look(edit @desk))
+  for agent, was in before {
+    if @seen[agent].status == "out" { continue }
+    @seen[agent].is_missing = @is_missing(agent, was)
+    if @seen[agent].is_missing {
+      expect @seen[agent].activity() == was.activity()
+    } else if was.is_missing {
+      @shifts_resumed += 1
+    }
+  }
+
   @check_rests(before)
   @check_ends_of_rests(before)
   @check_counts()
@@ -179,10 +194,21 @@ fn Day.present_until(self, agent: Int, seen: Seen) -> Moment {
   if seen.is_on_break() and seen.time is some(ends) { max(heard_at, ends) } else { heard_at }
 }
 
+fn Day.is_missing(self, agent: Int, seen: Seen) -> Bool {
+  seen.status != "out"
+    and @terminals[agent].restarted_at is not none
+    and @desk.now >= @present_until(agent, seen) + 5m
+}
+
+fn Day.deadline(self, agent: Int, seen: Seen) -> Moment {
+  end = @present_until(agent, seen)
+  max(end, @terminals[agent].restarted_at else end) + 5m
+}
+
 // The silence isn't counted as signed-in time.
 fn Day.check_silent_sign_out(edit self, agent: Int, before: Seen) {
   end = @present_until(agent, before)
-  expect @desk.now >= end + 5m
+  expect @desk.now >= @deadline(agent, before)
   @terminals[agent].half_minutes.retain(((start, _)) => start < end)
   @silent_sign_outs += 1
 }
@@ -344,11 +370,40 @@ fn Day.wait_half_a_minute(edit self) {
     if @desk.now == minute and (not terminal.is_silent or terminal.heard_at > minute) {
       terminal.heard_at = minute
     }
+
+    if @desk.now == minute and terminal.restarted_at is some(restart) {
+      terminal.restarted_at = if terminal.is_silent { min(restart, minute) } else { none }
+    }
+  }
+
+  // Silence is acted on when the desk next settles, which any command of a leader's makes it do.
+  if @desk.now != minute
+      and List.filled_by(team.size, agent => @is_missing(agent, @seen[agent]))
+        != @seen.map(seen => seen.is_missing) {
+    expect @desk.leader(if @overrides is none { "OVERRIDE off" } else { "OVERRIDE on" }) == "OK"
   }
 
   @check()
   for agent, seen in @seen {
-    if seen.status != "out" { expect minute < @present_until(agent, seen) + 5m }
+    if seen.status != "out" { expect minute < @deadline(agent, seen) }
+  }
+}
+
+fn Day.restart_after(edit self, half_minutes: Int) {
+  down_at = @desk.now
+  @desk.restart_after(30s * half_minutes)
+  for agent, seen in @seen {
+    is_in_time = @desk.now < @present_until(agent, seen) + 30m
+    edit terminal = @terminals[agent]
+    terminal.restarted_at = if is_in_time { @desk.now } else { none }
+    for i in 0..half_minutes {
+      terminal.half_minutes.push((down_at + 30s * i, seen.activity()))
+    }
+  }
+
+  @check()
+  for agent, seen in @seen {
+    if seen.status != "out" { expect @desk.now < @deadline(agent, seen) }
   }
 }
 
@@ -366,6 +421,7 @@ fn Day.act_as_agent(edit self, agent: Int, line: Str) {
     }
   }
 
+  if reply.starts_with("OK ") and reply != "OK out" { @terminals[agent].restarted_at = none }
   @check(excused: if line is "SIGNOUT" | "CANCEL" | "BACK" { agent } else { none })
   if reply.starts_with("OK ") { @terminals[agent].heard_at = @desk.now }
 }
@@ -469,6 +525,20 @@ fn Day.take_random_step(edit self, edit rng: random.Rng) {
   }
 }
 
+fn Day.check_timesheets(edit self) {
+  for agent in 0..team.size {
+    sheets = rows(edit @desk, "TIMES a{agent}")
+    var total = 0
+    for activity in ["ready", "call", "wrap", "meal", "rest", "prayer"] {
+      seconds = 30 * @terminals[agent].half_minutes.count(((_, doing)) => doing == activity)
+      expect sheets.sum(sheet => number(sheet, activity)) == seconds
+      total += seconds
+    }
+
+    expect sheets.sum(sheet => number(sheet, "total")) == total
+  }
+}
+
 fn random_day(seed: Int) -> Day {
   var rng = random.new(u64(seed)), day = Day()
   for _ in 0..900 { day.take_random_step(edit rng) }
@@ -483,18 +553,19 @@ test "the rules hold through a random day" {
 
   // A day may happen to have no silent sign-out, but not two days in a row.
   expect day.silent_sign_outs > 0 or random_day(seed + 1).silent_sign_outs > 0
+  day.check_timesheets()
+}
 
-  for agent in 0..team.size {
-    sheets = rows(edit day.desk, "TIMES a{agent}")
-    var total = 0
-    for activity in ["ready", "call", "wrap", "meal", "rest", "prayer"] {
-      seconds = 30 * day.terminals[agent].half_minutes.count(((_, doing)) => doing == activity)
-      expect sheets.sum(sheet => number(sheet, activity)) == seconds
-      total += seconds
-    }
-
-    expect sheets.sum(sheet => number(sheet, "total")) == total
+test "the rules hold through a day of outages" {
+  set_time_limit(120s)
+  var rng = random.new(u64(each(0..12))), day = Day()
+  for _ in 0..30 {
+    for _ in 0..rng.below(50) { day.take_random_step(edit rng) }
+    day.restart_after(rng.below([4, 16, 16, 66][rng.below(4)]))
   }
+
+  expect day.shifts_resumed > 0
+  day.check_timesheets()
 }
 
 test "the rules on breaks hold through a day in which the clock jumps" {
