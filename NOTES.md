@@ -11,6 +11,7 @@ None.
 5. A crash loses nothing that the desk has confirmed.
 6. Only my terminal speaks for me, and only a leader can do a leader's work.
 7. A rest is only lengthened by minutes in which its agent can be spared, and never past its original end or a leader's recall.
+8. A short outage costs me neither my shift nor my booked meal or prayer, if my terminal is back in time.
 
 ## Other rules
 Staffing
@@ -35,7 +36,10 @@ Breaks
 - Override mode is for the whole desk, and lasts until a leader ends it, even through a restart. SPEC.md's rules hold in it. Rests that were offered or booked before it still stand. The log says which leader did what in it.
 
 Shifts and records
-- Five minutes with no accepted command signs an agent out, as of their last one. During a break, that's counted from when it should end. It applies even if the desk was down meanwhile, or its clock jumped.
+- Five minutes with no accepted command signs an agent out, as of their last one. During a break, that's counted from when it should end. It applies even if the desk's clock jumped.
+- Each time that the desk starts, an agent who has been silent for under 30 minutes isn't signed out for another five. If a command of theirs is accepted by then, their shift and booking go on, and the gap counts toward the state that they were in. Otherwise they're signed out as of when the silence began. Anyone who has been silent for 30 minutes is signed out at the start.
+- Meanwhile, one who has been silent for five minutes is *missing*. They count toward no language, now or in the time ahead, and no break of theirs starts until they're heard, even one that a leader grants.
+- If the desk can't save when it starts, the outage lasts until it can.
 - Signing out, in any way, ends the agent's break or booking, even a meal or a prayer. A leader's `REMOVE` signs the agent out, and in either mode the log says which leader sent it.
 - A name stands for one person, so enrolling it again brings back its shifts.
 - If the clock is set back, timesheets and open shortfalls stand still until it has caught up. Breaks keep their times by the clock, a rest is given back no more than 15 minutes ahead, and silence is counted from the new time.

@@ -56,7 +56,7 @@ pub fn Desk.wait(edit self, duration: Duration, silent: [Name] = []) {
 // The desk is down for that long, and then starts.
 pub fn Desk.restart_after(edit self, outage: Duration) {
   @now += outage
-  schedule.settle(edit @state, @now)
+  schedule.resume(edit @state, @now)
 }
 
 pub fn Desk.sign_in(edit self, name: Name, languages: Str) {

@@ -52,8 +52,14 @@ pub spec fn Floor.speaks(self, member: Member, language: Int) -> Bool {
   0 <= language < @languages.size and member.languages.has(@languages[language])
 }
 
+pub spec fn Floor.can_fill(self, member: Member, language: Int) -> Bool {
+  @speaks(member, language) and not member.shift.is_missing(@now)
+}
+
 fn Floor.skills_of(self, member: Member) -> LanguageSet {
-  claim every index: LanguageIndex { result[index] == @speaks(member, index) }
+  claim every index: LanguageIndex { result[index] == @can_fill(member, index) }
+
+  if member.shift.is_missing(@now) { return cover.no_languages }
 
   var skills = cover.no_languages
   for language in member.languages {
@@ -85,15 +91,19 @@ fn Floor.needs_at(self, demand: Demand, at: Moment) -> Needs {
 
 // The language that each agent at work counts toward. For a spare one, that's their main language.
 pub fn Floor.assignments(self, demand: Demand) -> Map<Name, Language> {
-  // Nobody counts toward a language that they don't speak, or while they're on a break.
+  // Nobody counts toward a language that they don't speak, or while they're on a break or missing.
   claim every name, language in result {
     any member in @members {
-      member.name == name and member.languages.has(language) and not member.shift.is_on_break()
+      member.name == name
+        and member.languages.has(language)
+        and not member.shift.is_on_break()
+        and not member.shift.is_missing(@now)
     }
   }
 
   var present = Cover(@members.map(member => @skills_of(member)))
-  present.assign(@needs_at(demand, @now), @members.map(member => member.shift.is_on_break()))
+  is_away = @members.map(member => member.shift.is_on_break() or member.shift.is_missing(@now))
+  present.assign(@needs_at(demand, @now), is_away)
 
   var assignments = Map<Name, Language>()
   for agent, member in @members {
@@ -161,7 +171,7 @@ pub fn Floor.outlook(self, demand: Demand, until: Moment) -> Outlook {
   claim result.skills.size == @members.size and result.absences.size == @members.size
   claim every agent, member in @members {
     result.absences[agent] == @absence_of(member)
-      and every index: LanguageIndex { result.skills[agent][index] == @speaks(member, index) }
+      and every index: LanguageIndex { result.skills[agent][index] == @can_fill(member, index) }
   }
 
   claim result.needs.size == minute_of(until, @now)

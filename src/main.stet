@@ -13,14 +13,16 @@ import ./leader
 import ./reports
 import ./schedule
 import ./shift { Shift }
+import ./startup { Startup }
 import ./state { State, database }
 import ./talk
 import ./terminal
 import ./timer
 
-// The claims on `terminal.run`, `leader.run` and `schedule.settle` only cover what goes through
-// them, so these rule out the other ways in.
+// The claims on `terminal.run`, `leader.run`, `schedule.settle` and `schedule.resume` only cover
+// what goes through them, so these rule out the other ways in.
 claim never uses saved_state.Database.change except [
+  startup.save,
   talk.answer_leader,
   talk.answer_terminal,
   timer.try_to_settle,
@@ -29,6 +31,7 @@ claim never uses saved_state.Database.change except [
 claim never uses leader.run except [talk.answer_leader]
 claim never uses reports.run except [talk.answer_leader]
 claim never uses terminal.run except [talk.answer_terminal]
+claim never uses schedule.resume except [startup.save]
 claim never uses Shift.give_up_break except [terminal.run]
 claim never uses Shift.come_back except [terminal.run]
 claim never uses State.end_shift except [terminal.run, leader.run, schedule.settle]
@@ -39,6 +42,8 @@ data Options is cli.Cli {
 }
 
 fn serve(address: net.Address, leaders: config.Tokens) {
+  startup.save() catch e { Log.line("can't save the desk's start yet: {e}") }
+
   has_listened = listener.serve(
     address.host,
     address.port,
@@ -56,7 +61,7 @@ fn main() {
   options = cli.read<Options>("break-desk")
   leaders = config.tokens_from_env("LEADERS")
   folder: Path = options.data?.path() else "data"
-  with saved_state.Store = database.open_in(folder) {
+  with saved_state.Store = database.open_in(folder), Startup = startup.Progress() {
     database.upkeep().run(() => serve(options.listen, leaders))
   }
 }

@@ -282,6 +282,38 @@ test "terminals that come back together after a short outage keep their shifts a
   })
 }
 
+test "an outage costs no shift though the disk is full when the desk starts" {
+  with_server(() => {
+    token = sign_in("amr", "ar")
+    power_loss()
+    wait(6m)
+    set_disk_fault(:full)
+    start([])
+    wait(6m)
+    connect_leader("later")
+    expect send("later", "OVERRIDE") == "OK off"
+
+    set_disk_fault(:ok)
+    wait(70s)  // The store is read-only until it next tries to copy its log.
+    expect send("again", "AGENT amr {token}\nSTATUS") == "OK ready\nOK ready"
+  })
+}
+
+test "whatever fails as the desk starts, a short outage costs no shift" {
+  with_server(() => {
+    token = sign_in("amr", "ar")
+    power_loss()
+    move_clock(6m)
+    simulate(() => {
+      start([])
+      wait(1s)
+    })
+
+    wait(6s)
+    expect send("again", "AGENT amr {token}\nSTATUS") == "OK ready\nOK ready"
+  })
+}
+
 test "a break that falls due while the disk is full starts once there's room" {
   with_server(() => {
     _ = book_prayer()

@@ -57,6 +57,7 @@ spec fn has_full_length(time_off: Break?, now: Moment) -> Bool {
 pub spec fn is_overdue(current: Shift?, now: Moment) -> Bool {
   waiting = current else return false
   waiting.work is :ready
+    and not waiting.is_missing(now)
     and waiting.time_off is some(Break { kind: :meal | :prayer, stage: :booked(start) })
     and start <= now
 }

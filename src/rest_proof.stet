@@ -77,7 +77,7 @@ spec fn is_best(
     and every agent, member in present.members {
       (best.posts[agent] is :away) == is_away_anyway(member.shift.time_off, minute, present.now)
         and every index: LanguageIndex {
-          best.skills[agent][index] == present.speaks(member, index)
+          best.skills[agent][index] == present.can_fill(member, index)
         }
     }
 }
@@ -138,12 +138,14 @@ pub spec fn has_same_agents_and_demand(before: State, after: State) -> Bool {
 pub spec fn only_rests_changed(present: Floor, state: State) -> Bool {
   every member in present.members {
     is_settled_rest(member.shift.time_off, break_of(state, member.name), present.now)
+      and is_missing(state, member.name, present.now) == member.shift.is_missing(present.now)
   }
 }
 
 pub spec fn only_one_rest_changed(before: State, after: State, name: Name, now: ClockTime) -> Bool {
   has_same_agents_and_demand(before, after)
     and is_settled_rest(break_of(before, name), break_of(after, name), now)
+    and is_missing(after, name, now) == is_missing(before, name, now)
     and every other: Name {
       other == name or after.shifts.row(other) == before.shifts.row(other)
     }

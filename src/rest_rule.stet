@@ -70,6 +70,10 @@ pub spec fn has_no_new_rest(before: State, after: State) -> Bool {
 
 spec fn break_of(state: State, name: Name) -> Break? { state.shifts.row(name)?.time_off }
 
+spec fn is_missing(state: State, name: Name, now: ClockTime) -> Bool {
+  state.shifts.row(name) is some(shift) and shift.is_missing(now)
+}
+
 spec fn end_of_rest(state: State, name: Name) -> Moment? {
   some(Break { kind: :rest, stage: :running(ends, _) }) = break_of(state, name) else return none
   ends
@@ -108,6 +112,7 @@ spec fn is_possible(
     and (every agent, member in present.members {
       if posts[agent] is :on(language) {
         present.speaks(member, language)
+          and not is_missing(state, member.name, present.now)
           and (staying == member.name
             or not is_away(break_of(state, member.name), minute, present.now))
       }

@@ -184,7 +184,9 @@ fn waits_for_timer(before: Seen, after: Seen, now: Moment) -> Bool {
 fn Day.check_start_of_rest(self, agent: Int, before: Seen) {
   seen = @seen[agent]
   if seen.is_resting() and not before.is_resting() { expect @does_rest_fit(agent) }
-  if seen.status.starts_with("ready booked rest") and not seen.is_after(@desk.now) {
+  if seen.status.starts_with("ready booked rest")
+      and not seen.is_after(@desk.now)
+      and not seen.is_missing {
     expect waits_for_timer(before, seen, @desk.now) or not @does_rest_fit(agent)
   }
 }
@@ -281,7 +283,7 @@ fn Day.check_ends_of_rests(edit self, before: [Seen]) {
 fn check_protected(before: Seen, after: Seen, now: Moment) {
   for (kind, length) in [("meal", 30m), ("prayer", 10m)] {
     if before.status.starts_with("break {kind}") { expect after.status == before.status }
-    if after.status.starts_with("ready booked {kind}") {
+    if after.status.starts_with("ready booked {kind}") and not after.is_missing {
       expect after.is_after(now) or waits_for_timer(before, after, now)
     }
 

@@ -91,6 +91,20 @@ fn best_slot(state: State, name: Name, kind: Kind, max_wait: Duration, now: Cloc
   expected.best_slot(agent, spans)
 }
 
+// Settles the desk as it starts, once its terminals have been given time to reconnect.
+pub fn resume(edit state: State, now: ClockTime) {
+  claim rest_rule.new_rests_fit(old state, state, now) and rest_rule.running_rests_fit(state, now)
+  claim rest_rule.limits_hold(old state, state, now)
+
+  for name in state.shifts.all().keys() {
+    invariant rest_rule.has_no_new_rest(old state, state)
+
+    _ = state.shifts.update(name, shift => shift.await_terminal(now))
+  }
+
+  settle(edit state, now)
+}
+
 // Does all that's due. Call it after any change that may affect staffing.
 pub fn settle(edit state: State, now: ClockTime) {
   claim rest_rule.new_rests_fit(old state, state, now) and rest_rule.running_rests_fit(state, now)
@@ -121,8 +135,9 @@ pub fn settle_shifts(edit state: State, now: ClockTime) {
       if (old state).shifts.row(other) is none { state.shifts.row(other) is none }
     }
 
-    // If the clock has been set back, silence is counted from now.
-    if shift.was_heard_after(now) { _ = state.shifts.update(name, edited => edited.hear(now)) }
+    if shift.is_ahead_of(now) {
+      _ = state.shifts.update(name, edited => edited.set_back(now))
+    }
 
     if shift.is_abandoned(now) {
       state.end_shift(name, shift.present_until())

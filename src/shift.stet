@@ -10,6 +10,9 @@ const time_to_accept = 2m
 // A terminal that's silent for this long is taken for dead, so that it isn't counted as staff.
 const max_silence = 5m
 
+// When the desk starts, a silence that's shorter than this is put down to the desk's own outage.
+const max_outage = 30m
+
 // The states that a terminal reports.
 pub table Work | activity: Activity {
   ready        | :ready
@@ -30,6 +33,7 @@ pub type Shift {
   pub readonly time_off: Break? = none,
   sheet: Timesheet,
   heard_at: Moment,
+  awaited_since: Moment? = none,  // when the desk started, if it has yet to hear the terminal
 }
   // Only the agent can end or give up a meal or a prayer that has been granted.
   claim every method except [give_up_break, come_back] { keeps_protected(old @time_off, @time_off) }
@@ -88,7 +92,7 @@ pub fn Shift.timesheet_at(self, now: Moment) -> Timesheet {
 // The kind of break whose time has come, if the agent is free to take it.
 pub fn Shift.due_break(self, now: Moment) -> Kind? {
   some(Break { kind, stage: :booked(start) }) = @time_off else return none
-  if start <= now and @work is :ready { kind } else { none }
+  if start <= now and @work is :ready and not @is_missing(now) { kind } else { none }
 }
 
 // The last time at which the agent is known to be present. A terminal may sleep through a break.
@@ -96,9 +100,21 @@ pub fn Shift.present_until(self) -> Moment {
   if @time_off?.stage is some(:running(ends, _)) { max(ends, @heard_at) } else { @heard_at }
 }
 
-pub fn Shift.was_heard_after(self, moment: Moment) -> Bool { @heard_at > moment }
+// The shift ends unless the terminal is heard before then.
+pub fn Shift.deadline(self) -> Moment {
+  max(@present_until(), @awaited_since else @heard_at) + max_silence
+}
 
-pub fn Shift.is_abandoned(self, now: Moment) -> Bool { now >= @present_until() + max_silence }
+pub fn Shift.is_abandoned(self, now: Moment) -> Bool { now >= @deadline() }
+
+// The agent is only still signed in because the desk was down, so nothing may rely on them.
+pub fn Shift.is_missing(self, now: Moment) -> Bool {
+  @awaited_since is not none and now >= @present_until() + max_silence
+}
+
+pub fn Shift.is_ahead_of(self, now: Moment) -> Bool {
+  max(@heard_at, @awaited_since else now) > now
+}
 
 pub fn Shift.has_lapsed_offer(self, now: Moment) -> Bool {
   @time_off?.stage is some(:offered(_, accept_by)) and now >= accept_by
@@ -118,7 +134,10 @@ pub fn Shift.owed_rest(self, now: Moment) -> (Moment, Recall)? {
 
 // ## What the agent does
 
-pub fn Shift.hear(edit self, now: Moment) { @heard_at = now }
+pub fn Shift.hear(edit self, now: Moment) {
+  @heard_at = now
+  @awaited_since = none
+}
 
 pub fn Shift.report(edit self, work: Work, now: Moment) {
   claim @has_counted(old self, now)
@@ -150,6 +169,16 @@ pub fn Shift.come_back(edit self, now: Moment) {
 }
 
 // ## What the desk does
+
+pub fn Shift.await_terminal(edit self, now: Moment) {
+  @awaited_since = if now < @present_until() + max_outage { now } else { none }
+}
+
+// If the clock has been set back, silence is counted from now.
+pub fn Shift.set_back(edit self, now: Moment) {
+  @heard_at = min(@heard_at, now)
+  if @awaited_since is some(start) { @awaited_since = min(start, now) }
+}
 
 // Makes way for a new request, by dropping an offer or a rest that hasn't begun.
 pub fn Shift.make_way(edit self) {

@@ -53,7 +53,7 @@ pub fn run(edit state: State, name: Name, command: TerminalCommand, now: ClockTi
   // One that's due starts as soon as its agent is ready.
   claim if succeeds { not protected_rule.is_overdue(state.shifts.row(name), now) }
 
-  was_behind = hear(edit state, name, now)
+  is_unsettled = hear(edit state, name, now)
   match command {
     :sign_in => if not state.shifts.has(name) { state.shifts.insert(name, Shift(now)) }
     :sign_out => state.end_shift(name, now)
@@ -66,7 +66,7 @@ pub fn run(edit state: State, name: Name, command: TerminalCommand, now: ClockTi
   }
 
   is_break_due = state.shifts.get(name)?.due_break(now) is not none
-  if was_behind or is_break_due or changes_staffing(command) { schedule.settle(edit state, now) }
+  if is_unsettled or is_break_due or changes_staffing(command) { schedule.settle(edit state, now) }
 
   if command is :times { return :listing(reports.times(state, name, now)) }
   :status(reports.status(state, name))
@@ -78,7 +78,8 @@ spec fn may_end_break(command: TerminalCommand, current: Shift?) -> Bool {
   command is :sign_out or if has_begun { command is :back } else { command is :cancel }
 }
 
-// Returns whether the timer was behind with this agent's shift, as it is after a restart.
+// Returns whether staffing has changed, as it has if the agent was missing, or if the timer was
+// behind with their shift.
 fn hear(edit state: State, name: Name, now: ClockTime) -> Bool {
   claim rest_rule.has_no_new_rest(old state, state)
   claim protected_rule.all_are_kept(old state, state, now)
@@ -91,10 +92,11 @@ fn hear(edit state: State, name: Name, now: ClockTime) -> Bool {
 
   shift = state.shifts.get(name) else return false
 
+  was_missing = shift.is_missing(now)
   is_behind = shift.is_abandoned(now) or shift.has_lapsed_offer(now)
   if is_behind { schedule.settle_shifts(edit state, now) }
   _ = state.shifts.update(name, current => current.hear(now))
-  is_behind
+  was_missing or is_behind
 }
 
 // Settling looks at the whole floor, so the commonest commands skip it.

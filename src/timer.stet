@@ -3,6 +3,7 @@ import tasks
 import server/rules
 import ./cairo
 import ./schedule
+import ./startup
 import ./state { database }
 
 const retry_delay = 5s
@@ -18,13 +19,22 @@ pub fn run() {
 }
 
 fn try_to_settle() -> Bool {
-  database.change(
-    rules.no_caller(),
-    (state, tx) => schedule.settle(edit state, cairo.to_second(tx.now)),
-  ) catch e {
+  claim before settle() { startup.save returned _ }
+
+  {
+    startup.save()
+    settle()
+  } catch e {
     Log.line("can't settle the desk: {e}")
     return false
   }
 
   true
+}
+
+fn settle() {
+  database.change(
+    rules.no_caller(),
+    (state, tx) => schedule.settle(edit state, cairo.to_second(tx.now)),
+  )
 }
