@@ -8,10 +8,20 @@ import ./state { State }
 // The agent stays signed in and keeps their meal or prayer, unless their terminal has gone silent.
 pub spec fn is_kept(before: Shift?, after: Shift?, now: Moment) -> Bool {
   was = before else return true
-  if was.is_abandoned(now) { return true }
+  was.is_abandoned(now) or goes_on(was, after, min(was.deadline(), now + 5m), now)
+}
 
+// When the desk starts, one who has been silent for under 30 minutes has five more.
+pub spec fn rides_out(before: Shift?, after: Shift?, now: Moment) -> Bool {
+  was = before else return true
+  now >= was.present_until() + 30m or goes_on(was, after, now + 5m, now)
+}
+
+// It's the same shift, with its meal or prayer, and silence can't end it before `deadline`.
+spec fn goes_on(was: Shift, after: Shift?, deadline: Moment, now: Moment) -> Bool {
   kept = after else return false
-  not kept.is_abandoned(now)
+  kept.began_with(was)
+    and kept.deadline() >= deadline
     and shift.keeps_protected(was.time_off, kept.time_off)
     and (not is_booked(was.time_off) or has_full_length(kept.time_off, now))
 }
@@ -88,12 +98,18 @@ pub spec fn is_granted(current: Shift?, kind: Kind, now: Moment) -> Bool {
   }
 }
 
+// An agent who's missing stays so, and no break of theirs starts.
+spec fn stays_missing(was: Shift, after: Shift?, now: Moment) -> Bool {
+  not was.is_missing(now)
+    or (after is some(kept) and kept.is_missing(now) and kept.is_on_break() == was.is_on_break())
+}
+
 // What settling the desk keeps to. Unlike a command, it can't replace an offer either.
 pub spec fn is_settled_fairly(before: Shift?, after: Shift?, now: Moment) -> Bool {
   was = before else return after is none
   if was.is_abandoned(now) { return true }
 
-  is_kept(before, after, now) and match was.time_off?.stage {
+  is_kept(before, after, now) and stays_missing(was, after, now) and match was.time_off?.stage {
     some(:offered(_, accept_by)) =>
       after?.time_off == was.time_off or (accept_by <= now and after?.time_off is none)
     some(_) => after?.time_off?.kind == was.time_off?.kind

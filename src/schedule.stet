@@ -91,13 +91,28 @@ fn best_slot(state: State, name: Name, kind: Kind, max_wait: Duration, now: Cloc
   expected.best_slot(agent, spans)
 }
 
-// Settles the desk as it starts, once its terminals have been given time to reconnect.
+// Gives the terminals time to reconnect as the desk starts, and settles it.
 pub fn resume(edit state: State, now: ClockTime) {
   claim rest_rule.new_rests_fit(old state, state, now) and rest_rule.running_rests_fit(state, now)
   claim rest_rule.limits_hold(old state, state, now)
+  claim every name: Name {
+    protected_rule.rides_out((old state).shifts.row(name), state.shifts.row(name), now)
+  }
 
-  for name in state.shifts.all().keys() {
+  names = state.shifts.all().keys()
+  for done, name in names {
     invariant rest_rule.has_no_new_rest(old state, state)
+    invariant every other: Name {
+      state.shifts.row(other)?.time_off == (old state).shifts.row(other)?.time_off
+    }
+
+    invariant every i in done..names.size {
+      state.shifts.row(names[i]) == (old state).shifts.row(names[i])
+    }
+
+    invariant every i in 0..done {
+      protected_rule.rides_out((old state).shifts.row(names[i]), state.shifts.row(names[i]), now)
+    }
 
     _ = state.shifts.update(name, shift => shift.await_terminal(now))
   }
@@ -198,7 +213,9 @@ fn settle_rests(edit state: State, now: ClockTime) {
         or any i in 0..left { running[i].1 == other }
     }
 
-    keep_or_recall(edit state, edit covers, agent, present.members[agent].name, now)
+    name = present.members[agent].name
+    prove rest_rule.leave_out_notice(covers, agent, name, state, now)
+    keep_or_recall(edit state, edit covers, agent, name, now)
   }
 
   for agent in owed {
@@ -213,8 +230,6 @@ fn settle_rests(edit state: State, now: ClockTime) {
     give_back(edit state, edit covers, agent, present.members[agent].name, now)
   }
 
-  // This is the only place where a rest starts. Its booking may be hours old, so staffing is
-  // checked again, and the rest stays booked until the agent can be spared.
   for (_, agent) in due.sorted() {
     invariant protected_rule.all_are_settled_fairly(old state, state, now)
     invariant protected_rule.none_became_overdue(old state, state, now)
@@ -224,9 +239,7 @@ fn settle_rests(edit state: State, now: ClockTime) {
       rest_rule.leave_out(covers, other, member.name, state, now)
     }
 
-    if outlook.send_away(edit covers, agent) {
-      _ = state.shifts.update(present.members[agent].name, shift => shift.start_break(now))
-    }
+    start_rest(edit state, edit covers, agent, present.members[agent].name, now)
   }
 
   proof rest_rule.rests_fit(old state, state, present, expected, best, covers)
@@ -270,6 +283,23 @@ fn give_back(edit state: State, edit covers: [Cover], agent: Size, name: Name, n
   span = span_in_outlook(ends, recall.latest_end, now)
   until = outlook.keep_away(edit covers, agent, span) else span.to
   _ = state.shifts.update(name, shift => shift.give_back(floor.start_of(until, now)))
+}
+
+// This is the only place where a rest starts. Its booking may be hours old, so staffing is
+// checked again, and the rest stays booked until the agent can be spared.
+fn start_rest(edit state: State, edit covers: [Cover], agent: Size, name: Name, now: ClockTime) {
+  proved require rest_rule.are_outlook_for(covers, agent, now)
+  proved require state.shifts.row(name)?.time_off?.kind == :rest
+  claim protected_rule.all_are_settled_fairly(old state, state, now)
+  claim rest_rule.only_one_rest_changed(old state, state, name, now)
+  claim rest_rule.lose_nothing(covers, old covers)
+  claim if rest_rule.leave_out(old covers, agent, name, old state, now) {
+    rest_rule.leave_out(covers, agent, name, state, now)
+  }
+
+  if outlook.send_away(edit covers, agent) {
+    _ = state.shifts.update(name, shift => shift.start_break(now))
+  }
 }
 
 // A rest can end beyond the outlook if the clock has been set back.

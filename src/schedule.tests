@@ -560,3 +560,12 @@ test "a break that a leader grants after an outage waits until its agent is hear
   expect desk.status("amr") == "ready booked {kind} at=09:06:00"
   expect desk.agent("amr", "STATUS").starts_with("OK break {kind} ")
 }
+
+test "an offer outlasts a restart, and lapses when it would have" {
+  var desk = arabic_desk(["amr", "dina"], 1)
+  for name in ["amr", "dina"] { _ = desk.agent(name, "REQUEST meal") }
+  (outage, reply) =
+    each((119s, "OK ready booked meal at=09:30:00"), (2m, "ERR no_offer"), (6m, "ERR no_offer"))
+  desk.restart_after(outage)
+  expect desk.agent("dina", "ACCEPT") == reply
+}

@@ -47,6 +47,10 @@ spec fn Shift.has_counted(self, before: Shift, now: Moment) -> Bool {
   identical(self, before) or identical(@sheet, before.timesheet_at(now))
 }
 
+pub spec fn Shift.began_with(self, other: Shift) -> Bool {
+  @sheet.signed_in_at == other.sheet.signed_in_at
+}
+
 // A booked meal or prayer is never put off, and a running one doesn't change at all.
 pub spec fn keeps_protected(before: Break?, after: Break?) -> Bool {
   Break { kind, stage } = before else return true
