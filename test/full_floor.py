@@ -76,6 +76,14 @@ def exercise():
         f"{language} required={REQUIRED} staffed={REQUIRED}" for language in LANGUAGES
     ]
 
+    for command in ["OVERRIDE on", *(f"REQUIRE {language} {AGENTS}" for language in LANGUAGES)]:
+        assert leader.ask(command) == "OK"
+    assert sum(row.endswith(" recalled") for row in leader.rows("AGENTS")) == SPARE
+    assert leader.ask("OVERRIDE off") == "OK"
+    for terminal, reply in zip(terminals, rests):
+        if reply.startswith("OK break rest "):
+            assert terminal.ask("STATUS") == reply
+
     prayers = ask_at_once(terminals[-REQUESTS:], "REQUEST prayer")
     assert all(reply.startswith(("OK break prayer ", "OK ready offered prayer ")) for reply in prayers)
     assert sum(row.endswith(" recalled") for row in leader.rows("AGENTS")) == SPARE
