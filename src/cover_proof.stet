@@ -43,7 +43,7 @@ pub proof fn same_staffing_fills_as_many(one: Cover, other: Cover) {
 
   compare_outside(other.posts, one.posts, no_languages, max_languages)
   split_places(one.posts, no_languages)
-  split_places(other.posts, no_languages)
+  split_places(other.posts, no_languages)  // Both totals are sums over the languages.
 }
 
 // The places that are filled in the languages before `end`, apart from the group's.
@@ -82,7 +82,7 @@ proof fn compare_outside(fewer: [Post], more: [Post], group: LanguageSet, end: I
 
   if end > 0 {
     compare_outside(fewer, more, group, end - 1)
-    add_language(fewer, group, end - 1)
-    add_language(more, group, end - 1)  // Each side gains its places in the last language.
+    add_language(fewer, group, end - 1)  // This side gains its places in the last language,
+    add_language(more, group, end - 1)   // and so does this one.
   }
 }

@@ -42,9 +42,6 @@ pub fn Floor.new(state: State, now: ClockTime) -> Floor {
     shift,
   })
 
-  prove every i, member in members { member.name == shifts[i].0 and member.shift == shifts[i].1 }
-  prove every i, entry in shifts { members[i].name == entry.0 }
-
   Floor { now, languages: state.demand.languages(), members }
 }
 

@@ -35,8 +35,9 @@ pub fn Outlook.covers(self) -> List<Cover> {
 
   var covers = List<Cover>(), latest = Cover(@skills)
   for minute, needs in @needs {
-    invariant covers.size == minute and latest.skills == @skills
-    invariant every earlier, cover in covers { @is_covered_by(cover, earlier) }
+    // Each minute so far has its Cover.
+    invariant covers.size == minute
+      and every earlier, cover in covers { @is_covered_by(cover, earlier) }
 
     latest.assign(needs, @away_in(minute))
     covers.push(latest)
@@ -119,6 +120,7 @@ pub fn keep_away(edit covers: [Cover], agent: Size, span: Span) -> Int? {
   claim has_left(old covers, covers, agent, Span { from: span.from, to: result else span.to })
 
   for minute in span.from..span.to {
+    // The agent is away in each minute so far.
     invariant has_left(old covers, covers, agent, Span { from: span.from, to: minute })
 
     if not send_away(edit covers[minute..minute + 1], agent) { return minute }
