@@ -39,6 +39,7 @@ Shifts and records
 - Five minutes with no accepted command signs an agent out, as of their last one. During a break, that's counted from when it should end. It applies even if the desk's clock jumped.
 - Each time that the desk starts, an agent who has been silent for under 30 minutes isn't signed out for another five. If a command of theirs is accepted by then, their shift and booking go on, and the gap counts toward the state that they were in. Otherwise they're signed out as of when the silence began. Anyone who has been silent for 30 minutes is signed out at the start.
 - Meanwhile, one who has been silent for five minutes is *missing*. They count toward no language, now or in the time ahead, and no break of theirs starts until they're heard, even one that a leader grants.
+- If a missing agent's first command is a `REQUEST`, its time is chosen before their return gives any rest back.
 - If the desk can't save when it starts, the outage lasts until it can.
 - Signing out, in any way, ends the agent's break or booking, even a meal or a prayer. A leader's `REMOVE` signs the agent out, and in either mode the log says which leader sent it.
 - A name stands for one person, so enrolling it again brings back its shifts.

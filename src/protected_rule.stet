@@ -8,7 +8,7 @@ import ./state { State }
 // The agent stays signed in and keeps their meal or prayer, unless their terminal has gone silent.
 pub spec fn is_kept(before: Shift?, after: Shift?, now: Moment) -> Bool {
   was = before else return true
-  was.is_abandoned(now) or goes_on(was, after, min(was.deadline(), now + 5m), now)
+  now >= was.deadline() or goes_on(was, after, min(was.deadline(), now + 5m), now)
 }
 
 // When the desk starts, one who has been silent for under 30 minutes has five more.
