@@ -10,16 +10,49 @@ pub table Kind | length: Duration | max_wait: Duration | is_protected: Bool | ac
   prayer       | 10m              | 15m                | true               | :prayer
 }
 
-pub type Stage =
-  | offered(start: Moment, accept_by: Moment)  // Its slot is held meanwhile.
-  | booked(start: Moment)
-  | running(ends: Moment, recall: Recall?)
+// A break is known by its kind and the time that it's booked for, from its offer to its end.
+pub data Booking { kind: Kind, start: Moment }
+
+// What became of an agent's latest offer. Its slot is held while it's open.
+pub type Offer = open(booking: Booking, accept_by: Moment) | accepted(booking: Booking) | withdrawn
+
+pub data Running { booking: Booking, ends: Moment, recall: Recall? = none }
 
 // A rest has this for as long as it's shorter than it began.
 pub data Recall {
   original_end: Moment,
   latest_end: Moment,  // It can be given back up to then, which is sooner if a leader recalled it.
 }
+
+pub fn nearest_minute(moment: Moment) -> Moment { (moment + 30s).round_down(1m) }
+
+// A break that starts a few seconds late still ends in time for the one that's booked after it.
+pub fn Kind.end_from(self, start: Moment) -> Moment {
+  claim if ClockTime.of(start) is not none { @length - 30s < result - start <= @length + 30s }
+
+  nearest_minute(start + @length)
+}
+
+// An agent who's recalled needs two minutes to get back to their seat.
+pub fn earliest_return(now: Moment) -> Moment { nearest_minute(now + 2m) }
+
+// An agent who's late is expected to stay away for the length of a rest, so that no rest starts in
+// the hope of their return.
+pub fn Running.expected_end(self, now: Moment) -> Moment {
+  if now < @ends { @ends } else { Kind.rest.end_from(now) }
+}
+
+// A rest is last in a tie.
+pub fn earliest(bookings: [Booking]) -> Booking? {
+  bookings.min_by(booking => (booking.start, booking.kind is :rest))
+}
+
+// ## What was saved when an agent could hold only one break
+
+pub type Stage =
+  | offered(start: Moment, accept_by: Moment)
+  | booked(start: Moment)
+  | running(ends: Moment, recall: Recall?)
 
 pub data Break { kind: Kind, stage: Stage }
 
@@ -46,24 +79,3 @@ type StageV1 =
 
 data BreakV1 { kind: Kind, stage: StageV1 }
 pub BreakV1 is store.Row
-
-pub fn nearest_minute(moment: Moment) -> Moment { (moment + 30s).round_down(1m) }
-
-// A break that starts a few seconds late still ends in time for the one that's booked after it.
-pub fn Kind.end_from(self, start: Moment) -> Moment {
-  claim if ClockTime.of(start) is not none { @length - 30s < result - start <= @length + 30s }
-
-  nearest_minute(start + @length)
-}
-
-// An agent who's recalled needs two minutes to get back to their seat.
-pub fn earliest_return(now: Moment) -> Moment { nearest_minute(now + 2m) }
-
-// When the agent is expected to leave and to be back. One who's late is expected to stay away for
-// the length of a rest, so that no rest starts in the hope of their return.
-pub fn Break.time_away(self, now: Moment) -> (Moment, Moment) {
-  match @stage {
-    :offered(start, _) | :booked(start) => (max(start, now), @kind.end_from(max(start, now)))
-    :running(ends, _) => (now, if now < ends { ends } else { Kind.rest.end_from(now) })
-  }
-}

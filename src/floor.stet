@@ -185,6 +185,11 @@ pub fn Floor.outlook(self, demand: Demand, until: Moment) -> Outlook {
 }
 
 pub fn Floor.absence_of(self, member: Member) -> Span? {
-  (from, to) = (try member.shift.time_off).time_away(@now)
-  span_of(from, to, @now)
+  if member.shift.running is some(running) {
+    return span_of(@now, running.expected_end(@now), @now)
+  }
+
+  booking = try member.shift.foremost()
+  start = max(booking.start, @now)
+  span_of(start, booking.kind.end_from(start), @now)
 }

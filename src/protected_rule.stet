@@ -1,6 +1,6 @@
 // The rule that a meal or a prayer is never refused, canceled or cut short, in the terms that
 // claims use.
-import ./breaks { Break, Kind }
+import ./breaks { Booking, Kind, Running }
 import ./names { Name }
 import ./shift { Shift }
 import ./state { State }
@@ -22,8 +22,8 @@ spec fn goes_on(was: Shift, after: Shift?, deadline: Moment, now: Moment) -> Boo
   kept = after else return false
   kept.began_with(was)
     and kept.deadline() >= deadline
-    and shift.keeps_protected(was.time_off, kept.time_off)
-    and (not is_booked(was.time_off) or has_full_length(kept.time_off, now))
+    and shift.keeps_protected(was, kept)
+    and (not is_booked(was) or kept.running == was.running or has_full_length(kept.running, now))
 }
 
 pub spec fn all_are_kept(before: State, after: State, now: Moment) -> Bool {
@@ -36,15 +36,13 @@ pub spec fn all_are_kept(before: State, after: State, now: Moment) -> Bool {
 // no later.
 pub spec fn offer_stands(before: Shift?, after: Shift?, now: Moment) -> Bool {
   was = before else return true
-  some(Break { kind, stage: :offered(promised, accept_by) }) = was.time_off else return true
+  some(:open(Booking { kind, start: promised }, accept_by)) = was.offer else return true
   if kind is :rest or accept_by <= now or was.is_abandoned(now) { return true }
 
-  kept = after?.time_off else return false
-  kept.kind == kind and match kept.stage {
-    :offered(_, _) => was.time_off == kept
-    :booked(start) => start <= max(promised, now)
-    :running(_, recall) => recall is none and has_full_length(kept, now)
-  }
+  kept = after else return false
+  kept.offer == was.offer
+    or has_granted(kept, Booking { kind, start: promised }, now)
+    or has_granted(kept, Booking { kind, start: now }, now)
 }
 
 pub spec fn all_offers_stand(before: State, after: State, now: Moment) -> Bool {
@@ -53,14 +51,20 @@ pub spec fn all_offers_stand(before: State, after: State, now: Moment) -> Bool {
   }
 }
 
-spec fn is_booked(time_off: Break?) -> Bool {
-  time_off is some(Break { kind: :meal | :prayer, stage: :booked(_) })
+spec fn is_booked(current: Shift) -> Bool {
+  any booking in current.bookings { booking.kind is :meal | :prayer }
 }
 
-// If it's running, all of it is still to come, apart from rounding to the nearest minute.
-spec fn has_full_length(time_off: Break?, now: Moment) -> Bool {
-  some(Break { kind, stage: :running(ends, _) }) = time_off else return true
-  ends - now > kind.length - 30s
+// The break is booked, or has just begun.
+spec fn has_granted(current: Shift, booking: Booking, now: Moment) -> Bool {
+  current.bookings.has(booking)
+    or (current.running?.booking == booking and has_full_length(current.running, now))
+}
+
+// All of it is still to come, apart from rounding to the nearest minute.
+spec fn has_full_length(running: Running?, now: Moment) -> Bool {
+  running is some(Running { booking, ends, recall: none })
+    and ends - now > booking.kind.length - 30s
 }
 
 // The agent is ready and the time of their meal or prayer has come, but it hasn't started.
@@ -68,8 +72,8 @@ pub spec fn is_overdue(current: Shift?, now: Moment) -> Bool {
   waiting = current else return false
   waiting.work is :ready
     and not waiting.is_missing(now)
-    and waiting.time_off is some(Break { kind: :meal | :prayer, stage: :booked(start) })
-    and start <= now
+    and not waiting.is_on_break()
+    and any booking in waiting.bookings { booking.kind is :meal | :prayer and booking.start <= now }
 }
 
 pub spec fn none_became_overdue(before: State, after: State, now: Moment) -> Bool {
@@ -83,19 +87,19 @@ pub spec fn none_became_overdue(before: State, after: State, now: Moment) -> Boo
 pub spec fn is_free_for(current: Shift?, kind: Kind, now: Moment) -> Bool {
   asking = current else return false
   not asking.is_abandoned(now)
-    and asking.time_off?.stage is not some(:running(_, _))
-    and not is_booked(asking.time_off)
-    and asking.time_off?.kind != kind
+    and not asking.is_on_break()
+    and not is_booked(asking)
+    and asking.offered()?.kind != kind
 }
 
 // The agent has that kind of break, at its full length and within its longest wait.
 pub spec fn is_granted(current: Shift?, kind: Kind, now: Moment) -> Bool {
-  granted = current?.time_off else return false
-  granted.kind == kind and match granted.stage {
-    :offered(start, accept_by) => start <= now + kind.max_wait and accept_by > now + 90s
-    :booked(start) => start <= now
-    :running(_, recall) => recall is none and has_full_length(granted, now)
-  }
+  granted = current else return false
+  has_granted(granted, Booking { kind, start: now }, now)
+    or (granted.offer is some(:open(booking, accept_by))
+      and booking.kind == kind
+      and booking.start <= now + kind.max_wait
+      and accept_by > now + 90s)
 }
 
 // An agent who's missing stays so, and no break of theirs starts.
@@ -109,13 +113,14 @@ pub spec fn is_settled_fairly(before: Shift?, after: Shift?, now: Moment) -> Boo
   was = before else return after is none
   if was.is_abandoned(now) { return true }
 
-  is_kept(before, after, now) and stays_missing(was, after, now) and match was.time_off?.stage {
-    some(:offered(_, accept_by)) =>
-      after?.time_off == was.time_off or (accept_by <= now and after?.time_off is none)
-    some(_) => after?.time_off?.kind == was.time_off?.kind
-      and after?.time_off?.stage is not some(:offered(_, _))
-    none => after?.time_off is none
-  }
+  is_kept(before, after, now)
+    and stays_missing(was, after, now)
+    and (after?.offer == was.offer or (was.has_lapsed_offer(now) and after?.offer == :withdrawn))
+    and after is some(kept)
+    and every booking: Booking {
+      (kept.bookings.has(booking) or kept.running?.booking == booking)
+        == (was.bookings.has(booking) or was.running?.booking == booking)
+    }
 }
 
 pub spec fn all_are_settled_fairly(before: State, after: State, now: Moment) -> Bool {

@@ -1,10 +1,11 @@
 // Puts the State into words. Nothing here changes it.
-import ./breaks { Break }
+import ./breaks { Booking }
 import ./cairo
 import ./floor { Floor }
 import ./names { Language, Name }
 import ./protocol { Query }
 import ./rejection { Rejection }
+import ./shift { Shift }
 import ./shortfalls { Shortfall }
 import ./state { State }
 import ./timesheet { Activity, Timesheet }
@@ -34,15 +35,22 @@ fn on_or_off(is_on: Bool) -> Str {
 
 pub fn status(state: State, name: Name) -> Text {
   shift = state.shifts.get(name) else return "out"
-  Break { kind, stage } = shift.time_off else return shift.work.name
-  match stage {
-    :offered(start, accept_by) => {
-      terms = "at={cairo.format(start)} accept_by={cairo.format(accept_by)}"
-      "{shift.work.name} offered {kind.name} {terms}"
-    }
-    :booked(start) => "{shift.work.name} booked {kind.name} at={cairo.format(start)}"
-    :running(ends, none) => "break {kind.name} until={cairo.format(ends)}"
-    :running(ends, some(_)) => "break {kind.name} until={cairo.format(ends)} recalled"
+  booking = shift.foremost() else return shift.work.name
+  status_of_break(shift, booking)
+}
+
+// The status that the agent would have if that were their only break.
+fn status_of_break(shift: Shift, booking: Booking) -> Text {
+  if shift.running is some(running) and running.booking == booking {
+    mark = if running.recall is none { "" } else { " recalled" }
+    return "break {booking.kind.name} until={cairo.format(running.ends)}{mark}"
+  }
+
+  terms = "{booking.kind.name} at={cairo.format(booking.start)}"
+  if shift.offer is some(:open(offered, accept_by)) and offered == booking {
+    "{shift.work.name} offered {terms} accept_by={cairo.format(accept_by)}"
+  } else {
+    "{shift.work.name} booked {terms}"
   }
 }
 

@@ -4,17 +4,17 @@
 part of rest_rule
 
 // Whether the agent would be away even if every rest were called off or recalled now.
-spec fn is_away_anyway(time_off: Break?, minute: Int, now: ClockTime) -> Bool {
-  is_away(time_off, minute, now)
-    and not (time_off is some(Break { kind: :rest, stage: :running(ends, _) })
+spec fn is_away_anyway(current: Shift?, minute: Int, now: ClockTime) -> Bool {
+  is_away(current, minute, now)
+    and not (current?.running_rest()?.ends is some(ends)
       and ends > now
       and minute >= minutes_in(2m, now))
 }
 
-spec fn is_least_absence(absence: outlook.Span?, time_off: Break?, now: ClockTime) -> Bool {
+spec fn is_least_absence(absence: outlook.Span?, current: Shift?, now: ClockTime) -> Bool {
   every minute in 0..minutes_in(15m, now) {
     (absence is some(span) and span.from <= minute < span.to)
-      == is_away_anyway(time_off, minute, now)
+      == is_away_anyway(current, minute, now)
   }
 }
 
@@ -26,7 +26,7 @@ pub spec fn has_least_rest(expected: Outlook, planned: Outlook, present: Floor, 
     and planned.absences.size == present.members.size
     and every agent, member in present.members {
       if agent < done {
-        is_least_absence(expected.absences[agent], member.shift.time_off, present.now)
+        is_least_absence(expected.absences[agent], member.shift, present.now)
       } else {
         expected.absences[agent] == planned.absences[agent]
       }
@@ -47,12 +47,14 @@ pub spec fn has_found_rests(
     }
   })
     and (every (ends, agent) in running { end_if_recallable(present, agent) == ends })
-    and every (_, agent) in due { present.members.get(agent)?.shift.time_off?.kind == :rest }
+    and every (_, agent) in due {
+      present.members.get(agent)?.shift.due_break(present.now)?.kind == :rest
+    }
 }
 
 spec fn end_if_recallable(present: Floor, agent: Int) -> Moment? {
   member = try present.members.get(agent)
-  some(Break { kind: :rest, stage: :running(ends, _) }) = member.shift.time_off else return none
+  ends = try member.shift.running_rest()?.ends
   if ends > breaks.earliest_return(present.now) { ends } else { none }
 }
 
@@ -75,7 +77,7 @@ spec fn is_best(
     and present.has_needs(demand, floor.start_of(minute, present.now), needs)
     and best.skills.size == present.members.size
     and every agent, member in present.members {
-      (best.posts[agent] is :away) == is_away_anyway(member.shift.time_off, minute, present.now)
+      (best.posts[agent] is :away) == is_away_anyway(member.shift, minute, present.now)
         and every index: LanguageIndex {
           best.skills[agent][index] == present.can_fill(member, index)
         }
@@ -107,7 +109,7 @@ pub spec fn leave_out(
   now: ClockTime,
 ) -> Bool {
   every minute, each in covers {
-    if is_away(break_of(state, name), minute, now) { each.posts.get(agent) == :away }
+    if is_away(state.shifts.row(name), minute, now) { each.posts.get(agent) == :away }
   }
 }
 
@@ -137,33 +139,32 @@ pub spec fn has_same_agents_and_demand(before: State, after: State) -> Bool {
 // back.
 pub spec fn only_rests_changed(present: Floor, state: State) -> Bool {
   every member in present.members {
-    is_settled_rest(member.shift.time_off, break_of(state, member.name), present.now)
+    is_settled_rest(member.shift, state.shifts.row(member.name), present.now)
       and is_missing(state, member.name, present.now) == member.shift.is_missing(present.now)
   }
 }
 
 pub spec fn only_one_rest_changed(before: State, after: State, name: Name, now: ClockTime) -> Bool {
   has_same_agents_and_demand(before, after)
-    and is_settled_rest(break_of(before, name), break_of(after, name), now)
+    and is_settled_rest(before.shifts.row(name), after.shifts.row(name), now)
     and is_missing(after, name, now) == is_missing(before, name, now)
     and every other: Name {
       other == name or after.shifts.row(other) == before.shifts.row(other)
     }
 }
 
-spec fn is_settled_rest(before: Break?, after: Break?, now: ClockTime) -> Bool {
+spec fn is_settled_rest(before: Shift?, after: Shift?, now: ClockTime) -> Bool {
   if after == before { return true }
 
-  some(Break { kind: :rest, stage: :running(ends, _) }) = after else return false
+  ends = after?.running_rest()?.ends else return false
   ends > now
     and ends.micros() % 60_000_000 == 0
     and minute_of(ends, now) <= minutes_in(15m, now)
     and (limit_of(after) else ends) <= (limit_of(before) else Kind.rest.end_from(now))
-    and match before {
-      some(Break { kind: :rest, stage: :booked(_) }) => true
-      some(Break { kind: :rest, stage: :running(earlier, _) }) =>
+    and match before?.running_rest()?.ends {
+      some(earlier) =>
         earlier > now and minute_of(ends, now) >= min(minutes_in(2m, now), minute_of(earlier, now))
-      else => false
+      none => before?.running is none
     }
 }
 
@@ -187,7 +188,7 @@ pub proof fn rests_fit(
 
   prove every agent, member in present.members {
     every minute in 0..best.size {
-      if not is_away_anyway(member.shift.time_off, minute, present.now) {
+      if not is_away_anyway(member.shift, minute, present.now) {
         can_spare(after, member.name, minute, present.now)
       }
     }
@@ -209,7 +210,7 @@ proof fn is_spared(
   require is_best(best, needs, present, state.demand, minute)
   require actual.skills == best.skills and actual.is_staffed_as(best)
   require every agent, member in present.members {
-    if is_away(break_of(state, member.name), minute, present.now) { actual.posts[agent] is :away }
+    if is_away(state.shifts.row(member.name), minute, present.now) { actual.posts[agent] is :away }
   }
 
   require 0 <= resting < present.members.size and best.posts[resting] is not :away

@@ -2,13 +2,14 @@
 // use. It's about the saved State, and not about how the desk works its answers out.
 part rest_proof
 
-import ./breaks { Break, Kind }
+import ./breaks { Booking, Kind, Running }
 import ./cairo { ClockTime }
 import ./cover { Cover, LanguageIndex, Post }
 import ./demand { Demand }
 import ./floor { Floor }
 import ./names { Name }
 import ./outlook { Outlook }
+import ./shift { Shift }
 import ./state { State }
 
 // If a rest has begun or been made longer, its agent can be spared in every minute that's new.
@@ -37,7 +38,7 @@ pub spec fn running_rests_fit(state: State, now: ClockTime) -> Bool {
 // A rest's limit is the end that it begins with, and can only come forward.
 pub spec fn limits_hold(before: State, after: State, now: ClockTime) -> Bool {
   every name: Name {
-    must_end_by(after, name, limit_of(break_of(before, name)) else Kind.rest.end_from(now))
+    must_end_by(after, name, limit_of(before.shifts.row(name)) else Kind.rest.end_from(now))
   }
 }
 
@@ -47,13 +48,13 @@ pub spec fn is_recalled_for_good(before: State, after: State, name: Name, now: C
 }
 
 spec fn must_end_by(state: State, name: Name, moment: Moment) -> Bool {
-  limit = limit_of(break_of(state, name)) else return true
+  limit = limit_of(state.shifts.row(name)) else return true
   limit <= moment
 }
 
 // A running rest never ends after its limit.
-spec fn limit_of(time_off: Break?) -> Moment? {
-  some(Break { kind: :rest, stage: :running(ends, recall) }) = time_off else return none
+spec fn limit_of(current: Shift?) -> Moment? {
+  Running { ends, recall, .. } = try current?.running_rest()
   max(ends, recall?.latest_end else ends)
 }
 
@@ -61,22 +62,19 @@ spec fn limit_of(time_off: Break?) -> Moment? {
 pub spec fn has_no_new_rest(before: State, after: State) -> Bool {
   every name: Name {
     (if end_of_rest(after, name) is some(ends) { not is_new(before, name, ends) })
-      and if limit_of(break_of(before, name)) is some(limit)
+      and if limit_of(before.shifts.row(name)) is some(limit)
           and after.shifts.row(name) is not none {
             end_of_rest(after, name) is not none and must_end_by(after, name, limit)
           }
   }
 }
 
-spec fn break_of(state: State, name: Name) -> Break? { state.shifts.row(name)?.time_off }
-
 spec fn is_missing(state: State, name: Name, now: ClockTime) -> Bool {
   state.shifts.row(name) is some(shift) and shift.is_missing(now)
 }
 
 spec fn end_of_rest(state: State, name: Name) -> Moment? {
-  some(Break { kind: :rest, stage: :running(ends, _) }) = break_of(state, name) else return none
-  ends
+  state.shifts.row(name)?.running_rest()?.ends
 }
 
 spec fn is_new(before: State, name: Name, ends: Moment) -> Bool {
@@ -114,7 +112,7 @@ spec fn is_possible(
         present.speaks(member, language)
           and not is_missing(state, member.name, present.now)
           and (staying == member.name
-            or not is_away(break_of(state, member.name), minute, present.now))
+            or not is_away(state.shifts.row(member.name), minute, present.now))
       }
     })
     and every index: LanguageIndex {
@@ -129,13 +127,15 @@ spec fn is_possible(
 
 // An agent who's late isn't expected back. A rest that hasn't begun can wait, but a meal or a
 // prayer counts from when it's offered.
-spec fn is_away(time_off: Break?, minute: Int, now: ClockTime) -> Bool {
-  Break { kind, stage } = time_off else return false
-  match stage {
-    :running(ends, _) => ends <= now or minute < minute_of(ends, now)
-    :offered(start, _) | :booked(start) => kind is not :rest
-      and minute_of(start, now) <= minute < minute_of(kind.end_from(max(start, now)), now)
-  }
+spec fn is_away(current: Shift?, minute: Int, now: ClockTime) -> Bool {
+  agent = current else return false
+  (agent.running is some(Running { ends, .. }) and (ends <= now or minute < minute_of(ends, now)))
+    or any booking in agent.planned() {
+      booking.kind is not :rest
+        and minute_of(booking.start, now)
+          <= minute
+          < minute_of(booking.kind.end_from(max(booking.start, now)), now)
+    }
 }
 
 // Minute 0 is the one that's under way.

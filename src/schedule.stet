@@ -1,5 +1,5 @@
 // Decides when breaks are taken.
-import ./breaks { Break, Kind }
+import ./breaks { Booking, Kind }
 import ./cairo { ClockTime }
 import ./cover { Cover }
 import ./floor { Floor }
@@ -25,17 +25,18 @@ pub fn request(edit state: State, name: Name, kind: Kind, now: ClockTime) {
   }
 
   // Asking again for the same kind of break keeps the agent's place.
-  if state.shifts.get(name)?.time_off?.kind == kind { return }
+  if state.shifts.get(name)?.foremost()?.kind == kind { return }
   if state.demand.is_overridden and not kind.is_protected { fail Rejection.override }
 
   state.edit_shift(name, shift => shift.make_way())
   slot = best_slot(state, name, kind, kind.max_wait, now)
   if slot.harm > 0 and not kind.is_protected { fail Rejection.no_room }
 
+  booking = Booking { kind, start: floor.start_of(slot.start, now) }
   if slot.start == 0 {
-    state.edit_shift(name, shift => shift.book(kind, now))
+    state.edit_shift(name, shift => shift.book(booking))
   } else {
-    state.edit_shift(name, shift => shift.offer(kind, floor.start_of(slot.start, now), now))
+    state.edit_shift(name, shift => shift.make_offer(booking, now))
   }
 }
 
@@ -45,9 +46,10 @@ pub fn grant(edit state: State, name: Name, kind: Kind, now: ClockTime) {
   claim protected_rule.all_are_kept(old state, state, now)
   claim protected_rule.all_offers_stand(old state, state, now)
 
-  if state.shifts.get(name)?.open_offer(now) is some(offered)
-      and offered.is_protected
-      and offered != kind {
+  if state.shifts.get(name)?.offer is some(:open(offered, accept_by))
+      and now < accept_by
+      and offered.kind.is_protected
+      and offered.kind != kind {
     fail Rejection.has_offer
   }
 
@@ -62,7 +64,7 @@ pub fn grant(edit state: State, name: Name, kind: Kind, now: ClockTime) {
     fail Rejection.no_room
   }
 
-  state.edit_shift(name, shift => shift.book(kind, now))
+  state.edit_shift(name, shift => shift.book(Booking { kind, start: now }))
 }
 
 fn best_slot(state: State, name: Name, kind: Kind, max_wait: Duration, now: ClockTime) -> Slot {
@@ -83,7 +85,7 @@ fn best_slot(state: State, name: Name, kind: Kind, max_wait: Duration, now: Cloc
 
   // The break goes ahead anyway, and a rest that hasn't begun would wait for it.
   for other, member in present.members {
-    if member.shift.time_off?.kind == :rest and not member.shift.is_on_break() {
+    if member.shift.foremost()?.kind == :rest and not member.shift.is_on_break() {
       expected.absences[other] = none
     }
   }
@@ -103,7 +105,7 @@ pub fn resume(edit state: State, now: ClockTime) {
   for done, name in names {
     invariant rest_rule.has_no_new_rest(old state, state)
     invariant every other: Name {
-      state.shifts.row(other)?.time_off == (old state).shifts.row(other)?.time_off
+      state.shifts.row(other)?.running == (old state).shifts.row(other)?.running
     }
 
     invariant every i in done..names.size {
@@ -158,7 +160,7 @@ pub fn settle_shifts(edit state: State, now: ClockTime) {
       state.end_shift(name, shift.present_until())
     } else if shift.has_lapsed_offer(now) {
       _ = state.shifts.update(name, edited => edited.withdraw_offer())
-    } else if shift.due_break(now) is some(kind) and kind.is_protected {
+    } else if shift.due_break(now) is some(due) and due.kind.is_protected {
       _ = state.shifts.update(name, edited => edited.start_break(now))
     }
   }
@@ -182,16 +184,15 @@ fn settle_rests(edit state: State, now: ClockTime) {
     invariant rest_rule.has_least_rest(expected, planned, present, agent)
     invariant rest_rule.has_found_rests(running, due, present, agent)
 
-    some(Break { kind: :rest, stage }) = member.shift.time_off else continue
-    match stage {
-      :offered(start, _) | :booked(start) => {
-        expected.absences[agent] = none
-        if member.shift.due_break(now) is not none { due.push((start, agent)) }
-      }
-      :running(ends, _) => if ends > earliest_return {
-        expected.absences[agent] = floor.span_of(now, earliest_return, now)
-        running.push((ends, agent))
-      }
+    if member.shift.foremost()?.kind != :rest { continue }
+    if not member.shift.is_on_break() { expected.absences[agent] = none }
+    if member.shift.due_break(now) is some(Booking { kind: :rest, start }) {
+      due.push((start, agent))
+    }
+
+    if member.shift.running_rest() is some(rest) and rest.ends > earliest_return {
+      expected.absences[agent] = floor.span_of(now, earliest_return, now)
+      running.push((rest.ends, agent))
     }
   }
 
@@ -261,8 +262,7 @@ fn keep_or_recall(
     rest_rule.leave_out(covers, agent, name, state, now)
   }
 
-  some(Break { kind: :rest, stage: :running(ends, _) }) =
-    state.shifts.get(name)?.time_off else panic("the agent is on a rest")
+  ends = state.shifts.get(name)?.running_rest()?.ends else panic("the agent is on a rest")
   span = span_in_outlook(breaks.earliest_return(now), ends, now)
   if outlook.keep_away(edit covers, agent, span) is some(needed) {
     _ = state.shifts.update(name, shift => shift.recall(floor.start_of(needed, now)))
@@ -289,7 +289,7 @@ fn give_back(edit state: State, edit covers: [Cover], agent: Size, name: Name, n
 // checked again, and the rest stays booked until the agent can be spared.
 fn start_rest(edit state: State, edit covers: [Cover], agent: Size, name: Name, now: ClockTime) {
   proved require rest_rule.are_outlook_for(covers, agent, now)
-  proved require state.shifts.row(name)?.time_off?.kind == :rest
+  proved require state.shifts.row(name)?.due_break(now)?.kind is not some(:meal | :prayer)
   claim protected_rule.all_are_settled_fairly(old state, state, now)
   claim rest_rule.only_one_rest_changed(old state, state, name, now)
   claim rest_rule.lose_nothing(covers, old covers)

@@ -1,6 +1,6 @@
 // One agent's state, from when they sign in until they sign out.
 import server/store
-import ./breaks { Break, Kind, Recall }
+import ./breaks { Booking, Break, Kind, Offer, Recall, Running }
 import ./cairo { ClockTime }
 import ./rejection { Rejection }
 import ./timesheet { Activity, Timesheet }
@@ -30,13 +30,15 @@ table can_follow(from: Work, to: Work) -> Bool {
 
 pub type Shift {
   pub readonly work: Work,  // It stays ready during a break.
-  pub readonly time_off: Break? = none,
+  pub readonly running: Running? = none,
+  pub readonly offer: Offer? = none,
+  pub readonly bookings: List<Booking> = [],  // those that have yet to start, in no order
   sheet: Timesheet,
   heard_at: Moment,
   awaited_since: Moment? = none,  // when the desk started, if it has yet to hear the terminal
 }
   // Only the agent can end or give up a meal or a prayer that has been granted.
-  claim every method except [give_up_break, come_back] { keeps_protected(old @time_off, @time_off) }
+  claim every method except [give_up_break, come_back] { keeps_protected(old self, self) }
 
   // Only these change what the agent is doing, and each first counts the time up to then.
   claim every method except [report, come_back, start_break] {
@@ -52,33 +54,69 @@ pub spec fn Shift.began_with(self, other: Shift) -> Bool {
 }
 
 // A booked meal or prayer is never put off, and a running one doesn't change at all.
-pub spec fn keeps_protected(before: Break?, after: Break?) -> Bool {
-  Break { kind, stage } = before else return true
-  if kind is :rest or stage is :offered(_, _) { return true }
+pub spec fn keeps_protected(before: Shift, after: Shift) -> Bool {
+  (before.running?.booking.kind is not some(:meal | :prayer) or after.running == before.running)
+    and every promised in before.bookings {
+      promised.kind is :rest
+        or (after.running is some(Running { booking, recall: none, .. })
+          and booking.kind == promised.kind)
+        or any kept in after.bookings {
+          kept.kind == promised.kind and kept.start <= promised.start
+        }
+    }
+}
 
-  kept = after else return false
-  kept.kind == kind and match (stage, kept.stage) {
-    (:booked(promised), :booked(start)) => start <= promised
-    (:booked(_), :running(_, recall)) => recall is none
-    else => kept.stage == stage
+pub Shift is store.Row {
+  version = 2
+
+  fn upgrade(take old: ShiftV1) -> Shift {
+    var running: Running? = none, offer: Offer? = none, bookings = List<Booking>()
+    if old.time_off is some(Break { kind, stage }) {
+      match stage {
+        :offered(start, accept_by) => offer = :open(Booking { kind, start }, accept_by)
+        :booked(start) => {
+          bookings = [Booking { kind, start }]
+          offer = :accepted(Booking { kind, start })
+        }
+
+        // Its booked time wasn't kept, and only serves to tell it from the agent's other breaks.
+        :running(ends, recall) => running = Running {
+          booking: Booking { kind, start: ends - kind.length },
+          ends,
+          recall,
+        }
+      }
+    }
+
+    Shift {
+      work: old.work,
+      running,
+      offer,
+      bookings,
+      sheet: old.sheet,
+      heard_at: old.heard_at,
+      awaited_since: old.awaited_since,
+    }
   }
 }
 
-pub Shift is store.Row
+data ShiftV1 {
+  work: Work,
+  time_off: Break? = none,
+  sheet: Timesheet,
+  heard_at: Moment,
+  awaited_since: Moment? = none,
+}
+
+pub ShiftV1 is store.Row
 
 pub fn Shift.new(now: Moment) -> Shift {
   Shift { work: :ready, sheet: Timesheet(now), heard_at: now }
 }
 
-pub fn Shift.is_on_break(self) -> Bool { @time_off?.stage is some(:running(_, _)) }
+pub fn Shift.is_on_break(self) -> Bool { @running is not none }
 
-fn Shift.activity(self) -> Activity {
-  if @time_off is some(Break { kind, stage: :running(_, _) }) {
-    kind.activity
-  } else {
-    @work.activity
-  }
-}
+fn Shift.activity(self) -> Activity { @running?.booking.kind.activity else @work.activity }
 
 pub fn Shift.timesheet_at(self, now: Moment) -> Timesheet {
   // All the time since the last count goes to what the agent is doing.
@@ -93,16 +131,14 @@ pub fn Shift.timesheet_at(self, now: Moment) -> Timesheet {
   sheet
 }
 
-// The kind of break whose time has come, if the agent is free to take it.
-pub fn Shift.due_break(self, now: Moment) -> Kind? {
-  some(Break { kind, stage: :booked(start) }) = @time_off else return none
-  if start <= now and @work is :ready and not @is_missing(now) { kind } else { none }
+// The break whose time has come, if the agent is free to take it.
+pub fn Shift.due_break(self, now: Moment) -> Booking? {
+  if @is_on_break() or @work is not :ready or @is_missing(now) { return none }
+  breaks.earliest(@bookings.filter(booking => booking.start <= now))
 }
 
 // The last time at which the agent is known to be present. A terminal may sleep through a break.
-pub fn Shift.present_until(self) -> Moment {
-  if @time_off?.stage is some(:running(ends, _)) { max(ends, @heard_at) } else { @heard_at }
-}
+pub fn Shift.present_until(self) -> Moment { max(@running?.ends else @heard_at, @heard_at) }
 
 // The shift ends unless the terminal is heard before then.
 pub fn Shift.deadline(self) -> Moment {
@@ -121,18 +157,30 @@ pub fn Shift.is_ahead_of(self, now: Moment) -> Bool {
 }
 
 pub fn Shift.has_lapsed_offer(self, now: Moment) -> Bool {
-  @time_off?.stage is some(:offered(_, accept_by)) and now >= accept_by
+  @offer is some(:open(_, accept_by)) and now >= accept_by
 }
 
-// The kind of break that's on offer, if it can still be accepted.
-pub fn Shift.open_offer(self, now: Moment) -> Kind? {
-  some(Break { kind, stage: :offered(_, accept_by) }) = @time_off else return none
-  if now < accept_by { kind } else { none }
+pub fn Shift.offered(self) -> Booking? {
+  if @offer is some(:open(booking, _)) { booking } else { none }
+}
+
+// The breaks that are booked or on offer.
+pub fn Shift.planned(self) -> List<Booking> {
+  if @offered() is some(booking) { @bookings + [booking] } else { @bookings }
+}
+
+// The break that the agent's status shows.
+pub fn Shift.foremost(self) -> Booking? {
+  @running?.booking else @offered() else breaks.earliest(@bookings)
+}
+
+pub fn Shift.running_rest(self) -> Running? {
+  if @running?.booking.kind == :rest { @running } else { none }
 }
 
 // The end of a rest that could still be given back, and its recall.
 pub fn Shift.owed_rest(self, now: Moment) -> (Moment, Recall)? {
-  some(Break { kind: :rest, stage: :running(ends, some(recall)) }) = @time_off else return none
+  some(Running { ends, recall: some(recall), .. }) = @running_rest() else return none
   if now < ends < recall.latest_end { (ends, recall) } else { none }
 }
 
@@ -153,15 +201,15 @@ pub fn Shift.report(edit self, work: Work, now: Moment) {
 }
 
 pub fn Shift.accept_offer(edit self, now: Moment) {
-  Break { kind, stage } = @time_off else fail Rejection.no_offer
-  :offered(start, _) = stage else return  // It has been accepted already.
-  if @has_lapsed_offer(now) { fail Rejection.no_offer }
-  @time_off = Break { kind, stage: :booked(start) }
+  if @foremost() is none or @has_lapsed_offer(now) { fail Rejection.no_offer }
+  booking = @offered() else return  // It has been accepted already.
+  @bookings.push(booking)
+  @offer = :accepted(booking)
 }
 
 pub fn Shift.give_up_break(edit self) {
   if @is_on_break() { fail Rejection.on_break }
-  @time_off = none
+  if @offered() is not none { @withdraw_offer() } else { @bookings.clear() }
 }
 
 pub fn Shift.come_back(edit self, now: Moment) {
@@ -169,7 +217,7 @@ pub fn Shift.come_back(edit self, now: Moment) {
 
   if not @is_on_break() { return }
   @sheet = @timesheet_at(now)
-  @time_off = none
+  @running = none
 }
 
 // ## What the desk does
@@ -186,75 +234,74 @@ pub fn Shift.set_back(edit self, now: Moment) {
 
 // Makes way for a new request, by dropping an offer or a rest that hasn't begun.
 pub fn Shift.make_way(edit self) {
-  match @time_off {
-    some(Break { stage: :running(_, _), .. }) => fail Rejection.on_break
-    some(Break { kind, stage: :booked(_) }) if kind.is_protected => fail Rejection.has_booking
-    else => @time_off = none
-  }
+  if @is_on_break() { fail Rejection.on_break }
+  if @bookings.any(booking => booking.kind.is_protected) { fail Rejection.has_booking }
+  @offer = none
+  @bookings.clear()
 }
 
-pub fn Shift.offer(edit self, kind: Kind, start: Moment, now: Moment) {
-  require @time_off is none
+pub fn Shift.make_offer(edit self, booking: Booking, now: Moment) {
+  require not @is_on_break()
 
-  @time_off = Break { kind, stage: :offered(start, breaks.nearest_minute(now + time_to_accept)) }
+  @offer = :open(booking, breaks.nearest_minute(now + time_to_accept))
 }
 
 pub fn Shift.withdraw_offer(edit self) {
-  require @time_off?.stage is some(:offered(_, _))
+  require @offered() is not none
 
-  @time_off = none
+  @offer = :withdrawn
 }
 
-pub fn Shift.book(edit self, kind: Kind, start: Moment) {
-  require @time_off is none
+pub fn Shift.book(edit self, booking: Booking) {
+  require not @is_on_break()
 
-  @time_off = Break { kind, stage: :booked(start) }
+  @bookings.push(booking)
 }
 
 // Returns false if no break of that kind is booked.
 pub fn Shift.bring_forward(edit self, kind: Kind, now: Moment) -> Bool {
-  some(Break { kind: booked, stage: :booked(start) }) = @time_off else return false
-  if booked != kind { return false }
-  @time_off = Break { kind, stage: :booked(min(start, now)) }
+  edit booked = @bookings.first_where(booking => booking.kind == kind) else return false
+  booked.start = min(booked.start, now)
   true
 }
 
 pub fn Shift.start_break(edit self, now: ClockTime) {
-  claim (old @time_off) is some(Break { kind, stage: :booked(_) })
-    and @time_off == Break { kind, stage: :running(kind.end_from(now), none) }
-    and kind.end_from(now) - now > kind.length - 30s
+  claim (old self).due_break(now) is some(booking)
+    and @running == Running { booking, ends: booking.kind.end_from(now) }
+    and booking.kind.end_from(now) - now > booking.kind.length - 30s
   claim not @is_abandoned(now)
   claim @has_counted(old self, now)
 
-  kind = @due_break(now) else panic("only a break that's due is started")
+  booking = @due_break(now) else panic("only a break that's due is started")
   @sheet = @timesheet_at(now)
-  @time_off = Break { kind, stage: :running(kind.end_from(now), none) }
+  @bookings.retain(other => other != booking)
+  @running = Running { booking, ends: booking.kind.end_from(now) }
 }
 
 // Cuts a rest short, unless it would be over by then anyway.
 pub fn Shift.recall(edit self, back_by: Moment) {
-  if @time_off is some(Break { kind: :rest, stage: :running(ends, earlier) }) and back_by < ends {
-    recall = earlier else Recall { original_end: ends, latest_end: ends }
-    @time_off = Break { kind: :rest, stage: :running(back_by, recall) }
+  if @running_rest() is some(rest) and back_by < rest.ends {
+    recall = rest.recall else Recall { original_end: rest.ends, latest_end: rest.ends }
+    @running = Running { ..rest, ends: back_by, recall }
   }
 }
 
 // Lets a recalled rest go on until then, unless it would anyway.
 pub fn Shift.give_back(edit self, until: Moment) {
-  some(Break { kind: :rest, stage: :running(ends, some(recall)) }) = @time_off else return
+  some(Running { booking, ends, recall: some(recall) }) = @running_rest() else return
   if until <= ends { return }
 
   is_whole = until == recall.original_end
-  @time_off = Break { kind: :rest, stage: :running(until, if is_whole { none } else { recall }) }
+  @running = Running { booking, ends: until, recall: if is_whole { none } else { recall } }
 }
 
 // A leader's recall, which is never given back.
 pub fn Shift.cancel_rest(edit self, now: Moment) {
-  kind = @time_off?.kind else fail Rejection.no_rest
+  kind = @foremost()?.kind else fail Rejection.no_rest
   if kind.is_protected { fail Rejection.protected }
-  if @is_on_break() { @recall(breaks.earliest_return(now)) } else { @time_off = none }
+  if @is_on_break() { @recall(breaks.earliest_return(now)) } else { @make_way() }
 
-  if @time_off?.stage is some(:running(ends, some(recall))) {
-    @time_off = Break { kind, stage: :running(ends, Recall { ..recall, latest_end: ends }) }
+  if @running is some(Running { booking, ends, recall: some(recall) }) {
+    @running = Running { booking, ends, recall: Recall { ..recall, latest_end: ends } }
   }
 }

@@ -2,9 +2,10 @@ const noon = Moment.epoch() + 12h
 
 test "a booked break is due once its time has come and the agent is ready" {
   var shift = Shift(noon)
-  shift.book(:prayer, noon + 1m)
+  prayer = Booking { kind: :prayer, start: noon + 1m }
+  shift.book(prayer)
   expect shift.due_break(noon + 59s) is none
-  expect shift.due_break(noon + 1m) == :prayer
+  expect shift.due_break(noon + 1m) == prayer
 
   for work in [Work.call, :wrap] {
     shift.report(work, noon)
@@ -15,7 +16,7 @@ test "a booked break is due once its time has come and the agent is ready" {
 test "a break is counted until the agent is back, and they can't work meanwhile" {
   kind = each(Kind.all)
   var shift = Shift(noon)
-  shift.book(kind, noon)
+  shift.book(Booking { kind, start: noon })
   shift.start_break(noon + 1m)
   expect shift.report(:ready, noon + 2m) fails :on_break
   expect shift.give_up_break() fails :on_break
@@ -30,15 +31,38 @@ test "a break is counted until the agent is back, and they can't work meanwhile"
 test "an offer can be accepted for two minutes" {
   var shift = Shift(noon)
   expect shift.accept_offer(noon) fails :no_offer
-  shift.offer(:meal, noon + 20m, noon)
+  meal = Booking { kind: :meal, start: noon + 20m }
+  shift.make_offer(meal, noon)
   expect shift.accept_offer(noon + 2m) fails :no_offer
 
   shift.accept_offer(noon + 119s)
-  expect shift.time_off == Break { kind: :meal, stage: :booked(noon + 20m) }
+  expect shift.bookings == [meal] and shift.offered() is none
   expect shift.make_way() fails :has_booking
 }
 
 test "a break ends on the nearest minute" {
   expect Kind.rest.end_from(noon + 29s) == noon + 15m
   expect Kind.rest.end_from(noon + 30s) == noon + 16m
+}
+
+fn upgraded(stage: breaks.Stage?) -> Shift {
+  time_off = stage.map(saved => Break { kind: :rest, stage: saved })
+  sheet = Timesheet(noon - 1h)
+  Shift.upgrade(ShiftV1 { work: :call, time_off, sheet, heard_at: noon, awaited_since: noon + 1m })
+}
+
+test "a shift that the first version saved keeps its break, at any stage" {
+  plain = upgraded(none)
+  expect plain
+    == Shift { work: :call, sheet: Timesheet(noon - 1h), heard_at: noon, awaited_since: noon + 1m }
+
+  booking = Booking { kind: :rest, start: noon + 5m }
+  expect upgraded(:offered(noon + 5m, noon + 2m))
+    == Shift { ..plain, offer: :open(booking, noon + 2m) }
+  expect upgraded(:booked(noon + 5m))
+    == Shift { ..plain, offer: :accepted(booking), bookings: [booking] }
+
+  recall = Recall { original_end: noon + 22m, latest_end: noon + 21m }
+  expect upgraded(:running(noon + 20m, recall))
+    == Shift { ..plain, running: Running { booking, ends: noon + 20m, recall } }
 }

@@ -74,7 +74,7 @@ pub fn run(edit state: State, name: Name, command: TerminalCommand, now: ClockTi
 
 // CANCEL gives up a break that hasn't begun, and BACK ends one that has.
 spec fn may_end_break(command: TerminalCommand, current: Shift?) -> Bool {
-  has_begun = current?.time_off?.stage is some(:running(_, _))
+  has_begun = current?.running is not none
   command is :sign_out or if has_begun { command is :back } else { command is :cancel }
 }
 
