@@ -21,6 +21,15 @@ fn Desk.answer(edit self, run: fn(edit State, Moment) -> Text fails Rejection) -
 
 fn shorten_times(reply: Str) -> Text { reply.replace("2027-01-07T", "").replace("+02:00", "") }
 
+// A terminal's line may give a time of that day as "09:30".
+fn expand_times(line: Str) -> Text {
+  line.split(' ')
+    .map(word => {
+      if word.size == 5 and word[2] == ':' { "2027-01-07T{word}:00+02:00" } else { "{word}" }
+    })
+    .join(" ")
+}
+
 pub fn Desk.leader(edit self, line: Str) -> Text {
   @answer((state, now) => match protocol.parse_leader_request(line, now) {
     :query(query) => reports.run(state, query, now)
@@ -30,8 +39,12 @@ pub fn Desk.leader(edit self, line: Str) -> Text {
 
 pub fn Desk.agent(edit self, name: Name, line: Str) -> Text {
   @answer(
-    (state, now) => terminal.run(edit state, name, protocol.parse_terminal_command(line), now)
-      .text()
+    (state, now) => terminal.run(
+      edit state,
+      name,
+      protocol.parse_terminal_command(expand_times(line)),
+      now,
+    ).text()
   )
 }
 

@@ -33,6 +33,7 @@ claim never uses reports.run except [talk.answer_leader]
 claim never uses terminal.run except [talk.answer_terminal]
 claim never uses schedule.resume except [startup.save]
 claim never uses Shift.give_up_break except [terminal.run]
+claim never uses Shift.give_up_booking except [terminal.run]
 claim never uses Shift.come_back except [terminal.run]
 claim never uses State.end_shift except [terminal.run, leader.run, schedule.settle]
 

@@ -11,6 +11,16 @@ import ./shift { Work }
 // A connection's first line.
 pub type Greeting = leader(token: Text) | agent(name: Name, token: Text)
 
+// A terminal's `now` is read when its command is run, which may be in the next minute.
+pub type Minute = now | at(Moment)
+
+pub fn Minute.moment(self, now: Moment) -> Moment {
+  match self {
+    :now => now.round_down(1m)
+    :at(moment) => moment
+  }
+}
+
 pub type TerminalCommand =
   | sign_in
   | sign_out
@@ -18,9 +28,11 @@ pub type TerminalCommand =
   | request(Kind)
   | accept
   | cancel
+  | cancel_booking(kind: Kind, start: Minute)
   | back
   | status
   | times
+  | plan
 
 pub type LeaderRequest = query(Query) | command(LeaderCommand)
 
@@ -28,6 +40,7 @@ pub type Query =
   | agents
   | mode
   | floor
+  | plan
   | times(Name)
   | forecasts(Language)
   | shortfalls(from: Moment, to: Moment)
@@ -64,9 +77,11 @@ pub fn parse_terminal_command(line: [u8]) -> TerminalCommand {
     ["REQUEST", kind] => :request(parse_kind(kind))
     ["ACCEPT"] => :accept
     ["CANCEL"] => :cancel
+    ["CANCEL", kind, start] => :cancel_booking(parse_kind(kind), parse_minute(start))
     ["BACK"] => :back
     ["STATUS"] => :status
     ["TIMES"] => :times
+    ["PLAN"] => :plan
     [word, ..] if is_terminal_word(word) => fail Rejection.args
     else => fail Rejection.unknown
   }
@@ -74,7 +89,7 @@ pub fn parse_terminal_command(line: [u8]) -> TerminalCommand {
 
 fn is_terminal_word(word: Str) -> Bool {
   word is "SIGNIN" | "SIGNOUT" | "STATE" | "REQUEST" | "ACCEPT" | "CANCEL" | "BACK" | "STATUS"
-    | "TIMES"
+    | "TIMES" | "PLAN"
 }
 
 pub fn parse_leader_request(line: [u8], now: Moment) -> LeaderRequest {
@@ -87,12 +102,17 @@ pub fn parse_leader_request(line: [u8], now: Moment) -> LeaderRequest {
     ["REMOVE", name] => :command(:remove(parse_name(name)))
     ["AGENTS"] => :query(:agents)
     ["FLOOR"] => :query(:floor)
+    ["PLAN"] => :query(:plan)
     ["TIMES", name] => :query(:times(parse_name(name)))
     ["FORECAST", language, start, ..] => :command(
-      :set_forecast(parse_language(language), parse_minute(start, now), parse_forecast(words[3..]))
+      :set_forecast(
+        parse_language(language),
+        parse_minute(start).moment(now),
+        parse_forecast(words[3..]),
+      )
     )
     ["UNFORECAST", language, start] =>
-      :command(:remove_forecast(parse_language(language), parse_minute(start, now)))
+      :command(:remove_forecast(parse_language(language), parse_minute(start).moment(now)))
     ["FORECASTS", language] => :query(:forecasts(parse_language(language)))
     ["REPORT", ..] => :query(parse_report(words[1..], now))
     ["OVERRIDE"] => :query(:mode)
@@ -109,7 +129,7 @@ pub fn parse_leader_request(line: [u8], now: Moment) -> LeaderRequest {
 
 fn is_leader_word(word: Str) -> Bool {
   word is "ENROLL" | "SPEAKS" | "TOKEN" | "REMOVE" | "AGENTS" | "TIMES" | "FORECAST" | "UNFORECAST"
-    | "FORECASTS" | "FLOOR" | "OVERRIDE" | "REQUIRE" | "GRANT" | "RECALL"
+    | "FORECASTS" | "FLOOR" | "PLAN" | "OVERRIDE" | "REQUIRE" | "GRANT" | "RECALL"
 }
 
 fn words_of(line: [u8]) -> List<Str> { (line.utf8() else fail Rejection.unknown).words().list() }
@@ -131,11 +151,11 @@ fn parse_languages(word: Str) -> Languages {
   Languages.of(languages) else fail Rejection.bad_languages
 }
 
-fn parse_minute(word: Str, now: Moment) -> Moment {
-  if word == "now" { return now.round_down(1m) }
+fn parse_minute(word: Str) -> Minute {
+  if word == "now" { return :now }
   moment = cairo.parse(word) else fail Rejection.bad_time
   if moment != moment.round_down(1m) { fail Rejection.bad_time }
-  moment
+  :at(moment)
 }
 
 fn parse_number(word: Str) -> Int { word.parse_digits(10) else fail Rejection.bad_number }
@@ -168,7 +188,7 @@ fn parse_report(words: [Str], now: Moment) -> Query {
   (from, to) = match words {
     [] => whole_day(cairo.date_at(now))
     [day] => whole_day(time.Date.parse(day) else fail Rejection.bad_period)
-    [start, end] => (parse_minute(start, now), parse_minute(end, now))
+    [start, end] => (parse_minute(start).moment(now), parse_minute(end).moment(now))
     else => fail Rejection.args
   }
 

@@ -20,6 +20,7 @@ pub table Rejection | ends_connection: Bool | message: Str {
   has_booking       | false                 | "a meal or a prayer is already booked"
   has_offer         | false                 | "the agent has a meal or a prayer on offer"
   no_offer          | false                 | "there's no offer to accept, or it has lapsed"
+  no_booking        | false                 | "no break of that kind is booked for that minute"
   no_room           | false                 | "the agent can't be spared for a rest"
   override          | false                 | "leaders are granting rests by hand"
   no_override       | false                 | "that needs override mode"

@@ -16,6 +16,7 @@ pub fn run(state: State, query: Query, now: Moment) -> Text {
     :agents => agents(state, now)
     :mode => "OK {on_or_off(state.demand.is_overridden)}"
     :floor => staffing(state, now)
+    :plan => plan(state, state.shifts.all().keys())
     :times(name) => times(state, name, now)
     :forecasts(language) => forecasts(state, language)
     :shortfalls(from, to) =>
@@ -52,6 +53,17 @@ fn status_of_break(shift: Shift, booking: Booking) -> Text {
   } else {
     "{shift.work.name} booked {terms}"
   }
+}
+
+// Lists the bookings that these agents have waiting.
+pub fn plan(state: State, names: [Name]) -> Text {
+  var rows = List<(Moment, Str, Str)>()
+  for name in names {
+    shift = state.shifts.get(name) else continue
+    for booking in shift.bookings { rows.push((booking.start, name, booking.kind.name)) }
+  }
+
+  listing(rows.sorted().map(((start, name, kind)) => "{cairo.format(start)} {name} {kind}"))
 }
 
 fn staffing(state: State, now: Moment) -> Text {

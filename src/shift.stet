@@ -38,7 +38,9 @@ pub type Shift {
   awaited_since: Moment? = none,  // when the desk started, if it has yet to hear the terminal
 }
   // Only the agent can end or give up a meal or a prayer that has been granted.
-  claim every method except [give_up_break, come_back] { keeps_protected(old self, self) }
+  claim every method except [give_up_break, give_up_booking, come_back] {
+    keeps_protected(old self, self)
+  }
 
   // Only these change what the agent is doing, and each first counts the time up to then.
   claim every method except [report, come_back, start_break] {
@@ -210,6 +212,12 @@ pub fn Shift.accept_offer(edit self, now: Moment) {
 pub fn Shift.give_up_break(edit self) {
   if @is_on_break() { fail Rejection.on_break }
   if @offered() is not none { @withdraw_offer() } else { @bookings.clear() }
+}
+
+pub fn Shift.give_up_booking(edit self, kind: Kind, minute: Moment) {
+  booking = @bookings.first_where(each => each.kind == kind and each.start.round_down(1m) == minute)
+    else fail Rejection.no_booking
+  @bookings.retain(other => other != booking)
 }
 
 pub fn Shift.come_back(edit self, now: Moment) {

@@ -61,21 +61,25 @@ pub fn run(edit state: State, name: Name, command: TerminalCommand, now: ClockTi
     :request(kind) => schedule.request(edit state, name, kind, now)
     :accept => state.edit_shift(name, shift => shift.accept_offer(now))
     :cancel => state.edit_shift(name, shift => shift.give_up_break())
+    :cancel_booking(kind, start) =>
+      state.edit_shift(name, shift => shift.give_up_booking(kind, start.moment(now)))
     :back => state.edit_shift(name, shift => shift.come_back(now))
-    :status | :times => {}
+    :status | :times | :plan => {}
   }
 
   is_break_due = state.shifts.get(name)?.due_break(now) is not none
   if is_unsettled or is_break_due or changes_staffing(command) { schedule.settle(edit state, now) }
 
   if command is :times { return :listing(reports.times(state, name, now)) }
+  if command is :plan { return :listing(reports.plan(state, [name])) }
   :status(reports.status(state, name))
 }
 
 // CANCEL gives up a break that hasn't begun, and BACK ends one that has.
 spec fn may_end_break(command: TerminalCommand, current: Shift?) -> Bool {
   has_begun = current?.running is not none
-  command is :sign_out or if has_begun { command is :back } else { command is :cancel }
+  command is :sign_out
+    or if has_begun { command is :back } else { command is :cancel | :cancel_booking(_, _) }
 }
 
 // Returns whether staffing has changed, as it has if the agent was missing, or if the timer was
@@ -101,6 +105,6 @@ fn hear(edit state: State, name: Name, now: ClockTime) -> Bool {
 
 // Settling looks at the whole floor, so the commonest commands skip it.
 table changes_staffing(command: TerminalCommand) -> Bool {
-  :report(_) or :status or :times => false
-  _                               => true
+  :report(_) or :status or :times or :plan => false
+  _                                        => true
 }

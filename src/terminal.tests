@@ -103,3 +103,38 @@ test "no reply depends on a token, and a terminal's don't depend on a colleague'
     expect first.leader(line) == second.leader(line)
   }
 }
+
+test "PLAN lists the waiting bookings by time and name, and a terminal sees only its own" {
+  var desk = arabic_desk(["amr", "dina", "omar", "sara"], 0)
+  expect desk.agent("sara", "REQUEST meal") == "OK break meal until=09:30:00"
+  for (name, kind, delay) in [("omar", "meal", 20s), ("dina", "prayer", 0s), ("amr", "rest", 0s)] {
+    for line in ["STATE call", "REQUEST {kind}"] { _ = desk.agent(name, line) }
+    desk.wait(delay)
+  }
+
+  expect desk.leader("PLAN") == "OK 3\n09:00:00 omar meal\n09:00:20 amr rest\n09:00:20 dina prayer"
+  expect desk.agent("dina", "PLAN") == "OK 1\n09:00:20 dina prayer"
+  expect desk.agent("dina", "SIGNOUT") == "OK out"
+  for name in ["dina", "sara"] { expect desk.agent(name, "PLAN") == "OK 0" }
+  expect desk.agent("dina", "PLAN amr") == "ERR args" and desk.leader("PLAN amr") == "ERR args"
+}
+
+test "a booking is canceled by its kind and its minute, even once it's overdue" {
+  var desk = arabic_desk(["amr"], 0)
+  desk.wait(20s)
+  for line in ["STATE call", "REQUEST meal"] { _ = desk.agent("amr", line) }
+  desk.wait(1m)
+  for (line, reply) in [
+    ("CANCEL meal", "ERR args"),
+    ("CANCEL lunch 09:00", "ERR args"),
+    ("CANCEL meal 2027-01-07T09:00:20+02:00", "ERR bad_time"),
+    ("CANCEL rest 09:00", "ERR no_booking"),
+    ("CANCEL meal now", "ERR no_booking"),
+    ("CANCEL meal 09:00", "OK call"),
+    ("CANCEL meal 09:00", "ERR no_booking"),
+    ("SIGNOUT", "OK out"),
+    ("CANCEL meal 09:00", "ERR signed_out"),
+  ] {
+    expect desk.agent("amr", line) == reply
+  }
+}
