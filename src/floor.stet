@@ -1,4 +1,5 @@
 // The agents who are signed in and the languages in demand, numbered as cover.stet needs them.
+import ./breaks { Booking }
 import ./cairo { ClockTime }
 import ./cover { Cover, LanguageIndex, LanguageSet, Needs }
 import ./demand { Demand }
@@ -164,10 +165,11 @@ pub fn span_of(from: Moment, to: Moment, now: ClockTime) -> Span {
   Span { from: minute_of(from, now), to: minute_of(to, now) }
 }
 
+// It leaves out the rests that haven't begun.
 pub fn Floor.outlook(self, demand: Demand, until: Moment) -> Outlook {
   claim result.skills.size == @members.size and result.absences.size == @members.size
   claim every agent, member in @members {
-    result.absences[agent] == @absence_of(member)
+    result.absences[agent] == firm_absences(member.shift, @now)
       and every index: LanguageIndex { result.skills[agent][index] == @can_fill(member, index) }
   }
 
@@ -176,7 +178,7 @@ pub fn Floor.outlook(self, demand: Demand, until: Moment) -> Outlook {
 
   Outlook {
     skills: @members.map(member => @skills_of(member)),
-    absences: @members.map(member => @absence_of(member)),
+    absences: @members.map(member => firm_absences(member.shift, @now)),
     needs: List.filled_by(
       minute_of(until, @now),
       minute => @needs_at(demand, start_of(minute, @now)),
@@ -184,12 +186,29 @@ pub fn Floor.outlook(self, demand: Demand, until: Moment) -> Outlook {
   }
 }
 
-pub fn Floor.absence_of(self, member: Member) -> Span? {
-  if member.shift.running is some(running) {
-    return span_of(@now, running.expected_end(@now), @now)
+// When the agent is expected to be away on their running break, and on their meals and prayers.
+pub fn firm_absences(shift: Shift, now: ClockTime) -> List<Span> {
+  back_at = shift.running?.expected_end(now) else now
+  var spans = protected_absences(shift.planned(), back_at, now)
+  if shift.is_on_break() { spans.push(span_of(now, back_at, now)) }
+  spans
+}
+
+// A meal or a prayer that an earlier break holds up is expected to follow straight after it.
+pub fn protected_absences(planned: [Booking], free_at: Moment, now: ClockTime) -> List<Span> {
+  var spans = List<Span>(), back_at = free_at
+  for booking in planned.filter(each => each.kind.is_protected).sorted_by(each => each.start) {
+    back_at = booking.kind.end_from(max(booking.start, back_at))
+    spans.push(span_of(max(booking.start, now), back_at, now))
   }
 
-  booking = try member.shift.foremost()
-  start = max(booking.start, @now)
-  span_of(start, booking.kind.end_from(start), @now)
+  spans
+}
+
+// A rest that's overdue holds the next 15 minutes, whatever it's waiting for.
+pub fn rest_absences(planned: [Booking], now: ClockTime) -> List<Span> {
+  planned.filter(booking => not booking.kind.is_protected).map(rest => {
+    start = max(rest.start, now)
+    span_of(start, rest.kind.end_from(start), now)
+  })
 }

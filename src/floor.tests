@@ -28,3 +28,17 @@ test "the first language in the alphabet gets an agent, even if only a leader re
   for line in ["OVERRIDE on", "REQUIRE de 1"] { expect desk.leader(line) == "OK" }
   expect desk.leader("FLOOR") == "OK 2\nde required=1 staffed=1\nen required=1 staffed=0"
 }
+
+test "a meal or a prayer follows the break that holds it up, but a waiting rest holds up nothing" {
+  now = Desk {}.now
+  planned = [
+    Booking { kind: :prayer, start: now + 1h },
+    Booking { kind: :meal, start: now + 5m },
+    Booking { kind: :rest, start: now - 9m },
+    Booking { kind: :prayer, start: now - 5m },
+  ]
+  expect protected_absences(planned, now, now)
+    == [Span { from: 0, to: 10 }, Span { from: 5, to: 40 }, Span { from: 60, to: 70 }]
+  expect protected_absences(planned, now + 25m, now).map(span => span.to) == [35, 65, 75]
+  expect rest_absences(planned, now) == [Span { from: 0, to: 15 }]
+}

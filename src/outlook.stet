@@ -7,14 +7,18 @@ import ./pool
 // The minutes from `from` up to `to`, not including `to`.
 pub data Span { from: Int, to: Int }
 
+pub fn is_during(spans: [Span], minute: Int) -> Bool {
+  spans.any(span => span.from <= minute < span.to)
+}
+
 pub data Outlook {
-  skills: List<LanguageSet>,  // for each agent
-  absences: List<Span?>,      // for each agent
-  needs: List<Needs>,         // for each minute
+  skills: List<LanguageSet>,   // for each agent
+  absences: List<List<Span>>,  // for each agent
+  needs: List<Needs>,          // for each minute
 }
 
 fn Outlook.away_in(self, minute: Int) -> List<Bool> {
-  @absences.map(absence => absence is some(span) and span.from <= minute < span.to)
+  @absences.map(spans => is_during(spans, minute))
 }
 
 // The Cover makes the best use of just the agents who are at work in that minute.
@@ -23,8 +27,8 @@ pub spec fn Outlook.is_covered_by(self, cover: Cover, minute: Int) -> Bool {
     and @absences.size == @skills.size
     and @needs.get(minute) is some(needs)
     and cover.is_best_for(needs)
-    and every agent, absence in @absences {
-      (cover.posts[agent] is :away) == (absence is some(span) and span.from <= minute < span.to)
+    and every agent, spans in @absences {
+      (cover.posts[agent] is :away) == is_during(spans, minute)
     }
 }
 

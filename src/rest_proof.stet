@@ -11,10 +11,9 @@ spec fn is_away_anyway(current: Shift?, minute: Int, now: ClockTime) -> Bool {
       and minute >= minutes_in(2m, now))
 }
 
-spec fn is_least_absence(absence: outlook.Span?, current: Shift?, now: ClockTime) -> Bool {
+spec fn is_least_absence(spans: [outlook.Span], current: Shift?, now: ClockTime) -> Bool {
   every minute in 0..minutes_in(15m, now) {
-    (absence is some(span) and span.from <= minute < span.to)
-      == is_away_anyway(current, minute, now)
+    outlook.is_during(spans, minute) == is_away_anyway(current, minute, now)
   }
 }
 

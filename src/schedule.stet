@@ -79,18 +79,20 @@ fn best_slot(state: State, name: Name, kind: Kind, max_wait: Duration, now: Cloc
   present = Floor(state, now)
   agent =
     present.members.find_where(member => member.name == name) else panic("the agent is signed in")
-  var expected = present.outlook(state.demand, kind.end_from(now + max_wait))
-  slot = expected.best_slot(agent, spans)
-  if slot.harm == 0 or not kind.is_protected { return slot }
-
-  // The break goes ahead anyway, and a rest that hasn't begun would wait for it.
+  var firm = present.outlook(state.demand, kind.end_from(now + max_wait))
+  firm.absences[agent].clear()
+  var with_rests = copy firm
   for other, member in present.members {
-    if member.shift.foremost()?.kind == :rest and not member.shift.is_on_break() {
-      expected.absences[other] = none
+    if other != agent {
+      with_rests.absences[other] += floor.rest_absences(member.shift.planned(), now)
     }
   }
 
-  expected.best_slot(agent, spans)
+  slot = with_rests.best_slot(agent, spans)
+  if slot.harm == 0 or not kind.is_protected { return slot }
+
+  // The break goes ahead anyway, and a rest that hasn't begun would wait for it.
+  firm.best_slot(agent, spans)
 }
 
 // Gives the terminals time to reconnect as the desk starts, and settles it.
@@ -184,14 +186,14 @@ fn settle_rests(edit state: State, now: ClockTime) {
     invariant rest_rule.has_least_rest(expected, planned, present, agent)
     invariant rest_rule.has_found_rests(running, due, present, agent)
 
-    if member.shift.foremost()?.kind != :rest { continue }
-    if not member.shift.is_on_break() { expected.absences[agent] = none }
     if member.shift.due_break(now) is some(Booking { kind: :rest, start }) {
       due.push((start, agent))
     }
 
     if member.shift.running_rest() is some(rest) and rest.ends > earliest_return {
-      expected.absences[agent] = floor.span_of(now, earliest_return, now)
+      var recalled = copy member.shift
+      recalled.recall(earliest_return)
+      expected.absences[agent] = floor.firm_absences(recalled, now)
       running.push((rest.ends, agent))
     }
   }
