@@ -8,9 +8,27 @@ import ./names { Name }
 const languages: [Str; 3] = ["ar", "en", "fr"]
 const team: [Str; 7] = ["ar", "ar", "ar,en", "en", "en,fr", "fr,ar,en", "fr"]
 
-// One row of AGENTS. `time` is when the break is booked for, or when it ends.
-// An agent is missing if they've been silent for five minutes, and not heard since a restart.
-data Seen { speaks: Text, counts: Text, status: Text, time: Moment?, is_missing: Bool = false }
+// A break that's booked or on offer.
+data Planned { start: Moment, kind: Text }
+
+fn length_of(kind: Str) -> Duration {
+  match kind {
+    "meal" => 30m
+    "rest" => 15m
+    else => 10m
+  }
+}
+
+// An agent's rows of AGENTS and PLAN.
+data Seen {
+  speaks: Text,
+  counts: Text,
+  status: Text,
+  time: Moment?,  // when the running break ends
+  bookings: List<Planned> = [],
+  offer: (Planned, Moment)? = none,  // and when it lapses
+  is_missing: Bool = false,          // silent for five minutes, and not heard since a restart
+}
 
 fn field(row: Str, name: Str) -> Str? {
   row.words().filter_map(word => word.strip_prefix("{name}=")).first()
@@ -25,8 +43,17 @@ fn time_field(row: Str, name: Str) -> Moment? {
   time.parse("2027-01-07T{clock}+02:00")
 }
 
+fn offer_in(status: Str) -> (Planned, Moment)? {
+  accept_by = try time_field(status, "accept_by")
+  (Planned { start: try time_field(status, "at"), kind: try status.words().get(2) }, accept_by)
+}
+
 fn rows(edit desk: Desk, query: Str) -> List<Text> {
   desk.leader(query).lines()[1..].map(row => "{row}")
+}
+
+fn number_of(name: Str) -> Int {
+  name.trim_prefix("a").to_int() else panic("each name has a number")
 }
 
 // An agent who has been removed is out, and speaks nothing.
@@ -34,13 +61,20 @@ fn look(edit desk: Desk) -> List<Seen> {
   var seen = List.filled(team.size, Seen { speaks: "none", counts: "", status: "out", time: none })
   for row in rows(edit desk, "AGENTS") {
     words = row.words().list()
-    agent = words[0].trim_prefix("a").to_int() else panic("each name has a number")
-    seen[agent] = Seen {
+    status = words[3..].join(" ")
+    seen[number_of(words[0])] = Seen {
       speaks: words[1],
       counts: words[2].trim_prefix("counts="),
-      status: words[3..].join(" "),
-      time: time_field(row, "at") else time_field(row, "until"),
+      status,
+      time: time_field(row, "until"),
+      offer: offer_in(status),
     }
+  }
+
+  for row in rows(edit desk, "PLAN") {
+    [clock, name, kind] = row.words().list()[..] else panic("a row of PLAN has three words")
+    start = time.parse("2027-01-07T{clock}+02:00") else panic("the booking is for the same day")
+    seen[number_of(name)].bookings.push(Planned { start, kind })
   }
 
   seen
@@ -49,7 +83,7 @@ fn look(edit desk: Desk) -> List<Seen> {
 fn Seen.is_enrolled(self) -> Bool { @speaks != "none" }
 fn Seen.is_on_break(self) -> Bool { @status.starts_with("break") }
 fn Seen.is_resting(self) -> Bool { @status.starts_with("break rest") }
-fn Seen.has_rest_to_come(self) -> Bool { @status.contains(" rest ") and not @is_on_break() }
+fn Seen.has_rest_to_come(self) -> Bool { @planned().any(each => each.kind == "rest") }
 fn Seen.is_at_work(self) -> Bool { @status != "out" and not @is_on_break() and not @is_missing }
 fn Seen.is_after(self, moment: Moment) -> Bool { @time is some(own) and own > moment }
 fn Seen.end(self) -> Moment { @time else panic("the agent is on a break") }
@@ -60,21 +94,50 @@ fn Seen.activity(self) -> Str {
 
 fn end_of_break(start: Moment, length: Duration) -> Moment { (start + length + 30s).round_down(1m) }
 
-// Whether the agent can be counted on in the minute that begins then. A rest that hasn't begun can
-// wait, but a meal or a prayer can't. One who's late is expected in 15 minutes.
-fn Seen.is_expected(self, minute: Moment, now: Moment) -> Bool {
-  if @is_missing { return false }
+fn Seen.planned(self) -> List<Planned> {
+  if @offer is some((offered, _)) { @bookings + [offered] } else { @bookings }
+}
 
-  own = @time else return @is_at_work()
-  if @is_on_break() {
-    return minute >= if now < own { own } else { end_of_break(now, 15m) }
+// Whether the agent's meals and prayers, taken one after another, reach into that time.
+fn Seen.has_protected_in(self, from: Moment, to: Moment, now: Moment) -> Bool {
+  var end = @back_at(now)
+  for each in @planned().sorted_by(planned => planned.start) {
+    if each.kind == "rest" { continue }
+    start = max(each.start, end)
+    end = end_of_break(start, length_of(each.kind))
+    if start < to and from < end { return true }
   }
 
-  if @has_rest_to_come() { return true }
+  false
+}
 
-  start = max(own, now)
-  length = if @status.contains(" meal ") { 30m } else { 10m }
-  minute + 1m <= start or end_of_break(start, length) <= minute
+// One who's late is expected in 15 minutes.
+fn Seen.back_at(self, now: Moment) -> Moment {
+  end = @time else return now
+  if now < end { end } else { end_of_break(now, 15m) }
+}
+
+// The booking that starts next, unless it's a rest for which the agent can't be spared.
+fn Seen.first_due(self, now: Moment) -> Planned? {
+  if not @status.starts_with("ready") or @is_missing { return none }
+
+  first = try @bookings
+    .filter(each => each.start <= now)
+    .min_by(each => (each.kind == "rest", each.start))
+  if first.kind == "rest" and @has_protected_in(now, end_of_break(now, 15m), now) {
+    none
+  } else {
+    first
+  }
+}
+
+// Whether the agent can be counted on in the minute that begins then. A rest that hasn't begun can
+// wait, but a meal or a prayer can't.
+fn Seen.is_expected(self, minute: Moment, now: Moment) -> Bool {
+  @status != "out"
+    and not @is_missing
+    and (not @is_on_break() or minute >= @back_at(now))
+    and not @has_protected_in(minute, minute + 1m, now)
 }
 
 // The fewest places that these agents must leave empty, by Hall's theorem.
@@ -134,6 +197,12 @@ fn Day.check(edit self, excused: Int? = none) {
   before = replace(edit @seen, look(edit @desk))
   for agent, was in before {
     if @seen[agent].status == "out" { continue }
+
+    // A running break hides the offer.
+    if @seen[agent].is_on_break() and was.offer is some((_, accept_by)) and @desk.now < accept_by {
+      @seen[agent].offer = was.offer
+    }
+
     @seen[agent].is_missing = @is_missing(agent, was)
     if @seen[agent].is_missing {
       expect @seen[agent].activity() == was.activity()
@@ -146,13 +215,13 @@ fn Day.check(edit self, excused: Int? = none) {
   @check_ends_of_rests(before)
   @check_counts()
   for agent in 0..team.size {
-    @check_start_of_rest(agent, before[agent])
+    @check_start_of_break(agent, before[agent])
     if excused == agent { continue }
 
     if before[agent].status != "out" and @seen[agent].status == "out" {
       @check_silent_sign_out(agent, before[agent])
     } else {
-      check_protected(before[agent], @seen[agent], @desk.now)
+      check_protected(before[agent], @seen[agent])
     }
   }
 }
@@ -175,19 +244,21 @@ fn Day.does_rest_fit(self, agent: Int) -> Bool {
   true
 }
 
-// If the clock has been set back, a ready agent's break can fall due between the timer's turns.
-fn waits_for_timer(before: Seen, after: Seen, now: Moment) -> Bool {
-  after.status == before.status and after.is_after(now.round_down(1m))
-}
+// A break starts at its full length, and a rest only if it fits. No other break that's due waits.
+fn Day.check_start_of_break(self, agent: Int, before: Seen) {
+  (seen, now) = (@seen[agent], @desk.now)
+  if seen.is_on_break() and not before.is_on_break() {
+    expect seen.time == end_of_break(now, length_of(seen.activity()))
+    if seen.is_resting() {
+      expect @does_rest_fit(agent)
+      expect seen.planned().all(each => each.kind == "rest" or each.start >= seen.end())
+    }
+  }
 
-// A rest starts only if it fits, and one that's due waits only if it doesn't.
-fn Day.check_start_of_rest(self, agent: Int, before: Seen) {
-  seen = @seen[agent]
-  if seen.is_resting() and not before.is_resting() { expect @does_rest_fit(agent) }
-  if seen.status.starts_with("ready booked rest")
-      and not seen.is_after(@desk.now)
-      and not seen.is_missing {
-    expect waits_for_timer(before, seen, @desk.now) or not @does_rest_fit(agent)
+  if seen.first_due(now) is some(due) {
+    // If the clock has been set back, a ready agent's break can fall due between the timer's turns.
+    waits_for_timer = seen.status == before.status and due.start > now.round_down(1m)
+    expect waits_for_timer or (due.kind == "rest" and not @does_rest_fit(agent))
   }
 }
 
@@ -280,21 +351,11 @@ fn Day.check_ends_of_rests(edit self, before: [Seen]) {
   }
 }
 
-fn check_protected(before: Seen, after: Seen, now: Moment) {
-  for (kind, length) in [("meal", 30m), ("prayer", 10m)] {
-    if before.status.starts_with("break {kind}") { expect after.status == before.status }
-    if after.status.starts_with("ready booked {kind}") and not after.is_missing {
-      expect after.is_after(now) or waits_for_timer(before, after, now)
-    }
-
-    if after.status.starts_with("break {kind}") and not before.is_on_break() {
-      expect after.time == end_of_break(now, length)
-    }
-
-    if before.status.contains("booked {kind}") and not after.status.starts_with("break {kind}") {
-      expect after.status.contains("booked {kind}")
-      expect before.time is some(promised) and not after.is_after(promised)
-    }
+fn check_protected(before: Seen, after: Seen) {
+  if before.is_on_break() and not before.is_resting() { expect after.status == before.status }
+  for promised in before.bookings {
+    if promised.kind == "rest" or after.activity() == promised.kind { continue }
+    expect after.bookings.any(kept => kept.kind == promised.kind and kept.start <= promised.start)
   }
 }
 
@@ -423,7 +484,16 @@ fn Day.act_as_agent(edit self, agent: Int, line: Str) {
     }
   }
 
+  if (line.starts_with("REQUEST ") or line == "ACCEPT") and reply.starts_with("OK ") {
+    @seen[agent].offer = offer_in(reply.trim_prefix("OK "))
+  }
+
   if reply.starts_with("OK ") and reply != "OK out" { @terminals[agent].restarted_at = none }
+  if line == "BACK" and @seen[agent].is_on_break() {
+    @seen[agent] = Seen { ..@seen[agent], status: "ready", time: none }
+    @running.swap_remove(agent)
+  }
+
   @check(excused: if line is "SIGNOUT" | "CANCEL" | "BACK" { agent } else { none })
   if reply.starts_with("OK ") { @terminals[agent].heard_at = @desk.now }
 }
@@ -503,7 +573,10 @@ fn Day.take_leaders_step(edit self, edit rng: random.Rng) {
     else => match rng.below(4) {
       0 => @recall(agent)
       kind => {
-        _ = @desk.leader("GRANT a{agent} {["rest", "meal", "prayer"][kind - 1]}")
+        if @desk.leader("GRANT a{agent} {["rest", "meal", "prayer"][kind - 1]}") == "OK" {
+          @seen[agent].offer = none
+        }
+
         @check()
       }
     }
