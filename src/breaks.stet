@@ -18,6 +18,15 @@ pub type Offer = open(booking: Booking, accept_by: Moment) | accepted(booking: B
 
 pub data Running { booking: Booking, ends: Moment, recall: Recall? = none }
 
+// The first and the last minute in which a break may start.
+pub data Window { from: Moment, to: Moment }
+
+pub fn Window.from_now(length: Duration, now: Moment) -> Window {
+  Window { from: now.round_down(1m), to: now.round_down(1m) + length }
+}
+
+pub fn Window.has(self, moment: Moment) -> Bool { @from <= moment.round_down(1m) <= @to }
+
 // A rest has this for as long as it's shorter than it began.
 pub data Recall {
   original_end: Moment,

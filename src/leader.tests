@@ -80,9 +80,10 @@ test "a leader can bring a protected break forward, but can't take it away" {
   expect desk.leader("REQUIRE ar 1000000") == "OK"
   for name in ["amr", "dina"] { expect desk.leader("RECALL {name}") == "ERR protected" }
   expect desk.leader("GRANT amr meal") == "ERR on_break"
+  desk.wait(1m)
   expect desk.leader("GRANT dina prayer") == "ERR has_booking"
   expect desk.leader("GRANT dina meal") == "OK"
-  expect desk.agent("dina", "STATUS") == "OK break meal until=09:30:00"
+  expect desk.agent("dina", "STATUS") == "OK break meal until=09:31:00"
 }
 
 test "a leader can cancel a rest that's booked" {

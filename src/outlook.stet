@@ -7,6 +7,8 @@ import ./pool
 // The minutes from `from` up to `to`, not including `to`.
 pub data Span { from: Int, to: Int }
 
+pub fn Span.overlaps(self, other: Span) -> Bool { @from < other.to and other.from < @to }
+
 pub fn is_during(spans: [Span], minute: Int) -> Bool {
   spans.any(span => span.from <= minute < span.to)
 }

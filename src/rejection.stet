@@ -17,10 +17,11 @@ pub table Rejection | ends_connection: Bool | message: Str {
   languages_full    | false                 | "there's no room for another language"
   forecasts_full    | false                 | "the language has no room for another forecast"
   on_break          | false                 | "the agent is on a break"
-  has_booking       | false                 | "a meal or a prayer is already booked"
+  has_booking       | false                 | "the agent's other breaks leave no time for it"
   has_offer         | false                 | "the agent has a meal or a prayer on offer"
   no_offer          | false                 | "there's no offer to accept, or it has lapsed"
   no_booking        | false                 | "no break of that kind is booked for that minute"
+  several           | false                 | "several breaks are booked, so give the kind and the time"
   no_room           | false                 | "the agent can't be spared for a rest"
   override          | false                 | "leaders are granting rests by hand"
   no_override       | false                 | "that needs override mode"

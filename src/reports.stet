@@ -5,7 +5,6 @@ import ./floor { Floor }
 import ./names { Language, Name }
 import ./protocol { Query }
 import ./rejection { Rejection }
-import ./shift { Shift }
 import ./shortfalls { Shortfall }
 import ./state { State }
 import ./timesheet { Activity, Timesheet }
@@ -34,14 +33,10 @@ fn on_or_off(is_on: Bool) -> Str {
   if is_on { "on" } else { "off" }
 }
 
-pub fn status(state: State, name: Name) -> Text {
+// If a break is `concerned`, it's shown as though it were the agent's only one.
+pub fn status(state: State, name: Name, concerned: Booking? = none) -> Text {
   shift = state.shifts.get(name) else return "out"
-  booking = shift.foremost() else return shift.work.name
-  status_of_break(shift, booking)
-}
-
-// The status that the agent would have if that were their only break.
-fn status_of_break(shift: Shift, booking: Booking) -> Text {
+  booking = concerned else shift.foremost() else return shift.work.name
   if shift.running is some(running) and running.booking == booking {
     mark = if running.recall is none { "" } else { " recalled" }
     return "break {booking.kind.name} until={cairo.format(running.ends)}{mark}"

@@ -19,6 +19,14 @@ fn length_of(kind: Str) -> Duration {
   }
 }
 
+fn longest_wait(kind: Str) -> Duration {
+  match kind {
+    "meal" => 1h
+    "rest" => 4h
+    else => 15m
+  }
+}
+
 // An agent's rows of AGENTS and PLAN.
 data Seen {
   speaks: Text,
@@ -109,6 +117,19 @@ fn Seen.has_protected_in(self, from: Moment, to: Moment, now: Moment) -> Bool {
   }
 
   false
+}
+
+fn Seen.first_booked(self, kind: Str, from: Moment, to: Moment, now: Moment) -> Planned? {
+  @bookings.first_where(
+    each => each.kind == kind and from <= max(each.start, now) and each.start.round_down(1m) <= to
+  )
+}
+
+// Whether a REQUEST for that kind changes nothing.
+fn Seen.has_already(self, kind: Str, now: Moment) -> Bool {
+  @activity() == kind
+    or (@offer is some((offered, _)) and offered.kind == kind)
+    or @first_booked(kind, now, now + longest_wait(kind), now) is not none
 }
 
 // One who's late is expected in 15 minutes.
@@ -395,6 +416,7 @@ fn Day.check_time_given(self, agent: Int, kind: Str, reply: Str) {
   harms = List.filled_by(max_wait + length, minute => @harm_in(first + 1m * minute, agent))
   averages = List.filled_by(max_wait + 1, wait => {
     end = end_of_break(max(now, first + 1m * wait), 1m * length)
+    if @seen[agent].has_protected_in(first + 1m * wait, end, now) { return F64.infinity() }
     minutes = harms[wait..(end - first) / 1m]
     F64(minutes.sum()) / F64(minutes.size)
   })
@@ -474,17 +496,20 @@ fn Day.act_as_agent(edit self, agent: Int, line: Str) {
   // A removed agent's token no longer works, which main.tests checks.
   if @terminals[agent].is_silent or not @seen[agent].is_enrolled() { return }
 
+  had = @seen[agent]
   reply = @desk.agent("a{agent}", line)
   if line is "REQUEST meal" | "REQUEST prayer" {
     kind = line.trim_prefix("REQUEST ")
     if not reply.starts_with("OK ") {
       expect reply is "ERR signed_out" | "ERR on_break" | "ERR has_booking"
-    } else if not @seen[agent].status.contains(kind) {
+    } else if not @seen[agent].has_already(kind, @desk.now) {
+      @seen[agent].offer = none
       @check_time_given(agent, kind, reply)
     }
   }
 
-  if (line.starts_with("REQUEST ") or line == "ACCEPT") and reply.starts_with("OK ") {
+  is_new = line.strip_prefix("REQUEST ") is some(kind) and not had.has_already(kind, @desk.now)
+  if (is_new or line == "ACCEPT") and reply.starts_with("OK ") {
     @seen[agent].offer = offer_in(reply.trim_prefix("OK "))
   }
 
@@ -552,6 +577,13 @@ fn Day.recall(edit self, agent: Int) {
   @check()
 }
 
+fn Day.grant(edit self, agent: Int, kind: Str) {
+  now = @desk.now
+  booked = @seen[agent].first_booked(kind, now, now + longest_wait(kind), now)
+  if @desk.leader("GRANT a{agent} {kind}") == "OK" and booked is none { @seen[agent].offer = none }
+  @check()
+}
+
 const agent_lines: [Str; 16] = [
   "SIGNIN", "SIGNIN", "SIGNIN", "SIGNOUT", "STATE ready", "STATE ready", "STATE call", "STATE wrap",
   "REQUEST rest", "REQUEST rest", "REQUEST rest", "REQUEST meal", "REQUEST prayer", "CANCEL",
@@ -572,13 +604,7 @@ fn Day.take_leaders_step(edit self, edit rng: random.Rng) {
     19 => @remove(agent)
     else => match rng.below(4) {
       0 => @recall(agent)
-      kind => {
-        if @desk.leader("GRANT a{agent} {["rest", "meal", "prayer"][kind - 1]}") == "OK" {
-          @seen[agent].offer = none
-        }
-
-        @check()
-      }
+      kind => @grant(agent, ["rest", "meal", "prayer"][kind - 1])
     }
   }
 }

@@ -1,5 +1,5 @@
 // Decides when breaks are taken.
-import ./breaks { Booking, Kind }
+import ./breaks { Booking, Kind, Window }
 import ./cairo { ClockTime }
 import ./cover { Cover }
 import ./floor { Floor }
@@ -8,11 +8,13 @@ import ./outlook { Slot, Span }
 import ./protected_rule
 import ./rejection { Rejection }
 import ./rest_rule
+import ./shift { Shift }
 import ./state { State }
 
 // Books a break for now, or offers a later time. Breaks that others have been offered or have
 // booked count as absences, so a slot is only given away to a meal or a prayer that fits nowhere.
-pub fn request(edit state: State, name: Name, kind: Kind, now: ClockTime) {
+// Returns the break that answers the request.
+pub fn request(edit state: State, name: Name, kind: Kind, now: ClockTime) -> Booking {
   claim rest_rule.has_no_new_rest(old state, state)
   claim protected_rule.all_are_kept(old state, state, now)
   claim every other: Name {
@@ -25,19 +27,30 @@ pub fn request(edit state: State, name: Name, kind: Kind, now: ClockTime) {
   }
 
   // Asking again for the same kind of break keeps the agent's place.
-  if state.shifts.get(name)?.foremost()?.kind == kind { return }
+  window = Window.from_now(kind.max_wait, now)
+  if state.shifts.get(name) is some(shift) {
+    if shift.running?.booking is some(held) and held.kind == kind { return held }
+    if shift.offered() is some(held) and held.kind == kind { return held }
+    if shift.booked_in(window, kind, now) is some(held) { return held }
+  }
+
+  asking = free_to_ask(state, name, kind)
+  booking = choose_time(state, name, kind, window, asking.bookings, now)
+  state.edit_shift(name, shift => {
+    shift.make_offer(booking, now)
+    if booking.start == now { _ = shift.accept_offer(now) }
+  })
+
+  booking
+}
+
+// Returns the agent's shift, if they may ask for a new break of that kind.
+fn free_to_ask(state: State, name: Name, kind: Kind) -> Shift {
   if state.demand.is_overridden and not kind.is_protected { fail Rejection.override }
 
-  state.edit_shift(name, shift => shift.make_way())
-  slot = best_slot(state, name, kind, kind.max_wait, now)
-  if slot.harm > 0 and not kind.is_protected { fail Rejection.no_room }
-
-  booking = Booking { kind, start: floor.start_of(slot.start, now) }
-  if slot.start == 0 {
-    state.edit_shift(name, shift => shift.book(booking))
-  } else {
-    state.edit_shift(name, shift => shift.make_offer(booking, now))
-  }
+  shift = state.shift_of(name)
+  if shift.is_on_break() { fail Rejection.on_break }
+  shift
 }
 
 // Books a break for now, on a leader's word. Even then, a rest has to fit.
@@ -46,40 +59,64 @@ pub fn grant(edit state: State, name: Name, kind: Kind, now: ClockTime) {
   claim protected_rule.all_are_kept(old state, state, now)
   claim protected_rule.all_offers_stand(old state, state, now)
 
-  if state.shifts.get(name)?.offer is some(:open(offered, accept_by))
-      and now < accept_by
-      and offered.kind.is_protected
-      and offered.kind != kind {
+  state.edit_shift(name, shift => shift.withdraw_lapsed_offer(now))
+  current = state.shift_of(name)
+  if current.is_on_break() { fail Rejection.on_break }
+  if current.offered()?.kind is some(offered) and offered.is_protected and offered != kind {
     fail Rejection.has_offer
   }
 
-  if kind.is_protected {
-    var was_booked = false
-    state.edit_shift(name, shift => { was_booked = shift.bring_forward(kind, now) })
-    if was_booked { return }
-  }
+  booked = current.booked_in(Window.from_now(kind.max_wait, now), kind, now)
+  if kind.is_protected and booked?.start is some(start) and start <= now { return }
 
-  state.edit_shift(name, shift => shift.make_way())
-  if not kind.is_protected and best_slot(state, name, kind, 0s, now).harm > 0 {
-    fail Rejection.no_room
-  }
-
-  state.edit_shift(name, shift => shift.book(Booking { kind, start: now }))
+  replaced = booked else current.offered()
+  others = current.planned().filter(other => replaced != other)
+  booking = choose_time(state, name, kind, Window.from_now(0s, now), others, now)
+  state.edit_shift(name, shift => {
+    if booked is some(later) {
+      shift.bring_forward(later, now)
+    } else {
+      shift.replace_offer(booking)
+    }
+  })
 }
 
-fn best_slot(state: State, name: Name, kind: Kind, max_wait: Duration, now: ClockTime) -> Slot {
-  require 0s <= max_wait <= 24h
-  claim 0 <= result.start <= max_wait / 1m
+// Finds the best start in the window that's clear of `others`, which are the agent's own breaks.
+fn choose_time(
+  state: State,
+  name: Name,
+  kind: Kind,
+  window: Window,
+  others: [Booking],
+  now: ClockTime,
+) -> Booking {
+  var taken = floor.protected_absences(others, now, now)
+  if not kind.is_protected { taken += floor.rest_absences(others, now) }
 
-  spans = List.filled_by(max_wait / 1m + 1, minute => {
-    start = floor.start_of(minute, now)
-    floor.span_of(start, kind.end_from(start), now)
-  })
+  var spans = List<Span>()
+  for minute in floor.minute_of(window.from, now)..floor.minute_of(window.to, now) + 1 {
+    span = Span {
+      from: minute,
+      to: floor.minute_of(kind.end_from(floor.start_of(minute, now)), now),
+    }
+
+    if not taken.any(own => own.overlaps(span)) { spans.push(span) }
+  }
+
+  if spans.is_empty() { fail Rejection.has_booking }
+  slot = best_slot(state, name, kind, spans, now)
+  if slot.harm > 0 and not kind.is_protected { fail Rejection.no_room }
+  Booking { kind, start: floor.start_of(slot.start, now) }
+}
+
+fn best_slot(state: State, name: Name, kind: Kind, spans: [Span], now: ClockTime) -> Slot {
+  require not spans.is_empty()
+  claim any span in spans { span.from == result.start }
 
   present = Floor(state, now)
   agent =
     present.members.find_where(member => member.name == name) else panic("the agent is signed in")
-  var firm = present.outlook(state.demand, kind.end_from(now + max_wait))
+  var firm = present.outlook(state.demand, floor.start_of(spans[spans.size - 1].to, now))
   firm.absences[agent].clear()
   var with_rests = copy firm
   for other, member in present.members {
@@ -131,13 +168,36 @@ pub fn settle(edit state: State, now: ClockTime) {
   claim protected_rule.all_are_settled_fairly(old state, state, now)
   claim every name: Name { not protected_rule.is_overdue(state.shifts.row(name), now) }
 
-  settle_shifts(edit state, now)
+  drop_expired(edit state, now)
+  start_protected(edit state, now)
   settle_rests(edit state, now)
   state.shortfalls.record(Floor(state, now).gaps(state.demand), now)
 }
 
-// Does the part of `settle` that doesn't depend on staffing.
-pub fn settle_shifts(edit state: State, now: ClockTime) {
+// Ends the shifts whose terminals have gone silent, and the offers that have lapsed.
+pub fn drop_expired(edit state: State, now: ClockTime) {
+  claim rest_rule.has_no_new_rest(old state, state)
+  claim protected_rule.all_are_settled_fairly(old state, state, now)
+
+  shifts = state.shifts.all().to_list()
+  for done, (name, shift) in shifts {
+    invariant protected_rule.all_are_settled_fairly(old state, state, now)
+    invariant every i in done..shifts.size { state.shifts.row(shifts[i].0) == shifts[i].1 }
+
+    if shift.is_ahead_of(now) {
+      _ = state.shifts.update(name, edited => edited.set_back(now))
+    }
+
+    if shift.is_abandoned(now) {
+      state.end_shift(name, shift.present_until())
+    } else if shift.has_lapsed_offer(now) {
+      _ = state.shifts.update(name, edited => edited.withdraw_lapsed_offer(now))
+    }
+  }
+}
+
+// Starts the meals and prayers that are due, whatever the staffing.
+fn start_protected(edit state: State, now: ClockTime) {
   claim rest_rule.has_no_new_rest(old state, state)
   claim protected_rule.all_are_settled_fairly(old state, state, now)
   claim every name: Name { not protected_rule.is_overdue(state.shifts.row(name), now) }
@@ -150,19 +210,7 @@ pub fn settle_shifts(edit state: State, now: ClockTime) {
       not protected_rule.is_overdue(state.shifts.row(shifts[i].0), now)
     }
 
-    invariant every other: Name {
-      if (old state).shifts.row(other) is none { state.shifts.row(other) is none }
-    }
-
-    if shift.is_ahead_of(now) {
-      _ = state.shifts.update(name, edited => edited.set_back(now))
-    }
-
-    if shift.is_abandoned(now) {
-      state.end_shift(name, shift.present_until())
-    } else if shift.has_lapsed_offer(now) {
-      _ = state.shifts.update(name, edited => edited.withdraw_offer())
-    } else if shift.due_break(now) is some(due) and due.kind.is_protected {
+    if shift.due_break(now) is some(due) and due.kind.is_protected {
       _ = state.shifts.update(name, edited => edited.start_break(now))
     }
   }

@@ -98,7 +98,8 @@ test "a booked prayer starts on time, however demand has grown" {
   expect desk.agent("amr", "REQUEST prayer") == "OK break prayer until=09:10:00"
   _ = desk.agent("dina", "REQUEST prayer")
   expect desk.agent("dina", "ACCEPT") == "OK ready booked prayer at=09:10:00"
-  expect desk.agent("dina", "REQUEST rest") == "ERR has_booking"
+  expect desk.agent("dina", "REQUEST rest")
+    == "OK ready offered rest at=09:20:00 accept_by=09:02:00"
 
   desk.forecast("ar", "now", 3)
   expect desk.agent("amr", "STATUS") == "OK break prayer until=09:10:00"
@@ -568,4 +569,37 @@ test "an offer outlasts a restart, and lapses when it would have" {
     each((119s, "OK ready booked meal at=09:30:00"), (2m, "ERR no_offer"), (6m, "ERR no_offer"))
   desk.restart_after(outage)
   expect desk.agent("dina", "ACCEPT") == reply
+}
+
+test "a request adds to the agent's bookings, and each starts in turn" {
+  var desk = arabic_desk(["amr"], 0)
+  for (line, reply) in [
+    ("STATE call", "OK call"),
+    ("REQUEST rest", "OK call booked rest at=09:00:00"),
+    ("REQUEST prayer", "OK call booked prayer at=09:00:00"),
+    ("REQUEST meal", "OK call offered meal at=09:10:00 accept_by=09:02:00"),
+    ("REQUEST rest", "OK call booked rest at=09:00:00"),
+    ("ACCEPT", "OK call booked meal at=09:10:00"),
+    ("ACCEPT", "OK call booked meal at=09:10:00"),
+    ("STATUS", "OK call booked prayer at=09:00:00"),
+    ("CANCEL", "ERR several"),
+    ("STATE ready", "OK break prayer until=09:10:00"),
+  ] {
+    expect desk.agent("amr", line) == reply
+  }
+
+  desk.wait(12m)
+  expect desk.agent("amr", "BACK") == "OK break meal until=09:42:00"
+  desk.wait(30m)
+  expect desk.agent("amr", "BACK") == "OK break rest until=09:57:00"
+}
+
+test "an agent on any break gets no new one" {
+  (first, second) = (each(Kind.all), each(Kind.all))
+  var desk = arabic_desk(["amr"], 0)
+  running = desk.agent("amr", "REQUEST {first.name}")
+  expect desk.agent("amr", "REQUEST {second.name}")
+    == if first == second { running } else { "ERR on_break" }
+  expect desk.leader("OVERRIDE on") == "OK"
+  expect desk.leader("GRANT amr {second.name}") == "ERR on_break"
 }

@@ -1,6 +1,6 @@
 // One agent's state, from when they sign in until they sign out.
 import server/store
-import ./breaks { Booking, Break, Kind, Offer, Recall, Running }
+import ./breaks { Booking, Break, Kind, Offer, Recall, Running, Window }
 import ./cairo { ClockTime }
 import ./rejection { Rejection }
 import ./timesheet { Activity, Timesheet }
@@ -133,10 +133,15 @@ pub fn Shift.timesheet_at(self, now: Moment) -> Timesheet {
   sheet
 }
 
-// The break whose time has come, if the agent is free to take it.
+// The break that's next, if its time has come and the agent is free to take it. A rest waits for
+// any meal or prayer that it would run into.
 pub fn Shift.due_break(self, now: Moment) -> Booking? {
   if @is_on_break() or @work is not :ready or @is_missing(now) { return none }
-  breaks.earliest(@bookings.filter(booking => booking.start <= now))
+
+  can_rest = @planned().all(each => each.kind is :rest or each.start >= Kind.rest.end_from(now))
+  breaks.earliest(
+    @bookings.filter(each => each.start <= now and (can_rest or each.kind.is_protected))
+  )
 }
 
 // The last time at which the agent is known to be present. A terminal may sleep through a break.
@@ -171,6 +176,16 @@ pub fn Shift.planned(self) -> List<Booking> {
   if @offered() is some(booking) { @bookings + [booking] } else { @bookings }
 }
 
+pub fn Shift.holds(self, booking: Booking) -> Bool {
+  @bookings.has(booking) or @running?.booking == booking
+}
+
+// The first of that kind that's booked for a minute of the window. An overdue one counts as for
+// now.
+pub fn Shift.booked_in(self, window: Window, kind: Kind, now: Moment) -> Booking? {
+  breaks.earliest(@bookings.filter(each => each.kind == kind and window.has(max(each.start, now))))
+}
+
 // The break that the agent's status shows.
 pub fn Shift.foremost(self) -> Booking? {
   @running?.booking else @offered() else breaks.earliest(@bookings)
@@ -202,16 +217,33 @@ pub fn Shift.report(edit self, work: Work, now: Moment) {
   @work = work
 }
 
-pub fn Shift.accept_offer(edit self, now: Moment) {
-  if @foremost() is none or @has_lapsed_offer(now) { fail Rejection.no_offer }
-  booking = @offered() else return  // It has been accepted already.
-  @bookings.push(booking)
-  @offer = :accepted(booking)
+// Returns the break that's accepted, or that was already.
+pub fn Shift.accept_offer(edit self, now: Moment) -> Booking {
+  if @offer == :withdrawn or @has_lapsed_offer(now) { fail Rejection.no_offer }
+  if @offered() is some(booking) {
+    @bookings.push(booking)
+    @offer = :accepted(booking)
+  }
+
+  if @offer is some(:accepted(booking)) and @holds(booking) { return booking }
+
+  // A break that was granted at once needed no offer.
+  @running?.booking
+    else breaks.earliest(@bookings.filter(each => each.start <= now))
+    else fail Rejection.no_offer
 }
 
+// Gives up the offer, or else the only booking.
 pub fn Shift.give_up_break(edit self) {
   if @is_on_break() { fail Rejection.on_break }
-  if @offered() is not none { @withdraw_offer() } else { @bookings.clear() }
+
+  if @offered() is not none {
+    @offer = :withdrawn
+  } else if @bookings.size > 1 {
+    fail Rejection.several
+  } else {
+    @bookings.clear()
+  }
 }
 
 pub fn Shift.give_up_booking(edit self, kind: Kind, minute: Moment) {
@@ -240,24 +272,14 @@ pub fn Shift.set_back(edit self, now: Moment) {
   if @awaited_since is some(start) { @awaited_since = min(start, now) }
 }
 
-// Makes way for a new request, by dropping an offer or a rest that hasn't begun.
-pub fn Shift.make_way(edit self) {
-  if @is_on_break() { fail Rejection.on_break }
-  if @bookings.any(booking => booking.kind.is_protected) { fail Rejection.has_booking }
-  @offer = none
-  @bookings.clear()
-}
-
 pub fn Shift.make_offer(edit self, booking: Booking, now: Moment) {
   require not @is_on_break()
 
   @offer = :open(booking, breaks.nearest_minute(now + time_to_accept))
 }
 
-pub fn Shift.withdraw_offer(edit self) {
-  require @offered() is not none
-
-  @offer = :withdrawn
+pub fn Shift.withdraw_lapsed_offer(edit self, now: Moment) {
+  if @has_lapsed_offer(now) { @offer = :withdrawn }
 }
 
 pub fn Shift.book(edit self, booking: Booking) {
@@ -266,11 +288,14 @@ pub fn Shift.book(edit self, booking: Booking) {
   @bookings.push(booking)
 }
 
-// Returns false if no break of that kind is booked.
-pub fn Shift.bring_forward(edit self, kind: Kind, now: Moment) -> Bool {
-  edit booked = @bookings.first_where(booking => booking.kind == kind) else return false
-  booked.start = min(booked.start, now)
-  true
+pub fn Shift.replace_offer(edit self, booking: Booking) {
+  if @offered() is not none { @offer = none }
+  @book(booking)
+}
+
+pub fn Shift.bring_forward(edit self, booking: Booking, now: Moment) {
+  @bookings.retain(other => other != booking)
+  @book(Booking { ..booking, start: min(booking.start, now) })
 }
 
 pub fn Shift.start_break(edit self, now: ClockTime) {
@@ -303,12 +328,24 @@ pub fn Shift.give_back(edit self, until: Moment) {
   @running = Running { booking, ends: until, recall: if is_whole { none } else { recall } }
 }
 
-// A leader's recall, which is never given back.
+// A leader's recall, of the running break or else the earliest rest. It's never given back.
 pub fn Shift.cancel_rest(edit self, now: Moment) {
-  kind = @foremost()?.kind else fail Rejection.no_rest
-  if kind.is_protected { fail Rejection.protected }
-  if @is_on_break() { @recall(breaks.earliest_return(now)) } else { @make_way() }
+  @withdraw_lapsed_offer(now)
+  if @is_on_break() { @recall_for_good(now) } else { @drop_earliest_rest() }
+}
 
+fn Shift.drop_earliest_rest(edit self) {
+  if @foremost() is none { fail Rejection.no_rest }
+
+  rest =
+    breaks.earliest(@planned().filter(each => each.kind is :rest)) else fail Rejection.protected
+  if @offered() == rest { @offer = :withdrawn } else { @bookings.retain(other => other != rest) }
+}
+
+fn Shift.recall_for_good(edit self, now: Moment) {
+  if @running_rest() is none { fail Rejection.protected }
+
+  @recall(breaks.earliest_return(now))
   if @running is some(Running { booking, ends, recall: some(recall) }) {
     @running = Running { booking, ends, recall: Recall { ..recall, latest_end: ends } }
   }

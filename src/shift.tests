@@ -20,7 +20,6 @@ test "a break is counted until the agent is back, and they can't work meanwhile"
   shift.start_break(noon + 1m)
   expect shift.report(:ready, noon + 2m) fails :on_break
   expect shift.give_up_break() fails :on_break
-  expect shift.make_way() fails :on_break
 
   shift.come_back(noon + 41m)
   sheet = shift.timesheet_at(noon + 1h)
@@ -35,9 +34,8 @@ test "an offer can be accepted for two minutes" {
   shift.make_offer(meal, noon)
   expect shift.accept_offer(noon + 2m) fails :no_offer
 
-  shift.accept_offer(noon + 119s)
+  expect shift.accept_offer(noon + 119s) == meal
   expect shift.bookings == [meal] and shift.offered() is none
-  expect shift.make_way() fails :has_booking
 }
 
 test "a break ends on the nearest minute" {

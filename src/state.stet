@@ -38,6 +38,10 @@ pub State is saved_state.Stored {
   }
 }
 
+pub fn State.shift_of(self, name: Name) -> Shift {
+  @shifts.get(name) else fail Rejection.signed_out
+}
+
 // This takes a closure since a proof can follow `update`, but not `get_to_edit`.
 pub inline fn State.edit_shift(edit self, name: Name, change: fn(edit Shift) fails Rejection) {
   if not @shifts.update(name, change) { fail Rejection.signed_out }

@@ -1,5 +1,5 @@
 // A terminal's commands. Each edits a draft of the State, which is discarded if it's rejected.
-import ./breaks { Kind }
+import ./breaks { Booking, Kind }
 import ./cairo { ClockTime }
 import ./names { Name }
 import ./protected_rule
@@ -54,12 +54,13 @@ pub fn run(edit state: State, name: Name, command: TerminalCommand, now: ClockTi
   claim if succeeds { not protected_rule.is_overdue(state.shifts.row(name), now) }
 
   is_unsettled = hear(edit state, name, now)
+  var concerned: Booking? = none
   match command {
     :sign_in => if not state.shifts.has(name) { state.shifts.insert(name, Shift(now)) }
     :sign_out => state.end_shift(name, now)
     :report(work) => state.edit_shift(name, shift => shift.report(work, now))
-    :request(kind) => schedule.request(edit state, name, kind, now)
-    :accept => state.edit_shift(name, shift => shift.accept_offer(now))
+    :request(kind) => concerned = schedule.request(edit state, name, kind, now)
+    :accept => state.edit_shift(name, shift => { concerned = shift.accept_offer(now) })
     :cancel => state.edit_shift(name, shift => shift.give_up_break())
     :cancel_booking(kind, start) =>
       state.edit_shift(name, shift => shift.give_up_booking(kind, start.moment(now)))
@@ -72,7 +73,7 @@ pub fn run(edit state: State, name: Name, command: TerminalCommand, now: ClockTi
 
   if command is :times { return :listing(reports.times(state, name, now)) }
   if command is :plan { return :listing(reports.plan(state, [name])) }
-  :status(reports.status(state, name))
+  :status(reports.status(state, name, concerned))
 }
 
 // CANCEL gives up a break that hasn't begun, and BACK ends one that has.
@@ -98,7 +99,9 @@ fn hear(edit state: State, name: Name, now: ClockTime) -> Bool {
 
   was_missing = shift.is_missing(now)
   is_behind = shift.is_abandoned(now) or shift.has_lapsed_offer(now)
-  if is_behind { schedule.settle_shifts(edit state, now) }
+
+  // No break may start yet, or a BACK or a CANCEL would find one that its agent hasn't seen begin.
+  if is_behind { schedule.drop_expired(edit state, now) }
   _ = state.shifts.update(name, current => current.hear(now))
   was_missing or is_behind
 }
