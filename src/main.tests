@@ -494,3 +494,50 @@ test "a terminal is only refused a connection while its own token has eight" {
     expect refusals > 0
   })
 }
+
+fn today_at(time: Str) -> Text { "2027-03-01T{time}:00+02:00" }
+
+test "NOW follows a reply that isn't the status, and every booking survives a power failure" {
+  with_server(() => {
+    _ = sign_in("amr", "ar")
+    (prayer, meal) = (today_at("12:05"), today_at("12:15"))
+    expect send("amr", "BOOK prayer {prayer} {today_at("12:45")}")
+      == "OK ready booked prayer at={prayer}"
+    expect send("amr", "BOOK meal {today_at("12:00")} {today_at("14:00")}")
+      == "OK ready booked meal at={meal}\nNOW ready booked prayer at={prayer}"
+
+    power_loss()
+    start([])
+    connect_leader("later")
+    expect send("later", "PLAN") == "OK 2\n{prayer} amr prayer\n{meal} amr meal"
+  })
+}
+
+test "when three agents book the one spare place at once, each gets a different time" {
+  with_server(() => {
+    agents = ["amr", "dina", "omar"]
+    for name in agents { _ = sign_in(name, "ar") }
+    expect send("leader", "FORECAST ar now 10 180") == "OK 2"
+
+    line = "BOOK rest {today_at("13:00")} {today_at("14:00")}"
+    replies = simulate(only: [], () => tasks.map(agents, name => send(name, line))).sorted()
+    expect replies
+      == ["13:00", "13:15", "13:30"].map(time => "OK ready booked rest at={today_at(time)}")
+  })
+}
+
+test "whatever fails, a BOOK loses no booking, and one that's confirmed is kept" {
+  with_server(() => {
+    _ = sign_in("amr", "ar")
+    (rest, meal) = (today_at("12:00"), today_at("13:00"))
+    expect send("amr", "BOOK meal {meal} {meal}") == "OK ready booked meal at={meal}"
+    reply = simulate(() => send("amr", "BOOK rest {rest} {rest}"))
+    power_loss()
+    start([])
+
+    connect_leader("later")
+    plan = send("later", "PLAN")
+    expect plan == "OK 2\n{rest} amr rest\n{meal} amr meal"
+      or (not reply.starts_with("OK ") and plan == "OK 1\n{meal} amr meal")
+  })
+}

@@ -64,20 +64,21 @@ pub fn Outlook.best_slot(self, agent: Size, spans: [Span]) -> Slot {
   require not spans.is_empty()
   claim any span in spans { span.from == result.start }
 
+  first = spans[0].from  // `harms` starts here.
   var slots = List<Slot>(), harms = List<Int>(), latest = Cover(@skills)
   for span in spans {
     invariant every slot in slots {
       any tried in spans { tried.from == slot.start }
     }
 
-    for minute in harms.size..span.to {
+    for minute in first + harms.size..span.to {
       latest.assign(@needs[minute], @away_in(minute))
       harms.push(
         if latest.relieve(agent) { 0 } else { pool.empty_places(latest, @needs[minute], agent) + 1 }
       )
     }
 
-    minutes = harms[span.from..span.to]
+    minutes = harms[span.from - first..span.to - first]
     slot = Slot { start: span.from, harm: F64(minutes.sum()) / F64(minutes.size) }
     if slot.harm == 0 { return slot }
     slots.push(slot)

@@ -26,6 +26,7 @@ pub type TerminalCommand =
   | sign_out
   | report(Work)
   | request(Kind)
+  | book(kind: Kind, from: Minute, to: Minute)
   | accept
   | cancel
   | cancel_booking(kind: Kind, start: Minute)
@@ -75,6 +76,7 @@ pub fn parse_terminal_command(line: [u8]) -> TerminalCommand {
     ["SIGNOUT"] => :sign_out
     ["STATE", work] => :report(Work.from_name(work) else fail Rejection.args)
     ["REQUEST", kind] => :request(parse_kind(kind))
+    ["BOOK", kind, from, to] => :book(parse_kind(kind), parse_minute(from), parse_minute(to))
     ["ACCEPT"] => :accept
     ["CANCEL"] => :cancel
     ["CANCEL", kind, start] => :cancel_booking(parse_kind(kind), parse_minute(start))
@@ -88,8 +90,8 @@ pub fn parse_terminal_command(line: [u8]) -> TerminalCommand {
 }
 
 fn is_terminal_word(word: Str) -> Bool {
-  word is "SIGNIN" | "SIGNOUT" | "STATE" | "REQUEST" | "ACCEPT" | "CANCEL" | "BACK" | "STATUS"
-    | "TIMES" | "PLAN"
+  word is "SIGNIN" | "SIGNOUT" | "STATE" | "REQUEST" | "BOOK" | "ACCEPT" | "CANCEL" | "BACK"
+    | "STATUS" | "TIMES" | "PLAN"
 }
 
 pub fn parse_leader_request(line: [u8], now: Moment) -> LeaderRequest {

@@ -22,12 +22,13 @@ pub table Rejection | ends_connection: Bool | message: Str {
   no_offer          | false                 | "there's no offer to accept, or it has lapsed"
   no_booking        | false                 | "no break of that kind is booked for that minute"
   several           | false                 | "several breaks are booked, so give the kind and the time"
+  plan_full         | false                 | "six or more bookings are waiting"
   no_room           | false                 | "the agent can't be spared for a rest"
   override          | false                 | "leaders are granting rests by hand"
   no_override       | false                 | "that needs override mode"
   protected         | false                 | "a meal or a prayer can't be recalled"
   no_rest           | false                 | "the agent has no rest to recall"
-  bad_period        | false                 | "a period is a day such as 2027-01-07, or a time and a later one"
+  bad_period        | false                 | "a period is a day such as 2027-01-07, or a time and a later one, and BOOK's is up to 4 of the next 12 hours"
   long_report       | false                 | "there are too many shortfalls, so ask for a shorter period"
   slow_down         | false                 | "the agent has sent too many commands in the last minute"
 }

@@ -11,6 +11,11 @@ import ./rest_rule
 import ./shift { Shift }
 import ./state { State }
 
+// These only limit BOOK.
+const max_window = 4h
+const max_ahead = 12h
+const max_bookings = 6
+
 // Books a break for now, or offers a later time. Breaks that others have been offered or have
 // booked count as absences, so a slot is only given away to a meal or a prayer that fits nowhere.
 // Returns the break that answers the request.
@@ -41,6 +46,34 @@ pub fn request(edit state: State, name: Name, kind: Kind, now: ClockTime) -> Boo
     if booking.start == now { _ = shift.accept_offer(now) }
   })
 
+  booking
+}
+
+// Books a break to start in the window, and returns it.
+pub fn book(edit state: State, name: Name, kind: Kind, window: Window, now: ClockTime) -> Booking {
+  claim rest_rule.has_no_new_rest(old state, state)
+  claim protected_rule.all_are_kept(old state, state, now)
+  claim protected_rule.all_offers_stand(old state, state, now)
+
+  Window { from, to } = window
+  if not (now.round_down(1m) <= from <= to <= min(from + max_window, now + max_ahead)) {
+    fail Rejection.bad_period
+  }
+
+  // A terminal that lost the reply may ask again, even if the break began at once.
+  if state.shifts.get(name) is some(shift) {
+    if shift.running?.booking is some(held) and held.kind == kind and window.has(now) {
+      return held
+    }
+
+    if shift.booked_in(window, kind, now) is some(held) { return held }
+  }
+
+  asking = free_to_ask(state, name, kind)
+  if asking.bookings.size >= max_bookings { fail Rejection.plan_full }
+
+  booking = choose_time(state, name, kind, window, asking.planned(), now)
+  state.edit_shift(name, shift => shift.book(booking))
   booking
 }
 

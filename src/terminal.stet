@@ -1,5 +1,5 @@
 // A terminal's commands. Each edits a draft of the State, which is discarded if it's rejected.
-import ./breaks { Booking, Kind }
+import ./breaks { Booking, Kind, Window }
 import ./cairo { ClockTime }
 import ./names { Name }
 import ./protected_rule
@@ -25,7 +25,7 @@ pub fn run(edit state: State, name: Name, command: TerminalCommand, now: ClockTi
   claim if succeeds { rest_rule.new_rests_fit(old state, state, now) }
 
   // If the agent is leaving, or has asked to, a rest that relied on them is recalled.
-  claim if succeeds and command is :sign_out | :request(_) {
+  claim if succeeds and command is :sign_out | :request(_) | :book(_, _, _) {
     rest_rule.running_rests_fit(state, now)
   }
 
@@ -60,6 +60,10 @@ pub fn run(edit state: State, name: Name, command: TerminalCommand, now: ClockTi
     :sign_out => state.end_shift(name, now)
     :report(work) => state.edit_shift(name, shift => shift.report(work, now))
     :request(kind) => concerned = schedule.request(edit state, name, kind, now)
+    :book(kind, from, to) => {
+      window = Window { from: from.moment(now), to: to.moment(now) }
+      concerned = schedule.book(edit state, name, kind, window, now)
+    }
     :accept => state.edit_shift(name, shift => { concerned = shift.accept_offer(now) })
     :cancel => state.edit_shift(name, shift => shift.give_up_break())
     :cancel_booking(kind, start) =>

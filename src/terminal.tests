@@ -79,9 +79,22 @@ test "a terminal can't erase a long meal by signing in and out" {
     == "09:00:00 12:00:00 total=10800 ready=0 call=0 wrap=0 meal=10800 rest=0 prayer=0"
 }
 
-const terminal_lines: [Str; 13] = [
-  "SIGNIN", "SIGNOUT", "STATE ready", "STATE call", "STATE wrap", "REQUEST rest", "REQUEST meal",
-  "REQUEST prayer", "ACCEPT", "CANCEL", "BACK", "STATUS", "TIMES",
+const terminal_lines: [Str; 15] = [
+  "SIGNIN",
+  "SIGNOUT",
+  "STATE ready",
+  "STATE call",
+  "STATE wrap",
+  "REQUEST rest",
+  "REQUEST meal",
+  "REQUEST prayer",
+  "ACCEPT",
+  "CANCEL",
+  "BACK",
+  "STATUS",
+  "TIMES",
+  "BOOK meal now 10:00",
+  "PLAN",
 ]
 
 test "no reply depends on a token, and a terminal's don't depend on a colleague's timesheets" {
