@@ -11,6 +11,10 @@ const team: [Str; 7] = ["ar", "ar", "ar,en", "en", "en,fr", "fr,ar,en", "fr"]
 // A break that's booked or on offer.
 data Planned { start: Moment, kind: Text }
 
+fn clock(moment: Moment) -> Text { time.format(moment + 2h)[11..19] }
+
+fn Planned.as_booked(self) -> Text { "booked {@kind} at={clock(@start)}" }
+
 fn length_of(kind: Str) -> Duration {
   match kind {
     "meal" => 30m
@@ -46,10 +50,11 @@ fn number(row: Str, name: Str) -> Int {
   field(row, name)?.to_int() else panic("the row has that number")
 }
 
-fn time_field(row: Str, name: Str) -> Moment? {
-  clock = try field(row, name)
-  time.parse("2027-01-07T{clock}+02:00")
+fn moment_at(shown: Str) -> Moment {
+  time.parse("2027-01-07T{shown}+02:00") else panic("the time is on the same day")
 }
+
+fn time_field(row: Str, name: Str) -> Moment? { moment_at(try field(row, name)) }
 
 fn offer_in(status: Str) -> (Planned, Moment)? {
   accept_by = try time_field(status, "accept_by")
@@ -80,9 +85,8 @@ fn look(edit desk: Desk) -> List<Seen> {
   }
 
   for row in rows(edit desk, "PLAN") {
-    [clock, name, kind] = row.words().list()[..] else panic("a row of PLAN has three words")
-    start = time.parse("2027-01-07T{clock}+02:00") else panic("the booking is for the same day")
-    seen[number_of(name)].bookings.push(Planned { start, kind })
+    [start, name, kind] = row.words().list()[..] else panic("a row of PLAN has three words")
+    seen[number_of(name)].bookings.push(Planned { start: moment_at(start), kind })
   }
 
   seen
@@ -91,7 +95,6 @@ fn look(edit desk: Desk) -> List<Seen> {
 fn Seen.is_enrolled(self) -> Bool { @speaks != "none" }
 fn Seen.is_on_break(self) -> Bool { @status.starts_with("break") }
 fn Seen.is_resting(self) -> Bool { @status.starts_with("break rest") }
-fn Seen.has_rest_to_come(self) -> Bool { @planned().any(each => each.kind == "rest") }
 fn Seen.is_at_work(self) -> Bool { @status != "out" and not @is_on_break() and not @is_missing }
 fn Seen.is_after(self, moment: Moment) -> Bool { @time is some(own) and own > moment }
 fn Seen.end(self) -> Moment { @time else panic("the agent is on a break") }
@@ -104,6 +107,23 @@ fn end_of_break(start: Moment, length: Duration) -> Moment { (start + length + 3
 
 fn Seen.planned(self) -> List<Planned> {
   if @offer is some((offered, _)) { @bookings + [offered] } else { @bookings }
+}
+
+fn Seen.add(edit self, booking: Planned) {
+  @bookings.push(booking)
+  @bookings.sort_by(each => (each.start, each.kind[..]))
+}
+
+fn Seen.drop(edit self, booking: Planned) {
+  @bookings.remove(@bookings.find(booking) else panic("it's booked"))
+}
+
+fn Seen.has_rest_in(self, from: Moment, to: Moment, now: Moment) -> Bool {
+  @planned().any(
+    each => each.kind == "rest"
+      and each.start < to
+      and from < end_of_break(max(each.start, now), 15m)
+  )
 }
 
 // Whether the agent's meals and prayers, taken one after another, reach into that time.
@@ -123,13 +143,6 @@ fn Seen.first_booked(self, kind: Str, from: Moment, to: Moment, now: Moment) -> 
   @bookings.first_where(
     each => each.kind == kind and from <= max(each.start, now) and each.start.round_down(1m) <= to
   )
-}
-
-// Whether a REQUEST for that kind changes nothing.
-fn Seen.has_already(self, kind: Str, now: Moment) -> Bool {
-  @activity() == kind
-    or (@offer is some((offered, _)) and offered.kind == kind)
-    or @first_booked(kind, now, now + longest_wait(kind), now) is not none
 }
 
 // One who's late is expected in 15 minutes.
@@ -196,6 +209,7 @@ data Day {
   minutes_given_back: Int = 0,
   silent_sign_outs: Int = 0,
   shifts_resumed: Int = 0,
+  starts_at_back: Int = 0,
 }
 
 fn Day.new() -> Day {
@@ -213,7 +227,8 @@ fn Day.needs_at(self, moment: Moment) -> List<Int> {
   })
 }
 
-// `excused` is an agent who has just given up their own break, signed out or been removed.
+// `seen` has to include what the last command did to its agent's breaks. `excused` is an agent who
+// has just signed out or been removed.
 fn Day.check(edit self, excused: Int? = none) {
   before = replace(edit @seen, look(edit @desk))
   for agent, was in before {
@@ -242,7 +257,7 @@ fn Day.check(edit self, excused: Int? = none) {
     if before[agent].status != "out" and @seen[agent].status == "out" {
       @check_silent_sign_out(agent, before[agent])
     } else {
-      check_protected(before[agent], @seen[agent])
+      check_bookings(before[agent], @seen[agent], @desk.now)
     }
   }
 }
@@ -372,11 +387,24 @@ fn Day.check_ends_of_rests(edit self, before: [Seen]) {
   }
 }
 
-fn check_protected(before: Seen, after: Seen) {
+// A booking only goes by starting, in its turn, and a running meal or prayer doesn't change.
+fn check_bookings(before: Seen, after: Seen, now: Moment) {
   if before.is_on_break() and not before.is_resting() { expect after.status == before.status }
-  for promised in before.bookings {
-    if promised.kind == "rest" or after.activity() == promised.kind { continue }
-    expect after.bookings.any(kept => kept.kind == promised.kind and kept.start <= promised.start)
+
+  var expected = Seen { ..before, status: "ready", offer: after.offer, is_missing: false }
+  if after.is_on_break() and not before.is_on_break() {
+    started = expected.first_due(now) else panic("only a break that's due starts")
+    expect started.kind == after.activity()
+    expected.drop(started)
+  }
+
+  expect after.bookings == expected.bookings
+  expect after.offer
+    == if before.offer is some((_, lapses)) and now < lapses { before.offer } else { none }
+  if not after.is_on_break() and after.offer is none {
+    first = after.bookings.min_by(each => (each.start, each.kind == "rest"))
+    expect after.status
+      == after.activity() + (first.map(booking => " {booking.as_booked()}") else "")
   }
 }
 
@@ -398,34 +426,55 @@ fn needs_in_pool(agent: Seen, staff: [Seen], needs: [Int]) -> List<Int> {
 }
 
 // The places in the agent's pool that would be empty in that minute, or 0 if they can be spared.
-fn Day.harm_in(self, minute: Moment, agent: Int) -> Int {
+fn Day.harm_in(self, minute: Moment, agent: Int, do_rests_wait: Bool) -> Int {
   others = @seen[..agent] + @seen[agent + 1..]
-  staff = others.filter(other => other.is_expected(minute, @desk.now))
+  staff = others.filter(
+    other => other.is_expected(minute, @desk.now)
+      and (do_rests_wait or not other.has_rest_in(minute, minute + 1m, @desk.now))
+  )
   with_agent = staff + [@seen[agent]]
   needs = @needs_at(minute)
   if empty_places(staff, needs) == empty_places(with_agent, needs) { return 0 }
   empty_places(staff, needs_in_pool(@seen[agent], with_agent, needs))
 }
 
-// A meal or a prayer gets the earliest time that does the least harm. If that's none, it may wait
-// longer, to leave a colleague's rest its slot.
-fn Day.check_time_given(self, agent: Int, kind: Str, reply: Str) {
-  now = @desk.now
-  first = now.round_down(1m)
-  (length, max_wait) = if kind == "meal" { (30, 60) } else { (10, 15) }
-  harms = List.filled_by(max_wait + length, minute => @harm_in(first + 1m * minute, agent))
-  averages = List.filled_by(max_wait + 1, wait => {
-    end = end_of_break(max(now, first + 1m * wait), 1m * length)
-    if @seen[agent].has_protected_in(first + 1m * wait, end, now) { return F64.infinity() }
-    minutes = harms[wait..(end - first) / 1m]
-    F64(minutes.sum()) / F64(minutes.size)
+data Refusal { code: Text }
+
+// A break gets the first time that's clear of those in `own`, and does no harm. If there's none, a
+// meal or a prayer gets the first that does the least, supposing that booked rests wait.
+fn Day.time_for(self, agent: Int, own: Seen, kind: Str, from: Moment, to: Moment) -> Planned {
+  (now, first) = (@desk.now, from.round_down(1m))
+  var clear = List<(Planned, List<Moment>)>(), harms = Map<Moment, Int>()
+  for wait in 0..=(to - first) / 1m {
+    start = max(now, first + 1m * wait)
+    end = end_of_break(start, length_of(kind))
+    if own.has_protected_in(start, end, now) { continue }
+    if kind == "rest" and own.has_rest_in(start, end, now) { continue }
+
+    // A leader can grant a break to an agent who's missing, and so counts toward nothing.
+    if own.is_missing { return Planned { start, kind } }
+
+    minutes = List.filled_by((end - first) / 1m - wait, i => first + 1m * (wait + i))
+    if minutes.all(
+      minute => harms.get_or_insert_by(minute, () => @harm_in(minute, agent, false)) == 0
+    ) {
+      return Planned { start, kind }
+    }
+
+    clear.push((Planned { start, kind }, minutes))
+  }
+
+  if clear.is_empty() { fail Refusal { code: "has_booking" } }
+  if kind == "rest" { fail Refusal { code: "no_room" } }
+
+  harms.clear()
+  averages = clear.map(((_, minutes)) => {
+    total =
+      minutes.sum(minute => harms.get_or_insert_by(minute, () => @harm_in(minute, agent, true)))
+    F64(total) / F64(minutes.size)
   })
 
-  given = ((time_field(reply, "at") else now) - first) / 1m
-  expect averages.all(harm => harm >= averages[given])
-  if averages[given] > 0 or not @seen.any(seen => seen.has_rest_to_come()) {
-    expect averages[..given].all(harm => harm > averages[given])
-  }
+  clear[averages.find_min_by(harm => harm) else panic("a time is clear")].0
 }
 
 fn Day.check_counts(edit self) {
@@ -474,6 +523,12 @@ fn Day.wait_half_a_minute(edit self) {
   }
 }
 
+// The clock's jump lands just before the timer's next turn.
+fn Day.jump(edit self, edit rng: random.Rng) {
+  @desk.now = @desk.now.round_down(1m) + 1m * (rng.below(41) - 20) - 30s
+  @wait_half_a_minute()
+}
+
 fn Day.restart_after(edit self, half_minutes: Int) {
   down_at = @desk.now
   @desk.restart_after(30s * half_minutes)
@@ -492,35 +547,94 @@ fn Day.restart_after(edit self, half_minutes: Int) {
   }
 }
 
+// Does what a BOOK would to `seen`, or a REQUEST if there's no window. Returns the break that the
+// reply shows, unless that was running already.
+fn Day.ask(edit self, agent: Int, kind: Str, window: (Moment, Moment)?) -> Planned? {
+  (own, now) = (@seen[agent], @desk.now)
+  (from, to) = window else (now, now + longest_wait(kind))
+  if own.activity() == kind and from <= now { return none }
+  if window is none and own.offer is some((offered, _)) and offered.kind == kind { return offered }
+  if own.first_booked(kind, from, to, now) is some(booked) { return booked }
+
+  if kind == "rest" and @overrides is not none { fail Refusal { code: "override" } }
+  if own.status == "out" { fail Refusal { code: "signed_out" } }
+  if own.is_on_break() { fail Refusal { code: "on_break" } }
+  if window is not none and own.bookings.size >= 6 { fail Refusal { code: "plan_full" } }
+
+  var after = if window is none { Seen { ..own, offer: none } } else { own }
+  given = @time_for(agent, Seen { ..after, is_missing: false }, kind, from, to)
+  if window is none and given.start > now {
+    after.offer = (given, end_of_break(now, 2m))
+  } else {
+    after.add(given)
+  }
+
+  @seen[agent] = after
+  given
+}
+
+// Does what the line would to the agent's breaks in `seen`, and returns any that it asks for.
+fn Day.follow(edit self, agent: Int, line: Str) -> Planned? {
+  words = line.words().list()
+  match words[..] {
+    ["REQUEST", kind] => return @ask(agent, kind, none)
+    ["BOOK", kind, from, to] =>
+      return @ask(agent, kind, (moment_at("{from}:00"), moment_at("{to}:00")))
+    ["CANCEL", ..] => @seen[agent].cancel(words[1..])
+    ["ACCEPT"] => if @seen[agent].offer.take() is some((offered, _)) {
+      @seen[agent].add(offered)
+      return offered
+    }
+    ["BACK"] => if @seen[agent].is_on_break() {
+      @seen[agent] = Seen { ..@seen[agent], status: "ready", time: none }
+      @running.swap_remove(agent)
+    }
+    else => {}
+  }
+
+  none
+}
+
+fn Seen.cancel(edit self, arguments: [Str]) {
+  if @status == "out" { fail Refusal { code: "signed_out" } }
+
+  if arguments is [kind, minute] {
+    found =
+      @bookings.find_where(each => each.kind == kind and clock(each.start).starts_with(minute))
+    @bookings.remove(found else fail Refusal { code: "no_booking" })
+  } else if @is_on_break() {
+    fail Refusal { code: "on_break" }
+  } else if @offer.take() is none {
+    if @bookings.size > 1 { fail Refusal { code: "several" } }
+    @bookings.clear()
+  }
+}
+
 fn Day.act_as_agent(edit self, agent: Int, line: Str) {
   // A removed agent's token no longer works, which main.tests checks.
   if @terminals[agent].is_silent or not @seen[agent].is_enrolled() { return }
 
-  had = @seen[agent]
   reply = @desk.agent("a{agent}", line)
-  if line is "REQUEST meal" | "REQUEST prayer" {
-    kind = line.trim_prefix("REQUEST ")
-    if not reply.starts_with("OK ") {
-      expect reply is "ERR signed_out" | "ERR on_break" | "ERR has_booking"
-    } else if not @seen[agent].has_already(kind, @desk.now) {
-      @seen[agent].offer = none
-      @check_time_given(agent, kind, reply)
-    }
-  }
-
-  is_new = line.strip_prefix("REQUEST ") is some(kind) and not had.has_already(kind, @desk.now)
-  if (is_new or line == "ACCEPT") and reply.starts_with("OK ") {
-    @seen[agent].offer = offer_in(reply.trim_prefix("OK "))
+  concerned = @follow(agent, line) catch refusal {
+    expect reply == "ERR {refusal.code}"
+    none
   }
 
   if reply.starts_with("OK ") and reply != "OK out" { @terminals[agent].restarted_at = none }
-  if line == "BACK" and @seen[agent].is_on_break() {
-    @seen[agent] = Seen { ..@seen[agent], status: "ready", time: none }
-    @running.swap_remove(agent)
-  }
-
-  @check(excused: if line is "SIGNOUT" | "CANCEL" | "BACK" { agent } else { none })
+  @check(excused: if line == "SIGNOUT" { agent } else { none })
   if reply.starts_with("OK ") { @terminals[agent].heard_at = @desk.now }
+
+  seen = @seen[agent]
+  if line == "BACK" and seen.is_on_break() { @starts_at_back += 1 }
+  if concerned is some(planned) {
+    if seen.bookings.has(planned) {
+      expect reply.ends_with(planned.as_booked())
+    } else if seen.planned().has(planned) {
+      expect offer_in(reply.trim_prefix("OK ")) == seen.offer
+    } else {
+      expect reply == "OK {seen.status}"
+    }
+  }
 }
 
 fn Day.set_silent(edit self, agent: Int, is_silent: Bool) {
@@ -570,17 +684,44 @@ fn Day.remove(edit self, agent: Int) {
 }
 
 fn Day.recall(edit self, agent: Int) {
-  if @desk.leader("RECALL a{agent}") == "OK" and edit @running.get(agent) is some(rest) {
-    rest.latest_end = min(@seen[agent].end(), end_of_break(@desk.now, 2m))
+  seen = @seen[agent]
+  first = seen.planned().filter(each => each.kind == "rest").min_by(each => each.start)
+  has_rest = if seen.is_on_break() { seen.is_resting() } else { first is not none }
+  is_done = @desk.leader("RECALL a{agent}") == "OK"
+  expect is_done == (has_rest and @overrides is not none)
+
+  if is_done and edit @running.get(agent) is some(rest) {
+    rest.latest_end = min(seen.end(), end_of_break(@desk.now, 2m))
+  } else if is_done and first is some(rest) {
+    if seen.bookings.has(rest) { @seen[agent].drop(rest) } else { @seen[agent].offer = none }
   }
 
   @check()
 }
 
-fn Day.grant(edit self, agent: Int, kind: Str) {
+fn Day.follow_grant(edit self, agent: Int, kind: Str) {
   now = @desk.now
-  booked = @seen[agent].first_booked(kind, now, now + longest_wait(kind), now)
-  if @desk.leader("GRANT a{agent} {kind}") == "OK" and booked is none { @seen[agent].offer = none }
+  var own = @seen[agent]
+  if @overrides is none { fail Refusal { code: "no_override" } }
+  if own.status == "out" { fail Refusal { code: "signed_out" } }
+  if own.is_on_break() { fail Refusal { code: "on_break" } }
+  if own.offer is some((offered, _)) and offered.kind != "rest" and offered.kind != kind {
+    fail Refusal { code: "has_offer" }
+  }
+
+  booked = own.first_booked(kind, now, now + longest_wait(kind), now)
+  if booked is some(moved) { own.drop(moved) } else { own.offer = none }
+
+  granted = Planned { start: min(booked?.start else now, now), kind }
+  if kind == "rest" or booked != granted { _ = @time_for(agent, own, kind, now, now) }
+  own.add(granted)
+  @seen[agent] = own
+}
+
+fn Day.grant(edit self, agent: Int, kind: Str) {
+  var expected: Text = "OK"
+  @follow_grant(agent, kind) catch refusal { expected = "ERR {refusal.code}" }
+  expect @desk.leader("GRANT a{agent} {kind}") == expected
   @check()
 }
 
@@ -623,6 +764,32 @@ fn Day.take_random_step(edit self, edit rng: random.Rng) {
         @act_as_agent(agent, "ACCEPT")
       }
     }
+  }
+}
+
+// Most windows are short and soon, so that an agent's breaks crowd one another.
+fn Day.take_booking_step(edit self, edit rng: random.Rng) {
+  (agent, kind) = (rng.below(team.size), ["rest", "meal", "prayer"][rng.below(3)])
+  match rng.below(20) {
+    0..=4 => {
+      from = @desk.now + 1m * rng.below([2, 20, 40, 120][rng.below(4)])
+      to = from + 1m * rng.below([1, 15, 60][rng.below(3)])
+      @act_as_agent(agent, "SIGNIN")
+      @act_as_agent(agent, "BOOK {kind} {clock(from)[..5]} {clock(to)[..5]}")
+    }
+    5 => if rng.choice(@seen[agent].bookings)?.start is some(start) {
+      @act_as_agent(agent, "CANCEL {kind} {clock(start)[..5]}")
+    }
+    6 => {
+      @set_override_mode(true)
+      if rng.below(3) == 0 { @recall(agent) } else { @grant(agent, kind) }
+      @set_override_mode(false)
+    }
+    7..=11 => if not @seen[agent].is_after(@desk.now) {
+      @act_as_agent(agent, if @seen[agent].is_on_break() { "BACK" } else { "STATE ready" })
+    }
+    12..=14 => for _ in 0..=rng.below(5) { @wait_half_a_minute() }
+    else => @take_random_step(edit rng)
   }
 }
 
@@ -674,10 +841,7 @@ test "the rules on breaks hold through a day in which the clock jumps" {
   var rng = random.new(u64(each(0..8))), day = Day()
   for _ in 0..15 {
     for _ in 0..40 { day.take_random_step(edit rng) }
-
-    // The jump lands just before the timer's next turn.
-    day.desk.now = day.desk.now.round_down(1m) + 1m * (rng.below(41) - 20) - 30s
-    day.wait_half_a_minute()
+    day.jump(edit rng)
   }
 
   expect day.rests > 0
@@ -711,6 +875,19 @@ test "the rules hold through a day of rests, in which the forecast keeps changin
   }
 
   expect day.minutes_given_back > 0
+}
+
+test "the rules hold through a day of bookings, with outages or a clock that jumps" {
+  set_time_limit(120s)
+  var rng = random.new(u64(each(0..6))), day = Day()
+  does_clock_jump = each(false, true)
+  for _ in 0..8 {
+    for _ in 0..120 { day.take_booking_step(edit rng) }
+    if does_clock_jump { day.jump(edit rng) } else { day.restart_after(rng.below(24)) }
+  }
+
+  expect day.starts_at_back > 0
+  if not does_clock_jump { day.check_timesheets() }
 }
 
 test "a break that falls due mid-minute after a clock jump may wait for the timer" {
