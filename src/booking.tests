@@ -130,3 +130,118 @@ test "every booking outlasts a short outage, and none outlasts the shift" {
   expect desk.agent("amr", "SIGNIN") == "OK ready"
   expect desk.agent("amr", "PLAN") == "OK 0"
 }
+
+test "a BOOK can be repeated during a break, and only a booking that's named can be canceled" {
+  var desk = new_desk()
+  desk.book("amr", [("meal", "12:00")])
+  for (line, reply) in [
+    ("BOOK prayer now 09:30", "OK break prayer until=09:10:00"),
+    ("BOOK prayer now 09:30", "OK break prayer until=09:10:00"),
+    ("BOOK prayer 09:01 09:30", "ERR on_break"),
+    ("BOOK meal 11:00 12:00", "OK ready booked meal at=12:00:00"),
+    ("CANCEL", "ERR on_break"),
+    ("CANCEL prayer 09:00", "ERR no_booking"),
+    ("CANCEL meal 12:00", "OK break prayer until=09:10:00"),
+    ("PLAN", "OK 0"),
+  ] {
+    expect desk.agent("amr", line) == reply
+  }
+}
+
+// Amr is on a meal, and Dina has an offer of that kind for 09:30.
+fn desk_with_offer(kind: Str) -> Desk {
+  var desk = new_desk()
+  _ = desk.agent("amr", "REQUEST meal")
+  expect desk.agent("dina", "REQUEST {kind}").starts_with("OK ready offered {kind} at=09:30:00 ")
+  desk
+}
+
+test "BOOK keeps clear of an offer and leaves it standing, and ACCEPT shows what it booked" {
+  var desk = desk_with_offer("meal")
+  expect desk.agent("dina", "BOOK prayer 09:21 09:59") == "ERR has_booking"
+  desk.book("dina", [("prayer", "09:20")])
+  expect desk.status("dina") == "ready offered meal at=09:30:00 accept_by=09:02:00"
+  for _ in 0..2 {
+    expect desk.agent("dina", "ACCEPT") == "OK ready booked meal at=09:30:00"
+    desk.wait(3m)
+  }
+
+  expect desk.agent("dina", "CANCEL meal 09:30") == "OK ready booked prayer at=09:20:00"
+  expect desk.agent("dina", "ACCEPT") == "ERR no_offer"
+}
+
+test "an offer can be accepted during a break, until it lapses" {
+  var desk = desk_with_offer("meal")
+  expect desk.agent("dina", "BOOK prayer now now") == "OK break prayer until=09:10:00"
+  (delay, reply) = each((119s, "OK ready booked meal at=09:30:00"), (2m, "ERR no_offer"))
+  desk.wait(delay)
+  expect desk.agent("dina", "ACCEPT") == reply
+}
+
+test "a stray BACK doesn't end a prayer that falls due as an offer lapses, ahead of the timer" {
+  var desk = desk_with_offer("meal")
+  desk.book("dina", [("prayer", "09:02")])
+  desk.now += 2m
+  expect desk.agent("dina", "BACK") == "OK break prayer until=09:12:00"
+}
+
+test "RECALL takes an offered rest before a later booking, unless the offer has lapsed" {
+  var desk = desk_with_offer("rest")
+  desk.book("dina", [("rest", "11:00")])
+  expect desk.leader("OVERRIDE on") == "OK"
+  (delay, status) = each((119s, "ready booked rest at=11:00:00"), (2m, "ready"))
+  desk.now += delay
+  expect desk.leader("RECALL dina") == "OK"
+  expect desk.status("dina") == status
+  expect desk.agent("dina", "ACCEPT") == "ERR no_offer"
+}
+
+test "a rest waits for a prayer that's only on offer, and starts when that lapses" {
+  var desk = new_desk()
+  desk.book("amr", [("rest", "09:01")])
+  for (start, required) in [("now", 2), ("09:01", 1)] { desk.forecast("ar", start, required) }
+  expect desk.agent("amr", "REQUEST prayer").starts_with("OK ready offered prayer at=09:01:00 ")
+  desk.wait(1m)
+  expect desk.agent("amr", "PLAN") == "OK 1\n09:01:00 amr rest"
+  desk.wait(1m)
+  expect desk.status("amr") == "break rest until=09:17:00"
+}
+
+test "a rest that's held up by a call only starts if it still ends in time for the meal" {
+  var desk = new_desk()
+  desk.book("amr", [("rest", "09:01"), ("meal", "09:16")])
+  _ = desk.agent("amr", "STATE call")
+  (delay, reply) =
+    each((89s, "OK break rest until=09:16:00"), (90s, "OK ready booked rest at=09:01:00"))
+  desk.wait(delay)
+  expect desk.agent("amr", "STATE ready") == reply
+}
+
+test "a meal isn't taken for harmless just because its agent has a rest booked then" {
+  var desk = new_desk()
+  desk.book("amr", [("rest", "10:00")])
+  for (start, required) in [("10:00", 2), ("10:10", 1)] { desk.forecast("ar", start, required) }
+  expect desk.agent("amr", "BOOK meal 10:00 11:00") == "OK ready booked meal at=10:10:00"
+}
+
+test "a rest that a leader can't bring forward stays booked" {
+  var desk = new_desk()
+  (name, reply) = each(("amr", "ERR has_booking"), ("dina", "ERR no_room"))
+  desk.book("amr", [("rest", "13:00"), ("rest", "11:00")])
+  desk.book(name, [("prayer", "09:14")])
+  expect desk.leader("OVERRIDE on") == "OK"
+  expect desk.leader("GRANT amr rest") == reply
+  expect desk.leader("PLAN").starts_with("OK 3\n")
+
+  _ = desk.agent(name, "CANCEL prayer 09:14")
+  expect desk.leader("GRANT amr rest") == "OK"
+  expect desk.leader("PLAN") == "OK 1\n13:00:00 amr rest"
+}
+
+test "PLAN is in order of time when summer time ends" {
+  var desk = Desk { now: Moment.from_seconds(1_824_750_000) }  // 22:00 on 2027-10-28
+  desk.sign_in("amr", "ar")
+  (first, second) = ("2027-10-28T23:40:00+03:00", "2027-10-28T23:10:00+02:00")
+  for time in [second, first] { _ = desk.agent("amr", "BOOK prayer {time} {time}") }
+  expect desk.leader("PLAN") == "OK 2\n{first} amr prayer\n2027-10-28T23:10:00 amr prayer"
+}

@@ -12,6 +12,7 @@ LANGUAGES = [f"l{i:02}" for i in range(32)]
 REQUIRED = 60  # in each language
 SPARE = AGENTS - REQUIRED * len(LANGUAGES)
 REQUESTS = 300
+PLANNERS = 20
 LEADER_TOKEN = "0123456789abcdef0123456789abcdef"
 PORT = int(os.environ["PORT"])
 
@@ -88,6 +89,21 @@ def exercise():
     assert all(reply.startswith(("OK break prayer ", "OK ready offered prayer ")) for reply in prayers)
     assert sum(row.endswith(" recalled") for row in leader.rows("AGENTS")) == SPARE
     assert any(" open " in row for row in leader.rows("REPORT"))
+
+    book_ahead(leader, terminals[REQUESTS : REQUESTS + PLANNERS])
+
+
+def book_ahead(leader, terminals):
+    """Fills each terminal's plan, from the longest windows and as far ahead as they go."""
+    now = time.time()
+    for hours in [(3, 7), (8, 12)]:
+        window = [time.strftime("%Y-%m-%dT%H:%M:00Z", time.gmtime(now + h * 3_600)) for h in hours]
+        for kind in ["meal", "prayer", "rest"]:
+            replies = ask_at_once(terminals, f"BOOK {kind} {' '.join(window)}")
+            assert all(reply.startswith(f"OK ready booked {kind} ") for reply in replies)
+
+    assert terminals[0].ask("BOOK prayer now now").startswith("ERR plan_full ")
+    assert len(leader.rows("PLAN")) == 6 * len(terminals)
 
 
 def main():
