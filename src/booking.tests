@@ -245,3 +245,18 @@ test "PLAN is in order of time when summer time ends" {
   for time in [second, first] { _ = desk.agent("amr", "BOOK prayer {time} {time}") }
   expect desk.leader("PLAN") == "OK 2\n{first} amr prayer\n2027-10-28T23:10:00 amr prayer"
 }
+
+test "a rest that follows another at BACK has its full length, but has to fit by itself" {
+  var desk = new_desk()
+  desk.book("amr", [("rest", "09:01"), ("rest", "09:16")])
+  _ = desk.agent("amr", "STATE call")
+  desk.wait(16m)
+  expect desk.agent("amr", "STATE ready") == "OK break rest until=09:31:00"
+
+  desk.wait(5m)
+  (required, reply) =
+    each((1, "OK break rest until=09:36:00"), (2, "OK ready booked rest at=09:16:00"))
+  desk.forecast("ar", "09:22", 1)
+  desk.forecast("ar", "now", required)
+  expect desk.agent("amr", "BACK") == reply
+}

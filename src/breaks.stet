@@ -53,7 +53,31 @@ pub fn Running.expected_end(self, now: Moment) -> Moment {
 
 // A rest is last in a tie.
 pub fn earliest(bookings: [Booking]) -> Booking? {
+  claim (result is none) == bookings.is_empty()
+  claim if result is some(first) {
+    bookings.has(first) and every booking in bookings { first.start <= booking.start }
+  }
+
   bookings.min_by(booking => (booking.start, booking.kind is :rest))
+}
+
+pub fn in_order(bookings: [Booking]) -> List<Booking> {
+  claim is_permutation(result, bookings)
+    and every i in 1..result.size { result[i - 1].start <= result[i].start }
+  claim every booking in result { bookings.has(booking) }
+  claim every booking in bookings { result.has(booking) }
+
+  bookings.sorted_by(booking => booking.start)
+}
+
+pub spec fn protected_in(bookings: [Booking]) -> List<Booking> {
+  bookings.filter(booking => booking.kind.is_protected)
+}
+
+pub proof fn dropping_rest_keeps_protected(bookings: [Booking], rest: Booking) {
+  claim if rest.kind is :rest {
+    protected_in(bookings.filter(other => other != rest)) == protected_in(bookings)
+  }
 }
 
 // ## What was saved when an agent could hold only one break

@@ -5,6 +5,7 @@ import ./cover { Cover, LanguageIndex, LanguageSet, Needs }
 import ./demand { Demand }
 import ./names { Language, Languages, Name, max_languages }
 import ./outlook { Outlook, Span }
+import ./rest_rule
 import ./shift { Shift }
 import ./shortfalls { Gap }
 import ./state { State }
@@ -169,7 +170,7 @@ pub fn span_of(from: Moment, to: Moment, now: ClockTime) -> Span {
 pub fn Floor.outlook(self, demand: Demand, until: Moment) -> Outlook {
   claim result.skills.size == @members.size and result.absences.size == @members.size
   claim every agent, member in @members {
-    result.absences[agent] == firm_absences(member.shift, @now)
+    rest_rule.are_absences(result.absences[agent], member.shift, @now)
       and every index: LanguageIndex { result.skills[agent][index] == @can_fill(member, index) }
   }
 
@@ -188,16 +189,31 @@ pub fn Floor.outlook(self, demand: Demand, until: Moment) -> Outlook {
 
 // When the agent is expected to be away on their running break, and on their meals and prayers.
 pub fn firm_absences(shift: Shift, now: ClockTime) -> List<Span> {
+  claim rest_rule.are_absences(result, shift, now)
+
   back_at = shift.running?.expected_end(now) else now
   var spans = protected_absences(shift.planned(), back_at, now)
+  proof rest_rule.rest_holds_up_nothing(shift, now)
   if shift.is_on_break() { spans.push(span_of(now, back_at, now)) }
   spans
 }
 
 // A meal or a prayer that an earlier break holds up is expected to follow straight after it.
 pub fn protected_absences(planned: [Booking], free_at: Moment, now: ClockTime) -> List<Span> {
+  spec queue = rest_rule.queue_of(breaks.protected_in(planned))
+  claim result.size == queue.size and every i, span in result {
+    span == span_of(max(queue[i].start, now), rest_rule.end_after(queue, i + 1, free_at), now)
+  }
+
+  protected = breaks.in_order(planned.filter(booking => booking.kind.is_protected))
+  prove protected == queue by { unfold rest_rule.queue_of(breaks.protected_in(planned)) 1 }
   var spans = List<Span>(), back_at = free_at
-  for booking in planned.filter(each => each.kind.is_protected).sorted_by(each => each.start) {
+  for done, booking in protected {
+    invariant spans.size == done and back_at == rest_rule.end_after(queue, done, free_at)
+    invariant every i, span in spans {
+      span == span_of(max(queue[i].start, now), rest_rule.end_after(queue, i + 1, free_at), now)
+    }
+
     back_at = booking.kind.end_from(max(booking.start, back_at))
     spans.push(span_of(max(booking.start, now), back_at, now))
   }

@@ -1,4 +1,5 @@
 // A leader's commands. Each edits a draft of the State, which is discarded if it's rejected.
+import ./breaks { Booking }
 import ./cairo { ClockTime }
 import ./names { Name }
 import ./protected_rule
@@ -6,6 +7,7 @@ import ./protocol { LeaderCommand, Override }
 import ./rejection { Rejection }
 import ./rest_rule
 import ./schedule
+import ./shift { Shift }
 import ./state { State }
 
 // Returns the reply.
@@ -21,17 +23,34 @@ pub fn run(edit state: State, command: LeaderCommand, now: ClockTime) -> Text {
     rest_rule.is_recalled_for_good(old state, state, name, now)
   }
 
-  // A leader can only end a meal or a prayer, or an offer of one, by removing its agent.
   claim every name: Name {
-    if command != :remove(name) {
-      protected_rule.is_kept((old state).shifts.row(name), state.shifts.row(name), now)
-        and protected_rule.offer_stands((old state).shifts.row(name), state.shifts.row(name), now)
-    }
+    keeps_breaks(command, name, (old state).shifts.row(name), state.shifts.row(name), now)
   }
 
   reply = apply(edit state, command, now)
   schedule.settle(edit state, now)
   reply
+}
+
+// A leader can only end a booking, a running meal or prayer, or an offer of one, by removing its
+// agent. But RECALL can drop their first rest, and GRANT can bring the first of a kind forward.
+spec fn keeps_breaks(
+  command: LeaderCommand,
+  name: Name,
+  before: Shift?,
+  after: Shift?,
+  now: Moment,
+) -> Bool {
+  if command == :remove(name) { return true }
+
+  protected_rule.offer_stands(before, after, now) and every booking: Booking {
+    protected_rule.is_break_kept(before, after, booking, now)
+      or (command == :override(:recall(name))
+        and booking.kind is :rest
+        and protected_rule.is_next_of_kind(before, booking))
+      or (command == :override(:grant(name, booking.kind))
+        and protected_rule.is_brought_forward(before, after, booking, now))
+  }
 }
 
 fn apply(edit state: State, command: LeaderCommand, now: ClockTime) -> Text {
@@ -41,10 +60,7 @@ fn apply(edit state: State, command: LeaderCommand, now: ClockTime) -> Text {
   }
 
   claim every name: Name {
-    if command != :remove(name) {
-      protected_rule.is_kept((old state).shifts.row(name), state.shifts.row(name), now)
-        and protected_rule.offer_stands((old state).shifts.row(name), state.shifts.row(name), now)
-    }
+    keeps_breaks(command, name, (old state).shifts.row(name), state.shifts.row(name), now)
   }
 
   match command {

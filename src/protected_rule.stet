@@ -1,29 +1,71 @@
-// The rule that a meal or a prayer is never refused, canceled or cut short, in the terms that
-// claims use.
+// The rules that a booking is kept, and that a meal or a prayer is never refused, canceled or cut
+// short, in the terms that claims use.
 import ./breaks { Booking, Kind, Running }
 import ./names { Name }
 import ./shift { Shift }
 import ./state { State }
 
-// The agent stays signed in and keeps their meal or prayer, unless their terminal has gone silent.
+// The agent stays signed in and keeps all their breaks, unless their terminal has gone silent.
 pub spec fn is_kept(before: Shift?, after: Shift?, now: Moment) -> Bool {
   was = before else return true
-  now >= was.deadline() or goes_on(was, after, min(was.deadline(), now + 5m), now)
+  now >= was.deadline()
+    or (goes_on(was, after, min(was.deadline(), now + 5m)) and keeps_all(was, after, now))
+}
+
+// The same, for just one of their breaks.
+pub spec fn is_break_kept(before: Shift?, after: Shift?, booking: Booking, now: Moment) -> Bool {
+  was = before else return true
+  now >= was.deadline()
+    or (goes_on(was, after, min(was.deadline(), now + 5m)) and keeps(was, after, booking, now))
 }
 
 // When the desk starts, one who has been silent for under 30 minutes has five more.
 pub spec fn rides_out(before: Shift?, after: Shift?, now: Moment) -> Bool {
   was = before else return true
-  now >= was.present_until() + 30m or goes_on(was, after, now + 5m, now)
+  now >= was.present_until() + 30m or (goes_on(was, after, now + 5m) and keeps_all(was, after, now))
 }
 
-// It's the same shift, with its meal or prayer, and silence can't end it before `deadline`.
-spec fn goes_on(was: Shift, after: Shift?, deadline: Moment, now: Moment) -> Bool {
+// It's the same shift, and silence can't end it before `deadline`.
+spec fn goes_on(was: Shift, after: Shift?, deadline: Moment) -> Bool {
+  after is some(kept) and kept.began_with(was) and kept.deadline() >= deadline
+}
+
+// A booking keeps its time until it starts. A running break goes on, and only a rest's end changes.
+spec fn keeps(was: Shift, after: Shift?, booking: Booking, now: Moment) -> Bool {
   kept = after else return false
-  kept.began_with(was)
-    and kept.deadline() >= deadline
-    and shift.keeps_protected(was, kept)
-    and (not is_booked(was) or kept.running == was.running or has_full_length(kept.running, now))
+  (if was.bookings.has(booking) { has_granted(kept, booking, now) })
+    and if was.running?.booking == booking {
+      kept.running?.booking == booking and (booking.kind is :rest or kept.running == was.running)
+    }
+}
+
+spec fn keeps_all(was: Shift, after: Shift?, now: Moment) -> Bool {
+  every booking: Booking { keeps(was, after, booking, now) }
+}
+
+// If the agent is still signed in, no break of theirs has been booked, started or ended.
+pub spec fn has_same_breaks(before: Shift?, after: Shift?) -> Bool {
+  kept = after else return true
+  before is some(was) and kept.running == was.running and kept.bookings == was.bookings
+}
+
+// It's the first of its kind that the agent has booked, and they aren't on a break.
+pub spec fn is_next_of_kind(current: Shift?, booking: Booking) -> Bool {
+  agent = current else return false
+  not agent.is_on_break()
+    and every other in agent.bookings { other.kind != booking.kind or booking.start <= other.start }
+}
+
+pub spec fn is_brought_forward(
+  before: Shift?,
+  after: Shift?,
+  booking: Booking,
+  now: Moment,
+) -> Bool {
+  is_next_of_kind(before, booking)
+    and now < booking.start
+    and after is some(kept)
+    and has_granted(kept, Booking { kind: booking.kind, start: now }, now)
 }
 
 pub spec fn all_are_kept(before: State, after: State, now: Moment) -> Bool {
@@ -51,14 +93,12 @@ pub spec fn all_offers_stand(before: State, after: State, now: Moment) -> Bool {
   }
 }
 
-spec fn is_booked(current: Shift) -> Bool {
-  any booking in current.bookings { booking.kind is :meal | :prayer }
-}
-
 // The break is booked, or has just begun.
 spec fn has_granted(current: Shift, booking: Booking, now: Moment) -> Bool {
   current.bookings.has(booking)
-    or (current.running?.booking == booking and has_full_length(current.running, now))
+    or (current.running?.booking == booking
+      and booking.start <= now
+      and (booking.kind is :rest or has_full_length(current.running, now)))
 }
 
 // All of it is still to come, apart from rounding to the nearest minute.
@@ -82,14 +122,18 @@ pub spec fn none_became_overdue(before: State, after: State, now: Moment) -> Boo
   }
 }
 
-// The agent is present, and has no break under way, no meal or prayer booked, and no offer of this
-// kind already.
+// The agent is present, and has no break under way. They have no meal or prayer booked that this
+// one would run into if it began now, and none of this kind on offer or booked within its longest
+// wait.
 pub spec fn is_free_for(current: Shift?, kind: Kind, now: Moment) -> Bool {
   asking = current else return false
   not asking.is_abandoned(now)
     and not asking.is_on_break()
-    and not is_booked(asking)
     and asking.offered()?.kind != kind
+    and every booking in asking.bookings {
+      (booking.kind is :rest or booking.start >= kind.end_from(now))
+        and (booking.kind != kind or booking.start.round_down(1m) > now + kind.max_wait)
+    }
 }
 
 // The agent has that kind of break, at its full length and within its longest wait.
@@ -108,19 +152,21 @@ spec fn stays_missing(was: Shift, after: Shift?, now: Moment) -> Bool {
     or (after is some(kept) and kept.is_missing(now) and kept.is_on_break() == was.is_on_break())
 }
 
+// No break has come or gone, and one that was running still is.
+spec fn holds_the_same(was: Shift, kept: Shift) -> Bool {
+  (not was.is_on_break() or kept.running?.booking == was.running?.booking)
+    and every booking: Booking { kept.holds(booking) == was.holds(booking) }
+}
+
 // What settling the desk keeps to. Unlike a command, it can't replace an offer either.
 pub spec fn is_settled_fairly(before: Shift?, after: Shift?, now: Moment) -> Bool {
   was = before else return after is none
+  if after is some(settled) and not holds_the_same(was, settled) { return false }
   if was.is_abandoned(now) { return true }
 
   is_kept(before, after, now)
     and stays_missing(was, after, now)
     and (after?.offer == was.offer or (was.has_lapsed_offer(now) and after?.offer == :withdrawn))
-    and after is some(kept)
-    and every booking: Booking {
-      (kept.bookings.has(booking) or kept.running?.booking == booking)
-        == (was.bookings.has(booking) or was.running?.booking == booking)
-    }
 }
 
 pub spec fn all_are_settled_fairly(before: State, after: State, now: Moment) -> Bool {

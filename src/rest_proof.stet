@@ -5,10 +5,40 @@ part of rest_rule
 
 // Whether the agent would be away even if every rest were called off or recalled now.
 spec fn is_away_anyway(current: Shift?, minute: Int, now: ClockTime) -> Bool {
-  is_away(current, minute, now)
-    and not (current?.running_rest()?.ends is some(ends)
-      and ends > now
-      and minute >= minutes_in(2m, now))
+  agent = current else return false
+  if agent.running_rest() is some(rest) and rest.ends > now and minute >= minutes_in(2m, now) {
+    is_in_queue(queue_of(agent.protected()), now, minute, now)
+  } else {
+    is_away(current, minute, now)
+  }
+}
+
+pub spec fn are_absences(spans: [outlook.Span], agent: Shift, now: ClockTime) -> Bool {
+  every minute in 0..minutes_in(15m, now) {
+    outlook.is_during(spans, minute) == is_away(agent, minute, now)
+  }
+}
+
+pub proof fn rest_holds_up_nothing(agent: Shift, now: ClockTime) {
+  spec queue = queue_of(agent.protected())
+  claim if agent.running_rest() is some(rest) and rest.ends > now {
+    every count in 1..=queue.size {
+      end_after(queue, count, rest.ends) == end_after(queue, count, now)
+    }
+  }
+}
+
+proof fn ends_after_now(queue: [Booking], count: Int, first: Moment, now: ClockTime) {
+  require first >= now
+  claim end_after(queue, count, first) >= now
+}
+
+proof fn rest_is_before_queue(agent: Shift?, minute: Int, now: ClockTime) {
+  claim if agent is some(shift)
+      and shift.running_rest() is some(rest)
+      and minute < minute_of(rest.ends, now) {
+    not is_in_queue(queue_of(shift.protected()), now, minute, now)
+  }
 }
 
 spec fn is_least_absence(spans: [outlook.Span], current: Shift?, now: ClockTime) -> Bool {
@@ -122,7 +152,7 @@ pub spec fn leave_out_notice(
 ) -> Bool {
   ends = end_of_rest(state, name) else return false
   ends > now and every minute, each in covers {
-    minute >= minutes_in(2m, now) or each.posts.get(agent) == :away
+    not is_away_anyway(state.shifts.row(name), minute, now) or each.posts.get(agent) == :away
   }
 }
 
@@ -157,12 +187,16 @@ spec fn is_settled_rest(before: Shift?, after: Shift?, now: ClockTime) -> Bool {
 
   ends = after?.running_rest()?.ends else return false
   ends > now
+    and before is some(was)
+    and after is some(settled)
+    and queue_of(settled.protected()) == queue_of(was.protected())
     and ends.micros() % 60_000_000 == 0
     and minute_of(ends, now) <= minutes_in(15m, now)
     and (limit_of(after) else ends) <= (limit_of(before) else Kind.rest.end_from(now))
     and match before?.running_rest()?.ends {
-      some(earlier) =>
-        earlier > now and minute_of(ends, now) >= min(minutes_in(2m, now), minute_of(earlier, now))
+      some(earlier) => before?.running?.booking == after?.running?.booking
+        and earlier > now
+        and minute_of(ends, now) >= min(minutes_in(2m, now), minute_of(earlier, now))
       none => before?.running is none
     }
 }
@@ -184,6 +218,16 @@ pub proof fn rests_fit(
 
   claim new_rests_fit(before, after, present.now) and running_rests_fit(after, present.now)
   claim limits_hold(before, after, present.now)
+
+  prove every member in present.members {
+    every minute in 0..best.size {
+      if end_of_rest(after, member.name) is some(ends) and minute < minute_of(ends, present.now) {
+        not is_in_queue(queue_of(member.shift.protected()), present.now, minute, present.now)
+      }
+    }
+  } by {
+    rest_is_before_queue(after.shifts.row(member.name), minute, present.now)
+  }
 
   prove every agent, member in present.members {
     every minute in 0..best.size {

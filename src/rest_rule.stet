@@ -15,9 +15,9 @@ import ./state { State }
 // If a rest has begun or been made longer, its agent can be spared in every minute that's new.
 pub spec fn new_rests_fit(before: State, after: State, now: ClockTime) -> Bool {
   every name: Name {
-    if end_of_rest(after, name) is some(ends) and is_new(before, name, ends) {
+    if end_of_rest(after, name) is some(ends) and is_new(before, after, name, ends) {
       ends.micros() % 60_000_000 == 0 and every minute in 0..minute_of(ends, now) {
-        minute < minute_of(end_of_rest(before, name) else now, now)
+        minute < minute_of(on_same_break(before, after, name)?.running?.ends else now, now)
           or can_spare(after, name, minute, now)
       }
     }
@@ -38,7 +38,11 @@ pub spec fn running_rests_fit(state: State, now: ClockTime) -> Bool {
 // A rest's limit is the end that it begins with, and can only come forward.
 pub spec fn limits_hold(before: State, after: State, now: ClockTime) -> Bool {
   every name: Name {
-    must_end_by(after, name, limit_of(before.shifts.row(name)) else Kind.rest.end_from(now))
+    must_end_by(
+      after,
+      name,
+      limit_of(on_same_break(before, after, name)) else Kind.rest.end_from(now),
+    )
   }
 }
 
@@ -61,7 +65,7 @@ spec fn limit_of(current: Shift?) -> Moment? {
 // No rest has begun or been made longer, and none has made way for another.
 pub spec fn has_no_new_rest(before: State, after: State) -> Bool {
   every name: Name {
-    (if end_of_rest(after, name) is some(ends) { not is_new(before, name, ends) })
+    (if end_of_rest(after, name) is some(ends) { not is_new(before, after, name, ends) })
       and if limit_of(before.shifts.row(name)) is some(limit)
           and after.shifts.row(name) is not none {
             end_of_rest(after, name) is not none and must_end_by(after, name, limit)
@@ -77,8 +81,15 @@ spec fn end_of_rest(state: State, name: Name) -> Moment? {
   state.shifts.row(name)?.running_rest()?.ends
 }
 
-spec fn is_new(before: State, name: Name, ends: Moment) -> Bool {
-  earlier = end_of_rest(before, name) else return true
+// The agent's shift before a change, unless they're on another break after it, as they may be at
+// BACK.
+spec fn on_same_break(before: State, after: State, name: Name) -> Shift? {
+  was = before.shifts.row(name)
+  if was?.running?.booking == after.shifts.row(name)?.running?.booking { was } else { none }
+}
+
+spec fn is_new(before: State, after: State, name: Name, ends: Moment) -> Bool {
+  earlier = on_same_break(before, after, name)?.running?.ends else return true
   ends > earlier
 }
 
@@ -130,12 +141,59 @@ spec fn is_possible(
 spec fn is_away(current: Shift?, minute: Int, now: ClockTime) -> Bool {
   agent = current else return false
   (agent.running is some(Running { ends, .. }) and (ends <= now or minute < minute_of(ends, now)))
-    or any booking in agent.planned() {
-      booking.kind is not :rest
-        and minute_of(booking.start, now)
-          <= minute
-          < minute_of(booking.kind.end_from(max(booking.start, now)), now)
-    }
+    or is_in_queue(queue_of(agent.protected()), free_at(agent, now), minute, now)
+}
+
+// The meals and prayers, in the order that they'll be taken.
+pub spec fn queue_of(protected: [Booking]) -> List<Booking> {
+  opaque
+
+  claim every booking in result { protected.has(booking) }
+  claim every booking in protected { result.has(booking) }
+
+  if protected.size <= Size.max_items() { breaks.in_order(protected) } else { protected }
+}
+
+// A running meal or prayer holds up the agent's next one. A rest is due to end before it.
+spec fn free_at(agent: Shift, now: ClockTime) -> Moment {
+  if agent.running is some(running) and running.booking.kind is not :rest {
+    max(running.ends, now)
+  } else {
+    now
+  }
+}
+
+// Each counts from its booked time until it would end, if it followed straight after the one
+// before.
+spec fn is_in_queue(queue: [Booking], first: Moment, minute: Int, now: ClockTime) -> Bool {
+  opaque
+  any i, booking in queue {
+    minute_of(booking.start, now) <= minute < minute_of(end_after(queue, i + 1, first), now)
+  }
+}
+
+// When that many of the queue's breaks would be over, if none began before `first`.
+pub spec fn end_after(queue: [Booking], count: Int, first: Moment) -> Moment {
+  if count <= 0 or count > queue.size { return first }
+
+  last = queue[count - 1]
+  last.kind.end_from(max(last.start, end_after(queue, count - 1, first)))
+}
+
+// Whatever else the agent holds, each meal or prayer counts for at least its own time.
+pub proof fn each_protected_counts(agent: Shift, booking: Booking, minute: Int, now: ClockTime) {
+  require booking.kind is not :rest and (agent.bookings.has(booking) or agent.offered() == booking)
+  require minute_of(booking.start, now)
+    <= minute
+    < minute_of(booking.kind.end_from(max(booking.start, now)), now)
+  claim is_away(agent, minute, now)
+
+  (queue, first) = (queue_of(agent.protected()), free_at(agent, now))
+  prove queue.has(booking)
+  i = queue.find(booking) else return
+  ends_after_now(queue, i, first, now)
+  prove end_after(queue, i + 1, first) >= booking.kind.end_from(max(booking.start, now))
+  prove is_in_queue(queue, first, minute, now)
 }
 
 // Minute 0 is the one that's under way.

@@ -89,8 +89,21 @@ fn free_to_ask(state: State, name: Name, kind: Kind) -> Shift {
 // Books a break for now, on a leader's word. Even then, a rest has to fit.
 pub fn grant(edit state: State, name: Name, kind: Kind, now: ClockTime) {
   claim rest_rule.has_no_new_rest(old state, state)
-  claim protected_rule.all_are_kept(old state, state, now)
   claim protected_rule.all_offers_stand(old state, state, now)
+  claim every other: Name {
+    if other != name { state.shifts.row(other) == (old state).shifts.row(other) }
+  }
+
+  claim every booking: Booking {
+    protected_rule.is_break_kept((old state).shifts.row(name), state.shifts.row(name), booking, now)
+      or (booking.kind == kind
+        and protected_rule.is_brought_forward(
+          (old state).shifts.row(name),
+          state.shifts.row(name),
+          booking,
+          now,
+        ))
+  }
 
   state.edit_shift(name, shift => shift.withdraw_lapsed_offer(now))
   current = state.shift_of(name)
@@ -102,9 +115,11 @@ pub fn grant(edit state: State, name: Name, kind: Kind, now: ClockTime) {
   booked = current.booked_in(Window.from_now(kind.max_wait, now), kind, now)
   if kind.is_protected and booked?.start is some(start) and start <= now { return }
 
+  prove if booked is some(first) { protected_rule.is_next_of_kind(current, first) }
   replaced = booked else current.offered()
   others = current.planned().filter(other => replaced != other)
   booking = choose_time(state, name, kind, Window.from_now(0s, now), others, now)
+  prove booking == Booking { kind, start: now }
   state.edit_shift(name, shift => {
     if booked is some(later) {
       shift.bring_forward(later, now)
@@ -112,6 +127,8 @@ pub fn grant(edit state: State, name: Name, kind: Kind, now: ClockTime) {
       shift.replace_offer(booking)
     }
   })
+
+  prove protected_rule.offer_stands((old state).shifts.row(name), state.shifts.row(name), now)
 }
 
 // Finds the best start in the window that's clear of `others`, which are the agent's own breaks.
@@ -123,11 +140,30 @@ fn choose_time(
   others: [Booking],
   now: ClockTime,
 ) -> Booking {
+  proved require now.round_down(1m) <= window.from <= window.to <= now + 24h
+  claim if succeeds {
+    result.kind == kind and now <= result.start <= max(window.to, now)
+  }
+
+  claim if kind.is_protected { succeeds or fails Rejection.has_booking }
+  claim if kind.is_protected
+      and window.from <= now
+      and (every other in others { other.kind is :rest or other.start >= kind.end_from(now) }) {
+    succeeds
+  }
+
   var taken = floor.protected_absences(others, now, now)
   if not kind.is_protected { taken += floor.rest_absences(others, now) }
 
   var spans = List<Span>()
   for minute in floor.minute_of(window.from, now)..floor.minute_of(window.to, now) + 1 {
+    invariant every clear in spans { 0 <= clear.from < minute }
+    invariant if window.from <= now
+        and minute > 0
+        and (every own in taken { own.from >= floor.minute_of(kind.end_from(now), now) }) {
+      not spans.is_empty()
+    }
+
     span = Span {
       from: minute,
       to: floor.minute_of(kind.end_from(floor.start_of(minute, now)), now),
@@ -177,7 +213,7 @@ pub fn resume(edit state: State, now: ClockTime) {
   for done, name in names {
     invariant rest_rule.has_no_new_rest(old state, state)
     invariant every other: Name {
-      state.shifts.row(other)?.running == (old state).shifts.row(other)?.running
+      protected_rule.has_same_breaks((old state).shifts.row(other), state.shifts.row(other))
     }
 
     invariant every i in done..names.size {
@@ -211,6 +247,9 @@ pub fn settle(edit state: State, now: ClockTime) {
 pub fn drop_expired(edit state: State, now: ClockTime) {
   claim rest_rule.has_no_new_rest(old state, state)
   claim protected_rule.all_are_settled_fairly(old state, state, now)
+  claim every name: Name {
+    protected_rule.has_same_breaks((old state).shifts.row(name), state.shifts.row(name))
+  }
 
   shifts = state.shifts.all().to_list()
   for done, (name, shift) in shifts {

@@ -37,6 +37,22 @@ pub type Shift {
   heard_at: Moment,
   awaited_since: Moment? = none,  // when the desk started, if it has yet to hear the terminal
 }
+  // No two of an agent's breaks have the same kind and time.
+  // allow(slow-guard): an agent has only a few bookings.
+  claim every i, booking in @bookings {
+    @running?.booking != booking and every earlier in 0..i { @bookings[earlier] != booking }
+  }
+
+  claim if @offer is some(:open(booking, _)) {
+    not @bookings.has(booking) and @running?.booking != booking
+  }
+
+  // A rest never runs into its agent's meal or prayer, even if it's given back.
+  claim if @running is some(rest) and rest.booking.kind is :rest {
+    (every booking in @bookings { ends_before(rest, booking) })
+      and if @offer is some(:open(booking, _)) { ends_before(rest, booking) }
+  }
+
   // Only the agent can end or give up a meal or a prayer that has been granted.
   claim every method except [give_up_break, give_up_booking, come_back] {
     keeps_protected(old self, self)
@@ -47,9 +63,15 @@ pub type Shift {
     @activity() == (old self).activity() and identical(@sheet, old @sheet)
   }
 
+spec fn ends_before(rest: Running, other: Booking) -> Bool {
+  other.kind is :rest or max(rest.ends, rest.recall?.latest_end else rest.ends) <= other.start
+}
+
 spec fn Shift.has_counted(self, before: Shift, now: Moment) -> Bool {
   identical(self, before) or identical(@sheet, before.timesheet_at(now))
 }
+
+pub spec fn Shift.was_heard_at(self, now: Moment) -> Bool { @heard_at == now }
 
 pub spec fn Shift.began_with(self, other: Shift) -> Bool {
   @sheet.signed_in_at == other.sheet.signed_in_at
@@ -136,6 +158,22 @@ pub fn Shift.timesheet_at(self, now: Moment) -> Timesheet {
 // The break that's next, if its time has come and the agent is free to take it. A rest waits for
 // any meal or prayer that it would run into.
 pub fn Shift.due_break(self, now: Moment) -> Booking? {
+  claim if result is some(due) {
+    @bookings.has(due) and due.start <= now and @running is none and not @is_missing(now)
+  }
+
+  // Meals and prayers go first, by booked time.
+  claim every booking in @bookings {
+    if booking.kind is not :rest
+        and booking.start <= now
+        and @running is none
+        and @work is :ready
+        and not @is_missing(now)
+        and ClockTime.of(now) is not none {
+      result is some(due) and due.kind is not :rest and due.start <= booking.start
+    }
+  }
+
   if @is_on_break() or @work is not :ready or @is_missing(now) { return none }
 
   can_rest = @planned().all(each => each.kind is :rest or each.start >= Kind.rest.end_from(now))
@@ -173,7 +211,19 @@ pub fn Shift.offered(self) -> Booking? {
 
 // The breaks that are booked or on offer.
 pub fn Shift.planned(self) -> List<Booking> {
+  claim breaks.protected_in(result) == @protected()
+
   if @offered() is some(booking) { @bookings + [booking] } else { @bookings }
+}
+
+// The meals and prayers that are booked or on offer.
+pub spec fn Shift.protected(self) -> List<Booking> {
+  booked = breaks.protected_in(@bookings)
+  if @offer is some(:open(booking, _)) and booking.kind is not :rest {
+    booked + [booking]
+  } else {
+    booked
+  }
 }
 
 pub fn Shift.holds(self, booking: Booking) -> Bool {
@@ -183,6 +233,16 @@ pub fn Shift.holds(self, booking: Booking) -> Bool {
 // The first of that kind that's booked for a minute of the window. An overdue one counts as for
 // now.
 pub fn Shift.booked_in(self, window: Window, kind: Kind, now: Moment) -> Booking? {
+  claim if result is some(first) {
+    @bookings.has(first) and first.kind == kind and window.has(max(first.start, now))
+  }
+
+  claim every booking in @bookings {
+    if booking.kind == kind and window.has(max(booking.start, now)) {
+      result is some(first) and first.start <= booking.start
+    }
+  }
+
   breaks.earliest(@bookings.filter(each => each.kind == kind and window.has(max(each.start, now))))
 }
 
@@ -273,7 +333,7 @@ pub fn Shift.set_back(edit self, now: Moment) {
 }
 
 pub fn Shift.make_offer(edit self, booking: Booking, now: Moment) {
-  require not @is_on_break()
+  require not @is_on_break() and not @holds(booking)
 
   @offer = :open(booking, breaks.nearest_minute(now + time_to_accept))
 }
@@ -283,17 +343,23 @@ pub fn Shift.withdraw_lapsed_offer(edit self, now: Moment) {
 }
 
 pub fn Shift.book(edit self, booking: Booking) {
-  require not @is_on_break()
+  require not @is_on_break() and not @holds(booking) and @offered() != booking
 
   @bookings.push(booking)
 }
 
 pub fn Shift.replace_offer(edit self, booking: Booking) {
+  claim @bookings.has(booking)
+
   if @offered() is not none { @offer = none }
   @book(booking)
 }
 
 pub fn Shift.bring_forward(edit self, booking: Booking, now: Moment) {
+  claim @offer == old @offer
+  claim every other in old @bookings { other == booking or @bookings.has(other) }
+  claim @bookings.has(Booking { ..booking, start: min(booking.start, now) })
+
   @bookings.retain(other => other != booking)
   @book(Booking { ..booking, start: min(booking.start, now) })
 }
@@ -303,9 +369,13 @@ pub fn Shift.start_break(edit self, now: ClockTime) {
     and @running == Running { booking, ends: booking.kind.end_from(now) }
     and booking.kind.end_from(now) - now > booking.kind.length - 30s
   claim not @is_abandoned(now)
+  claim @offer == old @offer
+    and every other: Booking { @holds(other) == (old @bookings).has(other) }
+  claim if @running_rest() is not none { @protected() == (old self).protected() }
   claim @has_counted(old self, now)
 
   booking = @due_break(now) else panic("only a break that's due is started")
+  proof breaks.dropping_rest_keeps_protected(@bookings, booking)
   @sheet = @timesheet_at(now)
   @bookings.retain(other => other != booking)
   @running = Running { booking, ends: booking.kind.end_from(now) }
@@ -321,6 +391,10 @@ pub fn Shift.recall(edit self, back_by: Moment) {
 
 // Lets a recalled rest go on until then, unless it would anyway.
 pub fn Shift.give_back(edit self, until: Moment) {
+  proved require if @running is some(Running { ends, recall: some(recall), .. }) {
+    until <= max(ends, recall.latest_end)
+  }
+
   some(Running { booking, ends, recall: some(recall) }) = @running_rest() else return
   if until <= ends { return }
 

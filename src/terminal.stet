@@ -9,6 +9,7 @@ import ./rest_rule
 import ./schedule
 import ./shift { Shift }
 import ./state { State }
+import ./rejection { Rejection }
 
 pub type Reply = status(Text) | listing(Text)
 
@@ -29,14 +30,21 @@ pub fn run(edit state: State, name: Name, command: TerminalCommand, now: ClockTi
     rest_rule.running_rests_fit(state, now)
   }
 
-  // A meal or a prayer is only ended by its own agent.
+  // A break is only given up or ended by its own agent, and only the one that they mean.
   claim every agent: Name {
-    if not (agent == name and may_end_break(command, (old state).shifts.row(name))) {
-      protected_rule.is_kept((old state).shifts.row(agent), state.shifts.row(agent), now)
+    every booking: Booking {
+      if not (agent == name and may_end(command, (old state).shifts.row(name), booking, now)) {
+        protected_rule.is_break_kept(
+          (old state).shifts.row(agent),
+          state.shifts.row(agent),
+          booking,
+          now,
+        )
+      }
     }
   }
 
-  // An offer of one is only ended by its own agent's SIGNOUT, CANCEL or REQUEST.
+  // An offer of a meal or a prayer is only ended by its own agent's SIGNOUT, CANCEL or REQUEST.
   claim every agent: Name {
     if not (agent == name and command is :sign_out | :cancel | :request(_)) {
       protected_rule.offer_stands((old state).shifts.row(agent), state.shifts.row(agent), now)
@@ -50,10 +58,51 @@ pub fn run(edit state: State, name: Name, command: TerminalCommand, now: ClockTi
     succeeds and protected_rule.is_granted(state.shifts.row(name), kind, now)
   }
 
+  // Whatever else the agent holds, one isn't refused for demand or the mode.
+  claim if command is :request(:meal | :prayer) | :book(:meal | :prayer, _, _) {
+    not (fails Rejection.no_room) and not (fails Rejection.override)
+  }
+
   // One that's due starts as soon as its agent is ready.
   claim if succeeds { not protected_rule.is_overdue(state.shifts.row(name), now) }
 
   is_unsettled = hear(edit state, name, now)
+  concerned = apply(edit state, name, command, now)
+  is_break_due = state.shifts.get(name)?.due_break(now) is not none
+  if is_unsettled or is_break_due or changes_staffing(command) { schedule.settle(edit state, now) }
+
+  if command is :times { return :listing(reports.times(state, name, now)) }
+  if command is :plan { return :listing(reports.plan(state, [name])) }
+  :status(reports.status(state, name, concerned))
+}
+
+// Returns the break that the reply should show, if the command asked for one.
+fn apply(edit state: State, name: Name, command: TerminalCommand, now: ClockTime) -> Booking? {
+  proved require if state.shifts.row(name) is some(shift) { shift.was_heard_at(now) }
+  spec before = (old state).shifts.row(name)
+  claim every other: Name {
+    if other != name { state.shifts.row(other) == (old state).shifts.row(other) }
+  }
+
+  claim if command is :back {
+    has_ended_break(before, state.shifts.row(name))
+  } else {
+    rest_rule.has_no_new_rest(old state, state)
+  }
+
+  claim every booking: Booking {
+    may_end(command, before, booking, now)
+      or protected_rule.is_break_kept(before, state.shifts.row(name), booking, now)
+  }
+
+  claim command is :sign_out | :cancel | :request(_)
+    or protected_rule.offer_stands(before, state.shifts.row(name), now)
+  claim if command is :request(kind)
+      and kind.is_protected
+      and protected_rule.is_free_for(before, kind, now) {
+    succeeds and protected_rule.is_granted(state.shifts.row(name), kind, now)
+  }
+
   var concerned: Booking? = none
   match command {
     :sign_in => if not state.shifts.has(name) { state.shifts.insert(name, Shift(now)) }
@@ -72,19 +121,29 @@ pub fn run(edit state: State, name: Name, command: TerminalCommand, now: ClockTi
     :status | :times | :plan => {}
   }
 
-  is_break_due = state.shifts.get(name)?.due_break(now) is not none
-  if is_unsettled or is_break_due or changes_staffing(command) { schedule.settle(edit state, now) }
+  concerned
+}
 
-  if command is :times { return :listing(reports.times(state, name, now)) }
-  if command is :plan { return :listing(reports.plan(state, [name])) }
-  :status(reports.status(state, name, concerned))
+spec fn has_ended_break(before: Shift?, after: Shift?) -> Bool {
+  back = after else return true
+  not back.is_on_break() and if before?.running is some(ended) { not back.holds(ended.booking) }
 }
 
 // CANCEL gives up a break that hasn't begun, and BACK ends one that has.
-spec fn may_end_break(command: TerminalCommand, current: Shift?) -> Bool {
-  has_begun = current?.running is not none
-  command is :sign_out
-    or if has_begun { command is :back } else { command is :cancel | :cancel_booking(_, _) }
+spec fn may_end(command: TerminalCommand, current: Shift?, booking: Booking, now: Moment) -> Bool {
+  match command {
+    :sign_out => true
+    :back => current?.running?.booking == booking
+    :cancel => current is some(shift)
+      and not shift.is_on_break()
+      and shift.bookings.size == 1
+      and (shift.offered() is none or shift.has_lapsed_offer(now))
+    :cancel_booking(kind, minute) => current is some(shift)
+      and shift.bookings.has(booking)
+      and booking.kind == kind
+      and booking.start.round_down(1m) == minute.moment(now)
+    else => false
+  }
 }
 
 // Returns whether staffing has changed, as it has if the agent was missing, or if the timer was
@@ -93,6 +152,7 @@ fn hear(edit state: State, name: Name, now: ClockTime) -> Bool {
   claim rest_rule.has_no_new_rest(old state, state)
   claim protected_rule.all_are_kept(old state, state, now)
   claim protected_rule.all_offers_stand(old state, state, now)
+  claim protected_rule.has_same_breaks((old state).shifts.row(name), state.shifts.row(name))
   claim every kind: Kind {
     if protected_rule.is_free_for((old state).shifts.row(name), kind, now) {
       protected_rule.is_free_for(state.shifts.row(name), kind, now)
