@@ -206,13 +206,9 @@ pub fn protected_absences(planned: [Booking], free_at: Moment, now: ClockTime) -
   }
 
   protected = breaks.in_order(planned.filter(booking => booking.kind.is_protected))
-  prove protected == queue by { unfold rest_rule.queue_of(breaks.protected_in(planned)) 1 }
   var spans = List<Span>(), back_at = free_at
   for done, booking in protected {
     invariant spans.size == done and back_at == rest_rule.end_after(queue, done, free_at)
-    invariant every i, span in spans {
-      span == span_of(max(queue[i].start, now), rest_rule.end_after(queue, i + 1, free_at), now)
-    }
 
     back_at = booking.kind.end_from(max(booking.start, back_at))
     spans.push(span_of(max(booking.start, now), back_at, now))

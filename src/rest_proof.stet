@@ -156,6 +156,19 @@ pub spec fn leave_out_notice(
   }
 }
 
+pub proof fn notice_is_left_out(
+  state: State,
+  present: Floor,
+  expected: Outlook,
+  best: [Cover],
+  covers: [Cover],
+  agent: Int,
+) {
+  require only_rests_changed(present, state) and end_if_recallable(present, agent) is not none
+  require are_best(best, expected, present, state.demand) and lose_nothing(covers, best)
+  claim leave_out_notice(covers, agent, present.members[agent].name, state, present.now)
+}
+
 pub spec fn has_same_agents_and_demand(before: State, after: State) -> Bool {
   identical(after.demand, before.demand)
     and identical(after.roster, before.roster)

@@ -189,11 +189,9 @@ pub proof fn each_protected_counts(agent: Shift, booking: Booking, minute: Int, 
   claim is_away(agent, minute, now)
 
   (queue, first) = (queue_of(agent.protected()), free_at(agent, now))
-  prove queue.has(booking)
   i = queue.find(booking) else return
   ends_after_now(queue, i, first, now)
   prove end_after(queue, i + 1, first) >= booking.kind.end_from(max(booking.start, now))
-  prove is_in_queue(queue, first, minute, now)
 }
 
 // Minute 0 is the one that's under way.

@@ -337,7 +337,7 @@ fn settle_rests(edit state: State, now: ClockTime) {
     }
 
     name = present.members[agent].name
-    prove rest_rule.leave_out_notice(covers, agent, name, state, now)
+    proof rest_rule.notice_is_left_out(state, present, expected, best, covers, agent)
     keep_or_recall(edit state, edit covers, agent, name, now)
   }
 
