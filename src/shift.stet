@@ -332,6 +332,7 @@ pub fn Shift.set_back(edit self, now: Moment) {
   if @awaited_since is some(start) { @awaited_since = min(start, now) }
 }
 
+// allow(slow-guard): an agent has only a few bookings.
 pub fn Shift.make_offer(edit self, booking: Booking, now: Moment) {
   require not @is_on_break() and not @holds(booking)
 
@@ -342,6 +343,7 @@ pub fn Shift.withdraw_lapsed_offer(edit self, now: Moment) {
   if @has_lapsed_offer(now) { @offer = :withdrawn }
 }
 
+// allow(slow-guard): an agent has only a few bookings.
 pub fn Shift.book(edit self, booking: Booking) {
   require not @is_on_break() and not @holds(booking) and @offered() != booking
 
