@@ -1,7 +1,7 @@
 # Notes
 
 ## Open questions
-None.
+- Should a meal or a prayer that's only offered or booked keep its length when a leader sets a shorter one? For now it gets the shorter one, since the setting takes effect at once and no end has been promised. Otherwise Friday's 45 minutes would stick to the afternoon's prayers too. So a leader should only lower a length once those who need the longer one have started. One that's running keeps its end, by rule 2.
 
 ## Rules that must always hold
 1. A rest never takes a language below its required staffing.
@@ -15,6 +15,7 @@ None.
 9. A break that I've booked stays booked until it starts, I cancel it, my shift ends, or a leader recalls that rest.
 10. My rest never starts if it would run into my own meal or prayer.
 11. Each of my meals and prayers is as safe as if it were my only one: it isn't put off or canceled for demand, and no colleague's rest relies on me during it.
+12. The desk plans everyone's breaks around the length that each will really have.
 
 ## Other rules
 Staffing
@@ -26,6 +27,8 @@ Staffing
 Breaks
 - Meals and prayers are protected. One may be put off once, when it's asked for.
 - The owner has settled README.md's lengths and its 80/20 target. There's no allowance of breaks for now.
+- A meal or a prayer lasts the longest length that has been in force since it really started, which may be after its booked time. So `LENGTH` never shortens one that's running, even to take back a mistake.
+- `LENGTH` is never refused for demand, or because an agent's bookings would then overlap. Meals and prayers go ahead, and rests wait or are recalled.
 - A call follows ready, and wrap-up follows a call. So an agent passes through ready between calls, where a break that's due starts.
 - An agent can hold several bookings, besides one offer and one running break. `BOOK`, `REQUEST` and `GRANT` never drop a booking.
 - Asking for a kind that's already booked in the window changes nothing, except that `GRANT` brings the first such booking forward. For `REQUEST` and `GRANT`, the window runs from now to the kind's longest wait. An overdue booking counts as one for now.
@@ -54,6 +57,7 @@ Shifts and records
 - Each time that the desk starts, an agent who has been silent for under 30 minutes isn't signed out for another five. If a command of theirs is accepted by then, their shift and booking go on, and the gap counts toward the state that they were in. Otherwise they're signed out as of when the silence began. Anyone who has been silent for 30 minutes is signed out at the start.
 - Meanwhile, one who has been silent for five minutes is *missing*. They count toward no language, now or in the time ahead, and no break of theirs starts until they're heard, even one that a leader grants.
 - If a missing agent's first command is a `REQUEST` or a `BOOK`, its time is chosen before their return gives any rest back.
+- Once `LENGTH` has lengthened a break, silence counts from its new end, even for an agent who was missing. It doesn't save a shift whose five minutes had already run out.
 - If the desk can't save when it starts, the outage lasts until it can.
 - Signing out, in any way, ends the agent's break and every booking, even a meal or a prayer. A leader's `REMOVE` signs the agent out, and in either mode the log says which leader sent it.
 - A name stands for one person, so enrolling it again brings back its shifts.
@@ -65,4 +69,4 @@ Limits
 - There's room for 2,000 agents, 32 languages in demand, and 3,000 forecasts for each, besides the latest 100 that are over. A language is in demand until all its forecasts are taken back. A forecast has up to 100,000 calls an hour of up to two hours each, and a target of 1% to 99% within up to an hour.
 - 200 shifts are kept for each name, even once its agent is removed. The shortest makes room for a new one if it's under a minute, or if all are from the last 60 days. Otherwise the oldest does.
 - The latest 200,000 shortfalls are kept. A report of over 10,000 rows is refused.
-- An agent may send 120 commands a minute, and a terminal's token may have eight connections at once. A connection is closed after an hour of silence.
+- An agent may send 120 commands a minute, and a terminal's token may have eight connections at once. A connection is closed after an hour of silence. During a meal or a prayer, a terminal also gets the time that `LENGTH` added to that break.
