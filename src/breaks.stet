@@ -3,12 +3,32 @@ import server/store
 import ./cairo { ClockTime }
 import ./timesheet { Activity }
 
-// `max_wait` is how much later than its request a break may be offered.
-pub table Kind | length: Duration | max_wait: Duration | is_protected: Bool | activity: Activity {
-  meal         | 30m              | 1h                 | true               | :meal
-  rest         | 15m              | 4h                 | false              | :rest
-  prayer       | 10m              | 15m                | true               | :prayer
+// A break has its `usual_length` unless a leader has set a longer one. `max_wait` is how much later
+// than its request it may be offered.
+pub table Kind | usual_length: Duration | max_wait: Duration | is_protected: Bool
+    | activity: Activity {
+  meal   | 30m | 1h  | true  | :meal
+  rest   | 15m | 4h  | false | :rest
+  prayer | 10m | 15m | true  | :prayer
 }
+
+pub type MealMinutes = Int where 30 <= it <= 60
+pub type PrayerMinutes = Int where 10 <= it <= 60
+
+// How long the breaks that have yet to start will last.
+pub data Lengths { meal: MealMinutes = 30, prayer: PrayerMinutes = 10 }
+
+pub Lengths is store.Row
+
+pub fn Lengths.of(self, kind: Kind) -> Duration {
+  match kind {
+    :meal => 1m * @meal
+    :prayer => 1m * @prayer
+    :rest => kind.usual_length
+  }
+}
+
+expect Kind.all.all(kind => Lengths {}.of(kind) == kind.usual_length)
 
 // A break is known by its kind and the time that it's booked for, from its offer to its end.
 pub data Booking { kind: Kind, start: Moment }
@@ -36,11 +56,14 @@ pub data Recall {
 pub fn nearest_minute(moment: Moment) -> Moment { (moment + 30s).round_down(1m) }
 
 // A break that starts a few seconds late still ends in time for the one that's booked after it.
-pub fn Kind.end_from(self, start: Moment) -> Moment {
-  claim if ClockTime.of(start) is not none { @length - 30s < result - start <= @length + 30s }
+pub fn Lengths.end_of(self, kind: Kind, start: Moment) -> Moment {
+  claim if ClockTime.of(start) is not none { @of(kind) - 30s < result - start <= @of(kind) + 30s }
 
-  nearest_minute(start + @length)
+  nearest_minute(start + @of(kind))
 }
+
+// No leader can change a rest's length.
+pub fn rest_end(start: Moment) -> Moment { nearest_minute(start + Kind.rest.usual_length) }
 
 // An agent who's recalled needs two minutes to get back to their seat.
 pub fn earliest_return(now: Moment) -> Moment { nearest_minute(now + 2m) }
@@ -48,7 +71,7 @@ pub fn earliest_return(now: Moment) -> Moment { nearest_minute(now + 2m) }
 // An agent who's late is expected to stay away for the length of a rest, so that no rest starts in
 // the hope of their return.
 pub fn Running.expected_end(self, now: Moment) -> Moment {
-  if now < @ends { @ends } else { Kind.rest.end_from(now) }
+  if now < @ends { @ends } else { rest_end(now) }
 }
 
 // A rest is last in a tie.

@@ -1,5 +1,5 @@
 // The agents who are signed in and the languages in demand, numbered as cover.stet needs them.
-import ./breaks { Booking }
+import ./breaks { Booking, Lengths }
 import ./cairo { ClockTime }
 import ./cover { Cover, LanguageIndex, LanguageSet, Needs }
 import ./demand { Demand }
@@ -14,6 +14,7 @@ pub data Member { name: Name, languages: Languages, shift: Shift }
 
 pub type Floor {
   pub readonly now: ClockTime,
+  pub readonly lengths: Lengths,
   pub readonly languages: List<Language>,
   pub readonly members: List<Member>,
 }
@@ -21,9 +22,11 @@ pub type Floor {
     every earlier in 0..i { @languages[earlier] != language }
   }
 
-// It has each agent who's signed in just once, with their languages, and each language in demand.
+// It has the saved lengths, each language in demand, and each agent who's signed in just once, with
+// their languages.
 pub spec fn Floor.lists(self, state: State) -> Bool {
-  state.demand.is_listed_in(@languages)
+  @lengths == state.lengths
+    and state.demand.is_listed_in(@languages)
     and (every name: Name {
       (state.shifts.row(name) is not none) == any member in @members { member.name == name }
     })
@@ -44,7 +47,7 @@ pub fn Floor.new(state: State, now: ClockTime) -> Floor {
     shift,
   })
 
-  Floor { now, languages: state.demand.languages(), members }
+  Floor { now, lengths: state.lengths, languages: state.demand.languages(), members }
 }
 
 pub spec fn Floor.speaks(self, member: Member, language: Int) -> Bool {
@@ -170,7 +173,7 @@ pub fn span_of(from: Moment, to: Moment, now: ClockTime) -> Span {
 pub fn Floor.outlook(self, demand: Demand, until: Moment) -> Outlook {
   claim result.skills.size == @members.size and result.absences.size == @members.size
   claim every agent, member in @members {
-    rest_rule.are_absences(result.absences[agent], member.shift, @now)
+    rest_rule.are_absences(result.absences[agent], member.shift, @lengths, @now)
       and every index: LanguageIndex { result.skills[agent][index] == @can_fill(member, index) }
   }
 
@@ -179,7 +182,7 @@ pub fn Floor.outlook(self, demand: Demand, until: Moment) -> Outlook {
 
   Outlook {
     skills: @members.map(member => @skills_of(member)),
-    absences: @members.map(member => firm_absences(member.shift, @now)),
+    absences: @members.map(member => firm_absences(member.shift, @lengths, @now)),
     needs: List.filled_by(
       minute_of(until, @now),
       minute => @needs_at(demand, start_of(minute, @now)),
@@ -188,29 +191,35 @@ pub fn Floor.outlook(self, demand: Demand, until: Moment) -> Outlook {
 }
 
 // When the agent is expected to be away on their running break, and on their meals and prayers.
-pub fn firm_absences(shift: Shift, now: ClockTime) -> List<Span> {
-  claim rest_rule.are_absences(result, shift, now)
+pub fn firm_absences(shift: Shift, lengths: Lengths, now: ClockTime) -> List<Span> {
+  claim rest_rule.are_absences(result, shift, lengths, now)
 
   back_at = shift.running?.expected_end(now) else now
-  var spans = protected_absences(shift.planned(), back_at, now)
-  proof rest_rule.rest_holds_up_nothing(shift, now)
+  var spans = protected_absences(shift.planned(), back_at, lengths, now)
+  proof rest_rule.rest_holds_up_nothing(shift, lengths, now)
   if shift.is_on_break() { spans.push(span_of(now, back_at, now)) }
   spans
 }
 
 // A meal or a prayer that an earlier break holds up is expected to follow straight after it.
-pub fn protected_absences(planned: [Booking], free_at: Moment, now: ClockTime) -> List<Span> {
+pub fn protected_absences(
+  planned: [Booking],
+  free_at: Moment,
+  lengths: Lengths,
+  now: ClockTime,
+) -> List<Span> {
   spec queue = rest_rule.queue_of(breaks.protected_in(planned))
   claim result.size == queue.size and every i, span in result {
-    span == span_of(max(queue[i].start, now), rest_rule.end_after(queue, i + 1, free_at), now)
+    span
+      == span_of(max(queue[i].start, now), rest_rule.end_after(queue, i + 1, free_at, lengths), now)
   }
 
   protected = breaks.in_order(planned.filter(booking => booking.kind.is_protected))
   var spans = List<Span>(), back_at = free_at
   for done, booking in protected {
-    invariant spans.size == done and back_at == rest_rule.end_after(queue, done, free_at)
+    invariant spans.size == done and back_at == rest_rule.end_after(queue, done, free_at, lengths)
 
-    back_at = booking.kind.end_from(max(booking.start, back_at))
+    back_at = lengths.end_of(booking.kind, max(booking.start, back_at))
     spans.push(span_of(max(booking.start, now), back_at, now))
   }
 
@@ -221,6 +230,6 @@ pub fn protected_absences(planned: [Booking], free_at: Moment, now: ClockTime) -
 pub fn rest_absences(planned: [Booking], now: ClockTime) -> List<Span> {
   planned.filter(booking => not booking.kind.is_protected).map(rest => {
     start = max(rest.start, now)
-    span_of(start, rest.kind.end_from(start), now)
+    span_of(start, breaks.rest_end(start), now)
   })
 }

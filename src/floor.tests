@@ -37,8 +37,11 @@ test "a meal or a prayer follows the break that holds it up, but a waiting rest 
     Booking { kind: :rest, start: now - 9m },
     Booking { kind: :prayer, start: now - 5m },
   ]
-  expect protected_absences(planned, now, now)
+  expect protected_absences(planned, now, Lengths {}, now)
     == [Span { from: 0, to: 10 }, Span { from: 5, to: 40 }, Span { from: 60, to: 70 }]
-  expect protected_absences(planned, now + 25m, now).map(span => span.to) == [35, 65, 75]
+  expect protected_absences(planned, now + 25m, Lengths {}, now).map(span => span.to)
+    == [35, 65, 75]
+  expect protected_absences(planned, now, Lengths { meal: 40, prayer: 45 }, now)
+    == [Span { from: 0, to: 45 }, Span { from: 5, to: 85 }, Span { from: 60, to: 130 }]
   expect rest_absences(planned, now) == [Span { from: 0, to: 15 }]
 }

@@ -104,7 +104,7 @@ spec fn has_granted(current: Shift, booking: Booking, now: Moment) -> Bool {
 // All of it is still to come, apart from rounding to the nearest minute.
 spec fn has_full_length(running: Running?, now: Moment) -> Bool {
   running is some(Running { booking, ends, recall: none })
-    and ends - now > booking.kind.length - 30s
+    and ends - now > booking.kind.usual_length - 30s
 }
 
 // The agent is ready and the time of their meal or prayer has come, but it hasn't started.
@@ -125,13 +125,13 @@ pub spec fn none_became_overdue(before: State, after: State, now: Moment) -> Boo
 // The agent is present, and has no break under way. They have no meal or prayer booked that this
 // one would run into if it began now, and none of this kind on offer or booked within its longest
 // wait.
-pub spec fn is_free_for(current: Shift?, kind: Kind, now: Moment) -> Bool {
-  asking = current else return false
+pub spec fn is_free_for(state: State, name: Name, kind: Kind, now: Moment) -> Bool {
+  asking = state.shifts.row(name) else return false
   not asking.is_abandoned(now)
     and not asking.is_on_break()
     and asking.offered()?.kind != kind
     and every booking in asking.bookings {
-      (booking.kind is :rest or booking.start >= kind.end_from(now))
+      (booking.kind is :rest or booking.start >= state.lengths.end_of(kind, now))
         and (booking.kind != kind or booking.start.round_down(1m) > now + kind.max_wait)
     }
 }

@@ -4,46 +4,62 @@
 part of rest_rule
 
 // Whether the agent would be away even if every rest were called off or recalled now.
-spec fn is_away_anyway(current: Shift?, minute: Int, now: ClockTime) -> Bool {
+spec fn is_away_anyway(current: Shift?, minute: Int, lengths: Lengths, now: ClockTime) -> Bool {
   agent = current else return false
   if agent.running_rest() is some(rest) and rest.ends > now and minute >= minutes_in(2m, now) {
-    is_in_queue(queue_of(agent.protected()), now, minute, now)
+    is_in_queue(queue_of(agent.protected()), now, minute, lengths, now)
   } else {
-    is_away(current, minute, now)
+    is_away(current, minute, lengths, now)
   }
 }
 
-pub spec fn are_absences(spans: [outlook.Span], agent: Shift, now: ClockTime) -> Bool {
+pub spec fn are_absences(
+  spans: [outlook.Span],
+  agent: Shift,
+  lengths: Lengths,
+  now: ClockTime,
+) -> Bool {
   every minute in 0..minutes_in(15m, now) {
-    outlook.is_during(spans, minute) == is_away(agent, minute, now)
+    outlook.is_during(spans, minute) == is_away(agent, minute, lengths, now)
   }
 }
 
-pub proof fn rest_holds_up_nothing(agent: Shift, now: ClockTime) {
+pub proof fn rest_holds_up_nothing(agent: Shift, lengths: Lengths, now: ClockTime) {
   spec queue = queue_of(agent.protected())
   claim if agent.running_rest() is some(rest) and rest.ends > now {
     every count in 1..=queue.size {
-      end_after(queue, count, rest.ends) == end_after(queue, count, now)
+      end_after(queue, count, rest.ends, lengths) == end_after(queue, count, now, lengths)
     }
   }
 }
 
-proof fn ends_after_now(queue: [Booking], count: Int, first: Moment, now: ClockTime) {
+proof fn ends_after_now(
+  queue: [Booking],
+  count: Int,
+  first: Moment,
+  lengths: Lengths,
+  now: ClockTime,
+) {
   require first >= now
-  claim end_after(queue, count, first) >= now
+  claim end_after(queue, count, first, lengths) >= now
 }
 
-proof fn rest_is_before_queue(agent: Shift?, minute: Int, now: ClockTime) {
+proof fn rest_is_before_queue(agent: Shift?, minute: Int, lengths: Lengths, now: ClockTime) {
   claim if agent is some(shift)
       and shift.running_rest() is some(rest)
       and minute < minute_of(rest.ends, now) {
-    not is_in_queue(queue_of(shift.protected()), now, minute, now)
+    not is_in_queue(queue_of(shift.protected()), now, minute, lengths, now)
   }
 }
 
-spec fn is_least_absence(spans: [outlook.Span], current: Shift?, now: ClockTime) -> Bool {
+spec fn is_least_absence(
+  spans: [outlook.Span],
+  current: Shift?,
+  lengths: Lengths,
+  now: ClockTime,
+) -> Bool {
   every minute in 0..minutes_in(15m, now) {
-    outlook.is_during(spans, minute) == is_away_anyway(current, minute, now)
+    outlook.is_during(spans, minute) == is_away_anyway(current, minute, lengths, now)
   }
 }
 
@@ -55,7 +71,7 @@ pub spec fn has_least_rest(expected: Outlook, planned: Outlook, present: Floor, 
     and planned.absences.size == present.members.size
     and every agent, member in present.members {
       if agent < done {
-        is_least_absence(expected.absences[agent], member.shift, present.now)
+        is_least_absence(expected.absences[agent], member.shift, present.lengths, present.now)
       } else {
         expected.absences[agent] == planned.absences[agent]
       }
@@ -106,7 +122,8 @@ spec fn is_best(
     and present.has_needs(demand, floor.start_of(minute, present.now), needs)
     and best.skills.size == present.members.size
     and every agent, member in present.members {
-      (best.posts[agent] is :away) == is_away_anyway(member.shift, minute, present.now)
+      (best.posts[agent] is :away)
+          == is_away_anyway(member.shift, minute, present.lengths, present.now)
         and every index: LanguageIndex {
           best.skills[agent][index] == present.can_fill(member, index)
         }
@@ -138,7 +155,9 @@ pub spec fn leave_out(
   now: ClockTime,
 ) -> Bool {
   every minute, each in covers {
-    if is_away(state.shifts.row(name), minute, now) { each.posts.get(agent) == :away }
+    if is_away(state.shifts.row(name), minute, state.lengths, now) {
+      each.posts.get(agent) == :away
+    }
   }
 }
 
@@ -152,7 +171,8 @@ pub spec fn leave_out_notice(
 ) -> Bool {
   ends = end_of_rest(state, name) else return false
   ends > now and every minute, each in covers {
-    not is_away_anyway(state.shifts.row(name), minute, now) or each.posts.get(agent) == :away
+    not is_away_anyway(state.shifts.row(name), minute, state.lengths, now)
+      or each.posts.get(agent) == :away
   }
 }
 
@@ -172,6 +192,7 @@ pub proof fn notice_is_left_out(
 pub spec fn has_same_agents_and_demand(before: State, after: State) -> Bool {
   identical(after.demand, before.demand)
     and identical(after.roster, before.roster)
+    and after.lengths == before.lengths
     and every name: Name {
       (after.shifts.row(name) is none) == (before.shifts.row(name) is none)
     }
@@ -205,7 +226,7 @@ spec fn is_settled_rest(before: Shift?, after: Shift?, now: ClockTime) -> Bool {
     and queue_of(settled.protected()) == queue_of(was.protected())
     and ends.micros() % 60_000_000 == 0
     and minute_of(ends, now) <= minutes_in(15m, now)
-    and (limit_of(after) else ends) <= (limit_of(before) else Kind.rest.end_from(now))
+    and (limit_of(after) else ends) <= (limit_of(before) else breaks.rest_end(now))
     and match before?.running_rest()?.ends {
       some(earlier) => before?.running?.booking == after?.running?.booking
         and earlier > now
@@ -235,16 +256,22 @@ pub proof fn rests_fit(
   prove every member in present.members {
     every minute in 0..best.size {
       if end_of_rest(after, member.name) is some(ends) and minute < minute_of(ends, present.now) {
-        not is_in_queue(queue_of(member.shift.protected()), present.now, minute, present.now)
+        not is_in_queue(
+          queue_of(member.shift.protected()),
+          present.now,
+          minute,
+          present.lengths,
+          present.now,
+        )
       }
     }
   } by {
-    rest_is_before_queue(after.shifts.row(member.name), minute, present.now)
+    rest_is_before_queue(after.shifts.row(member.name), minute, present.lengths, present.now)
   }
 
   prove every agent, member in present.members {
     every minute in 0..best.size {
-      if not is_away_anyway(member.shift, minute, present.now) {
+      if not is_away_anyway(member.shift, minute, present.lengths, present.now) {
         can_spare(after, member.name, minute, present.now)
       }
     }
@@ -266,7 +293,9 @@ proof fn is_spared(
   require is_best(best, needs, present, state.demand, minute)
   require actual.skills == best.skills and actual.is_staffed_as(best)
   require every agent, member in present.members {
-    if is_away(state.shifts.row(member.name), minute, present.now) { actual.posts[agent] is :away }
+    if is_away(state.shifts.row(member.name), minute, present.lengths, present.now) {
+      actual.posts[agent] is :away
+    }
   }
 
   require 0 <= resting < present.members.size and best.posts[resting] is not :away

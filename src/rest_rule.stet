@@ -2,7 +2,7 @@
 // use. It's about the saved State, and not about how the desk works its answers out.
 part rest_proof
 
-import ./breaks { Booking, Kind, Running }
+import ./breaks { Booking, Lengths, Running }
 import ./cairo { ClockTime }
 import ./cover { Cover, LanguageIndex, Post }
 import ./demand { Demand }
@@ -38,11 +38,7 @@ pub spec fn running_rests_fit(state: State, now: ClockTime) -> Bool {
 // A rest's limit is the end that it begins with, and can only come forward.
 pub spec fn limits_hold(before: State, after: State, now: ClockTime) -> Bool {
   every name: Name {
-    must_end_by(
-      after,
-      name,
-      limit_of(on_same_break(before, after, name)) else Kind.rest.end_from(now),
-    )
+    must_end_by(after, name, limit_of(on_same_break(before, after, name)) else breaks.rest_end(now))
   }
 }
 
@@ -123,7 +119,7 @@ spec fn is_possible(
         present.speaks(member, language)
           and not is_missing(state, member.name, present.now)
           and (staying == member.name
-            or not is_away(state.shifts.row(member.name), minute, present.now))
+            or not is_away(state.shifts.row(member.name), minute, state.lengths, present.now))
       }
     })
     and every index: LanguageIndex {
@@ -138,10 +134,10 @@ spec fn is_possible(
 
 // An agent who's late isn't expected back. A rest that hasn't begun can wait, but a meal or a
 // prayer counts from when it's offered.
-spec fn is_away(current: Shift?, minute: Int, now: ClockTime) -> Bool {
+spec fn is_away(current: Shift?, minute: Int, lengths: Lengths, now: ClockTime) -> Bool {
   agent = current else return false
   (agent.running is some(Running { ends, .. }) and (ends <= now or minute < minute_of(ends, now)))
-    or is_in_queue(queue_of(agent.protected()), free_at(agent, now), minute, now)
+    or is_in_queue(queue_of(agent.protected()), free_at(agent, now), minute, lengths, now)
 }
 
 // The meals and prayers, in the order that they'll be taken.
@@ -165,33 +161,48 @@ spec fn free_at(agent: Shift, now: ClockTime) -> Moment {
 
 // Each counts from its booked time until it would end, if it followed straight after the one
 // before.
-spec fn is_in_queue(queue: [Booking], first: Moment, minute: Int, now: ClockTime) -> Bool {
+spec fn is_in_queue(
+  queue: [Booking],
+  first: Moment,
+  minute: Int,
+  lengths: Lengths,
+  now: ClockTime,
+) -> Bool {
   opaque
   any i, booking in queue {
-    minute_of(booking.start, now) <= minute < minute_of(end_after(queue, i + 1, first), now)
+    minute_of(booking.start, now)
+      <= minute
+      < minute_of(end_after(queue, i + 1, first, lengths), now)
   }
 }
 
 // When that many of the queue's breaks would be over, if none began before `first`.
-pub spec fn end_after(queue: [Booking], count: Int, first: Moment) -> Moment {
+pub spec fn end_after(queue: [Booking], count: Int, first: Moment, lengths: Lengths) -> Moment {
   if count <= 0 or count > queue.size { return first }
 
   last = queue[count - 1]
-  last.kind.end_from(max(last.start, end_after(queue, count - 1, first)))
+  lengths.end_of(last.kind, max(last.start, end_after(queue, count - 1, first, lengths)))
 }
 
 // Whatever else the agent holds, each meal or prayer counts for at least its own time.
-pub proof fn each_protected_counts(agent: Shift, booking: Booking, minute: Int, now: ClockTime) {
+pub proof fn each_protected_counts(
+  agent: Shift,
+  booking: Booking,
+  minute: Int,
+  lengths: Lengths,
+  now: ClockTime,
+) {
   require booking.kind is not :rest and (agent.bookings.has(booking) or agent.offered() == booking)
   require minute_of(booking.start, now)
     <= minute
-    < minute_of(booking.kind.end_from(max(booking.start, now)), now)
-  claim is_away(agent, minute, now)
+    < minute_of(lengths.end_of(booking.kind, max(booking.start, now)), now)
+  claim is_away(agent, minute, lengths, now)
 
   (queue, first) = (queue_of(agent.protected()), free_at(agent, now))
   i = queue.find(booking) else return
-  ends_after_now(queue, i, first, now)
-  prove end_after(queue, i + 1, first) >= booking.kind.end_from(max(booking.start, now))
+  ends_after_now(queue, i, first, lengths, now)
+  prove end_after(queue, i + 1, first, lengths)
+    >= lengths.end_of(booking.kind, max(booking.start, now))
 }
 
 // Minute 0 is the one that's under way.

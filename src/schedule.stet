@@ -26,8 +26,7 @@ pub fn request(edit state: State, name: Name, kind: Kind, now: ClockTime) -> Boo
     if other != name { state.shifts.row(other) == (old state).shifts.row(other) }
   }
 
-  claim if kind.is_protected
-      and protected_rule.is_free_for((old state).shifts.row(name), kind, now) {
+  claim if kind.is_protected and protected_rule.is_free_for(old state, name, kind, now) {
     succeeds and protected_rule.is_granted(state.shifts.row(name), kind, now)
   }
 
@@ -148,11 +147,13 @@ fn choose_time(
   claim if kind.is_protected { succeeds or fails Rejection.has_booking }
   claim if kind.is_protected
       and window.from <= now
-      and (every other in others { other.kind is :rest or other.start >= kind.end_from(now) }) {
+      and (every other in others {
+        other.kind is :rest or other.start >= state.lengths.end_of(kind, now)
+      }) {
     succeeds
   }
 
-  var taken = floor.protected_absences(others, now, now)
+  var taken = floor.protected_absences(others, now, state.lengths, now)
   if not kind.is_protected { taken += floor.rest_absences(others, now) }
 
   var spans = List<Span>()
@@ -160,13 +161,15 @@ fn choose_time(
     invariant every clear in spans { 0 <= clear.from < minute }
     invariant if window.from <= now
         and minute > 0
-        and (every own in taken { own.from >= floor.minute_of(kind.end_from(now), now) }) {
+        and (every own in taken {
+          own.from >= floor.minute_of(state.lengths.end_of(kind, now), now)
+        }) {
       not spans.is_empty()
     }
 
     span = Span {
       from: minute,
-      to: floor.minute_of(kind.end_from(floor.start_of(minute, now)), now),
+      to: floor.minute_of(state.lengths.end_of(kind, floor.start_of(minute, now)), now),
     }
 
     if not taken.any(own => own.overlaps(span)) { spans.push(span) }
@@ -283,7 +286,7 @@ fn start_protected(edit state: State, now: ClockTime) {
     }
 
     if shift.due_break(now) is some(due) and due.kind.is_protected {
-      _ = state.shifts.update(name, edited => edited.start_break(now))
+      _ = state.shifts.update(name, edited => edited.start_break(state.lengths, now))
     }
   }
 }
@@ -299,7 +302,7 @@ fn settle_rests(edit state: State, now: ClockTime) {
 
   present = Floor(state, now)
   earliest_return = breaks.earliest_return(now)
-  var expected = present.outlook(state.demand, Kind.rest.end_from(now))
+  var expected = present.outlook(state.demand, breaks.rest_end(now))
   spec planned = expected
   var running = List<(Moment, Size)>(), due = List<(Moment, Size)>()
   for agent, member in present.members {
@@ -313,7 +316,7 @@ fn settle_rests(edit state: State, now: ClockTime) {
     if member.shift.running_rest() is some(rest) and rest.ends > earliest_return {
       var recalled = copy member.shift
       recalled.recall(earliest_return)
-      expected.absences[agent] = floor.firm_absences(recalled, now)
+      expected.absences[agent] = floor.firm_absences(recalled, present.lengths, now)
       running.push((rest.ends, agent))
     }
   }
@@ -420,13 +423,13 @@ fn start_rest(edit state: State, edit covers: [Cover], agent: Size, name: Name, 
   }
 
   if outlook.send_away(edit covers, agent) {
-    _ = state.shifts.update(name, shift => shift.start_break(now))
+    _ = state.shifts.update(name, shift => shift.start_break(state.lengths, now))
   }
 }
 
 // A rest can end beyond the outlook if the clock has been set back.
 fn span_in_outlook(from: Moment, to: Moment, now: ClockTime) -> Span {
-  floor.span_of(from, min(to, Kind.rest.end_from(now)), now)
+  floor.span_of(from, min(to, breaks.rest_end(now)), now)
 }
 
 // The agents who could get some of their rest back, by the latest original end and then by name.

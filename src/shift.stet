@@ -1,6 +1,6 @@
 // One agent's state, from when they sign in until they sign out.
 import server/store
-import ./breaks { Booking, Break, Kind, Offer, Recall, Running, Window }
+import ./breaks { Booking, Break, Kind, Lengths, Offer, Recall, Running, Window }
 import ./cairo { ClockTime }
 import ./rejection { Rejection }
 import ./timesheet { Activity, Timesheet }
@@ -105,7 +105,7 @@ pub Shift is store.Row {
 
         // Its booked time wasn't kept, and only serves to tell it from the agent's other breaks.
         :running(ends, recall) => running = Running {
-          booking: Booking { kind, start: ends - kind.length },
+          booking: Booking { kind, start: ends - kind.usual_length },
           ends,
           recall,
         }
@@ -176,7 +176,7 @@ pub fn Shift.due_break(self, now: Moment) -> Booking? {
 
   if @is_on_break() or @work is not :ready or @is_missing(now) { return none }
 
-  can_rest = @planned().all(each => each.kind is :rest or each.start >= Kind.rest.end_from(now))
+  can_rest = @planned().all(each => each.kind is :rest or each.start >= breaks.rest_end(now))
   breaks.earliest(
     @bookings.filter(each => each.start <= now and (can_rest or each.kind.is_protected))
   )
@@ -366,10 +366,10 @@ pub fn Shift.bring_forward(edit self, booking: Booking, now: Moment) {
   @book(Booking { ..booking, start: min(booking.start, now) })
 }
 
-pub fn Shift.start_break(edit self, now: ClockTime) {
+pub fn Shift.start_break(edit self, lengths: Lengths, now: ClockTime) {
   claim (old self).due_break(now) is some(booking)
-    and @running == Running { booking, ends: booking.kind.end_from(now) }
-    and booking.kind.end_from(now) - now > booking.kind.length - 30s
+    and @running == Running { booking, ends: lengths.end_of(booking.kind, now) }
+    and lengths.end_of(booking.kind, now) - now > lengths.of(booking.kind) - 30s
   claim not @is_abandoned(now)
   claim @offer == old @offer
     and every other: Booking { @holds(other) == (old @bookings).has(other) }
@@ -380,7 +380,7 @@ pub fn Shift.start_break(edit self, now: ClockTime) {
   proof breaks.dropping_rest_keeps_protected(@bookings, booking)
   @sheet = @timesheet_at(now)
   @bookings.retain(other => other != booking)
-  @running = Running { booking, ends: booking.kind.end_from(now) }
+  @running = Running { booking, ends: lengths.end_of(booking.kind, now) }
 }
 
 // Cuts a rest short, unless it would be over by then anyway.

@@ -17,7 +17,7 @@ test "a break is counted until the agent is back, and they can't work meanwhile"
   kind = each(Kind.all)
   var shift = Shift(noon)
   shift.book(Booking { kind, start: noon })
-  shift.start_break(noon + 1m)
+  shift.start_break(Lengths {}, noon + 1m)
   expect shift.report(:ready, noon + 2m) fails :on_break
   expect shift.give_up_break() fails :on_break
 
@@ -39,8 +39,10 @@ test "an offer can be accepted for two minutes" {
 }
 
 test "a break ends on the nearest minute" {
-  expect Kind.rest.end_from(noon + 29s) == noon + 15m
-  expect Kind.rest.end_from(noon + 30s) == noon + 16m
+  expect breaks.rest_end(noon + 29s) == noon + 15m
+  expect breaks.rest_end(noon + 30s) == noon + 16m
+  expect Lengths { prayer: 45 }.end_of(:prayer, noon + 29s) == noon + 45m
+  expect Lengths { prayer: 45 }.end_of(:prayer, noon + 30s) == noon + 46m
 }
 
 fn upgraded(stage: breaks.Stage?) -> Shift {

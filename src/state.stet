@@ -1,6 +1,7 @@
 // All that the desk saves.
 import server/saved_state
 import server/store
+import ./breaks { Lengths }
 import ./cairo
 import ./demand { Demand }
 import ./names { Name }
@@ -20,6 +21,7 @@ const recent = 24h * 60
 pub data State {
   roster: Roster = Roster(),
   demand: Demand = Demand(),
+  lengths: Lengths = Lengths {},
   shortfalls: Shortfalls = Shortfalls(),
   shifts: store.Table<Name, Shift> = store.Table(),                 // the agents who are signed in
   timesheets: store.Table<(Name, Int), Timesheet> = store.Table(),  // their past shifts, numbered

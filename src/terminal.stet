@@ -54,7 +54,7 @@ pub fn run(edit state: State, name: Name, command: TerminalCommand, now: ClockTi
   // One that's asked for is granted, whatever the demand and the mode.
   claim if command is :request(kind)
       and kind is :meal | :prayer
-      and protected_rule.is_free_for((old state).shifts.row(name), kind, now) {
+      and protected_rule.is_free_for(old state, name, kind, now) {
     succeeds and protected_rule.is_granted(state.shifts.row(name), kind, now)
   }
 
@@ -99,7 +99,7 @@ fn apply(edit state: State, name: Name, command: TerminalCommand, now: ClockTime
     or protected_rule.offer_stands(before, state.shifts.row(name), now)
   claim if command is :request(kind)
       and kind.is_protected
-      and protected_rule.is_free_for(before, kind, now) {
+      and protected_rule.is_free_for(old state, name, kind, now) {
     succeeds and protected_rule.is_granted(state.shifts.row(name), kind, now)
   }
 
@@ -154,8 +154,8 @@ fn hear(edit state: State, name: Name, now: ClockTime) -> Bool {
   claim protected_rule.all_offers_stand(old state, state, now)
   claim protected_rule.has_same_breaks((old state).shifts.row(name), state.shifts.row(name))
   claim every kind: Kind {
-    if protected_rule.is_free_for((old state).shifts.row(name), kind, now) {
-      protected_rule.is_free_for(state.shifts.row(name), kind, now)
+    if protected_rule.is_free_for(old state, name, kind, now) {
+      protected_rule.is_free_for(state, name, kind, now)
     }
   }
 
