@@ -15,6 +15,9 @@ pub table Kind | usual_length: Duration | max_wait: Duration | is_protected: Boo
 pub type MealMinutes = Int where 30 <= it <= 60
 pub type PrayerMinutes = Int where 10 <= it <= 60
 
+// What a leader can set.
+pub type Length = meal(MealMinutes) | prayer(PrayerMinutes)
+
 // How long the breaks that have yet to start will last.
 pub data Lengths { meal: MealMinutes = 30, prayer: PrayerMinutes = 10 }
 
@@ -29,6 +32,13 @@ pub fn Lengths.of(self, kind: Kind) -> Duration {
 }
 
 expect Kind.all.all(kind => Lengths {}.of(kind) == kind.usual_length)
+
+pub fn Lengths.set(edit self, length: Length) {
+  match length {
+    :meal(minutes) => @meal = minutes
+    :prayer(minutes) => @prayer = minutes
+  }
+}
 
 // A break is known by its kind and the time that it's booked for, from its offer to its end.
 pub data Booking { kind: Kind, start: Moment }

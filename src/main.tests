@@ -541,3 +541,21 @@ test "whatever fails, a BOOK loses no booking, and one that's confirmed is kept"
       or (not reply.starts_with("OK ") and plan == "OK 1\n{meal} amr meal")
   })
 }
+
+test "lengths outlast override mode and a power failure, and the log says who set them" {
+  with_server(() => {
+    for line in ["LENGTH prayer 45", "OVERRIDE on", "LENGTH meal 60", "OVERRIDE off"] {
+      since = checkpoint()
+      expect send("leader", line) == "OK"
+      expect since.log_lines() == ["the leader mona sent \"{line}\""]
+    }
+
+    power_loss()
+    start([])
+    connect_leader("later")
+    since = checkpoint()
+    expect send("later", "LENGTH meal 29").starts_with("ERR bad_number ")
+    expect send("later", "LENGTH") == "OK 3\nmeal minutes=60\nprayer minutes=45\nrest minutes=15"
+    expect since.log_lines().is_empty()
+  })
+}

@@ -1,6 +1,6 @@
 // Parses a line into a request. README.md lists the commands.
 import time
-import ./breaks { Kind }
+import ./breaks { Kind, Length, MealMinutes, PrayerMinutes }
 import ./cairo
 import ./demand { Forecast, Headcount }
 import ./erlang { AnswerSeconds, CallsPerHour, HandleSeconds, Percent, Target }
@@ -40,6 +40,7 @@ pub type LeaderRequest = query(Query) | command(LeaderCommand)
 pub type Query =
   | agents
   | mode
+  | lengths
   | floor
   | plan
   | times(Name)
@@ -53,6 +54,7 @@ pub type LeaderCommand =
   | remove(name: Name)
   | set_forecast(language: Language, start: Moment, forecast: Forecast)
   | remove_forecast(language: Language, start: Moment)
+  | set_length(Length)
   | set_override_mode(is_on: Bool)
   | override(Override)
 
@@ -117,6 +119,8 @@ pub fn parse_leader_request(line: [u8], now: Moment) -> LeaderRequest {
       :command(:remove_forecast(parse_language(language), parse_minute(start).moment(now)))
     ["FORECASTS", language] => :query(:forecasts(parse_language(language)))
     ["REPORT", ..] => :query(parse_report(words[1..], now))
+    ["LENGTH"] => :query(:lengths)
+    ["LENGTH", kind, minutes] => :command(:set_length(parse_length(parse_kind(kind), minutes)))
     ["OVERRIDE"] => :query(:mode)
     ["OVERRIDE", "on"] => :command(:set_override_mode(true))
     ["OVERRIDE", "off"] => :command(:set_override_mode(false))
@@ -131,7 +135,7 @@ pub fn parse_leader_request(line: [u8], now: Moment) -> LeaderRequest {
 
 fn is_leader_word(word: Str) -> Bool {
   word is "ENROLL" | "SPEAKS" | "TOKEN" | "REMOVE" | "AGENTS" | "TIMES" | "FORECAST" | "UNFORECAST"
-    | "FORECASTS" | "FLOOR" | "PLAN" | "OVERRIDE" | "REQUIRE" | "GRANT" | "RECALL"
+    | "FORECASTS" | "FLOOR" | "PLAN" | "LENGTH" | "OVERRIDE" | "REQUIRE" | "GRANT" | "RECALL"
 }
 
 fn words_of(line: [u8]) -> List<Str> { (line.utf8() else fail Rejection.unknown).words().list() }
@@ -164,6 +168,14 @@ fn parse_number(word: Str) -> Int { word.parse_digits(10) else fail Rejection.ba
 
 fn parse_headcount(word: Str) -> Headcount {
   Headcount.of(parse_number(word)) else fail Rejection.bad_number
+}
+
+fn parse_length(kind: Kind, minutes: Str) -> Length {
+  match kind {
+    :meal => :meal(MealMinutes.of(parse_number(minutes)) else fail Rejection.bad_number)
+    :prayer => :prayer(PrayerMinutes.of(parse_number(minutes)) else fail Rejection.bad_number)
+    :rest => fail Rejection.args
+  }
 }
 
 fn parse_forecast(words: [Str]) -> Forecast {

@@ -1,5 +1,5 @@
 // Puts the State into words. Nothing here changes it.
-import ./breaks { Booking }
+import ./breaks { Booking, Kind }
 import ./cairo
 import ./floor { Floor }
 import ./names { Language, Name }
@@ -14,6 +14,7 @@ pub fn run(state: State, query: Query, now: Moment) -> Text {
   match query {
     :agents => agents(state, now)
     :mode => "OK {on_or_off(state.demand.is_overridden)}"
+    :lengths => lengths(state)
     :floor => staffing(state, now)
     :plan => plan(state, state.shifts.all().keys())
     :times(name) => times(state, name, now)
@@ -59,6 +60,10 @@ pub fn plan(state: State, names: [Name]) -> Text {
   }
 
   listing(rows.sorted().map(((start, name, kind)) => "{cairo.format(start)} {name} {kind}"))
+}
+
+fn lengths(state: State) -> Text {
+  listing(Kind.all.map(kind => "{kind.name} minutes={state.lengths.of(kind) / 1m}").sorted())
 }
 
 fn staffing(state: State, now: Moment) -> Text {

@@ -107,7 +107,7 @@ fn answer_leader(name: Str, line: [u8]) -> Text {
     :command(command) => {
       startup.save()
       database.change(rules.no_caller(), (state, tx) => {
-        if command is :remove(_) | :set_override_mode(_) | :override(_) {
+        if command is :remove(_) | :set_length(_) | :set_override_mode(_) | :override(_) {
           tx.log_after_commit("the leader {name} sent {line.utf8_lossy()}")
         }
 

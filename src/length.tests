@@ -1,0 +1,118 @@
+// A leader's LENGTH, and how it bears on the breaks that are planned or running.
+import ./desk { Desk, arabic_desk }
+
+const usual_lengths: Str = "OK 3\nmeal minutes=30\nprayer minutes=10\nrest minutes=15"
+
+fn new_desk() -> Desk { arabic_desk(["amr", "dina"], 1) }
+
+fn Desk.set_length(edit self, kind: Str, minutes: Int) {
+  expect @leader("LENGTH {kind} {minutes}") == "OK"
+}
+
+test "a leader can set any length in the kind's range, in either mode" {
+  var desk = new_desk()
+  expect desk.leader(each("OVERRIDE off", "OVERRIDE on")) == "OK"
+  expect desk.leader("LENGTH") == usual_lengths
+
+  (kind, usual) = each(("meal", 30), ("prayer", 10))
+  for minutes in reverse usual..61 {
+    desk.set_length(kind, minutes)
+    expect desk.leader("LENGTH") == usual_lengths.replace("={usual}", "={minutes}")
+  }
+}
+
+test "a length that's refused changes nothing" {
+  var desk = new_desk()
+  for arguments in [
+    "prayer 9",
+    "prayer 61",
+    "meal 29",
+    "meal 61",
+    "meal x",
+    "meal -45",
+    "meal +45",
+    "meal 45.0",
+    "meal 99999999999999999999",
+  ] {
+    expect desk.leader("LENGTH {arguments}") == "ERR bad_number"
+  }
+
+  for arguments in ["rest 20", "rest 15", "rest x", "nap 20", "meal", "meal 45 45"] {
+    expect desk.leader("LENGTH {arguments}") == "ERR args"
+  }
+
+  for line in ["LENGTH", "LENGTH prayer 45"] { expect desk.agent("amr", line) == "ERR unknown" }
+  expect desk.leader("LENGTH") == usual_lengths
+}
+
+test "a colleague's meal is booked for after the whole of a long prayer" {
+  var desk = new_desk()
+  desk.set_length("prayer", 45)
+  expect desk.agent("amr", "BOOK prayer 12:00 12:00") == "OK ready booked prayer at=12:00:00"
+  expect desk.agent("dina", "BOOK meal 12:00 14:00") == "OK ready booked meal at=12:45:00"
+  desk.wait(3h)
+  expect desk.status("amr") == "break prayer until=12:45:00"
+}
+
+test "bookings that come to overlap keep their times, and are expected one after the other" {
+  var desk = new_desk()
+  for line in ["BOOK prayer 12:00 12:00", "BOOK meal 12:10 12:10"] { _ = desk.agent("amr", line) }
+  desk.set_length("prayer", 45)
+  expect desk.leader("PLAN") == "OK 2\n12:00:00 amr prayer\n12:10:00 amr meal"
+  expect desk.agent("dina", "BOOK rest 12:00 14:00") == "OK ready booked rest at=13:15:00"
+
+  desk.wait(3h)
+  expect desk.status("amr") == "break prayer until=12:45:00"
+  desk.wait(45m)
+  expect desk.agent("amr", "BACK") == "OK break meal until=13:15:00"
+}
+
+test "all of a long prayer keeps clear of its agent's meal" {
+  var desk = new_desk()
+  _ = desk.agent("amr", "BOOK meal 09:30 09:30")
+  desk.set_length("prayer", 45)
+  expect desk.agent("amr", "REQUEST prayer") == "ERR has_booking"
+  expect desk.agent("amr", "BOOK prayer now 11:00") == "OK ready booked prayer at=10:00:00"
+}
+
+test "a length lasts until it's set again" {
+  var desk = new_desk()
+  desk.set_length("meal", 60)
+  expect desk.agent("amr", "REQUEST meal") == "OK break meal until=10:00:00"
+  desk.wait(1h)
+  expect desk.agent("amr", "BACK") == "OK ready"
+  desk.set_length("meal", 30)
+  expect desk.agent("dina", "REQUEST meal") == "OK break meal until=10:30:00"
+}
+
+test "an offer keeps its time, and holds a slot of the new length" {
+  var desk = new_desk()
+  _ = desk.agent("amr", "REQUEST rest")
+  _ = desk.agent("dina", "REQUEST prayer")
+  desk.set_length("prayer", 45)
+  expect desk.status("dina") == "ready offered prayer at=09:15:00 accept_by=09:02:00"
+  expect desk.agent("amr", "BACK") == "OK ready"
+  expect desk.agent("amr", "BOOK rest 09:15 11:00") == "OK ready booked rest at=10:00:00"
+
+  _ = desk.agent("dina", "ACCEPT")
+  desk.wait(15m)
+  expect desk.status("dina") == "break prayer until=10:00:00"
+}
+
+test "a long prayer is still offered within 15 minutes" {
+  var desk = new_desk()
+  desk.set_length("prayer", 45)
+  _ = desk.agent("amr", "REQUEST prayer")
+  expect desk.agent("dina", "REQUEST prayer")
+    == "OK ready offered prayer at=09:15:00 accept_by=09:02:00"
+}
+
+test "a booking that has yet to start gets a shorter length, and others are planned around that" {
+  var desk = new_desk()
+  desk.set_length("prayer", 45)
+  _ = desk.agent("amr", "BOOK prayer 10:00 10:00")
+  desk.set_length("prayer", 10)
+  expect desk.agent("dina", "BOOK rest 10:00 11:00") == "OK ready booked rest at=10:10:00"
+  desk.wait(1h)
+  expect desk.status("amr") == "break prayer until=10:10:00"
+}
