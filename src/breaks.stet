@@ -31,7 +31,9 @@ pub fn Lengths.of(self, kind: Kind) -> Duration {
   }
 }
 
-expect Kind.all.all(kind => Lengths {}.of(kind) == kind.usual_length)
+pub fn Lengths.extra_for(self, kind: Kind) -> Duration { @of(kind) - kind.usual_length }
+
+expect Kind.all.all(kind => Lengths {}.extra_for(kind) == 0s)
 
 pub fn Lengths.set(edit self, length: Length) {
   match length {
@@ -46,7 +48,12 @@ pub data Booking { kind: Kind, start: Moment }
 // What became of an agent's latest offer. Its slot is held while it's open.
 pub type Offer = open(booking: Booking, accept_by: Moment) | accepted(booking: Booking) | withdrawn
 
-pub data Running { booking: Booking, ends: Moment, recall: Recall? = none }
+pub data Running {
+  booking: Booking,
+  ends: Moment,
+  recall: Recall? = none,
+  extra: Duration = 0s,  // the time that `ends` already allows beyond the usual length
+}
 
 // The first and the last minute in which a break may start.
 pub data Window { from: Moment, to: Moment }
@@ -70,6 +77,11 @@ pub fn Lengths.end_of(self, kind: Kind, start: Moment) -> Moment {
   claim if ClockTime.of(start) is not none { @of(kind) - 30s < result - start <= @of(kind) + 30s }
 
   nearest_minute(start + @of(kind))
+}
+
+pub fn Running.new(booking: Booking, lengths: Lengths, now: Moment) -> Running {
+  kind = booking.kind
+  Running { booking, ends: lengths.end_of(kind, now), extra: lengths.extra_for(kind) }
 }
 
 // No leader can change a rest's length.

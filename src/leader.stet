@@ -76,7 +76,7 @@ fn apply(edit state: State, command: LeaderCommand, now: ClockTime) -> Text {
       return "OK {forecast.required}"
     }
     :remove_forecast(language, start) => state.demand.remove_forecast(language, start)
-    :set_length(length) => state.lengths.set(length)
+    :set_length(length) => schedule.set_length(edit state, length, now)
     :set_override_mode(is_on) => state.demand.set_override_mode(is_on)
     :override(override) => apply_override(edit state, override, now)
   }

@@ -116,3 +116,77 @@ test "a booking that has yet to start gets a shorter length, and others are plan
   desk.wait(1h)
   expect desk.status("amr") == "break prayer until=10:10:00"
 }
+
+test "a running prayer gets the extra time just once, even if its agent is late" {
+  var desk = new_desk()
+  expect desk.agent("amr", "REQUEST prayer") == "OK break prayer until=09:10:00"
+  for delay in [12m, 8m] {
+    desk.wait(delay)
+    desk.set_length("prayer", 45)
+    expect desk.status("amr") == "break prayer until=09:45:00"
+  }
+
+  expect desk.agent("dina", "REQUEST rest")
+    == "OK ready offered rest at=09:45:00 accept_by=09:22:00"
+}
+
+test "the extra time counts from when the break really started" {
+  var desk = arabic_desk(["amr"], 0)
+  for line in ["STATE call", "REQUEST meal"] { _ = desk.agent("amr", line) }
+  (call, end) = each((7m + 29s, "09:52:00"), (7m + 30s, "09:53:00"))
+  desk.wait(call)
+  _ = desk.agent("amr", "STATE ready")
+
+  desk.wait(each(0s, 10m, 2h))
+  desk.set_length("meal", 45)
+  expect desk.status("amr") == "break meal until={end}"
+}
+
+test "no length cuts a running prayer short, and others are planned around its real end" {
+  var desk = new_desk()
+  desk.set_length("prayer", 45)
+  _ = desk.agent("amr", "REQUEST prayer")
+  for (minutes, end) in [(10, "09:45"), (30, "09:45"), (50, "09:50"), (10, "09:50")] {
+    desk.set_length("prayer", minutes)
+    expect desk.status("amr") == "break prayer until={end}:00"
+  }
+
+  expect desk.agent("dina", "BOOK rest now 11:00") == "OK ready booked rest at=09:50:00"
+}
+
+test "a length leaves running breaks of the other kinds alone" {
+  var desk = new_desk()
+  (running, set) = each(("meal", "prayer"), ("prayer", "meal"), ("rest", "meal"))
+  reply = desk.agent("amr", "REQUEST {running}")
+  desk.set_length(set, 60)
+  expect desk.agent("amr", "STATUS") == reply
+}
+
+test "a rest is recalled if it relied on a colleague whose prayer is lengthened" {
+  var desk = arabic_desk(["amr", "dina"], 0)
+  desk.forecast("ar", "09:12", 1)
+  (start, given_back) = each(("09:00", "09:12:00 recalled"), ("09:01", "09:15:00"))
+  _ = desk.agent("amr", "BOOK prayer {start} {start}")
+  expect desk.agent("dina", "REQUEST rest") == "OK break rest until=09:15:00"
+
+  desk.set_length("prayer", 45)
+  expect desk.status("dina") == "break rest until=09:12:00 recalled"
+  desk.set_length("prayer", 10)
+  expect desk.status("dina") == "break rest until={given_back}"
+}
+
+test "silence counts from a break's new end, unless it had already ended the shift" {
+  var desk = new_desk()
+  _ = desk.agent("amr", "REQUEST prayer")
+  desk.wait(10m + 20s)
+  _ = desk.agent("amr", "STATUS")
+  (silence, status) = each((299s, "break prayer until=09:45:00"), (5m, "out"))
+  desk.wait(silence, silent: ["amr"])
+  desk.set_length("prayer", 45)
+  expect desk.status("amr") == status
+
+  desk.wait(34m, silent: ["amr"])
+  expect desk.status("amr") == status
+  desk.wait(1m, silent: ["amr"])
+  expect desk.status("amr") == "out"
+}

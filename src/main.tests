@@ -559,3 +559,50 @@ test "lengths outlast override mode and a power failure, and the log says who se
     expect since.log_lines().is_empty()
   })
 }
+
+test "a terminal is told of its prayer's extra time, which a restart doesn't let it have twice" {
+  with_server(() => {
+    token = sign_in("amr", "ar")
+    expect send("amr", "REQUEST prayer") == "OK break prayer until={today_at("11:10")}"
+    wait(12m)
+    expect send("leader", "LENGTH prayer 45") == "OK"
+    expect receive("amr") == "NOW break prayer until={today_at("11:45")}"
+
+    power_loss()
+    start([])
+    connect_leader("later")
+    expect send("again", "AGENT amr {token}") == "OK break prayer until={today_at("11:45")}"
+    expect send("later", "LENGTH prayer 45") == "OK"
+    expect receive("again") == ""
+  })
+}
+
+test "a prayer that's asked for just as two leaders lengthen it gets the extra time once" {
+  with_server(() => {
+    _ = sign_in("amr", "ar")
+    connect_leader("other")
+    lines = [
+      ("leader", "LENGTH prayer 45"),
+      ("amr", "REQUEST prayer"),
+      ("other", "LENGTH prayer 45"),
+    ]
+    replies = simulate(only: [], () => tasks.map(lines, ((who, line)) => send(who, line)))
+    expect replies[0] == "OK" and replies[2] == "OK"
+    expect send("leader", "AGENTS") == "OK 1\namr ar counts= break prayer until={today_at("11:45")}"
+  })
+}
+
+test "whatever fails, a length is saved along with the running meal's extra time" {
+  with_server(() => {
+    token = sign_in("amr", "ar")
+    expect send("amr", "REQUEST meal") == "OK break meal until={today_at("11:30")}"
+    reply = simulate(() => send("leader", "LENGTH meal 45"))
+    power_loss()
+    start([])
+
+    connect_leader("later")
+    minutes = send("later", "LENGTH").lines()[1].trim_prefix("meal minutes=")
+    expect minutes == "45" or (reply != "OK" and minutes == "30")
+    expect send("again", "AGENT amr {token}") == "OK break meal until={today_at("11:{minutes}")}"
+  })
+}

@@ -103,7 +103,7 @@ spec fn has_granted(current: Shift, booking: Booking, now: Moment) -> Bool {
 
 // All of it is still to come, apart from rounding to the nearest minute.
 spec fn has_full_length(running: Running?, now: Moment) -> Bool {
-  running is some(Running { booking, ends, recall: none })
+  running is some(Running { booking, ends, recall: none, .. })
     and ends - now > booking.kind.usual_length - 30s
 }
 

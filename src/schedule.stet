@@ -1,5 +1,5 @@
 // Decides when breaks are taken.
-import ./breaks { Booking, Kind, Window }
+import ./breaks { Booking, Kind, Length, Window }
 import ./cairo { ClockTime }
 import ./cover { Cover }
 import ./floor { Floor }
@@ -128,6 +128,14 @@ pub fn grant(edit state: State, name: Name, kind: Kind, now: ClockTime) {
   })
 
   prove protected_rule.offer_stands((old state).shifts.row(name), state.shifts.row(name), now)
+}
+
+// Sets the length of meals or prayers. One that's running gets any extra time, but isn't cut short.
+pub fn set_length(edit state: State, length: Length, now: ClockTime) {
+  state.lengths.set(length)
+  for name in state.shifts.all().keys() {
+    _ = state.shifts.update(name, shift => shift.lengthen_break(state.lengths, now))
+  }
 }
 
 // Finds the best start in the window that's clear of `others`, which are the agent's own breaks.

@@ -53,8 +53,9 @@ pub type Shift {
       and if @offer is some(:open(booking, _)) { ends_before(rest, booking) }
   }
 
-  // Only the agent can end or give up a meal or a prayer that has been granted.
-  claim every method except [give_up_break, give_up_booking, come_back] {
+  // Only the agent can end or give up a meal or a prayer that has been granted. `lengthen_break`
+  // has a claim of its own.
+  claim every method except [give_up_break, give_up_booking, come_back, lengthen_break] {
     keeps_protected(old self, self)
   }
 
@@ -368,7 +369,7 @@ pub fn Shift.bring_forward(edit self, booking: Booking, now: Moment) {
 
 pub fn Shift.start_break(edit self, lengths: Lengths, now: ClockTime) {
   claim (old self).due_break(now) is some(booking)
-    and @running == Running { booking, ends: lengths.end_of(booking.kind, now) }
+    and @running == Running(booking, lengths, now)
     and lengths.end_of(booking.kind, now) - now > lengths.of(booking.kind) - 30s
   claim not @is_abandoned(now)
   claim @offer == old @offer
@@ -380,7 +381,22 @@ pub fn Shift.start_break(edit self, lengths: Lengths, now: ClockTime) {
   proof breaks.dropping_rest_keeps_protected(@bookings, booking)
   @sheet = @timesheet_at(now)
   @bookings.retain(other => other != booking)
-  @running = Running { booking, ends: lengths.end_of(booking.kind, now) }
+  @running = Running(booking, lengths, now)
+}
+
+// Gives a running break any extra time that it doesn't have yet. That doesn't save a shift which
+// silence has already ended, though the timer has yet to notice.
+pub fn Shift.lengthen_break(edit self, lengths: Lengths, now: Moment) {
+  claim identical(self, Shift { ..old self, running: @running })
+  claim if old @running is some(was) {
+    @running is some(longer) and longer.booking == was.booking and longer.ends >= was.ends
+  }
+
+  running = @running else return
+  extra = lengths.extra_for(running.booking.kind)
+  if running.booking.kind.is_protected and extra > running.extra and not @is_abandoned(now) {
+    @running = Running { ..running, ends: running.ends + (extra - running.extra), extra }
+  }
 }
 
 // Cuts a rest short, unless it would be over by then anyway.
@@ -397,11 +413,12 @@ pub fn Shift.give_back(edit self, until: Moment) {
     until <= max(ends, recall.latest_end)
   }
 
-  some(Running { booking, ends, recall: some(recall) }) = @running_rest() else return
-  if until <= ends { return }
+  rest = @running_rest() else return
+  recall = rest.recall else return
+  if until <= rest.ends { return }
 
   is_whole = until == recall.original_end
-  @running = Running { booking, ends: until, recall: if is_whole { none } else { recall } }
+  @running = Running { ..rest, ends: until, recall: if is_whole { none } else { recall } }
 }
 
 // A leader's recall, of the running break or else the earliest rest. It's never given back.
@@ -422,7 +439,7 @@ fn Shift.recall_for_good(edit self, now: Moment) {
   if @running_rest() is none { fail Rejection.protected }
 
   @recall(breaks.earliest_return(now))
-  if @running is some(Running { booking, ends, recall: some(recall) }) {
-    @running = Running { booking, ends, recall: Recall { ..recall, latest_end: ends } }
+  if @running is some(rest) and rest.recall is some(recall) {
+    @running = Running { ..rest, recall: Recall { ..recall, latest_end: rest.ends } }
   }
 }
