@@ -606,3 +606,17 @@ test "whatever fails, a length is saved along with the running meal's extra time
     expect send("again", "AGENT amr {token}") == "OK break meal until={today_at("11:{minutes}")}"
   })
 }
+
+test "a terminal that's quiet through an hour's meal stays connected, and an idle one doesn't" {
+  with_server(() => {
+    _ = sign_in("amr", "ar")
+    expect send("dina", "AGENT dina {enroll("dina", "ar")}") == "OK out"
+    expect send("amr", "REQUEST meal") == "OK break meal until={today_at("11:30")}"
+    expect send("leader", "LENGTH meal 60") == "OK"
+    expect receive("amr") == "NOW break meal until={today_at("12:00")}"
+
+    wait(61m)
+    expect write_bytes("dina", "", 1s).is_closed()
+    expect send("amr", "BACK") == "OK ready"
+  })
+}

@@ -21,7 +21,8 @@ import ./terminal
 
 const max_line_size = 2_048
 
-// This is longer than any break, so that a terminal that's quiet during one still hears a recall.
+// This is longer than any usual break, and a terminal gets its break's extra time too. So one
+// that's quiet during a break still hears a recall, and can send BACK.
 const known_client_idle_timeout = 1h
 
 // A request can search hours of the outlook, so a terminal that's stuck in a loop has to be held
@@ -121,7 +122,6 @@ fn answer_leader(name: Str, line: [u8]) -> Text {
 // the latest status, so it needs no queue.
 fn serve_terminal(edit connection: Connection, name: Name, token_hash: TokenHash) {
   var told = status_for(database.state(), name, token_hash) else fail Rejection.denied
-  connection.idle_timeout = known_client_idle_timeout
   connection.send("OK {told}\n")
   loop {
     status = status_for(database.state(), name, token_hash) else fail Rejection.denied
@@ -130,6 +130,8 @@ fn serve_terminal(edit connection: Connection, name: Name, token_hash: TokenHash
       told = status
     }
 
+    extra = database.state().shifts.get(name)?.running?.extra else 0s
+    connection.idle_timeout = known_client_idle_timeout + extra
     news = database.watch(state => status_for(state, name, token_hash) != told)
     connection.mark_idle()
     line = connection.read_line_or(max_line_size, news.key, () => news.is_due()) else continue
