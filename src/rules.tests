@@ -15,11 +15,13 @@ fn clock(moment: Moment) -> Text { time.format(moment + 2h)[11..19] }
 
 fn Planned.as_booked(self) -> Text { "booked {@kind} at={clock(@start)}" }
 
-fn length_of(kind: Str) -> Duration {
+data Lengths { meal: Duration = 30m, prayer: Duration = 10m }
+
+fn Lengths.of(self, kind: Str) -> Duration {
   match kind {
-    "meal" => 30m
+    "meal" => @meal
     "rest" => 15m
-    else => 10m
+    else => @prayer
   }
 }
 
@@ -127,12 +129,12 @@ fn Seen.has_rest_in(self, from: Moment, to: Moment, now: Moment) -> Bool {
 }
 
 // Whether the agent's meals and prayers, taken one after another, reach into that time.
-fn Seen.has_protected_in(self, from: Moment, to: Moment, now: Moment) -> Bool {
+fn Seen.has_protected_in(self, from: Moment, to: Moment, lengths: Lengths, now: Moment) -> Bool {
   var end = @back_at(now)
   for each in @planned().sorted_by(planned => planned.start) {
     if each.kind == "rest" { continue }
     start = max(each.start, end)
-    end = end_of_break(start, length_of(each.kind))
+    end = end_of_break(start, lengths.of(each.kind))
     if start < to and from < end { return true }
   }
 
@@ -152,13 +154,13 @@ fn Seen.back_at(self, now: Moment) -> Moment {
 }
 
 // The booking that starts next, unless it's a rest for which the agent can't be spared.
-fn Seen.first_due(self, now: Moment) -> Planned? {
+fn Seen.first_due(self, lengths: Lengths, now: Moment) -> Planned? {
   if not @status.starts_with("ready") or @is_missing { return none }
 
   first = try @bookings
     .filter(each => each.start <= now)
     .min_by(each => (each.kind == "rest", each.start))
-  if first.kind == "rest" and @has_protected_in(now, end_of_break(now, 15m), now) {
+  if first.kind == "rest" and @has_protected_in(now, end_of_break(now, 15m), lengths, now) {
     none
   } else {
     first
@@ -167,11 +169,11 @@ fn Seen.first_due(self, now: Moment) -> Planned? {
 
 // Whether the agent can be counted on in the minute that begins then. A rest that hasn't begun can
 // wait, but a meal or a prayer can't.
-fn Seen.is_expected(self, minute: Moment, now: Moment) -> Bool {
+fn Seen.is_expected(self, minute: Moment, lengths: Lengths, now: Moment) -> Bool {
   @status != "out"
     and not @is_missing
     and (not @is_on_break() or minute >= @back_at(now))
-    and not @has_protected_in(minute, minute + 1m, now)
+    and not @has_protected_in(minute, minute + 1m, lengths, now)
 }
 
 // The fewest places that these agents must leave empty, by Hall's theorem.
@@ -203,13 +205,16 @@ data Day {
   seen: List<Seen>,
   terminals: List<Terminal>,
   forecasts: Map<(Int, Moment), Int> = Map(),
-  overrides: Map<Int, Int>? = none,  // in override mode, the leaders' number for each language
-  running: Map<Int, Rest> = Map(),   // by agent
+  overrides: Map<Int, Int>? = none,      // in override mode, the leaders' number for each language
+  running: Map<Int, Rest> = Map(),       // by agent
+  started_at: Map<Int, Moment> = Map(),  // when each agent's latest break began
+  lengths: Lengths = Lengths {},
   rests: Int = 0,
   minutes_given_back: Int = 0,
   silent_sign_outs: Int = 0,
   shifts_resumed: Int = 0,
   starts_at_back: Int = 0,
+  breaks_lengthened: Int = 0,
 }
 
 fn Day.new() -> Day {
@@ -257,14 +262,14 @@ fn Day.check(edit self, excused: Int? = none) {
     if before[agent].status != "out" and @seen[agent].status == "out" {
       @check_silent_sign_out(agent, before[agent])
     } else {
-      check_bookings(before[agent], @seen[agent], @desk.now)
+      check_bookings(before[agent], @seen[agent], @lengths, @desk.now)
     }
   }
 }
 
 fn Day.can_spare(self, agents: [Seen], agent: Int, minute: Moment) -> Bool {
   others = agents[..agent] + agents[agent + 1..]
-  staff = others.filter(other => other.is_expected(minute, @desk.now))
+  staff = others.filter(other => other.is_expected(minute, @lengths, @desk.now))
   needs = @needs_at(minute)
   empty_places(staff, needs) == empty_places(staff + [agents[agent]], needs)
 }
@@ -281,17 +286,18 @@ fn Day.does_rest_fit(self, agent: Int) -> Bool {
 }
 
 // A break starts at its full length, and a rest only if it fits. No other break that's due waits.
-fn Day.check_start_of_break(self, agent: Int, before: Seen) {
+fn Day.check_start_of_break(edit self, agent: Int, before: Seen) {
   (seen, now) = (@seen[agent], @desk.now)
   if seen.is_on_break() and not before.is_on_break() {
-    expect seen.time == end_of_break(now, length_of(seen.activity()))
+    expect seen.time == end_of_break(now, @lengths.of(seen.activity()))
+    @started_at[agent] = now
     if seen.is_resting() {
       expect @does_rest_fit(agent)
       expect seen.planned().all(each => each.kind == "rest" or each.start >= seen.end())
     }
   }
 
-  if seen.first_due(now) is some(due) {
+  if seen.first_due(@lengths, now) is some(due) {
     // If the clock has been set back, a ready agent's break can fall due between the timer's turns.
     waits_for_timer = seen.status == before.status and due.start > now.round_down(1m)
     expect waits_for_timer or (due.kind == "rest" and not @does_rest_fit(agent))
@@ -388,12 +394,12 @@ fn Day.check_ends_of_rests(edit self, before: [Seen]) {
 }
 
 // A booking only goes by starting, in its turn, and a running meal or prayer doesn't change.
-fn check_bookings(before: Seen, after: Seen, now: Moment) {
+fn check_bookings(before: Seen, after: Seen, lengths: Lengths, now: Moment) {
   if before.is_on_break() and not before.is_resting() { expect after.status == before.status }
 
   var expected = Seen { ..before, status: "ready", offer: after.offer, is_missing: false }
   if after.is_on_break() and not before.is_on_break() {
-    started = expected.first_due(now) else panic("only a break that's due starts")
+    started = expected.first_due(lengths, now) else panic("only a break that's due starts")
     expect started.kind == after.activity()
     expected.drop(started)
   }
@@ -429,7 +435,7 @@ fn needs_in_pool(agent: Seen, staff: [Seen], needs: [Int]) -> List<Int> {
 fn Day.harm_in(self, minute: Moment, agent: Int, do_rests_wait: Bool) -> Int {
   others = @seen[..agent] + @seen[agent + 1..]
   staff = others.filter(
-    other => other.is_expected(minute, @desk.now)
+    other => other.is_expected(minute, @lengths, @desk.now)
       and (do_rests_wait or not other.has_rest_in(minute, minute + 1m, @desk.now))
   )
   with_agent = staff + [@seen[agent]]
@@ -447,8 +453,8 @@ fn Day.time_for(self, agent: Int, own: Seen, kind: Str, from: Moment, to: Moment
   var clear = List<(Planned, List<Moment>)>(), harms = Map<Moment, Int>()
   for wait in 0..=(to - first) / 1m {
     start = max(now, first + 1m * wait)
-    end = end_of_break(start, length_of(kind))
-    if own.has_protected_in(start, end, now) { continue }
+    end = end_of_break(start, @lengths.of(kind))
+    if own.has_protected_in(start, end, @lengths, now) { continue }
     if kind == "rest" and own.has_rest_in(start, end, now) { continue }
 
     // A leader can grant a break to an agent who's missing, and so counts toward nothing.
@@ -665,6 +671,22 @@ fn Day.set_required(edit self, language: Int, required: Int) {
   expect @desk.leader("REQUIRE {languages[language]} {required}")
     == if @overrides is none { "ERR no_override" } else { "OK" }
   if edit @overrides is some(numbers) { numbers[language] = required }
+  @check()
+}
+
+fn Day.set_length(edit self, kind: Str, minutes: Int) {
+  expect @desk.leader("LENGTH {kind} {minutes}") == "OK"
+  if kind == "meal" { @lengths.meal = 1m * minutes } else { @lengths.prayer = 1m * minutes }
+
+  for agent, start in @started_at {
+    seen = @seen[agent]
+    end = end_of_break(start, 1m * minutes)
+    if seen.activity() == kind and end > seen.end() and @desk.now < @deadline(agent, seen) {
+      @seen[agent] = Seen { ..seen, status: "break {kind} until={clock(end)}", time: end }
+      @breaks_lengthened += 1
+    }
+  }
+
   @check()
 }
 
@@ -887,6 +909,24 @@ test "the rules hold through a day of bookings, with outages or a clock that jum
   }
 
   expect day.starts_at_back > 0
+  if not does_clock_jump { day.check_timesheets() }
+}
+
+test "the rules hold through a day of bookings, in which the lengths keep changing" {
+  set_time_limit(120s)
+  var rng = random.new(u64(each(0..6))), day = Day()
+  does_clock_jump = each(false, true)
+  for _ in 0..8 {
+    for _ in 0..8 {
+      for _ in 0..15 { day.take_booking_step(edit rng) }
+      (kind, least) = [("meal", 30), ("prayer", 10)][rng.below(2)]
+      day.set_length(kind, [least, 60, least + rng.below(61 - least)][rng.below(3)])
+    }
+
+    if does_clock_jump { day.jump(edit rng) } else { day.restart_after(rng.below(24)) }
+  }
+
+  expect day.breaks_lengthened > 0
   if not does_clock_jump { day.check_timesheets() }
 }
 
