@@ -1,5 +1,5 @@
 // A leader's commands. Each edits a draft of the State, which is discarded if it's rejected.
-import ./breaks { Booking }
+import ./breaks { Booking, Lengths }
 import ./cairo { ClockTime }
 import ./names { Name }
 import ./protected_rule
@@ -27,6 +27,10 @@ pub fn run(edit state: State, command: LeaderCommand, now: ClockTime) -> Text {
     keeps_breaks(command, name, (old state).shifts.row(name), state.shifts.row(name), now)
   }
 
+  // A meal or a prayer starts at the length that's set, and can then only gain time.
+  claim if succeeds { sets_length(command, old state, state, now) }
+  claim protected_rule.all_start_as_set(old state, state, now)
+
   reply = apply(edit state, command, now)
   schedule.settle(edit state, now)
   reply
@@ -34,6 +38,7 @@ pub fn run(edit state: State, command: LeaderCommand, now: ClockTime) -> Text {
 
 // A leader can only end a booking, a running meal or prayer, or an offer of one, by removing its
 // agent. But RECALL can drop their first rest, and GRANT can bring the first of a kind forward.
+// `sets_length` says what LENGTH does to a running meal or prayer.
 spec fn keeps_breaks(
   command: LeaderCommand,
   name: Name,
@@ -50,6 +55,22 @@ spec fn keeps_breaks(
         and protected_rule.is_next_of_kind(before, booking))
       or (command == :override(:grant(name, booking.kind))
         and protected_rule.is_brought_forward(before, after, booking, now))
+      or (command is :set_length(_)
+        and booking.kind is not :rest
+        and before?.running?.booking == booking)
+  }
+}
+
+// Only LENGTH changes a length, and only the one that it names. Running breaks get the extra time.
+spec fn sets_length(command: LeaderCommand, before: State, after: State, now: Moment) -> Bool {
+  :set_length(length) = command else return after.lengths == before.lengths
+  expected = match length {
+    :meal(minutes) => Lengths { ..before.lengths, meal: minutes }
+    :prayer(minutes) => Lengths { ..before.lengths, prayer: minutes }
+  }
+
+  after.lengths == expected and every name: Name {
+    protected_rule.is_lengthened(before.shifts.row(name), after.shifts.row(name), expected, now)
   }
 }
 
@@ -62,6 +83,8 @@ fn apply(edit state: State, command: LeaderCommand, now: ClockTime) -> Text {
   claim every name: Name {
     keeps_breaks(command, name, (old state).shifts.row(name), state.shifts.row(name), now)
   }
+
+  claim if succeeds { sets_length(command, old state, state, now) }
 
   match command {
     :enroll(name, languages) => return "OK {state.roster.enroll(name, languages)}"

@@ -35,6 +35,7 @@ claim never uses schedule.resume except [startup.save]
 claim never uses Shift.give_up_break except [terminal.run]
 claim never uses Shift.give_up_booking except [terminal.run]
 claim never uses Shift.come_back except [terminal.run]
+claim never uses Shift.lengthen_break except [leader.run]
 claim never uses State.end_shift except [terminal.run, leader.run, schedule.settle]
 
 data Options is cli.Cli {

@@ -1,6 +1,6 @@
 // The rules that a booking is kept, and that a meal or a prayer is never refused, canceled or cut
 // short, in the terms that claims use.
-import ./breaks { Booking, Kind, Running }
+import ./breaks { Booking, Kind, Lengths, Running }
 import ./names { Name }
 import ./shift { Shift }
 import ./state { State }
@@ -103,8 +103,56 @@ spec fn has_granted(current: Shift, booking: Booking, now: Moment) -> Bool {
 
 // All of it is still to come, apart from rounding to the nearest minute.
 spec fn has_full_length(running: Running?, now: Moment) -> Bool {
-  running is some(Running { booking, ends, recall: none, .. })
-    and ends - now > booking.kind.usual_length - 30s
+  running is some(begun) and begun.recall is none and begun.ends - now > length_of(begun) - 30s
+}
+
+spec fn length_of(running: Running) -> Duration {
+  running.booking.kind.usual_length + running.extra
+}
+
+// Each meal or prayer that has just begun has the length that's set, to the nearest minute.
+pub spec fn all_start_as_set(before: State, after: State, now: Moment) -> Bool {
+  every name: Name {
+    starts_as_set(before.shifts.row(name), after.shifts.row(name), after.lengths, now)
+  }
+}
+
+spec fn starts_as_set(before: Shift?, after: Shift?, lengths: Lengths, now: Moment) -> Bool {
+  begun = after?.running else return true
+  if begun.booking.kind is :rest or before?.running?.booking == begun.booking { return true }
+
+  length = length_in_force(lengths, begun.booking.kind)
+  length_of(begun) == length and length - 30s < begun.ends - now <= length + 30s
+}
+
+spec fn length_in_force(lengths: Lengths, kind: Kind) -> Duration {
+  1m * if kind is :meal { lengths.meal } else { lengths.prayer }
+}
+
+// A running meal or prayer goes on, and gains just the time that it lacks of the length that's set.
+// Whatever that is, it ends no sooner.
+pub spec fn is_lengthened(before: Shift?, after: Shift?, lengths: Lengths, now: Moment) -> Bool {
+  was = before else return true
+  running = was.running else return true
+  if running.booking.kind is :rest or now >= was.deadline() { return true }
+
+  length = max(length_of(running), length_in_force(lengths, running.booking.kind))
+  goes_on(was, after, min(was.deadline(), now + 5m))
+    and after?.running is some(longer)
+    and longer == Running { ..running, ends: longer.ends, extra: longer.extra }
+    and length_of(longer) == length
+    and longer.ends == running.ends + (length - length_of(running))
+    and longer.ends >= running.ends
+}
+
+// The same, and nothing else about the shift has changed.
+pub spec fn only_lengthened(before: Shift?, after: Shift?, lengths: Lengths, now: Moment) -> Bool {
+  is_lengthened(before, after, lengths, now)
+    and (after == before
+      or (before is some(was)
+        and after is some(kept)
+        and kept.has_longer_break_than(was)
+        and now < was.deadline()))
 }
 
 // The agent is ready and the time of their meal or prayer has come, but it hasn't started.
@@ -170,7 +218,7 @@ pub spec fn is_settled_fairly(before: Shift?, after: Shift?, now: Moment) -> Boo
 }
 
 pub spec fn all_are_settled_fairly(before: State, after: State, now: Moment) -> Bool {
-  every name: Name {
+  after.lengths == before.lengths and all_start_as_set(before, after, now) and every name: Name {
     is_settled_fairly(before.shifts.row(name), after.shifts.row(name), now)
   }
 }

@@ -201,7 +201,7 @@ pub spec fn has_same_agents_and_demand(before: State, after: State) -> Bool {
 // All that has happened since the Floor was read is that rests have been started, recalled or given
 // back.
 pub spec fn only_rests_changed(present: Floor, state: State) -> Bool {
-  every member in present.members {
+  present.lengths == state.lengths and every member in present.members {
     is_settled_rest(member.shift, state.shifts.row(member.name), present.now)
       and is_missing(state, member.name, present.now) == member.shift.is_missing(present.now)
   }
@@ -309,6 +309,7 @@ proof fn is_spared(
       cover.places_filled(other) <= cover.places_filled(actual.posts)
     }
   } by {
+    prove every agent, post in other { post is not :on(_) or best.posts[agent] is not :away }
     cover.no_assignment_is_better(best, needs, best.posts.map(post => post is :away), other)
   }
 }

@@ -132,8 +132,32 @@ pub fn grant(edit state: State, name: Name, kind: Kind, now: ClockTime) {
 
 // Sets the length of meals or prayers. One that's running gets any extra time, but isn't cut short.
 pub fn set_length(edit state: State, length: Length, now: ClockTime) {
+  claim rest_rule.has_no_new_rest(old state, state)
+  claim every name: Name {
+    protected_rule.only_lengthened(
+      (old state).shifts.row(name),
+      state.shifts.row(name),
+      state.lengths,
+      now,
+    )
+  }
+
   state.lengths.set(length)
-  for name in state.shifts.all().keys() {
+  names = state.shifts.all().keys()
+  for done, name in names {
+    invariant every other: Name {
+      if names[..done].has(other) {
+        protected_rule.only_lengthened(
+          (old state).shifts.row(other),
+          state.shifts.row(other),
+          state.lengths,
+          now,
+        )
+      } else {
+        state.shifts.row(other) == (old state).shifts.row(other)
+      }
+    }
+
     _ = state.shifts.update(name, shift => shift.lengthen_break(state.lengths, now))
   }
 }
@@ -216,6 +240,8 @@ fn best_slot(state: State, name: Name, kind: Kind, spans: [Span], now: ClockTime
 pub fn resume(edit state: State, now: ClockTime) {
   claim rest_rule.new_rests_fit(old state, state, now) and rest_rule.running_rests_fit(state, now)
   claim rest_rule.limits_hold(old state, state, now)
+  claim state.lengths == (old state).lengths
+    and protected_rule.all_start_as_set(old state, state, now)
   claim every name: Name {
     protected_rule.rides_out((old state).shifts.row(name), state.shifts.row(name), now)
   }

@@ -91,6 +91,16 @@ pub spec fn keeps_protected(before: Shift, after: Shift) -> Bool {
     }
 }
 
+// The same meal or prayer is running, and ends no sooner. The shifts are otherwise the same.
+pub spec fn Shift.has_longer_break_than(self, before: Shift) -> Bool {
+  before.running is some(was)
+    and was.booking.kind is not :rest
+    and @running is some(longer)
+    and longer.booking == was.booking
+    and longer.ends >= was.ends
+    and identical(self, Shift { ..before, running: longer })
+}
+
 pub Shift is store.Row {
   version = 2
 
@@ -387,10 +397,7 @@ pub fn Shift.start_break(edit self, lengths: Lengths, now: ClockTime) {
 // Gives a running break any extra time that it doesn't have yet. That doesn't save a shift which
 // silence has already ended, though the timer has yet to notice.
 pub fn Shift.lengthen_break(edit self, lengths: Lengths, now: Moment) {
-  claim identical(self, Shift { ..old self, running: @running })
-  claim if old @running is some(was) {
-    @running is some(longer) and longer.booking == was.booking and longer.ends >= was.ends
-  }
+  claim identical(self, old self) or @has_longer_break_than(old self)
 
   running = @running else return
   extra = lengths.extra_for(running.booking.kind)

@@ -66,6 +66,10 @@ pub fn run(edit state: State, name: Name, command: TerminalCommand, now: ClockTi
   // One that's due starts as soon as its agent is ready.
   claim if succeeds { not protected_rule.is_overdue(state.shifts.row(name), now) }
 
+  // It has the length that a leader set, which no terminal can change.
+  claim if succeeds { protected_rule.all_start_as_set(old state, state, now) }
+  claim state.lengths == (old state).lengths
+
   is_unsettled = hear(edit state, name, now)
   concerned = apply(edit state, name, command, now)
   is_break_due = state.shifts.get(name)?.due_break(now) is not none
