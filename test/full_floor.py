@@ -6,6 +6,7 @@ import resource
 import socket
 import subprocess
 import time
+from datetime import datetime, timedelta
 
 AGENTS = 2_000
 LANGUAGES = [f"l{i:02}" for i in range(32)]
@@ -91,9 +92,25 @@ def exercise():
     assert any(" open " in row for row in leader.rows("REPORT"))
 
     book_ahead(leader, terminals[REQUESTS : REQUESTS + PLANNERS])
+    lengthen(leader)
+    book_ahead(leader, [terminals[REQUESTS + PLANNERS]], already_booked=6 * PLANNERS)
 
 
-def book_ahead(leader, terminals):
+def prayer_ends(leader):
+    rows = [row for row in leader.rows("AGENTS") if " break prayer " in row]
+    return {row.split()[0]: datetime.fromisoformat(row.split("until=")[1]) for row in rows}
+
+
+def lengthen(leader):
+    """Sets the longest lengths, while many agents are at prayer."""
+    ends = prayer_ends(leader)
+    assert ends
+    for kind in ["meal", "prayer"]:
+        assert ask_at_once([leader], f"LENGTH {kind} 60") == ["OK"]
+    assert prayer_ends(leader) == {name: end + timedelta(minutes=50) for name, end in ends.items()}
+
+
+def book_ahead(leader, terminals, already_booked=0):
     """Fills each terminal's plan, from the longest windows and as far ahead as they go."""
     now = time.time()
     for hours in [(3, 7), (8, 12)]:
@@ -103,7 +120,7 @@ def book_ahead(leader, terminals):
             assert all(reply.startswith(f"OK ready booked {kind} ") for reply in replies)
 
     assert terminals[0].ask("BOOK prayer now now").startswith("ERR plan_full ")
-    assert len(leader.rows("PLAN")) == 6 * len(terminals)
+    assert len(leader.rows("PLAN")) == already_booked + 6 * len(terminals)
 
 
 def main():
