@@ -20,7 +20,7 @@ Erlang C matched a 60-digit calculation on 1,500 random forecasts. In 18 of 99 t
 - How many are lost depends on the machine, which had four cores. With 30-minute meals and 1,150 calls, it took 241 seconds and signed out one agent, or 277 while two other such desks were running. Under that load, 1,990 `REQUEST prayer`s also left 236 agents with `ERR no_offer`, though each sent `ACCEPT` as soon as the offer came. Alone, those took 67 seconds and none was lost.
 
 **3. A leader can keep what they did out of the log.**
-- Input: while amr is at prayer, mona sends 200 spaces followed by `REMOVE amr`, and then 200 spaces followed by `LENGTH prayer 45`.
+- Input: while amr is at prayer, mona sends 2,000 spaces followed by `REMOVE amr`, and then 2,000 spaces followed by `LENGTH prayer 45`.
 - Right answer: the log says that she removed amr and set prayers to 45, or else the lines are refused. README.md says that "the log says who set what", and NOTES.md promises the same of `REMOVE`.
 - What it did: both got `OK`. For each, the log has `the leader mona sent "`, spaces and `..."`, with no command.
 
