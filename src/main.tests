@@ -620,3 +620,60 @@ test "a terminal that's quiet through an hour's meal stays connected, and an idl
     expect send("amr", "BACK") == "OK ready"
   })
 }
+
+// Amr and Dina speak Arabic, which needs one of them. He books a prayer for 12:00 and a meal for
+// 13:00. Omar signs in too, and is never heard again. Returns the first two's names and tokens.
+fn floor_with_bookings() -> List<(Text, Text)> {
+  terminals = ["amr", "dina"].map(name => ("{name}", sign_in(name, "ar")))
+  expect send("leader", "FORECAST ar now 2 180") == "OK 1"
+  for (kind, time) in [("prayer", today_at("12:00")), ("meal", today_at("13:00"))] {
+    expect send("amr", "BOOK {kind} {time} {time}").starts_with("OK ready booked {kind} at={time}")
+  }
+
+  _ = sign_in("omar", "ar")
+  terminals
+}
+
+// Sends STATUS on a new connection, and returns its reply.
+fn reconnect(name: Str, token: Str) -> Text {
+  lines = send("{name}-again", "AGENT {name} {token}\nSTATUS")
+  close("{name}-again")
+  lines.lines()[1]
+}
+
+fn expect_nothing_lost() {
+  expect send("leader", "PLAN")
+    == "OK 2\n{today_at("12:00")} amr prayer\n{today_at("13:00")} amr meal"
+  for name in ["amr", "dina"] {
+    times = send("leader", "TIMES {name}")
+    expect times.starts_with("OK 1\n2027-03-01T11:00:0") and times.contains(" open ")
+  }
+}
+
+fn omars_row() -> Text { send("leader", "AGENTS").lines()[3] }
+
+fn expect_omar_out_as_of_sign_in() {
+  expect omars_row() == "omar ar counts= out"
+  expect send("leader", "TIMES omar").contains(" total=0 ")
+}
+
+test "six minutes in which the desk can't save cost no shift, but a dead terminal's" {
+  with_server(() => {
+    terminals = floor_with_bookings()
+    set_disk_fault(:full)
+    for _ in 0..18 {
+      wait(20s)
+      for (name, token) in terminals { expect reconnect(name, token).starts_with("ERR down ") }
+    }
+
+    set_disk_fault(:ok)
+    wait(20s)
+    expect terminals.map(((name, token)) => reconnect(name, token))
+      == ["OK ready booked prayer at={today_at("12:00")}", "OK ready"]
+    expect_nothing_lost()
+    expect omars_row() == "omar ar counts= ready"
+
+    wait(6m)
+    expect_omar_out_as_of_sign_in()
+  })
+}
