@@ -3,8 +3,8 @@
 import random
 import tasks
 import server/scenarios {
-  checkpoint, close, count_files_containing, move_clock, power_loss, send_sigterm, set_disk_fault,
-  start, wait, write_bytes,
+  becomes_true, checkpoint, close, count_files_containing, move_clock, power_loss, send_sigterm,
+  set_disk_fault, start, wait, write_bytes,
 }
 
 with scenarios
@@ -675,5 +675,54 @@ test "six minutes in which the desk can't save cost no shift, but a dead termina
 
     wait(6m)
     expect_omar_out_as_of_sign_in()
+  })
+}
+
+test "whenever and however often saving fails, each time is an outage like any other" {
+  set_time_limit(120s)
+  var rng = random.new(u64(each(0..8)))
+  with_server(() => {
+    terminals = floor_with_bookings()
+    for _ in 0..3 {
+      wait(1s * rng.below(60))
+      set_disk_fault(if rng.below(2) == 0 { :full } else { :error })
+      for _ in 0..=rng.below([2, 8, 25][rng.below(3)]) {
+        wait(1s * (30 + rng.below(30)))
+        for (name, token) in terminals { expect reconnect(name, token).starts_with("ERR down ") }
+      }
+
+      // The first change that's saved may be the timer's, a leader's or a terminal's.
+      set_disk_fault(:ok)
+      match rng.below(3) {
+        0 => wait(2m)
+        1 => expect becomes_true(2m, can_leader_save)
+        else => expect becomes_true(2m, () => reconnect("dina", terminals[1].1).starts_with("OK "))
+      }
+
+      for (name, token) in terminals { expect reconnect(name, token).starts_with("OK ready") }
+      expect_nothing_lost()
+    }
+
+    wait(6m)
+    expect_omar_out_as_of_sign_in()
+  })
+}
+
+fn can_leader_save() -> Bool {
+  replies = send("hany", "LEADER {second_leader_token}\nFORECAST en now 0 180")
+  close("hany")
+  replies == "OK hany\nOK 0"
+}
+
+test "once it can save, the desk waits five minutes for those who were heard in the last 30" {
+  with_server(() => {
+    token = sign_in("amr", "ar")
+    (outage, delay, reply) =
+      each((28m, 290s, "OK ready"), (28m, 7m, "OK out"), (30m, 70s, "OK out"))
+    set_disk_fault(:full)
+    wait(outage)
+    set_disk_fault(:ok)
+    wait(delay)
+    expect reconnect("amr", token) == reply
   })
 }
