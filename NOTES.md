@@ -58,7 +58,7 @@ Shifts and records
 - Meanwhile, one who has been silent for five minutes is *missing*. They count toward no language, now or in the time ahead, and no break of theirs starts until they're heard, even one that a leader grants.
 - If a missing agent's first command is a `REQUEST` or a `BOOK`, its time is chosen before their return gives any rest back.
 - Once `LENGTH` has lengthened a break, silence counts from its new end, even for an agent who was missing. It doesn't save a shift whose five minutes had already run out.
-- If the desk can't save when it starts, the outage lasts until it can.
+- Time in which the desk can't save is an outage too, whether it's starting or running. It counts as starting again when it next saves a change, which it tries at each command and at least once a minute.
 - Signing out, in any way, ends the agent's break and every booking, even a meal or a prayer. A leader's `REMOVE` signs the agent out, and in either mode the log says which leader sent it.
 - A name stands for one person, so enrolling it again brings back its shifts.
 - If the clock is set back, timesheets and open shortfalls stand still until it has caught up. Breaks keep their times by the clock, a rest is given back no more than 15 minutes ahead, and silence is counted from the new time.

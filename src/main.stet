@@ -11,9 +11,9 @@ import server/listener
 import server/saved_state
 import ./leader
 import ./reports
+import ./saving { Outage }
 import ./schedule
 import ./shift { Shift }
-import ./startup { Startup }
 import ./state { State, database }
 import ./talk
 import ./terminal
@@ -21,8 +21,9 @@ import ./timer
 
 // The claims on `terminal.run`, `leader.run`, `schedule.settle` and `schedule.resume` only cover
 // what goes through them, so these rule out the other ways in.
-claim never uses saved_state.Database.change except [
-  startup.save,
+claim never uses saved_state.Database.change except [saving.change, saving.end_outage]
+
+claim never uses saving.change except [
   talk.answer_leader,
   talk.answer_terminal,
   timer.try_to_settle,
@@ -31,7 +32,7 @@ claim never uses saved_state.Database.change except [
 claim never uses leader.run except [talk.answer_leader]
 claim never uses reports.run except [talk.answer_leader]
 claim never uses terminal.run except [talk.answer_terminal]
-claim never uses schedule.resume except [startup.save]
+claim never uses schedule.resume except [saving.end_outage]
 claim never uses Shift.give_up_break except [terminal.run]
 claim never uses Shift.give_up_booking except [terminal.run]
 claim never uses Shift.come_back except [terminal.run]
@@ -44,7 +45,7 @@ data Options is cli.Cli {
 }
 
 fn serve(address: net.Address, leaders: config.Tokens) {
-  startup.save() catch e { Log.line("can't save the desk's start yet: {e}") }
+  saving.end_outage() catch e { Log.line("can't save the desk's start yet: {e}") }
 
   has_listened = listener.serve(
     address.host,
@@ -63,7 +64,7 @@ fn main() {
   options = cli.read<Options>("break-desk")
   leaders = config.tokens_from_env("LEADERS")
   folder: Path = options.data?.path() else "data"
-  with saved_state.Store = database.open_in(folder), Startup = startup.Progress() {
+  with saved_state.Store = database.open_in(folder), Outage = saving.Health() {
     database.upkeep().run(() => serve(options.listen, leaders))
   }
 }

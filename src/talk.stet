@@ -6,7 +6,6 @@ import server/auth_throttle
 import server/config
 import server/listener { Connection }
 import server/rate
-import server/rules
 import server/slots
 import ./cairo
 import ./leader
@@ -15,7 +14,7 @@ import ./protocol
 import ./rejection { Rejection }
 import ./reports
 import ./roster { TokenHash }
-import ./startup
+import ./saving
 import ./state { State, database }
 import ./terminal
 
@@ -100,14 +99,13 @@ fn serve_leader(edit connection: Connection, name: Str) {
 }
 
 fn answer_leader(name: Str, line: [u8]) -> Text {
-  claim before leader.run(_, _, _) { startup.save returned _ }
+  claim before leader.run(_, _, _) { saving.end_outage returned _ }
 
   now = cairo.to_second(Clock.now())
   match protocol.parse_leader_request(line, now) {
     :query(query) => reports.run(database.state(), query, now)
     :command(command) => {
-      startup.save()
-      database.change(rules.no_caller(), (state, tx) => {
+      saving.change((state, tx) => {
         if command is :remove(_) | :set_length(_) | :set_override_mode(_) | :override(_) {
           tx.log_after_commit("the leader {name} sent {line.utf8_lossy()}")
         }
@@ -155,13 +153,12 @@ fn answer_terminal(name: Name, token_hash: TokenHash, line: [u8]) -> terminal.Re
     agent == name and state.roster.accepts(name, token_hash)
   }
 
-  claim before terminal.run(_, _, _, _) { startup.save returned _ }
+  claim before terminal.run(_, _, _, _) { saving.end_outage returned _ }
 
   command = protocol.parse_terminal_command(line)
   if not rate.spend(terminal_pace, name, 1) { fail Rejection.slow_down }
 
-  startup.save()
-  database.change(rules.no_caller(), (state, tx) => {
+  saving.change((state, tx) => {
     // A connection can outlive its token.
     if not state.roster.accepts(name, token_hash) { fail Rejection.denied }
     terminal.run(edit state, name, command, cairo.to_second(tx.now))

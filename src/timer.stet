@@ -1,10 +1,9 @@
 // Settles the desk on each minute, which is when forecasts start and breaks fall due.
 import tasks
-import server/rules
 import ./cairo
+import ./saving
 import ./schedule
-import ./startup
-import ./state { database }
+import ./state { State }
 
 const retry_delay = 5s
 
@@ -19,12 +18,9 @@ pub fn run() {
 }
 
 fn try_to_settle() -> Bool {
-  claim before settle() { startup.save returned _ }
+  claim before settle(_, _) { saving.end_outage returned _ }
 
-  {
-    startup.save()
-    settle()
-  } catch e {
+  saving.change((state, tx) => settle(edit state, tx.now)) catch e {
     Log.line("can't settle the desk: {e}")
     return false
   }
@@ -32,9 +28,4 @@ fn try_to_settle() -> Bool {
   true
 }
 
-fn settle() {
-  database.change(
-    rules.no_caller(),
-    (state, tx) => schedule.settle(edit state, cairo.to_second(tx.now)),
-  )
-}
+fn settle(edit state: State, now: Moment) { schedule.settle(edit state, cairo.to_second(now)) }
