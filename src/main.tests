@@ -3,8 +3,8 @@
 import random
 import tasks
 import server/scenarios {
-  becomes_true, checkpoint, close, count_files_containing, move_clock, power_loss, send_sigterm,
-  set_disk_fault, start, wait, write_bytes,
+  becomes_true, checkpoint, close, count_files_containing, main_host, move_clock, power_loss,
+  send_sigterm, set_disk_fault, start, wait, write_bytes,
 }
 
 with scenarios
@@ -724,5 +724,32 @@ test "once it can save, the desk waits five minutes for those who were heard in 
     set_disk_fault(:ok)
     wait(delay)
     expect reconnect("amr", token) == reply
+  })
+}
+
+// Sends the bytes, and waits for a reply however long that takes.
+fn await_reply(connection: Str, bytes: Str = "") -> Text {
+  write_bytes(connection, bytes, 2h).bytes().utf8_lossy().trim_end()
+}
+
+// The desk runs the agent's STATUS, but freezes before it has been saved. Work takes no time in a
+// scene, so this stands in for a busy desk.
+fn hold_up_status(name: Str, duration: Duration) {
+  set_disk_fault(:slow(1s))
+  expect write_bytes(name, "STATUS\n", 100ms).bytes().is_empty()
+  main_host().pause(duration)
+  set_disk_fault(:ok)
+}
+
+test "agents whose commands wait six minutes, to be saved or to be read, stay signed in" {
+  with_server(() => {
+    _ = floor_with_bookings()
+    hold_up_status("dina", 6m)
+    expect await_reply("amr", "STATUS\n") == "OK ready booked prayer at={today_at("12:00")}"
+    expect await_reply("dina") == "OK ready"
+
+    wait(1m)
+    expect_nothing_lost()
+    expect_omar_out_as_of_sign_in()
   })
 }
