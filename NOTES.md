@@ -16,6 +16,7 @@
 10. My rest never starts if it would run into my own meal or prayer.
 11. Each of my meals and prayers is as safe as if it were my only one: it isn't put off or canceled for demand, and no colleague's rest relies on me during it.
 12. The desk plans everyone's breaks around the length that each will really have.
+13. If my terminal keeps in touch, neither a busy desk nor a short failure to save costs me my shift or my bookings.
 
 ## Other rules
 Staffing
@@ -54,6 +55,8 @@ Breaks
 
 Shifts and records
 - Five minutes with no accepted command signs an agent out, as of their last one. During a break, that's counted from when it should end. It applies even if the desk's clock jumped.
+- An agent isn't silent while a line of theirs waits for the desk. If it's answered while the desk is more than a second or so behind, their silence counts from the answer, even if that's a rejection or the line was a greeting.
+- If an agent's five minutes run out while the desk is behind, they stay signed in and count as staff until it has dealt with every line that came in that time. No break of theirs starts meanwhile. If none of those lines was theirs, they're then signed out as of their last command.
 - Each time that the desk starts, an agent who has been silent for under 30 minutes isn't signed out for another five. If a command of theirs is accepted by then, their shift and booking go on, and the gap counts toward the state that they were in. Otherwise they're signed out as of when the silence began. Anyone who has been silent for 30 minutes is signed out at the start.
 - Meanwhile, one who has been silent for five minutes is *missing*. They count toward no language, now or in the time ahead, and no break of theirs starts until they're heard, even one that a leader grants.
 - If a missing agent's first command is a `REQUEST` or a `BOOK`, its time is chosen before their return gives any rest back.

@@ -9,6 +9,7 @@ import tasks
 import server/config
 import server/listener
 import server/saved_state
+import ./backlog { Backlog }
 import ./leader
 import ./reports
 import ./saving { Outage }
@@ -19,20 +20,22 @@ import ./talk
 import ./terminal
 import ./timer
 
-// The claims on `terminal.run`, `leader.run`, `schedule.settle` and `schedule.resume` only cover
-// what goes through them, so these rule out the other ways in.
+// The claims on `terminal.run`, `leader.run` and schedule.stet's functions only cover what goes
+// through them, so these rule out the other ways in.
 claim never uses saved_state.Database.change except [saving.change, saving.end_outage]
 
 claim never uses saving.change except [
   talk.answer_leader,
   talk.answer_terminal,
   timer.try_to_settle,
+  timer.save_late_answers,
 ]
 
 claim never uses leader.run except [talk.answer_leader]
 claim never uses reports.run except [talk.answer_leader]
 claim never uses terminal.run except [talk.answer_terminal]
 claim never uses schedule.resume except [saving.end_outage]
+claim never uses schedule.excuse_waits except [timer.save_late_answers]
 claim never uses Shift.give_up_break except [terminal.run]
 claim never uses Shift.give_up_booking except [terminal.run]
 claim never uses Shift.come_back except [terminal.run]
@@ -64,7 +67,9 @@ fn main() {
   options = cli.read<Options>("break-desk")
   leaders = config.tokens_from_env("LEADERS")
   folder: Path = options.data?.path() else "data"
-  with saved_state.Store = database.open_in(folder), Outage = saving.Health() {
+  with saved_state.Store = database.open_in(folder),
+      Outage = saving.Health(),
+      Backlog = backlog.Lines() {
     database.upkeep().run(() => serve(options.listen, leaders))
   }
 }

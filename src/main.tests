@@ -810,7 +810,7 @@ test "once a command has had its late reply, five minutes of silence end the shi
 
     (silence, is_out) = each((298s, false), (5m, true))
     wait(silence)
-    expect send("amr", "STATUS") == if is_out { "OK out" } else { "OK ready" }
+    expect send("amr", "STATUS") == if is_out { "NOW out\nOK out" } else { "OK ready" }
     expect send("amr", "TIMES").contains(" total=60 ") == is_out
   })
 }

@@ -25,6 +25,31 @@ pub spec fn rides_out(before: Shift?, after: Shift?, now: Moment) -> Bool {
   now >= was.present_until() + 30m or (goes_on(was, after, now + 5m) and keeps_all(was, after, now))
 }
 
+// One who still had time when the desk fell behind isn't signed out yet.
+pub spec fn is_held(before: Shift?, after: Shift?, lag: Duration, now: Moment) -> Bool {
+  has_only_gained_time(before, after)
+    and if before is some(was) and now - lag < was.must_send_by() { goes_on_past(after, now) }
+}
+
+// One who's still signed in has five minutes from their answer.
+pub spec fn is_excused(before: Shift?, after: Shift?, answered_at: Moment, now: Moment) -> Bool {
+  was = before else return true
+  now >= was.deadline() or goes_on(was, after, min(answered_at, now) + 5m)
+}
+
+spec fn goes_on_past(current: Shift?, moment: Moment) -> Bool {
+  current is some(kept) and moment < kept.deadline()
+}
+
+// Silence may end the shift later than it would have, but still as of the same time.
+pub spec fn has_only_gained_time(before: Shift?, after: Shift?) -> Bool {
+  was = before else return after is none
+  goes_on(was, after, was.deadline())
+    and has_same_breaks(before, after)
+    and after?.offer == was.offer
+    and after?.present_until() == was.present_until()
+}
+
 // It's the same shift, and silence can't end it before `deadline`.
 spec fn goes_on(was: Shift, after: Shift?, deadline: Moment) -> Bool {
   after is some(kept) and kept.began_with(was) and kept.deadline() >= deadline
@@ -159,7 +184,7 @@ pub spec fn only_lengthened(before: Shift?, after: Shift?, lengths: Lengths, now
 pub spec fn is_overdue(current: Shift?, now: Moment) -> Bool {
   waiting = current else return false
   waiting.work is :ready
-    and not waiting.is_missing(now)
+    and not waiting.is_in_doubt(now)
     and not waiting.is_on_break()
     and any booking in waiting.bookings { booking.kind is :meal | :prayer and booking.start <= now }
 }

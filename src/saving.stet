@@ -3,6 +3,7 @@
 import error
 import server/rules
 import server/saved_state
+import ./backlog { Backlog }
 import ./cairo
 import ./rejection { Rejection }
 import ./schedule
@@ -24,17 +25,25 @@ pub shared port Outage = Health { is_on, begin, end }
 pub fn end_outage() {
   if not Outage.is_on() { return }
 
-  database.change(
-    rules.no_caller(),
-    (state, tx) => schedule.resume(edit state, cairo.to_second(tx.now)),
-  )
+  save((state, tx) => schedule.resume(edit state, cairo.to_second(tx.now)))
   Outage.end()
 }
 
-// It's inline so that the State's rules can be proved of each caller's change.
+// This and `save` are inline so that the State's rules can be proved of each caller's change.
 pub inline fn change<T: Copy + Owned>(apply: saved_state.Edit<State, T, Rejection>) -> T {
   end_outage()
-  database.change(rules.no_caller(), apply) catch error.Error(failure) {
+  save(apply)
+}
+
+inline fn save<T: Copy + Owned>(apply: saved_state.Edit<State, T, Rejection>) -> T {
+  caught_up_at = Backlog.last_caught_up()
+  database.change(rules.no_caller(), (state, tx) => {
+    if backlog.lag_since(caught_up_at) is some(lag) {
+      schedule.hold_shifts(edit state, lag, cairo.to_second(tx.now))
+    }
+
+    apply(edit state, edit tx)
+  }) catch error.Error(failure) {
     Outage.begin()
     fail failure
   }

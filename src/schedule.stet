@@ -267,6 +267,67 @@ pub fn resume(edit state: State, now: ClockTime) {
   settle(edit state, now)
 }
 
+// Keeps in those who may only seem silent because the desk is that far behind with its lines.
+pub fn hold_shifts(edit state: State, lag: Duration, now: ClockTime) {
+  claim every name: Name {
+    protected_rule.is_held((old state).shifts.row(name), state.shifts.row(name), lag, now)
+  }
+
+  shifts = state.shifts.all().to_list()
+  for done, (name, shift) in shifts {
+    invariant every other: Name {
+      protected_rule.has_only_gained_time((old state).shifts.row(other), state.shifts.row(other))
+    }
+
+    invariant every i in done..shifts.size { state.shifts.row(shifts[i].0) == shifts[i].1 }
+    invariant every i in 0..done {
+      protected_rule.is_held(shifts[i].1, state.shifts.row(shifts[i].0), lag, now)
+    }
+
+    if shift.is_abandoned(now) and now - lag < shift.must_send_by() {
+      _ = state.shifts.update(name, edited => edited.hold(now))
+    }
+  }
+}
+
+// Counts each of these agents' silence from when the desk answered them, and settles it.
+pub fn excuse_waits(edit state: State, late_answers: Map<Name, Moment>, now: ClockTime) {
+  claim rest_rule.new_rests_fit(old state, state, now) and rest_rule.running_rests_fit(state, now)
+  claim rest_rule.limits_hold(old state, state, now)
+  claim protected_rule.all_are_kept(old state, state, now)
+  claim protected_rule.all_offers_stand(old state, state, now)
+  claim state.lengths == (old state).lengths
+    and protected_rule.all_start_as_set(old state, state, now)
+  claim every name, answered_at in late_answers {
+    protected_rule.is_excused(
+      (old state).shifts.row(name),
+      state.shifts.row(name),
+      answered_at,
+      now,
+    )
+  }
+
+  for name, answered_at in late_answers {
+    invariant every other: Name {
+      protected_rule.has_only_gained_time((old state).shifts.row(other), state.shifts.row(other))
+    }
+
+    invariant every other, at in late_answers {
+      _rest.has(other)
+        or protected_rule.is_excused(
+          (old state).shifts.row(other),
+          state.shifts.row(other),
+          at,
+          now,
+        )
+    }
+
+    _ = state.shifts.update(name, shift => shift.excuse_wait(answered_at, now))
+  }
+
+  settle(edit state, now)
+}
+
 // Does all that's due. Call it after any change that may affect staffing.
 pub fn settle(edit state: State, now: ClockTime) {
   claim rest_rule.new_rests_fit(old state, state, now) and rest_rule.running_rests_fit(state, now)

@@ -571,6 +571,42 @@ test "an offer outlasts a restart, and lapses when it would have" {
   expect desk.agent("dina", "ACCEPT") == reply
 }
 
+// At 09:06, the desk is that far behind, and hasn't heard Amr since he booked a prayer at 09:00.
+fn desk_behind_by(lag: Duration) -> Desk {
+  var desk = arabic_desk(["amr"], 1)
+  expect desk.agent("amr", "BOOK prayer 09:06 09:06") == "OK ready booked prayer at=09:06:00"
+  desk.now += 6m
+  hold_shifts(edit desk.state, lag, desk.now)
+  desk
+}
+
+test "an agent whose command may be waiting counts as staff, but their break waits for it" {
+  var desk = desk_behind_by(61s)
+  settle(edit desk.state, desk.now)
+  expect desk.leader("AGENTS") == "OK 1\namr ar counts=ar ready booked prayer at=09:06:00"
+  expect desk.agent("amr", "STATUS") == "OK break prayer until=09:16:00"
+}
+
+test "a late answer doesn't save a shift that silence had ended before the desk fell behind" {
+  (lag, status) = each((61s, "break prayer until=09:16:00"), (60s, "out"))
+  var desk = desk_behind_by(lag)
+  excuse_waits(edit desk.state, Map.of_pairs([("amr", desk.now)]), desk.now)
+  expect desk.status("amr") == status
+}
+
+test "if the clock is set back while the desk is behind, silence counts from the new time" {
+  var desk = desk_behind_by(6m)
+  if each(true, false) {
+    _ = desk.state.shifts.update("amr", shift => shift.excuse_wait(desk.now, desk.now))
+  }
+
+  desk.now -= 1h
+  desk.wait(5m, silent: ["amr"])
+  expect desk.status("amr") != "out"
+  desk.wait(1m, silent: ["amr"])
+  expect desk.status("amr") == "out"
+}
+
 test "a request adds to the agent's bookings, and each starts in turn" {
   var desk = arabic_desk(["amr"], 0)
   for (line, reply) in [

@@ -13,6 +13,9 @@ const max_silence = 5m
 // When the desk starts, a silence that's shorter than this is put down to the desk's own outage.
 const max_outage = 30m
 
+// A desk that's behind holds a shift for this long at a time.
+const hold_length = 10s
+
 // The states that a terminal reports.
 pub table Work | activity: Activity {
   ready        | :ready
@@ -36,6 +39,8 @@ pub type Shift {
   sheet: Timesheet,
   heard_at: Moment,
   awaited_since: Moment? = none,  // when the desk started, if it has yet to hear the terminal
+  answered_at: Moment? = none,    // when the desk last answered it, if it had kept it waiting
+  held_at: Moment? = none,        // when the desk was too far behind to tell if it was silent
 }
   // No two of an agent's breaks have the same kind and time.
   // allow(slow-guard): an agent has only a few bookings.
@@ -170,7 +175,7 @@ pub fn Shift.timesheet_at(self, now: Moment) -> Timesheet {
 // any meal or prayer that it would run into.
 pub fn Shift.due_break(self, now: Moment) -> Booking? {
   claim if result is some(due) {
-    @bookings.has(due) and due.start <= now and @running is none and not @is_missing(now)
+    @bookings.has(due) and due.start <= now and @running is none and not @is_in_doubt(now)
   }
 
   // Meals and prayers go first, by booked time.
@@ -179,13 +184,13 @@ pub fn Shift.due_break(self, now: Moment) -> Booking? {
         and booking.start <= now
         and @running is none
         and @work is :ready
-        and not @is_missing(now)
+        and not @is_in_doubt(now)
         and ClockTime.of(now) is not none {
       result is some(due) and due.kind is not :rest and due.start <= booking.start
     }
   }
 
-  if @is_on_break() or @work is not :ready or @is_missing(now) { return none }
+  if @is_on_break() or @work is not :ready or @is_in_doubt(now) { return none }
 
   can_rest = @planned().all(each => each.kind is :rest or each.start >= breaks.rest_end(now))
   breaks.earliest(
@@ -196,20 +201,33 @@ pub fn Shift.due_break(self, now: Moment) -> Booking? {
 // The last time at which the agent is known to be present. A terminal may sleep through a break.
 pub fn Shift.present_until(self) -> Moment { max(@running?.ends else @heard_at, @heard_at) }
 
+pub fn Shift.silent_since(self) -> Moment { max(@present_until(), @answered_at else @heard_at) }
+
+pub fn Shift.must_send_by(self) -> Moment {
+  max(@silent_since(), @awaited_since else @heard_at) + max_silence
+}
+
 // The shift ends unless the terminal is heard before then.
 pub fn Shift.deadline(self) -> Moment {
-  max(@present_until(), @awaited_since else @heard_at) + max_silence
+  held_at = @held_at else return @must_send_by()
+  max(@must_send_by(), held_at + hold_length)
 }
 
 pub fn Shift.is_abandoned(self, now: Moment) -> Bool { now >= @deadline() }
 
 // The agent is only still signed in because the desk was down, so nothing may rely on them.
 pub fn Shift.is_missing(self, now: Moment) -> Bool {
-  @awaited_since is not none and now >= @present_until() + max_silence
+  @awaited_since is not none and now >= @silent_since() + max_silence
+}
+
+// The terminal may be dead, so no break starts, or its time would count as part of the shift.
+pub fn Shift.is_in_doubt(self, now: Moment) -> Bool {
+  @is_missing(now) or (@held_at is not none and now >= @must_send_by())
 }
 
 pub fn Shift.is_ahead_of(self, now: Moment) -> Bool {
   max(@heard_at, @awaited_since else now) > now
+    or max(@answered_at else now, @held_at else now) > now
 }
 
 pub fn Shift.has_lapsed_offer(self, now: Moment) -> Bool {
@@ -277,6 +295,8 @@ pub fn Shift.owed_rest(self, now: Moment) -> (Moment, Recall)? {
 pub fn Shift.hear(edit self, now: Moment) {
   @heard_at = now
   @awaited_since = none
+  @answered_at = none
+  @held_at = none
 }
 
 pub fn Shift.report(edit self, work: Work, now: Moment) {
@@ -334,13 +354,27 @@ pub fn Shift.come_back(edit self, now: Moment) {
 // ## What the desk does
 
 pub fn Shift.await_terminal(edit self, now: Moment) {
-  @awaited_since = if now < @present_until() + max_outage { now } else { none }
+  @awaited_since = if now < @silent_since() + max_outage { now } else { none }
+}
+
+pub fn Shift.hold(edit self, now: Moment) { @held_at = now }
+
+// That doesn't save a shift which silence had ended before the terminal's line came.
+pub fn Shift.excuse_wait(edit self, answered_at: Moment, now: Moment) {
+  if not @is_abandoned(now) and answered_at > @silent_since() { @answered_at = answered_at }
 }
 
 // If the clock has been set back, silence is counted from now.
 pub fn Shift.set_back(edit self, now: Moment) {
   @heard_at = min(@heard_at, now)
   if @awaited_since is some(start) { @awaited_since = min(start, now) }
+  if @answered_at is some(answered) { @answered_at = min(answered, now) }
+
+  // A hold mustn't last until the clock has caught up, so it becomes a wait for the terminal.
+  if @held_at is some(held) and held > now {
+    @awaited_since = now
+    @held_at = none
+  }
 }
 
 // allow(slow-guard): an agent has only a few bookings.

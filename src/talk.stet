@@ -7,6 +7,7 @@ import server/config
 import server/listener { Connection }
 import server/rate
 import server/slots
+import ./backlog
 import ./cairo
 import ./leader
 import ./names { Name }
@@ -119,7 +120,7 @@ fn answer_leader(name: Str, line: [u8]) -> Text {
 // A terminal is told whenever its agent's status changes by itself. If it falls behind, it skips to
 // the latest status, so it needs no queue.
 fn serve_terminal(edit connection: Connection, name: Name, token_hash: TokenHash) {
-  var told = status_for(database.state(), name, token_hash) else fail Rejection.denied
+  var told = answer_greeting(name, token_hash)
   connection.send("OK {told}\n")
   loop {
     status = status_for(database.state(), name, token_hash) else fail Rejection.denied
@@ -143,6 +144,13 @@ fn serve_terminal(edit connection: Connection, name: Name, token_hash: TokenHash
   }
 }
 
+// A terminal's command may be waiting behind its greeting.
+fn answer_greeting(name: Name, token_hash: TokenHash) -> Text {
+  status = status_for(database.state(), name, token_hash) else fail Rejection.denied
+  backlog.note_answer(name)
+  status
+}
+
 fn status_for(state: State, name: Name, token_hash: TokenHash) -> Text? {
   if state.roster.accepts(name, token_hash) { reports.status(state, name) } else { none }
 }
@@ -155,6 +163,7 @@ fn answer_terminal(name: Name, token_hash: TokenHash, line: [u8]) -> terminal.Re
 
   claim before terminal.run(_, _, _, _) { saving.end_outage returned _ }
 
+  _waiting = backlog.Wait(name)
   command = protocol.parse_terminal_command(line)
   if not rate.spend(terminal_pace, name, 1) { fail Rejection.slow_down }
 

@@ -1,6 +1,9 @@
-// Settles the desk on each minute, which is when forecasts start and breaks fall due.
+// Settles the desk on each minute, which is when forecasts start and breaks fall due, and watches
+// its backlog.
 import tasks
+import ./backlog
 import ./cairo
+import ./names { Name }
 import ./saving
 import ./schedule
 import ./state { State }
@@ -8,6 +11,10 @@ import ./state { State }
 const retry_delay = 5s
 
 pub fn run() {
+  _ = tasks.all(settle_each_minute, () => backlog.watch(save_late_answers))
+}
+
+fn settle_each_minute() {
   loop {
     next_minute = Clock.now().round_down(1m) + 1m
     pause = if try_to_settle() { next_minute - Clock.now() } else { retry_delay }
@@ -29,3 +36,12 @@ fn try_to_settle() -> Bool {
 }
 
 fn settle(edit state: State, now: Moment) { schedule.settle(edit state, cairo.to_second(now)) }
+
+// If this fails, there's an outage, which gives every terminal time anyway.
+fn save_late_answers(answers: Map<Name, Moment>) {
+  saving.change(
+    (state, tx) => schedule.excuse_waits(edit state, answers, cairo.to_second(tx.now))
+  ) catch e {
+    Log.line("can't save who was kept waiting: {e}")
+  }
+}
