@@ -107,14 +107,109 @@ test "a long prayer is still offered within 15 minutes" {
     == "OK ready offered prayer at=09:15:00 accept_by=09:02:00"
 }
 
-test "a booking that has yet to start gets a shorter length, and others are planned around that" {
+test "a booking that's over an hour ahead gets a shorter length, and others are planned around that" {
+  var desk = new_desk()
+  desk.set_length("prayer", 45)
+  _ = desk.agent("amr", "BOOK prayer 10:01 10:01")
+  desk.wait(each(0s, 59s))
+  desk.set_length("prayer", 10)
+  expect desk.agent("dina", "BOOK rest 10:01 11:00") == "OK ready booked rest at=10:11:00"
+  desk.wait(61m)
+  expect desk.status("amr") == "break prayer until=10:11:00"
+}
+
+test "a prayer that a call holds up keeps its length" {
+  var desk = new_desk()
+  desk.set_length("prayer", 45)
+  for name in ["amr", "dina"] { _ = desk.agent(name, "BOOK prayer 12:00 12:00") }
+  desk.wait(2h + 58m)
+  _ = desk.agent("amr", "STATE call")
+  desk.wait(5m)
+  desk.set_length("prayer", 10)
+  desk.wait(1m)
+  expect desk.agent("amr", "STATE ready") == "OK break prayer until=12:49:00"
+}
+
+test "a meal that's nearly due keeps the longest length that it has had" {
+  var desk = new_desk()
+  (first, later, end) =
+    each((60, [30, 30], "13:00"), (45, [40, 30], "12:45"), (45, [30, 50], "12:50"))
+  desk.set_length("meal", first)
+  _ = desk.agent("amr", "BOOK meal 12:00 12:00")
+  desk.wait(2h + 59m)
+  for minutes in later { desk.set_length("meal", minutes) }
+  if each(false, true) { desk.set_length("meal", 30) }
+  desk.wait(1m)
+  expect desk.status("amr") == "break meal until={end}:00"
+}
+
+test "a prayer that's an hour ahead keeps its length through a restart, and no rest relies on it" {
   var desk = new_desk()
   desk.set_length("prayer", 45)
   _ = desk.agent("amr", "BOOK prayer 10:00 10:00")
+  _ = desk.agent("dina", "BOOK prayer 10:01 10:01")
   desk.set_length("prayer", 10)
-  expect desk.agent("dina", "BOOK rest 10:00 11:00") == "OK ready booked rest at=10:10:00"
+  desk.restart_after(1m)
+  expect desk.agent("dina", "BOOK rest 10:00 12:00") == "OK ready booked rest at=10:45:00"
+
   desk.wait(1h)
-  expect desk.status("amr") == "break prayer until=10:10:00"
+  expect desk.status("amr") == "break prayer until=10:45:00"
+  expect desk.status("dina") == "break prayer until=10:11:00"
+}
+
+// Amr has been offered a 60-minute meal for 09:10, and meals now last 30.
+fn desk_with_long_offer() -> Desk {
+  var desk = new_desk()
+  _ = desk.agent("dina", "REQUEST prayer")
+  desk.set_length("meal", 60)
+  expect desk.agent("amr", "REQUEST meal") == "OK ready offered meal at=09:10:00 accept_by=09:02:00"
+  desk.set_length("meal", 30)
+  desk
+}
+
+test "an offer keeps its length through ACCEPT and GRANT" {
+  var desk = desk_with_long_offer()
+  is_accepted = each(true, false)
+  if is_accepted {
+    expect desk.agent("amr", "ACCEPT") == "OK ready booked meal at=09:10:00"
+    desk.wait(5m)
+  }
+
+  for line in ["LENGTH meal 40", "OVERRIDE on", "GRANT amr meal"] {
+    expect desk.leader(line) == "OK"
+  }
+
+  expect desk.status("amr") == "break meal until={if is_accepted { "10:05" } else { "10:00" }}:00"
+}
+
+test "GRANT keeps all of a longer meal clear of its agent's prayer" {
+  var desk = new_desk()
+  for line in ["BOOK meal 09:10 09:10", "BOOK prayer 09:45 09:45"] { _ = desk.agent("amr", line) }
+  for minutes in [60, 30] { desk.set_length("meal", minutes) }
+  expect desk.leader("OVERRIDE on") == "OK"
+  expect desk.leader("GRANT amr meal") == "ERR has_booking"
+}
+
+test "a length that was kept goes with its break, and doesn't pass to a new one at the same time" {
+  var desk = desk_with_long_offer()
+  for line in ["ACCEPT", "CANCEL meal 09:10"] { _ = desk.agent("amr", line) }
+  for line in ["BOOK meal 09:10 09:10", "ACCEPT"] {
+    expect desk.agent("amr", line) == "OK ready booked meal at=09:10:00"
+  }
+
+  desk.wait(10m)
+  expect desk.status("amr") == "break meal until=09:40:00"
+}
+
+test "ACCEPT can be repeated after the length has been lowered" {
+  var desk = new_desk()
+  _ = desk.agent("dina", "REQUEST prayer")
+  desk.set_length("meal", 60)
+  for line in ["REQUEST meal", "ACCEPT"] { _ = desk.agent("amr", line) }
+  desk.set_length("meal", 30)
+  expect desk.agent("amr", "ACCEPT") == "OK ready booked meal at=09:10:00"
+  desk.wait(10m)
+  expect desk.agent("amr", "ACCEPT") == "OK break meal until=10:10:00"
 }
 
 test "a running prayer gets the extra time just once, even if its agent is late" {
