@@ -40,8 +40,9 @@ data Seen {
   status: Text,
   time: Moment?,  // when the running break ends
   bookings: List<Planned> = [],
-  offer: (Planned, Moment)? = none,  // and when it lapses
-  is_missing: Bool = false,          // silent for five minutes, and not heard since a restart
+  offer: (Planned, Moment)? = none,      // and when it lapses
+  is_missing: Bool = false,              // silent for five minutes, and not heard since a restart
+  kept: List<(Planned, Duration)> = [],  // the length that a break had when a leader lowered it
 }
 
 fn field(row: Str, name: Str) -> Str? {
@@ -111,6 +112,11 @@ fn Seen.planned(self) -> List<Planned> {
   if @offer is some((offered, _)) { @bookings + [offered] } else { @bookings }
 }
 
+fn Seen.length_of(self, planned: Planned, lengths: Lengths) -> Duration {
+  own = @kept.last_where(((which, _)) => which == planned)?.1 else 0s
+  max(own, lengths.of(planned.kind))
+}
+
 fn Seen.add(edit self, booking: Planned) {
   @bookings.push(booking)
   @bookings.sort_by(each => (each.start, each.kind[..]))
@@ -134,7 +140,7 @@ fn Seen.has_protected_in(self, from: Moment, to: Moment, lengths: Lengths, now: 
   for each in @planned().sorted_by(planned => planned.start) {
     if each.kind == "rest" { continue }
     start = max(each.start, end)
-    end = end_of_break(start, lengths.of(each.kind))
+    end = end_of_break(start, @length_of(each, lengths))
     if start < to and from < end { return true }
   }
 
@@ -215,6 +221,7 @@ data Day {
   shifts_resumed: Int = 0,
   starts_at_back: Int = 0,
   breaks_lengthened: Int = 0,
+  lengths_kept: Int = 0,
 }
 
 fn Day.new() -> Day {
@@ -244,6 +251,7 @@ fn Day.check(edit self, excused: Int? = none) {
       @seen[agent].offer = was.offer
     }
 
+    @seen[agent].kept = was.kept.filter(((planned, _)) => @seen[agent].planned().has(planned))
     @seen[agent].is_missing = @is_missing(agent, was)
     if @seen[agent].is_missing {
       expect @seen[agent].activity() == was.activity()
@@ -289,7 +297,11 @@ fn Day.does_rest_fit(self, agent: Int) -> Bool {
 fn Day.check_start_of_break(edit self, agent: Int, before: Seen) {
   (seen, now) = (@seen[agent], @desk.now)
   if seen.is_on_break() and not before.is_on_break() {
-    expect seen.time == end_of_break(now, @lengths.of(seen.activity()))
+    started =
+      before.bookings.first_where(each => not seen.bookings.has(each)) else panic("it was booked")
+    length = before.length_of(started, @lengths)
+    expect seen.time == end_of_break(now, length)
+    if length > @lengths.of(seen.activity()) { @lengths_kept += 1 }
     @started_at[agent] = now
     if seen.is_resting() {
       expect @does_rest_fit(agent)
@@ -453,7 +465,7 @@ fn Day.time_for(self, agent: Int, own: Seen, kind: Str, from: Moment, to: Moment
   var clear = List<(Planned, List<Moment>)>(), harms = Map<Moment, Int>()
   for wait in 0..=(to - first) / 1m {
     start = max(now, first + 1m * wait)
-    end = end_of_break(start, @lengths.of(kind))
+    end = end_of_break(start, own.length_of(Planned { start, kind }, @lengths))
     if own.has_protected_in(start, end, @lengths, now) { continue }
     if kind == "rest" and own.has_rest_in(start, end, now) { continue }
 
@@ -676,6 +688,15 @@ fn Day.set_required(edit self, language: Int, required: Int) {
 
 fn Day.set_length(edit self, kind: Str, minutes: Int) {
   expect @desk.leader("LENGTH {kind} {minutes}") == "OK"
+  for edit seen in @seen {
+    for each in seen.planned() {
+      is_near = seen.offer?.0 == each or each.start <= @desk.now + 60m
+      if each.kind == kind and is_near and 1m * minutes < @lengths.of(kind) {
+        seen.kept.push((each, seen.length_of(each, @lengths)))
+      }
+    }
+  }
+
   if kind == "meal" { @lengths.meal = 1m * minutes } else { @lengths.prayer = 1m * minutes }
 
   for agent, start in @started_at {
@@ -732,9 +753,14 @@ fn Day.follow_grant(edit self, agent: Int, kind: Str) {
   }
 
   booked = own.first_booked(kind, now, now + longest_wait(kind), now)
-  if booked is some(moved) { own.drop(moved) } else { own.offer = none }
-
   granted = Planned { start: min(booked?.start else now, now), kind }
+  if (booked else own.offer?.0) is some(earlier) and earlier.kind == kind {
+    for edit kept in own.kept {
+      if kept.0 == earlier { kept.0 = granted }
+    }
+  }
+
+  if booked is some(moved) { own.drop(moved) } else { own.offer = none }
   if kind == "rest" or booked != granted { _ = @time_for(agent, own, kind, now, now) }
   own.add(granted)
   @seen[agent] = own
@@ -926,7 +952,7 @@ test "the rules hold through a day of bookings, in which the lengths keep changi
     if does_clock_jump { day.jump(edit rng) } else { day.restart_after(rng.below(24)) }
   }
 
-  expect day.breaks_lengthened > 0
+  expect day.breaks_lengthened > 0 and day.lengths_kept > 0
   if not does_clock_jump { day.check_timesheets() }
 }
 
