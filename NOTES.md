@@ -1,7 +1,7 @@
 # Notes
 
 ## Open questions
-- Should a meal or a prayer that's only offered or booked keep its length when a leader sets a shorter one? For now it gets the shorter one, since the setting takes effect at once and no end has been promised. Otherwise Friday's 45 minutes would stick to the afternoon's prayers too. So a leader should only lower a length once those who need the longer one have started. One that's running keeps its end, by rule 2.
+None.
 
 ## Rules that must always hold
 1. A rest never takes a language below its required staffing.
@@ -17,6 +17,7 @@
 11. Each of my meals and prayers is as safe as if it were my only one: it isn't put off or canceled for demand, and no colleague's rest relies on me during it.
 12. The desk plans everyone's breaks around the length that each will really have.
 13. If my terminal keeps in touch, neither a busy desk nor a short failure to save costs me my shift or my bookings.
+14. Nobody can shorten my meal or prayer once it's on offer or due within the hour, and no colleague's rest relies on me during any of it.
 
 ## Other rules
 Staffing
@@ -28,7 +29,7 @@ Staffing
 Breaks
 - Meals and prayers are protected. One may be put off once, when it's asked for.
 - The owner has settled README.md's lengths and its 80/20 target. There's no allowance of breaks for now.
-- A meal or a prayer lasts the longest length that has been in force since it really started, which may be after its booked time. So `LENGTH` never shortens one that's running, even to take back a mistake.
+- When a leader lowers a length, a meal or a prayer keeps the one that it has if it's running, on offer, overdue or booked for at most 60 minutes ahead, even if that length was a mistake. It keeps it through `ACCEPT`, `GRANT`, a restart and any further lowering, and still gains from a longer one. One that's canceled or lapses passes nothing on to a new one.
 - `LENGTH` is never refused for demand, or because an agent's bookings would then overlap. Meals and prayers go ahead, and rests wait or are recalled.
 - A call follows ready, and wrap-up follows a call. So an agent passes through ready between calls, where a break that's due starts.
 - An agent can hold several bookings, besides one offer and one running break. `BOOK`, `REQUEST` and `GRANT` never drop a booking.

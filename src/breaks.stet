@@ -14,11 +14,12 @@ pub table Kind | usual_length: Duration | max_wait: Duration | is_protected: Boo
 
 pub type MealMinutes = Int where 30 <= it <= 60
 pub type PrayerMinutes = Int where 10 <= it <= 60
+pub type KeptMinutes = Int where 0 <= it <= 60
 
 // What a leader can set.
 pub type Length = meal(MealMinutes) | prayer(PrayerMinutes)
 
-// How long the breaks that have yet to start will last.
+// How long the breaks that have yet to start will last, unless they've kept a longer length.
 pub data Lengths { meal: MealMinutes = 30, prayer: PrayerMinutes = 10 }
 
 pub Lengths is store.Row
@@ -35,6 +36,10 @@ pub fn Lengths.extra_for(self, kind: Kind) -> Duration { @of(kind) - kind.usual_
 
 expect Kind.all.all(kind => Lengths {}.extra_for(kind) == 0s)
 
+pub fn Lengths.at_least(self, minutes: KeptMinutes) -> Lengths {
+  Lengths { meal: max(@meal, minutes), prayer: max(@prayer, minutes) }
+}
+
 pub fn Lengths.set(edit self, length: Length) {
   match length {
     :meal(minutes) => @meal = minutes
@@ -43,7 +48,28 @@ pub fn Lengths.set(edit self, length: Length) {
 }
 
 // A break is known by its kind and the time that it's booked for, from its offer to its end.
-pub data Booking { kind: Kind, start: Moment }
+pub data Booking {
+  kind: Kind,
+  start: Moment,
+  kept_minutes: KeptMinutes = 0,  // the length that it kept when a leader set a shorter one
+}
+
+pub fn Booking.is_same_break(self, other: Booking?) -> Bool {
+  other?.kind == @kind and other?.start == @start
+}
+
+pub fn Booking.length(self, lengths: Lengths) -> Duration {
+  lengths.at_least(@kept_minutes).of(@kind)
+}
+
+// The booking as it is once the lengths have changed, if that mustn't shorten it.
+pub fn Booking.keeping_length(self, before: Lengths, after: Lengths) -> Booking {
+  claim @is_same_break(result)
+  claim result.length(after) == max(@length(before), after.of(@kind))
+
+  if @length(after) >= @length(before) { return self }
+  Booking { ..self, kept_minutes: before.of(@kind) / 1m }
+}
 
 // What became of an agent's latest offer. Its slot is held while it's open.
 pub type Offer = open(booking: Booking, accept_by: Moment) | accepted(booking: Booking) | withdrawn
@@ -79,9 +105,14 @@ pub fn Lengths.end_of(self, kind: Kind, start: Moment) -> Moment {
   nearest_minute(start + @of(kind))
 }
 
+// When it would end, if it started then.
+pub fn Booking.end_from(self, lengths: Lengths, start: Moment) -> Moment {
+  lengths.at_least(@kept_minutes).end_of(@kind, start)
+}
+
 pub fn Running.new(booking: Booking, lengths: Lengths, now: Moment) -> Running {
-  kind = booking.kind
-  Running { booking, ends: lengths.end_of(kind, now), extra: lengths.extra_for(kind) }
+  extra = booking.length(lengths) - booking.kind.usual_length
+  Running { booking, ends: booking.end_from(lengths, now), extra }
 }
 
 // No leader can change a rest's length.

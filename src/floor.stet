@@ -219,7 +219,7 @@ pub fn protected_absences(
   for done, booking in protected {
     invariant spans.size == done and back_at == rest_rule.end_after(queue, done, free_at, lengths)
 
-    back_at = lengths.end_of(booking.kind, max(booking.start, back_at))
+    back_at = booking.end_from(lengths, max(booking.start, back_at))
     spans.push(span_of(max(booking.start, now), back_at, now))
   }
 

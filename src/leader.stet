@@ -38,7 +38,7 @@ pub fn run(edit state: State, command: LeaderCommand, now: ClockTime) -> Text {
 
 // A leader can only end a booking, a running meal or prayer, or an offer of one, by removing its
 // agent. But RECALL can drop their first rest, and GRANT can bring the first of a kind forward.
-// `sets_length` says what LENGTH does to a running meal or prayer.
+// `sets_length` says what LENGTH does to offers, meals and prayers.
 spec fn keeps_breaks(
   command: LeaderCommand,
   name: Name,
@@ -48,20 +48,20 @@ spec fn keeps_breaks(
 ) -> Bool {
   if command == :remove(name) { return true }
 
-  protected_rule.offer_stands(before, after, now) and every booking: Booking {
-    protected_rule.is_break_kept(before, after, booking, now)
-      or (command == :override(:recall(name))
-        and booking.kind is :rest
-        and protected_rule.is_next_of_kind(before, booking))
-      or (command == :override(:grant(name, booking.kind))
-        and protected_rule.is_brought_forward(before, after, booking, now))
-      or (command is :set_length(_)
-        and booking.kind is not :rest
-        and before?.running?.booking == booking)
-  }
+  (command is :set_length(_) or protected_rule.offer_stands(before, after, now))
+    and every booking: Booking {
+      protected_rule.is_break_kept(before, after, booking, now)
+        or (command == :override(:recall(name))
+          and booking.kind is :rest
+          and protected_rule.is_next_of_kind(before, booking))
+        or (command == :override(:grant(name, booking.kind))
+          and protected_rule.is_brought_forward(before, after, booking, now))
+        or (command is :set_length(_) and booking.kind is not :rest)
+    }
 }
 
-// Only LENGTH changes a length, and only the one that it names. Running breaks get the extra time.
+// Only LENGTH changes a length, and only the one that it names. Running breaks get the extra time,
+// and those that are near lose none.
 spec fn sets_length(command: LeaderCommand, before: State, after: State, now: Moment) -> Bool {
   :set_length(length) = command else return after.lengths == before.lengths
   expected = match length {
@@ -71,6 +71,7 @@ spec fn sets_length(command: LeaderCommand, before: State, after: State, now: Mo
 
   after.lengths == expected and every name: Name {
     protected_rule.is_lengthened(before.shifts.row(name), after.shifts.row(name), expected, now)
+      and protected_rule.keeps_lengths(before, after, name, now)
   }
 }
 

@@ -260,14 +260,14 @@ test "a length leaves running breaks of the other kinds alone" {
 test "a rest is recalled if it relied on a colleague whose prayer is lengthened" {
   var desk = arabic_desk(["amr", "dina"], 0)
   desk.forecast("ar", "09:12", 1)
-  (start, given_back) = each(("09:00", "09:12:00 recalled"), ("09:01", "09:15:00"))
+  start = each("09:00", "09:01")
   _ = desk.agent("amr", "BOOK prayer {start} {start}")
   expect desk.agent("dina", "REQUEST rest") == "OK break rest until=09:15:00"
 
-  desk.set_length("prayer", 45)
-  expect desk.status("dina") == "break rest until=09:12:00 recalled"
-  desk.set_length("prayer", 10)
-  expect desk.status("dina") == "break rest until={given_back}"
+  for minutes in [45, 10] {
+    desk.set_length("prayer", minutes)
+    expect desk.status("dina") == "break rest until=09:12:00 recalled"
+  }
 }
 
 test "silence counts from a break's new end, unless it had already ended the shift" {

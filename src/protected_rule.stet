@@ -90,7 +90,7 @@ pub spec fn is_brought_forward(
   is_next_of_kind(before, booking)
     and now < booking.start
     and after is some(kept)
-    and has_granted(kept, Booking { kind: booking.kind, start: now }, now)
+    and has_granted(kept, Booking { ..booking, start: now }, now)
 }
 
 pub spec fn all_are_kept(before: State, after: State, now: Moment) -> Bool {
@@ -103,13 +103,13 @@ pub spec fn all_are_kept(before: State, after: State, now: Moment) -> Bool {
 // no later.
 pub spec fn offer_stands(before: Shift?, after: Shift?, now: Moment) -> Bool {
   was = before else return true
-  some(:open(Booking { kind, start: promised }, accept_by)) = was.offer else return true
-  if kind is :rest or accept_by <= now or was.is_abandoned(now) { return true }
+  some(:open(offered, accept_by)) = was.offer else return true
+  if offered.kind is :rest or accept_by <= now or was.is_abandoned(now) { return true }
 
   kept = after else return false
   kept.offer == was.offer
-    or has_granted(kept, Booking { kind, start: promised }, now)
-    or has_granted(kept, Booking { kind, start: now }, now)
+    or has_granted(kept, offered, now)
+    or has_granted(kept, Booking { ..offered, start: now }, now)
 }
 
 pub spec fn all_offers_stand(before: State, after: State, now: Moment) -> Bool {
@@ -135,7 +135,8 @@ spec fn length_of(running: Running) -> Duration {
   running.booking.kind.usual_length + running.extra
 }
 
-// Each meal or prayer that has just begun has the length that's set, to the nearest minute.
+// Each meal or prayer that has just begun has the length that's set, or a longer one that it
+// kept, to the nearest minute.
 pub spec fn all_start_as_set(before: State, after: State, now: Moment) -> Bool {
   every name: Name {
     starts_as_set(before.shifts.row(name), after.shifts.row(name), after.lengths, now)
@@ -146,7 +147,7 @@ spec fn starts_as_set(before: Shift?, after: Shift?, lengths: Lengths, now: Mome
   begun = after?.running else return true
   if begun.booking.kind is :rest or before?.running?.booking == begun.booking { return true }
 
-  length = length_in_force(lengths, begun.booking.kind)
+  length = max(length_in_force(lengths, begun.booking.kind), 1m * begun.booking.kept_minutes)
   length_of(begun) == length and length - 30s < begun.ends - now <= length + 30s
 }
 
@@ -170,14 +171,31 @@ pub spec fn is_lengthened(before: Shift?, after: Shift?, lengths: Lengths, now: 
     and longer.ends >= running.ends
 }
 
-// The same, and nothing else about the shift has changed.
-pub spec fn only_lengthened(before: Shift?, after: Shift?, lengths: Lengths, now: Moment) -> Bool {
-  is_lengthened(before, after, lengths, now)
-    and (after == before
-      or (before is some(was)
-        and after is some(kept)
-        and kept.has_longer_break_than(was)
-        and now < was.deadline()))
+// As the lengths change, the offer and each booking keep their times. Only a booking that's over an
+// hour ahead may be shortened, and `Booking.keeping_length` says what the others last.
+pub spec fn keeps_lengths(before: State, after: State, name: Name, now: Moment) -> Bool {
+  was = before.shifts.row(name) else return true
+  if now >= was.deadline() { return true }
+
+  kept = after.shifts.row(name) else return false
+  (every booking in was.bookings {
+    unshortened = booking.keeping_length(before.lengths, after.lengths)
+    has_granted(kept, if booking.start <= now + 60m { unshortened } else { booking }, now)
+  })
+    and if was.offer is some(:open(offered, accept_by)) and now < accept_by {
+      kept.offer == :open(offered.keeping_length(before.lengths, after.lengths), accept_by)
+    }
+}
+
+// Both of those, and the shift goes on with no break started and no rest changed.
+pub spec fn follows_lengths(before: State, after: State, name: Name, now: Moment) -> Bool {
+  was = before.shifts.row(name) else return after.shifts.row(name) is none
+  kept = after.shifts.row(name) else return false
+  is_lengthened(was, kept, after.lengths, now)
+    and keeps_lengths(before, after, name, now)
+    and goes_on(was, kept, was.deadline())
+    and kept.running?.booking == was.running?.booking
+    and kept.running_rest() == was.running_rest()
 }
 
 // The agent is ready and the time of their meal or prayer has come, but it hasn't started.

@@ -181,7 +181,7 @@ pub spec fn end_after(queue: [Booking], count: Int, first: Moment, lengths: Leng
   if count <= 0 or count > queue.size { return first }
 
   last = queue[count - 1]
-  lengths.end_of(last.kind, max(last.start, end_after(queue, count - 1, first, lengths)))
+  last.end_from(lengths, max(last.start, end_after(queue, count - 1, first, lengths)))
 }
 
 // Whatever else the agent holds, each meal or prayer counts for at least its own time.
@@ -195,14 +195,14 @@ pub proof fn each_protected_counts(
   require booking.kind is not :rest and (agent.bookings.has(booking) or agent.offered() == booking)
   require minute_of(booking.start, now)
     <= minute
-    < minute_of(lengths.end_of(booking.kind, max(booking.start, now)), now)
+    < minute_of(booking.end_from(lengths, max(booking.start, now)), now)
   claim is_away(agent, minute, lengths, now)
 
   (queue, first) = (queue_of(agent.protected()), free_at(agent, now))
   i = queue.find(booking) else return
   ends_after_now(queue, i, first, lengths, now)
   prove end_after(queue, i + 1, first, lengths)
-    >= lengths.end_of(booking.kind, max(booking.start, now))
+    >= booking.end_from(lengths, max(booking.start, now))
 }
 
 // Minute 0 is the one that's under way.

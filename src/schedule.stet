@@ -1,5 +1,5 @@
 // Decides when breaks are taken.
-import ./breaks { Booking, Kind, Length, Window }
+import ./breaks { Booking, KeptMinutes, Kind, Length, Window }
 import ./cairo { ClockTime }
 import ./cover { Cover }
 import ./floor { Floor }
@@ -117,8 +117,9 @@ pub fn grant(edit state: State, name: Name, kind: Kind, now: ClockTime) {
   prove if booked is some(first) { protected_rule.is_next_of_kind(current, first) }
   replaced = booked else current.offered()
   others = current.planned().filter(other => replaced != other)
-  booking = choose_time(state, name, kind, Window.from_now(0s, now), others, now)
-  prove booking == Booking { kind, start: now }
+  kept_minutes = if replaced is some(same) and same.kind == kind { same.kept_minutes } else { 0 }
+  booking = choose_time(state, name, kind, Window.from_now(0s, now), others, now, kept_minutes)
+  prove booking == Booking { kind, start: now, kept_minutes }
   state.edit_shift(name, shift => {
     if booked is some(later) {
       shift.bring_forward(later, now)
@@ -130,35 +131,28 @@ pub fn grant(edit state: State, name: Name, kind: Kind, now: ClockTime) {
   prove protected_rule.offer_stands((old state).shifts.row(name), state.shifts.row(name), now)
 }
 
-// Sets the length of meals or prayers. One that's running gets any extra time, but isn't cut short.
+// Sets the length of meals or prayers. One that's running, on offer or near gets any extra time,
+// but isn't cut short.
 pub fn set_length(edit state: State, length: Length, now: ClockTime) {
   claim rest_rule.has_no_new_rest(old state, state)
-  claim every name: Name {
-    protected_rule.only_lengthened(
-      (old state).shifts.row(name),
-      state.shifts.row(name),
-      state.lengths,
-      now,
-    )
-  }
+  claim every name: Name { protected_rule.follows_lengths(old state, state, name, now) }
 
+  before = state.lengths
   state.lengths.set(length)
   names = state.shifts.all().keys()
   for done, name in names {
     invariant every other: Name {
       if names[..done].has(other) {
-        protected_rule.only_lengthened(
-          (old state).shifts.row(other),
-          state.shifts.row(other),
-          state.lengths,
-          now,
-        )
+        protected_rule.follows_lengths(old state, state, other, now)
       } else {
         state.shifts.row(other) == (old state).shifts.row(other)
       }
     }
 
-    _ = state.shifts.update(name, shift => shift.lengthen_break(state.lengths, now))
+    _ = state.shifts.update(name, shift => {
+      shift.keep_lengths(before, state.lengths, now)
+      shift.lengthen_break(state.lengths, now)
+    })
   }
 }
 
@@ -170,17 +164,20 @@ fn choose_time(
   window: Window,
   others: [Booking],
   now: ClockTime,
+  kept_minutes: KeptMinutes = 0,
 ) -> Booking {
   proved require now.round_down(1m) <= window.from <= window.to <= now + 24h
   claim if succeeds {
-    result.kind == kind and now <= result.start <= max(window.to, now)
+    result.kind == kind
+      and result.kept_minutes == kept_minutes
+      and now <= result.start <= max(window.to, now)
   }
 
   claim if kind.is_protected { succeeds or fails Rejection.has_booking }
   claim if kind.is_protected
       and window.from <= now
       and (every other in others {
-        other.kind is :rest or other.start >= state.lengths.end_of(kind, now)
+        other.kind is :rest or other.start >= state.lengths.at_least(kept_minutes).end_of(kind, now)
       }) {
     succeeds
   }
@@ -188,20 +185,19 @@ fn choose_time(
   var taken = floor.protected_absences(others, now, state.lengths, now)
   if not kind.is_protected { taken += floor.rest_absences(others, now) }
 
+  lengths = state.lengths.at_least(kept_minutes)
   var spans = List<Span>()
   for minute in floor.minute_of(window.from, now)..floor.minute_of(window.to, now) + 1 {
     invariant every clear in spans { 0 <= clear.from < minute }
     invariant if window.from <= now
         and minute > 0
-        and (every own in taken {
-          own.from >= floor.minute_of(state.lengths.end_of(kind, now), now)
-        }) {
+        and (every own in taken { own.from >= floor.minute_of(lengths.end_of(kind, now), now) }) {
       not spans.is_empty()
     }
 
     span = Span {
       from: minute,
-      to: floor.minute_of(state.lengths.end_of(kind, floor.start_of(minute, now)), now),
+      to: floor.minute_of(lengths.end_of(kind, floor.start_of(minute, now)), now),
     }
 
     if not taken.any(own => own.overlaps(span)) { spans.push(span) }
@@ -210,7 +206,7 @@ fn choose_time(
   if spans.is_empty() { fail Rejection.has_booking }
   slot = best_slot(state, name, kind, spans, now)
   if slot.harm > 0 and not kind.is_protected { fail Rejection.no_room }
-  Booking { kind, start: floor.start_of(slot.start, now) }
+  Booking { kind, start: floor.start_of(slot.start, now), kept_minutes }
 }
 
 fn best_slot(state: State, name: Name, kind: Kind, spans: [Span], now: ClockTime) -> Slot {
@@ -404,7 +400,7 @@ fn settle_rests(edit state: State, now: ClockTime) {
     invariant rest_rule.has_least_rest(expected, planned, present, agent)
     invariant rest_rule.has_found_rests(running, due, present, agent)
 
-    if member.shift.due_break(now) is some(Booking { kind: :rest, start }) {
+    if member.shift.due_break(now) is some(Booking { kind: :rest, start, .. }) {
       due.push((start, agent))
     }
 

@@ -16,6 +16,9 @@ const max_outage = 30m
 // A desk that's behind holds a shift for this long at a time.
 const hold_length = 10s
 
+// A meal or a prayer that's due within this time isn't shortened.
+const length_notice = 1h
+
 // The states that a terminal reports.
 pub table Work | activity: Activity {
   ready        | :ready
@@ -45,11 +48,13 @@ pub type Shift {
   // No two of an agent's breaks have the same kind and time.
   // allow(slow-guard): an agent has only a few bookings.
   claim every i, booking in @bookings {
-    @running?.booking != booking and every earlier in 0..i { @bookings[earlier] != booking }
+    not booking.is_same_break(@running?.booking)
+      and every earlier in 0..i { not booking.is_same_break(@bookings[earlier]) }
   }
 
   claim if @offer is some(:open(booking, _)) {
-    not @bookings.has(booking) and @running?.booking != booking
+    not booking.is_same_break(@running?.booking)
+      and every other in @bookings { not booking.is_same_break(other) }
   }
 
   // A rest never runs into its agent's meal or prayer, even if it's given back.
@@ -255,7 +260,13 @@ pub spec fn Shift.protected(self) -> List<Booking> {
   }
 }
 
-pub fn Shift.holds(self, booking: Booking) -> Bool {
+// The agent's booked or running break of that kind and time, with any length that it has kept.
+fn Shift.find(self, booking: Booking) -> Booking? {
+  if booking.is_same_break(@running?.booking) { return @running?.booking }
+  @bookings.first_where(each => booking.is_same_break(each))
+}
+
+pub spec fn Shift.holds(self, booking: Booking) -> Bool {
   @bookings.has(booking) or @running?.booking == booking
 }
 
@@ -316,7 +327,7 @@ pub fn Shift.accept_offer(edit self, now: Moment) -> Booking {
     @offer = :accepted(booking)
   }
 
-  if @offer is some(:accepted(booking)) and @holds(booking) { return booking }
+  if @offer is some(:accepted(booking)) and @find(booking) is some(held) { return held }
 
   // A break that was granted at once needed no offer.
   @running?.booking
@@ -379,7 +390,7 @@ pub fn Shift.set_back(edit self, now: Moment) {
 
 // allow(slow-guard): an agent has only a few bookings.
 pub fn Shift.make_offer(edit self, booking: Booking, now: Moment) {
-  require not @is_on_break() and not @holds(booking)
+  require not @is_on_break() and @find(booking) is none
 
   @offer = :open(booking, breaks.nearest_minute(now + time_to_accept))
 }
@@ -390,7 +401,7 @@ pub fn Shift.withdraw_lapsed_offer(edit self, now: Moment) {
 
 // allow(slow-guard): an agent has only a few bookings.
 pub fn Shift.book(edit self, booking: Booking) {
-  require not @is_on_break() and not @holds(booking) and @offered() != booking
+  require not @is_on_break() and @find(booking) is none and not booking.is_same_break(@offered())
 
   @bookings.push(booking)
 }
@@ -414,7 +425,7 @@ pub fn Shift.bring_forward(edit self, booking: Booking, now: Moment) {
 pub fn Shift.start_break(edit self, lengths: Lengths, now: ClockTime) {
   claim (old self).due_break(now) is some(booking)
     and @running == Running(booking, lengths, now)
-    and lengths.end_of(booking.kind, now) - now > lengths.of(booking.kind) - 30s
+    and booking.end_from(lengths, now) - now > booking.length(lengths) - 30s
   claim not @is_abandoned(now)
   claim @offer == old @offer
     and every other: Booking { @holds(other) == (old @bookings).has(other) }
@@ -426,6 +437,17 @@ pub fn Shift.start_break(edit self, lengths: Lengths, now: ClockTime) {
   @sheet = @timesheet_at(now)
   @bookings.retain(other => other != booking)
   @running = Running(booking, lengths, now)
+}
+
+// The offer, and each booking that's near or overdue, loses no time as the lengths change.
+pub fn Shift.keep_lengths(edit self, before: Lengths, after: Lengths, now: Moment) {
+  if @offer is some(:open(booking, accept_by)) {
+    @offer = :open(booking.keeping_length(before, after), accept_by)
+  }
+
+  @bookings = @bookings.map(each => {
+    if each.start <= now + length_notice { each.keeping_length(before, after) } else { each }
+  })
 }
 
 // Gives a running break any extra time that it doesn't have yet. That doesn't save a shift which
