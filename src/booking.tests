@@ -260,3 +260,45 @@ test "a rest that follows another at BACK has its full length, but has to fit by
   desk.forecast("ar", "now", required)
   expect desk.agent("amr", "BACK") == reply
 }
+
+// Dina has a prayer booked, and is offered a rest for when Amr is back from his.
+fn desk_with_prayer_and_offer() -> Desk {
+  var desk = new_desk()
+  desk.book("dina", [("prayer", "12:05")])
+  _ = desk.agent("amr", "REQUEST rest")
+  expect desk.agent("dina", "REQUEST rest")
+    == "OK ready offered rest at=09:15:00 accept_by=09:02:00"
+  desk
+}
+
+test "declining an offer that has just lapsed or been recalled gives up no booking" {
+  var desk = desk_with_prayer_and_offer()
+  match each("lapsed", "lapsed ahead of the timer", "recalled") {
+    "lapsed" => desk.wait(121s)
+    "recalled" => for line in ["OVERRIDE on", "RECALL dina"] { expect desk.leader(line) == "OK" }
+    else => desk.now += 121s
+  }
+
+  for (line, reply) in [
+    ("CANCEL", "ERR several"),
+    ("PLAN", "OK 1\n12:05:00 dina prayer"),
+    ("CANCEL prayer 12:05", "OK ready"),
+    ("CANCEL", "OK ready"),
+  ] {
+    expect desk.agent("dina", line) == reply
+  }
+}
+
+test "declining an offer twice gives up no booking, until a REQUEST gives a new break" {
+  var desk = desk_with_prayer_and_offer()
+  expect desk.agent("dina", "CANCEL") == "OK ready booked prayer at=12:05:00"
+  expect desk.agent("dina", "CANCEL") == "ERR several"
+
+  desk.wait(15m)
+  _ = desk.agent("amr", "BACK")
+  expect desk.agent("dina", "REQUEST rest") == "OK break rest until=09:30:00"
+  desk.wait(15m)
+  _ = desk.agent("dina", "BACK")
+  expect desk.agent("dina", "CANCEL") == "OK ready"
+  expect desk.leader("PLAN") == "OK 0"
+}
