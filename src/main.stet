@@ -36,6 +36,7 @@ claim never uses reports.run except [talk.answer_leader]
 claim never uses terminal.run except [talk.answer_terminal]
 claim never uses schedule.resume except [saving.end_outage]
 claim never uses schedule.excuse_waits except [timer.save_late_answers]
+claim never uses Shift.make_offer except [schedule.request]
 claim never uses Shift.give_up_break except [terminal.run]
 claim never uses Shift.give_up_booking except [terminal.run]
 claim never uses Shift.come_back except [terminal.run]

@@ -42,6 +42,7 @@ data Seen {
   bookings: List<Planned> = [],
   offer: (Planned, Moment)? = none,      // and when it lapses
   is_missing: Bool = false,              // silent for five minutes, and not heard since a restart
+  has_lost_offer: Bool = false,          // since the last REQUEST that gave a new break
   kept: List<(Planned, Duration)> = [],  // the length that a break had when a leader lowered it
 }
 
@@ -251,6 +252,8 @@ fn Day.check(edit self, excused: Int? = none) {
       @seen[agent].offer = was.offer
     }
 
+    has_lapsed = was.offer is not none and @seen[agent].offer is none
+    @seen[agent].has_lost_offer = was.has_lost_offer or has_lapsed
     @seen[agent].kept = was.kept.filter(((planned, _)) => @seen[agent].planned().has(planned))
     @seen[agent].is_missing = @is_missing(agent, was)
     if @seen[agent].is_missing {
@@ -579,7 +582,7 @@ fn Day.ask(edit self, agent: Int, kind: Str, window: (Moment, Moment)?) -> Plann
   if own.is_on_break() { fail Refusal { code: "on_break" } }
   if window is not none and own.bookings.size >= 6 { fail Refusal { code: "plan_full" } }
 
-  var after = if window is none { Seen { ..own, offer: none } } else { own }
+  var after = if window is none { Seen { ..own, offer: none, has_lost_offer: false } } else { own }
   given = @time_for(agent, Seen { ..after, is_missing: false }, kind, from, to)
   if window is none and given.start > now {
     after.offer = (given, end_of_break(now, 2m))
@@ -622,8 +625,10 @@ fn Seen.cancel(edit self, arguments: [Str]) {
     @bookings.remove(found else fail Refusal { code: "no_booking" })
   } else if @is_on_break() {
     fail Refusal { code: "on_break" }
-  } else if @offer.take() is none {
-    if @bookings.size > 1 { fail Refusal { code: "several" } }
+  } else if @offer.take() is not none {
+    @has_lost_offer = true
+  } else if not @bookings.is_empty() {
+    if @bookings.size > 1 or @has_lost_offer { fail Refusal { code: "several" } }
     @bookings.clear()
   }
 }
@@ -736,7 +741,11 @@ fn Day.recall(edit self, agent: Int) {
   if is_done and edit @running.get(agent) is some(rest) {
     rest.latest_end = min(seen.end(), end_of_break(@desk.now, 2m))
   } else if is_done and first is some(rest) {
-    if seen.bookings.has(rest) { @seen[agent].drop(rest) } else { @seen[agent].offer = none }
+    if seen.bookings.has(rest) {
+      @seen[agent].drop(rest)
+    } else {
+      @seen[agent] = Seen { ..seen, offer: none, has_lost_offer: true }
+    }
   }
 
   @check()

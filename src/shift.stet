@@ -69,6 +69,9 @@ pub type Shift {
     keeps_protected(old self, self)
   }
 
+  // An offer that's withdrawn stays so until there's a new one.
+  claim every method except [make_offer] { if old @offer == :withdrawn { @offer == :withdrawn } }
+
   // Only these change what the agent is doing, and each first counts the time up to then.
   claim every method except [report, come_back, start_break] {
     @activity() == (old self).activity() and identical(@sheet, old @sheet)

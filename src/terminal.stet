@@ -51,7 +51,12 @@ pub fn run(edit state: State, name: Name, command: TerminalCommand, now: ClockTi
     }
   }
 
-  // One that's asked for is granted, whatever the demand and the mode.
+  // Declining an offer leaves it withdrawn, so a second CANCEL can't end a booking either.
+  claim if succeeds and command is :cancel and (old state).shifts.row(name)?.offered() is not none {
+    state.shifts.row(name)?.offer == :withdrawn
+  }
+
+  // A meal or a prayer that's asked for is granted, whatever the demand and the mode.
   claim if command is :request(kind)
       and kind is :meal | :prayer
       and protected_rule.is_free_for(old state, name, kind, now) {
@@ -133,7 +138,8 @@ spec fn has_ended_break(before: Shift?, after: Shift?) -> Bool {
   not back.is_on_break() and if before?.running is some(ended) { not back.holds(ended.booking) }
 }
 
-// CANCEL gives up a break that hasn't begun, and BACK ends one that has.
+// CANCEL gives up a break that hasn't begun, and BACK ends one that has. Plain CANCEL may be meant
+// for the agent's latest offer, unless they took that.
 spec fn may_end(command: TerminalCommand, current: Shift?, booking: Booking, now: Moment) -> Bool {
   match command {
     :sign_out => true
@@ -141,7 +147,7 @@ spec fn may_end(command: TerminalCommand, current: Shift?, booking: Booking, now
     :cancel => current is some(shift)
       and not shift.is_on_break()
       and shift.bookings.size == 1
-      and (shift.offered() is none or shift.has_lapsed_offer(now))
+      and shift.offer is none | some(:accepted(_))
     :cancel_booking(kind, minute) => current is some(shift)
       and shift.bookings.has(booking)
       and booking.kind == kind
