@@ -1,7 +1,7 @@
 # Notes
 
 ## Open questions
-None.
+- Has an offered rest been "canceled" when a leader's `GRANT` of a meal or a prayer replaces it? For plain `CANCEL` it has, for now. Otherwise an agent in a call who declined the rest just then would give up the granted break, against rule 15.
 
 ## Rules that must always hold
 1. A rest never takes a language below its required staffing.
@@ -18,6 +18,7 @@ None.
 12. The desk plans everyone's breaks around the length that each will really have.
 13. If my terminal keeps in touch, neither a busy desk nor a short failure to save costs me my shift or my bookings.
 14. Nobody can shorten my meal or prayer once it's on offer or due within the hour, and no colleague's rest relies on me during any of it.
+15. Declining an offer never costs me a booking, even if I'm late or do it twice.
 
 ## Other rules
 Staffing
@@ -43,6 +44,7 @@ Breaks
 - Of an agent's due breaks, meals and prayers start first, by booked time. The next can start at `BACK`, at its full length.
 - An offer can be accepted during a break, but plain `CANCEL` then gets `on_break`.
 - Once an offer has lapsed, or been canceled or recalled, `ACCEPT` gets `no_offer` until a `REQUEST` gives a new break. Otherwise, with nothing on offer, it shows the break that was last accepted, or else one that's running or whose time has come, or else gets `no_offer`.
+- Once an offer has lapsed, or been canceled, recalled or replaced by a `GRANT` of another kind, plain `CANCEL` gets `several` where it would have given up a booking. That lasts until a `REQUEST` gives the agent a new break, or their shift ends.
 - A meal or a prayer that fits nowhere gets the earliest clear time at which the fewest places would be empty, on average. That counts the agent's language and those that compete with it for bilingual agents, and leaves out rests that haven't begun, since they would wait. So it's granted at once if waiting wouldn't help.
 - An offer holds its slot for two minutes. That time, a break's end and a recall are all rounded to the nearest minute.
 - A booked rest that no longer fits stays booked, past its time, until it does. Those booked for earlier go first. It also waits while it would run into its agent's offered or booked meal or prayer. While it waits it holds the next 15 minutes, and no later slot.

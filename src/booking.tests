@@ -96,7 +96,7 @@ test "a lapsed offer can't be accepted whatever is booked, and plain CANCEL does
     ("CANCEL", "ERR several"),
     ("CANCEL meal 12:05", "ERR no_booking"),
     ("CANCEL prayer 12:05", "OK ready booked meal at=13:00:00"),
-    ("CANCEL", "OK ready"),
+    ("CANCEL", "ERR several"),
   ] {
     expect desk.agent("dina", line) == reply
   }
@@ -301,4 +301,12 @@ test "declining an offer twice gives up no booking, until a REQUEST gives a new 
   _ = desk.agent("dina", "BACK")
   expect desk.agent("dina", "CANCEL") == "OK ready"
   expect desk.leader("PLAN") == "OK 0"
+}
+
+test "declining a rest doesn't give up the prayer that a leader has just granted in its place" {
+  var desk = desk_with_offer("rest")
+  _ = desk.agent("dina", "STATE call")
+  for line in ["OVERRIDE on", "GRANT dina prayer"] { expect desk.leader(line) == "OK" }
+  expect desk.agent("dina", "CANCEL") == "ERR several"
+  expect desk.agent("dina", "ACCEPT") == "OK call booked prayer at=09:00:00"
 }

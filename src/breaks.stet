@@ -72,7 +72,11 @@ pub fn Booking.keeping_length(self, before: Lengths, after: Lengths) -> Booking 
 }
 
 // What became of an agent's latest offer. Its slot is held while it's open.
-pub type Offer = open(booking: Booking, accept_by: Moment) | accepted(booking: Booking) | withdrawn
+pub type Offer =
+  | open(booking: Booking, accept_by: Moment)
+  | accepted(booking: Booking)
+  | withdrawn  // It lapsed, or was declined or recalled.
+  | displaced  // A leader granted another kind of break.
 
 pub data Running {
   booking: Booking,

@@ -118,6 +118,15 @@ pub spec fn all_offers_stand(before: State, after: State, now: Moment) -> Bool {
   }
 }
 
+// Each agent who's still signed in has the offer that they had, unless it has been withdrawn.
+pub spec fn offers_only_lapse(before: State, after: State) -> Bool {
+  every name: Name {
+    if after.shifts.row(name) is some(kept) {
+      kept.offer == before.shifts.row(name)?.offer or kept.offer == :withdrawn
+    }
+  }
+}
+
 // The break is booked, or has just begun.
 spec fn has_granted(current: Shift, booking: Booking, now: Moment) -> Bool {
   current.bookings.has(booking)

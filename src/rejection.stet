@@ -21,7 +21,7 @@ pub table Rejection | ends_connection: Bool | message: Str {
   has_offer         | false                 | "the agent has a meal or a prayer on offer"
   no_offer          | false                 | "there's no offer to accept, or it has lapsed"
   no_booking        | false                 | "no break of that kind is booked for that minute"
-  several           | false                 | "several breaks are booked, so give the kind and the time"
+  several           | false                 | "it isn't clear which break you mean, so give the kind and the time"
   plan_full         | false                 | "six or more bookings are waiting"
   no_room           | false                 | "the agent can't be spared for a rest"
   override          | false                 | "leaders are granting rests by hand"

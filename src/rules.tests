@@ -769,7 +769,12 @@ fn Day.follow_grant(edit self, agent: Int, kind: Str) {
     }
   }
 
-  if booked is some(moved) { own.drop(moved) } else { own.offer = none }
+  if booked is some(moved) {
+    own.drop(moved)
+  } else if own.offer.take() is some((offered, _)) {
+    own.has_lost_offer = offered.kind != kind
+  }
+
   if kind == "rest" or booked != granted { _ = @time_for(agent, own, kind, now, now) }
   own.add(granted)
   @seen[agent] = own

@@ -345,8 +345,11 @@ pub fn drop_expired(edit state: State, now: ClockTime) {
     protected_rule.has_same_breaks((old state).shifts.row(name), state.shifts.row(name))
   }
 
+  claim protected_rule.offers_only_lapse(old state, state)
+
   shifts = state.shifts.all().to_list()
   for done, (name, shift) in shifts {
+    invariant protected_rule.offers_only_lapse(old state, state)
     invariant protected_rule.all_are_settled_fairly(old state, state, now)
     invariant every i in done..shifts.size { state.shifts.row(shifts[i].0) == shifts[i].1 }
 

@@ -69,8 +69,10 @@ pub type Shift {
     keeps_protected(old self, self)
   }
 
-  // An offer that's withdrawn stays so until there's a new one.
-  claim every method except [make_offer] { if old @offer == :withdrawn { @offer == :withdrawn } }
+  // An offer that's lost stays so until there's a new one.
+  claim every method except [make_offer] {
+    if (old self).has_lost_offer() { @has_lost_offer() }
+  }
 
   // Only these change what the agent is doing, and each first counts the time up to then.
   claim every method except [report, come_back, start_break] {
@@ -242,6 +244,8 @@ pub fn Shift.has_lapsed_offer(self, now: Moment) -> Bool {
   @offer is some(:open(_, accept_by)) and now >= accept_by
 }
 
+pub fn Shift.has_lost_offer(self) -> Bool { @offer is some(:withdrawn | :displaced) }
+
 pub fn Shift.offered(self) -> Booking? {
   if @offer is some(:open(booking, _)) { booking } else { none }
 }
@@ -338,13 +342,13 @@ pub fn Shift.accept_offer(edit self, now: Moment) -> Booking {
     else fail Rejection.no_offer
 }
 
-// Gives up the offer, or else the only booking.
+// Gives up the offer, or else the only booking, unless the agent may mean an offer that's gone.
 pub fn Shift.give_up_break(edit self) {
   if @is_on_break() { fail Rejection.on_break }
 
   if @offered() is not none {
     @offer = :withdrawn
-  } else if @bookings.size > 1 {
+  } else if @bookings.size > 1 or (@bookings.size == 1 and @has_lost_offer()) {
     fail Rejection.several
   } else {
     @bookings.clear()
@@ -412,7 +416,10 @@ pub fn Shift.book(edit self, booking: Booking) {
 pub fn Shift.replace_offer(edit self, booking: Booking) {
   claim @bookings.has(booking)
 
-  if @offered() is not none { @offer = none }
+  if @offered() is some(offered) {
+    @offer = if offered.kind == booking.kind { none } else { :displaced }
+  }
+
   @book(booking)
 }
 

@@ -104,6 +104,10 @@ fn apply(edit state: State, name: Name, command: TerminalCommand, now: ClockTime
       or protected_rule.is_break_kept(before, state.shifts.row(name), booking, now)
   }
 
+  claim if succeeds and command is :cancel and before?.offer is some(:open(_, _) | :withdrawn) {
+    state.shifts.row(name) is some(shift) and shift.offer == :withdrawn and shift.was_heard_at(now)
+  }
+
   claim command is :sign_out | :cancel | :request(_)
     or protected_rule.offer_stands(before, state.shifts.row(name), now)
   claim if command is :request(kind)
@@ -163,6 +167,7 @@ fn hear(edit state: State, name: Name, now: ClockTime) -> Bool {
   claim protected_rule.all_are_kept(old state, state, now)
   claim protected_rule.all_offers_stand(old state, state, now)
   claim protected_rule.has_same_breaks((old state).shifts.row(name), state.shifts.row(name))
+  claim protected_rule.offers_only_lapse(old state, state)
   claim every kind: Kind {
     if protected_rule.is_free_for(old state, name, kind, now) {
       protected_rule.is_free_for(state, name, kind, now)
