@@ -822,3 +822,20 @@ test "a clock that jumps ahead isn't taken for a busy desk" {
     expect send("amr", "STATUS") == "OK out"
   })
 }
+
+test "a leader can't keep a command out of the log by padding it" {
+  with_server(() => {
+    _ = sign_in("amr", "ar")
+    (spaces, zeros) = (" ".repeat(2_000), "0".repeat(2_000))
+    since = checkpoint()
+    for line in ["{spaces}REMOVE amr", "LENGTH{spaces}prayer 45", "LENGTH meal {zeros}45"] {
+      expect send("leader", line) == "OK"
+    }
+
+    expect since.log_lines() == [
+      `the leader mona sent "REMOVE amr"`,
+      `the leader mona sent "LENGTH prayer 45"`,
+      `the leader mona sent "LENGTH meal 45"`,
+    ]
+  })
+}
