@@ -839,3 +839,45 @@ test "a leader can't keep a command out of the log by padding it" {
     ]
   })
 }
+
+// Fills the line up to its limit, with blanks around its words and zeros before its number.
+fn padded(line: Str, edit rng: random.Rng) -> Text {
+  var words = line.words().map(word => "{word}"), room = 2_048 - line.size
+  has_number = line.starts_with("LENGTH") or line.starts_with("REQUIRE")
+  while room > 0 {
+    (at, size) = (rng.below(words.size), 1 + rng.below(room))
+    (word, blanks) = (copy words[at], [" ", "\t"][rng.below(2)].repeat(size))
+    words[at] = match rng.below(3) {
+      0 if has_number and at == 2 => word.replace(word.trim(), "0".repeat(size) + word.trim())
+      1 => word + blanks
+      else => blanks + word
+    }
+
+    room -= size
+  }
+
+  words.join(" ")
+}
+
+test "each command that's logged is shown whole, however it's padded" {
+  var rng = random.new(u64(each(0..20)))
+  name = each("007", "0".repeat(32))
+  with_server(() => {
+    _ = sign_in(name, "ar")
+    for line in [
+      "OVERRIDE on",
+      "REQUIRE {name} 0",
+      "REQUIRE en {rng.below(2_000)}",
+      "GRANT {name} rest",
+      "RECALL {name}",
+      "LENGTH meal {30 + rng.below(31)}",
+      "LENGTH prayer {10 + rng.below(51)}",
+      "OVERRIDE off",
+      "REMOVE {name}",
+    ] {
+      since = checkpoint()
+      expect send("leader", padded(line, edit rng)) == "OK"
+      expect since.log_lines() == ["the leader mona sent \"{line}\""]
+    }
+  })
+}
