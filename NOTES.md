@@ -66,6 +66,7 @@ Shifts and records
 - Once `LENGTH` has lengthened a break, silence counts from its new end, even for an agent who was missing. It doesn't save a shift whose five minutes had already run out.
 - Time in which the desk can't save is an outage too, whether it's starting or running. It counts as starting again when it next saves a change, which it tries at each command and at least once a minute.
 - Signing out, in any way, ends the agent's break and every booking, even a meal or a prayer. A leader's `REMOVE` signs the agent out, and in either mode the log says which leader sent it.
+- The log shows a leader's command with single spaces, and its number with no leading zeros, however the line was padded.
 - A name stands for one person, so enrolling it again brings back its shifts.
 - If the clock is set back, timesheets and open shortfalls stand still until it has caught up. Breaks keep their times by the clock, a rest is given back no more than 15 minutes ahead, and silence is counted from the new time.
 - A shortfall is measured against the staffing in force, which may be a leader's own number. A new row starts when any of its numbers changes. One that's open when the desk stops lasts until it's running again.

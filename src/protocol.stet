@@ -64,6 +64,22 @@ pub type Override =
   | grant(name: Name, kind: Kind)
   | recall(name: Name)
 
+// Gives a command that's logged as its plainest line. The log would cut a padded one short.
+pub fn LeaderCommand.for_log(self) -> Text? {
+  match self {
+    :remove(name) => "REMOVE {name}"
+    :set_length(:meal(minutes)) => "LENGTH meal {minutes}"
+    :set_length(:prayer(minutes)) => "LENGTH prayer {minutes}"
+    :set_override_mode(true) => "OVERRIDE on"
+    :set_override_mode(false) => "OVERRIDE off"
+    :override(:set_required(language, required)) => "REQUIRE {language} {required}"
+    :override(:grant(name, kind)) => "GRANT {name} {kind.name}"
+    :override(:recall(name)) => "RECALL {name}"
+    :enroll(_, _) | :set_languages(_, _) | :replace_token(_) => none
+    :set_forecast(_, _, _) | :remove_forecast(_, _) => none
+  }
+}
+
 pub fn parse_greeting(line: [u8]) -> Greeting {
   match words_of(line)[..] {
     ["LEADER", token] => :leader(token)

@@ -107,8 +107,8 @@ fn answer_leader(name: Str, line: [u8]) -> Text {
     :query(query) => reports.run(database.state(), query, now)
     :command(command) => {
       saving.change((state, tx) => {
-        if command is :remove(_) | :set_length(_) | :set_override_mode(_) | :override(_) {
-          tx.log_after_commit("the leader {name} sent {line.utf8_lossy()}")
+        if command.for_log() is some(words) {
+          tx.log_after_commit("the leader {name} sent {words}")
         }
 
         leader.run(edit state, command, cairo.to_second(tx.now))
