@@ -22,7 +22,7 @@ pub spec fn is_break_kept(before: Shift?, after: Shift?, booking: Booking, now: 
 // When the desk starts, one who has been silent for under 30 minutes has five more.
 pub spec fn rides_out(before: Shift?, after: Shift?, now: Moment) -> Bool {
   was = before else return true
-  now >= was.present_until() + 30m or (goes_on(was, after, now + 5m) and keeps_all(was, after, now))
+  now >= was.silent_since() + 30m or (goes_on(was, after, now + 5m) and keeps_all(was, after, now))
 }
 
 // One who still had time when the desk fell behind isn't signed out yet.
