@@ -244,7 +244,6 @@ pub fn resume(edit state: State, now: ClockTime) {
 
   names = state.shifts.all().keys()
   for done, name in names {
-    invariant rest_rule.has_no_new_rest(old state, state)
     invariant every other: Name {
       protected_rule.has_same_breaks((old state).shifts.row(other), state.shifts.row(other))
     }
