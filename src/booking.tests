@@ -207,6 +207,16 @@ test "a rest waits for a prayer that's only on offer, and starts when that lapse
   expect desk.status("amr") == "break rest until=09:17:00"
 }
 
+test "a rest that was waiting starts as soon as a colleague cancels a meal by its time" {
+  var desk = new_desk()
+  desk.book("amr", [("rest", "09:10")])
+  desk.book("dina", [("meal", "09:20")])
+  desk.wait(10m)
+  expect desk.status("amr") == "ready booked rest at=09:10:00"
+  expect desk.agent("dina", "CANCEL meal 09:20") == "OK ready"
+  expect desk.leader("AGENTS").lines()[1] == "amr ar counts= break rest until=09:25:00"
+}
+
 test "a rest that's held up by a call only starts if it still ends in time for the meal" {
   var desk = new_desk()
   desk.book("amr", [("rest", "09:01"), ("meal", "09:16")])
@@ -309,4 +319,17 @@ test "declining a rest doesn't give up the prayer that a leader has just granted
   for line in ["OVERRIDE on", "GRANT dina prayer"] { expect desk.leader(line) == "OK" }
   expect desk.agent("dina", "CANCEL") == "ERR several"
   expect desk.agent("dina", "ACCEPT") == "OK call booked prayer at=09:00:00"
+}
+
+test "an offered rest counts as canceled only if GRANT puts another kind in its place" {
+  var desk = new_desk()
+  _ = desk.agent("amr", "REQUEST rest")
+  _ = desk.agent("dina", "STATE call")
+  expect desk.agent("dina", "REQUEST rest") == "OK call offered rest at=09:15:00 accept_by=09:02:00"
+
+  (kind, reply) = each(("rest", "OK call"), ("prayer", "ERR several"))
+  desk.forecast("ar", "now", 0)
+  for line in ["OVERRIDE on", "GRANT dina {kind}"] { expect desk.leader(line) == "OK" }
+  expect desk.status("dina") == "call booked {kind} at=09:00:00"
+  expect desk.agent("dina", "CANCEL") == reply
 }

@@ -815,6 +815,51 @@ test "once a command has had its late reply, five minutes of silence end the shi
   })
 }
 
+test "silence counts from a late answer to a greeting, though no command came with it" {
+  with_server(() => {
+    _ = sign_in("amr", "ar")
+    token = sign_in("dina", "ar")
+    expect send("leader", "FORECAST ar now 2 180") == "OK 1"
+    hold_up_status("amr", 6m)
+    wait(30s)
+    expect await_reply("again", "AGENT dina {token}\n") == "OK ready"
+
+    wait(2m)
+    expect send("again", "STATUS") == "OK ready"
+    times = send("again", "TIMES")
+    expect times.starts_with("OK 1\n2027-03-01T11:00:0") and times.contains(" open ")
+  })
+}
+
+test "a declined offer is remembered through a power failure, but not into the next shift" {
+  with_server(() => {
+    _ = sign_in("amr", "ar")
+    token = sign_in("dina", "ar")
+    expect send("leader", "FORECAST ar now 2 180") == "OK 1"
+    prayer = today_at("14:05")
+    (book, booked) = ("BOOK prayer {prayer} {prayer}", "OK ready booked prayer at={prayer}")
+    expect send("dina", book) == booked
+    expect send("amr", "REQUEST rest").starts_with("OK break rest ")
+    expect send("dina", "REQUEST rest").starts_with("OK ready offered rest at={today_at("11:15")} ")
+    expect send("dina", "CANCEL") == booked
+
+    power_loss()
+    wait(1m)
+    start([])
+    expect send("again", "AGENT dina {token}") == booked
+    expect send("again", "CANCEL").starts_with("ERR several ")
+    for (line, reply) in [
+      ("SIGNOUT", "OK out"),
+      ("SIGNIN", "OK ready"),
+      (book[..], booked[..]),
+      ("CANCEL", "OK ready"),
+      ("PLAN", "OK 0"),
+    ] {
+      expect send("again", line) == reply
+    }
+  })
+}
+
 test "a clock that jumps ahead isn't taken for a busy desk" {
   with_server(() => {
     _ = sign_in("amr", "ar")

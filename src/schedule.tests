@@ -131,6 +131,15 @@ test "a rest is recalled if the colleague who covers it leaves" {
   expect desk.agent("amr", "STATUS") == "OK break rest until=09:02:00 recalled"
 }
 
+test "a recall's notice is rounded to the nearest minute, so it can be 91 seconds" {
+  var desk = arabic_desk(["amr", "dina"], 1)
+  _ = desk.agent("amr", "REQUEST rest")
+  (delay, end) = each((89s, "09:03:00"), (90s, "09:04:00"))
+  desk.wait(delay)
+  expect desk.agent("dina", "SIGNOUT") == "OK out"
+  expect desk.status("amr") == "break rest until={end} recalled"
+}
+
 test "an offer that isn't accepted lapses, and frees its slot" {
   var desk = arabic_desk(["amr", "dina", "omar"], 2)
   for name in ["amr", "dina"] { _ = desk.agent(name, "REQUEST rest") }

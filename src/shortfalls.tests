@@ -41,6 +41,16 @@ test "a report has the shortfalls that overlap its period, and its days are Cair
   }
 }
 
+test "a shortfall that crosses midnight is listed whole under both days" {
+  var desk = arabic_desk(["amr", "dina"], 1)
+  desk.forecast("ar", "23:50", 3)
+  expect desk.leader("FORECAST ar 2027-01-08T00:10:00+02:00 2 180") == "OK 1"
+  desk.wait(15h + 30m)
+
+  row = "23:50:00 2027-01-08T00:10:00 ar seconds=1200 required=3 staffed=2 on_break=0 override=off"
+  for day in ["2027-01-07", "2027-01-08"] { expect desk.leader("REPORT {day}") == "OK 1\n{row}" }
+}
+
 test "the oldest shortfalls make room, and a report that's too long is refused" {
   var shortfalls = Shortfalls(), now = Moment.epoch()
   for required in 1..=6 {
