@@ -1,4 +1,4 @@
-// The kinds of break, and the stages that one goes through.
+// The kinds of break and their lengths, and a break as it's offered, booked and running.
 import server/store
 import ./cairo { ClockTime }
 import ./timesheet { Activity }
@@ -159,36 +159,3 @@ pub proof fn dropping_rest_keeps_protected(bookings: [Booking], rest: Booking) {
     protected_in(bookings.filter(other => other != rest)) == protected_in(bookings)
   }
 }
-
-// ## What was saved when an agent could hold only one break
-
-pub type Stage =
-  | offered(start: Moment, accept_by: Moment)
-  | booked(start: Moment)
-  | running(ends: Moment, recall: Recall?)
-
-pub data Break { kind: Kind, stage: Stage }
-
-pub Break is store.Row {
-  version = 2
-
-  // The first version didn't keep a recalled rest's original end, so such a rest stays recalled.
-  fn upgrade(take old: BreakV1) -> Break {
-    stage: Stage = match old.stage {
-      :offered(start, accept_by) => :offered(start, accept_by)
-      :booked(start) => :booked(start)
-      :running(ends, false) => :running(ends, none)
-      :running(ends, true) => :running(ends, Recall { original_end: ends, latest_end: ends })
-    }
-
-    Break { kind: old.kind, stage }
-  }
-}
-
-type StageV1 =
-  | offered(start: Moment, accept_by: Moment)
-  | booked(start: Moment)
-  | running(ends: Moment, is_recalled: Bool)
-
-data BreakV1 { kind: Kind, stage: StageV1 }
-pub BreakV1 is store.Row

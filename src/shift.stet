@@ -1,6 +1,8 @@
 // One agent's state, from when they sign in until they sign out.
+part old_data
+
 import server/store
-import ./breaks { Booking, Break, Kind, Lengths, Offer, Recall, Running, Window }
+import ./breaks { Booking, Kind, Lengths, Offer, Recall, Running, Window }
 import ./cairo { ClockTime }
 import ./rejection { Rejection }
 import ./timesheet { Activity, Timesheet }
@@ -115,50 +117,6 @@ pub spec fn Shift.has_longer_break_than(self, before: Shift) -> Bool {
     and longer.ends >= was.ends
     and identical(self, Shift { ..before, running: longer })
 }
-
-pub Shift is store.Row {
-  version = 2
-
-  fn upgrade(take old: ShiftV1) -> Shift {
-    var running: Running? = none, offer: Offer? = none, bookings = List<Booking>()
-    if old.time_off is some(Break { kind, stage }) {
-      match stage {
-        :offered(start, accept_by) => offer = :open(Booking { kind, start }, accept_by)
-        :booked(start) => {
-          bookings = [Booking { kind, start }]
-          offer = :accepted(Booking { kind, start })
-        }
-
-        // Its booked time wasn't kept, and only serves to tell it from the agent's other breaks.
-        :running(ends, recall) => running = Running {
-          booking: Booking { kind, start: ends - kind.usual_length },
-          ends,
-          recall,
-        }
-      }
-    }
-
-    Shift {
-      work: old.work,
-      running,
-      offer,
-      bookings,
-      sheet: old.sheet,
-      heard_at: old.heard_at,
-      awaited_since: old.awaited_since,
-    }
-  }
-}
-
-data ShiftV1 {
-  work: Work,
-  time_off: Break? = none,
-  sheet: Timesheet,
-  heard_at: Moment,
-  awaited_since: Moment? = none,
-}
-
-pub ShiftV1 is store.Row
 
 pub fn Shift.new(now: Moment) -> Shift {
   Shift { work: :ready, sheet: Timesheet(now), heard_at: now }

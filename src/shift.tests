@@ -44,25 +44,3 @@ test "a break ends on the nearest minute" {
   expect Lengths { prayer: 45 }.end_of(:prayer, noon + 29s) == noon + 45m
   expect Lengths { prayer: 45 }.end_of(:prayer, noon + 30s) == noon + 46m
 }
-
-fn upgraded(stage: breaks.Stage?) -> Shift {
-  time_off = stage.map(saved => Break { kind: :rest, stage: saved })
-  sheet = Timesheet(noon - 1h)
-  Shift.upgrade(ShiftV1 { work: :call, time_off, sheet, heard_at: noon, awaited_since: noon + 1m })
-}
-
-test "a shift that the first version saved keeps its break, at any stage" {
-  plain = upgraded(none)
-  expect plain
-    == Shift { work: :call, sheet: Timesheet(noon - 1h), heard_at: noon, awaited_since: noon + 1m }
-
-  booking = Booking { kind: :rest, start: noon + 5m }
-  expect upgraded(:offered(noon + 5m, noon + 2m))
-    == Shift { ..plain, offer: :open(booking, noon + 2m) }
-  expect upgraded(:booked(noon + 5m))
-    == Shift { ..plain, offer: :accepted(booking), bookings: [booking] }
-
-  recall = Recall { original_end: noon + 22m, latest_end: noon + 21m }
-  expect upgraded(:running(noon + 20m, recall))
-    == Shift { ..plain, running: Running { booking, ends: noon + 20m, recall } }
-}
