@@ -6,6 +6,7 @@ part of shift
 
 pub Shift is store.Row {
   version = 2
+  outage_ended_at as "awaited_since"
 
   fn upgrade(take old: ShiftV1) -> Shift {
     var running: Running? = none, offer: Offer? = none, bookings = List<Booking>()
@@ -33,7 +34,7 @@ pub Shift is store.Row {
       bookings,
       sheet: old.sheet,
       heard_at: old.heard_at,
-      awaited_since: old.awaited_since,
+      outage_ended_at: old.awaited_since,
     }
   }
 }

@@ -8,8 +8,12 @@ fn upgraded(stage: Stage?) -> Shift {
 
 test "a shift that the first version saved keeps its break, at any stage" {
   plain = upgraded(none)
-  expect plain
-    == Shift { work: :call, sheet: Timesheet(noon - 1h), heard_at: noon, awaited_since: noon + 1m }
+  expect plain == Shift {
+    work: :call,
+    sheet: Timesheet(noon - 1h),
+    heard_at: noon,
+    outage_ended_at: noon + 1m,
+  }
 
   booking = Booking { kind: :rest, start: noon + 5m }
   expect upgraded(:offered(noon + 5m, noon + 2m))

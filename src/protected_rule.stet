@@ -8,51 +8,53 @@ import ./state { State }
 // The agent stays signed in and keeps all their breaks, unless their terminal has gone silent.
 pub spec fn is_kept(before: Shift?, after: Shift?, now: Moment) -> Bool {
   was = before else return true
-  now >= was.deadline()
-    or (goes_on(was, after, min(was.deadline(), now + 5m)) and keeps_all(was, after, now))
+  now >= was.silence().deadline
+    or (goes_on(was, after, min(was.silence().deadline, now + 5m)) and keeps_all(was, after, now))
 }
 
 // The same, for just one of their breaks.
 pub spec fn is_break_kept(before: Shift?, after: Shift?, booking: Booking, now: Moment) -> Bool {
   was = before else return true
-  now >= was.deadline()
-    or (goes_on(was, after, min(was.deadline(), now + 5m)) and keeps(was, after, booking, now))
+  now >= was.silence().deadline
+    or (goes_on(was, after, min(was.silence().deadline, now + 5m))
+      and keeps(was, after, booking, now))
 }
 
-// When the desk starts, one who has been silent for under 30 minutes has five more.
+// When an outage ends, whether the desk was stopped or couldn't save, one who has been silent for
+// under 30 minutes has five more.
 pub spec fn rides_out(before: Shift?, after: Shift?, now: Moment) -> Bool {
   was = before else return true
-  now >= was.silent_since() + 30m or (goes_on(was, after, now + 5m) and keeps_all(was, after, now))
+  now >= was.silence().since + 30m or (goes_on(was, after, now + 5m) and keeps_all(was, after, now))
 }
 
 // One who still had time when the desk fell behind isn't signed out yet.
-pub spec fn is_held(before: Shift?, after: Shift?, lag: Duration, now: Moment) -> Bool {
+pub spec fn is_kept_in(before: Shift?, after: Shift?, lag: Duration, now: Moment) -> Bool {
   has_only_gained_time(before, after)
-    and if before is some(was) and now - lag < was.must_send_by() { goes_on_past(after, now) }
+    and if before is some(was) and now - lag < was.silence().send_by { goes_on_past(after, now) }
 }
 
 // One who's still signed in has five minutes from their answer.
 pub spec fn is_excused(before: Shift?, after: Shift?, answered_at: Moment, now: Moment) -> Bool {
   was = before else return true
-  now >= was.deadline() or goes_on(was, after, min(answered_at, now) + 5m)
+  now >= was.silence().deadline or goes_on(was, after, min(answered_at, now) + 5m)
 }
 
 spec fn goes_on_past(current: Shift?, moment: Moment) -> Bool {
-  current is some(kept) and moment < kept.deadline()
+  current is some(kept) and moment < kept.silence().deadline
 }
 
 // Silence may end the shift later than it would have, but still as of the same time.
 pub spec fn has_only_gained_time(before: Shift?, after: Shift?) -> Bool {
   was = before else return after is none
-  goes_on(was, after, was.deadline())
+  goes_on(was, after, was.silence().deadline)
     and has_same_breaks(before, after)
     and after?.offer == was.offer
-    and after?.present_until() == was.present_until()
+    and after?.silence().present_until == was.silence().present_until
 }
 
 // It's the same shift, and silence can't end it before `deadline`.
 spec fn goes_on(was: Shift, after: Shift?, deadline: Moment) -> Bool {
-  after is some(kept) and kept.began_with(was) and kept.deadline() >= deadline
+  after is some(kept) and kept.began_with(was) and kept.silence().deadline >= deadline
 }
 
 // A booking keeps its time until it starts. A running break goes on, and only a rest's end changes.
@@ -169,10 +171,10 @@ spec fn length_in_force(lengths: Lengths, kind: Kind) -> Duration {
 pub spec fn is_lengthened(before: Shift?, after: Shift?, lengths: Lengths, now: Moment) -> Bool {
   was = before else return true
   running = was.running else return true
-  if running.booking.kind is :rest or now >= was.deadline() { return true }
+  if running.booking.kind is :rest or now >= was.silence().deadline { return true }
 
   length = max(length_of(running), length_in_force(lengths, running.booking.kind))
-  goes_on(was, after, min(was.deadline(), now + 5m))
+  goes_on(was, after, min(was.silence().deadline, now + 5m))
     and after?.running is some(longer)
     and longer == Running { ..running, ends: longer.ends, extra: longer.extra }
     and length_of(longer) == length
@@ -184,7 +186,7 @@ pub spec fn is_lengthened(before: Shift?, after: Shift?, lengths: Lengths, now: 
 // hour ahead may be shortened, and `Booking.keeping_length` says what the others last.
 pub spec fn keeps_lengths(before: State, after: State, name: Name, now: Moment) -> Bool {
   was = before.shifts.row(name) else return true
-  if now >= was.deadline() { return true }
+  if now >= was.silence().deadline { return true }
 
   kept = after.shifts.row(name) else return false
   (every booking in was.bookings {
@@ -202,7 +204,7 @@ pub spec fn follows_lengths(before: State, after: State, name: Name, now: Moment
   kept = after.shifts.row(name) else return false
   is_lengthened(was, kept, after.lengths, now)
     and keeps_lengths(before, after, name, now)
-    and goes_on(was, kept, was.deadline())
+    and goes_on(was, kept, was.silence().deadline)
     and kept.running?.booking == was.running?.booking
     and kept.running_rest() == was.running_rest()
 }
@@ -211,7 +213,7 @@ pub spec fn follows_lengths(before: State, after: State, name: Name, now: Moment
 pub spec fn is_overdue(current: Shift?, now: Moment) -> Bool {
   waiting = current else return false
   waiting.work is :ready
-    and not waiting.is_in_doubt(now)
+    and not waiting.is_missing_or_held(now)
     and not waiting.is_on_break()
     and any booking in waiting.bookings { booking.kind is :meal | :prayer and booking.start <= now }
 }
@@ -253,15 +255,15 @@ spec fn stays_missing(was: Shift, after: Shift?, now: Moment) -> Bool {
 }
 
 // No break has come or gone, and one that was running still is.
-spec fn holds_the_same(was: Shift, kept: Shift) -> Bool {
+spec fn no_break_came_or_went(was: Shift, kept: Shift) -> Bool {
   (not was.is_on_break() or kept.running?.booking == was.running?.booking)
-    and every booking: Booking { kept.holds(booking) == was.holds(booking) }
+    and every booking: Booking { kept.has_break(booking) == was.has_break(booking) }
 }
 
 // What settling the desk keeps to. Unlike a command, it can't replace an offer either.
 pub spec fn is_settled_fairly(before: Shift?, after: Shift?, now: Moment) -> Bool {
   was = before else return after is none
-  if after is some(settled) and not holds_the_same(was, settled) { return false }
+  if after is some(settled) and not no_break_came_or_went(was, settled) { return false }
   if was.is_abandoned(now) { return true }
 
   is_kept(before, after, now)

@@ -33,9 +33,9 @@ pub fn request(edit state: State, name: Name, kind: Kind, now: ClockTime) -> Boo
   // Asking again for the same kind of break keeps the agent's place.
   window = Window.from_now(kind.max_wait, now)
   if state.shifts.get(name) is some(shift) {
-    if shift.running?.booking is some(held) and held.kind == kind { return held }
-    if shift.offered() is some(held) and held.kind == kind { return held }
-    if shift.booked_in(window, kind, now) is some(held) { return held }
+    if shift.running?.booking is some(running) and running.kind == kind { return running }
+    if shift.offered() is some(offered) and offered.kind == kind { return offered }
+    if shift.booked_in(window, kind, now) is some(booked) { return booked }
   }
 
   asking = free_to_ask(state, name, kind)
@@ -61,11 +61,11 @@ pub fn book(edit state: State, name: Name, kind: Kind, window: Window, now: Cloc
 
   // A terminal that lost the reply may ask again, even if the break began at once.
   if state.shifts.get(name) is some(shift) {
-    if shift.running?.booking is some(held) and held.kind == kind and window.has(now) {
-      return held
+    if shift.running?.booking is some(running) and running.kind == kind and window.has(now) {
+      return running
     }
 
-    if shift.booked_in(window, kind, now) is some(held) { return held }
+    if shift.booked_in(window, kind, now) is some(booked) { return booked }
   }
 
   asking = free_to_ask(state, name, kind)
@@ -232,7 +232,8 @@ fn best_slot(state: State, name: Name, kind: Kind, spans: [Span], now: ClockTime
   firm.best_slot(agent, spans)
 }
 
-// Gives the terminals time to reconnect as the desk starts, and settles it.
+// Gives the terminals time to reconnect, and settles the desk. Call it as an outage ends, which is
+// when the desk starts or can save again.
 pub fn resume(edit state: State, now: ClockTime) {
   claim rest_rule.new_rests_fit(old state, state, now) and rest_rule.running_rests_fit(state, now)
   claim rest_rule.limits_hold(old state, state, now)
@@ -256,7 +257,7 @@ pub fn resume(edit state: State, now: ClockTime) {
       protected_rule.rides_out((old state).shifts.row(names[i]), state.shifts.row(names[i]), now)
     }
 
-    _ = state.shifts.update(name, shift => shift.await_terminal(now))
+    _ = state.shifts.update(name, shift => shift.excuse_outage(now))
   }
 
   settle(edit state, now)
@@ -265,7 +266,7 @@ pub fn resume(edit state: State, now: ClockTime) {
 // Keeps in those who may only seem silent because the desk is that far behind with its lines.
 pub fn hold_shifts(edit state: State, lag: Duration, now: ClockTime) {
   claim every name: Name {
-    protected_rule.is_held((old state).shifts.row(name), state.shifts.row(name), lag, now)
+    protected_rule.is_kept_in((old state).shifts.row(name), state.shifts.row(name), lag, now)
   }
 
   shifts = state.shifts.all().to_list()
@@ -276,10 +277,10 @@ pub fn hold_shifts(edit state: State, lag: Duration, now: ClockTime) {
 
     invariant every i in done..shifts.size { state.shifts.row(shifts[i].0) == shifts[i].1 }
     invariant every i in 0..done {
-      protected_rule.is_held(shifts[i].1, state.shifts.row(shifts[i].0), lag, now)
+      protected_rule.is_kept_in(shifts[i].1, state.shifts.row(shifts[i].0), lag, now)
     }
 
-    if shift.is_abandoned(now) and now - lag < shift.must_send_by() {
+    if shift.is_abandoned(now) and now - lag < shift.silence().send_by {
       _ = state.shifts.update(name, edited => edited.hold(now))
     }
   }
@@ -352,12 +353,12 @@ pub fn drop_expired(edit state: State, now: ClockTime) {
     invariant protected_rule.all_are_settled_fairly(old state, state, now)
     invariant every i in done..shifts.size { state.shifts.row(shifts[i].0) == shifts[i].1 }
 
-    if shift.is_ahead_of(now) {
-      _ = state.shifts.update(name, edited => edited.set_back(now))
+    if shift.has_future_contact(now) {
+      _ = state.shifts.update(name, edited => edited.set_contact_back(now))
     }
 
     if shift.is_abandoned(now) {
-      state.end_shift(name, shift.present_until())
+      state.end_shift(name, shift.silence().present_until)
     } else if shift.has_lapsed_offer(now) {
       _ = state.shifts.update(name, edited => edited.withdraw_lapsed_offer(now))
     }

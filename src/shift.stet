@@ -1,5 +1,6 @@
-// One agent's state, from when they sign in until they sign out.
-part old_data
+// One agent's state, from when they sign in until they sign out. This file has their work and their
+// breaks, and silence.stet says whether their terminal is still there.
+part silence, old_data
 
 import server/store
 import ./breaks { Booking, Kind, Lengths, Offer, Recall, Running, Window }
@@ -8,15 +9,6 @@ import ./rejection { Rejection }
 import ./timesheet { Activity, Timesheet }
 
 const time_to_accept = 2m
-
-// A terminal that's silent for this long is taken for dead, so that it isn't counted as staff.
-const max_silence = 5m
-
-// When the desk starts, a silence that's shorter than this is put down to the desk's own outage.
-const max_outage = 30m
-
-// A desk that's behind holds a shift for this long at a time.
-const hold_length = 10s
 
 // A meal or a prayer that's due within this time isn't shortened.
 const length_notice = 1h
@@ -42,10 +34,12 @@ pub type Shift {
   pub readonly offer: Offer? = none,
   pub readonly bookings: List<Booking> = [],  // those that have yet to start, in no order
   sheet: Timesheet,
+
+  // These belong to silence.stet, which says how they combine.
   heard_at: Moment,
-  awaited_since: Moment? = none,  // when the desk started, if it has yet to hear the terminal
-  answered_at: Moment? = none,    // when the desk last answered it, if it had kept it waiting
-  held_at: Moment? = none,        // when the desk was too far behind to tell if it was silent
+  outage_ended_at: Moment? = none,
+  answered_at: Moment? = none,
+  held_at: Moment? = none,
 }
   // No two of an agent's breaks have the same kind and time.
   // allow(slow-guard): an agent has only a few bookings.
@@ -88,8 +82,6 @@ spec fn ends_before(rest: Running, other: Booking) -> Bool {
 spec fn Shift.has_counted(self, before: Shift, now: Moment) -> Bool {
   identical(self, before) or identical(@sheet, before.timesheet_at(now))
 }
-
-pub spec fn Shift.was_heard_at(self, now: Moment) -> Bool { @heard_at == now }
 
 pub spec fn Shift.began_with(self, other: Shift) -> Bool {
   @sheet.signed_in_at == other.sheet.signed_in_at
@@ -143,7 +135,7 @@ pub fn Shift.timesheet_at(self, now: Moment) -> Timesheet {
 // any meal or prayer that it would run into.
 pub fn Shift.due_break(self, now: Moment) -> Booking? {
   claim if result is some(due) {
-    @bookings.has(due) and due.start <= now and @running is none and not @is_in_doubt(now)
+    @bookings.has(due) and due.start <= now and @running is none and not @is_missing_or_held(now)
   }
 
   // Meals and prayers go first, by booked time.
@@ -152,50 +144,18 @@ pub fn Shift.due_break(self, now: Moment) -> Booking? {
         and booking.start <= now
         and @running is none
         and @work is :ready
-        and not @is_in_doubt(now)
+        and not @is_missing_or_held(now)
         and ClockTime.of(now) is not none {
       result is some(due) and due.kind is not :rest and due.start <= booking.start
     }
   }
 
-  if @is_on_break() or @work is not :ready or @is_in_doubt(now) { return none }
+  if @is_on_break() or @work is not :ready or @is_missing_or_held(now) { return none }
 
   can_rest = @planned().all(each => each.kind is :rest or each.start >= breaks.rest_end(now))
   breaks.earliest(
     @bookings.filter(each => each.start <= now and (can_rest or each.kind.is_protected))
   )
-}
-
-// The last time at which the agent is known to be present. A terminal may sleep through a break.
-pub fn Shift.present_until(self) -> Moment { max(@running?.ends else @heard_at, @heard_at) }
-
-pub fn Shift.silent_since(self) -> Moment { max(@present_until(), @answered_at else @heard_at) }
-
-pub fn Shift.must_send_by(self) -> Moment {
-  max(@silent_since(), @awaited_since else @heard_at) + max_silence
-}
-
-// The shift ends unless the terminal is heard before then.
-pub fn Shift.deadline(self) -> Moment {
-  held_at = @held_at else return @must_send_by()
-  max(@must_send_by(), held_at + hold_length)
-}
-
-pub fn Shift.is_abandoned(self, now: Moment) -> Bool { now >= @deadline() }
-
-// The agent is only still signed in because the desk was down, so nothing may rely on them.
-pub fn Shift.is_missing(self, now: Moment) -> Bool {
-  @awaited_since is not none and now >= @silent_since() + max_silence
-}
-
-// The terminal may be dead, so no break starts, or its time would count as part of the shift.
-pub fn Shift.is_in_doubt(self, now: Moment) -> Bool {
-  @is_missing(now) or (@held_at is not none and now >= @must_send_by())
-}
-
-pub fn Shift.is_ahead_of(self, now: Moment) -> Bool {
-  max(@heard_at, @awaited_since else now) > now
-    or max(@answered_at else now, @held_at else now) > now
 }
 
 pub fn Shift.has_lapsed_offer(self, now: Moment) -> Bool {
@@ -231,7 +191,7 @@ fn Shift.find(self, booking: Booking) -> Booking? {
   @bookings.first_where(each => booking.is_same_break(each))
 }
 
-pub spec fn Shift.holds(self, booking: Booking) -> Bool {
+pub spec fn Shift.has_break(self, booking: Booking) -> Bool {
   @bookings.has(booking) or @running?.booking == booking
 }
 
@@ -268,13 +228,6 @@ pub fn Shift.owed_rest(self, now: Moment) -> (Moment, Recall)? {
 
 // ## What the agent does
 
-pub fn Shift.hear(edit self, now: Moment) {
-  @heard_at = now
-  @awaited_since = none
-  @answered_at = none
-  @held_at = none
-}
-
 pub fn Shift.report(edit self, work: Work, now: Moment) {
   claim @has_counted(old self, now)
 
@@ -292,7 +245,7 @@ pub fn Shift.accept_offer(edit self, now: Moment) -> Booking {
     @offer = :accepted(booking)
   }
 
-  if @offer is some(:accepted(booking)) and @find(booking) is some(held) { return held }
+  if @offer is some(:accepted(booking)) and @find(booking) is some(accepted) { return accepted }
 
   // A break that was granted at once needed no offer.
   @running?.booking
@@ -328,30 +281,6 @@ pub fn Shift.come_back(edit self, now: Moment) {
 }
 
 // ## What the desk does
-
-pub fn Shift.await_terminal(edit self, now: Moment) {
-  @awaited_since = if now < @silent_since() + max_outage { now } else { none }
-}
-
-pub fn Shift.hold(edit self, now: Moment) { @held_at = now }
-
-// That doesn't save a shift which silence had ended before the terminal's line came.
-pub fn Shift.excuse_wait(edit self, answered_at: Moment, now: Moment) {
-  if not @is_abandoned(now) and answered_at > @silent_since() { @answered_at = answered_at }
-}
-
-// If the clock has been set back, silence is counted from now.
-pub fn Shift.set_back(edit self, now: Moment) {
-  @heard_at = min(@heard_at, now)
-  if @awaited_since is some(start) { @awaited_since = min(start, now) }
-  if @answered_at is some(answered) { @answered_at = min(answered, now) }
-
-  // A hold mustn't last until the clock has caught up, so it becomes a wait for the terminal.
-  if @held_at is some(held) and held > now {
-    @awaited_since = now
-    @held_at = none
-  }
-}
 
 // allow(slow-guard): an agent has only a few bookings.
 pub fn Shift.make_offer(edit self, booking: Booking, now: Moment) {
@@ -396,7 +325,7 @@ pub fn Shift.start_break(edit self, lengths: Lengths, now: ClockTime) {
     and booking.end_from(lengths, now) - now > booking.length(lengths) - 30s
   claim not @is_abandoned(now)
   claim @offer == old @offer
-    and every other: Booking { @holds(other) == (old @bookings).has(other) }
+    and every other: Booking { @has_break(other) == (old @bookings).has(other) }
   claim if @running_rest() is not none { @protected() == (old self).protected() }
   claim @has_counted(old self, now)
 

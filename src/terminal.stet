@@ -139,7 +139,7 @@ fn apply(edit state: State, name: Name, command: TerminalCommand, now: ClockTime
 
 spec fn has_ended_break(before: Shift?, after: Shift?) -> Bool {
   back = after else return true
-  not back.is_on_break() and if before?.running is some(ended) { not back.holds(ended.booking) }
+  not back.is_on_break() and if before?.running is some(ended) { not back.has_break(ended.booking) }
 }
 
 // CANCEL gives up a break that hasn't begun, and BACK ends one that has. Plain CANCEL may be meant
@@ -160,8 +160,8 @@ spec fn may_end(command: TerminalCommand, current: Shift?, booking: Booking, now
   }
 }
 
-// Returns whether staffing has changed, as it has if the agent was missing, or if the timer was
-// behind with their shift.
+// Returns whether staffing has changed, as it has if the agent was missing, or if their shift or
+// their offer had expired and the timer had yet to notice.
 fn hear(edit state: State, name: Name, now: ClockTime) -> Bool {
   claim rest_rule.has_no_new_rest(old state, state)
   claim protected_rule.all_are_kept(old state, state, now)
@@ -177,12 +177,12 @@ fn hear(edit state: State, name: Name, now: ClockTime) -> Bool {
   shift = state.shifts.get(name) else return false
 
   was_missing = shift.is_missing(now)
-  is_behind = shift.is_abandoned(now) or shift.has_lapsed_offer(now)
+  has_expired = shift.is_abandoned(now) or shift.has_lapsed_offer(now)
 
   // No break may start yet, or a BACK or a CANCEL would find one that its agent hasn't seen begin.
-  if is_behind { schedule.drop_expired(edit state, now) }
+  if has_expired { schedule.drop_expired(edit state, now) }
   _ = state.shifts.update(name, current => current.hear(now))
-  was_missing or is_behind
+  was_missing or has_expired
 }
 
 // Settling looks at the whole floor, so the commonest commands skip it.
