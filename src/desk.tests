@@ -1,10 +1,11 @@
 // A desk for tests, which handles lines as talk.stet does, but with no network, disk or clock.
+import ./grace
 import ./leader
 import ./names { Name }
 import ./protocol
 import ./rejection { Rejection }
 import ./reports
-import ./schedule
+import ./settling
 import ./state { State }
 import ./terminal
 
@@ -60,7 +61,7 @@ pub fn Desk.wait(edit self, duration: Duration, silent: [Name] = []) {
       if not silent.has(name) { _ = @state.shifts.update(name, shift => shift.hear(@now)) }
     }
 
-    schedule.settle(edit @state, @now)
+    settling.settle(edit @state, @now)
   }
 
   @now = end
@@ -69,7 +70,7 @@ pub fn Desk.wait(edit self, duration: Duration, silent: [Name] = []) {
 // The desk is down for that long, and then starts.
 pub fn Desk.restart_after(edit self, outage: Duration) {
   @now += outage
-  schedule.resume(edit @state, @now)
+  grace.resume(edit @state, @now)
 }
 
 pub fn Desk.sign_in(edit self, name: Name, languages: Str) {

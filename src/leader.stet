@@ -1,12 +1,14 @@
 // A leader's commands. Each edits a draft of the State, which is discarded if it's rejected.
 import ./breaks { Booking, Lengths }
 import ./cairo { ClockTime }
+import ./lengths
 import ./names { Name }
 import ./protected_rule
 import ./protocol { LeaderCommand, Override }
 import ./rejection { Rejection }
 import ./rest_rule
 import ./schedule
+import ./settling
 import ./shift { Shift }
 import ./state { State }
 
@@ -32,7 +34,7 @@ pub fn run(edit state: State, command: LeaderCommand, now: ClockTime) -> Text {
   claim protected_rule.all_start_as_set(old state, state, now)
 
   reply = apply(edit state, command, now)
-  schedule.settle(edit state, now)
+  settling.settle(edit state, now)
   reply
 }
 
@@ -100,7 +102,7 @@ fn apply(edit state: State, command: LeaderCommand, now: ClockTime) -> Text {
       return "OK {forecast.required}"
     }
     :remove_forecast(language, start) => state.demand.remove_forecast(language, start)
-    :set_length(length) => schedule.set_length(edit state, length, now)
+    :set_length(length) => lengths.set_length(edit state, length, now)
     :set_override_mode(is_on) => state.demand.set_override_mode(is_on)
     :override(override) => apply_override(edit state, override, now)
   }

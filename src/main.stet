@@ -10,18 +10,20 @@ import server/config
 import server/listener
 import server/saved_state
 import ./backlog { Backlog }
+import ./grace
 import ./leader
 import ./reports
 import ./saving { Outage }
 import ./schedule
+import ./settling
 import ./shift { Shift }
 import ./state { State, database }
 import ./talk
 import ./terminal
 import ./timer
 
-// The claims on `terminal.run`, `leader.run` and schedule.stet's functions only cover what goes
-// through them, so these rule out the other ways in.
+// The claims on `terminal.run`, `leader.run`, `settling.settle` and grace.stet's functions only
+// cover what goes through them, so these rule out the other ways in.
 claim never uses saved_state.Database.change except [saving.change, saving.end_outage]
 
 claim never uses saving.change except [
@@ -34,14 +36,14 @@ claim never uses saving.change except [
 claim never uses leader.run except [talk.answer_leader]
 claim never uses reports.run except [talk.answer_leader]
 claim never uses terminal.run except [talk.answer_terminal]
-claim never uses schedule.resume except [saving.end_outage]
-claim never uses schedule.excuse_waits except [timer.save_late_answers]
+claim never uses grace.resume except [saving.end_outage]
+claim never uses grace.excuse_waits except [timer.save_late_answers]
 claim never uses Shift.make_offer except [schedule.request]
 claim never uses Shift.give_up_break except [terminal.run]
 claim never uses Shift.give_up_booking except [terminal.run]
 claim never uses Shift.come_back except [terminal.run]
 claim never uses Shift.lengthen_break except [leader.run]
-claim never uses State.end_shift except [terminal.run, leader.run, schedule.settle]
+claim never uses State.end_shift except [terminal.run, leader.run, settling.settle]
 
 data Options is cli.Cli {
   listen: net.Address,  // where terminals and leaders connect

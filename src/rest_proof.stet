@@ -1,4 +1,4 @@
-// Why `schedule.settle_rests` keeps the rule. It starts from the `best` Covers, in which every rest
+// Why `rests.settle_rests` keeps the rule. It starts from the `best` Covers, in which every rest
 // is as short as it could be made. It then only lets an agent be away if each language keeps as
 // many places filled as it has in those.
 part of rest_rule

@@ -5,8 +5,8 @@ import server/rules
 import server/saved_state
 import ./backlog { Backlog }
 import ./cairo
+import ./grace
 import ./rejection { Rejection }
-import ./schedule
 import ./state { State, database }
 
 // An outage is time in which the desk isn't running, or can't save. It lasts until its end has been
@@ -25,7 +25,7 @@ pub shared port Outage = Health { is_on, begin, end }
 pub fn end_outage() {
   if not Outage.is_on() { return }
 
-  save((state, tx) => schedule.resume(edit state, cairo.to_second(tx.now)))
+  save((state, tx) => grace.resume(edit state, cairo.to_second(tx.now)))
   Outage.end()
 }
 
@@ -39,7 +39,7 @@ inline fn save<T: Copy + Owned>(apply: saved_state.Edit<State, T, Rejection>) ->
   caught_up_at = Backlog.last_caught_up()
   database.change(rules.no_caller(), (state, tx) => {
     if backlog.lag_since(caught_up_at) is some(lag) {
-      schedule.hold_shifts(edit state, lag, cairo.to_second(tx.now))
+      grace.hold_shifts(edit state, lag, cairo.to_second(tx.now))
     }
 
     apply(edit state, edit tx)

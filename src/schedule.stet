@@ -1,7 +1,6 @@
-// Decides when breaks are taken.
-import ./breaks { Booking, KeptMinutes, Kind, Length, Window }
+// Chooses the time of a break that's requested, booked or granted. It starts when the desk settles.
+import ./breaks { Booking, KeptMinutes, Kind, Window }
 import ./cairo { ClockTime }
-import ./cover { Cover }
 import ./floor { Floor }
 import ./names { Name }
 import ./outlook { Slot, Span }
@@ -131,31 +130,6 @@ pub fn grant(edit state: State, name: Name, kind: Kind, now: ClockTime) {
   prove protected_rule.offer_stands((old state).shifts.row(name), state.shifts.row(name), now)
 }
 
-// Sets the length of meals or prayers. One that's running, on offer or near gets any extra time,
-// but isn't cut short.
-pub fn set_length(edit state: State, length: Length, now: ClockTime) {
-  claim rest_rule.has_no_new_rest(old state, state)
-  claim every name: Name { protected_rule.follows_lengths(old state, state, name, now) }
-
-  before = state.lengths
-  state.lengths.set(length)
-  names = state.shifts.all().keys()
-  for done, name in names {
-    invariant every other: Name {
-      if names[..done].has(other) {
-        protected_rule.follows_lengths(old state, state, other, now)
-      } else {
-        state.shifts.row(other) == (old state).shifts.row(other)
-      }
-    }
-
-    _ = state.shifts.update(name, shift => {
-      shift.keep_lengths(before, state.lengths, now)
-      shift.lengthen_break(state.lengths, now)
-    })
-  }
-}
-
 // Finds the best start in the window that's clear of `others`, which are the agent's own breaks.
 fn choose_time(
   state: State,
@@ -230,309 +204,4 @@ fn best_slot(state: State, name: Name, kind: Kind, spans: [Span], now: ClockTime
 
   // The break goes ahead anyway, and a rest that hasn't begun would wait for it.
   firm.best_slot(agent, spans)
-}
-
-// Gives the terminals time to reconnect, and settles the desk. Call it as an outage ends, which is
-// when the desk starts or can save again.
-pub fn resume(edit state: State, now: ClockTime) {
-  claim rest_rule.new_rests_fit(old state, state, now) and rest_rule.running_rests_fit(state, now)
-  claim rest_rule.limits_hold(old state, state, now)
-  claim state.lengths == (old state).lengths
-    and protected_rule.all_start_as_set(old state, state, now)
-  claim every name: Name {
-    protected_rule.rides_out((old state).shifts.row(name), state.shifts.row(name), now)
-  }
-
-  names = state.shifts.all().keys()
-  for done, name in names {
-    invariant every other: Name {
-      protected_rule.has_same_breaks((old state).shifts.row(other), state.shifts.row(other))
-    }
-
-    invariant every i in done..names.size {
-      state.shifts.row(names[i]) == (old state).shifts.row(names[i])
-    }
-
-    invariant every i in 0..done {
-      protected_rule.rides_out((old state).shifts.row(names[i]), state.shifts.row(names[i]), now)
-    }
-
-    _ = state.shifts.update(name, shift => shift.excuse_outage(now))
-  }
-
-  settle(edit state, now)
-}
-
-// Keeps in those who may only seem silent because the desk is that far behind with its lines.
-pub fn hold_shifts(edit state: State, lag: Duration, now: ClockTime) {
-  claim every name: Name {
-    protected_rule.is_kept_in((old state).shifts.row(name), state.shifts.row(name), lag, now)
-  }
-
-  shifts = state.shifts.all().to_list()
-  for done, (name, shift) in shifts {
-    invariant every other: Name {
-      protected_rule.has_only_gained_time((old state).shifts.row(other), state.shifts.row(other))
-    }
-
-    invariant every i in done..shifts.size { state.shifts.row(shifts[i].0) == shifts[i].1 }
-    invariant every i in 0..done {
-      protected_rule.is_kept_in(shifts[i].1, state.shifts.row(shifts[i].0), lag, now)
-    }
-
-    if shift.is_abandoned(now) and now - lag < shift.silence().send_by {
-      _ = state.shifts.update(name, edited => edited.hold(now))
-    }
-  }
-}
-
-// Counts each of these agents' silence from when the desk answered them, and settles it.
-pub fn excuse_waits(edit state: State, late_answers: Map<Name, Moment>, now: ClockTime) {
-  claim rest_rule.new_rests_fit(old state, state, now) and rest_rule.running_rests_fit(state, now)
-  claim rest_rule.limits_hold(old state, state, now)
-  claim protected_rule.all_are_kept(old state, state, now)
-  claim protected_rule.all_offers_stand(old state, state, now)
-  claim state.lengths == (old state).lengths
-    and protected_rule.all_start_as_set(old state, state, now)
-  claim every name, answered_at in late_answers {
-    protected_rule.is_excused(
-      (old state).shifts.row(name),
-      state.shifts.row(name),
-      answered_at,
-      now,
-    )
-  }
-
-  for name, answered_at in late_answers {
-    invariant every other: Name {
-      protected_rule.has_only_gained_time((old state).shifts.row(other), state.shifts.row(other))
-    }
-
-    invariant every other, at in late_answers {
-      _rest.has(other)
-        or protected_rule.is_excused(
-          (old state).shifts.row(other),
-          state.shifts.row(other),
-          at,
-          now,
-        )
-    }
-
-    _ = state.shifts.update(name, shift => shift.excuse_wait(answered_at, now))
-  }
-
-  settle(edit state, now)
-}
-
-// Does all that's due. Call it after any change that may affect staffing.
-pub fn settle(edit state: State, now: ClockTime) {
-  claim rest_rule.new_rests_fit(old state, state, now) and rest_rule.running_rests_fit(state, now)
-  claim rest_rule.limits_hold(old state, state, now)
-  claim protected_rule.all_are_settled_fairly(old state, state, now)
-  claim every name: Name { not protected_rule.is_overdue(state.shifts.row(name), now) }
-
-  drop_expired(edit state, now)
-  start_protected(edit state, now)
-  settle_rests(edit state, now)
-  state.shortfalls.record(Floor(state, now).gaps(state.demand), now)
-}
-
-// Ends the shifts whose terminals have gone silent, and the offers that have lapsed.
-pub fn drop_expired(edit state: State, now: ClockTime) {
-  claim rest_rule.has_no_new_rest(old state, state)
-  claim protected_rule.all_are_settled_fairly(old state, state, now)
-  claim every name: Name {
-    protected_rule.has_same_breaks((old state).shifts.row(name), state.shifts.row(name))
-  }
-
-  claim protected_rule.offers_only_lapse(old state, state)
-
-  shifts = state.shifts.all().to_list()
-  for done, (name, shift) in shifts {
-    invariant protected_rule.offers_only_lapse(old state, state)
-    invariant protected_rule.all_are_settled_fairly(old state, state, now)
-    invariant every i in done..shifts.size { state.shifts.row(shifts[i].0) == shifts[i].1 }
-
-    if shift.has_future_contact(now) {
-      _ = state.shifts.update(name, edited => edited.set_contact_back(now))
-    }
-
-    if shift.is_abandoned(now) {
-      state.end_shift(name, shift.silence().present_until)
-    } else if shift.has_lapsed_offer(now) {
-      _ = state.shifts.update(name, edited => edited.withdraw_lapsed_offer(now))
-    }
-  }
-}
-
-// Starts the meals and prayers that are due, whatever the staffing.
-fn start_protected(edit state: State, now: ClockTime) {
-  claim rest_rule.has_no_new_rest(old state, state)
-  claim protected_rule.all_are_settled_fairly(old state, state, now)
-  claim every name: Name { not protected_rule.is_overdue(state.shifts.row(name), now) }
-
-  shifts = state.shifts.all().to_list()
-  for done, (name, shift) in shifts {
-    invariant protected_rule.all_are_settled_fairly(old state, state, now)
-    invariant every i in done..shifts.size { state.shifts.row(shifts[i].0) == shifts[i].1 }
-    invariant every i in 0..done {
-      not protected_rule.is_overdue(state.shifts.row(shifts[i].0), now)
-    }
-
-    if shift.due_break(now) is some(due) and due.kind.is_protected {
-      _ = state.shifts.update(name, edited => edited.start_break(state.lengths, now))
-    }
-  }
-}
-
-// Gives out the room that protected breaks leave: first to the rests that are running, then to
-// those that were cut short, and then to those that are due. It starts from an outlook that has as
-// little rest in it as possible.
-fn settle_rests(edit state: State, now: ClockTime) {
-  claim rest_rule.new_rests_fit(old state, state, now) and rest_rule.running_rests_fit(state, now)
-  claim rest_rule.limits_hold(old state, state, now)
-  claim protected_rule.all_are_settled_fairly(old state, state, now)
-  claim protected_rule.none_became_overdue(old state, state, now)
-
-  present = Floor(state, now)
-  earliest_return = breaks.earliest_return(now)
-  var expected = present.outlook(state.demand, breaks.rest_end(now))
-  spec planned = expected
-  var running = List<(Moment, Size)>(), due = List<(Moment, Size)>()
-  for agent, member in present.members {
-    invariant rest_rule.has_least_rest(expected, planned, present, agent)
-    invariant rest_rule.has_found_rests(running, due, present, agent)
-
-    if member.shift.due_break(now) is some(Booking { kind: :rest, start, .. }) {
-      due.push((start, agent))
-    }
-
-    if member.shift.running_rest() is some(rest) and rest.ends > earliest_return {
-      var recalled = copy member.shift
-      recalled.recall(earliest_return)
-      expected.absences[agent] = floor.firm_absences(recalled, present.lengths, now)
-      running.push((rest.ends, agent))
-    }
-  }
-
-  owed = owed_in_order(present)
-  if running.is_empty() and owed.is_empty() and due.is_empty() { return }
-  var covers = expected.covers()
-  spec best = covers
-  prove rest_rule.are_best(best, expected, present, state.demand)
-
-  // If someone has to be recalled, it's whoever has the least of their rest left.
-  running.sort()
-  for left, (_, agent) in reverse running {
-    invariant protected_rule.all_are_settled_fairly(old state, state, now)
-    invariant protected_rule.none_became_overdue(old state, state, now)
-    invariant rest_rule.has_same_agents_and_demand(old state, state)
-    invariant rest_rule.only_rests_changed(present, state) and rest_rule.lose_nothing(covers, best)
-    invariant every other, member in present.members {
-      rest_rule.leave_out(covers, other, member.name, state, now)
-        or any i in 0..left { running[i].1 == other }
-    }
-
-    name = present.members[agent].name
-    proof rest_rule.notice_is_left_out(state, present, expected, best, covers, agent)
-    keep_or_recall(edit state, edit covers, agent, name, now)
-  }
-
-  for agent in owed {
-    invariant protected_rule.all_are_settled_fairly(old state, state, now)
-    invariant protected_rule.none_became_overdue(old state, state, now)
-    invariant rest_rule.has_same_agents_and_demand(old state, state)
-    invariant rest_rule.only_rests_changed(present, state) and rest_rule.lose_nothing(covers, best)
-    invariant every other, member in present.members {
-      rest_rule.leave_out(covers, other, member.name, state, now)
-    }
-
-    give_back(edit state, edit covers, agent, present.members[agent].name, now)
-  }
-
-  for (_, agent) in due.sorted() {
-    invariant protected_rule.all_are_settled_fairly(old state, state, now)
-    invariant protected_rule.none_became_overdue(old state, state, now)
-    invariant rest_rule.has_same_agents_and_demand(old state, state)
-    invariant rest_rule.only_rests_changed(present, state) and rest_rule.lose_nothing(covers, best)
-    invariant every other, member in present.members {
-      rest_rule.leave_out(covers, other, member.name, state, now)
-    }
-
-    start_rest(edit state, edit covers, agent, present.members[agent].name, now)
-  }
-
-  proof rest_rule.rests_fit(old state, state, present, expected, best, covers)
-}
-
-// Lets a rest run past a recall's notice, up to the first minute in which its agent is needed.
-fn keep_or_recall(
-  edit state: State,
-  edit covers: [Cover],
-  agent: Size,
-  name: Name,
-  now: ClockTime,
-) {
-  proved require rest_rule.are_outlook_for(covers, agent, now)
-  claim protected_rule.all_are_settled_fairly(old state, state, now)
-  claim rest_rule.only_one_rest_changed(old state, state, name, now)
-  claim rest_rule.lose_nothing(covers, old covers)
-  claim if rest_rule.leave_out_notice(old covers, agent, name, old state, now) {
-    rest_rule.leave_out(covers, agent, name, state, now)
-  }
-
-  ends = state.shifts.get(name)?.running_rest()?.ends else panic("the agent is on a rest")
-  span = span_in_outlook(breaks.earliest_return(now), ends, now)
-  if outlook.keep_away(edit covers, agent, span) is some(needed) {
-    _ = state.shifts.update(name, shift => shift.recall(floor.start_of(needed, now)))
-  }
-}
-
-// Lengthens a recalled rest, up to the first minute in which its agent is needed.
-fn give_back(edit state: State, edit covers: [Cover], agent: Size, name: Name, now: ClockTime) {
-  proved require rest_rule.are_outlook_for(covers, agent, now)
-  claim protected_rule.all_are_settled_fairly(old state, state, now)
-  claim rest_rule.only_one_rest_changed(old state, state, name, now)
-  claim rest_rule.lose_nothing(covers, old covers)
-  claim if rest_rule.leave_out(old covers, agent, name, old state, now) {
-    rest_rule.leave_out(covers, agent, name, state, now)
-  }
-
-  (ends, recall) = state.shifts.get(name)?.owed_rest(now) else return
-  span = span_in_outlook(ends, recall.latest_end, now)
-  until = outlook.keep_away(edit covers, agent, span) else span.to
-  _ = state.shifts.update(name, shift => shift.give_back(floor.start_of(until, now)))
-}
-
-// This is the only place where a rest starts. Its booking may be hours old, so staffing is
-// checked again, and the rest stays booked until the agent can be spared.
-fn start_rest(edit state: State, edit covers: [Cover], agent: Size, name: Name, now: ClockTime) {
-  proved require rest_rule.are_outlook_for(covers, agent, now)
-  proved require state.shifts.row(name)?.due_break(now)?.kind is not some(:meal | :prayer)
-  claim protected_rule.all_are_settled_fairly(old state, state, now)
-  claim rest_rule.only_one_rest_changed(old state, state, name, now)
-  claim rest_rule.lose_nothing(covers, old covers)
-  claim if rest_rule.leave_out(old covers, agent, name, old state, now) {
-    rest_rule.leave_out(covers, agent, name, state, now)
-  }
-
-  if outlook.send_away(edit covers, agent) {
-    _ = state.shifts.update(name, shift => shift.start_break(state.lengths, now))
-  }
-}
-
-// A rest can end beyond the outlook if the clock has been set back.
-fn span_in_outlook(from: Moment, to: Moment, now: ClockTime) -> Span {
-  floor.span_of(from, min(to, breaks.rest_end(now)), now)
-}
-
-// The agents who could get some of their rest back, by the latest original end and then by name.
-fn owed_in_order(present: Floor) -> List<Size> {
-  var owed = List<(Duration, Name, Size)>()
-  for agent, member in present.members {
-    (_, recall) = member.shift.owed_rest(present.now) else continue
-    owed.push((present.now - recall.original_end, member.name, agent))
-  }
-
-  owed.sorted().map(((_, _, agent)) => agent)
 }

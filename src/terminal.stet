@@ -4,12 +4,13 @@ import ./cairo { ClockTime }
 import ./names { Name }
 import ./protected_rule
 import ./protocol { TerminalCommand }
+import ./rejection { Rejection }
 import ./reports
 import ./rest_rule
 import ./schedule
+import ./settling
 import ./shift { Shift }
 import ./state { State }
-import ./rejection { Rejection }
 
 pub type Reply = status(Text) | listing(Text)
 
@@ -78,7 +79,7 @@ pub fn run(edit state: State, name: Name, command: TerminalCommand, now: ClockTi
   is_unsettled = hear(edit state, name, now)
   concerned = apply(edit state, name, command, now)
   is_break_due = state.shifts.get(name)?.due_break(now) is not none
-  if is_unsettled or is_break_due or changes_staffing(command) { schedule.settle(edit state, now) }
+  if is_unsettled or is_break_due or changes_staffing(command) { settling.settle(edit state, now) }
 
   if command is :times { return :listing(reports.times(state, name, now)) }
   if command is :plan { return :listing(reports.plan(state, [name])) }
@@ -180,7 +181,7 @@ fn hear(edit state: State, name: Name, now: ClockTime) -> Bool {
   has_expired = shift.is_abandoned(now) or shift.has_lapsed_offer(now)
 
   // No break may start yet, or a BACK or a CANCEL would find one that its agent hasn't seen begin.
-  if has_expired { schedule.drop_expired(edit state, now) }
+  if has_expired { settling.drop_expired(edit state, now) }
   _ = state.shifts.update(name, current => current.hear(now))
   was_missing or has_expired
 }

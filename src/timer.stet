@@ -3,9 +3,10 @@
 import tasks
 import ./backlog
 import ./cairo
+import ./grace
 import ./names { Name }
 import ./saving
-import ./schedule
+import ./settling
 import ./state { State }
 
 const retry_delay = 5s
@@ -35,12 +36,12 @@ fn try_to_settle() -> Bool {
   true
 }
 
-fn settle(edit state: State, now: Moment) { schedule.settle(edit state, cairo.to_second(now)) }
+fn settle(edit state: State, now: Moment) { settling.settle(edit state, cairo.to_second(now)) }
 
 // If this fails, there's an outage, which gives every terminal time anyway.
 fn save_late_answers(answers: Map<Name, Moment>) {
   saving.change(
-    (state, tx) => schedule.excuse_waits(edit state, answers, cairo.to_second(tx.now))
+    (state, tx) => grace.excuse_waits(edit state, answers, cairo.to_second(tx.now))
   ) catch e {
     Log.line("can't save who was kept waiting: {e}")
   }
