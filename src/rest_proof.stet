@@ -161,6 +161,12 @@ pub spec fn leave_out(
   }
 }
 
+pub spec fn leave_all_out(covers: [Cover], present: Floor, state: State) -> Bool {
+  every agent, member in present.members {
+    leave_out(covers, agent, member.name, state, present.now)
+  }
+}
+
 // The agent's rest isn't over, and the Covers don't use them before a recall could bring them back.
 pub spec fn leave_out_notice(
   covers: [Cover],
@@ -189,7 +195,22 @@ pub proof fn notice_is_left_out(
   claim leave_out_notice(covers, agent, present.members[agent].name, state, present.now)
 }
 
-pub spec fn has_same_agents_and_demand(before: State, after: State) -> Bool {
+// What each step keeps true: it has only changed rests, and they have cost no language a place.
+pub spec fn is_fair_so_far(
+  before: State,
+  after: State,
+  present: Floor,
+  covers: [Cover],
+  best: [Cover],
+) -> Bool {
+  protected_rule.all_are_settled_fairly(before, after, present.now)
+    and protected_rule.none_became_overdue(before, after, present.now)
+    and has_same_agents_and_demand(before, after)
+    and only_rests_changed(present, after)
+    and lose_nothing(covers, best)
+}
+
+spec fn has_same_agents_and_demand(before: State, after: State) -> Bool {
   identical(after.demand, before.demand)
     and identical(after.roster, before.roster)
     and after.lengths == before.lengths
@@ -200,7 +221,7 @@ pub spec fn has_same_agents_and_demand(before: State, after: State) -> Bool {
 
 // All that has happened since the Floor was read is that rests have been started, recalled or given
 // back.
-pub spec fn only_rests_changed(present: Floor, state: State) -> Bool {
+spec fn only_rests_changed(present: Floor, state: State) -> Bool {
   present.lengths == state.lengths and every member in present.members {
     is_settled_rest(member.shift, state.shifts.row(member.name), present.now)
       and is_missing(state, member.name, present.now) == member.shift.is_missing(present.now)
@@ -246,9 +267,7 @@ pub proof fn rests_fit(
   require present.lists(after) and only_rests_changed(present, after)
   require every member in present.members { before.shifts.row(member.name) == member.shift }
   require are_best(best, expected, present, after.demand) and lose_nothing(covers, best)
-  require every agent, member in present.members {
-    leave_out(covers, agent, member.name, after, present.now)
-  }
+  require leave_all_out(covers, present, after)
 
   claim new_rests_fit(before, after, present.now) and running_rests_fit(after, present.now)
   claim limits_hold(before, after, present.now)

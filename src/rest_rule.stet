@@ -9,6 +9,7 @@ import ./demand { Demand }
 import ./floor { Floor }
 import ./names { Name }
 import ./outlook { Outlook }
+import ./protected_rule
 import ./shift { Shift }
 import ./state { State }
 

@@ -9,9 +9,8 @@ import ./protected_rule
 import ./rest_rule
 import ./state { State }
 
-// Gives out the room that protected breaks leave: first to the rests that are running, then to
-// those that were cut short, and then to those that are due. It starts from an outlook that has as
-// little rest in it as possible.
+// Gives out the room that meals and prayers leave, in three steps. It starts from an outlook that
+// has as little rest in it as possible.
 pub fn settle_rests(edit state: State, now: ClockTime) {
   claim rest_rule.new_rests_fit(old state, state, now) and rest_rule.running_rests_fit(state, now)
   claim rest_rule.limits_hold(old state, state, now)
@@ -45,13 +44,10 @@ pub fn settle_rests(edit state: State, now: ClockTime) {
   spec best = covers
   prove rest_rule.are_best(best, expected, present, state.demand)
 
-  // If someone has to be recalled, it's whoever has the least of their rest left.
+  // First, the rests that are running. If one has to be recalled, it's the one with the least left.
   running.sort()
   for left, (_, agent) in reverse running {
-    invariant protected_rule.all_are_settled_fairly(old state, state, now)
-    invariant protected_rule.none_became_overdue(old state, state, now)
-    invariant rest_rule.has_same_agents_and_demand(old state, state)
-    invariant rest_rule.only_rests_changed(present, state) and rest_rule.lose_nothing(covers, best)
+    invariant rest_rule.is_fair_so_far(old state, state, present, covers, best)
     invariant every other, member in present.members {
       rest_rule.leave_out(covers, other, member.name, state, now)
         or any i in 0..left { running[i].1 == other }
@@ -62,26 +58,18 @@ pub fn settle_rests(edit state: State, now: ClockTime) {
     keep_or_recall(edit state, edit covers, agent, name, now)
   }
 
+  // Then those that were cut short.
   for agent in owed {
-    invariant protected_rule.all_are_settled_fairly(old state, state, now)
-    invariant protected_rule.none_became_overdue(old state, state, now)
-    invariant rest_rule.has_same_agents_and_demand(old state, state)
-    invariant rest_rule.only_rests_changed(present, state) and rest_rule.lose_nothing(covers, best)
-    invariant every other, member in present.members {
-      rest_rule.leave_out(covers, other, member.name, state, now)
-    }
+    invariant rest_rule.is_fair_so_far(old state, state, present, covers, best)
+    invariant rest_rule.leave_all_out(covers, present, state)
 
     give_back(edit state, edit covers, agent, present.members[agent].name, now)
   }
 
+  // Then those that are due, by their booked times.
   for (_, agent) in due.sorted() {
-    invariant protected_rule.all_are_settled_fairly(old state, state, now)
-    invariant protected_rule.none_became_overdue(old state, state, now)
-    invariant rest_rule.has_same_agents_and_demand(old state, state)
-    invariant rest_rule.only_rests_changed(present, state) and rest_rule.lose_nothing(covers, best)
-    invariant every other, member in present.members {
-      rest_rule.leave_out(covers, other, member.name, state, now)
-    }
+    invariant rest_rule.is_fair_so_far(old state, state, present, covers, best)
+    invariant rest_rule.leave_all_out(covers, present, state)
 
     start_rest(edit state, edit covers, agent, present.members[agent].name, now)
   }
