@@ -1,5 +1,7 @@
 // Keeps agents signed in through the desk's own trouble, whether that's an outage or a backlog.
 import ./cairo { ClockTime }
+import ./grace_rule
+import ./length_rule
 import ./names { Name }
 import ./protected_rule
 import ./rest_rule
@@ -11,10 +13,9 @@ import ./state { State }
 pub fn resume(edit state: State, now: ClockTime) {
   claim rest_rule.new_rests_fit(old state, state, now) and rest_rule.running_rests_fit(state, now)
   claim rest_rule.limits_hold(old state, state, now)
-  claim state.lengths == (old state).lengths
-    and protected_rule.all_start_as_set(old state, state, now)
+  claim state.lengths == (old state).lengths and length_rule.all_start_as_set(old state, state, now)
   claim every name: Name {
-    protected_rule.rides_out((old state).shifts.row(name), state.shifts.row(name), now)
+    grace_rule.rides_out((old state).shifts.row(name), state.shifts.row(name), now)
   }
 
   names = state.shifts.all().keys()
@@ -28,7 +29,7 @@ pub fn resume(edit state: State, now: ClockTime) {
     }
 
     invariant every i in 0..done {
-      protected_rule.rides_out((old state).shifts.row(names[i]), state.shifts.row(names[i]), now)
+      grace_rule.rides_out((old state).shifts.row(names[i]), state.shifts.row(names[i]), now)
     }
 
     _ = state.shifts.update(name, shift => shift.excuse_outage(now))
@@ -40,18 +41,18 @@ pub fn resume(edit state: State, now: ClockTime) {
 // Keeps in those who may only seem silent because the desk is that far behind with its lines.
 pub fn hold_shifts(edit state: State, lag: Duration, now: ClockTime) {
   claim every name: Name {
-    protected_rule.is_kept_in((old state).shifts.row(name), state.shifts.row(name), lag, now)
+    grace_rule.is_kept_in((old state).shifts.row(name), state.shifts.row(name), lag, now)
   }
 
   shifts = state.shifts.all().to_list()
   for done, (name, shift) in shifts {
     invariant every other: Name {
-      protected_rule.has_only_gained_time((old state).shifts.row(other), state.shifts.row(other))
+      grace_rule.has_only_gained_time((old state).shifts.row(other), state.shifts.row(other))
     }
 
     invariant every i in done..shifts.size { state.shifts.row(shifts[i].0) == shifts[i].1 }
     invariant every i in 0..done {
-      protected_rule.is_kept_in(shifts[i].1, state.shifts.row(shifts[i].0), lag, now)
+      grace_rule.is_kept_in(shifts[i].1, state.shifts.row(shifts[i].0), lag, now)
     }
 
     if shift.is_abandoned(now) and now - lag < shift.silence().send_by {
@@ -66,30 +67,19 @@ pub fn excuse_waits(edit state: State, late_answers: Map<Name, Moment>, now: Clo
   claim rest_rule.limits_hold(old state, state, now)
   claim protected_rule.all_are_kept(old state, state, now)
   claim protected_rule.all_offers_stand(old state, state, now)
-  claim state.lengths == (old state).lengths
-    and protected_rule.all_start_as_set(old state, state, now)
+  claim state.lengths == (old state).lengths and length_rule.all_start_as_set(old state, state, now)
   claim every name, answered_at in late_answers {
-    protected_rule.is_excused(
-      (old state).shifts.row(name),
-      state.shifts.row(name),
-      answered_at,
-      now,
-    )
+    grace_rule.is_excused((old state).shifts.row(name), state.shifts.row(name), answered_at, now)
   }
 
   for name, answered_at in late_answers {
     invariant every other: Name {
-      protected_rule.has_only_gained_time((old state).shifts.row(other), state.shifts.row(other))
+      grace_rule.has_only_gained_time((old state).shifts.row(other), state.shifts.row(other))
     }
 
     invariant every other, at in late_answers {
       _rest.has(other)
-        or protected_rule.is_excused(
-          (old state).shifts.row(other),
-          state.shifts.row(other),
-          at,
-          now,
-        )
+        or grace_rule.is_excused((old state).shifts.row(other), state.shifts.row(other), at, now)
     }
 
     _ = state.shifts.update(name, shift => shift.excuse_wait(answered_at, now))

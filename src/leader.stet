@@ -1,6 +1,7 @@
 // A leader's commands. Each edits a draft of the State, which is discarded if it's rejected.
 import ./breaks { Booking, Lengths }
 import ./cairo { ClockTime }
+import ./length_rule
 import ./lengths
 import ./names { Name }
 import ./protected_rule
@@ -31,7 +32,7 @@ pub fn run(edit state: State, command: LeaderCommand, now: ClockTime) -> Text {
 
   // A meal or a prayer starts at the length that's set, and can then only gain time.
   claim if succeeds { sets_length(command, old state, state, now) }
-  claim protected_rule.all_start_as_set(old state, state, now)
+  claim length_rule.all_start_as_set(old state, state, now)
 
   reply = apply(edit state, command, now)
   settling.settle(edit state, now)
@@ -72,8 +73,8 @@ spec fn sets_length(command: LeaderCommand, before: State, after: State, now: Mo
   }
 
   after.lengths == expected and every name: Name {
-    protected_rule.is_lengthened(before.shifts.row(name), after.shifts.row(name), expected, now)
-      and protected_rule.keeps_lengths(before, after, name, now)
+    length_rule.is_lengthened(before.shifts.row(name), after.shifts.row(name), expected, now)
+      and length_rule.keeps_lengths(before, after, name, now)
   }
 }
 

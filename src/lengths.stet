@@ -1,8 +1,8 @@
 // Carries out a leader's LENGTH.
 import ./breaks { Length }
 import ./cairo { ClockTime }
+import ./length_rule
 import ./names { Name }
-import ./protected_rule
 import ./rest_rule
 import ./state { State }
 
@@ -10,7 +10,7 @@ import ./state { State }
 // but isn't cut short.
 pub fn set_length(edit state: State, length: Length, now: ClockTime) {
   claim rest_rule.has_no_new_rest(old state, state)
-  claim every name: Name { protected_rule.follows_lengths(old state, state, name, now) }
+  claim every name: Name { length_rule.follows_lengths(old state, state, name, now) }
 
   before = state.lengths
   state.lengths.set(length)
@@ -18,7 +18,7 @@ pub fn set_length(edit state: State, length: Length, now: ClockTime) {
   for done, name in names {
     invariant every other: Name {
       if names[..done].has(other) {
-        protected_rule.follows_lengths(old state, state, other, now)
+        length_rule.follows_lengths(old state, state, other, now)
       } else {
         state.shifts.row(other) == (old state).shifts.row(other)
       }

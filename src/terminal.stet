@@ -1,6 +1,7 @@
 // A terminal's commands. Each edits a draft of the State, which is discarded if it's rejected.
 import ./breaks { Booking, Kind, Window }
 import ./cairo { ClockTime }
+import ./length_rule
 import ./names { Name }
 import ./protected_rule
 import ./protocol { TerminalCommand }
@@ -73,7 +74,7 @@ pub fn run(edit state: State, name: Name, command: TerminalCommand, now: ClockTi
   claim if succeeds { not protected_rule.is_overdue(state.shifts.row(name), now) }
 
   // It has the length that a leader set, which no terminal can change.
-  claim if succeeds { protected_rule.all_start_as_set(old state, state, now) }
+  claim if succeeds { length_rule.all_start_as_set(old state, state, now) }
   claim state.lengths == (old state).lengths
 
   is_unsettled = hear(edit state, name, now)
