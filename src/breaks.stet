@@ -1,4 +1,6 @@
 // The kinds of break and their lengths, and a break as it's offered, booked and running.
+part old_breaks
+
 import server/store
 import ./cairo { ClockTime }
 import ./timesheet { Activity }
@@ -14,7 +16,7 @@ pub table Kind | usual_length: Duration | max_wait: Duration | is_protected: Boo
 
 pub type MealMinutes = Int where 30 <= it <= 60
 pub type PrayerMinutes = Int where 10 <= it <= 60
-pub type KeptMinutes = Int where 0 <= it <= 60
+pub type KeptLength = Duration where 0s <= it <= 1h
 
 // What a leader can set.
 pub type Length = meal(MealMinutes) | prayer(PrayerMinutes)
@@ -32,13 +34,7 @@ pub fn Lengths.of(self, kind: Kind) -> Duration {
   }
 }
 
-pub fn Lengths.extra_for(self, kind: Kind) -> Duration { @of(kind) - kind.usual_length }
-
-expect Kind.all.all(kind => Lengths {}.extra_for(kind) == 0s)
-
-pub fn Lengths.at_least(self, minutes: KeptMinutes) -> Lengths {
-  Lengths { meal: max(@meal, minutes), prayer: max(@prayer, minutes) }
-}
+expect Kind.all.all(kind => Lengths {}.of(kind) == kind.usual_length)
 
 pub fn Lengths.set(edit self, length: Length) {
   match length {
@@ -51,15 +47,30 @@ pub fn Lengths.set(edit self, length: Length) {
 pub data Booking {
   kind: Kind,
   start: Moment,
-  kept_minutes: KeptMinutes = 0,  // the length that it kept when a leader set a shorter one
+  kept_length: KeptLength? = none,  // the length that it had when a leader set a shorter one
 }
 
 pub fn Booking.is_same_break(self, other: Booking?) -> Bool {
   other?.kind == @kind and other?.start == @start
 }
 
+// How long it would last, if it started under those lengths.
 pub fn Booking.length(self, lengths: Lengths) -> Duration {
-  lengths.at_least(@kept_minutes).of(@kind)
+  if @kind.is_protected and @kept_length is some(kept) {
+    max(kept, lengths.of(@kind))
+  } else {
+    lengths.of(@kind)
+  }
+}
+
+// When it would end, if it started then. That's rounded, so that a break which starts a few seconds
+// late still ends in time for the one that's booked after it.
+pub fn Booking.end_from(self, lengths: Lengths, start: Moment) -> Moment {
+  claim if ClockTime.of(start) is not none {
+    @length(lengths) - 30s < result - start <= @length(lengths) + 30s
+  }
+
+  nearest_minute(start + @length(lengths))
 }
 
 // The booking as it is once the lengths have changed, if that mustn't shorten it.
@@ -68,7 +79,7 @@ pub fn Booking.keeping_length(self, before: Lengths, after: Lengths) -> Booking 
   claim result.length(after) == max(@length(before), after.of(@kind))
 
   if @length(after) >= @length(before) { return self }
-  Booking { ..self, kept_minutes: before.of(@kind) / 1m }
+  Booking { ..self, kept_length: @length(before) }
 }
 
 // What became of an agent's latest offer. Its slot is held while it's open.
@@ -80,9 +91,13 @@ pub type Offer =
 
 pub data Running {
   booking: Booking,
+  length: Duration,  // what it began with, or was lengthened to. A recall only changes `ends`.
   ends: Moment,
   recall: Recall? = none,
-  extra: Duration = 0s,  // the time that `ends` already allows beyond the usual length
+}
+
+pub fn Running.new(booking: Booking, lengths: Lengths, now: Moment) -> Running {
+  Running { booking, length: booking.length(lengths), ends: booking.end_from(lengths, now) }
 }
 
 // The first and the last minute in which a break may start.
@@ -101,23 +116,6 @@ pub data Recall {
 }
 
 pub fn nearest_minute(moment: Moment) -> Moment { (moment + 30s).round_down(1m) }
-
-// A break that starts a few seconds late still ends in time for the one that's booked after it.
-pub fn Lengths.end_of(self, kind: Kind, start: Moment) -> Moment {
-  claim if ClockTime.of(start) is not none { @of(kind) - 30s < result - start <= @of(kind) + 30s }
-
-  nearest_minute(start + @of(kind))
-}
-
-// When it would end, if it started then.
-pub fn Booking.end_from(self, lengths: Lengths, start: Moment) -> Moment {
-  lengths.at_least(@kept_minutes).end_of(@kind, start)
-}
-
-pub fn Running.new(booking: Booking, lengths: Lengths, now: Moment) -> Running {
-  extra = booking.length(lengths) - booking.kind.usual_length
-  Running { booking, ends: booking.end_from(lengths, now), extra }
-}
 
 // No leader can change a rest's length.
 pub fn rest_end(start: Moment) -> Moment { nearest_minute(start + Kind.rest.usual_length) }

@@ -2,7 +2,7 @@
 // shortens none that's running or near, in the terms that claims use.
 import ./breaks { Kind, Lengths, Running }
 import ./names { Name }
-import ./protected_rule { goes_on, has_granted, length_of }
+import ./protected_rule { goes_on, has_granted }
 import ./shift { Shift }
 import ./state { State }
 
@@ -20,8 +20,8 @@ spec fn starts_as_set(before: Shift?, after: Shift?, lengths: Lengths, now: Mome
   begun = after?.running else return true
   if begun.booking.kind is :rest or before?.running?.booking == begun.booking { return true }
 
-  length = max(length_in_force(lengths, begun.booking.kind), 1m * begun.booking.kept_minutes)
-  length_of(begun) == length and length - 30s < begun.ends - now <= length + 30s
+  length = max(length_in_force(lengths, begun.booking.kind), begun.booking.kept_length else 0s)
+  begun.length == length and length - 30s < begun.ends - now <= length + 30s
 }
 
 spec fn length_in_force(lengths: Lengths, kind: Kind) -> Duration {
@@ -37,12 +37,11 @@ pub spec fn is_lengthened(before: Shift?, after: Shift?, lengths: Lengths, now: 
   running = was.running else return true
   if running.booking.kind is :rest or now >= was.silence().deadline { return true }
 
-  length = max(length_of(running), length_in_force(lengths, running.booking.kind))
+  length = max(running.length, length_in_force(lengths, running.booking.kind))
   goes_on(was, after, min(was.silence().deadline, now + 5m))
     and after?.running is some(longer)
-    and longer == Running { ..running, ends: longer.ends, extra: longer.extra }
-    and length_of(longer) == length
-    and longer.ends == running.ends + (length - length_of(running))
+    and longer == Running { ..running, length, ends: longer.ends }
+    and longer.ends == running.ends + (length - running.length)
     and longer.ends >= running.ends
 }
 

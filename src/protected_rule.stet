@@ -57,11 +57,7 @@ pub spec fn has_granted(current: Shift, booking: Booking, now: Moment) -> Bool {
 
 // All of it is still to come, apart from rounding to the nearest minute.
 spec fn has_full_length(running: Running?, now: Moment) -> Bool {
-  running is some(begun) and begun.recall is none and begun.ends - now > length_of(begun) - 30s
-}
-
-pub spec fn length_of(running: Running) -> Duration {
-  running.booking.kind.usual_length + running.extra
+  running is some(begun) and begun.recall is none and begun.ends - now > begun.length - 30s
 }
 
 // If the agent is still signed in, no break of theirs has been booked, started or ended.
@@ -130,7 +126,8 @@ pub spec fn is_free_for(state: State, name: Name, kind: Kind, now: Moment) -> Bo
     and not asking.is_on_break()
     and asking.offered()?.kind != kind
     and every booking in asking.bookings {
-      (booking.kind is :rest or booking.start >= state.lengths.end_of(kind, now))
+      (booking.kind is :rest
+          or booking.start >= Booking { kind, start: now }.end_from(state.lengths, now))
         and (booking.kind != kind or booking.start.round_down(1m) > now + kind.max_wait)
     }
 }

@@ -1,5 +1,5 @@
 // Chooses the time of a break that's requested, booked or granted. It starts when the desk settles.
-import ./breaks { Booking, KeptMinutes, Kind, Window }
+import ./breaks { Booking, Kind, Window }
 import ./cairo { ClockTime }
 import ./floor { Floor }
 import ./names { Name }
@@ -38,7 +38,7 @@ pub fn request(edit state: State, name: Name, kind: Kind, now: ClockTime) -> Boo
   }
 
   asking = free_to_ask(state, name, kind)
-  booking = choose_time(state, name, kind, window, asking.bookings, now)
+  booking = choose_time(state, name, Booking { kind, start: now }, window.to, asking.bookings, now)
   state.edit_shift(name, shift => {
     shift.make_offer(booking, now)
     if booking.start == now { _ = shift.accept_offer(now) }
@@ -70,7 +70,7 @@ pub fn book(edit state: State, name: Name, kind: Kind, window: Window, now: Cloc
   asking = free_to_ask(state, name, kind)
   if asking.bookings.size >= max_bookings { fail Rejection.plan_full }
 
-  booking = choose_time(state, name, kind, window, asking.planned(), now)
+  booking = choose_time(state, name, Booking { kind, start: from }, to, asking.planned(), now)
   state.edit_shift(name, shift => shift.book(booking))
   booking
 }
@@ -116,9 +116,10 @@ pub fn grant(edit state: State, name: Name, kind: Kind, now: ClockTime) {
   prove if booked is some(first) { protected_rule.is_next_of_kind(current, first) }
   replaced = booked else current.offered()
   others = current.planned().filter(other => replaced != other)
-  kept_minutes = if replaced is some(same) and same.kind == kind { same.kept_minutes } else { 0 }
-  booking = choose_time(state, name, kind, Window.from_now(0s, now), others, now, kept_minutes)
-  prove booking == Booking { kind, start: now, kept_minutes }
+  kept_length = if replaced is some(same) and same.kind == kind { same.kept_length } else { none }
+  wanted = Booking { kind, start: now, kept_length }
+  booking = choose_time(state, name, wanted, now, others, now)
+  prove booking == wanted
   state.edit_shift(name, shift => {
     if booked is some(later) {
       shift.bring_forward(later, now)
@@ -130,48 +131,48 @@ pub fn grant(edit state: State, name: Name, kind: Kind, now: ClockTime) {
   prove protected_rule.offer_stands((old state).shifts.row(name), state.shifts.row(name), now)
 }
 
-// Finds the best start in the window that's clear of `others`, which are the agent's own breaks.
+// Puts `wanted` off to its best start, which is in the minute of `latest` at most. It keeps clear
+// of `others`, which are the agent's own breaks.
 fn choose_time(
   state: State,
   name: Name,
-  kind: Kind,
-  window: Window,
+  wanted: Booking,
+  latest: Moment,
   others: [Booking],
   now: ClockTime,
-  kept_minutes: KeptMinutes = 0,
 ) -> Booking {
-  proved require now.round_down(1m) <= window.from <= window.to <= now + 24h
+  proved require now.round_down(1m) <= wanted.start <= latest <= now + 24h
   claim if succeeds {
-    result.kind == kind
-      and result.kept_minutes == kept_minutes
-      and now <= result.start <= max(window.to, now)
+    result == Booking { ..wanted, start: result.start } and now <= result.start <= max(latest, now)
   }
 
-  claim if kind.is_protected { succeeds or fails Rejection.has_booking }
-  claim if kind.is_protected
-      and window.from <= now
+  claim if wanted.kind.is_protected { succeeds or fails Rejection.has_booking }
+  claim if wanted.kind.is_protected
+      and wanted.start <= now
       and (every other in others {
-        other.kind is :rest or other.start >= state.lengths.at_least(kept_minutes).end_of(kind, now)
+        other.kind is :rest or other.start >= wanted.end_from(state.lengths, now)
       }) {
     succeeds
   }
 
+  kind = wanted.kind
   var taken = floor.protected_absences(others, now, state.lengths, now)
   if not kind.is_protected { taken += floor.rest_absences(others, now) }
 
-  lengths = state.lengths.at_least(kept_minutes)
   var spans = List<Span>()
-  for minute in floor.minute_of(window.from, now)..floor.minute_of(window.to, now) + 1 {
+  for minute in floor.minute_of(wanted.start, now)..floor.minute_of(latest, now) + 1 {
     invariant every clear in spans { 0 <= clear.from < minute }
-    invariant if window.from <= now
+    invariant if wanted.start <= now
         and minute > 0
-        and (every own in taken { own.from >= floor.minute_of(lengths.end_of(kind, now), now) }) {
+        and (every own in taken {
+          own.from >= floor.minute_of(wanted.end_from(state.lengths, now), now)
+        }) {
       not spans.is_empty()
     }
 
     span = Span {
       from: minute,
-      to: floor.minute_of(lengths.end_of(kind, floor.start_of(minute, now)), now),
+      to: floor.minute_of(wanted.end_from(state.lengths, floor.start_of(minute, now)), now),
     }
 
     if not taken.any(own => own.overlaps(span)) { spans.push(span) }
@@ -180,7 +181,7 @@ fn choose_time(
   if spans.is_empty() { fail Rejection.has_booking }
   slot = best_slot(state, name, kind, spans, now)
   if slot.harm > 0 and not kind.is_protected { fail Rejection.no_room }
-  Booking { kind, start: floor.start_of(slot.start, now), kept_minutes }
+  Booking { ..wanted, start: floor.start_of(slot.start, now) }
 }
 
 fn best_slot(state: State, name: Name, kind: Kind, spans: [Span], now: ClockTime) -> Slot {

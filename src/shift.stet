@@ -1,6 +1,6 @@
 // One agent's state, from when they sign in until they sign out. This file has their work and their
 // breaks, and silence.stet says whether their terminal is still there.
-part silence, old_data
+part silence, old_shifts
 
 import server/store
 import ./breaks { Booking, Kind, Lengths, Offer, Recall, Running, Window }
@@ -353,9 +353,9 @@ pub fn Shift.lengthen_break(edit self, lengths: Lengths, now: Moment) {
   claim identical(self, old self) or @has_longer_break_than(old self)
 
   running = @running else return
-  extra = lengths.extra_for(running.booking.kind)
-  if running.booking.kind.is_protected and extra > running.extra and not @is_abandoned(now) {
-    @running = Running { ..running, ends: running.ends + (extra - running.extra), extra }
+  length = lengths.of(running.booking.kind)
+  if running.booking.kind.is_protected and length > running.length and not @is_abandoned(now) {
+    @running = Running { ..running, length, ends: running.ends + (length - running.length) }
   }
 }
 

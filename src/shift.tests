@@ -41,6 +41,8 @@ test "an offer can be accepted for two minutes" {
 test "a break ends on the nearest minute" {
   expect breaks.rest_end(noon + 29s) == noon + 15m
   expect breaks.rest_end(noon + 30s) == noon + 16m
-  expect Lengths { prayer: 45 }.end_of(:prayer, noon + 29s) == noon + 45m
-  expect Lengths { prayer: 45 }.end_of(:prayer, noon + 30s) == noon + 46m
+
+  prayer = Booking { kind: :prayer, start: noon }
+  expect prayer.end_from(Lengths { prayer: 45 }, noon + 29s) == noon + 45m
+  expect prayer.end_from(Lengths { prayer: 45 }, noon + 30s) == noon + 46m
 }

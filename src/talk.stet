@@ -129,8 +129,7 @@ fn serve_terminal(edit connection: Connection, name: Name, token_hash: TokenHash
       told = status
     }
 
-    extra = database.state().shifts.get(name)?.running?.extra else 0s
-    connection.idle_timeout = known_client_idle_timeout + extra
+    connection.idle_timeout = known_client_idle_timeout + extra_break_time(database.state(), name)
     news = database.watch(state => status_for(state, name, token_hash) != told)
     connection.mark_idle()
     line = connection.read_line_or(max_line_size, news.key, () => news.is_due()) else continue
@@ -142,6 +141,12 @@ fn serve_terminal(edit connection: Connection, name: Name, token_hash: TokenHash
     connection.send("{reply.text()}\n")
     if reply is :status(latest) { told = latest }
   }
+}
+
+// The time that LENGTH has added to the agent's running break.
+fn extra_break_time(state: State, name: Name) -> Duration {
+  running = state.shifts.get(name)?.running else return 0s
+  running.length - running.booking.kind.usual_length
 }
 
 // A terminal's command may be waiting behind its greeting.

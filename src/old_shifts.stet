@@ -1,8 +1,6 @@
-// The forms in which earlier builds saved a shift, newest first, and how each is brought up to date
-// as it's read. None of today's rules is here. An old form must stay as it was saved.
+// Opens the shifts that were saved when an agent could hold only one break. An old type has to stay
+// as it was saved.
 part of shift
-
-// ## When an agent could hold only one break
 
 pub Shift is store.Row {
   version = 2
@@ -21,6 +19,7 @@ pub Shift is store.Row {
         // Its booked time wasn't kept, and only serves to tell it from the agent's other breaks.
         :running(ends, recall) => running = Running {
           booking: Booking { kind, start: ends - kind.usual_length },
+          length: kind.usual_length,
           ends,
           recall,
         }

@@ -23,7 +23,7 @@ test "a shift that the first version saved keeps its break, at any stage" {
 
   recall = Recall { original_end: noon + 22m, latest_end: noon + 21m }
   expect upgraded(:running(noon + 20m, recall))
-    == Shift { ..plain, running: Running { booking, ends: noon + 20m, recall } }
+    == Shift { ..plain, running: Running { booking, length: 15m, ends: noon + 20m, recall } }
 }
 
 test "a break that the first version saved keeps its times, and a recalled rest is owed nothing" {
