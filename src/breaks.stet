@@ -50,6 +50,9 @@ pub data Booking {
   kept_length: KeptLength? = none,  // the length that it had when a leader set a shorter one
 }
 
+// Code always compares bookings by this, since a copy from before a LENGTH, such as the one in an
+// accepted offer, may have another `kept_length`. Claims use `==`, to say that the length is the
+// same too.
 pub fn Booking.is_same_break(self, other: Booking?) -> Bool {
   other?.kind == @kind and other?.start == @start
 }
@@ -154,6 +157,6 @@ pub spec fn protected_in(bookings: [Booking]) -> List<Booking> {
 
 pub proof fn dropping_rest_keeps_protected(bookings: [Booking], rest: Booking) {
   claim if rest.kind is :rest {
-    protected_in(bookings.filter(other => other != rest)) == protected_in(bookings)
+    protected_in(bookings.filter(other => not other.is_same_break(rest))) == protected_in(bookings)
   }
 }

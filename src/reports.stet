@@ -38,13 +38,13 @@ fn on_or_off(is_on: Bool) -> Str {
 pub fn status(state: State, name: Name, concerned: Booking? = none) -> Text {
   shift = state.shifts.get(name) else return "out"
   booking = concerned else shift.foremost() else return shift.work.name
-  if shift.running is some(running) and running.booking == booking {
+  if shift.running is some(running) and booking.is_same_break(running.booking) {
     mark = if running.recall is none { "" } else { " recalled" }
     return "break {booking.kind.name} until={cairo.format(running.ends)}{mark}"
   }
 
   terms = "{booking.kind.name} at={cairo.format(booking.start)}"
-  if shift.offer is some(:open(offered, accept_by)) and offered == booking {
+  if shift.offer is some(:open(offered, accept_by)) and booking.is_same_break(offered) {
     "{shift.work.name} offered {terms} accept_by={cairo.format(accept_by)}"
   } else {
     "{shift.work.name} booked {terms}"

@@ -115,7 +115,7 @@ pub fn grant(edit state: State, name: Name, kind: Kind, now: ClockTime) {
 
   prove if booked is some(first) { protected_rule.is_next_of_kind(current, first) }
   replaced = booked else current.offered()
-  others = current.planned().filter(other => replaced != other)
+  others = current.planned().filter(other => not other.is_same_break(replaced))
   kept_length = if replaced is some(same) and same.kind == kind { same.kept_length } else { none }
   wanted = Booking { kind, start: now, kept_length }
   booking = choose_time(state, name, wanted, now, others, now)

@@ -269,7 +269,7 @@ pub fn Shift.give_up_break(edit self) {
 pub fn Shift.give_up_booking(edit self, kind: Kind, minute: Moment) {
   booking = @bookings.first_where(each => each.kind == kind and each.start.round_down(1m) == minute)
     else fail Rejection.no_booking
-  @bookings.retain(other => other != booking)
+  @bookings.retain(other => not other.is_same_break(booking))
 }
 
 pub fn Shift.come_back(edit self, now: Moment) {
@@ -311,11 +311,12 @@ pub fn Shift.replace_offer(edit self, booking: Booking) {
 }
 
 pub fn Shift.bring_forward(edit self, booking: Booking, now: Moment) {
+  proved require @bookings.has(booking)
   claim @offer == old @offer
   claim every other in old @bookings { other == booking or @bookings.has(other) }
   claim @bookings.has(Booking { ..booking, start: min(booking.start, now) })
 
-  @bookings.retain(other => other != booking)
+  @bookings.retain(other => not other.is_same_break(booking))
   @book(Booking { ..booking, start: min(booking.start, now) })
 }
 
@@ -332,7 +333,7 @@ pub fn Shift.start_break(edit self, lengths: Lengths, now: ClockTime) {
   booking = @due_break(now) else panic("only a break that's due is started")
   proof breaks.dropping_rest_keeps_protected(@bookings, booking)
   @sheet = @timesheet_at(now)
-  @bookings.retain(other => other != booking)
+  @bookings.retain(other => not other.is_same_break(booking))
   @running = Running(booking, lengths, now)
 }
 
@@ -392,7 +393,11 @@ fn Shift.drop_earliest_rest(edit self) {
 
   rest =
     breaks.earliest(@planned().filter(each => each.kind is :rest)) else fail Rejection.protected
-  if @offered() == rest { @offer = :withdrawn } else { @bookings.retain(other => other != rest) }
+  if rest.is_same_break(@offered()) {
+    @offer = :withdrawn
+  } else {
+    @bookings.retain(other => not other.is_same_break(rest))
+  }
 }
 
 fn Shift.recall_for_good(edit self, now: Moment) {
