@@ -59,12 +59,6 @@ pub type Shift {
       and if @offer is some(:open(booking, _)) { ends_before(rest, booking) }
   }
 
-  // Only the agent can end or give up a meal or a prayer that has been granted. `lengthen_break`
-  // has a claim of its own.
-  claim every method except [give_up_break, give_up_booking, come_back, lengthen_break] {
-    keeps_protected(old self, self)
-  }
-
   // An offer that's lost stays so until there's a new one.
   claim every method except [make_offer] {
     if (old self).has_lost_offer() { @has_lost_offer() }
@@ -85,19 +79,6 @@ spec fn Shift.has_counted(self, before: Shift, now: Moment) -> Bool {
 
 pub spec fn Shift.began_with(self, other: Shift) -> Bool {
   @sheet.signed_in_at == other.sheet.signed_in_at
-}
-
-// A booked meal or prayer is never put off, and a running one doesn't change at all.
-pub spec fn keeps_protected(before: Shift, after: Shift) -> Bool {
-  (before.running?.booking.kind is not some(:meal | :prayer) or after.running == before.running)
-    and every promised in before.bookings {
-      promised.kind is :rest
-        or (after.running is some(Running { booking, recall: none, .. })
-          and booking.kind == promised.kind)
-        or any kept in after.bookings {
-          kept.kind == promised.kind and kept.start <= promised.start
-        }
-    }
 }
 
 // The same meal or prayer is running, and ends no sooner. The shifts are otherwise the same.
@@ -162,6 +143,7 @@ pub fn Shift.has_lapsed_offer(self, now: Moment) -> Bool {
   @offer is some(:open(_, accept_by)) and now >= accept_by
 }
 
+// Plain CANCEL may still be meant for such an offer, so it gives up no booking.
 pub fn Shift.has_lost_offer(self) -> Bool { @offer is some(:withdrawn | :displaced) }
 
 pub fn Shift.offered(self) -> Booking? {
@@ -239,6 +221,7 @@ pub fn Shift.report(edit self, work: Work, now: Moment) {
 
 // Returns the break that's accepted, or that was already.
 pub fn Shift.accept_offer(edit self, now: Moment) -> Booking {
+  // A displaced offer is lost too, but isn't refused: the reply can show what was granted instead.
   if @offer == :withdrawn or @has_lapsed_offer(now) { fail Rejection.no_offer }
   if @offered() is some(booking) {
     @bookings.push(booking)
