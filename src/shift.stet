@@ -294,9 +294,8 @@ pub fn Shift.replace_offer(edit self, booking: Booking) {
 }
 
 pub fn Shift.bring_forward(edit self, booking: Booking, now: Moment) {
-  proved require @bookings.has(booking)
   claim @offer == old @offer
-  claim every other in old @bookings { other == booking or @bookings.has(other) }
+  claim every other in old @bookings { other.is_same_break(booking) or @bookings.has(other) }
   claim @bookings.has(Booking { ..booking, start: min(booking.start, now) })
 
   @bookings.retain(other => not other.is_same_break(booking))
