@@ -82,12 +82,15 @@ test "the rules hold through a day of rests, in which the forecast keeps changin
   expect day.minutes_given_back > 0
 }
 
-test "the rules hold through a day of bookings, with outages or a clock that jumps" {
-  set_time_limit(120s)
-  var rng = random.new(u64(each(0..6))), day = Day()
-  does_clock_jump = each(false, true)
+// The day has eight spells of 120 steps, and an outage or a jump of the clock after each.
+fn day_of_bookings(seed: Int, does_clock_jump: Bool, do_lengths_change: Bool) -> Day {
+  var rng = random.new(u64(seed)), day = Day()
   for _ in 0..8 {
-    for _ in 0..120 { draw.take_booking_step(edit day, edit rng) }
+    for step in 1..=120 {
+      draw.take_booking_step(edit day, edit rng)
+      if do_lengths_change and step % 15 == 0 { draw.change_a_length(edit day, edit rng) }
+    }
+
     if does_clock_jump {
       steps.jump(edit day, edit rng)
     } else {
@@ -95,30 +98,20 @@ test "the rules hold through a day of bookings, with outages or a clock that jum
     }
   }
 
-  expect day.starts_at_back > 0
   if not does_clock_jump { check_timesheets(edit day) }
+  day
+}
+
+test "the rules hold through a day of bookings, with outages or a clock that jumps" {
+  set_time_limit(120s)
+  day = day_of_bookings(each(0..6), does_clock_jump: each(false, true), do_lengths_change: false)
+  expect day.starts_at_back > 0
 }
 
 test "the rules hold through a day of bookings, in which the lengths keep changing" {
   set_time_limit(120s)
-  var rng = random.new(u64(each(0..6))), day = Day()
-  does_clock_jump = each(false, true)
-  for _ in 0..8 {
-    for _ in 0..8 {
-      for _ in 0..15 { draw.take_booking_step(edit day, edit rng) }
-      (kind, least) = [("meal", 30), ("prayer", 10)][rng.below(2)]
-      steps.set_length(edit day, kind, [least, 60, least + rng.below(61 - least)][rng.below(3)])
-    }
-
-    if does_clock_jump {
-      steps.jump(edit day, edit rng)
-    } else {
-      steps.restart_after(edit day, rng.below(24))
-    }
-  }
-
+  day = day_of_bookings(each(0..6), does_clock_jump: each(false, true), do_lengths_change: true)
   expect day.breaks_lengthened > 0 and day.lengths_kept > 0
-  if not does_clock_jump { check_timesheets(edit day) }
 }
 
 test "a break that falls due mid-minute after a clock jump may wait for the timer" {

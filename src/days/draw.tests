@@ -85,3 +85,8 @@ pub fn take_booking_step(edit day: Day, edit rng: random.Rng) {
     else => take_random_step(edit day, edit rng)
   }
 }
+
+pub fn change_a_length(edit day: Day, edit rng: random.Rng) {
+  (kind, least) = [("meal", 30), ("prayer", 10)][rng.below(2)]
+  steps.set_length(edit day, kind, [least, 60, least + rng.below(61 - least)][rng.below(3)])
+}
