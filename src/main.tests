@@ -12,6 +12,9 @@ with scenarios
 const leader_token: Str = "0123456789abcdef0123456789abcdef"
 const second_leader_token: Str = "fedcba9876543210fedcba9876543210"
 
+// The scene's day at a time such as "11:30", as it is on the wire.
+fn today_at(time: Str) -> Text { "2027-03-01T{time}:00+02:00" }
+
 // Starts the server, with a leader on the connection "leader".
 fn with_server(scenario: fn()) {
   scenarios.run(
@@ -41,6 +44,23 @@ fn connect_leader(connection: Str) {
   expect send(connection, "LEADER {leader_token}") == "OK mona"
 }
 
+fn reconnect_leader() {
+  close("leader")
+  connect_leader("leader")
+}
+
+// The power fails, and the desk starts again after that long, with no connections.
+fn restart(outage: Duration = 0s) {
+  power_loss()
+  if outage > 0s { wait(outage) }
+  start([])
+}
+
+fn restart_with_leader() {
+  restart()
+  reconnect_leader()
+}
+
 // Returns the new agent's token.
 fn enroll(name: Str, languages: Str) -> Text {
   send("leader", "ENROLL {name} {languages}").strip_prefix("OK ") else panic("not enrolled")
@@ -56,10 +76,8 @@ fn sign_in(name: Str, languages: Str) -> Text {
 test "an enrolled agent survives a power failure" {
   with_server(() => {
     expect send("leader", "ENROLL amr ar,en").starts_with("OK ")
-    power_loss()
-    start([])
-    connect_leader("later")
-    expect send("later", "ENROLL amr ar") == "ERR exists an agent already has that name"
+    restart_with_leader()
+    expect send("leader", "ENROLL amr ar") == "ERR exists an agent already has that name"
   })
 }
 
@@ -216,28 +234,26 @@ test "a terminal is told when its rest is recalled, and only then" {
   with_server(() => {
     for name in ["amr", "dina"] { _ = sign_in(name, "ar") }
     expect send("leader", "FORECAST ar now 1 180") == "OK 1"
-    expect send("amr", "REQUEST rest") == "OK break rest until=2027-03-01T11:15:00+02:00"
+    expect send("amr", "REQUEST rest") == "OK break rest until={today_at("11:15")}"
     expect send("dina", "STATE call") == "OK call"
     expect receive("amr") == ""
 
     expect send("dina", "SIGNOUT") == "OK out"
-    expect receive("amr") == "NOW break rest until=2027-03-01T11:02:00+02:00 recalled"
+    expect receive("amr") == "NOW break rest until={today_at("11:02")} recalled"
   })
 }
 
 test "a terminal is told when its rest is given back, even after a restart" {
   with_server(() => {
     token = sign_in("amr", "ar")
-    expect send("amr", "REQUEST rest") == "OK break rest until=2027-03-01T11:15:00+02:00"
+    expect send("amr", "REQUEST rest") == "OK break rest until={today_at("11:15")}"
     expect send("leader", "FORECAST ar now 1 180") == "OK 1"
-    power_loss()
-    start([])
+    restart()
 
-    expect send("again", "AGENT amr {token}")
-      == "OK break rest until=2027-03-01T11:02:00+02:00 recalled"
-    connect_leader("later")
-    expect send("later", "UNFORECAST ar now") == "OK"
-    expect receive("again") == "NOW break rest until=2027-03-01T11:15:00+02:00"
+    expect send("again", "AGENT amr {token}") == "OK break rest until={today_at("11:02")} recalled"
+    reconnect_leader()
+    expect send("leader", "UNFORECAST ar now") == "OK"
+    expect receive("again") == "NOW break rest until={today_at("11:15")}"
   })
 }
 
@@ -245,20 +261,19 @@ test "a terminal is told when its rest is given back, even after a restart" {
 fn book_prayer() -> Text {
   token = sign_in("amr", "ar")
   expect send("leader", "FORECAST ar now 1 180") == "OK 1"
-  expect send("leader", "FORECAST ar 2027-03-01T11:01:00+02:00 0 180") == "OK 0"
+  expect send("leader", "FORECAST ar {today_at("11:01")} 0 180") == "OK 0"
   expect send("amr", "REQUEST prayer").starts_with("OK ready offered prayer ")
-  expect send("amr", "ACCEPT") == "OK ready booked prayer at=2027-03-01T11:01:00+02:00"
+  expect send("amr", "ACCEPT") == "OK ready booked prayer at={today_at("11:01")}"
   token
 }
 
 test "a booked break survives a power failure, and the timer starts it" {
   with_server(() => {
     token = book_prayer()
-    power_loss()
-    start([])
+    restart()
     expect send("again", "AGENT amr {token}").starts_with("OK ready booked prayer ")
     wait(1m)
-    expect receive("again") == "NOW break prayer until=2027-03-01T11:11:00+02:00"
+    expect receive("again") == "NOW break prayer until={today_at("11:11")}"
   })
 }
 
@@ -266,17 +281,15 @@ test "terminals that come back together after a short outage keep their shifts a
   with_server(() => {
     terminals = [("amr", book_prayer()), ("dina", sign_in("dina", "ar"))]
     expect send("dina", "STATE call") == "OK call"
-    power_loss()
-    wait(6m)
-    start([])
+    restart(outage: 6m)
 
     replies = simulate(only: [], () => tasks.map(terminals, ((name, token)) => {
       send("{name}-again", "AGENT {name} {token}\nSTATUS")
     }))
 
     expect replies[0].lines() == [
-      "OK ready booked prayer at=2027-03-01T11:01:00+02:00",
-      "OK break prayer until=2027-03-01T11:16:00+02:00",
+      "OK ready booked prayer at={today_at("11:01")}",
+      "OK break prayer until={today_at("11:16")}",
     ]
     expect replies[1] == "OK call\nOK call"
   })
@@ -290,8 +303,8 @@ test "an outage costs no shift though the disk is full when the desk starts" {
     set_disk_fault(:full)
     start([])
     wait(6m)
-    connect_leader("later")
-    expect send("later", "OVERRIDE") == "OK off"
+    reconnect_leader()
+    expect send("leader", "OVERRIDE") == "OK off"
 
     set_disk_fault(:ok)
     wait(70s)  // The store is read-only until it next tries to copy its log.
@@ -322,7 +335,7 @@ test "a break that falls due while the disk is full starts once there's room" {
     expect receive("amr") == ""
     set_disk_fault(:ok)
     wait(6s)
-    expect receive("amr") == "NOW break prayer until=2027-03-01T11:11:00+02:00"
+    expect receive("amr") == "NOW break prayer until={today_at("11:11")}"
   })
 }
 
@@ -334,9 +347,9 @@ test "when three agents ask for the one spare place at once, each gets a differe
 
     replies =
       simulate(only: [], () => tasks.map(agents, name => send(name, "REQUEST rest"))).sorted()
-    expect replies[0] == "OK break rest until=2027-03-01T11:15:00+02:00"
-    expect replies[1].starts_with("OK ready offered rest at=2027-03-01T11:15:00+02:00 ")
-    expect replies[2].starts_with("OK ready offered rest at=2027-03-01T11:30:00+02:00 ")
+    expect replies[0] == "OK break rest until={today_at("11:15")}"
+    expect replies[1].starts_with("OK ready offered rest at={today_at("11:15")} ")
+    expect replies[2].starts_with("OK ready offered rest at={today_at("11:30")} ")
   })
 }
 
@@ -361,7 +374,7 @@ test "a terminal that reconnects while its request is being saved is told the ou
     close("amr")
 
     expect send("again", "AGENT amr {token}") == "OK ready"
-    expect receive("again") == "NOW break meal until=2027-03-01T11:30:00+02:00"
+    expect receive("again") == "NOW break meal until={today_at("11:30")}"
   })
 }
 
@@ -392,7 +405,7 @@ test "a terminal that's quiet during a rest still hears that it's recalled" {
     expect send("amr", "REQUEST rest").starts_with("OK break rest ")
     wait(7m)
     expect send("leader", "FORECAST ar now 1 180") == "OK 1"
-    expect receive("amr") == "NOW break rest until=2027-03-01T11:09:00+02:00 recalled"
+    expect receive("amr") == "NOW break rest until={today_at("11:09")} recalled"
   })
 }
 
@@ -426,10 +439,9 @@ test "a break starts on the minute, whenever the desk was started" {
   with_server(() => {
     token = book_prayer()
     wait(25s)
-    power_loss()
-    start([])
+    restart()
     wait(36s)
-    expect send("again", "AGENT amr {token}") == "OK break prayer until=2027-03-01T11:11:00+02:00"
+    expect send("again", "AGENT amr {token}") == "OK break prayer until={today_at("11:11")}"
   })
 }
 
@@ -438,12 +450,10 @@ test "whatever fails, what a leader was told is done stays done" {
     _ = sign_in("amr", "ar")
     expect send("leader", "OVERRIDE on") == "OK"
     reply = simulate(() => send("leader", "REQUIRE ar 2"))
-    power_loss()
-    start([])
+    restart_with_leader()
 
-    connect_leader("later")
-    expect send("later", "OVERRIDE") == "OK on"
-    staffing = send("later", "FLOOR")
+    expect send("leader", "OVERRIDE") == "OK on"
+    staffing = send("leader", "FLOOR")
     expect staffing == "OK 1\nar required=2 staffed=1"
       or (reply != "OK" and staffing == "OK 1\nar required=0 staffed=1")
   })
@@ -495,8 +505,6 @@ test "a terminal is only refused a connection while its own token has eight" {
   })
 }
 
-fn today_at(time: Str) -> Text { "2027-03-01T{time}:00+02:00" }
-
 test "NOW follows a reply that isn't the status, and every booking survives a power failure" {
   with_server(() => {
     _ = sign_in("amr", "ar")
@@ -506,10 +514,8 @@ test "NOW follows a reply that isn't the status, and every booking survives a po
     expect send("amr", "BOOK meal {today_at("12:00")} {today_at("14:00")}")
       == "OK ready booked meal at={meal}\nNOW ready booked prayer at={prayer}"
 
-    power_loss()
-    start([])
-    connect_leader("later")
-    expect send("later", "PLAN") == "OK 2\n{prayer} amr prayer\n{meal} amr meal"
+    restart_with_leader()
+    expect send("leader", "PLAN") == "OK 2\n{prayer} amr prayer\n{meal} amr meal"
   })
 }
 
@@ -532,11 +538,9 @@ test "whatever fails, a BOOK loses no booking, and one that's confirmed is kept"
     (rest, meal) = (today_at("12:00"), today_at("13:00"))
     expect send("amr", "BOOK meal {meal} {meal}") == "OK ready booked meal at={meal}"
     reply = simulate(() => send("amr", "BOOK rest {rest} {rest}"))
-    power_loss()
-    start([])
+    restart_with_leader()
 
-    connect_leader("later")
-    plan = send("later", "PLAN")
+    plan = send("leader", "PLAN")
     expect plan == "OK 2\n{rest} amr rest\n{meal} amr meal"
       or (not reply.starts_with("OK ") and plan == "OK 1\n{meal} amr meal")
   })
@@ -550,12 +554,10 @@ test "lengths outlast override mode and a power failure, and the log says who se
       expect since.log_lines() == ["the leader mona sent \"{line}\""]
     }
 
-    power_loss()
-    start([])
-    connect_leader("later")
+    restart_with_leader()
     since = checkpoint()
-    expect send("later", "LENGTH meal 29").starts_with("ERR bad_number ")
-    expect send("later", "LENGTH") == "OK 3\nmeal minutes=60\nprayer minutes=45\nrest minutes=15"
+    expect send("leader", "LENGTH meal 29").starts_with("ERR bad_number ")
+    expect send("leader", "LENGTH") == "OK 3\nmeal minutes=60\nprayer minutes=45\nrest minutes=15"
     expect since.log_lines().is_empty()
   })
 }
@@ -568,11 +570,9 @@ test "a terminal is told of its prayer's extra time, which a restart doesn't let
     expect send("leader", "LENGTH prayer 45") == "OK"
     expect receive("amr") == "NOW break prayer until={today_at("11:45")}"
 
-    power_loss()
-    start([])
-    connect_leader("later")
+    restart_with_leader()
     expect send("again", "AGENT amr {token}") == "OK break prayer until={today_at("11:45")}"
-    expect send("later", "LENGTH prayer 45") == "OK"
+    expect send("leader", "LENGTH prayer 45") == "OK"
     expect receive("again") == ""
   })
 }
@@ -597,11 +597,9 @@ test "whatever fails, a length is saved along with the running meal's extra time
     token = sign_in("amr", "ar")
     expect send("amr", "REQUEST meal") == "OK break meal until={today_at("11:30")}"
     reply = simulate(() => send("leader", "LENGTH meal 45"))
-    power_loss()
-    start([])
+    restart_with_leader()
 
-    connect_leader("later")
-    minutes = send("later", "LENGTH").lines()[1].trim_prefix("meal minutes=")
+    minutes = send("leader", "LENGTH").lines()[1].trim_prefix("meal minutes=")
     expect minutes == "45" or (reply != "OK" and minutes == "30")
     expect send("again", "AGENT amr {token}") == "OK break meal until={today_at("11:{minutes}")}"
   })
@@ -644,10 +642,12 @@ fn reconnect(name: Str, token: Str) -> Text {
 fn expect_nothing_lost() {
   expect send("leader", "PLAN")
     == "OK 2\n{today_at("12:00")} amr prayer\n{today_at("13:00")} amr meal"
-  for name in ["amr", "dina"] {
-    times = send("leader", "TIMES {name}")
-    expect times.starts_with("OK 1\n2027-03-01T11:00:0") and times.contains(" open ")
-  }
+  for name in ["amr", "dina"] { expect_one_open_shift(name) }
+}
+
+fn expect_one_open_shift(name: Str) {
+  times = send("leader", "TIMES {name}")
+  expect times.starts_with("OK 1\n2027-03-01T11:00:0") and times.contains(" open ")
 }
 
 fn omars_row() -> Text { send("leader", "AGENTS").lines()[3] }
@@ -826,8 +826,7 @@ test "silence counts from a late answer to a greeting, though no command came wi
 
     wait(2m)
     expect send("again", "STATUS") == "OK ready"
-    times = send("again", "TIMES")
-    expect times.starts_with("OK 1\n2027-03-01T11:00:0") and times.contains(" open ")
+    expect_one_open_shift("dina")
   })
 }
 
@@ -843,9 +842,7 @@ test "a declined offer is remembered through a power failure, but not into the n
     expect send("dina", "REQUEST rest").starts_with("OK ready offered rest at={today_at("11:15")} ")
     expect send("dina", "CANCEL") == booked
 
-    power_loss()
-    wait(1m)
-    start([])
+    restart(outage: 1m)
     expect send("again", "AGENT dina {token}") == booked
     expect send("again", "CANCEL").starts_with("ERR several ")
     for (line, reply) in [
