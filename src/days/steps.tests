@@ -69,7 +69,7 @@ pub fn restart_after(edit day: Day, half_minutes: Int) {
 // ## A terminal's commands
 
 pub fn act_as_agent(edit day: Day, agent: Int, line: Str) {
-  // A removed agent's token no longer works, which main.tests checks.
+  // A removed agent's token no longer works, which scenes/tokens.tests checks.
   if day.terminals[agent].is_silent or not day.seen[agent].is_enrolled() { return }
 
   reply = day.desk.agent("a{agent}", line)
