@@ -1,15 +1,5 @@
 // Booking ahead, and how an agent's breaks bear on one another.
-import ./desk { Desk, arabic_desk }
-import ./names { Name }
-
-fn new_desk() -> Desk { arabic_desk(["amr", "dina"], 1) }
-
-// Books each kind for just that time.
-fn Desk.book(edit self, name: Name, wanted: [(Str, Str)]) {
-  for (kind, time) in wanted {
-    expect @agent(name, "BOOK {kind} {time} {time}") == "OK ready booked {kind} at={time}:00"
-  }
-}
+import ./desk { Desk, new_desk }
 
 test "a booking gets the first time in its window that's clear, and in which its agent is spare" {
   var desk = new_desk()

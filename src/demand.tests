@@ -3,7 +3,7 @@ import ./desk { Desk, arabic_desk }
 test "a forecast holds until the next one, whatever order they came in" {
   var desk = Desk {}
   expect desk.leader("FORECAST ar 2027-01-07T08:00:00Z 200 180 95 10") == "OK 16"
-  expect desk.leader("FORECAST ar 2027-01-07T09:30:00+02:00 200 180") == "OK 14"
+  expect desk.leader("FORECAST ar 09:30 200 180") == "OK 14"
   expect desk.leader("FORECAST ar-eg now 1 180") == "OK 1"
 
   expect desk.state.demand.languages() == ["ar", "ar-eg"]
@@ -29,9 +29,9 @@ test "a forecast can be replaced or taken back" {
     09:00:00 calls=10 handle=180 target=80/20 required=2
     09:01:00 calls=20 handle=180 target=80/20 required=3
     """
-  expect desk.leader("UNFORECAST ar 2027-01-07T09:00:00+02:00") == "OK"
-  expect desk.leader("UNFORECAST ar 2027-01-07T09:00:00+02:00") == "ERR no_forecast"
-  expect desk.leader("UNFORECAST ar 2027-01-07T09:01:00+02:00") == "OK"
+  expect desk.leader("UNFORECAST ar 09:00") == "OK"
+  expect desk.leader("UNFORECAST ar 09:00") == "ERR no_forecast"
+  expect desk.leader("UNFORECAST ar 09:01") == "OK"
   expect desk.state.demand.languages().is_empty()
 }
 
@@ -54,7 +54,7 @@ test "a forecast's numbers and time are checked" {
     "09:00", "2027-01-07T09:00:00", "2027-01-07T09:00:30Z", "2027-02-30T09:00:00Z",
     "0000-01-01T00:00:00Z",
   ] {
-    expect desk.leader("FORECAST ar {start} 1 1") == "ERR bad_time"
+    expect desk.leader_verbatim("FORECAST ar {start} 1 1") == "ERR bad_time"
   }
 
   expect desk.leader("FORECAST ar 9999-12-31T23:59:00Z 1 1") == "OK 1"

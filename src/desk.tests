@@ -22,7 +22,7 @@ fn Desk.answer(edit self, run: fn(edit State, Moment) -> Text fails Rejection) -
 
 fn shorten_times(reply: Str) -> Text { reply.replace("2027-01-07T", "").replace("+02:00", "") }
 
-// A terminal's line may give a time of that day as "09:30".
+// A line may give a time of that day as "09:30".
 fn expand_times(line: Str) -> Text {
   line.split(' ')
     .map(word => {
@@ -31,7 +31,9 @@ fn expand_times(line: Str) -> Text {
     .join(" ")
 }
 
-pub fn Desk.leader(edit self, line: Str) -> Text {
+pub fn Desk.leader(edit self, line: Str) -> Text { @leader_verbatim(expand_times(line)) }
+
+pub fn Desk.leader_verbatim(edit self, line: Str) -> Text {
   @answer((state, now) => match protocol.parse_leader_request(line, now) {
     :query(query) => reports.run(state, query, now)
     :command(command) => leader.run(edit state, command, now)
@@ -80,8 +82,14 @@ pub fn Desk.sign_in(edit self, name: Name, languages: Str) {
 
 // Sets a forecast that needs from 0 to 3 agents. `start` is "now", or a time such as "09:30".
 pub fn Desk.forecast(edit self, language: Str, start: Str, required: Size) {
-  time = if start == "now" { "now" } else { "2027-01-07T{start}:00+02:00" }
-  expect @leader("FORECAST {language} {time} {[0, 1, 10, 20][required]} 180") == "OK {required}"
+  expect @leader("FORECAST {language} {start} {[0, 1, 10, 20][required]} 180") == "OK {required}"
+}
+
+// Books each kind for just that time.
+pub fn Desk.book(edit self, name: Name, wanted: [(Str, Str)]) {
+  for (kind, time) in wanted {
+    expect @agent(name, "BOOK {kind} {time} {time}") == "OK ready booked {kind} at={time}:00"
+  }
 }
 
 // Returns a desk where these agents speak Arabic, which needs that many of them.
@@ -91,3 +99,6 @@ pub fn arabic_desk(agents: [Name], required: Size) -> Desk {
   desk.forecast("ar", "now", required)
   desk
 }
+
+// Returns a desk where Amr and Dina speak Arabic, which needs one of them.
+pub fn new_desk() -> Desk { arabic_desk(["amr", "dina"], 1) }

@@ -1,8 +1,8 @@
-import ./desk { Desk, arabic_desk }
+import ./desk { Desk, arabic_desk, new_desk }
 
 // Amr's meal ends at 09:30, when Dina's is booked. Both were heard at 09:10, as the desk went down.
 fn desk_after_outage(outage: Duration) -> Desk {
-  var desk = arabic_desk(["amr", "dina"], 1)
+  var desk = new_desk()
   for name in ["amr", "dina"] { _ = desk.agent(name, "REQUEST meal") }
   expect desk.agent("dina", "ACCEPT") == "OK ready booked meal at=09:30:00"
   desk.wait(10m)
@@ -89,7 +89,7 @@ test "the wait for a terminal is five minutes from the new time if the clock is 
 }
 
 test "a rest that's recalled after an outage is given back when a colleague is heard" {
-  var desk = arabic_desk(["amr", "dina"], 1)
+  var desk = new_desk()
   _ = desk.agent("amr", "REQUEST rest")
   desk.restart_after(6m)
   expect desk.status("amr") == "break rest until=09:08:00 recalled"
@@ -107,7 +107,7 @@ test "a break that a leader grants after an outage waits until its agent is hear
 }
 
 test "an offer outlasts a restart, and lapses when it would have" {
-  var desk = arabic_desk(["amr", "dina"], 1)
+  var desk = new_desk()
   for name in ["amr", "dina"] { _ = desk.agent(name, "REQUEST meal") }
   (outage, reply) =
     each((119s, "OK ready booked meal at=09:30:00"), (2m, "ERR no_offer"), (6m, "ERR no_offer"))

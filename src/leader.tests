@@ -1,4 +1,4 @@
-import ./desk { Desk, arabic_desk }
+import ./desk { Desk, arabic_desk, new_desk }
 
 test "a leader keeps the roster, and a removed agent's timesheets remain" {
   var desk = Desk {}
@@ -36,7 +36,7 @@ test "a leader is told why a request is rejected" {
 }
 
 fn overridden_desk() -> Desk {
-  var desk = arabic_desk(["amr", "dina"], 1)
+  var desk = new_desk()
   expect desk.leader("OVERRIDE on") == "OK"
   expect desk.leader("OVERRIDE") == "OK on"
   desk
@@ -87,7 +87,7 @@ test "a leader can bring a protected break forward, but can't take it away" {
 }
 
 test "a leader can cancel a rest that's booked" {
-  var desk = arabic_desk(["amr", "dina"], 1)
+  var desk = new_desk()
   for name in ["amr", "dina"] { _ = desk.agent(name, "REQUEST rest") }
   _ = desk.agent("dina", "ACCEPT")
   for line in ["OVERRIDE on", "RECALL dina"] { expect desk.leader(line) == "OK" }
@@ -131,7 +131,7 @@ test "a leader can't replace a prayer that's on offer, but can grant it" {
 }
 
 test "a leader's grant replaces an offer of a rest, or one that has lapsed" {
-  var desk = arabic_desk(["amr", "dina"], 1)
+  var desk = new_desk()
   (kind, delay, reply) =
     each(("rest", 0s, "OK"), ("prayer", 119s, "ERR has_offer"), ("prayer", 2m, "OK"))
   for name in ["amr", "dina"] { _ = desk.agent(name, "REQUEST {kind}") }

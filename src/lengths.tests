@@ -1,9 +1,7 @@
 // A leader's LENGTH, and how it bears on the breaks that are planned or running.
-import ./desk { Desk, arabic_desk }
+import ./desk { Desk, arabic_desk, new_desk }
 
 const usual_lengths: Str = "OK 3\nmeal minutes=30\nprayer minutes=10\nrest minutes=15"
-
-fn new_desk() -> Desk { arabic_desk(["amr", "dina"], 1) }
 
 fn Desk.set_length(edit self, kind: Str, minutes: Int) {
   expect @leader("LENGTH {kind} {minutes}") == "OK"
@@ -56,7 +54,7 @@ test "a colleague's meal is booked for after the whole of a long prayer" {
 
 test "bookings that come to overlap keep their times, and are expected one after the other" {
   var desk = new_desk()
-  for line in ["BOOK prayer 12:00 12:00", "BOOK meal 12:10 12:10"] { _ = desk.agent("amr", line) }
+  desk.book("amr", [("prayer", "12:00"), ("meal", "12:10")])
   desk.set_length("prayer", 45)
   expect desk.leader("PLAN") == "OK 2\n12:00:00 amr prayer\n12:10:00 amr meal"
   expect desk.agent("dina", "BOOK rest 12:00 14:00") == "OK ready booked rest at=13:15:00"
@@ -69,7 +67,7 @@ test "bookings that come to overlap keep their times, and are expected one after
 
 test "all of a long prayer keeps clear of its agent's meal" {
   var desk = new_desk()
-  _ = desk.agent("amr", "BOOK meal 09:30 09:30")
+  desk.book("amr", [("meal", "09:30")])
   desk.set_length("prayer", 45)
   expect desk.agent("amr", "REQUEST prayer") == "ERR has_booking"
   expect desk.agent("amr", "BOOK prayer now 11:00") == "OK ready booked prayer at=10:00:00"
@@ -110,7 +108,7 @@ test "a long prayer is still offered within 15 minutes" {
 test "a booking that's over an hour ahead gets a shorter length, and others are planned around that" {
   var desk = new_desk()
   desk.set_length("prayer", 45)
-  _ = desk.agent("amr", "BOOK prayer 10:01 10:01")
+  desk.book("amr", [("prayer", "10:01")])
   desk.wait(each(0s, 59s))
   desk.set_length("prayer", 10)
   expect desk.agent("dina", "BOOK rest 10:01 11:00") == "OK ready booked rest at=10:11:00"
@@ -121,7 +119,7 @@ test "a booking that's over an hour ahead gets a shorter length, and others are 
 test "a prayer that a call holds up keeps its length" {
   var desk = new_desk()
   desk.set_length("prayer", 45)
-  for name in ["amr", "dina"] { _ = desk.agent(name, "BOOK prayer 12:00 12:00") }
+  for name in ["amr", "dina"] { desk.book(name, [("prayer", "12:00")]) }
   desk.wait(2h + 58m)
   _ = desk.agent("amr", "STATE call")
   desk.wait(5m)
@@ -135,7 +133,7 @@ test "a meal that's nearly due keeps the longest length that it has had" {
   (first, later, end) =
     each((60, [30, 30], "13:00"), (45, [40, 30], "12:45"), (45, [30, 50], "12:50"))
   desk.set_length("meal", first)
-  _ = desk.agent("amr", "BOOK meal 12:00 12:00")
+  desk.book("amr", [("meal", "12:00")])
   desk.wait(2h + 59m)
   for minutes in later { desk.set_length("meal", minutes) }
   if each(false, true) { desk.set_length("meal", 30) }
@@ -146,8 +144,8 @@ test "a meal that's nearly due keeps the longest length that it has had" {
 test "a prayer that's an hour ahead keeps its length through a restart, and no rest relies on it" {
   var desk = new_desk()
   desk.set_length("prayer", 45)
-  _ = desk.agent("amr", "BOOK prayer 10:00 10:00")
-  _ = desk.agent("dina", "BOOK prayer 10:01 10:01")
+  desk.book("amr", [("prayer", "10:00")])
+  desk.book("dina", [("prayer", "10:01")])
   desk.set_length("prayer", 10)
   desk.restart_after(1m)
   expect desk.agent("dina", "BOOK rest 10:00 12:00") == "OK ready booked rest at=10:45:00"
@@ -184,7 +182,7 @@ test "an offer keeps its length through ACCEPT and GRANT" {
 
 test "GRANT keeps all of a longer meal clear of its agent's prayer" {
   var desk = new_desk()
-  for line in ["BOOK meal 09:10 09:10", "BOOK prayer 09:45 09:45"] { _ = desk.agent("amr", line) }
+  desk.book("amr", [("meal", "09:10"), ("prayer", "09:45")])
   for minutes in [60, 30] { desk.set_length("meal", minutes) }
   expect desk.leader("OVERRIDE on") == "OK"
   expect desk.leader("GRANT amr meal") == "ERR has_booking"

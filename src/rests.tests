@@ -1,4 +1,4 @@
-import ./desk { Desk, arabic_desk }
+import ./desk { Desk, arabic_desk, new_desk }
 
 test "booked rests wait for a colleague who's late, and then go in their order" {
   var desk = arabic_desk(["amr", "dina", "omar"], 2)
@@ -20,7 +20,7 @@ test "a booked rest doesn't start if any one of its minutes is short" {
   (delay, minutes) = each((0s, 15), (29s, 15), (30s, 16))
   peak = each(0..=16)
 
-  var desk = arabic_desk(["amr", "dina"], 1)
+  var desk = new_desk()
   expect desk.agent("amr", "STATE call") == "OK call"
   expect desk.agent("amr", "REQUEST rest") == "OK call booked rest at=09:00:00"
   desk.forecast("ar", "09:{peak.zero_pad(2)}", 2)
@@ -36,18 +36,18 @@ test "a booked rest doesn't start if any one of its minutes is short" {
 }
 
 test "taking a forecast back starts or recalls a rest at once" {
-  var desk = arabic_desk(["amr", "dina"], 1)
+  var desk = new_desk()
   for line in ["STATE call", "REQUEST rest"] { _ = desk.agent("amr", line) }
   desk.forecast("ar", "09:05", 2)
   expect desk.agent("amr", "STATE ready") == "OK ready booked rest at=09:00:00"
-  expect desk.leader("UNFORECAST ar 2027-01-07T09:05:00+02:00") == "OK"
+  expect desk.leader("UNFORECAST ar 09:05") == "OK"
   expect desk.status("amr") == "break rest until=09:15:00"
 
   // This peak is over before a recall could help, until its end is taken back.
   desk.forecast("ar", "09:02", 1)
   desk.forecast("ar", "09:01", 2)
   expect desk.status("amr") == "break rest until=09:15:00"
-  expect desk.leader("UNFORECAST ar 2027-01-07T09:02:00+02:00") == "OK"
+  expect desk.leader("UNFORECAST ar 09:02") == "OK"
   expect desk.status("amr") == "break rest until=09:02:00 recalled"
 }
 
@@ -97,7 +97,7 @@ test "when demand grows, only as many rests are recalled as it takes, the oldest
 }
 
 test "a rest is recalled if the colleague who covers it leaves" {
-  var desk = arabic_desk(["amr", "dina"], 1)
+  var desk = new_desk()
   expect desk.agent("amr", "REQUEST rest") == "OK break rest until=09:15:00"
   line = each("SIGNOUT", "REMOVE dina", "SPEAKS dina en")
   _ = if line == "SIGNOUT" { desk.agent("dina", line) } else { desk.leader(line) }
@@ -105,7 +105,7 @@ test "a rest is recalled if the colleague who covers it leaves" {
 }
 
 test "a rest is recalled as soon as the colleague who covers it books a prayer" {
-  var desk = arabic_desk(["amr", "dina"], 1)
+  var desk = new_desk()
   desk.forecast("ar", "09:15", 2)
   expect desk.agent("amr", "REQUEST rest") == "OK break rest until=09:15:00"
   expect desk.agent("dina", "STATE call") == "OK call"
@@ -114,7 +114,7 @@ test "a rest is recalled as soon as the colleague who covers it books a prayer" 
 }
 
 test "a recall's notice is rounded to the nearest minute, so it can be 91 seconds" {
-  var desk = arabic_desk(["amr", "dina"], 1)
+  var desk = new_desk()
   _ = desk.agent("amr", "REQUEST rest")
   (delay, end) = each((89s, "09:03:00"), (90s, "09:04:00"))
   desk.wait(delay)
@@ -132,7 +132,7 @@ test "if a recalled agent doesn't come back, the next is recalled" {
 }
 
 test "the desk carries on if the clock is set back during a rest" {
-  var desk = arabic_desk(["amr", "dina"], 1)
+  var desk = new_desk()
   expect desk.agent("amr", "REQUEST rest") == "OK break rest until=09:15:00"
   desk.now -= 1h
   expect desk.agent("dina", "REQUEST prayer") == "OK break prayer until=08:10:00"
@@ -162,7 +162,7 @@ test "a rest is given back as soon as the colleague who was late is back" {
 
 // Amr's rest began at 09:00, and a forecast has just recalled it, at 09:01.
 fn desk_with_mistyped_forecast() -> Desk {
-  var desk = arabic_desk(["amr", "dina"], 1)
+  var desk = new_desk()
   expect desk.agent("amr", "REQUEST rest") == "OK break rest until=09:15:00"
   desk.wait(1m)
   expect desk.leader("FORECAST ar now 40 180") == "OK 4"
@@ -177,14 +177,14 @@ test "a rest is given back up to the first minute in which its agent is needed" 
   expect desk.status("amr") == "break rest until=09:10:00 recalled"
 
   desk.wait(each(8m, 9m - 1s))
-  expect desk.leader("UNFORECAST ar 2027-01-07T09:10:00+02:00") == "OK"
+  expect desk.leader("UNFORECAST ar 09:10") == "OK"
   expect desk.status("amr") == "break rest until=09:15:00"
 }
 
 test "a rest isn't given back once its shortened end has come" {
   var desk = desk_with_mistyped_forecast()
   desk.wait(2m)
-  expect desk.leader("UNFORECAST ar 2027-01-07T09:01:00+02:00") == "OK"
+  expect desk.leader("UNFORECAST ar 09:01") == "OK"
   expect desk.status("amr") == "break rest until=09:03:00 recalled"
 }
 

@@ -1,4 +1,4 @@
-import ./desk { Desk, arabic_desk }
+import ./desk { Desk, arabic_desk, new_desk }
 
 test "a rest is granted if the agent can be spared, and otherwise a later time is offered" {
   var desk = arabic_desk(["amr", "dina", "omar"], 2)
@@ -17,7 +17,7 @@ test "a rest is granted if the agent can be spared, and otherwise a later time i
 }
 
 test "a rest doesn't run into a peak" {
-  var desk = arabic_desk(["amr", "dina"], 1)
+  var desk = new_desk()
   desk.forecast("ar", "09:14", 2)
   expect desk.agent("amr", "REQUEST rest") == "ERR no_room"
   desk.forecast("ar", "13:00", 1)
@@ -25,7 +25,7 @@ test "a rest doesn't run into a peak" {
 }
 
 test "a break that's granted during a call holds its slot, and starts after wrap-up" {
-  var desk = arabic_desk(["amr", "dina"], 1)
+  var desk = new_desk()
   expect desk.agent("amr", "STATE call") == "OK call"
   expect desk.agent("amr", "REQUEST rest") == "OK call booked rest at=09:00:00"
   desk.wait(3m)
@@ -79,7 +79,7 @@ test "protected breaks are spread out on a short floor, but only within their lo
 }
 
 test "a booked prayer starts on time, however demand has grown" {
-  var desk = arabic_desk(["amr", "dina"], 1)
+  var desk = new_desk()
   expect desk.agent("amr", "REQUEST prayer") == "OK break prayer until=09:10:00"
   _ = desk.agent("dina", "REQUEST prayer")
   expect desk.agent("dina", "ACCEPT") == "OK ready booked prayer at=09:10:00"
@@ -112,14 +112,14 @@ test "a break is put off by up to its longest wait, and not a minute more" {
 }
 
 test "an agent who's late is expected to be away for 15 minutes more" {
-  var desk = arabic_desk(["amr", "dina"], 1)
+  var desk = new_desk()
   _ = desk.agent("amr", "REQUEST prayer")
   desk.wait(12m)
   expect desk.agent("dina", "REQUEST rest").starts_with("OK ready offered rest at=09:27:00 ")
 }
 
 test "a prayer isn't put off for a rest that can't start" {
-  var desk = arabic_desk(["amr", "dina"], 1)
+  var desk = new_desk()
   for line in ["STATE call", "REQUEST rest"] { _ = desk.agent("amr", line) }
   desk.forecast("ar", "now", 2)
   expect desk.agent("amr", "STATE ready") == "OK ready booked rest at=09:00:00"

@@ -1,4 +1,4 @@
-import ./desk { arabic_desk }
+import ./desk { arabic_desk, new_desk }
 
 test "the report has each stretch in which a language was short" {
   var desk = arabic_desk(["amr", "dina"], 2)
@@ -42,7 +42,7 @@ test "a report has the shortfalls that overlap its period, and its days are Cair
 }
 
 test "a shortfall that crosses midnight is listed whole under both days" {
-  var desk = arabic_desk(["amr", "dina"], 1)
+  var desk = new_desk()
   desk.forecast("ar", "23:50", 3)
   expect desk.leader("FORECAST ar 2027-01-08T00:10:00+02:00 2 180") == "OK 1"
   desk.wait(15h + 30m)

@@ -1,4 +1,4 @@
-import ./desk { arabic_desk }
+import ./desk { arabic_desk, new_desk }
 
 test "a silent terminal is signed out as of when it was last heard, but not during a break" {
   var desk = arabic_desk(["amr", "dina", "omar"], 1)
@@ -30,7 +30,7 @@ test "a night when the desk was off isn't counted, even if the terminal is heard
 }
 
 test "a dead terminal stops counting as staff though the clock is set back" {
-  var desk = arabic_desk(["amr", "dina"], 1)
+  var desk = new_desk()
   desk.forecast("ar", "07:00", 1)
   desk.now -= 1h
   desk.wait(5m, silent: ["amr"])

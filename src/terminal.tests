@@ -1,4 +1,4 @@
-import ./desk { Desk, arabic_desk }
+import ./desk { Desk, arabic_desk, new_desk }
 
 test "a timesheet has the time in each state" {
   var desk = Desk {}
@@ -99,7 +99,7 @@ const terminal_lines: [Str; 15] = [
 
 test "no reply depends on a token, and a terminal's don't depend on a colleague's timesheets" {
   // Each desk draws its own tokens, and only in the second has Dina worked before.
-  var first = arabic_desk(["amr", "dina"], 1), second = arabic_desk(["amr", "dina"], 1)
+  var first = new_desk(), second = new_desk()
   for line in ["REQUEST prayer", "SIGNOUT", "SIGNIN", "STATE call", "STATE ready"] {
     expect second.agent("dina", line).starts_with("OK ")
     second.wait(1m)
