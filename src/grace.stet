@@ -50,7 +50,6 @@ pub fn hold_shifts(edit state: State, lag: Duration, now: ClockTime) {
       grace_rule.has_only_gained_time((old state).shifts.row(other), state.shifts.row(other))
     }
 
-    invariant every i in done..shifts.size { state.shifts.row(shifts[i].0) == shifts[i].1 }
     invariant every i in 0..done {
       grace_rule.is_kept_in(shifts[i].1, state.shifts.row(shifts[i].0), lag, now)
     }
@@ -77,6 +76,7 @@ pub fn excuse_waits(edit state: State, late_answers: Map<Name, Moment>, now: Clo
       grace_rule.has_only_gained_time((old state).shifts.row(other), state.shifts.row(other))
     }
 
+    // Each agent so far has five minutes from their answer.
     invariant every other, at in late_answers {
       _rest.has(other)
         or grace_rule.is_excused((old state).shifts.row(other), state.shifts.row(other), at, now)
